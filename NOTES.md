@@ -1,0 +1,33 @@
+# Notes
+
+## Open questions about the spec
+The brief is silent on each of these, so the answer here is ours.
+- **Does a collected flag leave the pond?** No. Everyone can collect each flag once, so nobody is shut out of winning.
+- **Is a diagonal a straight line?** Yes, there are eight directions. With four, skaters hardly ever line up with a flag.
+- **Can a skater stand still without being paid?** Yes, and it uses their turn.
+- **What are coins worth at the end?** They break ties. The ice thaws after 30 rounds, and then the most flags wins, and after that the most coins.
+- **When can an offer be made?** Only on your own turn, before you slide. It can be answered at any time until it lapses.
+
+## Rules that always hold
+
+### Who may see and do what
+- A visitor can only read how to play, sign in or create an account.
+- Anyone who is signed in can host a race. With its code, they can see its name, its host and how full it is, and join it before it starts.
+- Only a race's players can see its pond, its deals and its chat. That goes for staff and admins too, who only look after accounts.
+- Only the host sets the flags, starts or cancels the race, and removes other players. None of that can change once it has started.
+- Nobody slides, bargains, leaves or chats in someone else's name.
+
+### Sliding
+- A skater moves only on their own turn, and only once.
+- A slide goes in a straight line, and ends on the last free square before the bank or another skater.
+- Two skaters never share a square, and nobody leaves the ice.
+- A flag is collected by stopping on it, and never by passing over it. Each counts once for each skater.
+- The first to collect three flags wins, and nothing on the ice changes after a race is over.
+- Nobody loses their turn before its time is up.
+
+### Deals
+- Accepting a deal moves the coins and freezes the paid skater together. Neither ever happens without the other.
+- Nobody pays or is frozen except on terms that both sides agreed to.
+- A frozen skater stays on their square until their next turn has passed, even if they leave the race.
+- An offer lapses when either skater moves.
+- Coins are never made or lost, and nobody owes any.
