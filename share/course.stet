@@ -1,0 +1,41 @@
+// What the host lays out before a race: a pond, and flags on it.
+import ./pond { Pond, Square }
+
+pub const flags_to_win = 3
+pub const max_flags = 15
+pub const max_skaters = 6
+
+// A skater's place in the order of turns.
+pub type Seat = Int where 0 <= it < max_skaters
+
+pub data Course { pond: Pond, flags: List<Square> = [] } where flags.size <= max_flags
+
+// Skaters start in opposite pairs, where the bank bends.
+pub table start_square(pond: Pond, seat: Seat) -> Square {
+  _ | 0 => Square { x: 2, y: 0 }
+  _ | 1 => Square { x: pond.width - 3, y: pond.height - 1 }
+  _ | 2 => Square { x: pond.width - 1, y: 2 }
+  _ | 3 => Square { x: 0, y: pond.height - 3 }
+  _ | 4 => Square { x: pond.width - 3, y: 0 }
+  _ | 5 => Square { x: 2, y: pond.height - 1 }
+}
+
+pub fn can_hold_flag(pond: Pond, square: Square) -> Bool {
+  for seat in 0..max_skaters {
+    if start_square(pond, seat) == square { return false }
+  }
+
+  pond.is_ice(square)
+}
+
+pub fn Course.flags_on_open_ice(self) -> Int { @flags.count(flag => @pond.is_open_ice(flag)) }
+
+// Returns what the host has to change before anyone can race here.
+pub fn Course.problem(self) -> Str? {
+  if @flags.size < flags_to_win { return "Set at least three flags." }
+  if @flags_on_open_ice() * 2 <= @flags.size {
+    return "Most flags have to be on open ice, away from the bank."
+  }
+
+  none
+}

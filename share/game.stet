@@ -1,0 +1,73 @@
+// A race on the ice. It knows skaters only by their seats and has no secrets, so the page gets all
+// of it. Every change goes through `Game.play`, which is proved to satisfy referee.stet.
+part turns
+
+import ./course { Course, Seat, flags_to_win, max_skaters, start_square }
+import ./pond { Direction, Square }
+import ./referee
+import ./refusal { Refusal }
+
+// The ice thaws after this round, so that every race ends.
+pub const last_round = 30
+
+pub data Skater {
+  square: Square,
+  flags: List<Square> = [],  // The ones that they've collected.
+  has_left: Bool = false,    // Someone who leaves stays on the ice, as a snowman.
+}
+
+pub type Round = Int where 1 <= it <= last_round + 1
+
+// Nobody moves during a turn, so a page that names the right one has everyone's right square.
+pub data Turn { round: Round = 1, seat: Seat = 0 }
+
+pub data Game { course: Course, skaters: List<Skater>, turn: Turn = Turn {} }
+  where turn.seat < skaters.size <= max_skaters
+
+pub type Move = slide(Direction) | stand | leave
+
+pub fn Game.new(course: Course, skater_count: Int) -> Game {
+  require 1 <= skater_count <= max_skaters
+  claim referee.are_apart_on_ice(result)
+
+  skaters = List.filled_by(skater_count, seat => Skater { square: start_square(course.pond, seat) })
+  Game { course, skaters }
+}
+
+pub fn Game.play(edit self, seat: Seat, move: Move) {
+  require seat < @skaters.size
+  claim if fails { identical(self, old self) }
+  claim referee.is_same_race(old self, self)
+  claim if referee.are_apart_on_ice(old self) { referee.are_apart_on_ice(self) }
+  claim referee.slides_are_fair(old self, self)
+  claim referee.flags_are_earned(old self, self)
+  claim referee.result_stands(old self, self)
+
+  if @is_over() { fail Refusal.race_is_over }
+  if @skaters[seat].has_left { fail Refusal.you_have_left }
+
+  match move {
+    :slide(direction) => @slide(seat, direction)
+    :stand => @stand(seat)
+    :leave => @leave(seat)
+  }
+}
+
+pub fn Game.landing(self, seat: Seat, direction: Direction) -> Square {
+  @course.pond.slide(@skaters[seat].square, direction, @skaters.map(skater => skater.square))
+}
+
+pub fn Game.has_flag_for(self, seat: Seat, square: Square) -> Bool {
+  @course.flags.has(square) and not @skaters[seat].flags.has(square)
+}
+
+pub type Ending = three_flags | thaw | walkover
+
+pub fn Game.ending(self) -> Ending? {
+  if @skaters.any(skater => skater.flags.size >= flags_to_win) { return :three_flags }
+  if @skaters.count(skater => not skater.has_left) < 2 { return :walkover }
+  if @turn.round > last_round { return :thaw }
+  none
+}
+
+pub fn Game.is_over(self) -> Bool { @ending() is not none }

@@ -1,0 +1,35 @@
+// The moves that use up a turn.
+part of game
+
+fn Game.slide(edit self, seat: Seat, direction: Direction) {
+  if seat != @turn.seat { fail Refusal.not_your_turn }
+  landing = @landing(seat, direction)
+  if landing == @skaters[seat].square { fail Refusal.way_is_blocked }
+
+  if @has_flag_for(seat, landing) { @skaters[seat].flags.push(landing) }
+  @skaters[seat].square = landing
+  @end_turn()
+}
+
+fn Game.stand(edit self, seat: Seat) {
+  if seat != @turn.seat { fail Refusal.not_your_turn }
+  @end_turn()
+}
+
+fn Game.leave(edit self, seat: Seat) {
+  @skaters[seat].has_left = true
+  if seat == @turn.seat { @end_turn() }
+}
+
+fn Game.end_turn(edit self) { @turn = @next_turn() }
+
+// Snowmen are skipped.
+fn Game.next_turn(self) -> Turn {
+  for seat in @turn.seat + 1..@skaters.size {
+    if not @skaters[seat].has_left { return Turn { round: @turn.round, seat } }
+  }
+
+  first = @skaters.find_where(skater => not skater.has_left)
+    else panic("a race is over before its last skater can leave")
+  Turn { round: @turn.round + 1, seat: first }
+}
