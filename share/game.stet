@@ -1,5 +1,6 @@
 // A race on the ice. It knows skaters only by their seats and has no secrets, so the page gets all
 // of it. Every change goes through `Game.play`, which is proved to satisfy referee.stet.
+part deals
 part turns
 
 import ./course { Course, Seat, flags_to_win, max_skaters, start_square }
@@ -10,9 +11,17 @@ import ./refusal { Refusal }
 // The ice thaws after this round, so that every race ends.
 pub const last_round = 30
 
+pub const starting_coins = 10
+const most_coins = starting_coins * max_skaters
+
+pub type Coins = Int where 0 <= it <= most_coins
+pub type Price = Int where 1 <= it <= most_coins, "Choose from 1 to 60 coins."
+
 pub data Skater {
   square: Square,
+  coins: Coins = starting_coins,
   flags: List<Square> = [],  // The ones that they've collected.
+  is_frozen: Bool = false,   // They've been paid to stand still through their next turn.
   has_left: Bool = false,    // Someone who leaves stays on the ice, as a snowman.
 }
 
@@ -21,10 +30,26 @@ pub type Round = Int where 1 <= it <= last_round + 1
 // Nobody moves during a turn, so a page that names the right one has everyone's right square.
 pub data Turn { round: Round = 1, seat: Seat = 0 }
 
-pub data Game { course: Course, skaters: List<Skater>, turn: Turn = Turn {} }
-  where turn.seat < skaters.size <= max_skaters
+// Terms on which `payer` would pay `paid` to stand still. A counter-offer is a price that `paid`
+// has named. The round tells an offer from an earlier one on the same terms, which has lapsed.
+pub data Offer { payer: Seat, paid: Seat, price: Price, round: Round, is_counter: Bool = false }
 
-pub type Move = slide(Direction) | stand | leave
+pub data Game {
+  course: Course,
+  skaters: List<Skater>,
+  offers: List<Offer> = [],
+  turn: Turn = Turn {},
+} where turn.seat < skaters.size <= max_skaters
+
+// An answer repeats the whole offer, so nobody agrees to terms that they haven't seen.
+pub type Move =
+  | slide(Direction)
+  | stand
+  | leave
+  | offer(rival: Seat, price: Price)
+  | counter(offer: Offer, price: Price)
+  | accept(Offer)
+  | call_off(Offer)
 
 pub fn Game.new(course: Course, skater_count: Int) -> Game {
   require 1 <= skater_count <= max_skaters
@@ -41,7 +66,21 @@ pub fn Game.play(edit self, seat: Seat, move: Move) {
   claim if referee.are_apart_on_ice(old self) { referee.are_apart_on_ice(self) }
   claim referee.slides_are_fair(old self, self)
   claim referee.flags_are_earned(old self, self)
+  claim referee.deals_are_whole(old self, self)
+  claim referee.frozen_skaters_stay(old self, self)
+  claim referee.offers_lapse(old self, self)
+  claim referee.coins_are_kept(old self, self)
   claim referee.result_stands(old self, self)
+  claim every other in 0..@skaters.size {
+    other == seat or referee.leaves_alone(old self, self, other)
+  }
+
+  // The referee would be content if every move were refused or did nothing, so these say more.
+  claim if move is :slide(direction) and (old self).may_slide(seat) {
+    @skaters[seat].square == (old self).landing(seat, direction)
+  }
+
+  claim if move is :accept(offer) and succeeds { referee.is_carried_out(old self, self, offer) }
 
   if @is_over() { fail Refusal.race_is_over }
   if @skaters[seat].has_left { fail Refusal.you_have_left }
@@ -50,7 +89,15 @@ pub fn Game.play(edit self, seat: Seat, move: Move) {
     :slide(direction) => @slide(seat, direction)
     :stand => @stand(seat)
     :leave => @leave(seat)
+    :offer(rival, price) => @make_offer(seat, rival, price)
+    :counter(offer, price) => @counter(seat, offer, price)
+    :accept(offer) => @accept(seat, offer)
+    :call_off(offer) => @call_off(seat, offer)
   }
+}
+
+pub fn Game.may_slide(self, seat: Seat) -> Bool {
+  seat == @turn.seat and not (@is_over() or @skaters[seat].is_frozen or @skaters[seat].has_left)
 }
 
 pub fn Game.landing(self, seat: Seat, direction: Direction) -> Square {

@@ -1,6 +1,6 @@
 // The rules of the race, as tests of a game before and after one move. They're written apart from
 // the code that makes the moves, so that one slip can't change both.
-import ./game { Game, Skater }
+import ./game { Game, Offer, Skater }
 import ./pond { Direction, is_last_free_square }
 
 pub fn are_apart_on_ice(game: Game) -> Bool {
@@ -40,6 +40,65 @@ pub fn flags_are_earned(before: Game, after: Game) -> Bool {
       now.flags == was.flags
     }
   })
+}
+
+// Either no coins move and nobody is frozen, or an open offer is carried out in full.
+pub fn deals_are_whole(before: Game, after: Game) -> Bool {
+  each_skater(before, after, (_, was, now) => is_outside_deal(was, now))
+    or before.offers.any(offer => is_carried_out(before, after, offer))
+}
+
+pub fn is_carried_out(before: Game, after: Game, offer: Offer) -> Bool {
+  offer.payer != offer.paid
+    and max(offer.payer, offer.paid) < before.skaters.size
+    and not after.offers.has(offer)
+    and each_skater(before, after, (seat, was, now) => {
+      if seat == offer.paid {
+        now.coins == was.coins + offer.price and now.is_frozen and not was.is_frozen
+      } else if seat == offer.payer {
+        now.coins == was.coins - offer.price and now.is_frozen == was.is_frozen
+      } else {
+        is_outside_deal(was, now)
+      }
+    })
+}
+
+fn is_outside_deal(was: Skater, now: Skater) -> Bool {
+  now.coins == was.coins and (was.is_frozen or not now.is_frozen)
+}
+
+// A frozen skater keeps their square, and thaws just when their own turn ends.
+pub fn frozen_skaters_stay(before: Game, after: Game) -> Bool {
+  each_skater(before, after, (seat, was, now) => {
+    has_sat_out = before.turn.seat == seat and after.turn != before.turn
+    not was.is_frozen or (now.square == was.square and now.is_frozen != has_sat_out)
+  })
+}
+
+pub fn offers_lapse(before: Game, after: Game) -> Bool {
+  each_skater(before, after, (seat, was, now) => {
+    now.square == was.square or after.offers.all(offer => offer.payer != seat and offer.paid != seat)
+  })
+}
+
+pub fn coins_are_kept(before: Game, after: Game) -> Bool {
+  after.skaters.sum(skater => Int(skater.coins)) == before.skaters.sum(skater => Int(skater.coins))
+}
+
+// Whether this could happen without `seat` doing anything. They don't move, leave or name a price,
+// and any deal of theirs is on terms that they had named.
+pub fn leaves_alone(before: Game, after: Game, seat: Int) -> Bool {
+  was = before.skaters.get(seat) else return false
+  now = after.skaters.get(seat) else return false
+  now.square == was.square
+    and now.has_left == was.has_left
+    and after.offers.all(offer => not is_named_by(offer, seat) or before.offers.has(offer))
+    and (is_outside_deal(was, now)
+      or before.offers.any(offer => is_named_by(offer, seat) and is_carried_out(before, after, offer)))
+}
+
+fn is_named_by(offer: Offer, seat: Int) -> Bool {
+  seat == if offer.is_counter { offer.paid } else { offer.payer }
 }
 
 pub fn result_stands(before: Game, after: Game) -> Bool {

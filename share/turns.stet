@@ -3,11 +3,13 @@ part of game
 
 fn Game.slide(edit self, seat: Seat, direction: Direction) {
   if seat != @turn.seat { fail Refusal.not_your_turn }
+  if @skaters[seat].is_frozen { fail Refusal.you_are_frozen }
   landing = @landing(seat, direction)
   if landing == @skaters[seat].square { fail Refusal.way_is_blocked }
 
   if @has_flag_for(seat, landing) { @skaters[seat].flags.push(landing) }
   @skaters[seat].square = landing
+  @offers.retain(offer => not offer.involves(seat))
   @end_turn()
 }
 
@@ -18,10 +20,18 @@ fn Game.stand(edit self, seat: Seat) {
 
 fn Game.leave(edit self, seat: Seat) {
   @skaters[seat].has_left = true
+  @offers.retain(offer => not offer.involves(seat))
   if seat == @turn.seat { @end_turn() }
 }
 
-fn Game.end_turn(edit self) { @turn = @next_turn() }
+fn Game.end_turn(edit self) {
+  seat = @turn.seat
+  @skaters[seat].is_frozen = false
+
+  // This was the turn that those offers would have bought.
+  @offers.retain(offer => offer.paid != seat)
+  @turn = @next_turn()
+}
 
 // Snowmen are skipped.
 fn Game.next_turn(self) -> Turn {
