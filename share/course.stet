@@ -1,14 +1,23 @@
 // What the host lays out before a race: a pond, and flags on it.
+import random
 import ./pond { Pond, Square }
 
 pub const flags_to_win = 3
-pub const max_flags = 15
+pub const max_flags = 20
 pub const max_skaters = 6
 
 // A skater's place in the order of turns.
 pub type Seat = Int where 0 <= it < max_skaters
 
 pub data Course { pond: Pond, flags: List<Square> = [] } where flags.size <= max_flags
+
+// Puts flags on about half of the open ice. With many fewer, few races are won before the thaw.
+pub fn Course.scattered(pond: Pond, seed: Int) -> Course {
+  var rng = random.new(seed), spots = pond.squares().filter(square => pond.is_open_ice(square))
+  rng.shuffle(edit spots)
+  spots.truncate(min(spots.size.ceil_div(2), max_flags))
+  Course { pond, flags: spots }
+}
 
 // Skaters start in opposite pairs, where the bank bends.
 pub table start_square(pond: Pond, seat: Seat) -> Square {
@@ -26,6 +35,10 @@ pub fn can_hold_flag(pond: Pond, square: Square) -> Bool {
   }
 
   pond.is_ice(square)
+}
+
+pub fn Course.has_room_for_flags(self) -> Bool {
+  @flags.all(flag => can_hold_flag(@pond, flag) and @flags.count(other => other == flag) == 1)
 }
 
 pub fn Course.flags_on_open_ice(self) -> Int { @flags.count(flag => @pond.is_open_ice(flag)) }

@@ -14,3 +14,8 @@ test "a flag can't go on the bank, or where someone might start" {
   expect not can_hold_flag(:duck_pond, at(each("A1", "H4", "C1", "E7", "G3", "A5", "E1", "C7")))
   expect can_hold_flag(:duck_pond, at(each("D1", "D4")))
 }
+
+test "a scattered course is ready to race on" (pond: Pond, seed: Int) {
+  course = Course.scattered(pond, seed)
+  expect course.has_room_for_flags() and course.problem() is none
+}

@@ -77,7 +77,8 @@ pub fn frozen_skaters_stay(before: Game, after: Game) -> Bool {
 
 pub fn offers_lapse(before: Game, after: Game) -> Bool {
   each_skater(before, after, (seat, was, now) => {
-    now.square == was.square or after.offers.all(offer => offer.payer != seat and offer.paid != seat)
+    now.square == was.square
+      or after.offers.all(offer => offer.payer != seat and offer.paid != seat)
   })
 }
 
@@ -94,7 +95,9 @@ pub fn leaves_alone(before: Game, after: Game, seat: Int) -> Bool {
     and now.has_left == was.has_left
     and after.offers.all(offer => not is_named_by(offer, seat) or before.offers.has(offer))
     and (is_outside_deal(was, now)
-      or before.offers.any(offer => is_named_by(offer, seat) and is_carried_out(before, after, offer)))
+      or before.offers.any(
+        offer => is_named_by(offer, seat) and is_carried_out(before, after, offer)
+      ))
 }
 
 fn is_named_by(offer: Offer, seat: Int) -> Bool {

@@ -18,10 +18,21 @@ pub type State {
 
 pub State is store.Tables
 
-pub data RaceIndexes { player: store.Index<Text> }
+// `open` and `finished` are by each player's user id.
+pub data RaceIndexes {
+  code: store.Index<Text>,
+  open: store.Index<Text>,
+  finished: store.Index<Text>,
+}
 
 pub RaceIndexes is store.Indexes<Text, Race> {
-  fn add_keys(edit self, _id: Text, race: Race) { @player.add(race.host_id) }
+  fn add_keys(edit self, _id: Text, race: Race) {
+    @code.add_unique(race.code)
+    for player in race.players {
+      :person(id) = player
+      if race.is_over() { @finished.add(id) } else { @open.add(id) }
+    }
+  }
 }
 
 pub const database = saved_state.Database<State>.new()

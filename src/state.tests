@@ -1,5 +1,6 @@
 // These tests break each rule in `State.rules` on purpose. The mutations never do, so nothing else
 // would notice if a rule were weakened or removed.
+import ./lobby { duck_pond }
 
 // Returns the name of the first rule that this edit would break, or "" if it's allowed.
 fn broken_by(user_id: Str, role: Int = 0, make_edit: fn(edit State)) -> Text {
@@ -17,7 +18,7 @@ test "only staff can set someone else's name" {
 }
 
 test "nobody hosts a race in someone else's name" {
-  anns = Race { title: "Cup", host_id: "ann" }
+  anns = Race("Cup", "CODE", "ann", duck_pond("D4"))
   expect broken_by("ann", db => db.races.put("1", anns)) == ""
   expect broken_by("bo", db => db.races.put("1", anns)).contains("nobody hosts")
 }

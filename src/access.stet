@@ -1,0 +1,37 @@
+// Who may see and do what. Queries and mutations get their races from these functions, and don't
+// test the user themselves.
+import calls
+import server/backend { User }
+import ../share/course { Seat }
+import ./codes
+import ./race { Race }
+import ./state { State }
+
+// Returns a race that the user is in, and their seat. Anyone else can't tell that it exists.
+pub fn as_player(db: State, user: User, id: Str) -> (Race, Seat) {
+  claim if succeeds { result.0.players.get(result.1) == :person(user.id) }
+
+  if db.races.get(id) is some(race) and race.seat_of(user.id) is some(seat) { return (race, seat) }
+  fail calls.not_found("You aren't in this race, or it has been called off.")
+}
+
+pub fn as_host(db: State, user: User, id: Str) -> Race {
+  (race, _) = as_player(db, user, id)
+  if race.host_id != user.id { fail calls.forbidden("Only the host can do that.") }
+  race
+}
+
+pub fn as_guest(db: State, user: User, id: Str) -> (Race, Seat) {
+  (race, seat) = as_player(db, user, id)
+  if race.host_id == user.id {
+    fail calls.forbidden("You're the host, so call the race off instead.")
+  }
+
+  (race, seat)
+}
+
+// Knowing a race's code is the invitation. Returns the race's id too.
+pub fn by_code(db: State, code: Str) -> (Text, Race) {
+  db.races.find(it => it.code, codes.tidy(code))
+    else fail calls.not_found("No race has that code. Check it with your host.")
+}

@@ -1,0 +1,114 @@
+import tasks
+import server/scenarios { TestClient, anonymous }
+import ../share/pond { squares }
+import ./account { joined, signed_in }
+import ./main { play }
+import ./races
+
+with scenarios
+
+pub fn duck_pond(flags: Str) -> Course { Course { pond: :duck_pond, flags: squares(flags) } }
+
+pub fn code_of(player: TestClient, id: Str) -> Text { player.send(Server.races.one(id)).code }
+
+// Returns the id of a race on the duck pond, which the guests have joined in order.
+pub fn gathered(host: TestClient, guests: [TestClient], flags: Str = "D2 D4 D6") -> Text {
+  id = host.send(Server.lobby.host("Winter Cup"))
+  host.send(Server.lobby.set_course(id, duck_pond(flags)))
+  for guest in guests { _ = guest.send(Server.lobby.join(code_of(host, id))) }
+  id
+}
+
+fn names(player: TestClient, id: Str) -> List<Text> {
+  player.send(Server.races.one(id)).racers.map(racer => racer.name)
+}
+
+test "friends join by the code, once each, and the host skates last" {
+  play(() => {
+    (ann, bo, cy) = (joined("Ann"), joined("Bo"), joined("Cy"))
+    id = gathered(cy, [ann, bo])
+    expect ann.send(Server.lobby.join(code_of(cy, id).lower_ascii())) == id
+    expect names(ann, id) == ["Ann", "Bo", "Cy"]
+    expect ann.send(Server.lobby.join(each("", "AAAAAAAA"))) fails e
+      and e.message.contains("No race")
+  })
+}
+
+test "seven friends rush for five seats, and five get one" {
+  play(() => {
+    host = joined("Host")
+    code = code_of(host, gathered(host, []))
+    friends = List.filled_by(7, i => joined("friend{i}"))
+    replies = tasks.map_index(7, i => friends[i].post_call(Server.lobby.join(code)))
+    expect replies.count(reply => reply.status() == 200) == 5
+    expect replies.count(reply => reply.contains("This race is full.")) == 2
+  })
+}
+
+test "only the host runs the lobby, and outsiders can't tell that it's there" {
+  play(() => {
+    (ann, bo) = (joined("Ann"), joined("Bo"))
+    id = gathered(bo, [ann])
+    call = each(
+      Server.lobby.set_course(id, duck_pond("D4")),
+      Server.lobby.remove_player(id, bo.send(Server.races.one(id)).racers[0].player),
+      Server.lobby.start(id),
+      Server.lobby.cancel(id),
+    )
+    expect ann.send(call) fails e and e.message == "Only the host can do that."
+    expect signed_in("admin").send(call) fails e and e.kind is :not_found
+    expect anonymous().send(call) fails e and e.kind is :signed_out
+
+    bo.send(Server.lobby.start(id))
+    expect bo.send(call) fails e and e.message == "This race has already started."
+  })
+}
+
+test "a guest can leave or be removed, but the host can't" {
+  play(() => {
+    (ann, bo, cy) = (joined("Ann"), joined("Bo"), joined("Cy"))
+    id = gathered(cy, [ann, bo])
+    players = cy.send(Server.races.one(id)).racers.map(racer => racer.player)
+    ann.send(Server.lobby.leave(id))
+    cy.send(Server.lobby.remove_player(id, players[1]))
+    expect cy.send(Server.lobby.leave(id)) fails e and e.message.contains("call the race off")
+    expect cy.send(Server.lobby.remove_player(id, players[2])) fails e
+      and e.message.contains("its host")
+    expect names(cy, id) == ["Cy"]
+    expect bo.send(Server.races.one(id)) fails e and e.kind is :not_found
+    expect cy.send(Server.lobby.start(id)) fails e and e.message.contains("two skaters")
+  })
+}
+
+test "nobody joins or slips away once the race has started" {
+  play(() => {
+    (ann, bo) = (joined("Ann"), joined("Bo"))
+    id = gathered(bo, [ann])
+    bo.send(Server.lobby.start(id))
+    expect joined("Cy").send(Server.lobby.join(code_of(bo, id))) fails e
+      and e.message.contains("started")
+    expect ann.send(Server.lobby.leave(id)) fails e and e.message.contains("started")
+  })
+}
+
+test "a bad course is refused" {
+  play(() => {
+    bo = joined("Bo")
+    id = gathered(bo, [joined("Ann")], "D4 D5")
+    for flags in ["A1", "C1", "D4 D4"] {
+      expect bo.send(Server.lobby.set_course(id, duck_pond(flags))) fails e
+        and e.message.contains("own square")
+    }
+
+    expect bo.send(Server.lobby.start(id)) fails e and e.message == "Set at least three flags."
+  })
+}
+
+test "nobody is in more than 20 unfinished races" {
+  play(() => {
+    (ann, bo) = (joined("Ann"), joined("Bo"))
+    for _ in 0..20 { _ = ann.send(Server.lobby.host("Heat")) }
+    expect ann.send(Server.lobby.host("Final")) fails e and e.message.contains("20 races")
+    expect gathered(bo, [ann]) fails e and e.message.contains("20 races")
+  })
+}

@@ -1,0 +1,50 @@
+// What the page is shown of a race.
+import server/backend { User }
+import ../share/course { Seat }
+import ./access
+import ./account
+import ./race { Player, Race, Stage }
+import ./state { State }
+
+// A skater's color doesn't go by their seat, since the host's changes whenever someone joins.
+pub data Racer { key seat: Seat, player: Player, name: Text, color: Int, is_host: Bool }
+
+pub data RaceView {
+  id: Text,
+  title: Text,
+  code: Text,
+  racers: List<Racer>,
+  my_seat: Seat,
+  stage: Stage,
+}
+
+export query one(user: User, db: State, id: Text) -> RaceView {
+  (race, my_seat) = access.as_player(db, user, id)
+  RaceView {
+    id,
+    title: race.title,
+    code: race.code,
+    racers: racers(db, race),
+    my_seat,
+    stage: race.stage,
+  }
+}
+
+fn racers(db: State, race: Race) -> List<Racer> {
+  List.filled_by(race.players.size, seat => {
+    player = race.players[seat]
+    Racer {
+      seat,
+      player,
+      name: name_of(db, player),
+      color: (seat + 1) % race.players.size,
+      is_host: player == :person(race.host_id),
+    }
+  })
+}
+
+fn name_of(db: State, player: Player) -> Text {
+  match player {
+    :person(id) => account.name_of(db, id)
+  }
+}
