@@ -63,7 +63,7 @@ pub fn Game.play(edit self, seat: Seat, move: Move) {
   require seat < @skaters.size
   claim if fails { identical(self, old self) }
   claim referee.is_same_race(old self, self)
-  claim if referee.are_apart_on_ice(old self) { referee.are_apart_on_ice(self) }
+  claim referee.skaters_stay_apart(old self, self)
   claim referee.slides_are_fair(old self, self)
   claim referee.flags_are_earned(old self, self)
   claim referee.deals_are_whole(old self, self)

@@ -14,6 +14,10 @@ pub fn are_apart_on_ice(game: Game) -> Bool {
   true
 }
 
+pub fn skaters_stay_apart(before: Game, after: Game) -> Bool {
+  are_apart_on_ice(after) or not are_apart_on_ice(before)
+}
+
 pub fn is_same_race(before: Game, after: Game) -> Bool {
   after.course == before.course and after.skaters.size == before.skaters.size
 }

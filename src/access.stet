@@ -21,13 +21,13 @@ pub fn as_host(db: State, user: User, id: Str) -> Race {
   race
 }
 
-pub fn as_guest(db: State, user: User, id: Str) -> (Race, Seat) {
-  (race, seat) = as_player(db, user, id)
+pub fn as_guest(db: State, user: User, id: Str) -> Race {
+  (race, _) = as_player(db, user, id)
   if race.host_id == user.id {
     fail calls.forbidden("You're the host, so call the race off instead.")
   }
 
-  (race, seat)
+  race
 }
 
 // Knowing a race's code is the invitation. Returns the race's id too.

@@ -1,9 +1,13 @@
 import server/access_test { Customer }
-import server/scenarios { anonymous }
+import server/scenarios { TestClient, anonymous }
 import server/two_worlds
+import ../share/game { Turn }
 import ./account { joined, signed_in }
+import ./lobby { gathered }
 import ./main { play }
 import ./people { invited }
+import ./races
+import ./racing
 
 // This fails if a user can see or change what's another's, or use what's only for staff. It finds
 // each export by itself.
@@ -45,11 +49,25 @@ fn set_up_users(name: Str) -> Customer {
   expect signed_out.post("/_calls/sign_out", "").status() == 204
   ((clerk, _), (leaver, leaver_id)) =
     (invited("clerk-{name}", :staff), invited("left-{name}", :staff))
+  friend = joined("friend-{name}")
+  set_up_races(user, friend, leaver)
   Customer {
-    people: [user],
-    staff: [copy admin, copy clerk],  // They may see every user's data.
+    people: [user, friend],
+    staff: [copy admin, copy clerk],  // lobby.tests and racing.tests keep them out of races.
     staff_only: ["/_calls/people/*"],
     refused: [(signed_out, "/_calls/account/my_name"), (clerk, only_for_admins)],
     leavers: [(leaver, admin.new_call(Server.people.set_disabled(leaver_id, true)))],
   }
+}
+
+// Sends the calls that take more than one person, which the test can't work out by itself.
+fn set_up_races(host: TestClient, friend: TestClient, leaver: TestClient) {
+  lobby_id = gathered(host, [friend, leaver])
+  friend.send(Server.lobby.leave(lobby_id))
+  first_guest = host.send(Server.races.one(lobby_id)).racers[0].player
+  host.send(Server.lobby.remove_player(lobby_id, first_guest))
+
+  id = gathered(host, [friend, leaver])
+  host.send(Server.lobby.start(id))
+  friend.send(Server.racing.make_move(id, Turn {}, :offer(2, 1)))
 }

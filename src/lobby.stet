@@ -40,9 +40,9 @@ export mutation join(user: User, edit db: State, code: Text) -> Text {
 }
 
 export mutation leave(user: User, edit db: State, id: Text) {
-  var (race, seat) = access.as_guest(db, user, id)
+  var race = access.as_guest(db, user, id)
   check_not_started(race)
-  race.players.remove(seat)
+  race.remove_player(:person(user.id))
   db.races.put(id, race)
 }
 
@@ -50,7 +50,7 @@ export mutation remove_player(user: User, edit db: State, id: Text, player: Play
   var race = access.as_host(db, user, id)
   check_not_started(race)
   if player == :person(race.host_id) { fail calls.invalid("A race needs its host.") }
-  race.players.retain(other => other != player)
+  race.remove_player(player)
   db.races.put(id, race)
 }
 

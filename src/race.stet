@@ -15,7 +15,9 @@ pub data Race {
   host_id: Text,
   players: List<Player>,  // by seat
   stage: Stage,
-} where 1 <= players.size <= max_skaters
+}
+  where 1 <= players.size <= max_skaters
+    and (if stage is :started(game) { game.skaters.size == players.size } else { true })
 
 pub fn Race.new(title: Title, code: Str, host_id: Str, course: Course) -> Race {
   Race { title, code, host_id, players: [:person(host_id)], stage: :lobby(course) }
@@ -23,7 +25,13 @@ pub fn Race.new(title: Title, code: Str, host_id: Str, course: Course) -> Race {
 
 pub fn Race.seat_of(self, user_id: Str) -> Seat? { @players.find(:person(user_id)) }
 
+pub fn Race.game(self) -> Game? {
+  if @stage is :started(game) { game } else { none }
+}
+
 pub fn Race.is_over(self) -> Bool { @stage is :started(game) and game.is_over() }
 
 // The host has chosen where the flags are, so they skate last.
 pub fn Race.add_player(edit self, player: Player) { @players.insert(@players.size - 1, player) }
+
+pub fn Race.remove_player(edit self, player: Player) { @players.retain(other => other != player) }

@@ -3,7 +3,10 @@
 import server/members
 import server/saved_state
 import server/store
+import ../share/game { Game }
+import ../share/referee
 import ./race { Race }
+import ./race_rules
 import ./roles { Role }
 
 // A form shows the message that follows each `where`.
@@ -64,7 +67,82 @@ pub State is saved_state.Stored {
       only_own_name or tx.role >= Role.staff.rank(),
     )
 
-    only_hosts = races.all_new_values(before.races, race => race.host_id, id => id == tx.user_id)
-    tx.guard_rule("nobody hosts a race in someone else's name", only_hosts)
+    lobby_holds = races.all_changes(
+      before.races,
+      (_, was, now) => race_rules.only_host_runs_lobby(was, now, tx.user_id),
+    )
+    kept_lobby = tx.keeps_rule("only the host runs the lobby", lobby_holds)
+    proved require kept_lobby
+
+    seating_holds = races.all_changes(
+      before.races,
+      (_, was, now) => race_rules.guests_seat_only_themselves(was, now, tx.user_id),
+    )
+    tx.guard_rule("only the host adds or removes someone else", seating_holds)
+
+    start_holds =
+      races.all_changes(before.races, (_, was, now) => race_rules.starts_level(was, now))
+    kept_start = tx.keeps_rule("everyone starts level", start_holds)
+    proved require kept_start
+
+    lineup_holds =
+      races.all_changes(before.races, (_, was, now) => race_rules.keeps_lineup(was, now))
+    kept_lineup = tx.keeps_rule("a started race keeps its players and flags", lineup_holds)
+    proved require kept_lineup
+
+    consent_holds = races.all_changes(
+      before.races,
+      (_, was, now) => race_rules.acts_only_for_self(was, now, tx.user_id),
+    )
+    kept_consent = tx.keeps_rule("nobody acts for another player", consent_holds)
+    proved require kept_consent
+
+    kept_apart = tx.keeps_rule(
+      "skaters stay apart, on the ice",
+      in_each_game(before, after, referee.skaters_stay_apart),
+    )
+    proved require kept_apart
+
+    kept_slides = tx.keeps_rule(
+      "a slide is made in turn, to the last free square",
+      in_each_game(before, after, referee.slides_are_fair),
+    )
+    proved require kept_slides
+
+    kept_flags = tx.keeps_rule(
+      "a flag is collected by stopping on it",
+      in_each_game(before, after, referee.flags_are_earned),
+    )
+    proved require kept_flags
+
+    kept_coins =
+      tx.keeps_rule("no coin is made or lost", in_each_game(before, after, referee.coins_are_kept))
+    proved require kept_coins
+
+    kept_deals = tx.keeps_rule(
+      "a deal pays and freezes together",
+      in_each_game(before, after, referee.deals_are_whole),
+    )
+    proved require kept_deals
+
+    kept_frozen = tx.keeps_rule(
+      "a frozen skater sits out one turn",
+      in_each_game(before, after, referee.frozen_skaters_stay),
+    )
+    proved require kept_frozen
+
+    kept_offers = tx.keeps_rule(
+      "offers lapse when either skater moves",
+      in_each_game(before, after, referee.offers_lapse),
+    )
+    proved require kept_offers
+
+    kept_result =
+      tx.keeps_rule("a result stands", in_each_game(before, after, referee.result_stands))
+    proved require kept_result
   }
+}
+
+fn in_each_game(before: State, after: State, rule: fn(Game, Game) -> Bool) -> Bool {
+  after.races.all_changes(before.races, (_, was, now) => race_rules.on_ice(was, now, rule))
 }

@@ -1,24 +1,145 @@
 // These tests break each rule in `State.rules` on purpose. The mutations never do, so nothing else
 // would notice if a rule were weakened or removed.
+import ../share/game { Offer, Turn, game_with }
+import ../share/pond { at, squares }
 import ./lobby { duck_pond }
 
-// Returns the name of the first rule that this edit would break, or "" if it's allowed.
-fn broken_by(user_id: Str, role: Int = 0, make_edit: fn(edit State)) -> Text {
-  before = State {}
-  var after = copy before, tx = saved_state.fake_tx(user_id, Moment.epoch(), role)
-  make_edit(edit after)
+// Returns the name of the first rule that a change would break, or "" if it's allowed.
+fn broken_by(user_id: Str, before: State, after: State, role: Int = 0) -> Text {
+  var tx = saved_state.fake_tx(user_id, Moment.epoch(), role)
   saved_state.run_rules(before, after, edit tx)
   if tx.broken_rule is some(rule) { "{rule.text()}" } else { "" }
 }
 
-test "only staff can set someone else's name" {
-  expect broken_by("ann", db => db.names.put("ann", "Ann")) == ""
-  expect broken_by("bo", db => db.names.put("ann", "Ann")).contains("only staff")
-  expect broken_by("bo", Role.staff.rank(), db => db.names.put("ann", "Ann")) == ""
+fn verdict(user_id: Str, was: Race?, now: Race?) -> Text {
+  var before = State {}
+  if was is some(race) { before.races.put("1", race) }
+  var after = copy before
+  if now is some(race) { after.races.put("1", race) } else { after.races.remove("1") }
+  broken_by(user_id, before, after)
 }
 
-test "nobody hosts a race in someone else's name" {
-  anns = Race("Cup", "CODE", "ann", duck_pond("D4"))
-  expect broken_by("ann", db => db.races.put("1", anns)) == ""
-  expect broken_by("bo", db => db.races.put("1", anns)).contains("nobody hosts")
+// Bo is the host, and Ann has the first seat.
+fn sample_lobby() -> Race {
+  var race = Race("Cup", "CODE", "bo", duck_pond("C4 D4 D2"))
+  race.add_player(:person("ann"))
+  race
+}
+
+fn started(game: Game) -> Race { Race { ..sample_lobby(), stage: :started(game) } }
+
+fn verdict_on_ice(user_id: Str, was: Game, make_edit: fn(edit Game)) -> Text {
+  var now = copy was
+  make_edit(edit now)
+  verdict(user_id, started(was), started(now))
+}
+
+// Moves Ann and ends her turn, with none of the game's own checks.
+fn force_slide(edit game: Game, to: Str, flags: Str = "") {
+  game.skaters[0].square = at(to)
+  game.skaters[0].flags.extend(squares(flags))
+  game.turn = Turn { seat: 1 }
+}
+
+const anns_offer = Offer { payer: 0, paid: 1, price: 3, round: 1 }
+
+fn bargaining() -> Game { Game { ..game_with("A4 E4"), offers: [anns_offer] } }
+
+fn force_deal(edit game: Game, taken: Int, given: Int, freezes: Bool = true) {
+  game.skaters[0].coins -= taken
+  game.skaters[1].coins += given
+  game.skaters[1].is_frozen = freezes
+  game.offers.clear()
+}
+
+test "only staff can set someone else's name" {
+  before = State {}
+  var after = copy before
+  after.names.put("ann", "Ann")
+  expect broken_by("ann", before, after) == ""
+  expect broken_by("bo", before, after).contains("only staff")
+  expect broken_by("bo", before, after, Role.staff.rank()) == ""
+}
+
+test "only the host runs the lobby" {
+  lobby = sample_lobby()
+  (was, now): (Race?, Race?) = each(
+    (none, lobby),
+    (lobby, none),
+    (lobby, Race { ..lobby, stage: :lobby(duck_pond("D4")) }),
+    (lobby, Race { ..lobby, players: [:person("ann")] }),
+    (lobby, Race { ..lobby, players: [:person("ann"), :person("cy"), :person("bo")] }),
+    (lobby, started(Game(duck_pond("C4 D4 D2"), 2))),
+  )
+  expect verdict("bo", was, now) == ""
+  expect verdict("ann", was, now).contains("only the host")
+}
+
+test "a race starts level, and then keeps its players and its flags" {
+  race = started(game_with("A4 E4"))
+  expect verdict("bo", sample_lobby(), race).contains("starts level")
+  expect verdict("bo", race, none).contains("keeps its players")
+  expect verdict("bo", race, Race { ..race, players: race.players.reversed() })
+    .contains("keeps its players")
+  expect verdict("bo", race, started(game_with("A4 E4", "D4"))).contains("keeps its players")
+}
+
+test "a slide is made in turn, to the last free square" {
+  game = game_with("A4 E4", "D2")
+  expect verdict_on_ice("ann", game, now => force_slide(edit now, "D4")) == ""
+  expect verdict_on_ice("bo", game, now => force_slide(edit now, "D4")).contains("acts for another")
+  expect verdict_on_ice("ann", game, now => force_slide(edit now, each("E4", "A1")))
+    .contains("apart")
+  expect verdict_on_ice("ann", game, now => force_slide(edit now, each("C4", "G4", "E1")))
+    .contains("last free")
+  expect verdict_on_ice("ann", game, now => { now.skaters[0].square = at("D4") })
+    .contains("in turn")
+  expect verdict_on_ice("bo", game, now => {
+    now.skaters[1].square = at("G4")
+    now.turn.round = 2
+  }).contains("in turn")
+}
+
+test "a flag is collected by stopping on it" {
+  game = game_with("A4 E4")
+  expect verdict_on_ice("ann", game, now => force_slide(edit now, "D4", "D4")) == ""
+  expect verdict_on_ice("ann", game, now => force_slide(edit now, "D4", each("", "C4 D4")))
+    .contains("stopping on it")
+}
+
+test "a deal pays and freezes together, and takes both sides" {
+  game = bargaining()
+  expect verdict_on_ice("bo", game, now => force_deal(edit now, 3, 3)) == ""
+  expect verdict_on_ice("ann", game, now => force_deal(edit now, 3, 3)).contains("acts for another")
+  expect verdict_on_ice("bo", game, now => force_deal(edit now, 3, 3, freezes: false)) != ""
+  expect verdict_on_ice("bo", game, now => force_deal(edit now, 4, 4)) != ""
+  expect verdict_on_ice("bo", game, now => force_deal(edit now, 0, 0)).contains("together")
+  expect verdict_on_ice("bo", game, now => force_deal(edit now, 0, 3)).contains("made or lost")
+  expect verdict_on_ice("bo", game, now => { now.offers[0].price = 9 }).contains("acts for another")
+}
+
+test "a frozen skater sits out one turn" {
+  var game = game_with("A4 E4", "D2")
+  game.skaters[0].is_frozen = true
+  expect verdict_on_ice("ann", game, now => { now.skaters[0].is_frozen = false })
+    .contains("sits out")
+  expect verdict_on_ice("ann", game, now => { now.turn.seat = 1 }).contains("sits out")
+  expect verdict_on_ice("ann", game, now => {
+    force_slide(edit now, "D4")
+    now.skaters[0].is_frozen = false
+  }).contains("sits out")
+}
+
+test "offers lapse when either skater moves" {
+  offer = each(anns_offer, Offer { ..anns_offer, payer: 1, paid: 0 })
+  game = Game { ..bargaining(), offers: [offer] }
+  expect verdict_on_ice("ann", game, now => force_slide(edit now, "D4", "D4"))
+    .contains("offers lapse")
+}
+
+test "a result stands" {
+  var game = game_with("A4 E4")
+  game.skaters[1].flags = squares("C4 D4 D2")
+  expect verdict_on_ice("ann", game, now => force_slide(edit now, "D4", "D4"))
+    .contains("result stands")
 }

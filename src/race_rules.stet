@@ -1,0 +1,62 @@
+// The tests that `State.rules` makes of each race that changes. A race is none before it's added,
+// and after it's removed. The rules of the ice itself are in share/referee.stet.
+import ../share/game { Game }
+import ../share/referee
+import ./race { Player, Race }
+
+// Whether `rule` holds for a change to a race that's under way.
+pub fn on_ice(before: Race?, after: Race?, rule: fn(Game, Game) -> Bool) -> Bool {
+  :started(was) = before?.stage else return true
+  after?.stage is :started(now) and rule(was, now)
+}
+
+pub fn only_host_runs_lobby(before: Race?, after: Race?, user_id: Str) -> Bool {
+  was = before else return after is none or after?.host_id == user_id
+  if was.stage is :started(_) or was.host_id == user_id { return true }
+
+  now = after else return false
+  now == Race { ..was, players: now.players }
+}
+
+pub fn guests_seat_only_themselves(before: Race?, after: Race?, user_id: Str) -> Bool {
+  (some(was), some(now)) = (before, after) else return true
+  was.host_id == user_id
+    or (has_all_others(now.players, was.players, user_id)
+      and has_all_others(was.players, now.players, user_id))
+}
+
+fn has_all_others(players: [Player], wanted: [Player], user_id: Str) -> Bool {
+  for player in wanted {
+    if player != :person(user_id) and not players.has(player) { return false }
+  }
+
+  true
+}
+
+pub fn starts_level(before: Race?, after: Race?) -> Bool {
+  now = after else return true
+  :started(game) = now.stage else return true
+  match before?.stage {
+    :lobby(course) => game == Game(course, now.players.size)
+    :started(_) => true
+    none => false
+  }
+}
+
+pub fn keeps_lineup(before: Race?, after: Race?) -> Bool {
+  on_ice(before, after, referee.is_same_race)
+    and (before?.stage is not :started(_) or after?.players == before?.players)
+}
+
+pub fn acts_only_for_self(before: Race?, after: Race?, user_id: Str) -> Bool {
+  race = before else return true
+  own_seat = race.players.find(:person(user_id))
+  for seat in 0..race.players.size {
+    if own_seat == seat { continue }
+    if not on_ice(before, after, (was, now) => referee.leaves_alone(was, now, seat)) {
+      return false
+    }
+  }
+
+  true
+}
