@@ -31,3 +31,14 @@ The brief is silent on each of these, so the answer here is ours.
 - A frozen skater stays on their square until their next turn has passed, even if they leave the race.
 - An offer lapses when either skater moves.
 - Coins are never made or lost, and nobody owes any.
+
+## Other rules
+- A race has two to six skaters. Guests skate in the order that they joined, and the host skates last, having chosen where the flags are.
+- A course has 3 to 20 flags. Most have to be away from the bank, and none can be on any of the six starting squares.
+- Someone whom the host removes can join again with the code.
+- Nobody can be in more than 20 unfinished races.
+- A diagonal slide can pass between two skaters who touch at a corner.
+- The rival can answer an offer once with a higher price, which the payer can then accept or decline.
+- An offer also lapses once the turn that it would buy has passed, when the rival takes another deal, when either side leaves, or when the payer can no longer afford it. Nobody can be offered coins for a turn after the thaw.
+- A turn lasts 45 seconds, 2 minutes or a day, as the host chooses. A skater who runs out of time stands still. A deal restarts the payer's clock, and a frozen turn passes by itself in 2 seconds.
+- Someone who leaves a started race stays on the ice as a snowman, and can't win. If only one skater is left, they win.

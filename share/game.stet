@@ -64,6 +64,8 @@ pub fn Game.play(edit self, seat: Seat, move: Move) {
   claim if fails { identical(self, old self) }
   claim referee.is_same_race(old self, self)
   claim referee.skaters_stay_apart(old self, self)
+  claim referee.turns_go_round(old self, self)
+  claim @turn == old @turn or seat == old @turn.seat
   claim referee.slides_are_fair(old self, self)
   claim referee.flags_are_earned(old self, self)
   claim referee.deals_are_whole(old self, self)

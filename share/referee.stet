@@ -22,6 +22,24 @@ pub fn is_same_race(before: Game, after: Game) -> Bool {
   after.course == before.course and after.skaters.size == before.skaters.size
 }
 
+// The turn passes to the next skater who is still racing, and skips nobody else.
+pub fn turns_go_round(before: Game, after: Game) -> Bool {
+  (from, to) = (before.turn, after.turn)
+  if to == from { return true }
+
+  wraps = to.seat <= from.seat
+  to.round == from.round + (if wraps { 1 } else { 0 })
+    and each_skater(before, after, (seat, _, now) => {
+      is_skipped = if wraps {
+        seat > from.seat or seat < to.seat
+      } else {
+        from.seat < seat < to.seat
+      }
+
+      if seat == to.seat { not now.has_left } else { now.has_left or not is_skipped }
+    })
+}
+
 // A skater moves only on their own turn, which that ends, and only to the last free square.
 pub fn slides_are_fair(before: Game, after: Game) -> Bool {
   pond = before.course.pond

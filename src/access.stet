@@ -21,15 +21,6 @@ pub fn as_host(db: State, user: User, id: Str) -> Race {
   race
 }
 
-pub fn as_guest(db: State, user: User, id: Str) -> Race {
-  (race, _) = as_player(db, user, id)
-  if race.host_id == user.id {
-    fail calls.forbidden("You're the host, so call the race off instead.")
-  }
-
-  race
-}
-
 // Knowing a race's code is the invitation. Returns the race's id too.
 pub fn by_code(db: State, code: Str) -> (Text, Race) {
   db.races.find(it => it.code, codes.tidy(code))

@@ -2,7 +2,7 @@
 import calls
 import server/backend { After, Tx, User }
 import ../share/course { Course, max_skaters }
-import ../share/game { Game }
+import ../share/pace { Pace }
 import ./access
 import ./codes
 import ./race { Player, Race, Title }
@@ -32,7 +32,7 @@ export mutation join(user: User, edit db: State, code: Text) -> Text {
   var (id, race) = access.by_code(db, code)
   if race.seat_of(user.id) is none {
     check_can_enter(db, user)
-    seat_player(edit race, :person(user.id))
+    race.add_player(:person(user.id))
     db.races.put(id, race)
   }
 
@@ -40,23 +40,20 @@ export mutation join(user: User, edit db: State, code: Text) -> Text {
 }
 
 export mutation leave(user: User, edit db: State, id: Text) {
-  var race = access.as_guest(db, user, id)
-  check_not_started(race)
+  var (race, _) = access.as_player(db, user, id)
   race.remove_player(:person(user.id))
   db.races.put(id, race)
 }
 
 export mutation remove_player(user: User, edit db: State, id: Text, player: Player) {
   var race = access.as_host(db, user, id)
-  check_not_started(race)
-  if player == :person(race.host_id) { fail calls.invalid("A race needs its host.") }
   race.remove_player(player)
   db.races.put(id, race)
 }
 
 export mutation set_course(user: User, edit db: State, id: Text, course: Course) {
   race = access.as_host(db, user, id)
-  check_not_started(race)
+  race.check_not_started()
   if not course.has_room_for_flags() {
     fail calls.invalid("Each flag needs its own square of ice, where nobody starts.")
   }
@@ -64,23 +61,21 @@ export mutation set_course(user: User, edit db: State, id: Text, course: Course)
   db.races.put(id, Race { ..race, stage: :lobby(course) })
 }
 
-export mutation start(user: User, edit db: State, id: Text) {
+export mutation set_pace(user: User, edit db: State, id: Text, pace: Pace) {
   race = access.as_host(db, user, id)
-  :lobby(course) = race.stage else fail already_started()
-  if race.players.size < 2 { fail calls.invalid("A race needs at least two skaters.") }
-  if course.problem() is some(problem) { fail calls.invalid(problem) }
-  db.races.put(id, Race { ..race, stage: :started(Game(course, race.players.size)) })
+  race.check_not_started()
+  db.races.put(id, Race { ..race, pace })
+}
+
+export mutation start(user: User, edit db: State, edit tx: Tx, id: Text) {
+  var race = access.as_host(db, user, id)
+  race.start(tx.now)
+  db.races.put(id, race)
 }
 
 export mutation cancel(user: User, edit db: State, id: Text) {
-  check_not_started(access.as_host(db, user, id))
+  access.as_host(db, user, id).check_not_started()
   db.races.remove(id)
-}
-
-fn seat_player(edit race: Race, player: Player) {
-  check_not_started(race)
-  if race.players.size == max_skaters { fail calls.invalid("This race is full.") }
-  race.add_player(player)
 }
 
 fn check_can_enter(db: State, user: User) {
@@ -88,9 +83,3 @@ fn check_can_enter(db: State, user: User) {
     fail calls.invalid("You're in {max_open_races} races already. Finish or leave one first.")
   }
 }
-
-fn check_not_started(race: Race) {
-  if race.stage is :started(_) { fail already_started() }
-}
-
-fn already_started() -> calls.CallError { calls.invalid("This race has already started.") }

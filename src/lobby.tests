@@ -52,6 +52,7 @@ test "only the host runs the lobby, and outsiders can't tell that it's there" {
     call = each(
       Server.lobby.set_course(id, duck_pond("D4")),
       Server.lobby.remove_player(id, bo.send(Server.races.one(id)).racers[0].player),
+      Server.lobby.set_pace(id, :daily),
       Server.lobby.start(id),
       Server.lobby.cancel(id),
     )
@@ -71,7 +72,7 @@ test "a guest can leave or be removed, but the host can't" {
     players = cy.send(Server.races.one(id)).racers.map(racer => racer.player)
     ann.send(Server.lobby.leave(id))
     cy.send(Server.lobby.remove_player(id, players[1]))
-    expect cy.send(Server.lobby.leave(id)) fails e and e.message.contains("call the race off")
+    expect cy.send(Server.lobby.leave(id)) fails e and e.message.contains("its host")
     expect cy.send(Server.lobby.remove_player(id, players[2])) fails e
       and e.message.contains("its host")
     expect names(cy, id) == ["Cy"]

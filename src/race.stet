@@ -1,6 +1,11 @@
 // A race as it's saved: who is in it, and the game once it has started.
+import calls
 import ../share/course { Course, Seat, max_skaters }
-import ../share/game { Game }
+import ../share/game { Game, Move, Turn }
+import ../share/pace { Pace }
+
+// A frozen skater's turn lasts just long enough for everyone to see it go by.
+const frozen_turn_time = 2s
 
 pub type Title = Text
   where not it.is_blank() and it.char_count() <= 40, "Name the race, in up to 40 characters."
@@ -15,6 +20,8 @@ pub data Race {
   host_id: Text,
   players: List<Player>,  // by seat
   stage: Stage,
+  pace: Pace = :steady,
+  turn_ends: Moment = Moment.epoch(),
 }
   where 1 <= players.size <= max_skaters
     and (if stage is :started(game) { game.skaters.size == players.size } else { true })
@@ -32,6 +39,50 @@ pub fn Race.game(self) -> Game? {
 pub fn Race.is_over(self) -> Bool { @stage is :started(game) and game.is_over() }
 
 // The host has chosen where the flags are, so they skate last.
-pub fn Race.add_player(edit self, player: Player) { @players.insert(@players.size - 1, player) }
+pub fn Race.add_player(edit self, player: Player) {
+  @check_not_started()
+  if @players.size == max_skaters { fail calls.invalid("This race is full.") }
+  @players.insert(@players.size - 1, player)
+}
 
-pub fn Race.remove_player(edit self, player: Player) { @players.retain(other => other != player) }
+pub fn Race.remove_player(edit self, player: Player) {
+  @check_not_started()
+  if player == :person(@host_id) {
+    fail calls.invalid("A race needs its host, so call it off instead.")
+  }
+
+  if @players.find(player) is some(seat) { @players.remove(seat) }
+}
+
+pub fn Race.check_not_started(self) {
+  if @stage is :started(_) { fail already_started() }
+}
+
+fn already_started() -> calls.CallError { calls.invalid("This race has already started.") }
+
+pub fn Race.start(edit self, now: Moment) {
+  :lobby(course) = @stage else fail already_started()
+  if @players.size < 2 { fail calls.invalid("A race needs at least two skaters.") }
+  if course.problem() is some(problem) { fail calls.invalid(problem) }
+  @stage = :started(Game(course, @players.size))
+  @turn_ends = now + @pace.turn_time
+}
+
+pub fn Race.is_turn_open(self, turn: Turn, now: Moment) -> Bool {
+  @game()?.turn == turn and now < @turn_ends
+}
+
+pub fn Race.play(edit self, seat: Seat, move: Move, now: Moment) {
+  before = @game() else fail calls.invalid("This race hasn't started yet.")
+  var game = copy before
+  game.play(seat, move) catch refusal { fail calls.invalid(refusal.message) }
+
+  // A deal restarts the clock too. Otherwise a rival could accept at the last second, and be paid
+  // for a slide that there's no time to make.
+  if game.turn != before.turn or (move is :accept(offer) and offer.involves(game.turn.seat)) {
+    is_frozen = game.skaters[game.turn.seat].is_frozen
+    @turn_ends = now + if is_frozen { frozen_turn_time } else { @pace.turn_time }
+  }
+
+  @stage = :started(game)
+}

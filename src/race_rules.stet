@@ -60,3 +60,12 @@ pub fn acts_only_for_self(before: Race?, after: Race?, user_id: Str) -> Bool {
 
   true
 }
+
+pub fn turn_is_not_cut_short(before: Race?, after: Race?, user_id: Str, time: Moment) -> Bool {
+  race = before else return true
+  on_ice(before, after, (was, now) => {
+    now.turn == was.turn
+      or time >= race.turn_ends
+      or race.players.find(:person(user_id)) == was.turn.seat
+  })
+}

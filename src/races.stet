@@ -1,6 +1,7 @@
 // What the page is shown of a race.
 import server/backend { User }
 import ../share/course { Seat }
+import ../share/pace { Pace }
 import ./access
 import ./account
 import ./race { Player, Race, Stage }
@@ -16,6 +17,8 @@ pub data RaceView {
   racers: List<Racer>,
   my_seat: Seat,
   stage: Stage,
+  pace: Pace,
+  turn_ends: Moment,
 }
 
 export query one(user: User, db: State, id: Text) -> RaceView {
@@ -27,6 +30,8 @@ export query one(user: User, db: State, id: Text) -> RaceView {
     racers: racers(db, race),
     my_seat,
     stage: race.stage,
+    pace: race.pace,
+    turn_ends: race.turn_ends,
   }
 }
 

@@ -26,11 +26,13 @@ pub data RaceIndexes {
   code: store.Index<Text>,
   open: store.Index<Text>,
   finished: store.Index<Text>,
+  due: store.Due,
 }
 
 pub RaceIndexes is store.Indexes<Text, Race> {
   fn add_keys(edit self, _id: Text, race: Race) {
     @code.add_unique(race.code)
+    if race.stage is :started(game) and not game.is_over() { @due.add(race.turn_ends) }
     for player in race.players {
       :person(id) = player
       if race.is_over() { @finished.add(id) } else { @open.add(id) }
@@ -96,6 +98,17 @@ pub State is saved_state.Stored {
     )
     kept_consent = tx.keeps_rule("nobody acts for another player", consent_holds)
     proved require kept_consent
+
+    time_holds = races.all_changes(
+      before.races,
+      (_, was, now) => race_rules.turn_is_not_cut_short(was, now, tx.user_id, tx.now),
+    )
+    kept_time = tx.keeps_rule("nobody loses a turn before its time is up", time_holds)
+    proved require kept_time
+
+    kept_order =
+      tx.keeps_rule("turns go round in order", in_each_game(before, after, referee.turns_go_round))
+    proved require kept_order
 
     kept_apart = tx.keeps_rule(
       "skaters stay apart, on the ice",

@@ -26,7 +26,9 @@ fn sample_lobby() -> Race {
   race
 }
 
-fn started(game: Game) -> Race { Race { ..sample_lobby(), stage: :started(game) } }
+fn started(game: Game) -> Race {
+  Race { ..sample_lobby(), stage: :started(game), turn_ends: Moment.epoch() + 1ms }
+}
 
 fn verdict_on_ice(user_id: Str, was: Game, make_edit: fn(edit Game)) -> Text {
   var now = copy was
@@ -94,10 +96,7 @@ test "a slide is made in turn, to the last free square" {
     .contains("last free")
   expect verdict_on_ice("ann", game, now => { now.skaters[0].square = at("D4") })
     .contains("in turn")
-  expect verdict_on_ice("bo", game, now => {
-    now.skaters[1].square = at("G4")
-    now.turn.round = 2
-  }).contains("in turn")
+  expect verdict_on_ice("bo", game, now => { now.skaters[1].square = at("G4") }).contains("in turn")
 }
 
 test "a flag is collected by stopping on it" {
@@ -142,4 +141,18 @@ test "a result stands" {
   game.skaters[1].flags = squares("C4 D4 D2")
   expect verdict_on_ice("ann", game, now => force_slide(edit now, "D4", "D4"))
     .contains("result stands")
+}
+
+test "nobody loses a turn before its time is up, or is skipped" {
+  game = game_with("A4 E4")
+  passed = started(Game { ..game, turn: Turn { seat: 1 } })
+  expect verdict(each("", "bo"), started(game), passed).contains("its time is up")
+  expect verdict("", Race { ..started(game), turn_ends: Moment.epoch() }, passed) == ""
+  expect verdict_on_ice("ann", game, now => { now.turn.round = 2 }).contains("in order")
+}
+
+test "nobody slides in a turn that someone else has let run out" {
+  overdue = Race { ..started(game_with("A4 E4")), turn_ends: Moment.epoch() }
+  jumped_in = started(Game { ..game_with("A4 G4"), turn: Turn { seat: 1 } })
+  expect verdict("bo", overdue, jumped_in).contains("in turn")
 }
