@@ -21,6 +21,10 @@ pub fn as_host(db: State, user: User, id: Str) -> Race {
   race
 }
 
+pub fn open_race_ids(db: State, user: User) -> List<Text> {
+  db.races.all_with_key(it => it.open, user.id).reversed().keys()
+}
+
 // Knowing a race's code is the invitation. Returns the race's id too.
 pub fn by_code(db: State, code: Str) -> (Text, Race) {
   db.races.find(it => it.code, codes.tidy(code))

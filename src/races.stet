@@ -1,10 +1,11 @@
 // What the page is shown of a race.
 import server/backend { User }
 import ../share/course { Seat }
+import ../share/game { Game }
 import ../share/pace { Pace }
 import ./access
 import ./account
-import ./race { Player, Race, Stage }
+import ./race { Player, Race }
 import ./state { State }
 
 // A skater's color doesn't go by their seat, since the host's changes whenever someone joins.
@@ -16,7 +17,8 @@ pub data RaceView {
   code: Text,
   racers: List<Racer>,
   my_seat: Seat,
-  stage: Stage,
+  has_started: Bool,
+  game: Game,  // Before the start, this is how it would begin.
   pace: Pace,
   turn_ends: Moment,
 }
@@ -29,10 +31,19 @@ export query one(user: User, db: State, id: Text) -> RaceView {
     code: race.code,
     racers: racers(db, race),
     my_seat,
-    stage: race.stage,
+    has_started: race.stage is :started(_),
+    game: match race.stage {
+      :lobby(course) => Game(course, race.players.size)
+      :started(game) => game
+    },
     pace: race.pace,
     turn_ends: race.turn_ends,
   }
+}
+
+// The user's unfinished races, newest first.
+export query open(user: User, db: State) -> List<RaceView> {
+  access.open_race_ids(db, user).map(id => one(user, db, id))
 }
 
 fn racers(db: State, race: Race) -> List<Racer> {

@@ -12,10 +12,7 @@ with scenarios
 // Someone in a race, who calls the server as their page would.
 pub data Entrant { client: TestClient, race_id: Text }
 
-pub fn Entrant.game(self) -> Game {
-  :started(game) = @client.send(Server.races.one(@race_id)).stage else panic("not started")
-  game
-}
+pub fn Entrant.game(self) -> Game { @client.send(Server.races.one(@race_id)).game }
 
 pub fn Entrant.make(self, move: Move) {
   @client.send(Server.racing.make_move(@race_id, @game().turn, move))

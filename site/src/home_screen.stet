@@ -1,17 +1,80 @@
-// The first screen, where someone hosts a race.
-import ../../src/account
+// The first screen has the races that someone is in, and the ways to get into another.
+import router
 import ../../src/lobby
-import ./layout { Field, Layout }
+import ../../src/races { RaceView }
+import ./ice { Ice }
+import ./layout { Field, Shell }
+import ./pieces { Flags, Skaters }
+import ./wording
 
-view HomeScreen() at "/" in Layout {
-  live name = await Server.account.my_name()
+view HomeScreen() at "/" in Shell {
+  live open_races = await Server.races.open()
 
-  <header>
-    <h1>{@name}</h1>
-    <button on.click={Server.sign_out("/")}>"Sign out"</button>
-  </header>
-  <form on.submit={_ = await Server.lobby.host(form)}>
-    <Field label="Race name" name="title" required/>
-    <button class="primary">"Host a race"</button>
+  <main class="flow">
+    <h1>"Your races"</h1>
+    if @open_races.is_empty() {
+      <p class="empty">"The ice is empty. Host a race, or join one with a friend's code."</p>
+    } else {
+      <ul class="race-cards">
+        for race in @open_races key race.id { <RaceCard race={race}/> }
+      </ul>
+    }
+    <div class="columns">
+      <HostForm/>
+      <CodeForm/>
+    </div>
+  </main>
+}
+
+view RaceCard(race: RaceView) {
+  live is_my_turn = race.has_started and race.game.may_slide(race.my_seat)
+
+  <li>
+    <a class="card race-card" href="/races/{race.id}">
+      <Ice pond={race.game.course.pond} aria-hidden="true">
+        <Flags game={race.game} racers={race.racers} viewer={race.my_seat}/>
+        <Skaters game={race.game} racers={race.racers}/>
+      </Ice>
+      <h2>{race.title}</h2>
+      <small class="muted">{wording.list(race.racers.map(racer => racer.name))}</small>
+      <span class="badge" class.primary={@is_my_turn}>{wording.status(race)}</span>
+    </a>
+  </li>
+}
+
+view HostForm() {
+  <form
+    class="card"
+    on.submit={
+      id = await Server.lobby.host(form)
+      router.push("/races/{id}")
+    }
+  >
+    <hgroup>
+      <h2>"Host a race"</h2><p>"You set the flags, and invite up to five friends."</p>
+    </hgroup>
+    <Field label="Race name" name="title" placeholder="The Friday Freeze" required/>
+    <button class="primary">"Set the flags"</button>
+  </form>
+}
+
+view CodeForm() {
+  <form
+    class="card"
+    on.submit={
+      id = await Server.lobby.join(form)
+      router.push("/races/{id}")
+    }
+  >
+    <hgroup><h2>"Join a race"</h2><p>"Your host has a code for you."</p></hgroup>
+    <Field
+      label="Race code"
+      name="code"
+      placeholder="ABCD-2345"
+      required
+      autocomplete="off"
+      autocapitalize="characters"
+    />
+    <button>"Join the race"</button>
   </form>
 }

@@ -1,0 +1,32 @@
+import test_tabs { css, open_tab }
+import server/scenarios { becomes_true }
+import ./account { join_by_form }
+import ./lobby { gathered }
+import ./main { play }
+import ./racing { three_racing }
+
+with scenarios
+
+test "a newcomer has no races, and is told if a code is wrong" with test_tabs {
+  play(() => {
+    _ = three_racing()
+    tab = open_tab("/")
+    join_by_form(tab, "Di")
+    expect tab.has_text(css(".empty"), "The ice is empty.")
+    tab.type("Race code", "ABCD-2345")
+    tab.click("Join the race")
+    expect tab.is_visible("No race has that code. Check it with your host.")
+  })
+}
+
+test "the home screen follows whose turn it is in each race" with test_tabs {
+  play(() => {
+    (ann, bo, _) = three_racing()
+    _ = gathered(bo.client, [])
+    tab = bo.client.open_tab("/")
+    expect tab.texts(css(".race-card small")) == ["Bo", "Ann, Bo and Cy"]
+    expect tab.texts(css(".race-card .badge")) == ["Waiting to start", "Ann's turn"]
+    ann.make(:stand)
+    expect becomes_true(1s, () => tab.is_visible("Your turn"))
+  })
+}
