@@ -37,6 +37,12 @@ pub fn can_hold_flag(pond: Pond, square: Square) -> Bool {
   pond.is_ice(square)
 }
 
+// Plants a flag on the square, or pulls up the one that's there. Returns none if there are no more.
+pub fn Course.toggled(self, square: Square) -> Course? {
+  flags = if @flags.has(square) { @flags.filter(flag => flag != square) } else { @flags + [square] }
+  if flags.size <= max_flags { Course { pond: @pond, flags } } else { none }
+}
+
 pub fn Course.has_room_for_flags(self) -> Bool {
   @flags.all(flag => can_hold_flag(@pond, flag) and @flags.count(other => other == flag) == 1)
 }

@@ -1,6 +1,7 @@
 @import "stet/look";
 @import "./styles/pond.css";
 @import "./styles/home.css";
+@import "./styles/race.css";
 
 @palette { color: #1769b5; gray: cool }
 

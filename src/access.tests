@@ -17,6 +17,7 @@ test "each route keeps users apart" with scenarios {
     :shared("/_calls/account/join"),
     :shared("/_calls/reset/*"),
     :shared_input("/_calls/lobby/join", "code"),  // A race's code is its invitation.
+    :shared("/_calls/lobby/invitation"),
   ])
 }
 

@@ -4,6 +4,7 @@ import server/backend { After, Tx, User }
 import ../share/course { Course, max_skaters }
 import ../share/pace { Pace }
 import ./access
+import ./account
 import ./codes
 import ./race { Player, Race, Title }
 import ./state { State }
@@ -25,6 +26,31 @@ NewRace is backend.Change {
     db.races.insert(id, Race(@title, @code, user.id, @course))
     id
   }
+}
+
+// All that someone can see of a race by knowing its code. `refusal` says why they can't join.
+pub data Invitation {
+  title: Text,
+  host_name: Text,
+  skater_count: Int,
+  has_joined: Bool,
+  refusal: Text? = none,
+}
+
+export query invitation(user: User, db: State, code: Text) -> Invitation {
+  (_, race) = access.by_code(db, code)
+  var shown = Invitation {
+    title: race.title,
+    host_name: account.name_of(db, race.host_id),
+    skater_count: race.players.size,
+    has_joined: race.seat_of(user.id) is not none,
+  }
+
+  if not shown.has_joined {
+    race.check_has_room() catch refusal { shown.refusal = refusal.message }
+  }
+
+  shown
 }
 
 // Returns the race's id, even to someone who had already joined.

@@ -40,8 +40,7 @@ pub fn Race.is_over(self) -> Bool { @stage is :started(game) and game.is_over() 
 
 // The host has chosen where the flags are, so they skate last.
 pub fn Race.add_player(edit self, player: Player) {
-  @check_not_started()
-  if @players.size == max_skaters { fail calls.invalid("This race is full.") }
+  @check_has_room()
   @players.insert(@players.size - 1, player)
 }
 
@@ -52,6 +51,11 @@ pub fn Race.remove_player(edit self, player: Player) {
   }
 
   if @players.find(player) is some(seat) { @players.remove(seat) }
+}
+
+pub fn Race.check_has_room(self) {
+  @check_not_started()
+  if @players.size == max_skaters { fail calls.invalid("This race is full.") }
 }
 
 pub fn Race.check_not_started(self) {

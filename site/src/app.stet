@@ -5,7 +5,9 @@ import site
 import ./layout { Layout }
 import ./account_screen
 import ./home_screen
+import ./invitation_screen
 import ./people_screen
+import ./race_screen
 import ./reset_screens
 import ./sign_in { SignInForm }
 
@@ -19,7 +21,9 @@ view ErrorPage(error: CallError) at else in Layout {
   if error.kind is :signed_out and not Server.session_ended {
     <SignInForm/>
   } else {
-    <h1>{error.message}</h1>
-    <a href="/">"Back to your races"</a>
+    <main class="flow narrow">
+      <h1>{error.message}</h1>
+      <a href="/">"Back to your races"</a>
+    </main>
   }
 }

@@ -1,0 +1,124 @@
+// A race before it starts, while friends gather and the host sets the flags.
+import browser
+import icons { Icon }
+import router
+import widgets/dialog
+import widgets/toasts
+import ../../share/course { max_skaters }
+import ../../share/pace { Pace }
+import ../../src/lobby
+import ../../src/races { RaceView }
+import ./course_editor { CourseEditor }
+import ./pieces { Portrait }
+
+pub view Lobby(race: RaceView) {
+  live is_host = race.racers[race.my_seat].is_host
+
+  <main class="arena lobby">
+    <header>
+      <hgroup>
+        <h1>{race.title}</h1>
+        <p>
+          if @is_host {
+            "Click the ice to plant or pull up a flag. Start when everyone's here."
+          } else {
+            "Your host is setting the flags, and will start the race."
+          }
+        </p>
+      </hgroup>
+    </header>
+    <CourseEditor race={race} is_host={@is_host}/>
+    <div class="stack">
+      <Invitation code={race.code}/>
+      <Lineup race={race} is_host={@is_host}/>
+      if @is_host { <HostControls race={race}/> } else { <GuestControls race={race}/> }
+    </div>
+  </main>
+}
+
+view Invitation(code: Text) {
+  action copy_link() {
+    skip if running
+
+    if await Clipboard.write("{window.location.origin}/join/{code}") {
+      toasts.show("The link is copied. Send it to your friends.", kind: :success)
+    } else {
+      toasts.show("The link couldn't be copied, so tell them the code instead.", kind: :error)
+    }
+  }
+
+  <section class="card invitation">
+    <div>
+      <h2>"Race code"</h2>
+      <p class="race-code">"{code[..4]}-{code[4..]}"</p>
+    </div>
+    <button on.click={copy_link()}><Icon name={icons.link}/>"Copy link"</button>
+  </section>
+}
+
+view Lineup(race: RaceView, is_host: Bool) {
+  <section class="card panel">
+    <h2>"Skating order " <small class="muted">"{race.racers.size} of {max_skaters}"</small></h2>
+    <ol class="lineup" tabindex="-1">
+      for racer in race.racers {
+        <li>
+          <Portrait racer={racer}/>
+          <strong>{racer.name}</strong>
+          if racer.is_host {
+            <span class="badge">"Host"</span>
+          } else if is_host {
+            <button
+              class="ghost icon small"
+              aria-label="Remove {racer.name}"
+              on.click={await Server.lobby.remove_player(race.id, racer.player)}
+            >
+              <Icon name={icons.x}/>
+            </button>
+          }
+        </li>
+      }
+    </ol>
+  </section>
+}
+
+view HostControls(race: RaceView) {
+  action call_off() {
+    skip if running
+
+    if await dialog.confirm("Call off {race.title}?", accept: "Call it off", is_destructive: true) {
+      await Server.lobby.cancel(race.id)
+      router.push("/")
+    }
+  }
+
+  <section class="card panel">
+    <h2>"Time for each turn"</h2>
+    <div class="segmented" role="group" aria-label="Time for each turn">
+      for pace in Pace.all {
+        <button
+          aria-pressed={pace == race.pace}
+          on.click={await Server.lobby.set_pace(race.id, pace)}
+        >
+          {pace.label}
+        </button>
+      }
+    </div>
+    <button class="primary" on.click={await Server.lobby.start(race.id)}>"Start the race"</button>
+    <button class="ghost" on.click={call_off()}>"Call off the race"</button>
+  </section>
+}
+
+view GuestControls(race: RaceView) {
+  <section class="card panel">
+    <h2>"Time for each turn"</h2>
+    <p>{race.pace.label}</p>
+    <button
+      on.click={
+        await Server.lobby.leave(race.id)
+        router.push("/")
+      }
+    >
+      "Leave the race"
+    </button>
+  </section>
+}

@@ -1,0 +1,75 @@
+// The lobby, as the host and the guests see it.
+import test_tabs { css, open_tab }
+import server/scenarios { becomes_true, wait }
+import ./account { join_by_form, joined }
+import ./lobby { code_of, gathered }
+import ./main { play }
+import ./racing { three_racing }
+
+with scenarios
+
+test "a host invites a newcomer by a link, and they watch the flags being set" with test_tabs {
+  play(() => {
+    host = joined("Bo").open_tab("/")
+    host.type("Race name", "Winter Cup")
+    host.click("Set the flags")
+    host.click("Copy link")
+    code = host.texts(css(".race-code"))[0].replace("-", "")
+    expect host.copied() is some(link) and link.ends_with("/join/{code}")
+
+    guest = open_tab("/join/{code}", browser: "phone")
+    join_by_form(guest, "Ann")
+    expect guest.is_visible("Bo is hosting, with 1 skater on the ice.")
+    guest.click("Lace up and join")
+    expect guest.texts(css(".lineup strong")) == ["Ann", "Bo"]
+    expect not guest.is_visible("Start the race") and guest.count(css(".flag-spot")) == 0
+
+    wait(1s)
+    host.click("Duck pond")
+    host.click("A day")
+    expect becomes_true(2s, () => guest.is_visible("A day"))
+    expect guest.count(css(".tile")) == 37 and guest.count(css(".flag")) == 7
+  })
+}
+
+test "the host plants and pulls up flags, and is told what the course lacks" with test_tabs {
+  play(() => {
+    bo = joined("Bo")
+    tab = bo.open_tab("/races/{gathered(bo, [])}")
+    tab.click("D4")
+    expect tab.is_visible("Set at least three flags.")
+    tab.press_in("A4", "enter")
+    tab.reload()
+    expect tab.has_text(css(".flag-count"), "3 flags, with 2 on open ice")
+    expect tab.attribute(css(`[aria-label="Flag on A4"]`), "style") is some(style)
+      and style.contains("translate(0px, 300px)")
+    tab.click("Start the race")
+    expect tab.has_text(css("body"), "A race needs at least two skaters.")
+  })
+}
+
+test "a guest leaves, another is removed, and the host calls the race off" with test_tabs {
+  play(() => {
+    (ann, bo, cy) = (joined("Ann"), joined("Bo"), joined("Cy"))
+    address = "/races/{gathered(cy, [ann, bo])}"
+    (leaver, removed, host) = (ann.open_tab(address), bo.open_tab(address), cy.open_tab(address))
+    leaver.click("Leave the race")
+    expect leaver.address() == "/"
+    wait(2s)
+    host.click("Remove Bo")
+    expect becomes_true(2s, () => removed.has_text(css("h1"), "You aren't in this race"))
+    wait(1s)
+    host.click("Call off the race")
+    host.click("Call it off")
+    expect host.has_text(css(".empty"), "The ice is empty.")
+  })
+}
+
+test "a link to a race that has started says so" with test_tabs {
+  play(() => {
+    (ann, _, _) = three_racing()
+    address = "/join/{code_of(ann.client, ann.race_id)}"
+    expect joined("Di").open_tab(address).is_visible("This race has already started.")
+    expect ann.client.open_tab(address).is_visible("Back to the race")
+  })
+}
