@@ -2,6 +2,7 @@
 @import "./styles/pond.css";
 @import "./styles/home.css";
 @import "./styles/race.css";
+@import "./styles/rink.css";
 
 @palette { color: #1769b5; gray: cool }
 

@@ -2,11 +2,12 @@
 import ../../src/races
 import ./layout { Shell }
 import ./lobby_view { Lobby }
+import ./rink_view { Rink }
 import ./wording
 
 view RaceScreen(id: Text) at "/races/{id}" in Shell {
   live race = await Server.races.one(id)
 
   <title>"{wording.status(@race)} · {@race.title}"</title>
-  <Lobby race={@race}/>
+  if @race.has_started { <Rink race={@race}/> } else { <Lobby race={@race}/> }
 }

@@ -22,3 +22,14 @@ pub fn status(race: RaceView) -> Text {
     (false, true) => "{race.racers[seat].name} stands still, as agreed"
   }
 }
+
+pub fn time_left(seconds: Int) -> Text {
+  minutes = seconds / 60
+  if minutes >= 60 {
+    "{minutes / 60} h {minutes % 60} min"
+  } else {
+    "{minutes}:{(seconds % 60).zero_pad(2)}"
+  }
+}
+
+expect [0, 65, 3599, 86_340].map(time_left) == ["0:00", "1:05", "59:59", "23 h 59 min"]

@@ -48,3 +48,11 @@
 .ice-block { fill: #bfeeff; fill-opacity: 0.55; stroke: #4fb2e5; stroke-width: 4 }
 .glint { stroke: #fff; stroke-width: 5 }
 .portrait { flex: none; width: 2.5rem; height: 2.5rem }
+
+.track { stroke: var(--wool); stroke-width: 6; stroke-linecap: round; stroke-dasharray: 1 15; opacity: 0.6; pointer-events: none }
+.landing { cursor: pointer }
+.landing circle { fill: #fff; fill-opacity: 0.25; stroke: var(--wool); stroke-width: 4; stroke-dasharray: 10 7 }
+.previews.waiting .preview:not(.aimed) { opacity: 0.35 }
+.aimed .track { stroke-width: 10; stroke-dasharray: none; opacity: 0.75 }
+.aimed circle { fill-opacity: 0.8; stroke-width: 7; stroke-dasharray: none }
+.preview.scores circle { fill: #ffeeb0; fill-opacity: 0.95 }

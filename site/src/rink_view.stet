@@ -1,0 +1,69 @@
+// A race that has started: the pond, with the skaters on one side and the controls on the other.
+import widgets/dialog
+import widgets/shortcuts
+import ../../share/game { last_round }
+import ../../src/races { RaceView }
+import ../../src/racing
+import ./ice { Ice }
+import ./pieces { Flags, Skaters }
+import ./previews { SlidePreviews }
+import ./scoreboard { Scoreboard }
+import ./steering { key_commands, steering }
+import ./turn_panel { TurnPanel }
+
+pub view Rink(race: RaceView) {
+  live game = race.game
+  live is_racing = not @game.is_over() and not @game.skaters[race.my_seat].has_left
+  live aim = steering(race)
+  var keys = shortcuts.Listener()
+
+  <main
+    class="arena rink"
+    on.keydown={
+      // A key that's held down would count as a second choice, and make the slide.
+      if event.repeat { return }
+      if @keys.press(event, key_commands) is some(direction) { @aim.choose(direction) }
+    }
+  >
+    <header>
+      <h1>{race.title}</h1>
+      if not @game.is_over() {
+        <span class="badge">"Round {@game.turn.round} of {last_round}"</span>
+      }
+      if @is_racing { <LeaveButton race={race}/> }
+    </header>
+    <Ice pond={@game.course.pond} role="group" aria-label={@game.course.pond.label}>
+      if @is_racing { <SlidePreviews race={race} aim={@aim}/> }
+      <Flags game={@game} racers={race.racers} viewer={race.my_seat}/>
+      <Skaters
+        game={@game}
+        racers={race.racers}
+        active={if not @game.is_over() { @game.turn.seat } else { none }}
+      />
+    </Ice>
+    <div class="stack controls">
+      if not @game.is_over() { <TurnPanel race={race} aim={@aim}/> }
+    </div>
+    <div class="stack company">
+      <Scoreboard race={race}/>
+    </div>
+  </main>
+}
+
+view LeaveButton(race: RaceView) {
+  action leave() {
+    skip if running
+
+    detail = "You can't come back. A snowman will stand on your square for the rest of the race."
+    if await dialog.confirm(
+      "Leave this race?",
+      detail: detail,
+      accept: "Leave for good",
+      is_destructive: true,
+    ) {
+      await Server.racing.make_move(race.id, race.game.turn, :leave)
+    }
+  }
+
+  <button class="ghost small end" on.click={leave()}>"Leave the race"</button>
+}

@@ -1,0 +1,43 @@
+/* A race that has started. */
+.rink h1 { font-size: 1.35rem }
+.rink > .stack { --gap: 1rem }
+
+@media (min-width: 52rem) {
+  .rink { grid-template: "header header" "pond controls" auto "company controls" auto "story controls" 1fr / minmax(0, 1fr) 21.5rem }
+  .rink > .pond { grid-area: pond }
+  .controls { grid-area: controls }
+  .company { grid-area: company }
+}
+
+@media (min-width: 76rem) {
+  .rink { grid-template: "header header header" "company pond controls" auto "company story controls" 1fr / 16rem minmax(0, 1fr) 21.5rem }
+}
+
+.turn.mine { border-color: var(--primary); box-shadow: 0 0 0 2px color-mix(in srgb, var(--primary) 35%, transparent) }
+.turn.mine h2 { color: var(--primary-text) }
+.turn [role=timer] { font-variant-numeric: tabular-nums }
+.aiming { display: flex; align-items: center; gap: 1rem }
+.forecast { color: var(--muted-foreground) }
+.turn-buttons { display: grid; grid-template-columns: 1fr auto; gap: 0.5rem }
+.arrows { display: grid; grid-template: repeat(3, 2.6rem) / repeat(3, 2.6rem); gap: 0.2rem }
+.arrows .portrait { grid-area: 2 / 2 }
+.arrows button { width: 100%; height: 100% }
+.arrows button.scores { background: var(--gold); color: #3b2a00 }
+.arrows button[aria-pressed=true] { background: var(--primary); color: var(--primary-foreground) }
+.north_east svg { rotate: 45deg }
+.east svg { rotate: 90deg }
+.south_east svg { rotate: 135deg }
+.south svg { rotate: 180deg }
+.south_west svg { rotate: 225deg }
+.west svg { rotate: 270deg }
+.north_west svg { rotate: 315deg }
+
+.scoreboard li { display: flex; align-items: center; gap: 0.5rem; margin-inline: -0.5rem; padding: 0.3rem 0.5rem; border-radius: var(--radius) }
+.scoreboard li.active { background: color-mix(in srgb, var(--wool) 13%, transparent) }
+.who { display: grid; flex: 1; min-width: 0 }
+.who strong { overflow: hidden; text-overflow: ellipsis; white-space: nowrap }
+.tally { display: flex; color: color-mix(in srgb, var(--muted-foreground) 45%, transparent); line-height: 1 }
+.tally .won { color: #b97d05 }
+.tally .won svg { fill: var(--gold) }
+.purse { display: inline-flex; align-items: center; gap: 0.3rem; font-weight: 700; font-variant-numeric: tabular-nums; white-space: nowrap }
+.coin { width: 1.05rem; height: 1.05rem; border: 2px solid #c88a08; border-radius: 50%; background: var(--gold); box-shadow: inset 0 0 0 2px #ffe08a }

@@ -1,0 +1,88 @@
+// Sliding, as the players see it.
+import test_tabs { BrowserTab, css, role }
+import server/scenarios { becomes_true, wait }
+import ../share/game { Turn }
+import ./main { play }
+import ./racing { Entrant, three_racing }
+
+with scenarios
+
+pub fn watching(entrant: Entrant) -> BrowserTab {
+  entrant.client.open_tab("/races/{entrant.race_id}")
+}
+
+pub fn shows(tab: BrowserTab, label: Str) -> Bool { becomes_true(2s, () => tab.is_visible(label)) }
+
+pub fn draws(tab: BrowserTab, label: Str) -> Bool { shows(tab, role(:img, label)) }
+
+test "each slide is previewed, and ends where its preview did" with test_tabs {
+  play(() => {
+    (ann, bo, _) = three_racing()
+    (tab, rival) = (watching(ann), watching(bo))
+    expect tab.count(css(".landing")) == 4
+    for square in ["E1", "A3", "C7", "G5"] { expect tab.count(css("[data-square={square}]")) == 1 }
+    expect tab.is_disabled("Aim north") and tab.is_disabled("Slide")
+
+    tab.click("Aim south-east")
+    expect tab.is_visible("The bank stops you on G5.")
+    ends = ["x1", "y1", "x2", "y2"].map(name => tab.attribute(css(".aimed .track"), name) else "")
+    expect ends == ["200", "0", "600", "400"]
+    expect draws(rival, "Ann on C1")
+
+    // This passes over the flag on D2.
+    tab.click("Slide to G5")
+    expect draws(rival, "Ann on G5") and draws(rival, "Ann has 0 of 3 flags")
+    expect rival.title() == "Your turn · Winter Cup" and tab.is_visible("Bo's turn")
+  })
+}
+
+test "a slide that ends on a flag says so, and everyone sees it collected" with test_tabs {
+  play(() => {
+    (ann, bo, cy) = three_racing()
+    ann.make(:slide(:south_west))
+    (tab, rival) = (watching(ann), watching(cy))
+    tab.press("c")
+    expect tab.is_visible("Bo stops you on D6, and you collect its flag!")
+    expect tab.is_disabled("Slide to D6") and tab.is_disabled("Stand still")
+
+    for entrant in [bo, cy] { entrant.make(:stand) }
+    expect shows(tab, "Round 2 of 30")
+    tab.press("c")
+    expect draws(rival, "Flag on D6, collected by Ann") and draws(rival, "Ann has 1 of 3 flags")
+    expect rival.count(css(".tally .won")) == 1
+    expect (tab.count(css(".flag.spent")), rival.count(css(".flag.spent"))) == (1, 0)
+  })
+}
+
+test "holding a key down only aims" with test_tabs {
+  play(() => {
+    tab = watching(three_racing().0)
+    tab.key_down("d")
+    tab.key_repeat("d")
+    expect draws(tab, "Ann on C1") and tab.is_enabled("Slide to E1")
+  })
+}
+
+test "a slide is made once, whatever the network does" with test_tabs {
+  play(() => {
+    (ann, _, _) = three_racing()
+    tab = watching(ann)
+    tab.click(css("[data-square=E1]"))
+    tab.set_network(each(:lost_request(1), :lost_reply(1), :repeat(5s)))
+    tab.click("Slide to E1")
+    wait(20s)
+    expect draws(tab, "Ann on E1") and ann.game().turn == Turn { seat: 1 }
+    expect not tab.has_text(css("body"), "It isn't your turn.")
+  })
+}
+
+test "the clock counts down, and someone who leaves becomes a snowman" with test_tabs {
+  play(() => {
+    tab = watching(three_racing().0)
+    wait(30.5s)
+    expect tab.texts(css("[role=timer]")) == ["1:30"]
+    tab.click("Leave the race")
+    tab.click("Leave for good")
+    expect draws(tab, "Ann on C1, a snowman") and not tab.is_visible("Stand still")
+  })
+}
