@@ -21,3 +21,42 @@ fn slides_from(game: Game, seat: Seat, start: Square) -> List<Slide> {
     some(Slide { direction, start, end, brake })
   })
 }
+
+// Longer plans seldom survive the other skaters' turns.
+const longest_route = 3
+
+// The slides that would take a skater to a flag.
+pub data Route { flag: Square, slides: List<Slide> }
+
+// The first slide is made before a rival can move, so they only have to stay for a later one.
+pub fn Route.needs_to_stay(self, rival: Seat) -> Bool {
+  @slides[1..].any(slide => slide.brake == rival)
+}
+
+// Returns a shortest route to each flag that the skater still needs and could reach, nearest first.
+pub fn to_flags(game: Game, seat: Seat) -> List<Route> {
+  start = game.skaters[seat].square
+  var routes = List<Route>(), reached = Set.of([start])
+  var paths: List<List<Slide>> = [[]]
+  for _ in 0..longest_route {
+    for path in replace(edit paths, []) {
+      for slide in slides_from(game, seat, path.last()?.end else start) {
+        if reached.has(slide.end) { continue }
+        reached.add(slide.end)
+        longer = path + [slide]
+        if game.has_flag_for(seat, slide.end) {
+          routes.push(Route { flag: slide.end, slides: longer })
+        }
+
+        paths.push(longer)
+      }
+    }
+  }
+
+  routes
+}
+
+// The nearest flag that `rival` could help this skater to reach.
+pub fn first_braked_by(game: Game, seat: Seat, rival: Seat) -> Route? {
+  to_flags(game, seat).first_where(route => route.slides.any(slide => slide.brake == rival))
+}
