@@ -7,7 +7,7 @@ import ./pond { Direction, Square }
 pub data Slide { key direction: Direction, start: Square, end: Square, brake: Seat? }
 
 // Leaves out the directions in which there's no room to move.
-pub fn slides(game: Game, seat: Seat) -> List<Slide> {
+pub fn open_slides(game: Game, seat: Seat) -> List<Slide> {
   slides_from(game, seat, game.skaters[seat].square)
 }
 

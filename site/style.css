@@ -3,6 +3,7 @@
 @import "./styles/home.css";
 @import "./styles/race.css";
 @import "./styles/rink.css";
+@import "./styles/deals.css";
 
 @palette { color: #1769b5; gray: cool }
 

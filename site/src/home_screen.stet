@@ -27,7 +27,8 @@ view HomeScreen() at "/" in Shell {
 }
 
 view RaceCard(race: RaceView) {
-  live is_my_turn = race.has_started and race.game.may_slide(race.my_seat)
+  live needs_me =
+    race.has_started and (race.game.may_slide(race.my_seat) or wording.has_offer_to_answer(race))
 
   <li>
     <a class="card race-card" href="/races/{race.id}">
@@ -37,7 +38,7 @@ view RaceCard(race: RaceView) {
       </Ice>
       <h2>{race.title}</h2>
       <small class="muted">{wording.list(race.racers.map(racer => racer.name))}</small>
-      <span class="badge" class.primary={@is_my_turn}>{wording.status(race)}</span>
+      <span class="badge" class.primary={@needs_me}>{wording.status(race)}</span>
     </a>
   </li>
 }

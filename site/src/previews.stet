@@ -1,5 +1,5 @@
 // The tracks on the ice that show where a slide would end.
-import ../../share/routes { Slide }
+import ../../share/routes { Route, Slide }
 import ../../src/races { RaceView }
 import ./ice { OnSquare, unit }
 import ./steering { steering }
@@ -30,6 +30,18 @@ pub view SlidePreviews(race: RaceView, aim: steering) {
           <circle r="38"/>
         </OnSquare>
       </g>
+    }
+  </g>
+}
+
+pub view RouteTrace(route: Route) {
+  <g class="route" aria-hidden="true">
+    for i, slide in route.slides key i { <Track slide={slide}/> }
+    for i, slide in route.slides key i {
+      <OnSquare square={slide.end}>
+        <circle cx="26" cy="18" r="16"/>
+        <text x="26" y="26">"{i + 1}"</text>
+      </OnSquare>
     }
   </g>
 }

@@ -5,8 +5,10 @@ import ../../share/game { last_round }
 import ../../src/races { RaceView }
 import ../../src/racing
 import ./ice { Ice }
+import ./offer_panel { OfferPanel }
+import ./open_offers { OpenOffers }
 import ./pieces { Flags, Skaters }
-import ./previews { SlidePreviews }
+import ./previews { RouteTrace, SlidePreviews }
 import ./scoreboard { Scoreboard }
 import ./steering { key_commands, steering }
 import ./turn_panel { TurnPanel }
@@ -34,6 +36,7 @@ pub view Rink(race: RaceView) {
     </header>
     <Ice pond={@game.course.pond} role="group" aria-label={@game.course.pond.label}>
       if @is_racing { <SlidePreviews race={race} aim={@aim}/> }
+      if @is_racing and @aim.traced is some(route) { <RouteTrace route={route}/> }
       <Flags game={@game} racers={race.racers} viewer={race.my_seat}/>
       <Skaters
         game={@game}
@@ -42,7 +45,11 @@ pub view Rink(race: RaceView) {
       />
     </Ice>
     <div class="stack controls">
-      if not @game.is_over() { <TurnPanel race={race} aim={@aim}/> }
+      if not @game.is_over() {
+        <TurnPanel race={race} aim={@aim}/>
+        <OpenOffers race={race}/>
+      }
+      if @is_racing { <OfferPanel race={race} aim={@aim}/> }
     </div>
     <div class="stack company">
       <Scoreboard race={race}/>

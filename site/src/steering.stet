@@ -1,21 +1,29 @@
 // Aiming a slide, which the pond, the arrows and the keyboard all share.
 import widgets/shortcuts { Command }
-import ../../share/pond { Direction }
-import ../../share/routes
+import ../../share/pond { Direction, Square }
+import ../../share/routes { open_slides, to_flags }
 import ../../src/races { RaceView }
 import ../../src/racing
 
 pub helper steering(race: RaceView) {
   var chosen_direction: Direction? = none
   var hovered_direction: Direction? = none
+  var traced_flag: Square? = none
 
-  pub live slides = routes.slides(race.game, race.my_seat)
+  pub live slides = open_slides(race.game, race.my_seat)
   pub live chosen = @slides.first_where(slide => slide.direction == @chosen_direction)
 
   pub live previewed = if @hovered_direction is none {
     @chosen
   } else {
     @slides.first_where(slide => slide.direction == @hovered_direction)
+  }
+
+  pub live routes = to_flags(race.game, race.my_seat)
+  pub live traced = @routes.first_where(route => route.flag == @traced_flag)
+
+  pub fn toggle_trace(flag: Square) {
+    @traced_flag = if @traced_flag == flag { none } else { flag }
   }
 
   pub fn hover(direction: Direction?) { @hovered_direction = direction }

@@ -3,7 +3,7 @@ import icons { Icon }
 import ../../share/pond { Direction }
 import ../../share/routes { Slide }
 import ../../src/races { RaceView }
-import ../../src/racing
+import ./move_button { MoveButton }
 import ./pieces { Portrait }
 import ./steering { key_for, steering }
 import ./wording
@@ -14,7 +14,7 @@ pub view TurnPanel(race: RaceView, aim: steering) {
 
   <section class="card panel turn" class.mine={@is_my_turn}>
     <div class="row">
-      <h2 aria-live="polite">{wording.status(race)}</h2>
+      <h2 aria-live="polite">{wording.turn(race)}</h2>
       if not race.game.skaters[race.game.turn.seat].is_frozen { <Countdown ends={race.turn_ends}/> }
     </div>
     if @me.has_left {
@@ -32,12 +32,7 @@ pub view TurnPanel(race: RaceView, aim: steering) {
         >
           if aim.chosen is some(slide) { "Slide to {slide.end.name()}" } else { "Slide" }
         </button>
-        <button
-          disabled={not @is_my_turn}
-          on.click={await Server.racing.make_move(race.id, race.game.turn, :stand)}
-        >
-          "Stand still"
-        </button>
+        <MoveButton race={race} move={:stand} disabled={not @is_my_turn}>"Stand still"</MoveButton>
       </div>
     }
   </section>

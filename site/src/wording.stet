@@ -1,6 +1,8 @@
 // Phrases that several screens use.
 import ../../src/races { RaceView }
 
+pub fn coins(count: Int) -> Text { count.with_noun("coin", "coins") }
+
 pub fn list(names: [Text]) -> Text {
   if names.size < 2 { return names.join("") }
   last = names.size - 1
@@ -13,7 +15,14 @@ expect list(["Ann", "Bo", "Cy"]) == "Ann, Bo and Cy"
 pub fn status(race: RaceView) -> Text {
   if not race.has_started { return "Waiting to start" }
   if race.game.is_over() { return "Finished" }
+  if has_offer_to_answer(race) { "An offer for you" } else { turn(race) }
+}
 
+pub fn has_offer_to_answer(race: RaceView) -> Bool {
+  race.game.offers.any(offer => offer.awaits() == race.my_seat)
+}
+
+pub fn turn(race: RaceView) -> Text {
   seat = race.game.turn.seat
   match (seat == race.my_seat, race.game.skaters[seat].is_frozen) {
     (true, false) => "Your turn"

@@ -56,3 +56,8 @@
 .aimed .track { stroke-width: 10; stroke-dasharray: none; opacity: 0.75 }
 .aimed circle { fill-opacity: 0.8; stroke-width: 7; stroke-dasharray: none }
 .preview.scores circle { fill: #ffeeb0; fill-opacity: 0.95 }
+
+.route { pointer-events: none }
+.route .track { stroke: #e9a006; stroke-width: 12; stroke-dasharray: none; opacity: 0.9 }
+.route circle { fill: #3b2a00; stroke: var(--gold); stroke-width: 4 }
+.route text { fill: #fff; font-size: 22px; font-weight: 700 }

@@ -1,0 +1,87 @@
+// Bargaining, as the payer, the rival and an onlooker see it.
+import test_tabs { BrowserTab, css }
+import server/scenarios { wait }
+import ./main { play }
+import ./racing { three_racing }
+import ./rink_page { draws, shows, watching }
+
+with scenarios
+
+fn purses(tab: BrowserTab) -> List<Text> { tab.texts(css(".scoreboard .purse")) }
+
+test "Ann sees that Bo would be a brake, and can trace the route" with test_tabs {
+  play(() => {
+    tab = watching(three_racing().0)
+    expect tab.texts(css(".route-choices")) == ["D6 in 2 slides", "No route needs them"]
+    tab.click("D6 in 2 slides")
+    ends = ["x1", "y1", "x2", "y2"].map(
+      name => tab.attribute(css(".route line:last-of-type"), name) else ""
+    )
+    expect tab.count(css(".route line")) == 2 and ends == ["0", "200", "300", "500"]
+  })
+}
+
+test "Ann and Bo haggle, and everyone sees the coins move and Bo freeze" with test_tabs {
+  play(() => {
+    entrants = three_racing()
+    (ann, bo, cy) = (watching(entrants.0), watching(entrants.1), watching(entrants.2))
+    expect not bo.is_visible("Offer 2 coins to Ann")
+    ann.click("Raise your offer")
+    ann.click("Offer 3 coins to Bo")
+    expect ann.is_visible("You've offered Bo 3 coins to stand still.")
+    expect shows(bo, "Ann offers you 3 coins to stand still for a turn.")
+    expect bo.is_visible("With you as a brake, Ann could reach the flag on D6 in 2 slides.")
+    expect bo.title() == "An offer for you · Winter Cup"
+    expect shows(cy, "Ann offers Bo 3 coins to stand still.")
+      and cy.count(css(".offer button")) == 0
+
+    wait(1s)
+    bo.click("Raise your price")
+    bo.click("Ask for 5 instead")
+    expect shows(ann, "Bo will stand still if you pay 5 coins.")
+    expect shows(cy, "Bo asks Ann for 5 coins to stand still.") and purses(cy) == ["10", "10", "10"]
+
+    wait(1s)
+    ann.click("Pay 5 coins")
+    for tab in [ann, bo, cy] {
+      expect draws(tab, "Bo on E7, frozen") and purses(tab) == ["5", "15", "10"]
+    }
+  })
+}
+
+test "if Ann's slide overtakes Bo's acceptance, he is told, and no coins move" with test_tabs {
+  play(() => {
+    (ann, bo, _) = three_racing()
+    ann.make(:offer(1, 3))
+    tab = watching(bo)
+    tab.set_network(:late_request(1s))
+    tab.click("Take 3 coins")
+    ann.make(:slide(:east))
+    wait(3s)
+    expect tab.has_text(css("body"), "That offer is no longer open.")
+    expect draws(tab, "Bo on E7") and purses(tab) == ["10", "10", "10"]
+  })
+}
+
+test "Bo is paid once, whatever the network does" with test_tabs {
+  play(() => {
+    (ann, bo, _) = three_racing()
+    ann.make(:offer(1, 10))
+    tab = watching(bo)
+    expect not tab.is_visible("Raise your price")
+    tab.set_network(each(:lost_request(1), :lost_reply(1), :repeat(5s)))
+    tab.click("Take 10 coins")
+    wait(20s)
+    expect purses(tab) == ["0", "20", "10"]
+    expect watching(ann).has_text(css("body"), "You're out of coins.")
+  })
+}
+
+test "either side can call an offer off" with test_tabs {
+  play(() => {
+    (ann, bo, _) = three_racing()
+    ann.make(:offer(1, 3))
+    if each(true, false) { watching(ann).click("Withdraw") } else { watching(bo).click("Decline") }
+    expect ann.game().offers.is_empty() and not ann.game().skaters[1].is_frozen
+  })
+}
