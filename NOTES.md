@@ -42,3 +42,4 @@ The brief is silent on each of these, so the answer here is ours.
 - An offer also lapses once the turn that it would buy has passed, when the rival takes another deal, when either side leaves, or when the payer can no longer afford it. Nobody can be offered coins for a turn after the thaw.
 - A turn lasts 45 seconds, 2 minutes or a day, as the host chooses. A skater who runs out of time stands still. A deal restarts the payer's clock, and a frozen turn passes by itself in 2 seconds.
 - Someone who leaves a started race stays on the ice as a snowman, and can't win. If only one skater is left, they win.
+- Everyone in a race sees every offer. The play-by-play has the latest 60 events.

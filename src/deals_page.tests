@@ -85,3 +85,39 @@ test "either side can call an offer off" with test_tabs {
     expect ann.game().offers.is_empty() and not ann.game().skaters[1].is_frozen
   })
 }
+
+test "the play-by-play tells the story, and the payer hears each answer" with test_tabs {
+  play(() => {
+    (ann, bo, cy) = three_racing()
+    tab = watching(ann)
+    ann.make(:offer(2, 1))
+    cy.make(:call_off(cy.first_offer()))
+    ann.make(:offer(1, 2))
+    bo.make(:counter(bo.first_offer(), 4))
+    ann.make(:accept(ann.first_offer()))
+    ann.make(:slide(:south_west))
+    wait(1s)
+    expect tab.count(css(".toast")) == 1
+      and tab.has_text(css(".toast"), "Cy declined a deal for 1 coin.")
+
+    wait(125s)
+    ann.make(:slide(:south_east))
+    bo.make(:stand)
+    cy.make(:leave)
+    wait(1s)
+    expect tab.texts(css(".story li span")).reversed() == [
+      "Ann offered Cy 1 coin.",
+      "Cy declined a deal for 1 coin.",
+      "Ann offered Bo 2 coins.",
+      "Bo asked Ann for 4 coins.",
+      "Deal! Ann paid Bo 4 coins to stand still.",
+      "Ann slid south-west to A3.",
+      "Bo stood still, as agreed.",
+      "Cy ran out of time.",
+      "Ann slid south-east and took the flag on D6!",
+      "Bo stood still.",
+      "Cy went home, and left a snowman.",
+    ]
+    expect tab.texts(css(".story li small"))[2..4] == ["Round 2", "Round 1"]
+  })
+}

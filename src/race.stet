@@ -3,6 +3,7 @@ import calls
 import ../share/course { Course, Seat, max_skaters }
 import ../share/game { Game, Move, Turn }
 import ../share/pace { Pace }
+import ./events { Event, deed_of, record }
 
 // A frozen skater's turn lasts just long enough for everyone to see it go by.
 const frozen_turn_time = 2s
@@ -22,6 +23,7 @@ pub data Race {
   stage: Stage,
   pace: Pace = :steady,
   turn_ends: Moment = Moment.epoch(),
+  events: List<Event> = [],
 }
   where 1 <= players.size <= max_skaters
     and (if stage is :started(game) { game.skaters.size == players.size } else { true })
@@ -80,6 +82,12 @@ pub fn Race.play(edit self, seat: Seat, move: Move, now: Moment) {
   before = @game() else fail calls.invalid("This race hasn't started yet.")
   var game = copy before
   game.play(seat, move) catch refusal { fail calls.invalid(refusal.message) }
+  record(
+    edit @events,
+    before.turn.round,
+    seat,
+    deed_of(move, seat, before, is_overdue: now >= @turn_ends),
+  )
 
   // A deal restarts the clock too. Otherwise a rival could accept at the last second, and be paid
   // for a slide that there's no time to make.

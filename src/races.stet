@@ -5,6 +5,7 @@ import ../share/game { Game }
 import ../share/pace { Pace }
 import ./access
 import ./account
+import ./events { Event }
 import ./race { Player, Race }
 import ./state { State }
 
@@ -39,6 +40,12 @@ export query one(user: User, db: State, id: Text) -> RaceView {
     pace: race.pace,
     turn_ends: race.turn_ends,
   }
+}
+
+// Oldest first.
+export query recent_events(user: User, db: State, id: Text) -> List<Event> {
+  (race, _) = access.as_player(db, user, id)
+  race.events
 }
 
 // The user's unfinished races, newest first.

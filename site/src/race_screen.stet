@@ -7,7 +7,8 @@ import ./wording
 
 view RaceScreen(id: Text) at "/races/{id}" in Shell {
   live race = await Server.races.one(id)
+  live events = await Server.races.recent_events(id)
 
   <title>"{wording.status(@race)} · {@race.title}"</title>
-  if @race.has_started { <Rink race={@race}/> } else { <Lobby race={@race}/> }
+  if @race.has_started { <Rink race={@race} events={@events}/> } else { <Lobby race={@race}/> }
 }

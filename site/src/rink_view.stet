@@ -2,18 +2,20 @@
 import widgets/dialog
 import widgets/shortcuts
 import ../../share/game { last_round }
+import ../../src/events { Event }
 import ../../src/races { RaceView }
 import ../../src/racing
 import ./ice { Ice }
 import ./offer_panel { OfferPanel }
 import ./open_offers { OpenOffers }
 import ./pieces { Flags, Skaters }
+import ./play_by_play { PlayByPlay }
 import ./previews { RouteTrace, SlidePreviews }
 import ./scoreboard { Scoreboard }
 import ./steering { key_commands, steering }
 import ./turn_panel { TurnPanel }
 
-pub view Rink(race: RaceView) {
+pub view Rink(race: RaceView, events: List<Event>) {
   live game = race.game
   live is_racing = not @game.is_over() and not @game.skaters[race.my_seat].has_left
   live aim = steering(race)
@@ -54,6 +56,7 @@ pub view Rink(race: RaceView) {
     <div class="stack company">
       <Scoreboard race={race}/>
     </div>
+    <PlayByPlay race={race} events={events}/>
   </main>
 }
 

@@ -7,6 +7,7 @@
   .rink > .pond { grid-area: pond }
   .controls { grid-area: controls }
   .company { grid-area: company }
+  .story { grid-area: story }
 }
 
 @media (min-width: 76rem) {
@@ -41,3 +42,9 @@
 .tally .won svg { fill: var(--gold) }
 .purse { display: inline-flex; align-items: center; gap: 0.3rem; font-weight: 700; font-variant-numeric: tabular-nums; white-space: nowrap }
 .coin { width: 1.05rem; height: 1.05rem; border: 2px solid #c88a08; border-radius: 50%; background: var(--gold); box-shadow: inset 0 0 0 2px #ffe08a }
+
+.story ol { max-height: 14rem; overflow-y: auto }
+.story li { display: flex; align-items: baseline; gap: 0.5rem; padding-block: 0.2rem }
+.story li::before { content: ""; flex: none; width: 0.55rem; height: 0.55rem; border-radius: 50%; background: var(--wool) }
+.story li small { flex: none; margin-inline-start: auto }
+.story .notable span { font-weight: 700 }

@@ -1,0 +1,61 @@
+// The story of a race so far.
+import widgets/toasts
+import ../../src/events { Event }
+import ../../src/races { RaceView }
+import ./wording
+
+pub view PlayByPlay(race: RaceView, events: List<Event>) {
+  var last_seen = events.last()?.number else 0
+
+  // An offer's card vanishes when it's answered, so whoever was waiting is told how.
+  task announce_answers {
+    restart on events
+
+    for event in events.filter(it => it.number > @last_seen and it.seat != race.my_seat) {
+      if event.deed is :agreed(offer) | :called_off(offer) and offer.involves(race.my_seat) {
+        toasts.show(sentence(race, event))
+      }
+    }
+
+    @last_seen = events.last()?.number else 0
+  }
+
+  <section class="card panel story">
+    <h2>"Play-by-play"</h2>
+    if events.is_empty() {
+      <p class="muted">"The ice is smooth. Nobody has moved yet."</p>
+    }
+    <ol tabindex="0" aria-label="Moves, latest first">
+      for event in events.reversed() {
+        <li
+          class="color-{race.racers[event.seat].color}"
+          class.notable={event.deed is :agreed(_) | :slid(_, _, true)}
+        >
+          <span>{sentence(race, event)}</span>
+          <small class="muted">"Round {event.round}"</small>
+        </li>
+      }
+    </ol>
+  </section>
+}
+
+fn sentence(race: RaceView, event: Event) -> Text {
+  names = race.racers.map(racer => racer.name)
+  who = names[event.seat]
+  match event.deed {
+    :slid(direction, end, false) => "{who} slid {direction.label} to {end.name()}."
+    :slid(direction, end, true) => "{who} slid {direction.label} and took the flag on {end.name()}!"
+    :stood => "{who} stood still."
+    :sat_out => "{who} stood still, as agreed."
+    :ran_out_of_time => "{who} ran out of time."
+    :left => "{who} went home, and left a snowman."
+    :proposed(offer) if offer.is_counter =>
+      "{who} asked {names[offer.payer]} for {wording.coins(offer.price)}."
+    :proposed(offer) => "{who} offered {names[offer.paid]} {wording.coins(offer.price)}."
+    :agreed(offer) => "Deal! {names[offer.payer]} paid {names[offer.paid]} {wording.coins(offer.price)} to stand still."
+    :called_off(offer) => {
+      verb = if event.seat == offer.awaits() { "declined" } else { "withdrew" }
+      "{who} {verb} a deal for {wording.coins(offer.price)}."
+    }
+  }
+}
