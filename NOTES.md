@@ -43,3 +43,5 @@ The brief is silent on each of these, so the answer here is ours.
 - A turn lasts 45 seconds, 2 minutes or a day, as the host chooses. A skater who runs out of time stands still. A deal restarts the payer's clock, and a frozen turn passes by itself in 2 seconds.
 - Someone who leaves a started race stays on the ice as a snowman, and can't win. If only one skater is left, they win.
 - Everyone in a race sees every offer. The play-by-play has the latest 60 events.
+- Skaters who are level on flags and coins share a place, even the first.
+- Whoever first asks for a rematch hosts it, on the same course. The home screen lists someone's 20 newest finished races.

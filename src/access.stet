@@ -25,6 +25,15 @@ pub fn open_race_ids(db: State, user: User) -> List<Text> {
   db.races.all_with_key(it => it.open, user.id).reversed().keys()
 }
 
+pub fn finished_race_ids(db: State, user: User, limit: Size) -> List<Text> {
+  db.races.all_with_key(it => it.finished, user.id).reversed().limit(limit).keys()
+}
+
+// A rematch that its host has called off doesn't count.
+pub fn has_rematch(db: State, race: Race) -> Bool {
+  race.rematch_code is some(code) and db.races.count_by(it => it.code, code) > 0
+}
+
 // Knowing a race's code is the invitation. Returns the race's id too.
 pub fn by_code(db: State, code: Str) -> (Text, Race) {
   db.races.find(it => it.code, codes.tidy(code))

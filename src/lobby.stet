@@ -21,10 +21,27 @@ data NewRace { title: Title, code: Text, course: Course }
 
 NewRace is backend.Change {
   fn save(self, user: User, edit db: State, edit tx: Tx) -> Text {
-    check_can_enter(db, user)
-    id = tx.new_id()
-    db.races.insert(id, Race(@title, @code, user.id, @course))
-    id
+    add_race(edit db, edit tx, user, Race(@title, @code, user.id, @course))
+  }
+}
+
+// Whoever asks first hosts the rematch, and the others join theirs. Returns its id.
+export mutation rematch(_user: User, id: Text) -> After<Rematch, Text> {
+  After(Rematch { id, code: codes.draw() })
+}
+
+data Rematch { id: Text, code: Text }
+
+Rematch is backend.Change {
+  fn save(self, user: User, edit db: State, edit tx: Tx) -> Text {
+    (race, _) = access.as_player(db, user, @id)
+    if race.rematch_code is some(code) and access.has_rematch(db, race) {
+      return join(user, edit db, code)
+    }
+
+    next = race.rematch(@code, user.id)
+    db.races.put(@id, Race { ..race, rematch_code: @code })
+    add_race(edit db, edit tx, user, next)
   }
 }
 
@@ -102,6 +119,13 @@ export mutation start(user: User, edit db: State, edit tx: Tx, id: Text) {
 export mutation cancel(user: User, edit db: State, id: Text) {
   access.as_host(db, user, id).check_not_started()
   db.races.remove(id)
+}
+
+fn add_race(edit db: State, edit tx: Tx, user: User, take race: Race) -> Text {
+  check_can_enter(db, user)
+  id = tx.new_id()
+  db.races.insert(id, race)
+  id
 }
 
 fn check_can_enter(db: State, user: User) {

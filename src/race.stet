@@ -24,12 +24,21 @@ pub data Race {
   pace: Pace = :steady,
   turn_ends: Moment = Moment.epoch(),
   events: List<Event> = [],
+  rematch_code: Text? = none,
 }
   where 1 <= players.size <= max_skaters
     and (if stage is :started(game) { game.skaters.size == players.size } else { true })
 
 pub fn Race.new(title: Title, code: Str, host_id: Str, course: Course) -> Race {
   Race { title, code, host_id, players: [:person(host_id)], stage: :lobby(course) }
+}
+
+pub fn Race.rematch(self, code: Str, host_id: Str) -> Race {
+  if @stage is :started(game) and game.is_over() {
+    return Race { ..Race(@title, code, host_id, game.course), pace: @pace }
+  }
+
+  fail calls.invalid("Finish this race first.")
 }
 
 pub fn Race.seat_of(self, user_id: Str) -> Seat? { @players.find(:person(user_id)) }

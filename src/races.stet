@@ -22,6 +22,7 @@ pub data RaceView {
   game: Game,  // Before the start, this is how it would begin.
   pace: Pace,
   turn_ends: Moment,
+  has_rematch: Bool,
 }
 
 export query one(user: User, db: State, id: Text) -> RaceView {
@@ -39,6 +40,7 @@ export query one(user: User, db: State, id: Text) -> RaceView {
     },
     pace: race.pace,
     turn_ends: race.turn_ends,
+    has_rematch: access.has_rematch(db, race),
   }
 }
 
@@ -51,6 +53,10 @@ export query recent_events(user: User, db: State, id: Text) -> List<Event> {
 // The user's unfinished races, newest first.
 export query open(user: User, db: State) -> List<RaceView> {
   access.open_race_ids(db, user).map(id => one(user, db, id))
+}
+
+export query finished(user: User, db: State) -> List<RaceView> {
+  access.finished_race_ids(db, user, 20).map(id => one(user, db, id))
 }
 
 fn racers(db: State, race: Race) -> List<Racer> {

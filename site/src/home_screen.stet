@@ -4,11 +4,13 @@ import ../../src/lobby
 import ../../src/races { RaceView }
 import ./ice { Ice }
 import ./layout { Field, Shell }
+import ./past_races { PastRaces }
 import ./pieces { Flags, Skaters }
 import ./wording
 
 view HomeScreen() at "/" in Shell {
   live open_races = await Server.races.open()
+  live finished = await Server.races.finished()
 
   <main class="flow">
     <h1>"Your races"</h1>
@@ -23,6 +25,7 @@ view HomeScreen() at "/" in Shell {
       <HostForm/>
       <CodeForm/>
     </div>
+    if not @finished.is_empty() { <PastRaces finished={@finished}/> }
   </main>
 }
 

@@ -11,6 +11,7 @@ import ./open_offers { OpenOffers }
 import ./pieces { Flags, Skaters }
 import ./play_by_play { PlayByPlay }
 import ./previews { RouteTrace, SlidePreviews }
+import ./result_panel { ResultPanel }
 import ./scoreboard { Scoreboard }
 import ./steering { key_commands, steering }
 import ./turn_panel { TurnPanel }
@@ -47,7 +48,9 @@ pub view Rink(race: RaceView, events: List<Event>) {
       />
     </Ice>
     <div class="stack controls">
-      if not @game.is_over() {
+      if @game.ending() is some(ending) {
+        <ResultPanel race={race} ending={ending}/>
+      } else {
         <TurnPanel race={race} aim={@aim}/>
         <OpenOffers race={race}/>
       }

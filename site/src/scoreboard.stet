@@ -1,14 +1,22 @@
-// Everyone's flags and coins, in the order that they skate.
+// Everyone's flags and coins, in the order that they skate, or at the end that they've come in.
 import icons { Icon }
 import ../../share/course { flags_to_win }
+import ../../share/standings { place_of }
 import ../../src/races { RaceView, Racer }
 import ./pieces { Portrait }
+import ./wording
 
 pub view Scoreboard(race: RaceView) {
+  live in_order = race.racers.sorted_by(racer => if race.game.is_over() {
+    place_of(race.game, racer.seat)
+  } else {
+    racer.seat
+  })
+
   <section class="card panel scoreboard">
     <h2>"Skaters"</h2>
     <ol>
-      for racer in race.racers { <Score race={race} racer={racer}/> }
+      for racer in @in_order { <Score race={race} racer={racer}/> }
     </ol>
   </section>
 }
@@ -20,6 +28,9 @@ view Score(race: RaceView, racer: Racer) {
     class="color-{racer.color}"
     class.active={race.game.turn.seat == racer.seat and not race.game.is_over()}
   >
+    if race.game.is_over() {
+      <small class="place">{wording.place(place_of(race.game, racer.seat))}</small>
+    }
     <Portrait racer={racer} has_left={@skater.has_left} is_frozen={@skater.is_frozen}/>
     <div class="who">
       <strong>

@@ -1,5 +1,6 @@
 // Phrases that several screens use.
-import ../../src/races { RaceView }
+import ../../share/standings { place_of }
+import ../../src/races { RaceView, Racer }
 
 pub fn coins(count: Int) -> Text { count.with_noun("coin", "coins") }
 
@@ -14,8 +15,25 @@ expect list(["Ann", "Bo", "Cy"]) == "Ann, Bo and Cy"
 
 pub fn status(race: RaceView) -> Text {
   if not race.has_started { return "Waiting to start" }
-  if race.game.is_over() { return "Finished" }
+  if race.game.is_over() { return outcome(race) }
   if has_offer_to_answer(race) { "An offer for you" } else { turn(race) }
+}
+
+pub fn winners(race: RaceView) -> List<Racer> {
+  race.racers.filter(racer => place_of(race.game, racer.seat) == 1)
+}
+
+fn outcome(race: RaceView) -> Text {
+  first = winners(race)
+  [winner] = first else return "{list(first.map(racer => racer.name))} share the win!"
+  if winner.seat == race.my_seat { "You win!" } else { "{winner.name} wins!" }
+}
+
+pub table place(number: Int) -> Text {
+  1    => "1st"
+  2    => "2nd"
+  3    => "3rd"
+  else => "{number}th"
 }
 
 pub fn has_offer_to_answer(race: RaceView) -> Bool {

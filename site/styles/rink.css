@@ -48,3 +48,17 @@
 .story li::before { content: ""; flex: none; width: 0.55rem; height: 0.55rem; border-radius: 50%; background: var(--wool) }
 .story li small { flex: none; margin-inline-start: auto }
 .story .notable span { font-weight: 700 }
+
+.result { justify-items: center; padding-block: 1.5rem; border: 2px solid var(--gold); background: radial-gradient(circle at 50% 20%, color-mix(in srgb, var(--gold) 30%, transparent), transparent 65%), var(--card); text-align: center }
+.result h2 { font-size: 1.5rem }
+.podium { display: flex; flex-wrap: wrap; justify-content: center }
+.podium .portrait { width: 6rem; height: 6rem }
+.place { font-weight: 700 }
+
+@media (prefers-reduced-motion: no-preference) {
+  .podium .portrait { animation: twirl 1.4s ease-in-out 3 }
+}
+
+@keyframes twirl {
+  50% { translate: 0 -0.75rem; scale: -1 1 }
+}

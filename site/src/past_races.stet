@@ -1,0 +1,46 @@
+// The table of someone's finished races.
+import fields
+import extra/data_table
+import ../../share/standings { place_of }
+import ../../src/races { RaceView }
+import ./wording
+
+data PastRace { id: Text, title: Text, winner: Text, place: Text, flags: Int, coins: Int }
+
+PastRace is fields.Fields
+
+fn PastRace.new(race: RaceView) -> PastRace {
+  me = race.game.skaters[race.my_seat]
+  PastRace {
+    id: race.id,
+    title: race.title,
+    winner: wording.list(wording.winners(race).map(racer => racer.name)),
+    place: "{wording.place(place_of(race.game, race.my_seat))} of {race.racers.size}",
+    flags: me.flags.size,
+    coins: me.coins,
+  }
+}
+
+pub view PastRaces(finished: List<RaceView>) {
+  live columns = [
+    data_table.column("title", "Race"),
+    data_table.column("winner", "Winner"),
+    data_table.column("place", "Your place"),
+    data_table.column("flags", "Your flags", numeric: true),
+    data_table.column("coins", "Your coins", numeric: true),
+  ]
+  live rows = finished.map(race => PastRace(race))
+  live results = data_table.table(@rows, race => race.id, @columns)
+
+  <section>
+    <h2>"Latest results"</h2>
+    <data_table.Table table={@results} label="Latest results">
+      view cell(race, field) {
+        match field {
+          "title" => <a class="row-link" href="/races/{race.id}">{race.title}</a>
+          else => "{@results.cell_text(race, field)}"
+        }
+      }
+    </data_table.Table>
+  </section>
+}
