@@ -6,6 +6,7 @@ import ../share/pace { Pace }
 import ./access
 import ./account
 import ./codes
+import ./penguins
 import ./race { Player, Race, Title }
 import ./state { State }
 
@@ -85,6 +86,12 @@ export mutation join(user: User, edit db: State, code: Text) -> Text {
 export mutation leave(user: User, edit db: State, id: Text) {
   var (race, _) = access.as_player(db, user, id)
   race.remove_player(:person(user.id))
+  db.races.put(id, race)
+}
+
+export mutation add_penguin(user: User, edit db: State, id: Text) {
+  var race = access.as_host(db, user, id)
+  race.add_player(penguins.newcomer(race))
   db.races.put(id, race)
 }
 

@@ -53,6 +53,7 @@ test "only the host runs the lobby, and outsiders can't tell that it's there" {
       Server.lobby.set_course(id, duck_pond("D4")),
       Server.lobby.remove_player(id, bo.send(Server.races.one(id)).racers[0].player),
       Server.lobby.set_pace(id, :daily),
+      Server.lobby.add_penguin(id),
       Server.lobby.start(id),
       Server.lobby.cancel(id),
     )

@@ -11,7 +11,7 @@ const frozen_turn_time = 2s
 pub type Title = Text
   where not it.is_blank() and it.char_count() <= 40, "Name the race, in up to 40 characters."
 
-pub type Player = | person(id: Text)
+pub type Player = person(id: Text) | penguin(name: Text)
 
 pub type Stage = lobby(Course) | started(Game)
 
@@ -23,6 +23,7 @@ pub data Race {
   stage: Stage,
   pace: Pace = :steady,
   turn_ends: Moment = Moment.epoch(),
+  last_move_at: Moment = Moment.epoch(),
   events: List<Event> = [],
   rematch_code: Text? = none,
 }
@@ -35,13 +36,16 @@ pub fn Race.new(title: Title, code: Str, host_id: Str, course: Course) -> Race {
 
 pub fn Race.rematch(self, code: Str, host_id: Str) -> Race {
   if @stage is :started(game) and game.is_over() {
-    return Race { ..Race(@title, code, host_id, game.course), pace: @pace }
+    players = @players.filter(player => player is :penguin(_)) + [Player.person(host_id)]
+    return Race { ..Race(@title, code, host_id, game.course), players, pace: @pace }
   }
 
   fail calls.invalid("Finish this race first.")
 }
 
 pub fn Race.seat_of(self, user_id: Str) -> Seat? { @players.find(:person(user_id)) }
+
+pub fn Race.is_penguin(self, seat: Seat) -> Bool { @players.get(seat) is :penguin(_) }
 
 pub fn Race.game(self) -> Game? {
   if @stage is :started(game) { game } else { none }
@@ -81,6 +85,7 @@ pub fn Race.start(edit self, now: Moment) {
   if course.problem() is some(problem) { fail calls.invalid(problem) }
   @stage = :started(Game(course, @players.size))
   @turn_ends = now + @pace.turn_time
+  @last_move_at = now
 }
 
 pub fn Race.is_turn_open(self, turn: Turn, now: Moment) -> Bool {
@@ -106,4 +111,5 @@ pub fn Race.play(edit self, seat: Seat, move: Move, now: Moment) {
   }
 
   @stage = :started(game)
+  @last_move_at = now
 }

@@ -50,9 +50,8 @@ pub fn keeps_lineup(before: Race?, after: Race?) -> Bool {
 
 pub fn acts_only_for_self(before: Race?, after: Race?, user_id: Str) -> Bool {
   race = before else return true
-  own_seat = race.players.find(:person(user_id))
   for seat in 0..race.players.size {
-    if own_seat == seat { continue }
+    if speaks_for(race, user_id, seat) { continue }
     if not on_ice(before, after, (was, now) => referee.leaves_alone(was, now, seat)) {
       return false
     }
@@ -64,8 +63,12 @@ pub fn acts_only_for_self(before: Race?, after: Race?, user_id: Str) -> Bool {
 pub fn turn_is_not_cut_short(before: Race?, after: Race?, user_id: Str, time: Moment) -> Bool {
   race = before else return true
   on_ice(before, after, (was, now) => {
-    now.turn == was.turn
-      or time >= race.turn_ends
-      or race.players.find(:person(user_id)) == was.turn.seat
+    now.turn == was.turn or time >= race.turn_ends or speaks_for(race, user_id, was.turn.seat)
   })
+}
+
+// A change that's made by a job has no user, and may only play a penguin.
+fn speaks_for(race: Race, user_id: Str, seat: Int) -> Bool {
+  race.players.find(:person(user_id)) == seat
+    or (user_id == "" and race.players.get(seat) is :penguin(_))
 }

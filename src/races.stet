@@ -75,5 +75,6 @@ fn racers(db: State, race: Race) -> List<Racer> {
 fn name_of(db: State, player: Player) -> Text {
   match player {
     :person(id) => account.name_of(db, id)
+    :penguin(name) => name
   }
 }

@@ -8,6 +8,7 @@ import ../share/referee
 import ./race { Race }
 import ./race_rules
 import ./roles { Role }
+import ./timekeeper
 
 // A form shows the message that follows each `where`.
 pub type UserName = Text
@@ -32,9 +33,9 @@ pub data RaceIndexes {
 pub RaceIndexes is store.Indexes<Text, Race> {
   fn add_keys(edit self, _id: Text, race: Race) {
     @code.add_unique(race.code)
-    if race.stage is :started(game) and not game.is_over() { @due.add(race.turn_ends) }
+    @due.add(timekeeper.next_step_at(race))
     for player in race.players {
-      :person(id) = player
+      :person(id) = player else continue
       if race.is_over() { @finished.add(id) } else { @open.add(id) }
     }
   }

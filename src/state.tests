@@ -3,6 +3,7 @@
 import ../share/game { Offer, Turn, game_with }
 import ../share/pond { at, squares }
 import ./lobby { duck_pond }
+import ./race { Player }
 
 // Returns the name of the first rule that a change would break, or "" if it's allowed.
 fn broken_by(user_id: Str, before: State, after: State, role: Int = 0) -> Text {
@@ -155,4 +156,15 @@ test "nobody slides in a turn that someone else has let run out" {
   overdue = Race { ..started(game_with("A4 E4")), turn_ends: Moment.epoch() }
   jumped_in = started(Game { ..game_with("A4 G4"), turn: Turn { seat: 1 } })
   expect verdict("bo", overdue, jumped_in).contains("in turn")
+}
+
+test "only the server plays a penguin, and it plays nobody else" {
+  game = game_with("A4 E4", "D2")
+  var moved = copy game
+  force_slide(edit moved, "D4")
+  players: List<Player> = [:penguin("Pebble"), :person("bo")]
+  (was, now) = (Race { ..started(game), players }, Race { ..started(moved), players })
+  expect verdict("", was, now) == ""
+  expect verdict("bo", was, now).contains("acts for another")
+  expect verdict("", started(game), started(moved)).contains("acts for another")
 }

@@ -1,11 +1,23 @@
-// Keeps races moving when nobody is at the keyboard.
+// Keeps races moving by ending turns whose time is up, and making the penguins' moves.
 import server/backend
 import server/jobs
 import server/saved_state { Tx }
+import ./penguins
+import ./race { Race }
 import ./state { State, database }
 
 pub fn add_job(edit router: backend.Router) {
   router.background(() => jobs.when_due(database, db => db.races.times(it => it.due), step))
+}
+
+pub fn next_step_at(race: Race) -> Moment? {
+  game = try race.game()
+  if game.is_over() { return none }
+  if penguins.next_cue(race, game) is some(cue) and cue.at < race.turn_ends {
+    cue.at
+  } else {
+    race.turn_ends
+  }
 }
 
 // The next turn is timed from now, so however long the server has been down, a race loses at most
@@ -15,6 +27,11 @@ fn step(edit db: State, edit tx: Tx, id: Str) {
   game = race.game() else panic("only a race that has started is due")
   if tx.now >= race.turn_ends {
     race.play(game.turn.seat, :stand, tx.now) catch _ { panic("a skater can always stand still") }
+  } else if penguins.next_cue(race, game) is some(cue) {
+    move = penguins.choose_move(race, game, cue.seat)
+    race.play(cue.seat, move, tx.now) catch _ {
+      panic("a penguin only chooses moves that it can make")
+    }
   }
 
   db.races.put(id, race)

@@ -78,6 +78,14 @@ view Lineup(race: RaceView, is_host: Bool) {
         </li>
       }
     </ol>
+    if is_host and race.racers.size < max_skaters {
+      <button on.click={await Server.lobby.add_penguin(race.id)}>
+        <Icon name={icons.plus}/>"Add a penguin"
+      </button>
+      <small class="muted">
+        "Penguins skate and haggle by themselves. Four or more skaters make the best race."
+      </small>
+    }
   </section>
 }
 

@@ -71,7 +71,7 @@ pub view Portrait(racer: Racer, has_left: Bool = false, is_frozen: Bool = false)
 
 view Figure(racer: Racer, has_left: Bool, is_frozen: Bool) {
   <ellipse class="shadow" cy="37" rx="28" ry="6"/>
-  if has_left { <Snowman/> } else { <Person/> }
+  if has_left { <Snowman/> } else if racer.player is :penguin(_) { <Penguin/> } else { <Person/> }
   <path class="eyes" d="M-6 -16 v1 M6 -16 v1"/>
   <path class="wool" d="M-17 -23 A17 19 0 0 1 17 -23 Z"/>
   <circle class="fluff" cy="-43" r="6"/>
@@ -88,6 +88,20 @@ view Person() {
   <path class="wool" d="M-22 25 Q-24 -6 0 -6 Q24 -6 22 25 Z"/>
   <circle cy="-18" r="16" fill="#f2c9a0"/>
   <rect class="fluff" x="-16" y="-6" width="32" height="8" rx="4"/>
+}
+
+view Penguin() {
+  <path d="M-20 36 h13 M20 36 h-13" stroke="#f08a24" stroke-width="7" stroke-linecap="round"/>
+  <path
+    d="M-18 -2 L-32 16 M18 -2 L32 16"
+    stroke="#1d2738"
+    stroke-width="10"
+    stroke-linecap="round"
+  />
+  <ellipse cy="1" rx="24" ry="34" fill="#1d2738"/>
+  <ellipse cy="13" rx="16" ry="20" fill="#fff"/>
+  <ellipse cy="-14" rx="14" ry="9" fill="#fff"/>
+  <path d="M-6 -11 H6 L0 -3 Z" fill="#f08a24"/>
 }
 
 view Snowman() {

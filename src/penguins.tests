@@ -1,0 +1,70 @@
+import test_tabs { css }
+import server/scenarios { wait }
+import ../share/course { Course }
+import ../share/game { game_with }
+import ../share/pond { Pond, squares }
+import ./account { joined }
+import ./lobby { gathered }
+import ./main { play }
+import ./rink_page { draws }
+
+fn offer_of(price: Int) -> Offer { Offer { payer: 0, paid: 1, price, round: 1 } }
+
+test "a penguin takes a fair price, and haggles over a low one" {
+  game = game_with("C1 E7", "D6")
+  expect answer(game, offer_of(2)) == :accept(offer_of(2))
+  expect answer(game, offer_of(1)) == :counter(offer_of(1), 2)
+  expect answer(game, Offer { ..offer_of(4), is_counter: true }) is :accept(_)
+  expect answer(game, Offer { ..offer_of(5), is_counter: true }) is :call_off(_)
+}
+
+test "a penguin won't sell the race, or a flag that it's about to take" {
+  var game = game_with("C1 E7", "D6 C4 D4")
+  game.skaters[0].flags = squares("C4 D4")
+  expect answer(game, offer_of(10)) is :call_off(_)
+  expect answer(game_with("C1 G5", "D2"), offer_of(10)) is :call_off(_)
+}
+
+type Crowd = Int where 2 <= it <= 6
+
+test "penguins finish any race, and are never refused a move" (
+  pond: Pond,
+  seed: Int,
+  count: Crowd,
+) {
+  set_time_limit(2m)
+  var race = Race("Cup", "CODE", "host", Course.scattered(pond, seed)), now = Moment.epoch()
+  for _ in 1..count { race.add_player(newcomer(race)) }
+  race.players[count - 1] = :penguin("Host")
+  race.start(now)
+  while race.game() is some(game) and not game.is_over() {
+    cue = next_cue(race, game)
+    now = cue?.at else race.turn_ends
+    seat = cue?.seat else game.turn.seat
+    expect cue is not none or game.skaters[seat].is_frozen
+    race.play(seat, if cue is none { :stand } else { choose_move(race, game, seat) }, now)
+  }
+}
+
+test "someone on their own races a penguin, which pays them or gives up waiting"
+    with scenarios, test_tabs {
+  play(() => {
+    bo = joined("Bo")
+    tab = bo.open_tab("/races/{gathered(bo, [], "D6 D4 D3")}")
+    tab.click("Add a penguin")
+    expect tab.texts(css(".lineup strong")) == ["Waddles", "Bo"]
+    tab.click("Start the race")
+    wait(25s)
+    expect tab.is_visible("Waddles offers you 2 coins to stand still for a turn.")
+    if each(true, false) {
+      tab.click("Take 2 coins")
+      wait(6s)
+      expect draws(tab, "Flag on D6, collected by Waddles")
+    } else {
+      wait(8s)
+      expect draws(tab, "Waddles on A3") and tab.count(css(".offer")) == 0
+    }
+
+    expect tab.is_visible("Your turn")
+  })
+}
