@@ -46,3 +46,4 @@ The brief is silent on each of these, so the answer here is ours.
 - Skaters who are level on flags and coins share a place, even the first.
 - Whoever first asks for a rematch hosts it, on the same course. The home screen lists someone's 20 newest finished races.
 - The host can fill seats with penguins, which the server plays by the same rules. A penguin waits a quarter of a turn's time for an answer to its offer, and then slides.
+- A race's chat keeps its latest 100 messages. Someone who joins can read the earlier ones, and calling the race off deletes them.

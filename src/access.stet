@@ -2,10 +2,11 @@
 // test the user themselves.
 import calls
 import server/backend { User }
+import server/private_rows
 import ../share/course { Seat }
 import ./codes
 import ./race { Race }
-import ./state { State }
+import ./state { Message, State }
 
 // Returns a race that the user is in, and their seat. Anyone else can't tell that it exists.
 pub fn as_player(db: State, user: User, id: Str) -> (Race, Seat) {
@@ -38,4 +39,18 @@ pub fn has_rematch(db: State, race: Race) -> Bool {
 pub fn by_code(db: State, code: Str) -> (Text, Race) {
   db.races.find(it => it.code, codes.tidy(code))
     else fail calls.not_found("No race has that code. Check it with your host.")
+}
+
+// Returns a race's chat, with each message's id.
+pub fn messages(db: State, user: User, id: Str) -> List<(Text, Message)> {
+  claim if succeeds {
+    db.races.row(id) is some(race) and race.players.has(:person(user.id))
+  }
+
+  _ = as_player(db, user, id)
+  reader = private_rows.read_as(id)
+  db.messages.all().under(id).map(row => {
+    stored = row.value()
+    (row.key().1, copy (stored.read(reader) else panic("a message is kept under its own race")))
+  })
 }

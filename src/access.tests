@@ -7,7 +7,8 @@ import ./lobby { gathered }
 import ./main { play }
 import ./people { invited }
 import ./races
-import ./racing
+import ./racing { three_racing }
+import ./chat
 
 // This fails if a user can see or change what's another's, or use what's only for staff. It finds
 // each export by itself.
@@ -22,8 +23,7 @@ test "each route keeps users apart" with scenarios {
 }
 
 // The test above lets a `:shared` route send anything. This one plays a scene twice, changing only
-// a secret, and fails if any route then sends an outsider something different. Copy it for each
-// thing that your app hides, such as a private title or a bid.
+// a secret, and fails if any route then sends an outsider something different.
 test "only staff can tell what a member's email address is" with scenarios {
   set_time_limit(5m)
   two_worlds.run(play, worlds => {
@@ -34,6 +34,21 @@ test "only staff can tell what a member's email address is" with scenarios {
       () => admin.post_call(Server.people.invite("Ann", "ann@example.com", :member)),
       () => admin.post_call(Server.people.invite("Ann", "amy@example.com", :member)),
     )
+  })
+}
+
+test "nobody outside a race can tell what's said or offered in it" with scenarios {
+  set_time_limit(5m)
+  two_worlds.run(play, worlds => {
+    ((ann, _, _), outsiders) = (three_racing(), [joined("Mal"), signed_in("admin"), anonymous()])
+    _ = worlds.secretly(owner: ann.client, outsiders: outsiders, () => {
+      ann.make(:offer(1, 7))
+      ann.client.post_call(Server.chat.say(ann.race_id, "marmalade"))
+    })
+
+    for outsider in outsiders {
+      _ = outsider.post_call(Server.racing.make_move(ann.race_id, Turn {}, :offer(1, 7)))
+    }
   })
 }
 

@@ -5,6 +5,7 @@ import ../share/course { Course, max_skaters }
 import ../share/pace { Pace }
 import ./access
 import ./account
+import ./chat
 import ./codes
 import ./penguins
 import ./race { Player, Race, Title }
@@ -126,6 +127,7 @@ export mutation start(user: User, edit db: State, edit tx: Tx, id: Text) {
 export mutation cancel(user: User, edit db: State, id: Text) {
   access.as_host(db, user, id).check_not_started()
   db.races.remove(id)
+  chat.forget_oldest(edit db, id, keep: 0)
 }
 
 fn add_race(edit db: State, edit tx: Tx, user: User, take race: Race) -> Text {

@@ -1,6 +1,7 @@
 // What the server saves, and the rules that it follows. Rows are held in memory, and each change is
 // synced to a log on disk before the reply is sent.
 import server/members
+import server/private_rows { Private }
 import server/saved_state
 import server/store
 import ../share/game { Game }
@@ -14,10 +15,18 @@ import ./timekeeper
 pub type UserName = Text
   where not it.is_blank() and it.char_count() <= 100, "Enter a name of up to 100 characters."
 
+pub type MessageText = Text
+  where not it.is_blank() and it.char_count() <= 300, "Say something, in up to 300 characters."
+
+pub data Message { author_id: Text, text: MessageText }
+
 pub type State {
   // By user id. Show these to others, and not email addresses.
   pub names: store.Table<Text, UserName> = store.Table(),
   pub races: store.Table<Text, Race, store.InMemory, RaceIndexes> = store.Table(),  // by id
+
+  // By the race's id and then their own. Each one's owner is its race.
+  pub messages: store.Table<(Text, Text), Private<Message>> = store.Table(),
 }
 
 pub State is store.Tables
@@ -62,13 +71,22 @@ pub State is saved_state.Stored {
   // This runs after every change, whichever mutation, job or sign-up made it. If a rule is broken,
   // nothing is saved.
   fn rules(before: State, after: State, edit tx: saved_state.Tx) {
-    State { names, races } = after
+    State { names, races, messages } = after
 
     only_own_name = names.all_changes(before.names, (member_id, _, _) => member_id == tx.user_id)
     tx.guard_rule(
       "only staff can set someone else's name",
       only_own_name or tx.role >= Role.staff.rank(),
     )
+
+    only_own_words = messages.all_changes(before.messages, (_, _, new_row) => {
+      stored = new_row else return true
+      stored.read(private_rows.read_as(stored.owner))?.author_id == tx.user_id
+        and races.get(stored.owner) is some(race)
+        and race.players.has(:person(tx.user_id))
+    })
+
+    tx.guard_rule("only a race's players chat in it, each in their own name", only_own_words)
 
     lobby_holds = races.all_changes(
       before.races,

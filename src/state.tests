@@ -168,3 +168,12 @@ test "only the server plays a penguin, and it plays nobody else" {
   expect verdict("bo", was, now).contains("acts for another")
   expect verdict("", started(game), started(moved)).contains("acts for another")
 }
+
+test "only a race's players chat in it, each in their own name" {
+  (caller, author_id) = (each("ann", "bo", "mal"), each("ann", "mal"))
+  var before = State {}
+  before.races.put("1", sample_lobby())
+  var after = copy before
+  after.messages.put(("1", "1"), Private("1", Message { author_id, text: "Hi" }))
+  expect (broken_by(caller, before, after) == "") == (caller == "ann" and author_id == "ann")
+}

@@ -8,6 +8,7 @@ import ../../share/course { max_skaters }
 import ../../share/pace { Pace }
 import ../../src/lobby
 import ../../src/races { RaceView }
+import ./chat_panel { ChatPanel }
 import ./course_editor { CourseEditor }
 import ./pieces { Portrait }
 
@@ -32,6 +33,7 @@ pub view Lobby(race: RaceView) {
       <Invitation code={race.code}/>
       <Lineup race={race} is_host={@is_host}/>
       if @is_host { <HostControls race={race}/> } else { <GuestControls race={race}/> }
+      <ChatPanel race_id={race.id}/>
     </div>
   </main>
 }

@@ -5,6 +5,7 @@ import ../../share/game { last_round }
 import ../../src/events { Event }
 import ../../src/races { RaceView }
 import ../../src/racing
+import ./chat_panel { ChatPanel }
 import ./ice { Ice }
 import ./offer_panel { OfferPanel }
 import ./open_offers { OpenOffers }
@@ -58,6 +59,7 @@ pub view Rink(race: RaceView, events: List<Event>) {
     </div>
     <div class="stack company">
       <Scoreboard race={race}/>
+      <ChatPanel race_id={race.id}/>
     </div>
     <PlayByPlay race={race} events={events}/>
   </main>

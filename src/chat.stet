@@ -1,0 +1,34 @@
+// What a race's players say to one another.
+import server/backend { Tx, User }
+import server/private_rows { Private }
+import ./access
+import ./account
+import ./state { Message, State }
+
+pub type MessageText = state.MessageText
+
+const messages_kept = 100
+
+pub data Line { key id: Text, author: Text, is_mine: Bool, text: Text }
+
+// Oldest first.
+export query lines(user: User, db: State, id: Text) -> List<Line> {
+  access.messages(db, user, id).map(((message_id, message)) => Line {
+    id: message_id,
+    author: account.name_of(db, message.author_id),
+    is_mine: message.author_id == user.id,
+    text: message.text,
+  })
+}
+
+export mutation say(user: User, edit db: State, edit tx: Tx, id: Text, text: MessageText) {
+  _ = access.as_player(db, user, id)
+  forget_oldest(edit db, id, keep: messages_kept - 1)
+  db.messages.insert((id, tx.new_id()), Private(id, Message { author_id: user.id, text }))
+}
+
+pub fn forget_oldest(edit db: State, race_id: Str, keep: Int) {
+  for age, key in db.messages.all().under(race_id).reversed().keys() {
+    if age >= keep { db.messages.remove(key) }
+  }
+}
