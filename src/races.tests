@@ -1,5 +1,5 @@
 import test_tabs { css, open_tab }
-import server/scenarios { becomes_true }
+import server/scenarios { becomes_true, wait }
 import ./account { join_by_form }
 import ./lobby { gathered }
 import ./main { play }
@@ -28,5 +28,18 @@ test "the home screen follows whose turn it is in each race" with test_tabs {
     expect tab.texts(css(".race-card .badge")) == ["Waiting to start", "Ann's turn"]
     ann.make(:stand)
     expect becomes_true(1s, () => tab.is_visible("Your turn"))
+  })
+}
+
+test "a visitor sees a deal acted out, and can read the rules" with test_tabs {
+  play(() => {
+    tab = open_tab("/")
+    wait(4s)
+    expect tab.count(css(".ice-block")) == 1 and tab.count(css(".holder")) == 0
+    wait(7s)
+    expect tab.has_text(css("figcaption"), "She stops on the flag.")
+      and tab.count(css(".holder")) == 1
+    tab.click("How to play")
+    expect tab.has_text(css("dialog"), "You start with 10 coins.")
   })
 }

@@ -3,6 +3,7 @@ import icons { Icon }
 import widgets/dialog
 import widgets/toasts
 import ../../src/account
+import ./how_to_play { HowToPlay }
 import ./sign_in { SignInAgain }
 
 // Goes around every screen.
@@ -30,6 +31,7 @@ pub view Shell(children: view()) in Layout {
     <header>
       <a class="brand" href="/"><Icon name={icons.snowflake}/>"Pay Me to Stand Still"</a>
       <div class="row end">
+        <HowToPlay/>
         <a class="button ghost" href="/account" aria-label="Your account">
           <Icon name={icons.circle_user_round}/>
           <span class="wide-only">{@name}</span>
