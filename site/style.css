@@ -9,6 +9,9 @@
 
 :root { --radius: 0.7rem; --font-heading: ui-rounded, "Nunito", "Trebuchet MS", var(--font-sans) }
 
+body { background: linear-gradient(light-dark(#e0eefb, #0c1728), light-dark(#f3f8fd, #0f141c)) fixed }
+.shell { background: none }
+
 .sign-in { width: 100%; max-width: 24rem; margin-inline: auto }
 .signed-out { visibility: hidden }
 .sign-in-again { width: 26rem; border: 0; background: none; box-shadow: none }

@@ -52,7 +52,7 @@ view CourseTools(pond: Pond, on.scatter: Pond) {
       }
     </div>
     <button class="end" on.click={on.scatter(pond)}>
-      <Icon name={icons.dices}/>"Scatter the flags"
+      <Icon name={icons.dices}/>"Scatter"
     </button>
   </div>
 }

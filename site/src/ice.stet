@@ -18,7 +18,7 @@ pub view Ice(pond: Pond, children: view(), ...svg) {
           y={square.y * unit - 60}
           width="120"
           height="120"
-          rx="26"
+          rx="20"
         />
       }
       for square in pond.squares() key square.name() {

@@ -23,6 +23,9 @@ pub view Rink(race: RaceView, events: List<Event>) {
   live aim = steering(race)
   var keys = shortcuts.Listener()
 
+  // On a phone, the lobby that this replaces may have been scrolled far past the pond.
+  task show_pond { Window.scroll_into_view("race-title") }
+
   <main
     class="arena rink"
     on.keydown={
@@ -32,7 +35,7 @@ pub view Rink(race: RaceView, events: List<Event>) {
     }
   >
     <header>
-      <h1>{race.title}</h1>
+      <h1 id="race-title">{race.title}</h1>
       if not @game.is_over() {
         <span class="badge">"Round {@game.turn.round} of {last_round}"</span>
       }

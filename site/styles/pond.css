@@ -1,6 +1,6 @@
 /* The pond, and everything that's drawn on it. */
 :root {
-  --snow: light-dark(#f2f7fc, #1a2740);
+  --snow: light-dark(#fff, #1a2740);
   --ice-rim: light-dark(#93c9e8, #25527c);
   --ice: light-dark(#cdeafa, #35709f);
   --ice-alternate: light-dark(#bee2f6, #306794);
@@ -8,14 +8,14 @@
   --gold: #f7b91e;
 }
 
-.color-0 { --wool: #d93a4a }
+.color-0 { --wool: light-dark(#d93a4a, #ff7078) }
 .color-1 { --wool: light-dark(#2459d6, #8fb4ff) }
 .color-2 { --wool: light-dark(#14864f, #3ed08a) }
 .color-3 { --wool: light-dark(#8a3fd1, #c391f7) }
 .color-4 { --wool: light-dark(#dd6410, #ff9040) }
 .color-5 { --wool: light-dark(#d6409f, #ff8fd0) }
 
-.pond { display: block; width: 100%; border-radius: 1.25rem; background: var(--snow); user-select: none }
+.pond { display: block; width: 100%; border-radius: 1.25rem; background: var(--snow); box-shadow: 0 0 0 1px var(--border); user-select: none }
 .pond text { text-anchor: middle }
 .rim { fill: var(--ice-rim) }
 .tile { fill: var(--ice) }
@@ -36,7 +36,7 @@
   .skater { transition: transform 0.7s cubic-bezier(0.3, 0.1, 0.3, 1) }
 }
 
-.spotlight { fill: #fff; fill-opacity: 0.5; stroke: var(--wool); stroke-width: 4 }
+.spotlight { fill: var(--snow); fill-opacity: 0.5; stroke: var(--wool); stroke-width: 4 }
 .name-tag { fill: var(--ink); stroke: var(--snow); stroke-width: 6; stroke-linejoin: round; paint-order: stroke; font-size: 21px; font-weight: 700 }
 .wool { fill: var(--wool) }
 .fluff { fill: #fff; stroke: #a9bfd4; stroke-width: 1.5 }
@@ -45,14 +45,14 @@
 .boots { stroke: #26364d; stroke-width: 11 }
 .blades { stroke: #8496ab; stroke-width: 3 }
 .eyes { stroke: #1d2738; stroke-width: 4.5 }
-.ice-block { fill: #bfeeff; fill-opacity: 0.55; stroke: #4fb2e5; stroke-width: 4 }
+.ice-block { fill: #bfeeff; fill-opacity: 0.4; stroke: #2f9fdc; stroke-width: 4 }
 .glint { stroke: #fff; stroke-width: 5 }
 .portrait { flex: none; width: 2.5rem; height: 2.5rem }
 
 .track { stroke: var(--wool); stroke-width: 6; stroke-linecap: round; stroke-dasharray: 1 15; opacity: 0.6; pointer-events: none }
 .landing { cursor: pointer }
 .landing circle { fill: #fff; fill-opacity: 0.25; stroke: var(--wool); stroke-width: 4; stroke-dasharray: 10 7 }
-.previews.waiting .preview:not(.aimed) { opacity: 0.35 }
+.previews.waiting .preview:not(.aimed) { opacity: 0.5 }
 .aimed .track { stroke-width: 10; stroke-dasharray: none; opacity: 0.75 }
 .aimed circle { fill-opacity: 0.8; stroke-width: 7; stroke-dasharray: none }
 .preview.scores circle { fill: #ffeeb0; fill-opacity: 0.95 }

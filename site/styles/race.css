@@ -2,6 +2,7 @@
 .arena { display: grid; gap: 1rem 1.25rem; align-content: start; align-items: start; width: 100%; max-width: 92rem; margin-inline: auto; padding: 1rem clamp(0.5rem, 2vw, 1.5rem) 2rem; outline: none }
 .arena > * { min-width: 0 }
 .arena > header { grid-column: 1 / -1; display: flex; flex-wrap: wrap; gap: 0.25rem 0.75rem; align-items: center; overflow-wrap: anywhere }
+.arena > header > h1, .panel :is(h2, p), .invitation :is(h2, p) { margin: 0 }
 .arena h2 { font-size: 1rem }
 .arena .pond { max-height: max(22rem, calc(100dvh - 14.5rem)) }
 .arena :is(ol, ul) { margin: 0; padding: 0; list-style: none }
@@ -9,6 +10,8 @@
 
 .lobby { max-width: 74rem }
 .lobby .pond { max-height: max(22rem, calc(100dvh - 17.5rem)) }
+.course .row > button, .arena > header .badge { background: var(--card); box-shadow: 0 0 0 1px var(--border) }
+.course .segmented { box-shadow: 0 0 0 1px var(--border) }
 .panel .segmented > button { flex: 1 }
 .invitation { display: flex; justify-content: space-between; align-items: center; gap: 0.5rem; padding: 1rem }
 .race-code { color: var(--primary-text); font: 700 1.5rem ui-monospace, monospace; letter-spacing: 0.05em }

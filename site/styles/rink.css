@@ -1,5 +1,6 @@
 /* A race that has started. */
-.rink h1 { font-size: 1.35rem }
+.shell:has(.rink) > header { padding-inline: max(clamp(0.5rem, 2vw, 1.5rem), (100% - 89rem) / 2) }
+.rink h1 { font-size: 1.35rem; scroll-margin-top: 6rem }
 .rink > .stack { --gap: 1rem }
 
 @media (min-width: 52rem) {
@@ -50,10 +51,10 @@
 .story .notable span { font-weight: 700 }
 
 .result { justify-items: center; padding-block: 1.5rem; border: 2px solid var(--gold); background: radial-gradient(circle at 50% 20%, color-mix(in srgb, var(--gold) 30%, transparent), transparent 65%), var(--card); text-align: center }
-.result h2 { font-size: 1.5rem }
+.result h2 { display: flex; align-items: center; gap: 0.5rem; font-size: 1.5rem }
 .podium { display: flex; flex-wrap: wrap; justify-content: center }
 .podium .portrait { width: 6rem; height: 6rem }
-.place { font-weight: 700 }
+.place { flex: none; width: 1.6rem; font-weight: 700 }
 
 @media (prefers-reduced-motion: no-preference) {
   .podium .portrait { animation: twirl 1.4s ease-in-out 3 }
