@@ -29,20 +29,18 @@ const longest_route = 3
 pub data Route { flag: Square, slides: List<Slide> }
 
 // The first slide is made before a rival can move, so they only have to stay for a later one.
-pub fn Route.needs_to_stay(self, rival: Seat) -> Bool {
+fn Route.needs_to_stay(self, rival: Seat) -> Bool {
   @slides[1..].any(slide => slide.brake == rival)
 }
 
-// Returns a shortest route to each flag that the skater still needs and could reach, nearest first.
+// Returns every route to a flag that the skater still needs, shortest first.
 pub fn to_flags(game: Game, seat: Seat) -> List<Route> {
-  start = game.skaters[seat].square
-  var routes = List<Route>(), reached = Set.of([start])
+  var routes = List<Route>()
   var paths: List<List<Slide>> = [[]]
   for _ in 0..longest_route {
     for path in replace(edit paths, []) {
-      for slide in slides_from(game, seat, path.last()?.end else start) {
-        if reached.has(slide.end) { continue }
-        reached.add(slide.end)
+      for slide in slides_from(game, seat, path.last()?.end else game.skaters[seat].square) {
+        if path.any(earlier => earlier.start == slide.end) { continue }
         longer = path + [slide]
         if game.has_flag_for(seat, slide.end) {
           routes.push(Route { flag: slide.end, slides: longer })
@@ -54,6 +52,21 @@ pub fn to_flags(game: Game, seat: Seat) -> List<Route> {
   }
 
   routes
+}
+
+// The shortest of the routes to each flag for which `rival` would have to stay. It leaves out any
+// flag that's there for the taking.
+pub fn worth_paying_for(routes: [Route], rival: Seat) -> List<Route> {
+  var covered = Set<Square>(), useful = List<Route>()
+  for route in routes {
+    if route.slides.size == 1 { covered.add(route.flag) }
+    if route.needs_to_stay(rival) and not covered.has(route.flag) {
+      covered.add(route.flag)
+      useful.push(route)
+    }
+  }
+
+  useful
 }
 
 // The nearest flag that `rival` could help this skater to reach.

@@ -74,9 +74,8 @@ fn answer(game: Game, offer: Offer) -> Move {
 // No price makes a penguin give up a flag that's one slide away, or hand someone the race.
 fn asking_price(game: Game, offer: Offer) -> Int? {
   is_last_flag = game.skaters[offer.payer].flags.size + 1 == flags_to_win
-  if is_last_flag and routes.first_braked_by(game, offer.payer, offer.paid)?.slides.size == 2 {
-    return none
-  }
+  route = routes.first_braked_by(game, offer.payer, offer.paid)
+  if is_last_flag and route is some(winning) and winning.slides.size <= 2 { return none }
 
   match routes.to_flags(game, offer.paid).first()?.slides.size {
     some(1) => none

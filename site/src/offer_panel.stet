@@ -1,6 +1,6 @@
 // Where a player sees which rivals would make useful brakes, and offers them coins.
 import icons { Icon }
-import ../../share/routes { Route }
+import ../../share/routes { Route, worth_paying_for }
 import ../../src/races { RaceView, Racer }
 import ./move_button { MoveButton }
 import ./pieces { Portrait }
@@ -48,7 +48,7 @@ pub view OfferPanel(race: RaceView, aim: steering) {
 }
 
 view RivalRow(race: RaceView, aim: steering, rival: Racer, price: Int?) {
-  live useful = aim.routes.filter(route => route.needs_to_stay(rival.seat))
+  live useful = worth_paying_for(aim.routes, rival.seat)
   live is_frozen = race.game.skaters[rival.seat].is_frozen
 
   <li>

@@ -33,13 +33,27 @@ data Scene { caption: Text, moves: List<(Seat, Move)> }
 
 const scenes: List<Scene> = [
   Scene { caption: "Ada wants the flag beside Ben, but she can't stop without him.", moves: [] },
-  Scene { caption: "She pays him 3 coins to stand still through his next turn.", moves: [(0, :offer(1, 3)), (1, :accept(adas_offer))] },
-  Scene { caption: "She lines up against the bank, and Ben sits out his turn.", moves: [(0, :slide(:south_west)), (1, :stand)] },
-  Scene { caption: "Thump! She stops on the flag. Two more, and she wins.", moves: [(0, :slide(:south_east))] },
+  Scene {
+    caption: "She pays him 3 coins to stand still through his next turn.",
+    moves: [(0, :offer(1, 3)), (1, :accept(adas_offer))],
+  },
+  Scene {
+    caption: "She lines up against the bank, and Ben sits out his turn.",
+    moves: [(0, :slide(:south_west)), (1, :stand)],
+  },
+  Scene {
+    caption: "Thump! She stops on the flag. Two more, and she wins.",
+    moves: [(0, :slide(:south_east))],
+  },
 ]
 
 fn game_at(scene_number: Size) -> Game {
-  flags: List<Square> = [Square { x: 3, y: 5 }, Square { x: 2, y: 2 }, Square { x: 5, y: 3 }, Square { x: 4, y: 2 }]
+  flags: List<Square> = [
+    Square { x: 3, y: 5 },
+    Square { x: 2, y: 2 },
+    Square { x: 5, y: 3 },
+    Square { x: 4, y: 2 },
+  ]
   var game = Game(Course { pond: :duck_pond, flags }, cast.size)
   for scene in scenes[..scene_number + 1] {
     for (seat, move) in scene.moves {
