@@ -36,7 +36,7 @@ The brief is silent on each of these, so the answer here is ours.
 - A race has two to six skaters. Guests skate in the order that they joined, and the host skates last, having chosen where the flags are.
 - A course has 3 to 20 flags. Most have to be away from the bank, and none can be on any of the six starting squares.
 - Someone whom the host removes can join again with the code.
-- Nobody can be in more than 20 unfinished races.
+- Nobody can be in more than 20 unfinished races. One that they've left doesn't count, and is off their home screen until it's over.
 - A diagonal slide can pass between two skaters who touch at a corner.
 - The rival can answer an offer once with a higher price, which the payer can then accept or decline.
 - An offer also lapses once the turn that it would buy has passed, when the rival takes another deal, when either side leaves, or when the payer can no longer afford it. Nobody can be offered coins for a turn after the thaw.

@@ -51,6 +51,8 @@ pub fn Race.game(self) -> Game? {
   if @stage is :started(game) { game } else { none }
 }
 
+pub fn Race.has_left(self, seat: Seat) -> Bool { @stage is :started(game) and game.skaters[seat].has_left }
+
 pub fn Race.is_over(self) -> Bool { @stage is :started(game) and game.is_over() }
 
 // The host has chosen where the flags are, so they skate last.

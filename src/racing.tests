@@ -108,3 +108,12 @@ test "a deal is made once, even if the server crashes or its disk fails" {
       == [(7, false), (13, true), (10, false)]
   })
 }
+
+test "a race that someone has left no longer counts as one of theirs" {
+  play(() => {
+    (ann, bo, _) = three_racing()
+    ann.make(:leave)
+    expect ann.client.send(Server.races.open()).is_empty()
+    expect bo.client.send(Server.races.open()).size == 1
+  })
+}

@@ -43,9 +43,9 @@ pub RaceIndexes is store.Indexes<Text, Race> {
   fn add_keys(edit self, _id: Text, race: Race) {
     @code.add_unique(race.code)
     @due.add(timekeeper.next_step_at(race))
-    for player in race.players {
+    for seat, player in race.players {
       :person(id) = player else continue
-      if race.is_over() { @finished.add(id) } else { @open.add(id) }
+      if race.is_over() { @finished.add(id) } else if not race.has_left(seat) { @open.add(id) }
     }
   }
 }
