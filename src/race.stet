@@ -51,7 +51,9 @@ pub fn Race.game(self) -> Game? {
   if @stage is :started(game) { game } else { none }
 }
 
-pub fn Race.has_left(self, seat: Seat) -> Bool { @stage is :started(game) and game.skaters[seat].has_left }
+pub fn Race.has_left(self, seat: Seat) -> Bool {
+  @stage is :started(game) and game.skaters[seat].has_left
+}
 
 pub fn Race.is_over(self) -> Bool { @stage is :started(game) and game.is_over() }
 

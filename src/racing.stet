@@ -1,6 +1,6 @@
 // What players do once a race has started.
 import calls
-import server/backend { Tx, User }
+import server/backend { Now, Tx, User }
 import ../share/game { Move, Turn }
 import ./access
 import ./state { State }
@@ -26,3 +26,5 @@ export mutation make_move(
 
   db.races.put(id, race)
 }
+
+export query time(_user: User, now: Now) -> Moment { now }

@@ -3,6 +3,7 @@ import icons { Icon }
 import ../../share/pond { Direction }
 import ../../share/routes { Slide }
 import ../../src/races { RaceView }
+import ./countdown { Countdown }
 import ./move_button { MoveButton }
 import ./pieces { Portrait }
 import ./steering { key_for, steering }
@@ -80,23 +81,4 @@ view Arrows(race: RaceView, aim: steering) {
       is_frozen={race.game.skaters[race.my_seat].is_frozen}
     />
   </div>
-}
-
-view Countdown(ends: Moment) {
-  var now = Clock.now()
-  live seconds = max(0, (ends - @now).ms().ceil_div(1000))
-
-  task tick {
-    restart on ends
-
-    loop {
-      @now = Clock.now()
-      await sleep(1s)
-    }
-  }
-
-  <span class="badge end" class.danger={@seconds <= 10} role="timer" aria-label="Time left">
-    <Icon name={icons.timer}/>
-    {wording.time_left(@seconds)}
-  </span>
 }
