@@ -1,3 +1,5 @@
+import random
+
 // Ann, Bo and Cy have seats 0, 1 and 2.
 const ann = 0
 const bo = 1
@@ -99,4 +101,32 @@ test "an offer that makes no sense is refused" {
   game.turn = Turn { round: last_round, seat: bo }
   expect game.play(bo, :offer(ann, 1)) fails Refusal.no_turn_left
   game.play(bo, :offer(cy, 1))
+}
+
+// Most moves that are drawn blindly are refused, so this picks from the ones that might work.
+fn likely_moves(game: Game, price: Price) -> List<(Seat, Move)> {
+  seat = game.turn.seat
+  var moves: List<(Seat, Move)> = [(seat, :stand), (seat, :slide(Direction.all[price % 8]))]
+  for rival in 0..game.skaters.size { moves.push((seat, :offer(rival, price))) }
+  for offer in game.offers {
+    moves.push((offer.awaits(), :accept(offer)))
+    moves.push((offer.paid, if price == 1 { :leave } else { :counter(offer, price) }))
+  }
+
+  moves
+}
+
+test "whatever has happened, every open offer can be accepted" (seed: Int) {
+  var game = game_with("C1 E7 G3 A5"), rng = random.new(seed)
+  for _ in 0..80 {
+    moves = likely_moves(game, 1 + rng.below(9))
+    (seat, move) = moves[rng.below(moves.size)]
+    game.play(seat, move) catch _ { continue }
+    if game.is_over() { return }
+    for offer in game.offers {
+      var accepted = copy game
+      accepted.play(offer.awaits(), :accept(offer))
+      expect purses(accepted).sum() == 40 and accepted.skaters[offer.paid].is_frozen
+    }
+  }
 }

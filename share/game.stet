@@ -82,6 +82,14 @@ pub fn Game.play(edit self, seat: Seat, move: Move) {
     @skaters[seat].square == (old self).landing(seat, direction)
   }
 
+  claim if move is :accept(offer) {
+    succeeds
+      == ((old @offers).has(offer)
+        and seat == offer.awaits()
+        and not (old self).is_over()
+        and not (old @skaters)[seat].has_left)
+  }
+
   claim if move is :accept(offer) and succeeds { referee.is_carried_out(old self, self, offer) }
 
   if @is_over() { fail Refusal.race_is_over }

@@ -9,6 +9,9 @@ pub fn place_of(game: Game, seat: Seat) -> Int {
 }
 
 fn is_ahead(skater: Skater, other: Skater) -> Bool {
+  // No pile of coins makes up for a flag.
+  claim if not other.has_left and other.flags.size > skater.flags.size { not result }
+
   if skater.has_left != other.has_left { return other.has_left }
   if skater.flags.size != other.flags.size { return skater.flags.size > other.flags.size }
   skater.coins > other.coins

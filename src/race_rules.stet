@@ -37,7 +37,7 @@ pub fn starts_level(before: Race?, after: Race?) -> Bool {
   now = after else return true
   :started(game) = now.stage else return true
   match before?.stage {
-    :lobby(course) => game == Game(course, now.players.size)
+    :lobby(course) => course.problem() is none and game == Game(course, now.players.size)
     :started(_) => true
     none => false
   }

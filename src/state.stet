@@ -88,6 +88,7 @@ pub State is saved_state.Stored {
 
     tx.guard_rule("only a race's players chat in it, each in their own name", only_own_words)
 
+    // ## Who may do what
     lobby_holds = races.all_changes(
       before.races,
       (_, was, now) => race_rules.only_host_runs_lobby(was, now, tx.user_id),
@@ -103,7 +104,7 @@ pub State is saved_state.Stored {
 
     start_holds =
       races.all_changes(before.races, (_, was, now) => race_rules.starts_level(was, now))
-    kept_start = tx.keeps_rule("everyone starts level", start_holds)
+    kept_start = tx.keeps_rule("everyone starts level, on a fit course", start_holds)
     proved require kept_start
 
     lineup_holds =
@@ -125,6 +126,7 @@ pub State is saved_state.Stored {
     kept_time = tx.keeps_rule("nobody loses a turn before its time is up", time_holds)
     proved require kept_time
 
+    // ## The rules of the ice
     kept_order =
       tx.keeps_rule("turns go round in order", in_each_game(before, after, referee.turns_go_round))
     proved require kept_order

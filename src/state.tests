@@ -81,6 +81,8 @@ test "only the host runs the lobby" {
 test "a race starts level, and then keeps its players and its flags" {
   race = started(game_with("A4 E4"))
   expect verdict("bo", sample_lobby(), race).contains("starts level")
+  bare = Race { ..sample_lobby(), stage: :lobby(duck_pond("D4")) }
+  expect verdict("bo", bare, started(Game(duck_pond("D4"), 2))).contains("fit course")
   expect verdict("bo", race, none).contains("keeps its players")
   expect verdict("bo", race, Race { ..race, players: race.players.reversed() })
     .contains("keeps its players")
