@@ -18,16 +18,20 @@ pub view SlidePreviews(race: RaceView, aim: steering) {
         class.scores={race.game.has_flag_for(race.my_seat, slide.end)}
       >
         <Track slide={slide}/>
-        <OnSquare
-          square={slide.end}
-          class="landing"
-          data-square={slide.end.name()}
-          on.click={aim.choose(slide.direction)}
-          on.pointerenter={aim.hover(slide.direction)}
-          on.pointerleave={aim.hover(none)}
-        >
-          <rect x="-50" y="-50" width="100" height="100" fill="transparent"/>
+        <OnSquare square={slide.end} class="landing">
           <circle r="38"/>
+          <rect
+            x="-50"
+            y="-50"
+            width="100"
+            height="100"
+            fill="transparent"
+            role="presentation"
+            data-square={slide.end.name()}
+            on.click={aim.choose(slide.direction)}
+            on.pointerenter={aim.hover(slide.direction)}
+            on.pointerleave={aim.hover(none)}
+          />
         </OnSquare>
       </g>
     }
