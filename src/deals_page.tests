@@ -81,7 +81,14 @@ test "either side can call an offer off" with test_tabs {
   play(() => {
     (ann, bo, _) = three_racing()
     ann.make(:offer(1, 3))
-    if each(true, false) { watching(ann).click("Withdraw") } else { watching(bo).click("Decline") }
+    (tab, button, report) = if each(true, false) {
+      (watching(ann), "Withdraw", "Ann withdrew")
+    } else {
+      (watching(bo), "Decline", "Bo declined")
+    }
+
+    tab.click(button)
+    expect tab.is_visible("{report} a deal for 3 coins.")
     expect ann.game().offers.is_empty() and not ann.game().skaters[1].is_frozen
   })
 }
@@ -119,5 +126,16 @@ test "the play-by-play tells the story, and the payer hears each answer" with te
       "Cy went home, and left a snowman.",
     ]
     expect tab.texts(css(".story li small"))[2..4] == ["Round 2", "Round 1"]
+  })
+}
+
+test "the price to offer drops to what's left in the payer's pocket" with test_tabs {
+  play(() => {
+    (ann, bo, _) = three_racing()
+    tab = watching(ann)
+    ann.make(:offer(1, 9))
+    bo.make(:accept(bo.first_offer()))
+    expect shows(tab, "Offer 1 coin to Cy") and tab.is_disabled("Raise your offer")
+    expect not tab.is_visible("Offer 1 coin to Bo")
   })
 }

@@ -2,30 +2,45 @@
 import tasks
 import test_tabs { css }
 import server/scenarios { wait }
+import ../share/pond { Direction }
+import ./account { joined }
+import ./lobby { gathered }
 import ./main { play }
+import ./races
 import ./racing { Entrant, three_racing }
 import ./rink_page { shows, watching }
-import ../share/pond { Direction }
-import ./lobby
 
 with scenarios
 
-// Bo pays Ann once. She and Cy then stand by while he collects D2, F4 and A4.
-pub fn won_by_bo() -> (Entrant, Entrant, Entrant) {
-  (ann, bo, cy) = three_racing("D2 F4 A4")
-  directions: [Direction] = [:north_east, :north_west, :south_west, :south_east, :north_east, :west]
-  for round, direction in directions {
-    ann.make(:stand)
-    if round == 0 {
-      bo.make(:offer(0, 4))
-      ann.make(:accept(ann.first_offer()))
-    }
-
+// Bo pays Ann once. She and Cy then stand by while he collects D2 and F4, and it's his turn again.
+fn bo_on_two_flags(third_flag: Str) -> (Entrant, Entrant, Entrant) {
+  (ann, bo, cy) = three_racing("D2 F4 {third_flag}")
+  ann.make(:stand)
+  bo.make(:offer(0, 4))
+  ann.make(:accept(ann.first_offer()))
+  directions: [Direction] = [:north_east, :north_west, :south_west, :south_east, :north_east]
+  for direction in directions {
     bo.make(:slide(direction))
-    if round < directions.size - 1 { cy.make(:stand) }
+    cy.make(:stand)
+    ann.make(:stand)
   }
 
   (ann, bo, cy)
+}
+
+fn won_by_bo() -> (Entrant, Entrant, Entrant) {
+  (ann, bo, cy) = bo_on_two_flags("A4")
+  bo.make(:slide(:west))
+  (ann, bo, cy)
+}
+
+test "a rival is warned when standing still could hand someone the race" with test_tabs {
+  play(() => {
+    (_, bo, cy) = bo_on_two_flags("F3")
+    bo.make(:offer(2, 6))
+    expect watching(cy)
+      .is_visible("With you as a brake, Bo could reach the flag on F3 in 3 slides, and win.")
+  })
 }
 
 test "the first to three flags wins, and coins order the rest" with test_tabs {
@@ -87,5 +102,21 @@ test "there's no rematch before a race is over" {
     (ann, _, _) = three_racing()
     expect ann.client.send(Server.lobby.rematch(ann.race_id)) fails e
       and e.message == "Finish this race first."
+  })
+}
+
+test "a rematch keeps the pace and the penguins, and can be hosted again if it's called off" {
+  play(() => {
+    bo = joined("Bo")
+    id = gathered(bo, [])
+    bo.send(Server.lobby.add_penguin(id))
+    bo.send(Server.lobby.set_pace(id, :daily))
+    bo.send(Server.lobby.start(id))
+    Entrant { client: bo, race_id: id }.make(:leave)
+    bo.send(Server.lobby.cancel(bo.send(Server.lobby.rematch(id))))
+    expect not bo.send(Server.races.one(id)).has_rematch
+
+    next = bo.send(Server.races.one(bo.send(Server.lobby.rematch(id))))
+    expect next.pace == :daily and next.racers.map(racer => racer.name) == ["Waddles", "Bo"]
   })
 }

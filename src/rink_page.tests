@@ -43,6 +43,8 @@ test "a slide that ends on a flag says so, and everyone sees it collected" with 
     (tab, rival) = (watching(ann), watching(cy))
     tab.press("c")
     expect tab.is_visible("Bo stops you on D6, and you collect its flag!")
+    expect tab.attribute(css(".preview.scores rect"), "data-square") == "D6"
+    expect tab.name_of(css(".arrows .scores")) == "Aim south-east"
     expect tab.is_disabled("Slide to D6") and tab.is_disabled("Stand still")
 
     for entrant in [bo, cy] { entrant.make(:stand) }
@@ -84,5 +86,15 @@ test "the clock counts down, and someone who leaves becomes a snowman" with test
     tab.click("Leave the race")
     tab.click("Leave for good")
     expect draws(tab, "Ann on C1, a snowman") and not tab.is_visible("Stand still")
+  })
+}
+
+test "each skater is drawn on their own square, in their own color" with test_tabs {
+  play(() => {
+    tab = watching(three_racing().0)
+    for color, position in ["600px, 200px", "200px, 0px", "400px, 600px"] {
+      expect tab.attribute(css(".skater.color-{color}"), "style") is some(style)
+        and style.contains(position)
+    }
   })
 }
