@@ -9,8 +9,9 @@
 
 :root { --radius: 0.7rem; --font-heading: ui-rounded, "Nunito", "Trebuchet MS", var(--font-sans) }
 
-body { background: linear-gradient(light-dark(#e0eefb, #0c1728), light-dark(#f3f8fd, #0f141c)) fixed }
+body { background: linear-gradient(light-dark(#dcecfb, #0c1728), transparent 48rem) top / 100% 48rem no-repeat var(--background) }
 .shell { background: none }
+.shell > header .wide-only { max-width: 12rem; overflow: hidden; text-overflow: ellipsis; white-space: nowrap }
 
 .sign-in { width: 100%; max-width: 24rem; margin-inline: auto }
 .signed-out { visibility: hidden }
