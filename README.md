@@ -6,11 +6,11 @@ A sliding race on ice for two to six, in which other skaters are the only brakes
     stet test           # runs the tests
     stet prove          # proves the claims
 
-It needs no settings. Create an account, and enter the code that the server prints in place of mailing it. Admins give roles, and can demote or disable each other. Staff can invite members and disable them. Neither has any power over a race.
+Create an account, and enter the code that `stet run` prints in place of mailing it. A built server starts with no settings too, but nobody can join until it has a mail relay, or SMTP=log to print the mail. Admins give roles, and can demote or disable each other. Staff can invite members and disable them. Neither has any power over a race.
 
 ## What's proved, and what's only tested
 These are proved for every change that the server can save, and are also checked as each is saved. The proofs trust Stet's store, and cover calls that return. One that panics saves nothing.
-- A skater moves only in their turn, in a straight line, to the last free square. Nobody shares a square or leaves the ice.
+- A skater moves only in their turn, in a straight line, to the last free square. Nobody shares a square or leaves the ice. The ponds' shapes are only tested.
 - A flag is collected just when a skater stops on one that they don't have yet.
 - Coins move, and a skater is frozen, only together and on the terms of an open offer. No coin is made or lost.
 - A frozen skater keeps their square until their next turn has passed.
@@ -19,7 +19,7 @@ These are proved for every change that the server can save, and are also checked
 - Turns go round in order, and nobody else can end a person's turn before its deadline. Setting that deadline is only tested.
 - Only the host sets up, starts or cancels a race. Its players and flags are then fixed, and nothing on the ice changes once someone has three flags.
 
-It's also proved that the game makes a legal slide, and doesn't refuse the right player's acceptance of an open offer. That the server passes those moves on to it is only tested.
+It's also proved that the game makes a legal slide, and doesn't refuse the right player's acceptance of an open offer. That the server passes those moves on to it, and that they don't panic, is only tested.
 
 Two rules are checked on every change, but not proved: only the host adds or removes other players, and only a race's players write in its chat, each in their own name.
 
