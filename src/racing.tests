@@ -69,6 +69,7 @@ test "nobody moves out of turn, answers another's offer, or plays in a race that
     for outsider in [joined("Mal"), signed_in("admin")] {
       expect outsider.send(Server.racing.make_move(ann.race_id, Turn {}, :stand)) fails e
         and e.kind is :not_found
+      expect outsider.send(Server.races.recent_events(ann.race_id)) fails e and e.kind is :not_found
       expect outsider.send(Server.races.one(ann.race_id)) fails e and e.kind is :not_found
     }
   })
