@@ -1,12 +1,7 @@
 # Notes
 
 ## Open questions about the spec
-The brief is silent on each of these, so the answer here is ours.
-- **Does a collected flag leave the pond?** No. Everyone can collect each flag once, so nobody is shut out of winning.
-- **Is a diagonal a straight line?** Yes, there are eight directions. With four, skaters hardly ever line up with a flag.
-- **Can a skater stand still without being paid?** Yes, and it uses their turn.
-- **What are coins worth at the end?** They break ties. The ice thaws after 30 rounds, and then the most flags wins, and after that the most coins.
-- **When can an offer be made?** Only on your own turn, before you slide. It can be answered at any time until it lapses.
+There are none.
 
 ## Rules that always hold
 
@@ -18,14 +13,16 @@ The brief is silent on each of these, so the answer here is ours.
 - Nobody slides, bargains, leaves or chats in someone else's name.
 
 ### Sliding
-- A skater moves only on their own turn, and only once.
-- A slide goes in a straight line, and ends on the last free square before the bank or another skater.
+- A skater moves only on their own turn, and only once. They can stand still without being paid, which uses the turn.
+- A slide goes in a straight line, in one of eight directions including the diagonals, and ends on the last free square before the bank or another skater.
 - Two skaters never share a square, and nobody leaves the ice.
-- A flag is collected by stopping on it, and never by passing over it. Each counts once for each skater.
+- A flag is collected by stopping on it, and never by passing over it. It stays on the pond, and counts once for each skater.
 - The first to collect three flags wins, and nothing on the ice changes after a race is over.
+- The ice thaws after 30 rounds. Then the most flags wins, and after that the most coins.
 - Nobody loses their turn before its time is up.
 
 ### Deals
+- An offer can only be made on your own turn, before you slide. It can be answered at any time until it lapses.
 - Accepting a deal moves the coins and freezes the paid skater together. Neither ever happens without the other.
 - Nobody pays or is frozen except on terms that both sides agreed to.
 - A frozen skater stays on their square until their next turn has passed, even if they leave the race.
