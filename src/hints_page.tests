@@ -1,8 +1,9 @@
 // The hints under "Pay for a brake", and the routes that they draw.
+import random
 import test_tabs { BrowserTab, css }
 import server/scenarios { wait }
-import ../share/game { Move }
-import ../share/pond { Square }
+import ../share/game { Game, Move }
+import ../share/pond { Direction, Square, at }
 import ./main { play }
 import ./racing { Entrant, three_racing }
 import ./rink_page { watching }
@@ -11,6 +12,8 @@ with scenarios
 
 // Ann's rivals, in the order that her page lists them.
 type Rival = bo | cy
+
+fn Rival.square(self, game: Game) -> Square { game.skaters[Int(self) + 1].square }
 
 fn row(rival: Rival) -> Text { ".rivals li:nth-child({Int(rival) + 1})" }
 
@@ -27,18 +30,22 @@ fn pressed(tab: BrowserTab) -> List<Rival> {
   )
 }
 
-// The slides that are drawn on the pond, as in "C1-A3 A3-D6".
-fn drawing(tab: BrowserTab) -> Text {
-  slides = List.filled_by(tab.count(css(".route line")), i => {
+// A slide that's drawn on the pond.
+data Line { start: Square, end: Square }
+
+fn lines(tab: BrowserTab) -> List<Line> {
+  List.filled_by(tab.count(css(".route line")), i => {
     ends = ["x1", "y1", "x2", "y2"].map(name => {
       position = tab.attribute(css(".route line:nth-of-type({i + 1})"), name)?.to_int()
       (position else panic("a line has two ends")) / 100
     })
 
-    "{Square { x: ends[0], y: ends[1] }.name()}-{Square { x: ends[2], y: ends[3] }.name()}"
+    Line { start: Square { x: ends[0], y: ends[1] }, end: Square { x: ends[2], y: ends[3] } }
   })
+}
 
-  slides.join(" ")
+fn drawing(tab: BrowserTab) -> Text {
+  lines(tab).map(line => "{line.start.name()}-{line.end.name()}").join(" ")
 }
 
 // Each move is made by whoever's turn it is.
@@ -101,5 +108,84 @@ test "two hints that read the same each draw their own rival's route" with test_
     expect drawing(tab) == "F3-A3 A3-D6" and pressed(tab) == [:bo]
     press(tab, :cy, "D6 in 2 slides")
     expect drawing(tab) == "F3-G3 G3-D6" and pressed(tab) == [:cy]
+  })
+}
+
+// Slides Ann, whoever's turn it is. Returns whether it was `rival` who stopped her.
+fn slide_ann(edit game: Game, direction: Direction, rival: Rival) -> Bool {
+  end = game.landing(0, direction)
+  game.skaters[0].square = end
+  rival.square(game) == Square { x: end.x + direction.dx, y: end.y + direction.dy }
+}
+
+// Whether these are slides that take Ann to `flag`, with `rival` as a brake.
+fn is_route(start: Game, drawn: [Line], flag: Square, rival: Rival) -> Bool {
+  var game = copy start, is_braked = false
+  for line in drawn {
+    if line.start != game.skaters[0].square { return false }
+    direction = Direction.all.first_where(it => game.landing(0, it) == line.end) else return false
+    if slide_ann(edit game, direction, rival) { is_braked = true }
+  }
+
+  is_braked and game.skaters[0].square == flag
+}
+
+// Tries every way of up to three slides that doesn't go back to a square, without the app's search.
+fn fewest_slides(game: Game, flag: Square, rival: Rival, left: [Square], is_braked: Bool) -> Int? {
+  here = game.skaters[0].square
+  if left.has(here) { return none }
+  if is_braked and here == flag and game.has_flag_for(0, flag) { return left.size }
+  if left.size == 3 { return none }
+
+  Direction.all
+    .filter_map(direction => {
+      var next = copy game
+      is_stopped = slide_ann(edit next, direction, rival)
+      fewest_slides(next, flag, rival, left + [here], is_braked or is_stopped)
+    })
+    .min()
+}
+
+test "wherever the skaters go, the drawing keeps to the hint that was pressed" (seed: Int)
+    with test_tabs {
+  set_time_limit(2m)
+  play(() => {
+    entrants = three_racing("D2 C3 E3 B4 D4 F4 C5 E5 D6")
+    tab = watching(entrants.0)
+    var rng = random.new(seed), followed: (Square, Rival)? = none
+    for _ in 0..10 {
+      before = entrants.0.game()
+      mover = before.turn.seat
+      ways = Direction.all.filter(it => before.landing(mover, it) != before.skaters[mover].square)
+      take_turns(entrants, [:slide(ways[rng.below(ways.size)])])
+      game = entrants.0.game()
+      if game.is_over() { return }
+
+      if followed is some((flag, rival)) {
+        drawn = lines(tab)
+        expect drawn.size == (fewest_slides(game, flag, rival, [], false) else 0)
+        expect drawn.is_empty() or is_route(game, drawn, flag, rival)
+      }
+
+      var on_offer = Rival.all.flat_map(rival => {
+        tab.texts(css("{row(rival)} .route-choice")).map(label => (label, rival))
+      })
+
+      rng.shuffle(edit on_offer)
+      for (label, rival) in on_offer {
+        press(tab, rival, label)
+        (flag, drawn) = (at(label), lines(tab))
+        if followed == (flag, rival) {
+          expect drawn.is_empty() and pressed(tab).is_empty()
+          followed = none
+        } else {
+          expect label == "{flag.name()} in {drawn.size} slides"
+            and is_route(game, drawn, flag, rival)
+          expect pressed(tab) == [rival]
+            and tab.texts(css(".rivals [aria-pressed=true]")) == [label]
+          followed = (flag, rival)
+        }
+      }
+    }
   })
 }
