@@ -28,6 +28,8 @@ const longest_route = 3
 // The slides that would take a skater to a flag.
 pub data Route { flag: Square, slides: List<Slide> }
 
+fn Route.is_braked_by(self, rival: Seat) -> Bool { @slides.any(slide => slide.brake == rival) }
+
 // The first slide is made before a rival can move, so they only have to stay for a later one.
 fn Route.needs_to_stay(self, rival: Seat) -> Bool {
   @slides[1..].any(slide => slide.brake == rival)
@@ -69,7 +71,30 @@ pub fn worth_paying_for(routes: [Route], rival: Seat) -> List<Route> {
   useful
 }
 
+// Several rivals can each have a hint for one flag, and even for one route.
+pub data Hint { flag: Square, rival: Seat }
+
+// The route to draw for a hint that's been pressed. That's the hint's own until someone moves, and
+// then the shortest one left, which may only use the rival for its first slide.
+pub fn to_trace(routes: [Route], hint: Hint, has_anyone_moved: Bool) -> Route? {
+  claim if result is some(route) {
+    routes.has(route)
+      and route.flag == hint.flag
+      and any slide in route.slides { slide.brake == hint.rival }
+  }
+
+  claim if result is none {
+    every route in routes {
+      route.flag != hint.flag or every slide in route.slides { slide.brake != hint.rival }
+    }
+  }
+
+  fitting = routes.filter(route => route.flag == hint.flag and route.is_braked_by(hint.rival))
+  if has_anyone_moved { return fitting.first() }
+  fitting.first_where(route => route.needs_to_stay(hint.rival)) else fitting.first()
+}
+
 // The nearest flag that `rival` could help this skater to reach.
 pub fn first_braked_by(game: Game, seat: Seat, rival: Seat) -> Route? {
-  to_flags(game, seat).first_where(route => route.slides.any(slide => slide.brake == rival))
+  to_flags(game, seat).first_where(route => route.is_braked_by(rival))
 }

@@ -111,6 +111,35 @@ test "two hints that read the same each draw their own rival's route" with test_
   })
 }
 
+test "of two hints that share a route, only one is pressed" with test_tabs {
+  play(() => {
+    entrants = three_racing()
+    take_turns(entrants, [:slide(:east), :slide(:north), :slide(:west)])
+    tab = watching(entrants.0)
+    for rival in Rival.all {
+      press(tab, rival, "D2 in 3 slides")
+      expect drawing(tab) == "E1-C1 C1-B2 B2-D2" and pressed(tab) == [rival]
+    }
+  })
+}
+
+test "a hint's own route gives way to a shorter one only when someone moves" with test_tabs {
+  play(() => {
+    entrants = three_racing()
+    take_turns(entrants, [:stand, :stand, :slide(:north_west)])
+    take_turns(entrants, [:slide(:south_west), :slide(:north), :slide(:west)])
+    tab = watching(entrants.0)
+
+    // Cy is also the first brake of A3-B2 B2-D2, but wouldn't have to stay for that.
+    press(tab, :cy, "D2 in 3 slides")
+    expect drawing(tab) == "A3-G3 G3-G5 G5-D2"
+    take_turns(entrants, [:stand, :stand, :stand])
+    expect drawing(tab) == "A3-G3 G3-G5 G5-D2"
+    take_turns(entrants, [:slide(:south), :stand, :stand, :slide(:south_east)])
+    expect drawing(tab) == "C7-C2 C2-D2" and pressed(tab) == [:cy]
+  })
+}
+
 // Slides Ann, whoever's turn it is. Returns whether it was `rival` who stopped her.
 fn slide_ann(edit game: Game, direction: Direction, rival: Rival) -> Bool {
   end = game.landing(0, direction)

@@ -1,6 +1,6 @@
 // Where a player sees which rivals would make useful brakes, and offers them coins.
 import icons { Icon }
-import ../../share/routes { Route, worth_paying_for }
+import ../../share/routes { Hint, Route, worth_paying_for }
 import ../../src/races { RaceView, Racer }
 import ./move_button { MoveButton }
 import ./pieces { Portrait }
@@ -57,7 +57,7 @@ view RivalRow(race: RaceView, aim: steering, rival: Racer, price: Int?) {
       <strong>{rival.name}</strong>
       <div class="route-choices">
         if @useful.is_empty() { <small class="muted">"No route needs them"</small> }
-        for route in @useful key route.flag.name() { <RouteButton route={route} aim={aim}/> }
+        for route in @useful key route.flag.name() { <RouteButton route={route} rival={rival} aim={aim}/> }
       </div>
     </div>
     if @is_frozen {
@@ -75,11 +75,13 @@ view RivalRow(race: RaceView, aim: steering, rival: Racer, price: Int?) {
   </li>
 }
 
-view RouteButton(route: Route, aim: steering) {
+view RouteButton(route: Route, rival: Racer, aim: steering) {
+  live hint = Hint { flag: route.flag, rival: rival.seat }
+
   <button
     class="route-choice"
-    aria-pressed={aim.traced == route}
-    on.click={aim.toggle_trace(route.flag)}
+    aria-pressed={aim.is_pressed(@hint)}
+    on.click={aim.toggle_trace(@hint)}
   >
     <Icon name={icons.flag_triangle_right}/>
     "{route.flag.name()} in {route.slides.size} slides"

@@ -1,14 +1,15 @@
 // Aiming a slide, which the pond, the arrows and the keyboard all share.
 import widgets/shortcuts { Command }
 import ../../share/pond { Direction, Square }
-import ../../share/routes { open_slides, to_flags }
+import ../../share/routes { Hint, open_slides, to_flags, to_trace }
 import ../../src/races { RaceView }
 import ../../src/racing
 
 pub helper steering(race: RaceView) {
   var chosen_direction: Direction? = none
   var hovered_direction: Direction? = none
-  var traced_flag: Square? = none
+  var pressed_hint: Hint? = none
+  var squares_when_pressed: List<Square> = []
 
   pub live slides = open_slides(race.game, race.my_seat)
   pub live chosen = @slides.first_where(slide => slide.direction == @chosen_direction)
@@ -20,10 +21,19 @@ pub helper steering(race: RaceView) {
   }
 
   pub live routes = to_flags(race.game, race.my_seat)
-  pub live traced = @routes.first_where(route => route.flag == @traced_flag)
+  live squares = race.game.skaters.map(skater => skater.square)
 
-  pub fn toggle_trace(flag: Square) {
-    @traced_flag = if @traced_flag == flag { none } else { flag }
+  pub live traced = if @pressed_hint is some(hint) {
+    to_trace(@routes, hint, @squares != @squares_when_pressed)
+  } else {
+    none
+  }
+
+  pub fn is_pressed(hint: Hint) -> Bool { @pressed_hint == hint }
+
+  pub fn toggle_trace(hint: Hint) {
+    @pressed_hint = if @pressed_hint == hint { none } else { hint }
+    @squares_when_pressed = @squares
   }
 
   pub fn hover(direction: Direction?) { @hovered_direction = direction }
