@@ -2,11 +2,11 @@
 import random
 import test_tabs { BrowserTab, css }
 import server/scenarios { wait }
-import ../share/game { Game, Move }
+import ../share/game { Game, Move, Turn }
 import ../share/pond { Direction, Square, at }
 import ./main { play }
 import ./racing { Entrant, three_racing }
-import ./rink_page { watching }
+import ./rink_page { shows, watching }
 
 with scenarios
 
@@ -137,6 +137,48 @@ test "a hint's own route gives way to a shorter one only when someone moves" wit
     expect drawing(tab) == "A3-G3 G3-G5 G5-D2"
     take_turns(entrants, [:slide(:south), :stand, :stand, :slide(:south_east)])
     expect drawing(tab) == "C7-C2 C2-D2" and pressed(tab) == [:cy]
+  })
+}
+
+fn stand_until(entrants: (Entrant, Entrant, Entrant), turn: Turn) {
+  while entrants.0.game().turn != turn { take_turns(entrants, [:stand]) }
+}
+
+test "a hint and its drawing go when there's no time left for them" with test_tabs {
+  play(() => {
+    entrants = three_racing()
+    stand_until(entrants, Turn { round: 28, seat: 2 })
+    take_turns(entrants, [:slide(:south_west)])
+    tab = watching(entrants.0)
+    expect hints(tab) == ["D6 in 2 slides", "No route needs them"]
+    press(tab, :bo, "D6 in 2 slides")
+    expect drawing(tab) == "C1-A3 A3-D6"
+    take_turns(entrants, [:stand])
+    expect hints(tab) == ["No route needs them", "No route needs them"] and drawing(tab) == ""
+  })
+}
+
+test "in the last round Ann can still make an offer, but no flag is promised" with test_tabs {
+  play(() => {
+    entrants = three_racing()
+    stand_until(entrants, Turn { round: 30 })
+    (ann, bo) = (watching(entrants.0), watching(entrants.1))
+    expect hints(ann) == ["No route needs them", "No route needs them"]
+    ann.click("Raise your offer")
+    ann.click("Offer 3 coins to Bo")
+    expect shows(bo, "Ann has no quick route to a flag with you as the brake.")
+  })
+}
+
+test "a turn that Ann has sold doesn't count toward a route" with test_tabs {
+  play(() => {
+    entrants = three_racing()
+    stand_until(entrants, Turn { round: 28, seat: 2 })
+    tab = watching(entrants.0)
+    expect hints(tab)[0] == "D6 in 2 slides"
+    take_turns(entrants, [:offer(0, 2)])
+    tab.click("Take 2 coins")
+    expect hints(tab)[0] == "No route needs them"
   })
 }
 

@@ -1,7 +1,7 @@
 import test_tabs { css }
 import server/scenarios { wait }
 import ../share/course { Course }
-import ../share/game { game_with }
+import ../share/game { Turn, game_with }
 import ../share/pond { Pond, squares }
 import ./account { joined }
 import ./lobby { gathered }
@@ -23,6 +23,15 @@ test "a penguin won't sell the race, or a flag that it's about to take" {
   game.skaters[0].flags = squares("C4 D4")
   expect answer(game, offer_of(10)) is :call_off(_)
   expect answer(game_with("C1 G5", "D2"), offer_of(10)) is :call_off(_)
+}
+
+test "a penguin only pays for a route that it has time to skate" {
+  var game = game_with("C1 E7 G3", "D2 D4 D6")
+  race = Race("Cup", "CODE", "host", game.course)
+  game.turn = Turn { round: 29 }
+  expect choose_move(race, game, 0) == :offer(1, 2)
+  game.turn = Turn { round: 30 }
+  expect choose_move(race, game, 0) is :slide(_)
 }
 
 type Crowd = Int where 2 <= it <= 6
