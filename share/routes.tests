@@ -1,3 +1,4 @@
+import random
 import ./course { Course }
 import ./game { Turn, game_with }
 import ./pond { Pond, squares }
@@ -39,5 +40,40 @@ test "following a route collects its flag" (pond: Pond, seed: Int) {
     }
 
     expect game.skaters[0].flags.has(route.flag)
+  }
+}
+
+// Skates a route by the game's own rules, while everyone else stands still.
+fn beats_the_thaw(start: Game, seat: Seat, route: Route) -> Bool {
+  var game = copy start
+  for slide in route.slides {
+    while not game.may_slide(seat) {
+      if game.is_over() { return false }
+      game.play(game.turn.seat, :stand)
+    }
+
+    game.play(seat, :slide(slide.direction))
+  }
+
+  game.skaters[seat].flags.has(route.flag)
+}
+
+test "late in a race, a skater has just the routes that they can still skate" (
+  pond: Pond,
+  seed: Int,
+) {
+  var rng = random.new(seed)
+  count = 2 + rng.below(5)
+  early = Game(Course.scattered(pond, seed), count)
+  var late = copy early
+  late.turn = Turn { round: 27 + rng.below(5), seat: rng.below(count) }
+  for seat in 0..count {
+    late.skaters[seat].is_frozen = rng.below(3) == 0
+    late.skaters[seat].has_left = seat != late.turn.seat and rng.below(6) == 0
+  }
+
+  for seat in 0..count {
+    in_time = to_flags(early, seat).filter(route => beats_the_thaw(late, seat, route))
+    expect to_flags(late, seat) == in_time
   }
 }
