@@ -57,7 +57,9 @@ view RivalRow(race: RaceView, aim: steering, rival: Racer, price: Int?) {
       <strong>{rival.name}</strong>
       <div class="route-choices">
         if @useful.is_empty() { <small class="muted">"No route needs them"</small> }
-        for route in @useful key route.flag.name() { <RouteButton route={route} rival={rival} aim={aim}/> }
+        for route in @useful key route.flag.name() {
+          <RouteButton route={route} rival={rival} aim={aim}/>
+        }
       </div>
     </div>
     if @is_frozen {
