@@ -92,6 +92,14 @@ pub fn Game.play(edit self, seat: Seat, move: Move) {
 
   claim if move is :accept(offer) and succeeds { referee.is_carried_out(old self, self, offer) }
 
+  // A turn uses up one of its own skater's slides, unless they're frozen, and nobody else's.
+  claim if move is :slide(_) | :stand and succeeds {
+    every other in 0..@skaters.size {
+      (old self).slides_left(other) - @slides_left(other)
+        == if (old self).may_slide(other) { 1 } else { 0 }
+    }
+  }
+
   if @is_over() { fail Refusal.race_is_over }
   if @skaters[seat].has_left { fail Refusal.you_have_left }
 
@@ -108,6 +116,15 @@ pub fn Game.play(edit self, seat: Seat, move: Move) {
 
 pub fn Game.may_slide(self, seat: Seat) -> Bool {
   seat == @turn.seat and not (@is_over() or @skaters[seat].is_frozen or @skaters[seat].has_left)
+}
+
+// How many more times a skater can slide before the thaw.
+pub fn Game.slides_left(self, seat: Seat) -> Int {
+  claim if @ending() == :thaw { result == 0 }
+
+  if @turn.round > last_round or @skaters[seat].has_left { return 0 }
+  turns = last_round - @turn.round + (if seat >= @turn.seat { 1 } else { 0 })
+  if @skaters[seat].is_frozen and turns > 0 { turns - 1 } else { turns }
 }
 
 pub fn Game.landing(self, seat: Seat, direction: Direction) -> Square {

@@ -35,13 +35,21 @@ fn Route.needs_to_stay(self, rival: Seat) -> Bool {
   @slides[1..].any(slide => slide.brake == rival)
 }
 
-// Returns every route to a flag that the skater still needs, shortest first.
+// Returns every route to a flag that the skater still needs and has time to reach, shortest first.
 pub fn to_flags(game: Game, seat: Seat) -> List<Route> {
+  claim every route in result { route.slides.size <= game.slides_left(seat) }
+
   var routes = List<Route>()
   var paths: List<List<Slide>> = [[]]
-  for _ in 0..longest_route {
+  for length in 1..=min(longest_route, game.slides_left(seat)) {
+    invariant routes.all(it => it.slides.size < length) and paths.all(it => it.size < length)
+
     for path in replace(edit paths, []) {
+      invariant routes.all(it => it.slides.size <= length) and paths.all(it => it.size <= length)
+
       for slide in slides_from(game, seat, path.last()?.end else game.skaters[seat].square) {
+        invariant routes.all(it => it.slides.size <= length) and paths.all(it => it.size <= length)
+
         if path.any(earlier => earlier.start == slide.end) { continue }
         longer = path + [slide]
         if game.has_flag_for(seat, slide.end) {

@@ -34,6 +34,13 @@ test "a penguin only pays for a route that it has time to skate" {
   expect choose_move(race, game, 0) is :slide(_)
 }
 
+test "a penguin doesn't turn coins down for fear of a win that there's no time for" {
+  var game = game_with("C1 E7", "D6 C4 D4")
+  game.skaters[0].flags = squares("C4 D4")
+  game.turn = Turn { round: 30 }
+  expect answer(game, Offer { ..offer_of(10), round: 30 }) is :accept(_)
+}
+
 type Crowd = Int where 2 <= it <= 6
 
 test "penguins finish any race, and are never refused a move" (
