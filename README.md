@@ -21,9 +21,15 @@ These are proved for every change that the server can save, and are also checked
 
 It's also proved that the game makes a legal slide, and doesn't refuse the right player's acceptance of an open offer. That the server passes those moves on to it, and that they don't panic, is only tested.
 
+Two things are proved about the suggested routes:
+- None has more slides than its skater has left before the thaw, not counting a turn for which they're frozen.
+- The one that's picked for a hint has that hint's flag, and its rival as a brake. One is picked whenever the search has found such a route.
+
+That the search finds real slides to that flag and misses none, that the shortest is picked, and that the page draws it for the right hint, are only tested.
+
 Two rules are checked on every change, but not proved: only the host adds or removes other players, and only a race's players write in its chat, each in their own name.
 
-The rest is only tested. That includes keeping outsiders from seeing a race, the thaw, the final places, the suggested routes, the penguins, rematches, lost replies and restarts, and all that the page shows. Nothing tests the countdown on a device whose clock is wrong.
+The rest is only tested. That includes keeping outsiders from seeing a race, the thaw, the final places, which hints are listed, the penguins, rematches, lost replies and restarts, and all that the page shows. Nothing tests the countdown on a device whose clock is wrong.
 
 ## Finding your way
 - share/ is the game, which the server and the page both use. Start with pond.stet, then game.stet, which makes the moves, and referee.stet, which judges them.
