@@ -45,11 +45,7 @@ pub fn to_flags(game: Game, seat: Seat) -> List<Route> {
     invariant routes.all(it => it.slides.size < length) and paths.all(it => it.size < length)
 
     for path in replace(edit paths, []) {
-      invariant routes.all(it => it.slides.size <= length) and paths.all(it => it.size <= length)
-
       for slide in slides_from(game, seat, path.last()?.end else game.skaters[seat].square) {
-        invariant routes.all(it => it.slides.size <= length) and paths.all(it => it.size <= length)
-
         if path.any(earlier => earlier.start == slide.end) { continue }
         longer = path + [slide]
         if game.has_flag_for(seat, slide.end) {
