@@ -97,6 +97,14 @@ pub fn Race.is_turn_open(self, turn: Turn, now: Moment) -> Bool {
 }
 
 pub fn Race.play(edit self, seat: Seat, move: Move, now: Moment) {
+  // Nothing that anyone does takes time from a skater who can still slide, unless the server's
+  // clock has been set back.
+  claim if @stage is :started(game)
+      and not game.skaters[game.turn.seat].is_frozen
+      and old @turn_ends <= now + @pace.turn_time {
+    @turn_ends >= old @turn_ends
+  }
+
   before = @game() else fail calls.invalid("This race hasn't started yet.")
   var game = copy before
   game.play(seat, move) catch refusal { fail calls.invalid(refusal.message) }

@@ -1,6 +1,7 @@
 // The tests that `State.rules` makes of each race that changes. A race is none before it's added,
 // and after it's removed. The rules of the ice itself are in share/referee.stet.
 import ../share/game { Game }
+import ../share/pace { Pace }
 import ../share/referee
 import ./race { Player, Race }
 
@@ -48,6 +49,11 @@ pub fn keeps_lineup(before: Race?, after: Race?) -> Bool {
     and (before?.stage is not :started(_) or after?.players == before?.players)
 }
 
+pub fn keeps_settings(before: Race?, after: Race?) -> Bool {
+  (some(was), some(now)) = (before, after) else return true
+  was.stage is :lobby(_) or (now.host_id == was.host_id and now.pace == was.pace)
+}
+
 pub fn acts_only_for_self(before: Race?, after: Race?, user_id: Str) -> Bool {
   race = before else return true
   for seat in 0..race.players.size {
@@ -65,6 +71,29 @@ pub fn turn_is_not_cut_short(before: Race?, after: Race?, user_id: Str, time: Mo
   on_ice(before, after, (was, now) => {
     now.turn == was.turn or time >= race.turn_ends or speaks_for(race, user_id, was.turn.seat)
   })
+}
+
+// The clock starts when a turn does, and again when its skater makes a deal. Nothing else moves the
+// deadline, in either direction.
+pub fn deadline_is_fair(before: Race?, after: Race?, time: Moment) -> Bool {
+  race = after else return true
+  :started(now) = race.stage else return true
+  skater = now.skaters[now.turn.seat]
+  if before?.stage is :started(was)
+      and was.turn == now.turn
+      and was.skaters[was.turn.seat].coins == skater.coins {
+    return before?.turn_ends == race.turn_ends
+  }
+
+  race.turn_ends == time + promised_time(race.pace, skater.is_frozen)
+}
+
+// These are from NOTES.md, and not from the constants that set the clock.
+table promised_time(pace: Pace, is_frozen: Bool) -> Duration {
+  _       | true  => 2s
+  :quick  | false => 45s
+  :steady | false => 2m
+  :daily  | false => 24h
 }
 
 // A change that's made by a job has no user, and may only play a penguin.

@@ -112,6 +112,11 @@ pub State is saved_state.Stored {
     kept_lineup = tx.keeps_rule("a started race keeps its players and flags", lineup_holds)
     proved require kept_lineup
 
+    settings_hold =
+      races.all_changes(before.races, (_, was, now) => race_rules.keeps_settings(was, now))
+    kept_settings = tx.keeps_rule("a started race keeps its host and pace", settings_hold)
+    proved require kept_settings
+
     consent_holds = races.all_changes(
       before.races,
       (_, was, now) => race_rules.acts_only_for_self(was, now, tx.user_id),
@@ -174,6 +179,14 @@ pub State is saved_state.Stored {
     kept_result =
       tx.keeps_rule("a result stands", in_each_game(before, after, referee.result_stands))
     proved require kept_result
+
+    // ## The clock
+    deadline_holds = races.all_changes(
+      before.races,
+      (_, was, now) => race_rules.deadline_is_fair(was, now, tx.now),
+    )
+    kept_deadline = tx.keeps_rule("a deadline gives a turn its full time", deadline_holds)
+    proved require kept_deadline
   }
 }
 

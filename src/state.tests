@@ -27,8 +27,9 @@ fn sample_lobby() -> Race {
   race
 }
 
+// Its turn has just begun.
 fn started(game: Game) -> Race {
-  Race { ..sample_lobby(), stage: :started(game), turn_ends: Moment.epoch() + 1ms }
+  Race { ..sample_lobby(), stage: :started(game), turn_ends: Moment.epoch() + 2m }
 }
 
 fn verdict_on_ice(user_id: Str, was: Game, make_edit: fn(edit Game)) -> Text {
@@ -87,6 +88,12 @@ test "a race starts level, and then keeps its players and its flags" {
   expect verdict("bo", race, Race { ..race, players: race.players.reversed() })
     .contains("keeps its players")
   expect verdict("bo", race, started(game_with("A4 E4", "D4"))).contains("keeps its players")
+}
+
+test "a started race keeps its host and its pace" {
+  race = started(game_with("A4 E4"))
+  changed = each(Race { ..race, host_id: "ann" }, Race { ..race, pace: :quick })
+  expect verdict(each("", "ann", "bo"), race, changed).contains("host and pace")
 }
 
 test "a slide is made in turn, to the last free square" {
@@ -149,9 +156,34 @@ test "a result stands" {
 test "nobody loses a turn before its time is up, or is skipped" {
   game = game_with("A4 E4")
   passed = started(Game { ..game, turn: Turn { seat: 1 } })
-  expect verdict(each("", "bo"), started(game), passed).contains("its time is up")
+  nearly_up = Race { ..started(game), turn_ends: Moment.epoch() + 1ms }
+  expect verdict(each("", "bo"), nearly_up, passed).contains("its time is up")
   expect verdict("", Race { ..started(game), turn_ends: Moment.epoch() }, passed) == ""
   expect verdict_on_ice("ann", game, now => { now.turn.round = 2 }).contains("in order")
+}
+
+fn with_time_left(game: Game, left: Duration) -> Race {
+  Race { ..started(game), turn_ends: Moment.epoch() + left }
+}
+
+test "nobody moves a deadline in the middle of a turn" {
+  game = game_with("A4 E4")
+  moved = with_time_left(game, each(0s, 59s, 61s, 2m))
+  expect verdict(each("", "ann", "bo"), with_time_left(game, 1m), moved).contains("full time")
+}
+
+test "a start, a new turn and a deal each give a skater a whole turn's time" {
+  var dealt = bargaining()
+  force_deal(edit dealt, 3, 3)
+  (user_id, was, now, length) = each(
+    ("bo", sample_lobby(), Game(duck_pond("C4 D4 D2"), 2), 2m),
+    ("bo", with_time_left(bargaining(), 1s), dealt, 2m),
+    ("ann", with_time_left(dealt, 1s), Game { ..dealt, turn: Turn { seat: 1 } }, 2s),
+  )
+  expect verdict(user_id, was, with_time_left(now, length)) == ""
+  for wrong in [1s, length - 1ms, length + 1ms] {
+    expect verdict(user_id, was, with_time_left(now, wrong)).contains("full time")
+  }
 }
 
 test "nobody slides in a turn that someone else has let run out" {
