@@ -43,6 +43,8 @@ pub fn Course.toggled(self, square: Square) -> Course? {
   if flags.size <= max_flags { Course { pond: @pond, flags } } else { none }
 }
 
+pub const no_room_message = "Each flag needs its own square of ice, where nobody starts."
+
 pub fn Course.has_room_for_flags(self) -> Bool {
   @flags.all(flag => can_hold_flag(@pond, flag) and @flags.count(other => other == flag) == 1)
 }
@@ -51,6 +53,7 @@ pub fn Course.flags_on_open_ice(self) -> Int { @flags.count(flag => @pond.is_ope
 
 // Returns what the host has to change before anyone can race here.
 pub fn Course.problem(self) -> Str? {
+  if not @has_room_for_flags() { return no_room_message }
   if @flags.size < flags_to_win { return "Set at least three flags." }
   if @flags_on_open_ice() * 2 <= @flags.size {
     return "Most flags have to be on open ice, away from the bank."

@@ -1,7 +1,7 @@
 // Getting a race together: hosting it, joining it, setting its flags and starting it.
 import calls
 import server/backend { After, Tx, User }
-import ../share/course { Course, max_skaters }
+import ../share/course { Course, max_skaters, no_room_message }
 import ../share/pace { Pace }
 import ./access
 import ./account
@@ -105,9 +105,7 @@ export mutation remove_player(user: User, edit db: State, id: Text, player: Play
 export mutation set_course(user: User, edit db: State, id: Text, course: Course) {
   race = access.as_host(db, user, id)
   race.check_not_started()
-  if not course.has_room_for_flags() {
-    fail calls.invalid("Each flag needs its own square of ice, where nobody starts.")
-  }
+  if not course.has_room_for_flags() { fail calls.invalid(no_room_message) }
 
   db.races.put(id, Race { ..race, stage: :lobby(course) })
 }

@@ -3,6 +3,7 @@ import calls
 import ../share/course { Course, Seat, max_skaters }
 import ../share/game { Game, Move, Turn }
 import ../share/pace { Pace }
+import ../share/referee
 import ./events { Event, deed_of, record }
 
 // A frozen skater's turn lasts just long enough for everyone to see it go by.
@@ -84,6 +85,9 @@ pub fn Race.check_not_started(self) {
 fn already_started() -> calls.CallError { calls.invalid("This race has already started.") }
 
 pub fn Race.start(edit self, now: Moment) {
+  claim succeeds
+    == ((old @stage) is :lobby(course) and referee.is_fit_course(course) and @players.size >= 2)
+
   :lobby(course) = @stage else fail already_started()
   if @players.size < 2 { fail calls.invalid("A race needs at least two skaters.") }
   if course.problem() is some(problem) { fail calls.invalid(problem) }

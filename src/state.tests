@@ -4,6 +4,7 @@ import ../share/game { Offer, Turn, game_with }
 import ../share/pond { at, squares }
 import ./lobby { duck_pond }
 import ./race { Player }
+import ../share/course { Course }
 
 // Returns the name of the first rule that a change would break, or "" if it's allowed.
 fn broken_by(user_id: Str, before: State, after: State, role: Int = 0) -> Text {
@@ -88,6 +89,40 @@ test "a race starts level, and then keeps its players and its flags" {
   expect verdict("bo", race, Race { ..race, players: race.players.reversed() })
     .contains("keeps its players")
   expect verdict("bo", race, started(game_with("A4 E4", "D4"))).contains("keeps its players")
+}
+
+fn verdict_on_start(course: Course, make_edit: fn(edit Game)) -> Text {
+  var game = Game(course, 2)
+  make_edit(edit game)
+  verdict("bo", Race { ..sample_lobby(), stage: :lobby(course) }, started(game))
+}
+
+test "nobody has a head start or a handicap" {
+  course = duck_pond("C4 D4 D2")
+  expect verdict_on_start(course, _ => {}) == ""
+  for broken in [
+    verdict_on_start(course, game => { game.skaters[1].coins = 11 }),
+    verdict_on_start(course, game => { game.skaters[1].flags = squares("D4") }),
+    verdict_on_start(course, game => { game.skaters[1].square = at("E4") }),
+    verdict_on_start(course, game => { game.skaters[0].is_frozen = true }),
+    verdict_on_start(course, game => { game.skaters[0].has_left = true }),
+    verdict_on_start(course, game => { game.turn.seat = 1 }),
+    verdict_on_start(course, game => { game.turn.round = 2 }),
+    verdict_on_start(course, game => game.offers.push(anns_offer)),
+    verdict_on_start(course, game => game.course.flags.push(at("D6"))),
+  ] {
+    expect broken.contains("starts level")
+  }
+}
+
+test "a race doesn't start with a flag off the ice, on a starting square or on another flag" {
+  course = duck_pond("C4 D4 D2 {each("A1", "C1", "C7", "D4")}")
+  expect verdict_on_start(course, _ => {}).contains("fit course")
+}
+
+test "a race doesn't start unless most of its flags are away from the bank" {
+  expect verdict_on_start(duck_pond("C4 D4 D1"), _ => {}) == ""
+  expect verdict_on_start(duck_pond("C4 D4 D1 A4"), _ => {}).contains("fit course")
 }
 
 test "a started race keeps its host and its pace" {
