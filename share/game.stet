@@ -138,10 +138,18 @@ pub fn Game.has_flag_for(self, seat: Seat, square: Square) -> Bool {
 pub type Ending = three_flags | thaw | walkover
 
 pub fn Game.ending(self) -> Ending? {
+  claim (result == :three_flags) == any skater in @skaters { skater.flags.size >= 3 }
+  claim if result == :thaw { @turn.round == 31 }
+  claim if result == :walkover { @skaters.count(skater => not skater.has_left) <= 1 }
+
   if @skaters.any(skater => skater.flags.size >= flags_to_win) { return :three_flags }
   if @skaters.count(skater => not skater.has_left) < 2 { return :walkover }
   if @turn.round > last_round { return :thaw }
   none
 }
 
-pub fn Game.is_over(self) -> Bool { @ending() is not none }
+pub fn Game.is_over(self) -> Bool {
+  claim result == referee.is_finished(self)
+
+  @ending() is not none
+}

@@ -129,9 +129,14 @@ fn is_named_by(offer: Offer, seat: Int) -> Bool {
   seat == if offer.is_counter { offer.paid } else { offer.payer }
 }
 
+pub fn is_finished(game: Game) -> Bool {
+  game.skaters.any(skater => skater.flags.size >= 3)
+    or game.turn.round > 30
+    or game.skaters.count(skater => not skater.has_left) <= 1
+}
+
 pub fn result_stands(before: Game, after: Game) -> Bool {
-  has_winner = before.skaters.any(skater => skater.flags.size >= 3)
-  after == before or not (has_winner or before.is_over())
+  after == before or not is_finished(before)
 }
 
 fn each_skater(before: Game, after: Game, holds: fn(Int, Skater, Skater) -> Bool) -> Bool {

@@ -188,6 +188,20 @@ test "a result stands" {
     .contains("result stands")
 }
 
+test "a result stands after the thaw, which comes after round 30 and no sooner" {
+  round = each(30, 31)
+  game = Game { ..game_with("A4 E4"), turn: Turn { round } }
+  broken = verdict_on_ice("ann", game, now => { now.turn.seat = 1 })
+  expect if round == 30 { broken == "" } else { broken.contains("result stands") }
+}
+
+test "the last skater left can't give up their win" {
+  var game = game_with("A4 E4")
+  game.skaters[1].has_left = true
+  expect verdict_on_ice("ann", game, now => { now.skaters[0].has_left = true })
+    .contains("result stands")
+}
+
 test "nobody loses a turn before its time is up, or is skipped" {
   game = game_with("A4 E4")
   passed = started(Game { ..game, turn: Turn { seat: 1 } })
