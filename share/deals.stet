@@ -25,12 +25,17 @@ pub fn Game.offer_refusal(self, payer: Seat, rival: Seat) -> Refusal? {
 }
 
 fn Game.make_offer(edit self, payer: Seat, rival: Seat, price: Price) {
+  proved require @turn.round <= last_round and @skaters.get(payer)?.has_left == false
+  claim referee.offers_stay_good(old self, self)
+
   if @offer_refusal(payer, rival) is some(reason) { fail reason }
   if price > @skaters[payer].coins { fail Refusal.too_few_coins }
   @offers.push(Offer { payer, paid: rival, price, round: @turn.round })
 }
 
 fn Game.counter(edit self, seat: Seat, offer: Offer, price: Price) {
+  claim referee.offers_stay_good(old self, self)
+
   position = @offers.find(offer) else fail Refusal.offer_is_gone
   if seat != offer.paid or offer.is_counter { fail Refusal.not_yours_to_answer }
   if price <= offer.price { fail Refusal.price_is_not_higher }
@@ -39,6 +44,8 @@ fn Game.counter(edit self, seat: Seat, offer: Offer, price: Price) {
 }
 
 fn Game.accept(edit self, seat: Seat, offer: Offer) {
+  claim referee.offers_stay_good(old self, self)
+
   Offer { payer, paid, price, .. } = offer
   if not @offers.has(offer) { fail Refusal.offer_is_gone }
   if seat != offer.awaits() { fail Refusal.not_yours_to_answer }
@@ -57,6 +64,8 @@ fn Game.accept(edit self, seat: Seat, offer: Offer) {
 
 // Either side can do this, by declining or by withdrawing.
 fn Game.call_off(edit self, seat: Seat, offer: Offer) {
+  claim referee.offers_stay_good(old self, self)
+
   if not @offers.has(offer) { fail Refusal.too_late_to_call_off }
   if not offer.involves(seat) { fail Refusal.not_yours_to_answer }
   @offers.retain(other => other != offer)

@@ -77,6 +77,9 @@ pub fn Game.play(edit self, seat: Seat, move: Move) {
     other == seat or referee.leaves_alone(old self, self, other)
   }
 
+  claim referee.offers_stay_good(old self, self)
+  claim if not (old @skaters)[old @turn.seat].has_left { not @skaters[@turn.seat].has_left }
+
   // The referee would be content if every move were refused or did nothing, so these say more.
   claim if move is :slide(direction) and (old self).may_slide(seat) {
     @skaters[seat].square == (old self).landing(seat, direction)
@@ -112,6 +115,16 @@ pub fn Game.play(edit self, seat: Seat, move: Move) {
     :accept(offer) => @accept(seat, offer)
     :call_off(offer) => @call_off(seat, offer)
   }
+}
+
+// The claims above excuse a call that panics or never ends, so this one rules that out for any game
+// that the server can hold. Nothing has to call it.
+pub fn play_always_answers(edit game: Game, seat: Seat, move: Move) {
+  require seat < game.skaters.size and referee.is_playable(game)
+  claim never panics
+  claim terminates
+
+  game.play(seat, move)
 }
 
 pub fn Game.may_slide(self, seat: Seat) -> Bool {

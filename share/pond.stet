@@ -72,6 +72,7 @@ pub fn Pond.slide(self, start: Square, direction: Direction, skaters: [Square]) 
   var here = start
   loop {
     invariant is_clear_run(self, skaters, start, direction, here)
+    decreases 24 - here.x * direction.dx - here.y * direction.dy
 
     (x, y) = (here.x + direction.dx, here.y + direction.dy)
     if not @is_ice_at(x, y) or skaters.has(Square { x, y }) { return here }

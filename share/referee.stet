@@ -1,5 +1,6 @@
 // The rules of the race, as tests of a game before and after one move. They're written apart from
 // the code that makes the moves, so that one slip can't change both.
+part referee/offers
 part referee/start
 
 import ./course { Course }
@@ -19,6 +20,17 @@ pub fn are_apart_on_ice(game: Game) -> Bool {
 
 pub fn skaters_stay_apart(before: Game, after: Game) -> Bool {
   are_apart_on_ice(after) or not are_apart_on_ice(before)
+}
+
+// All that a move takes for granted about the game that it's made in.
+pub fn is_playable(game: Game) -> Bool {
+  offers_are_good(game)
+    and game.skaters.sum(skater => Int(skater.coins)) == 10 * game.skaters.size
+    and not game.skaters[game.turn.seat].has_left
+}
+
+pub fn stays_playable(before: Game, after: Game) -> Bool {
+  is_playable(after) or not is_playable(before)
 }
 
 pub fn is_same_race(before: Game, after: Game) -> Bool {

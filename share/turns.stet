@@ -2,6 +2,8 @@
 part of game
 
 fn Game.slide(edit self, seat: Seat, direction: Direction) {
+  claim referee.offers_stay_good(old self, self)
+
   if seat != @turn.seat { fail Refusal.not_your_turn }
   if @skaters[seat].is_frozen { fail Refusal.you_are_frozen }
   landing = @landing(seat, direction)
@@ -14,11 +16,15 @@ fn Game.slide(edit self, seat: Seat, direction: Direction) {
 }
 
 fn Game.stand(edit self, seat: Seat) {
+  claim referee.offers_stay_good(old self, self)
+
   if seat != @turn.seat { fail Refusal.not_your_turn }
   @end_turn()
 }
 
 fn Game.leave(edit self, seat: Seat) {
+  claim referee.offers_stay_good(old self, self)
+
   @skaters[seat].has_left = true
   @offers.retain(offer => not offer.involves(seat))
   if seat == @turn.seat { @end_turn() }

@@ -11,6 +11,12 @@ pub fn on_ice(before: Race?, after: Race?, rule: fn(Game, Game) -> Bool) -> Bool
   after?.stage is :started(now) and rule(was, now)
 }
 
+// Whether `rule` holds for a race's game, if it has one.
+pub fn if_started(race: Race?, rule: fn(Game) -> Bool) -> Bool {
+  :started(game) = race?.stage else return true
+  rule(game)
+}
+
 pub fn only_host_runs_lobby(before: Race?, after: Race?, user_id: Str) -> Bool {
   was = before else return after is none or after?.host_id == user_id
   if was.stage is :started(_) or was.host_id == user_id { return true }

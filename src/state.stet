@@ -180,6 +180,12 @@ pub State is saved_state.Stored {
       tx.keeps_rule("a result stands", in_each_game(before, after, referee.result_stands))
     proved require kept_result
 
+    kept_playable = tx.keeps_rule(
+      "a game stays playable, with no offer that can't be carried out",
+      in_each_game(before, after, referee.stays_playable),
+    )
+    proved require kept_playable
+
     // ## The clock
     deadline_holds = races.all_changes(
       before.races,
@@ -187,6 +193,16 @@ pub State is saved_state.Stored {
     )
     kept_deadline = tx.keeps_rule("a deadline gives a turn its full time", deadline_holds)
     proved require kept_deadline
+  }
+
+  // The rules show that a game starts out like this, and stays so. A start of the server tests this
+  // on the games that another release has saved, which no proof covers.
+  fn invariants(before: State, after: State, edit checks: saved_state.Checks) {
+    are_playable = after.races.all_changes(
+      before.races,
+      (_, _, race) => race_rules.if_started(race, referee.is_playable),
+    )
+    checks.guard_rule("every saved game is playable", are_playable)
   }
 }
 

@@ -30,7 +30,8 @@ fn sample_lobby() -> Race {
 
 // Its turn has just begun.
 fn started(game: Game) -> Race {
-  Race { ..sample_lobby(), stage: :started(game), turn_ends: Moment.epoch() + 2m }
+  players = ["ann", "bo", "cy", "di", "ed"][..game.skaters.size].map(id => Player.person(id))
+  Race { ..sample_lobby(), players, stage: :started(game), turn_ends: Moment.epoch() + 2m }
 }
 
 fn verdict_on_ice(user_id: Str, was: Game, make_edit: fn(edit Game)) -> Text {
@@ -179,6 +180,30 @@ test "offers lapse when either skater moves" {
   game = Game { ..bargaining(), offers: [offer] }
   expect verdict_on_ice("ann", game, now => force_slide(edit now, "D4", "D4"))
     .contains("offers lapse")
+}
+
+test "no offer is made that couldn't be carried out" {
+  var game = Game { ..game_with("A4 E4 C1 E7 G3"), turn: Turn { round: 30, seat: 1 } }
+  game.skaters[3].is_frozen = true
+  game.skaters[4].has_left = true
+  good = Offer { payer: 1, paid: 2, price: 10, round: 30 }
+  expect verdict_on_ice("bo", game, now => now.offers.push(good)) == ""
+
+  // Seat 0 has had its last turn, and nobody is in seat 5.
+  bad = each(Offer { ..good, price: 11 }, Offer { ..good, paid: each(0, 1, 3, 4, 5) })
+  expect verdict_on_ice("bo", game, now => now.offers.push(bad)).contains("be carried out")
+}
+
+test "an offer doesn't outlast either side's leaving" {
+  game = Game { ..game_with("A4 E4 C1 E7"), offers: [anns_offer], turn: Turn { seat: 3 } }
+  (user_id, seat) = each(("ann", 0), ("bo", 1))
+  expect verdict_on_ice(user_id, game, now => { now.skaters[seat].has_left = true })
+    .contains("be carried out")
+}
+
+test "a game that another release left unplayable is noticed" {
+  game = Game { ..game_with("A4 E4"), offers: [Offer { ..anns_offer, price: 11 }] }
+  expect verdict_on_ice("ann", game, now => { now.turn.seat = 1 }).contains("every saved game")
 }
 
 test "a result stands" {

@@ -13,6 +13,7 @@ pub fn is_level_start(game: Game) -> Bool {
     and game.offers.is_empty()
     and game.turn == Turn { round: 1, seat: 0 }
     and are_apart_on_ice(game)
+    and is_playable(game)
 }
 
 // Each flag has its own square of ice, where nobody starts, and most are away from the bank.
