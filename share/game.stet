@@ -78,6 +78,13 @@ pub fn Game.play(edit self, seat: Seat, move: Move) {
   }
 
   claim referee.offers_stay_good(old self, self)
+  claim referee.offers_are_made_in_turn(old self, self)
+  claim referee.offers_last_until_they_lapse(old self, self)
+  claim every offer in old @offers {
+    seat == offer.payer or seat == offer.paid or referee.leaves_offer_alone(old self, self, offer)
+  }
+
+  claim referee.leavers_stay_out(old self, self)
   claim if not (old @skaters)[old @turn.seat].has_left { not @skaters[@turn.seat].has_left }
 
   // The referee would be content if every move were refused or did nothing, so these say more.

@@ -112,6 +112,13 @@ pub fn frozen_skaters_stay(before: Game, after: Game) -> Bool {
   })
 }
 
+// A snowman never comes back to life, or moves.
+pub fn leavers_stay_out(before: Game, after: Game) -> Bool {
+  each_skater(before, after, (_, was, now) => {
+    not was.has_left or (now.has_left and now.square == was.square)
+  })
+}
+
 pub fn offers_lapse(before: Game, after: Game) -> Bool {
   each_skater(before, after, (seat, was, now) => {
     now.square == was.square

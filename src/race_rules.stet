@@ -73,6 +73,15 @@ pub fn acts_only_for_self(before: Race?, after: Race?, user_id: Str) -> Bool {
   true
 }
 
+pub fn only_its_sides_end_an_offer(before: Race?, after: Race?, user_id: Str) -> Bool {
+  race = before else return true
+  on_ice(before, after, (was, now) => was.offers.all(offer => {
+    speaks_for(race, user_id, offer.payer)
+      or speaks_for(race, user_id, offer.paid)
+      or referee.leaves_offer_alone(was, now, offer)
+  }))
+}
+
 pub fn turn_is_not_cut_short(before: Race?, after: Race?, user_id: Str, time: Moment) -> Bool {
   race = before else return true
   on_ice(before, after, (was, now) => {

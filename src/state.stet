@@ -180,11 +180,37 @@ pub State is saved_state.Stored {
       tx.keeps_rule("a result stands", in_each_game(before, after, referee.result_stands))
     proved require kept_result
 
+    kept_out = tx.keeps_rule(
+      "whoever has left stays out",
+      in_each_game(before, after, referee.leavers_stay_out),
+    )
+    proved require kept_out
+
+    // ## Open offers
     kept_playable = tx.keeps_rule(
       "a game stays playable, with no offer that can't be carried out",
       in_each_game(before, after, referee.stays_playable),
     )
     proved require kept_playable
+
+    kept_offering = tx.keeps_rule(
+      "an offer is made in its payer's turn, and countered once",
+      in_each_game(before, after, referee.offers_are_made_in_turn),
+    )
+    proved require kept_offering
+
+    kept_open = tx.keeps_rule(
+      "an offer lasts just until it lapses",
+      in_each_game(before, after, referee.offers_last_until_they_lapse),
+    )
+    proved require kept_open
+
+    sides_hold = races.all_changes(
+      before.races,
+      (_, was, now) => race_rules.only_its_sides_end_an_offer(was, now, tx.user_id),
+    )
+    kept_sides = tx.keeps_rule("only its two sides can call an offer off", sides_hold)
+    proved require kept_sides
 
     // ## The clock
     deadline_holds = races.all_changes(

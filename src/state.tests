@@ -201,6 +201,61 @@ test "an offer doesn't outlast either side's leaving" {
     .contains("be carried out")
 }
 
+test "an offer is made only in its payer's turn, while they can still slide" {
+  var game = game_with("A4 E4")
+  expect verdict_on_ice("ann", game, now => now.offers.push(anns_offer)) == ""
+  out_of_turn = Offer { ..anns_offer, payer: 1, paid: 0 }
+  expect verdict_on_ice("bo", game, now => now.offers.push(out_of_turn)).contains("payer's turn")
+  postdated = Offer { ..anns_offer, round: 2 }
+  expect verdict_on_ice("ann", game, now => now.offers.push(postdated)).contains("payer's turn")
+  game.skaters[0].is_frozen = true
+  expect verdict_on_ice("ann", game, now => now.offers.push(anns_offer)).contains("payer's turn")
+}
+
+test "a counter-offer replaces a first offer, and asks for more" {
+  counter = Offer { ..anns_offer, price: 4, is_counter: true }
+  expect verdict_on_ice("bo", bargaining(), now => { now.offers = [counter] }) == ""
+  (before, after): (List<Offer>, List<Offer>) = each(
+    ([], [counter]),
+    ([anns_offer], [anns_offer, counter]),
+    ([anns_offer], [Offer { ..counter, price: 3 }]),
+    ([counter], [Offer { ..counter, price: 5 }]),
+  )
+  expect verdict_on_ice("bo", Game { ..bargaining(), offers: before }, now => {
+    now.offers = after
+  }).contains("countered once")
+}
+
+test "an offer outlasts its payer's standing still, but not the turn that it would buy" {
+  (user_id, seat) = each(("ann", 0), ("bo", 1))
+  is_dropped = each(true, false)
+  game = Game { ..game_with("A4 E4 C1"), offers: [anns_offer], turn: Turn { seat } }
+  broken = verdict_on_ice(user_id, game, now => {
+    now.turn.seat = seat + 1
+    if is_dropped { now.offers.clear() }
+  })
+
+  expect if is_dropped == (user_id == "bo") {
+    broken == ""
+  } else {
+    broken.contains("until it lapses")
+  }
+}
+
+test "only its two sides can call an offer off" {
+  game = Game { ..game_with("A4 E4 C1"), offers: [anns_offer] }
+  expect verdict_on_ice(each("ann", "bo"), game, now => now.offers.clear()) == ""
+  expect verdict_on_ice(each("cy", "mal", ""), game, now => now.offers.clear())
+    .contains("two sides")
+}
+
+test "whoever has left stays out" {
+  var game = game_with("A4 E4 C1")
+  game.skaters[2].has_left = true
+  expect verdict_on_ice("cy", game, now => { now.skaters[2].has_left = false })
+    .contains("stays out")
+}
+
 test "a game that another release left unplayable is noticed" {
   game = Game { ..game_with("A4 E4"), offers: [Offer { ..anns_offer, price: 11 }] }
   expect verdict_on_ice("ann", game, now => { now.turn.seat = 1 }).contains("every saved game")
