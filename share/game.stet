@@ -88,6 +88,8 @@ pub fn Game.play(edit self, seat: Seat, move: Move) {
   claim if not (old @skaters)[old @turn.seat].has_left { not @skaters[@turn.seat].has_left }
 
   // The referee would be content if every move were refused or did nothing, so these say more.
+  claim succeeds == referee.is_allowed(old self, seat, move)
+  claim if succeeds { referee.is_made(old self, self, seat, move) }
   claim if move is :slide(direction) and (old self).may_slide(seat) {
     @skaters[seat].square == (old self).landing(seat, direction)
   }

@@ -2,6 +2,7 @@
 import calls
 import server/backend { Now, Tx, User }
 import ../share/game { Move, Turn }
+import ../share/referee
 import ./access
 import ./state { State }
 
@@ -15,6 +16,23 @@ export mutation make_move(
   seen_turn: Turn,
   move: Move,
 ) {
+  spec was = (old db).races.row(id)
+
+  // A player's legal move is made and saved if it comes in time, and any other call is refused.
+  claim if was is some(race)
+      and race.stage is :started(before)
+      and race.players.find(:person(user.id)) is some(seat) {
+    succeeds
+        == (referee.is_allowed(before, seat, move)
+          and (move is :leave | :counter(_, _) | :accept(_) | :call_off(_)
+            or (before.turn == seen_turn and tx.now < race.turn_ends)))
+      and if succeeds {
+        db.races.row(id)?.stage is :started(after) and referee.is_made(before, after, seat, move)
+      }
+  } else {
+    fails
+  }
+
   var (race, seat) = access.as_player(db, user, id)
   is_in_time = race.is_turn_open(seen_turn, tx.now)
 

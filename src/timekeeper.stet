@@ -2,6 +2,7 @@
 import server/backend
 import server/jobs
 import server/saved_state { Tx }
+import ../share/referee
 import ./penguins
 import ./race { Race }
 import ./state { State, database }
@@ -11,6 +12,11 @@ pub fn add_job(edit router: backend.Router) {
 }
 
 pub fn next_step_at(race: Race) -> Moment? {
+  // A race that's under way is never left waiting past its deadline.
+  claim if race.stage is :started(game) and not referee.is_finished(game) {
+    result is some(due) and due <= race.turn_ends
+  }
+
   game = try race.game()
   if game.is_over() { return none }
   if penguins.next_cue(race, game) is some(cue) and cue.at < race.turn_ends {
@@ -23,6 +29,14 @@ pub fn next_step_at(race: Race) -> Moment? {
 // The next turn is timed from now, so however long the server has been down, a race loses at most
 // one turn.
 fn step(edit db: State, edit tx: Tx, id: Str) {
+  // A skater who has run out of time stands still.
+  claim if (old db).races.row(id) is some(race)
+      and race.stage is :started(before)
+      and tx.now >= race.turn_ends {
+    db.races.row(id)?.stage is :started(after)
+      and referee.is_made(before, after, before.turn.seat, :stand)
+  }
+
   var race = db.races.get(id) else panic("a race that's due is there")
   game = race.game() else panic("only a race that has started is due")
   if tx.now >= race.turn_ends {
