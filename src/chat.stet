@@ -1,6 +1,5 @@
 // What a race's players say to one another.
 import server/backend { Tx, User }
-import server/private_rows { Private }
 import ./access
 import ./account
 import ./state { Message, State }
@@ -23,12 +22,12 @@ export query lines(user: User, db: State, id: Text) -> List<Line> {
 
 export mutation say(user: User, edit db: State, edit tx: Tx, id: Text, text: MessageText) {
   _ = access.as_player(db, user, id)
-  forget_oldest(edit db, id, keep: messages_kept - 1)
-  db.messages.insert((id, tx.new_id()), Private(id, Message { author_id: user.id, text }))
+  db.messages.insert((id, tx.new_id()), state.sealed(id, Message { author_id: tx.user_id, text }))
+  forget_oldest(edit db, id)
 }
 
-pub fn forget_oldest(edit db: State, race_id: Str, keep: Int) {
+fn forget_oldest(edit db: State, race_id: Str) {
   for age, key in db.messages.all().under(race_id).reversed().keys() {
-    if age >= keep { db.messages.remove(key) }
+    if age >= messages_kept { db.messages.remove(key) }
   }
 }

@@ -5,7 +5,6 @@ import ../share/course { Course, max_skaters, no_room_message }
 import ../share/pace { Pace }
 import ./access
 import ./account
-import ./chat
 import ./codes
 import ./penguins
 import ./race { Player, Race, Title }
@@ -125,7 +124,7 @@ export mutation start(user: User, edit db: State, edit tx: Tx, id: Text) {
 export mutation cancel(user: User, edit db: State, id: Text) {
   access.as_host(db, user, id).check_not_started()
   db.races.remove(id)
-  chat.forget_oldest(edit db, id, keep: 0)
+  _ = db.messages.remove_range(:under(id))
 }
 
 fn add_race(edit db: State, edit tx: Tx, user: User, take race: Race) -> Text {

@@ -17,6 +17,10 @@ pub fn if_started(race: Race?, rule: fn(Game) -> Bool) -> Bool {
   rule(game)
 }
 
+pub fn has_player(race: Race?, user_id: Str) -> Bool {
+  race is some(found) and found.players.has(:person(user_id))
+}
+
 pub fn only_host_runs_lobby(before: Race?, after: Race?, user_id: Str) -> Bool {
   was = before else return after is none or after?.host_id == user_id
   if was.stage is :started(_) or was.host_id == user_id { return true }
@@ -25,19 +29,14 @@ pub fn only_host_runs_lobby(before: Race?, after: Race?, user_id: Str) -> Bool {
   now == Race { ..was, players: now.players }
 }
 
+// A guest leaves everyone else in their order, and doesn't take a second seat.
 pub fn guests_seat_only_themselves(before: Race?, after: Race?, user_id: Str) -> Bool {
   (some(was), some(now)) = (before, after) else return true
-  was.host_id == user_id
-    or (has_all_others(now.players, was.players, user_id)
-      and has_all_others(was.players, now.players, user_id))
-}
+  if was.host_id == user_id or now.players == was.players { return true }
 
-fn has_all_others(players: [Player], wanted: [Player], user_id: Str) -> Bool {
-  for player in wanted {
-    if player != :person(user_id) and not players.has(player) { return false }
-  }
-
-  true
+  guest = Player.person(user_id)
+  now.players.filter(it => it != guest) == was.players.filter(it => it != guest)
+    and now.players.size == was.players.size + (if was.players.has(guest) { -1 } else { 1 })
 }
 
 pub fn starts_level(before: Race?, after: Race?) -> Bool {

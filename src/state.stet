@@ -20,6 +20,17 @@ pub type MessageText = Text
 
 pub data Message { author_id: Text, text: MessageText }
 
+// `Private` doesn't claim that it holds what it was given, which the proof of the chat rule needs.
+pub fn sealed(race_id: Str, message: Message) -> Private<Message> {
+  claim result.owner == race_id and is_written_by(result, message.author_id)
+
+  Private(race_id, message)
+}
+
+fn is_written_by(stored: Private<Message>, user_id: Str) -> Bool {
+  stored.read(private_rows.read_as(stored.owner))?.author_id == user_id
+}
+
 pub type State {
   // By user id. Show these to others, and not email addresses.
   pub names: store.Table<Text, UserName> = store.Table(),
@@ -79,14 +90,32 @@ pub State is saved_state.Stored {
       only_own_name or tx.role >= Role.staff.rank(),
     )
 
-    only_own_words = messages.all_changes(before.messages, (_, _, new_row) => {
+    // ## Chat
+    only_own_words = messages.all_changes(before.messages, (key, old_row, new_row) => {
       stored = new_row else return true
-      stored.read(private_rows.read_as(stored.owner))?.author_id == tx.user_id
-        and races.get(stored.owner) is some(race)
-        and race.players.has(:person(tx.user_id))
+      old_row is none
+        and stored.owner == key.0
+        and is_written_by(stored, tx.user_id)
+        and race_rules.has_player(races.get(key.0), tx.user_id)
     })
 
-    tx.guard_rule("only a race's players chat in it, each in their own name", only_own_words)
+    kept_words =
+      tx.keeps_rule("only a race's players chat in it, each in their own name", only_own_words)
+    proved require kept_words
+
+    only_players_clear = messages.all_changes(before.messages, (key, _, new_row) => {
+      new_row is not none or race_rules.has_player(before.races.get(key.0), tx.user_id)
+    })
+
+    kept_chat = tx.keeps_rule("no outsider removes a message", only_players_clear)
+    proved require kept_chat
+
+    none_left = races.all_changes(
+      before.races,
+      (id, _, now) => now is not none or messages.count_under(id) == 0,
+    )
+    kept_none = tx.keeps_rule("calling a race off deletes its chat", none_left)
+    proved require kept_none
 
     // ## Who may do what
     lobby_holds = races.all_changes(
@@ -100,7 +129,8 @@ pub State is saved_state.Stored {
       before.races,
       (_, was, now) => race_rules.guests_seat_only_themselves(was, now, tx.user_id),
     )
-    tx.guard_rule("only the host adds or removes someone else", seating_holds)
+    kept_seating = tx.keeps_rule("only the host adds or removes someone else", seating_holds)
+    proved require kept_seating
 
     start_holds =
       races.all_changes(before.races, (_, was, now) => race_rules.starts_level(was, now))

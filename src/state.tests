@@ -81,6 +81,14 @@ test "only the host runs the lobby" {
   expect verdict("ann", was, now).contains("only the host")
 }
 
+test "a guest takes one seat or gives it up, and can't change the order" {
+  (ann, bo, cy) = (Player.person("ann"), Player.person("bo"), Player.person("cy"))
+  full = Race { ..sample_lobby(), players: [ann, cy, bo] }
+  expect verdict("cy", sample_lobby(), full) == "" and verdict("cy", full, sample_lobby()) == ""
+  players: List<Player> = each([cy, ann, bo], [bo, ann], [ann, cy, cy, bo])
+  expect verdict("cy", full, Race { ..full, players }).contains("only the host adds")
+}
+
 test "a race starts level, and then keeps its players and its flags" {
   race = started(game_with("A4 E4"))
   expect verdict("bo", sample_lobby(), race).contains("starts level")
@@ -339,4 +347,31 @@ test "only a race's players chat in it, each in their own name" {
   var after = copy before
   after.messages.put(("1", "1"), Private("1", Message { author_id, text: "Hi" }))
   expect (broken_by(caller, before, after) == "") == (caller == "ann" and author_id == "ann")
+}
+
+test "a message isn't rewritten, put in another race's chat, or removed by an outsider" {
+  var before = State {}
+  before.races.put("1", sample_lobby())
+  before.races.put("2", Race("Plate", "OTHER", "ann", duck_pond("")))
+  before.messages.put(("1", "1"), Private("1", Message { author_id: "bo", text: "Hi" }))
+
+  var written = copy before, cleared = copy before
+  key = each(("1", "1"), ("2", "1"))
+  written.messages.put(key, Private("1", Message { author_id: "ann", text: "Bye" }))
+  expect broken_by("ann", before, written).contains("own name")
+
+  cleared.messages.remove(("1", "1"))
+  expect broken_by("ann", before, cleared) == ""
+  expect broken_by("mal", before, cleared).contains("no outsider")
+}
+
+test "calling a race off deletes its chat" {
+  var before = State {}
+  before.races.put("1", sample_lobby())
+  before.messages.put(("1", "1"), Private("1", Message { author_id: "ann", text: "Hi" }))
+  var after = copy before
+  after.races.remove("1")
+  expect broken_by("bo", before, after).contains("deletes its chat")
+  after.messages.remove(("1", "1"))
+  expect broken_by("bo", before, after) == ""
 }
