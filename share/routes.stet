@@ -1,5 +1,5 @@
 // Looking ahead: where a skater could slide, if everyone else stayed put.
-import ./course { Seat }
+import ./course { Seat, flags_to_win }
 import ./game { Game }
 import ./pond { Direction, Square }
 
@@ -45,6 +45,7 @@ pub fn to_flags(game: Game, seat: Seat) -> List<Route> {
     invariant routes.all(it => it.slides.size < length) and paths.all(it => it.size < length)
 
     for path in replace(edit paths, []) {
+      if has_won_by(game, seat, path) { continue }
       for slide in slides_from(game, seat, path.last()?.end else game.skaters[seat].square) {
         if path.any(earlier => earlier.start == slide.end) { continue }
         longer = path + [slide]
@@ -58,6 +59,12 @@ pub fn to_flags(game: Game, seat: Seat) -> List<Route> {
   }
 
   routes
+}
+
+// The race ends on a third flag, so there's no slide after that one.
+fn has_won_by(game: Game, seat: Seat, path: [Slide]) -> Bool {
+  collected = path.count(slide => game.has_flag_for(seat, slide.end))
+  game.skaters[seat].flags.size + collected >= flags_to_win
 }
 
 // The shortest of the routes to each flag for which `rival` would have to stay. It leaves out any

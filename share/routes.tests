@@ -77,3 +77,25 @@ test "late in a race, a skater has just the routes that they can still skate" (
     expect to_flags(late, seat) == in_time
   }
 }
+
+test "a skater who is near to winning has just the routes that they can still skate" (
+  pond: Pond,
+  seed: Int,
+) {
+  var rng = random.new(seed)
+  fresh = Game(Course.scattered(pond, seed), 6)
+  seat = rng.below(6)
+  var ahead = copy fresh
+  ahead.skaters[seat].flags = fresh.course.flags[..1 + rng.below(2)]
+  expect to_flags(ahead, seat) == to_flags(fresh, seat).filter(route => {
+    ahead.has_flag_for(seat, route.flag) and beats_the_thaw(ahead, seat, route)
+  })
+}
+
+test "no rival is worth paying for a slide that would come after the winning one" {
+  var game = game_with("A4 E4 D1", "D4 D2 C5 E5")
+  game.skaters[0].flags = squares("C5")
+  expect paid_routes(game, 2) == ["D4 D2"]
+  game.skaters[0].flags = squares("C5 E5")
+  expect not paid_routes(game, 2).has("D4 D2")
+}

@@ -201,12 +201,14 @@ fn is_route(start: Game, drawn: [Line], flag: Square, rival: Rival) -> Bool {
   is_braked and game.skaters[0].square == flag
 }
 
-// Tries every way of up to three slides that doesn't go back to a square, without the app's search.
+// Tries every way of up to three slides that doesn't go back to a square or on past a win, without
+// the app's search.
 fn fewest_slides(game: Game, flag: Square, rival: Rival, left: [Square], is_braked: Bool) -> Int? {
   here = game.skaters[0].square
   if left.has(here) { return none }
   if is_braked and here == flag and game.has_flag_for(0, flag) { return left.size }
-  if left.size == 3 { return none }
+  on_the_way = (left + [here])[1..].count(stop => game.has_flag_for(0, stop))
+  if left.size == 3 or game.skaters[0].flags.size + on_the_way >= 3 { return none }
 
   Direction.all
     .filter_map(direction => {
