@@ -92,6 +92,44 @@ pub fn is_last_free_square(
     and not is_free(pond, skaters, end.x + direction.dx, end.y + direction.dy)
 }
 
+// The rule leaves no choice of where to stop.
+pub proof fn only_one_last_free_square(
+  pond: Pond,
+  skaters: [Square],
+  start: Square,
+  direction: Direction,
+  end: Square,
+  other: Square,
+) {
+  require is_last_free_square(pond, skaters, start, direction, end)
+  require is_last_free_square(pond, skaters, start, direction, other)
+  claim end == other
+
+  runs_no_further(pond, skaters, start, direction, end, other)
+  runs_no_further(pond, skaters, start, direction, other, end)
+}
+
+proof fn runs_no_further(
+  pond: Pond,
+  skaters: [Square],
+  start: Square,
+  direction: Direction,
+  end: Square,
+  other: Square,
+) {
+  require is_last_free_square(pond, skaters, start, direction, end)
+  require is_clear_run(pond, skaters, start, direction, other)
+  claim distance(start, other) <= distance(start, end)
+
+  blocked = distance(start, end) + 1
+  prove not is_free(
+    pond,
+    skaters,
+    start.x + blocked * direction.dx,
+    start.y + blocked * direction.dy,
+  )
+}
+
 // Whether `end` is in line with `start`, and each square up to it is free.
 fn is_clear_run(
   pond: Pond,
@@ -100,13 +138,17 @@ fn is_clear_run(
   direction: Direction,
   end: Square,
 ) -> Bool {
-  length = max((end.x - start.x).abs(), (end.y - start.y).abs())
+  length = distance(start, end)
   for step in 1..=length {
     (x, y) = (start.x + step * direction.dx, start.y + step * direction.dy)
     if not is_free(pond, skaters, x, y) { return false }
   }
 
   end.x == start.x + length * direction.dx and end.y == start.y + length * direction.dy
+}
+
+fn distance(start: Square, end: Square) -> Int {
+  max((end.x - start.x).abs(), (end.y - start.y).abs())
 }
 
 fn is_free(pond: Pond, skaters: [Square], x: Int, y: Int) -> Bool {

@@ -1,17 +1,64 @@
 // Looking ahead: where a skater could slide, if everyone else stayed put.
 import ./course { Seat, flags_to_win }
 import ./game { Game }
-import ./pond { Direction, Square }
+import ./pond { Direction, Square, is_last_free_square, only_one_last_free_square }
+import ./referee
 
 // `brake` is the skater who would stop this slide, or none if the bank would.
 pub data Slide { key direction: Direction, start: Square, end: Square, brake: Seat? }
 
+// Whether a skater who had got to a slide's start would go just where it shows.
+spec fn is_real(game: Game, seat: Seat, slide: Slide) -> Bool {
+  Slide { direction, start, end, brake } = slide
+  if seat >= game.skaters.size { return false }
+
+  taken = game.skaters.map(skater => skater.square).with_item_at(seat, start)
+  (x, y) = (end.x + direction.dx, end.y + direction.dy)
+  end != start
+    and is_last_free_square(game.course.pond, taken, start, direction, end)
+    and match brake {
+      some(rival) => taken.get(rival) is some(square) and square.x == x and square.y == y
+      none => not game.course.pond.is_ice_at(x, y)
+    }
+}
+
 // Leaves out the directions in which there's no room to move.
 pub fn open_slides(game: Game, seat: Seat) -> List<Slide> {
+  claim every slide in result {
+    slide.start == game.skaters[seat].square and is_real(game, seat, slide)
+  }
+
+  claim if game.may_slide(seat) {
+    every way: Direction {
+      referee.is_allowed(game, seat, :slide(way)) == any slide in result { slide.direction == way }
+    }
+  }
+
   slides_from(game, seat, game.skaters[seat].square)
 }
 
+// A slide ends where its preview did. `racing.make_move` claims `is_made` of the game that it
+// saves.
+pub proof fn preview_comes_true(before: Game, after: Game, seat: Seat, preview: Slide) {
+  require seat < before.skaters.size and open_slides(before, seat).has(preview)
+  require referee.is_made(before, after, seat, :slide(preview.direction))
+  claim after.skaters[seat].square == preview.end
+
+  taken = before.skaters.map(skater => skater.square)
+  prove taken.with_item_at(seat, preview.start) == taken
+  only_one_last_free_square(
+    before.course.pond,
+    taken,
+    preview.start,
+    preview.direction,
+    preview.end,
+    after.skaters[seat].square,
+  )
+}
+
 fn slides_from(game: Game, seat: Seat, start: Square) -> List<Slide> {
+  claim every slide in result { slide.start == start and is_real(game, seat, slide) }
+
   var taken = game.skaters.map(skater => skater.square)
   taken[seat] = start
   Direction.all.filter_map(direction => {
@@ -35,14 +82,39 @@ fn Route.needs_to_stay(self, rival: Seat) -> Bool {
   @slides[1..].any(slide => slide.brake == rival)
 }
 
+// Whether a skater could make these slides one after another, if everyone else stayed put.
+spec fn is_path(game: Game, seat: Seat, slides: [Slide]) -> Bool {
+  every i, slide in slides {
+    is_real(game, seat, slide)
+      and slide.start == if i == 0 { game.skaters[seat].square } else { slides[i - 1].end }
+  }
+}
+
+spec fn is_new_flag(game: Game, seat: Seat, square: Square) -> Bool {
+  game.course.flags.has(square) and game.skaters.get(seat)?.flags.has(square) == false
+}
+
+// A route ends on its flag, which its skater still needs, and they haven't won before that.
+spec fn reaches_its_flag(game: Game, seat: Seat, route: Route) -> Bool {
+  Route { flag, slides } = route
+  is_path(game, seat, slides)
+    and slides.last()?.end == flag
+    and is_new_flag(game, seat, flag)
+    and game.skaters[seat].flags.size
+        + slides[..slides.size - 1].count(slide => is_new_flag(game, seat, slide.end))
+      < 3
+}
+
 // Returns every route to a flag that the skater still needs and has time to reach, shortest first.
 pub fn to_flags(game: Game, seat: Seat) -> List<Route> {
   claim every route in result { route.slides.size <= game.slides_left(seat) }
+  claim every route in result { reaches_its_flag(game, seat, route) }
 
   var routes = List<Route>()
   var paths: List<List<Slide>> = [[]]
   for length in 1..=min(longest_route, game.slides_left(seat)) {
     invariant routes.all(it => it.slides.size < length) and paths.all(it => it.size < length)
+    invariant every path in paths { is_path(game, seat, path) }
 
     for path in replace(edit paths, []) {
       if has_won_by(game, seat, path) { continue }
@@ -70,6 +142,10 @@ fn has_won_by(game: Game, seat: Seat, path: [Slide]) -> Bool {
 // The shortest of the routes to each flag for which `rival` would have to stay. It leaves out any
 // flag that's there for the taking.
 pub fn worth_paying_for(routes: [Route], rival: Seat) -> List<Route> {
+  claim every route in result {
+    routes.has(route) and any i in 1..route.slides.size { route.slides[i].brake == rival }
+  }
+
   var covered = Set<Square>(), useful = List<Route>()
   for route in routes {
     if route.slides.size == 1 { covered.add(route.flag) }
@@ -107,5 +183,11 @@ pub fn to_trace(routes: [Route], hint: Hint, has_anyone_moved: Bool) -> Route? {
 
 // The nearest flag that `rival` could help this skater to reach.
 pub fn first_braked_by(game: Game, seat: Seat, rival: Seat) -> Route? {
+  claim if result is some(route) {
+    reaches_its_flag(game, seat, route)
+      and route.slides.size <= game.slides_left(seat)
+      and any slide in route.slides { slide.brake == rival }
+  }
+
   to_flags(game, seat).first_where(route => route.is_braked_by(rival))
 }
