@@ -13,7 +13,11 @@ pub fn as_player(db: State, user: User, id: Str) -> (Race, Seat) {
   claim if succeeds { result.0.players.get(result.1) == :person(user.id) }
 
   if db.races.get(id) is some(race) and race.seat_of(user.id) is some(seat) { return (race, seat) }
-  fail calls.not_found("You aren't in this race, or it has been called off.")
+  fail no_such_race()
+}
+
+pub fn no_such_race() -> calls.CallError {
+  calls.not_found("You aren't in this race, or it has been called off.")
 }
 
 pub fn as_host(db: State, user: User, id: Str) -> Race {
@@ -45,6 +49,10 @@ pub fn by_code(db: State, code: Str) -> (Text, Race) {
 pub fn messages(db: State, user: User, id: Str) -> List<(Text, Message)> {
   claim if succeeds {
     db.races.row(id) is some(race) and race.players.has(:person(user.id))
+  }
+
+  claim before private_rows.read_as(owner) {
+    owner == id and db.races.row(id) is some(race) and race.players.has(:person(user.id))
   }
 
   _ = as_player(db, user, id)

@@ -1,5 +1,6 @@
 // What a race's players say to one another.
 import server/backend { Tx, User }
+import server/private_rows
 import ./access
 import ./account
 import ./state { Message, State }
@@ -12,6 +13,9 @@ pub data Line { key id: Text, author: Text, is_mine: Bool, text: Text }
 
 // Oldest first.
 export query lines(user: User, db: State, id: Text) -> List<Line> {
+  // Even for a player, it can't look inside another race's messages.
+  claim before private_rows.read_as(owner) { owner == id }
+
   access.messages(db, user, id).map(((message_id, message)) => Line {
     id: message_id,
     author: account.name_of(db, message.author_id),

@@ -31,9 +31,9 @@ export mutation rematch(_user: User, id: Text) -> After<Rematch, Text> {
   After(Rematch { id, code: codes.draw() })
 }
 
-data Rematch { id: Text, code: Text }
+pub data Rematch { id: Text, code: Text }
 
-Rematch is backend.Change {
+pub Rematch is backend.Change {
   fn save(self, user: User, edit db: State, edit tx: Tx) -> Text {
     (race, _) = access.as_player(db, user, @id)
     if race.rematch_code is some(code) and access.has_rematch(db, race) {
@@ -55,7 +55,27 @@ pub data Invitation {
   refusal: Text? = none,
 }
 
+// It tells nothing of the race's pond, deals or chat, or of who the other guests are.
+spec fn invitation_to(race: Race, db: State, user: User) -> Invitation {
+  has_joined = race.players.has(:person(user.id))
+  Invitation {
+    title: race.title,
+    host_name: db.names.row(race.host_id) else "",
+    skater_count: race.players.size,
+    has_joined,
+    refusal: match race.stage {
+      :started(_) if not has_joined => "This race has already started."
+      :lobby(_) if not has_joined and race.players.size == 6 => "This race is full."
+      else => none
+    },
+  }
+}
+
 export query invitation(user: User, db: State, code: Text) -> Invitation {
+  claim if succeeds {
+    access.by_code(db, code) returns found and result == invitation_to(found.1, db, user)
+  }
+
   (_, race) = access.by_code(db, code)
   var shown = Invitation {
     title: race.title,

@@ -25,7 +25,19 @@ pub data RaceView {
   has_rematch: Bool,
 }
 
+// Whether the user is in the race that's shown, in that seat, and its game is the one that's saved.
+spec fn is_own_race(db: State, user: User, view: RaceView) -> Bool {
+  race = db.races.row(view.id) else return false
+  race.players.get(view.my_seat) == :person(user.id) and match race.stage {
+    :lobby(course) => view.game.course == course
+    :started(game) => view.game == game and view.turn_ends == race.turn_ends
+  }
+}
+
 export query one(user: User, db: State, id: Text) -> RaceView {
+  claim if succeeds { result.id == id and is_own_race(db, user, result) }
+  claim succeeds == (db.races.row(id) is some(race) and race.players.has(:person(user.id)))
+
   (race, my_seat) = access.as_player(db, user, id)
   RaceView {
     id,
@@ -52,10 +64,18 @@ export query recent_events(user: User, db: State, id: Text) -> List<Event> {
 
 // The user's unfinished races, newest first.
 export query open(user: User, db: State) -> List<RaceView> {
+  claim if succeeds {
+    every view in result { is_own_race(db, user, view) }
+  }
+
   access.open_race_ids(db, user).map(id => one(user, db, id))
 }
 
 export query finished(user: User, db: State) -> List<RaceView> {
+  claim if succeeds {
+    every view in result { is_own_race(db, user, view) }
+  }
+
   access.finished_race_ids(db, user, 20).map(id => one(user, db, id))
 }
 

@@ -52,6 +52,10 @@ pub data RaceIndexes {
 
 pub RaceIndexes is store.Indexes<Text, Race> {
   fn add_keys(edit self, _id: Text, race: Race) {
+    claim every code: Text {
+      @code.has(code) == ((old @code).has(code) or code == race.code)
+    }
+
     @code.add_unique(race.code)
     @due.add(timekeeper.next_step_at(race))
     for seat, player in race.players {
