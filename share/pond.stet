@@ -34,6 +34,12 @@ pub table Pond | width: Extent | height: Extent | label: Str {
 
 // A pond is a rectangle, rounded by taking three squares off each corner.
 pub fn Pond.is_ice_at(self, x: Int, y: Int) -> Bool {
+  spec east = @width - 1
+  spec south = @height - 1
+  spec is_cut_off = ((x == 0 or x == east) and (y <= 1 or y >= south - 1))
+    or ((y == 0 or y == south) and (x <= 1 or x >= east - 1))
+  claim result == (0 <= x <= east and 0 <= y <= south and not is_cut_off)
+
   0 <= x < @width and 0 <= y < @height and min(x, @width - 1 - x) + min(y, @height - 1 - y) >= 2
 }
 

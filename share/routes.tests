@@ -99,3 +99,35 @@ test "no rival is worth paying for a slide that would come after the winning one
   game.skaters[0].flags = squares("C5 E5")
   expect not paid_routes(game, 2).has("D4 D2")
 }
+
+// The stops of each way to a flag in up to three slides, found by playing them all.
+fn ways_by_playing(game: Game, seat: Seat, stops: [Square]) -> List<Text> {
+  if stops.size > 3 { return [] }
+
+  Direction.all.flat_map(direction => {
+    var next = Game { ..game, turn: Turn { seat } }
+    next.play(seat, :slide(direction)) catch _ { return List<Text>() }
+    skater = next.skaters[seat]
+    if stops.has(skater.square) { return [] }
+
+    longer = stops + [skater.square]
+    further = ways_by_playing(next, seat, longer)
+    if skater.flags == game.skaters[seat].flags { further } else { further + [names_of(longer)] }
+  })
+}
+
+fn names_of(stops: [Square]) -> Text { stops.map(stop => stop.name()).join(" ") }
+
+test "wherever the skaters stand, the search misses no route" (pond: Pond, seed: Int) {
+  var rng = random.new(seed), spots = pond.squares()
+  rng.shuffle(edit spots)
+  var game = Game(Course.scattered(pond, seed), 2 + rng.below(5))
+  for other in 0..game.skaters.size { game.skaters[other].square = spots[other] }
+  seat = rng.below(game.skaters.size)
+  game.skaters[seat].flags = game.course.flags[..rng.below(3)]
+
+  routes = to_flags(game, seat)
+  found = routes.map(route => names_of([spots[seat]] + route.slides.map(slide => slide.end)))
+  expect found.sorted() == ways_by_playing(game, seat, [spots[seat]]).sorted()
+  expect routes == routes.sorted_by(route => route.slides.size)
+}
