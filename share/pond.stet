@@ -77,6 +77,7 @@ pub fn Pond.slide(self, start: Square, direction: Direction, skaters: [Square]) 
 
   var here = start
   loop {
+    // Every square so far was free, so the first that isn't comes just after the last that is.
     invariant is_clear_run(self, skaters, start, direction, here)
     decreases 24 - here.x * direction.dx - here.y * direction.dy
 

@@ -45,7 +45,6 @@ pub proof fn preview_comes_true(before: Game, after: Game, seat: Seat, preview: 
   claim after.skaters[seat].square == preview.end
 
   taken = before.skaters.map(skater => skater.square)
-  prove taken.with_item_at(seat, preview.start) == taken
   only_one_last_free_square(
     before.course.pond,
     taken,
