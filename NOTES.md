@@ -9,7 +9,7 @@ There are none.
 - A visitor can only read how to play, sign in or create an account.
 - Anyone who is signed in can host a race. With its code, they can see its name, its host and how full it is, and join it before it starts.
 - Only a race's players can see its pond, its deals and its chat. That goes for staff and admins too, who only look after accounts.
-- Only the host sets the flags, starts or cancels the race, and removes other players. None of that can change once it has started.
+- Only the host sets the flags, starts or cancels the race, and removes other players. None of that can change once it has started, and nor can its host or its pace.
 - Nobody slides, bargains, leaves or chats in someone else's name.
 
 ### Sliding
@@ -27,6 +27,7 @@ There are none.
 - Nobody pays or is frozen except on terms that both sides agreed to.
 - A frozen skater stays on their square until their next turn has passed, even if they leave the race.
 - An offer lapses when either skater moves.
+- Every open offer is one that its payer can afford, to an unfrozen rival who is still racing.
 - Coins are never made or lost, and nobody owes any.
 
 ### Routes
@@ -45,7 +46,7 @@ There are none.
 - The rival can answer an offer once with a higher price, which the payer can then accept or decline.
 - An offer also lapses once the turn that it would buy has passed, when the rival takes another deal, when either side leaves, or when the payer can no longer afford it. Nobody can be offered coins for a turn after the thaw.
 - A turn lasts 45 seconds, 2 minutes or a day, as the host chooses. A skater who runs out of time stands still. A deal restarts the payer's clock, and a frozen turn passes by itself in 2 seconds.
-- Someone who leaves a started race stays on the ice as a snowman, and can't win. If only one skater is left, they win.
+- Someone who leaves a started race stays on the ice as a snowman, and can't come back or win. If only one skater is left, they win.
 - Everyone in a race sees every offer. The play-by-play has the latest 60 events.
 - Skaters who are level on flags and coins share a place, even the first.
 - Whoever first asks for a rematch hosts it, on the same course. The home screen lists someone's 20 newest finished races.

@@ -9,31 +9,57 @@ A sliding race on ice for two to six, in which other skaters are the only brakes
 Create an account, and enter the code that `stet run` prints in place of mailing it. A built server starts with no settings too, but nobody can join until it has a mail relay, or SMTP=log to print the mail. Admins give roles, and can demote or disable each other. Staff can invite members and disable them. Neither has any power over a race.
 
 ## What's proved, and what's only tested
-These are proved for every change that the server can save, and are also checked as each is saved. The proofs trust Stet's store, and cover calls that return. One that panics saves nothing.
-- A skater moves only in their turn, in a straight line, to the last free square. Nobody shares a square or leaves the ice. The ponds' shapes are only tested.
+The proofs trust Stet's store, its sign-in and the server's clock. Unless it says otherwise below, they cover calls that return. One that panics saves nothing.
+
+### Proved of every change that the server can save
+These are also checked as each change is saved, and no code skips them.
+- Only the host sets up, starts or cancels a race, or adds or removes someone else. Once it has started, its players, flags, host and pace are fixed.
+- Everyone starts on their own starting square, with 10 coins and no flags. There are 3 to 20 flags, each on its own square of ice where nobody starts, and most are away from the bank.
+- A skater moves only in their turn, in a straight line, to the last free square. Nobody shares a square or leaves the ice.
 - A flag is collected just when a skater stops on one that they don't have yet.
+- An offer is made only in its payer's turn, and countered at most once, for more. It lapses for each reason in NOTES.md and no other, and only its two sides can call it off.
+- While an offer is open, its payer can afford it, both sides are still racing, and the rival is unfrozen and has a turn left before the thaw.
 - Coins move, and a skater is frozen, only together and on the terms of an open offer. No coin is made or lost.
-- A frozen skater keeps their square until their next turn has passed.
-- An offer lapses when either skater moves.
+- A frozen skater keeps their square until their next turn has passed. Someone who has left stays out, and on their square.
 - No player can slide, leave, name a price or agree to a deal for another.
-- Turns go round in order, and nobody else can end a person's turn before its deadline. Setting that deadline is only tested.
-- Only the host sets up, starts or cancels a race. Its players and flags are then fixed, and nothing on the ice changes once someone has three flags.
+- Turns go round in order, and nobody else can end a person's turn before its deadline. That's set to the pace's full time, or 2 seconds if they're frozen, when their turn begins or they make a deal in it. Nothing else moves it.
+- Nothing on the ice changes once someone has three flags, 30 rounds have passed, or only one skater is left.
+- Only a race's players write in its chat, each in their own name. No message is rewritten, or removed by an outsider, and calling a race off deletes them all. That only the oldest make way for new ones is only tested.
 
-It's also proved that the game makes a legal slide, and doesn't refuse the right player's acceptance of an open offer. That the server passes those moves on to it, and that they don't panic, is only tested.
+No proof covers what another release has saved. When the server starts on such games, it checks their open offers, their total of coins, and that the turn isn't a snowman's. It won't start if one is wrong.
 
-Two things are proved about the suggested routes:
+### Proved of moves and results
+- The server makes a player's move, as they asked for it, just when it's legal. A slide, a stand or an offer also has to come before the deadline, from a screen that shows the current turn.
+- The game's own code never panics or hangs on a move, in any game that passes that check at the start or was played under the rules above. The server's code around it is only tested for that.
+- The timekeeper's step is due by each deadline, and makes an overdue skater stand still. That it's run when it's due is only tested.
+- A race is over just when someone has three flags, 30 rounds have passed, or only one skater is left.
+- The first to three flags is the only winner. Otherwise places go by still being in the race, then flags, then coins, and skaters who are level share one.
+
+That the lobby and the chat accept a valid request is only tested.
+
+### Proved of previews and routes
+- On a skater's turn there's a preview for just the slides that they may make, and a slide that's made in that position ends where its preview did.
+- A suggested route is a chain of real slides, each with the right brake, from its skater's square to a flag that they still need. It doesn't go on past their third flag.
 - None has more slides than its skater has left before the thaw, not counting a turn for which they're frozen.
-- The one that's picked for a hint has that hint's flag, and its rival as a brake. One is picked whenever the search has found such a route.
+- A hint's route needs its rival as a brake after the first slide. The route that's picked for a pressed hint has that hint's flag, and its rival as a brake. One is picked whenever the search has found such a route.
 
-That the search finds real slides to that flag and misses none, that the shortest is picked, and that the page draws it for the right hint, are only tested.
+That the search misses no route, that the shortest is picked, that no hint is left out, and that the page draws all this and sends the slide that was chosen, are only tested.
 
-Two rules are checked on every change, but not proved: only the host adds or removes other players, and only a race's players write in its chat, each in their own name.
+### Proved of what an outsider sees
+An outsider is anyone who isn't in the race, even an admin.
+- Each of today's calls that takes a race's id gives an outsider one fixed refusal, whether or not the race exists.
+- Nothing that happens in someone else's race changes what a player is sent of their own race or its play-by-play, apart from whether its rematch exists.
+- Each race on someone's home screen is one that they're in, and reading a chat opens only that race's messages.
+- Looking up a code shows only the race's name, its host, how full it is, and whether you've joined or why you can't.
 
-The rest is only tested. That includes keeping outsiders from seeing a race, the thaw, the final places, which hints are listed, the penguins, rematches, lost replies and restarts, and all that the page shows. Nothing tests the countdown on a device whose clock is wrong.
+The proof has a list of those calls, in src/privacy.stet, so it doesn't cover one that's added later. The access tests find new calls by themselves, and also look for leaks through a count or a list's order. `stet test` names the few cases that they can't try. Nothing checks how long a reply takes.
+
+### Only tested
+That's all the rest, including accounts, keeping visitors out, the order of seats, the limit of 20 races, the penguins' choices, rematches, the play-by-play, lost replies and restarts, and all that the page shows. That only staff can set someone else's name is checked on every change, and not proved. Nothing tests the countdown on a device whose clock is wrong.
 
 ## Finding your way
-- share/ is the game, which the server and the page both use. Start with pond.stet, then game.stet, which makes the moves, and referee.stet, which judges them.
-- src/ is the server. state.stet has what's saved and its rules, and access.stet says who may do what.
+- share/ is the game, which the server and the page both use. Start with pond.stet, then game.stet, which makes the moves, and referee.stet, which judges them with its parts in referee/.
+- src/ is the server. state.stet has what's saved and its rules, access.stet says who may do what, and privacy.stet proves that outsiders are kept out.
 - site/ is the page, which starts in site/src/app.stet.
 
 The page uses Stet's look, icons, dialog, toasts, shortcuts and data_table. The pond is plain SVG, and players are drawn as their skaters in place of avatars.

@@ -5,13 +5,13 @@ import server/backend { Tx, User }
 import ../share/course { Course }
 import ../share/game { Move, Turn }
 import ../share/pace { Pace }
+import ./access
 import ./chat { MessageText }
 import ./lobby
 import ./race { Player, Race }
 import ./races
 import ./racing
 import ./state { State }
-import ./access
 
 pub type Call =
   | view
