@@ -25,6 +25,12 @@ test "a penguin won't sell the race, or a flag that it's about to take" {
   expect answer(game_with("C1 G5", "D2"), offer_of(10)) is :call_off(_)
 }
 
+test "a penguin won't sell the race to someone who would take two flags on the way" {
+  var game = game_with("A4 E4 D1", "D4 D2 C5")
+  game.skaters[0].flags = squares("C5")
+  expect answer(game, Offer { ..offer_of(10), paid: 2 }) is :call_off(_)
+}
+
 test "a penguin only pays for a route that it has time to skate" {
   var game = game_with("C1 E7 G3", "D2 D4 D6")
   race = Race("Cup", "CODE", "host", game.course)

@@ -43,6 +43,15 @@ test "a rival is warned when standing still could hand someone the race" with te
   })
 }
 
+test "a rival is warned of a win that takes more than one flag" with test_tabs {
+  play(() => {
+    (ann, bo, _) = three_racing("A3 D6 D1 C4 D4 E4")
+    ann.make(:offer(1, 2))
+    expect watching(bo)
+      .is_visible("With you as a brake, Ann could reach the flag on D1 in 3 slides, and win.")
+  })
+}
+
 test "the first to three flags wins, and coins order the rest" with test_tabs {
   play(() => {
     (ann, bo, cy) = won_by_bo()
