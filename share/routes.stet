@@ -93,6 +93,11 @@ spec fn is_new_flag(game: Game, seat: Seat, square: Square) -> Bool {
   game.course.flags.has(square) and game.skaters.get(seat)?.flags.has(square) == false
 }
 
+spec fn flags_after(game: Game, seat: Seat, slides: [Slide]) -> Int {
+  skater = game.skaters.get(seat) else return 0
+  skater.flags.size + slides.count(slide => is_new_flag(game, seat, slide.end))
+}
+
 // A route ends on its flag, which its skater still needs, and they haven't won before that.
 spec fn reaches_its_flag(game: Game, seat: Seat, route: Route) -> Bool {
   Route { flag, slides } = route
@@ -186,6 +191,16 @@ pub fn first_braked_by(game: Game, seat: Seat, rival: Seat) -> Route? {
     reaches_its_flag(game, seat, route)
       and route.slides.size <= game.slides_left(seat)
       and any slide in route.slides { slide.brake == rival }
+  }
+
+  // No route that was found is hushed up, and no winning one is hidden behind a harmless one.
+  claim every found in to_flags(game, seat) {
+    if any slide in found.slides { slide.brake == rival } {
+      result is some(route)
+        and if flags_after(game, seat, found.slides) >= 3 {
+          flags_after(game, seat, route.slides) >= 3
+        }
+    }
   }
 
   to_flags(game, seat).first_where(route => route.is_braked_by(rival))

@@ -131,3 +131,40 @@ test "wherever the skaters stand, the search misses no route" (pond: Pond, seed:
   expect found.sorted() == ways_by_playing(game, seat, [spots[seat]]).sorted()
   expect routes == routes.sorted_by(route => route.slides.size)
 }
+
+// A crowded duck pond with flags on half of it, where the skater in seat 0 has up to two.
+pub fn scramble(seed: Int) -> Game {
+  var rng = random.new(seed), spots = Pond.duck_pond.squares()
+  rng.shuffle(edit spots)
+  var game = Game(Course { pond: :duck_pond, flags: spots[6..26] }, 6)
+  for seat in 0..6 { game.skaters[seat].square = spots[seat] }
+  game.skaters[0].flags = game.course.flags[..rng.below(3)]
+  game
+}
+
+// The fewest slides, up to three, in which seat 0 wins with `rival` as a brake. This plays them
+// all, apart from those that go back to a square.
+pub fn slides_to_win(
+  game: Game,
+  rival: Seat,
+  left: [Square] = [],
+  is_braked: Bool = false,
+) -> Int? {
+  here = game.skaters[0].square
+  if left.has(here) { return none }
+  if game.ending() == :three_flags {
+    return if is_braked { left.size } else { none }
+  }
+
+  if left.size == 3 { return none }
+
+  Direction.all
+    .filter_map(way => {
+      var next = Game { ..game, turn: Turn {} }
+      next.play(0, :slide(way)) catch _ { return none }
+      end = next.skaters[0].square
+      is_stopped = game.skaters[rival].square == Square { x: end.x + way.dx, y: end.y + way.dy }
+      slides_to_win(next, rival, left: left + [here], is_braked: is_braked or is_stopped)
+    })
+    .min()
+}

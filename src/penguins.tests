@@ -3,6 +3,7 @@ import server/scenarios { wait }
 import ../share/course { Course }
 import ../share/game { Turn, game_with }
 import ../share/pond { Pond, squares }
+import ../share/routes { scramble, slides_to_win }
 import ./account { joined }
 import ./lobby { gathered }
 import ./main { play }
@@ -29,6 +30,15 @@ test "a penguin won't sell the race to someone who would take two flags on the w
   var game = game_with("A4 E4 D1", "D4 D2 C5")
   game.skaters[0].flags = squares("C5")
   expect answer(game, Offer { ..offer_of(10), paid: 2 }) is :call_off(_)
+}
+
+test "wherever the skaters stand, no price buys a penguin's help to win in two slides" (seed: Int) {
+  game = scramble(seed)
+  for paid in 1..6 {
+    if slides_to_win(game, paid) is 1 | 2 {
+      expect answer(game, Offer { ..offer_of(10), paid }) is :call_off(_)
+    }
+  }
 }
 
 test "a penguin only pays for a route that it has time to skate" {

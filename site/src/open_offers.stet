@@ -1,6 +1,6 @@
 // The offers that are on the table, which everyone in the race can see.
 import ../../share/course { flags_to_win }
-import ../../share/game { Offer }
+import ../../share/game { Game, Offer }
 import ../../share/routes
 import ../../src/races { RaceView }
 import ./move_button { MoveButton }
@@ -21,7 +21,9 @@ view OfferCard(race: RaceView, offer: Offer) {
 
   <section class="card panel offer" class.urgent={@is_mine_to_answer}>
     <p class="terms">{terms(race, offer)}</p>
-    if offer.paid == race.my_seat { <small>{stakes(race, offer)}</small> }
+    if offer.paid == race.my_seat {
+      <small>{stakes(race.game, race.racers[offer.payer].name, offer)}</small>
+    }
     if offer.payer == race.my_seat {
       <small>"It lapses if you slide before it's accepted."</small>
     }
@@ -74,8 +76,7 @@ fn terms(race: RaceView, offer: Offer) -> Text {
 }
 
 // Tells the rival what the payer stands to gain.
-fn stakes(race: RaceView, offer: Offer) -> Text {
-  (game, payer) = (race.game, race.racers[offer.payer].name)
+fn stakes(game: Game, payer: Str, offer: Offer) -> Text {
   route = routes.first_braked_by(game, offer.payer, offer.paid)
     else return "{payer} has no quick route to a flag with you as the brake."
 

@@ -1,0 +1,14 @@
+import ../../share/routes { scramble, slides_to_win }
+
+test "wherever the skaters stand, a rival is warned just when they could be the brake for a win" (
+  seed: Int,
+) {
+  game = scramble(seed)
+  for paid in 1..6 {
+    warning = stakes(game, "Ann", Offer { payer: 0, paid, price: 1, round: 1 })
+    expect match slides_to_win(game, paid) {
+      some(count) => warning.ends_with(" in {count.with_noun("slide", "slides")}, and win.")
+      none => not warning.contains("win")
+    }
+  }
+}
