@@ -43,6 +43,7 @@ There are none.
 - Pressing a hint draws its route, in its number of slides, and that hint alone shows as pressed. Pressing it again clears the pond, and pressing another switches to that one.
 - As skaters move, the drawing follows the shortest route that's left to that flag with that rival as a brake, down to its last slide. Where there's none, nothing is drawn. It can be shorter than the hint then says, since a hint only counts routes for which the rival has to stay.
 - A route that there's no time to finish is treated as no route: in the hints, the drawing and what a rival is told about an offer, and when a penguin offers, sets its price or picks a slide. So is one that goes on after its skater's third flag, since the race ends there.
+- A rival who is offered coins is told the payer's quickest win with them as a brake, counting every flag on the way. If there's none within three slides, they're told the nearest flag. No price buys a penguin's help to win within two.
 - The rival can answer an offer once with a higher price, which the payer can then accept or decline.
 - An offer also lapses once the turn that it would buy has passed, when the rival takes another deal, when either side leaves, or when the payer can no longer afford it. Nobody can be offered coins for a turn after the thaw.
 - A turn lasts 45 seconds, 2 minutes or a day, as the host chooses. A skater who runs out of time stands still. A deal restarts the payer's clock, and a frozen turn passes by itself in 2 seconds.

@@ -121,7 +121,7 @@ pub fn to_flags(game: Game, seat: Seat) -> List<Route> {
     invariant every path in paths { is_path(game, seat, path) }
 
     for path in replace(edit paths, []) {
-      if has_won_by(game, seat, path) { continue }
+      if has_won_by(game, seat, path) { continue }  // The race would be over.
       for slide in slides_from(game, seat, path.last()?.end else game.skaters[seat].square) {
         if path.any(earlier => earlier.start == slide.end) { continue }
         longer = path + [slide]
@@ -137,8 +137,10 @@ pub fn to_flags(game: Game, seat: Seat) -> List<Route> {
   routes
 }
 
-// The race ends on a third flag, so there's no slide after that one.
-fn has_won_by(game: Game, seat: Seat, path: [Slide]) -> Bool {
+// Whether these slides would bring a skater to three flags, counting any on the way.
+pub fn has_won_by(game: Game, seat: Seat, path: [Slide]) -> Bool {
+  claim result == (flags_after(game, seat, path) >= 3)
+
   collected = path.count(slide => game.has_flag_for(seat, slide.end))
   game.skaters[seat].flags.size + collected >= flags_to_win
 }
@@ -185,8 +187,8 @@ pub fn to_trace(routes: [Route], hint: Hint, has_anyone_moved: Bool) -> Route? {
   fitting.first_where(route => route.needs_to_stay(hint.rival)) else fitting.first()
 }
 
-// The nearest flag that `rival` could help this skater to reach.
-pub fn first_braked_by(game: Game, seat: Seat, rival: Seat) -> Route? {
+// The quickest win that `rival` could help this skater to, or else the nearest flag.
+pub fn best_braked_by(game: Game, seat: Seat, rival: Seat) -> Route? {
   claim if result is some(route) {
     reaches_its_flag(game, seat, route)
       and route.slides.size <= game.slides_left(seat)
@@ -203,5 +205,7 @@ pub fn first_braked_by(game: Game, seat: Seat, rival: Seat) -> Route? {
     }
   }
 
-  to_flags(game, seat).first_where(route => route.is_braked_by(rival))
+  routes = to_flags(game, seat)
+  routes.first_where(route => route.is_braked_by(rival) and has_won_by(game, seat, route.slides))
+    else routes.first_where(route => route.is_braked_by(rival))
 }

@@ -16,7 +16,7 @@ test "a route goes round to where a rival is a brake" {
 test "each of two rivals who could be the brake for one flag has a route" {
   game = game_with("C1 F3 E4", "E3")
   expect paid_routes(game, 1) == ["A3 E3"] and paid_routes(game, 2) == ["E1 E3"]
-  expect first_braked_by(game, 0, each(1, 2))?.slides.size == 2
+  expect best_braked_by(game, 0, each(1, 2))?.slides.size == 2
 }
 
 test "nobody has to stay for a flag that's one slide away" {

@@ -1,7 +1,7 @@
 // Penguins are skaters that the server plays. A pond with only two on it has few brakes, so they
 // make up the numbers. They go through the same rules as anyone else.
 import random
-import ../share/course { Seat, flags_to_win }
+import ../share/course { Seat }
 import ../share/game { Game, Move, Offer }
 import ../share/routes { Route }
 import ./race { Player, Race }
@@ -71,11 +71,13 @@ fn answer(game: Game, offer: Offer) -> Move {
   }
 }
 
-// No price makes a penguin give up a flag that's one slide away, or hand someone the race.
+// No price makes a penguin give up a flag that's one slide away, or help someone to win in two.
 fn asking_price(game: Game, offer: Offer) -> Int? {
-  is_last_flag = game.skaters[offer.payer].flags.size + 1 == flags_to_win
-  route = routes.first_braked_by(game, offer.payer, offer.paid)
-  if is_last_flag and route is some(winning) and winning.slides.size <= 2 { return none }
+  if routes.best_braked_by(game, offer.payer, offer.paid) is some(route)
+      and route.slides.size <= 2
+      and routes.has_won_by(game, offer.payer, route.slides) {
+    return none
+  }
 
   match routes.to_flags(game, offer.paid).first()?.slides.size {
     some(1) => none
