@@ -2,12 +2,14 @@ import test_tabs { css }
 import server/scenarios { wait }
 import ../share/course { Course }
 import ../share/game { Turn, game_with }
+import ../share/pace { Pace }
 import ../share/pond { Pond, squares }
 import ../share/routes { scramble, slides_to_win }
 import ./account { joined }
 import ./lobby { gathered }
 import ./main { play }
 import ./rink_page { draws }
+import ./timekeeper
 
 fn offer_of(price: Int) -> Offer { Offer { payer: 0, paid: 1, price, round: 1 } }
 
@@ -55,6 +57,28 @@ test "a penguin doesn't turn coins down for fear of a win that there's no time f
   game.skaters[0].flags = squares("C4 D4")
   game.turn = Turn { round: 30 }
   expect answer(game, Offer { ..offer_of(10), round: 30 }) is :accept(_)
+}
+
+// Waddles is on C1 and has just made Bo an offer. Cy's offer to Bo is still open.
+fn waiting_for_bo(pace: Pace) -> Race {
+  offers: List<Offer> = [Offer { payer: 2, paid: 1, price: 1, round: 1 }]
+  game = Game { ..game_with("C1 E7 G3 A5", "D6"), offers, turn: Turn { round: 2 } }
+  var race = Race {
+    ..Race("Cup", "CODE", "di", game.course),
+    players: [:penguin("Waddles"), :person("bo"), :person("cy"), :person("di")],
+    stage: :started(game),
+    pace,
+    turn_ends: Moment.epoch() + pace.turn_time,
+  }
+
+  race.play(0, :offer(1, 2), Moment.epoch() + 1s)
+  race
+}
+
+test "other people's bargaining doesn't keep a penguin waiting" {
+  var race = waiting_for_bo(:steady)
+  race.play(2, :call_off(Offer { payer: 2, paid: 1, price: 1, round: 1 }), Moment.epoch() + 30s)
+  expect timekeeper.next_step_at(race) == Moment.epoch() + 31s
 }
 
 type Crowd = Int where 2 <= it <= 6
