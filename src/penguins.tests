@@ -59,9 +59,14 @@ test "a penguin doesn't turn coins down for fear of a win that there's no time f
   expect answer(game, Offer { ..offer_of(10), round: 30 }) is :accept(_)
 }
 
-// Waddles is on C1 and has just made Bo an offer. Cy's offer to Bo is still open.
+// Waddles has made Bo an offer, a second into its turn. Three from the last round are still open.
 fn waiting_for_bo(pace: Pace) -> Race {
-  offers: List<Offer> = [Offer { payer: 2, paid: 1, price: 1, round: 1 }]
+  offers: List<Offer> = [
+    Offer { payer: 2, paid: 1, price: 1, round: 1 },
+    Offer { payer: 3, paid: 1, price: 1, round: 1 },
+    Offer { payer: 3, paid: 2, price: 1, round: 1 },
+  ]
+
   game = Game { ..game_with("C1 E7 G3 A5", "D6"), offers, turn: Turn { round: 2 } }
   var race = Race {
     ..Race("Cup", "CODE", "di", game.course),
@@ -79,6 +84,22 @@ test "other people's bargaining doesn't keep a penguin waiting" {
   var race = waiting_for_bo(:steady)
   race.play(2, :call_off(Offer { payer: 2, paid: 1, price: 1, round: 1 }), Moment.epoch() + 30s)
   expect timekeeper.next_step_at(race) == Moment.epoch() + 31s
+}
+
+test "whatever people do meanwhile, an unanswered penguin slides after a quarter of a turn" (
+  pace: Pace,
+  seed: Int,
+) {
+  var race = waiting_for_bo(pace), rng = random.new(seed), now = Moment.epoch() + 1s
+  gives_up_at = now + pace.turn_time / 4
+  while race.game() is some(game) and game.offers.any(it => it.payer == 0 and not it.is_counter) {
+    expect timekeeper.next_step_at(race) == gives_up_at
+
+    offer = game.offers[rng.below(game.offers.size)]
+    moves: [Move] = [:counter(offer, 9), :accept(offer), :call_off(offer), :leave]
+    now += pace.turn_time / 1000
+    race.play(1 + rng.below(3), moves[rng.below(moves.size)], now) catch _ { continue }
+  }
 }
 
 type Crowd = Int where 2 <= it <= 6
