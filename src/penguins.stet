@@ -30,8 +30,7 @@ pub fn next_cue(race: Race, game: Game) -> Cue? {
   if not race.is_penguin(seat) or game.skaters[seat].is_frozen { return none }
 
   // Sliding would end its offer, so it gives a person a while to answer.
-  is_waiting = game.offers.any(offer => offer.payer == seat)
-  delay = if is_waiting { race.pace.turn_time / 4 } else { thinking_time }
+  delay = if race.is_penguin_waiting(game) { race.pace.turn_time / 4 } else { thinking_time }
   Cue { seat, at: race.last_move_at + delay }
 }
 

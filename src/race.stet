@@ -24,7 +24,7 @@ pub data Race {
   stage: Stage,
   pace: Pace = :steady,
   turn_ends: Moment = Moment.epoch(),
-  last_move_at: Moment = Moment.epoch(),
+  last_move_at: Moment = Moment.epoch(),  // This leaves out any that are made as a penguin waits.
   events: List<Event> = [],
   rematch_code: Text? = none,
 }
@@ -127,5 +127,13 @@ pub fn Race.play(edit self, seat: Seat, move: Move, now: Moment) {
   }
 
   @stage = :started(game)
-  @last_move_at = now
+
+  // A penguin times its wait from the last move, which other people mustn't be able to put off.
+  if seat == game.turn.seat or not @is_penguin_waiting(game) { @last_move_at = now }
+}
+
+// Whether it's a penguin's turn, and its offer is still unanswered.
+pub fn Race.is_penguin_waiting(self, game: Game) -> Bool {
+  @is_penguin(game.turn.seat)
+    and game.offers.any(offer => offer.payer == game.turn.seat and not offer.is_counter)
 }
