@@ -1,9 +1,9 @@
 import test_tabs { css, open_tab }
-import server/scenarios { becomes_true, wait }
-import ./account { join_by_form }
+import server/scenarios { TestClient, becomes_true, wait }
+import ./account { join_by_form, joined }
 import ./lobby { gathered }
 import ./main { play }
-import ./racing { three_racing }
+import ./racing { Entrant, three_racing }
 
 with scenarios
 
@@ -28,6 +28,24 @@ test "the home screen follows whose turn it is in each race" with test_tabs {
     expect tab.texts(css(".race-card .badge")) == ["Waiting to start", "Ann's turn"]
     ann.make(:stand)
     expect becomes_true(1s, () => tab.is_visible("Your turn"))
+  })
+}
+
+// Starts a race against a penguin, which leaving it ends.
+fn against_a_penguin(host: TestClient) -> Entrant {
+  race_id = gathered(host, [])
+  host.send(Server.lobby.add_penguin(race_id))
+  host.send(Server.lobby.start(race_id))
+  Entrant { client: host, race_id }
+}
+
+test "a long race heads the results when it ends, though 20 later ones ended first" {
+  play(() => {
+    bo = joined("Bo")
+    long = against_a_penguin(bo)
+    for _ in 0..20 { against_a_penguin(bo).make(:leave) }
+    long.make(:leave)
+    expect bo.send(Server.races.finished()).find_where(race => race.id == long.race_id) == 0
   })
 }
 
