@@ -1,3 +1,4 @@
+import random
 import test_tabs { css, open_tab }
 import server/scenarios { TestClient, becomes_true, wait }
 import ./account { join_by_form, joined }
@@ -45,7 +46,19 @@ test "a long race heads the results when it ends, though 20 later ones ended fir
     long = against_a_penguin(bo)
     for _ in 0..20 { against_a_penguin(bo).make(:leave) }
     long.make(:leave)
-    expect bo.send(Server.races.finished()).find_where(race => race.id == long.race_id) == 0
+    results = bo.send(Server.races.finished())
+    expect results.size == 20 and results[0].id == long.race_id
+  })
+}
+
+test "in whatever order races end, the results have the latest first" (seed: Int) {
+  play(() => {
+    bo = joined("Bo")
+    var rng = random.new(seed), entries = List.filled_by(4, _ => against_a_penguin(bo))
+    rng.shuffle(edit entries)
+    for entry in entries { entry.make(:leave) }
+    expect bo.send(Server.races.finished()).map(race => race.id)
+      == entries.reversed().map(entry => entry.race_id)
   })
 }
 
