@@ -50,6 +50,6 @@ There are none.
 - Someone who leaves a started race stays on the ice as a snowman, and can't come back or win. If only one skater is left, they win.
 - Everyone in a race sees every offer. The play-by-play has the latest 60 events.
 - Skaters who are level on flags and coins share a place, even the first.
-- Whoever first asks for a rematch hosts it, on the same course. The home screen lists someone's 20 newest finished races.
+- Whoever first asks for a rematch hosts it, on the same course. The home screen lists the 20 of someone's races that ended last, latest first.
 - The host can fill seats with penguins, which the server plays by the same rules. A penguin waits a quarter of a turn's time for an answer to its offer, and then slides.
 - A race's chat keeps its latest 100 messages. Someone who joins can read the earlier ones, and calling the race off deletes them.

@@ -31,7 +31,7 @@ pub fn open_race_ids(db: State, user: User) -> List<Text> {
 }
 
 pub fn finished_race_ids(db: State, user: User, limit: Size) -> List<Text> {
-  db.races.all_with_key(it => it.finished, user.id).reversed().limit(limit).keys()
+  db.races.all_by(it => it.finished).under(user.id).reversed().limit(limit).keys()
 }
 
 // A rematch that its host has called off doesn't count.

@@ -71,6 +71,7 @@ export query open(user: User, db: State) -> List<RaceView> {
   access.open_race_ids(db, user).map(id => one(user, db, id))
 }
 
+// The last to end comes first.
 export query finished(user: User, db: State) -> List<RaceView> {
   claim if succeeds {
     every view in result { is_own_race(db, user, view) }

@@ -42,11 +42,11 @@ pub type State {
 
 pub State is store.Tables
 
-// `open` and `finished` are by each player's user id.
+// `open` and `finished` are by each player's user id, and `finished` then by when the race ended.
 pub data RaceIndexes {
   code: store.Index<Text>,
   open: store.Index<Text>,
-  finished: store.Index<Text>,
+  finished: store.Index<(Text, Moment)>,
   due: store.Due,
 }
 
@@ -60,7 +60,11 @@ pub RaceIndexes is store.Indexes<Text, Race> {
     @due.add(timekeeper.next_step_at(race))
     for seat, player in race.players {
       :person(id) = player else continue
-      if race.is_over() { @finished.add(id) } else if not race.has_left(seat) { @open.add(id) }
+      if race.is_over() {
+        @finished.add((id, race.last_move_at))
+      } else if not race.has_left(seat) {
+        @open.add(id)
+      }
     }
   }
 }
