@@ -1,6 +1,6 @@
 // Sliding, as the players see it.
 import test_tabs { BrowserTab, css, role }
-import server/scenarios { becomes_true, wait }
+import server/scenarios { becomes_true, move_clock, wait }
 import ../share/game { Turn }
 import ./main { play }
 import ./racing { Entrant, three_racing }
@@ -86,6 +86,20 @@ test "the clock counts down, and someone who leaves becomes a snowman" with test
     tab.click("Leave the race")
     tab.click("Leave for good")
     expect draws(tab, "Ann on C1, a snowman") and not tab.is_visible("Stand still")
+  })
+}
+
+// A scene has only one clock. So this sets it forward just after the server has told the page the
+// time, which leaves the page as it would be if its own clock had been fast and was then put right.
+test "the countdown recovers when the device's clock is corrected" with test_tabs {
+  play(() => {
+    (ann, _, _) = three_racing()
+    tab = ann.client.open_tab("/")
+    tab.set_network(:late_reply(2s), only: "racing/time")
+    tab.click(css(".race-card"))
+    move_clock(1m)
+    wait(29.5s)
+    expect tab.texts(css("[role=timer]")) == ["0:30"]
   })
 }
 
