@@ -3,6 +3,7 @@ import test_tabs { BrowserTab, css, role }
 import server/scenarios { becomes_true, move_clock, wait }
 import ../share/game { Turn }
 import ./main { play }
+import ./races
 import ./racing { Entrant, three_racing }
 
 with scenarios
@@ -89,17 +90,42 @@ test "the clock counts down, and someone who leaves becomes a snowman" with test
   })
 }
 
-// A scene has only one clock. So this sets it forward just after the server has told the page the
-// time, which leaves the page as it would be if its own clock had been fast and was then put right.
+// A scene has only one clock. So this moves it just after the server has told the page the time,
+// which leaves the page as it would be if its own clock had been that far out, and was put right.
+fn with_corrected_clock(entrant: Entrant, error: Duration, reply_delay: Duration) -> BrowserTab {
+  tab = entrant.client.open_tab("/")
+  tab.set_network(:late_reply(reply_delay), only: "racing/time")
+  tab.click(css(".race-card"))
+  move_clock(error)
+  tab
+}
+
 test "the countdown recovers when the device's clock is corrected" with test_tabs {
   play(() => {
-    (ann, _, _) = three_racing()
-    tab = ann.client.open_tab("/")
-    tab.set_network(:late_reply(2s), only: "racing/time")
-    tab.click(css(".race-card"))
-    move_clock(1m)
+    tab = with_corrected_clock(three_racing().0, 1m, 2s)
     wait(29.5s)
     expect tab.texts(css("[role=timer]")) == ["0:30"]
+  })
+}
+
+type SecondsOut = Int where -3000 <= it <= 90
+type SecondsLate = Int where 1 <= it <= 8
+
+test "however it was misled, the countdown is soon right to the second" (
+  error: SecondsOut,
+  delay: SecondsLate,
+) with test_tabs {
+  play(() => {
+    (ann, _, _) = three_racing()
+    tab = with_corrected_clock(ann, 1s * error, 1s * delay)
+    wait(20s)
+    left = ann.client.send(Server.races.one(ann.race_id)).turn_ends
+      - ann.client.send(Server.racing.time())
+    parts = tab.texts(css("[role=timer]"))[0].split(':').list().filter_map(part => part.to_int())
+    shown = 1m * parts[0] + 1s * parts[1]
+
+    // It's rounded up, and redrawn once a second.
+    expect left <= shown < left + 2s
   })
 }
 
