@@ -55,7 +55,7 @@ An outsider is anyone who isn't in the race, even an admin.
 The proof has a list of those calls, in src/privacy.stet, so it doesn't cover one that's added later. The access tests find new calls by themselves, and also look for leaks through a count or a list's order. `stet test` names the few cases that they can't try. Nothing checks how long a reply takes.
 
 ### Only tested
-That's all the rest, including accounts, keeping visitors out, the order of seats, the limit of 20 races, the penguins' choices, rematches, the play-by-play, lost replies and restarts, and all that the page shows. That only staff can set someone else's name is checked on every change, and not proved. Nothing tests the countdown on a device whose clock is wrong.
+That's all the rest, including accounts, keeping visitors out, the order of seats, the limit of 20 races, the penguins' choices, rematches, the play-by-play, lost replies and restarts, and all that the page shows. That only staff can set someone else's name is checked on every change, and not proved.
 
 ## Finding your way
 - share/ is the game, which the server and the page both use. Start with pond.stet, then game.stet, which makes the moves, and referee.stet, which judges them with its parts in referee/.

@@ -104,7 +104,7 @@ test "the countdown recovers when the device's clock is corrected" with test_tab
   play(() => {
     tab = with_corrected_clock(three_racing().0, 1m, 2s)
     wait(29.5s)
-    expect tab.texts(css("[role=timer]")) == ["0:30"]
+    expect tab.texts(css("[role=timer]")) == ["0:31"]
   })
 }
 

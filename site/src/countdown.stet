@@ -1,5 +1,6 @@
 // The time that's left in a turn.
 import icons { Icon }
+import tab
 import ../../src/racing
 import ./wording
 
@@ -8,11 +9,16 @@ pub view Countdown(ends: Moment) {
   var server_lead = 0s
   live seconds = max(0, (ends - (@now + @server_lead)).ms().ceil_div(1000))
 
-  // The deadline is by the server's clock, and this device's may be minutes out. If the server
-  // can't be reached, the device's is the best that there is.
+  // The deadline is by the server's clock. This device's may be minutes out, and may be put right
+  // at any time. If the server can't be reached, the last comparison stands.
   task compare_clocks {
-    server_time = await Server.racing.time() catch _ { return }
-    @server_lead = server_time - Clock.now()
+    run while tab.visible
+
+    loop {
+      server_time = await Server.racing.time() catch _ { Clock.now() + @server_lead }
+      @server_lead = server_time - Clock.now()
+      await sleep(10s)
+    }
   }
 
   task tick {
