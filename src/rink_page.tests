@@ -129,6 +129,17 @@ test "however it was misled, the countdown is soon right to the second" (
   })
 }
 
+test "a hidden tab's title says when it's your turn" with test_tabs {
+  play(() => {
+    (ann, bo, _) = three_racing()
+    tab = watching(bo)
+    tab.hide()
+    wait(1m)
+    ann.make(:stand)
+    expect becomes_true(6s, () => tab.title() == "Your turn · Winter Cup")
+  })
+}
+
 test "each skater is drawn on their own square, in their own color" with test_tabs {
   play(() => {
     tab = watching(three_racing().0)
