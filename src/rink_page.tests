@@ -1,7 +1,9 @@
 // Sliding, as the players see it.
 import test_tabs { BrowserTab, css, role }
 import server/scenarios { becomes_true, move_clock, wait }
-import ../share/game { Turn }
+import ../share/game { Move, Turn }
+import ./account { joined }
+import ./lobby { gathered }
 import ./main { play }
 import ./races
 import ./racing { Entrant, three_racing }
@@ -137,6 +139,26 @@ test "a hidden tab's title says when it's your turn" with test_tabs {
     wait(1m)
     ann.make(:stand)
     expect becomes_true(6s, () => tab.title() == "Your turn · Winter Cup")
+  })
+}
+
+test "from the lobby to the result, a hidden tab has the same title as one that shows"
+    with test_tabs {
+  play(() => {
+    (ann, bo) = (joined("Ann"), joined("Bo"))
+    race_id = gathered(bo, [ann])
+    (guest, host) = (Entrant { client: ann, race_id }, Entrant { client: bo, race_id })
+    (hidden, showing) = (watching(host), bo.open_tab("/races/{race_id}", browser: "phone"))
+    hidden.hide()
+    bo.send(Server.lobby.start(race_id))
+    moves: [Move] = [:offer(1, 2), :slide(:east), :leave]
+    for move in moves[..each(0..=moves.size)] {
+      wait(6s)
+      guest.make(move)
+    }
+
+    wait(6s)
+    expect hidden.title() == showing.title()
   })
 }
 
