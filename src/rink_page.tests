@@ -68,6 +68,16 @@ test "holding a key down only aims" with test_tabs {
   })
 }
 
+test "the keys work after reading about them" with test_tabs {
+  play(() => {
+    tab = watching(three_racing().0)
+    tab.click("How to play")
+    tab.click("Got it")
+    tab.press("d")
+    expect tab.is_visible("The bank stops you on E1.")
+  })
+}
+
 test "a slide is made once, whatever the network does" with test_tabs {
   play(() => {
     (ann, _, _) = three_racing()
