@@ -68,11 +68,12 @@ test "holding a key down only aims" with test_tabs {
   })
 }
 
-test "the keys work after reading about them" with test_tabs {
+test "the keys work after any dialog, however it's closed" with test_tabs {
   play(() => {
     tab = watching(three_racing().0)
-    tab.click("How to play")
-    tab.click("Got it")
+    (opener, closer) = each(("How to play", "Got it"), ("Leave the race", "Cancel"))
+    tab.click(opener)
+    if each(true, false) { tab.click(closer) } else { tab.press("escape") }
     tab.press("d")
     expect tab.is_visible("The bank stops you on E1.")
   })
