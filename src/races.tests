@@ -72,5 +72,7 @@ test "a visitor sees a deal acted out, and can read the rules" with test_tabs {
       and tab.count(css(".holder")) == 1
     tab.click("How to play")
     expect tab.has_text(css("dialog"), "You start with 10 coins.")
+    tab.click("Got it")
+    expect tab.is_focused("How to play")
   })
 }

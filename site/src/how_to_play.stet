@@ -8,12 +8,18 @@ import ./steering { key_commands }
 pub view HowToPlay() {
   var is_open = false
 
+  // A race only hears its keys while the focus is inside it. Other screens have no such title.
+  action close() {
+    @is_open = false
+    Window.focus("race-title")
+  }
+
   <button class="ghost" aria-label="How to play" on.click={@is_open = true}>
     <Icon name={icons.book_open}/>
     <span class="how-label">"How to play"</span>
   </button>
   if @is_open {
-    <dialog.Dialog class="rules" aria-label="How to play" on.close={@is_open = false}>
+    <dialog.Dialog class="rules" aria-label="How to play" on.close={close()}>
       <div class="stack">
         <h2>"How to play"</h2>
         <Rules/>
@@ -22,7 +28,7 @@ pub view HowToPlay() {
           <p class="muted">"Press a key once to preview a slide, and again to make it."</p>
           <shortcuts.Sheet commands={key_commands}/>
         </details>
-        <button class="primary" autofocus on.click={@is_open = false}>"Got it"</button>
+        <button class="primary" autofocus on.click={close()}>"Got it"</button>
       </div>
     </dialog.Dialog>
   }

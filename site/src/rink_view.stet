@@ -35,7 +35,7 @@ pub view Rink(race: RaceView, events: List<Event>) {
     }
   >
     <header>
-      <h1 id="race-title">{race.title}</h1>
+      <h1 id="race-title" tabindex="-1">{race.title}</h1>
       if not @game.is_over() {
         <span class="badge">"Round {@game.turn.round} of {last_round}"</span>
       }
