@@ -73,3 +73,10 @@ test "a link to a race that has started says so" with test_tabs {
     expect ann.client.open_tab(address).is_visible("Back to the race")
   })
 }
+
+test "a skater's tag has their name, even if they typed a space before it" with test_tabs {
+  play(() => {
+    bo = joined(" Bo")
+    expect bo.open_tab("/races/{gathered(bo, [])}").texts(css(".name-tag")) == ["Bo"]
+  })
+}
