@@ -9,7 +9,8 @@ There are none.
 - A visitor can only read how to play, sign in or create an account.
 - Anyone who is signed in can host a race. With its code, they can see its name, its host and how full it is, and join it before it starts.
 - Only a race's players can see its pond, its deals and its chat. That goes for staff and admins too, who only look after accounts.
-- Only the host sets the flags, starts or cancels the race, and removes other players. None of that can change once it has started, and nor can its host or its pace.
+- Only the host sets the flags, starts or cancels the race, and removes other players. None of that can change once it has started, and nor can its name, code, host or pace.
+- Nobody is put in a race by someone else, and no outsider changes a race that has started.
 - Nobody slides, bargains, leaves or chats in someone else's name.
 
 ### Sliding

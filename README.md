@@ -13,7 +13,8 @@ The proofs trust Stet's store, its sign-in and the server's clock. Unless it say
 
 ### Proved of every change that the server can save
 These are also checked as each change is saved, and no code skips them.
-- Only the host sets up, starts or cancels a race, or adds or removes someone else. Once it has started, its players, flags, host and pace are fixed.
+- Only the host sets up, starts or cancels a race, adds a penguin or removes someone else. Nobody is put in a race by someone else.
+- Once a race has started, its name, code, players, flags, host and pace are fixed, and only its players and the server's own jobs change the rest.
 - Everyone starts on their own starting square, with 10 coins and no flags. There are 3 to 20 flags, each on its own square of ice where nobody starts, and most are away from the bank.
 - A skater moves only in their turn, in a straight line, to the last free square. Nobody shares a square or leaves the ice.
 - A flag is collected just when a skater stops on one that they don't have yet.

@@ -39,6 +39,19 @@ pub fn guests_seat_only_themselves(before: Race?, after: Race?, user_id: Str) ->
     and now.players.size == was.players.size + (if was.players.has(guest) { -1 } else { 1 })
 }
 
+// Or a host could fill up a stranger's 20 races, and show them any chat.
+pub fn people_seat_themselves(before: Race?, after: Race?, user_id: Str) -> Bool {
+  now = after else return true
+  now.players.all(player => {
+    player is :penguin(_) or player == :person(user_id) or before?.players.has(player) == true
+  })
+}
+
+// The other rules cover only its game and its clock, and not its story or where its rematch is.
+pub fn outsiders_leave_alone(before: Race?, after: Race?, user_id: Str) -> Bool {
+  before?.stage is not :started(_) or after == before or user_id == "" or has_player(before, user_id)
+}
+
 pub fn starts_level(before: Race?, after: Race?) -> Bool {
   now = after else return true
   :started(game) = now.stage else return true
@@ -57,7 +70,11 @@ pub fn keeps_lineup(before: Race?, after: Race?) -> Bool {
 
 pub fn keeps_settings(before: Race?, after: Race?) -> Bool {
   (some(was), some(now)) = (before, after) else return true
-  was.stage is :lobby(_) or (now.host_id == was.host_id and now.pace == was.pace)
+  was.stage is :lobby(_)
+    or (now.host_id == was.host_id
+      and now.pace == was.pace
+      and now.title == was.title
+      and now.code == was.code)
 }
 
 pub fn acts_only_for_self(before: Race?, after: Race?, user_id: Str) -> Bool {

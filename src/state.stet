@@ -152,7 +152,8 @@ pub State is saved_state.Stored {
 
     settings_hold =
       races.all_changes(before.races, (_, was, now) => race_rules.keeps_settings(was, now))
-    kept_settings = tx.keeps_rule("a started race keeps its host and pace", settings_hold)
+    kept_settings =
+      tx.keeps_rule("a started race keeps its name, code, host and pace", settings_hold)
     proved require kept_settings
 
     consent_holds = races.all_changes(
@@ -257,6 +258,21 @@ pub State is saved_state.Stored {
     )
     kept_deadline = tx.keeps_rule("a deadline gives a turn its full time", deadline_holds)
     proved require kept_deadline
+
+    // ## Outsiders
+    seats_are_chosen = races.all_changes(
+      before.races,
+      (_, was, now) => race_rules.people_seat_themselves(was, now, tx.user_id),
+    )
+    kept_choice = tx.keeps_rule("nobody is put in a race by someone else", seats_are_chosen)
+    proved require kept_choice
+
+    is_left_alone = races.all_changes(
+      before.races,
+      (_, was, now) => race_rules.outsiders_leave_alone(was, now, tx.user_id),
+    )
+    kept_alone = tx.keeps_rule("no outsider changes a started race", is_left_alone)
+    proved require kept_alone
   }
 
   // The rules show that a game starts out like this, and stays so. A start of the server tests this

@@ -2,6 +2,7 @@
 // would notice if a rule were weakened or removed.
 import ../share/game { Offer, Turn, game_with }
 import ../share/pond { at, squares }
+import ./events { Event }
 import ./lobby { duck_pond }
 import ./race { Player }
 import ../share/course { Course }
@@ -70,15 +71,30 @@ test "only staff can set someone else's name" {
 test "only the host runs the lobby" {
   lobby = sample_lobby()
   (was, now): (Race?, Race?) = each(
-    (none, lobby),
+    (none, Race { ..lobby, players: [:person("bo")] }),
     (lobby, none),
     (lobby, Race { ..lobby, stage: :lobby(duck_pond("D4")) }),
     (lobby, Race { ..lobby, players: [:person("ann")] }),
-    (lobby, Race { ..lobby, players: [:person("ann"), :person("cy"), :person("bo")] }),
+    (lobby, Race { ..lobby, players: [:person("ann"), :penguin("Krill"), :person("bo")] }),
     (lobby, started(Game(duck_pond("C4 D4 D2"), 2))),
   )
   expect verdict("bo", was, now) == ""
   expect verdict("ann", was, now).contains("only the host")
+}
+
+test "nobody is put in a race by someone else, even its host" {
+  lobby = sample_lobby()
+  empty = Race { ..lobby, players: [:person("bo")] }
+  expect verdict("bo", each(none, some(empty)), lobby).contains("by someone else")
+  expect verdict("ann", empty, lobby) == ""
+}
+
+test "no outsider changes a started race's story, or sends its players to a rematch" {
+  race = started(game_with("A4 E4"))
+  story: List<Event> = [Event { number: 1, round: 1, seat: 0, deed: :left }]
+  changed = each(Race { ..race, events: story }, Race { ..race, rematch_code: "TRAP" })
+  expect verdict("mal", race, changed).contains("no outsider changes")
+  expect verdict(each("", "ann"), race, changed) == ""
 }
 
 test "a guest takes one seat or gives it up, and can't change the order" {
@@ -134,9 +150,14 @@ test "a race doesn't start unless most of its flags are away from the bank" {
   expect verdict_on_start(duck_pond("C4 D4 D1 A4"), _ => {}).contains("fit course")
 }
 
-test "a started race keeps its host and its pace" {
+test "a started race keeps its name, code, host and pace" {
   race = started(game_with("A4 E4"))
-  changed = each(Race { ..race, host_id: "ann" }, Race { ..race, pace: :quick })
+  changed = each(
+    Race { ..race, title: "Plate" },
+    Race { ..race, code: "OTHER" },
+    Race { ..race, host_id: "ann" },
+    Race { ..race, pace: :quick },
+  )
   expect verdict(each("", "ann", "bo"), race, changed).contains("host and pace")
 }
 
