@@ -25,7 +25,7 @@ These are also checked as each change is saved, and no code skips them.
 - No player can slide, leave, name a price or agree to a deal for another.
 - Turns go round in order, and nobody else can end a person's turn before its deadline. That's set to the pace's full time, or 2 seconds if they're frozen, when their turn begins or they make a deal in it. Nothing else moves it.
 - Nothing on the ice changes once someone has three flags, 30 rounds have passed, or only one skater is left.
-- Only a race's players write in its chat, each in their own name. No message is rewritten, or removed by an outsider, and calling a race off deletes them all. That only the oldest make way for new ones is only tested.
+- Only a race's players write in its chat, each in their own name. No message is rewritten, or removed by an outsider, and calling a race off deletes them all. That a message only goes to make way for 100 newer ones is checked on every change, and not proved.
 
 No proof covers what another release has saved. When the server starts on such games, it checks their open offers, their total of coins, and that the turn isn't a snowman's. It won't start if one is wrong.
 
@@ -36,7 +36,7 @@ No proof covers what another release has saved. When the server starts on such g
 - A race is over just when someone has three flags, 30 rounds have passed, or only one skater is left.
 - The first to three flags is the only winner. Otherwise places go by still being in the race, then flags, then coins, and skaters who are level share one.
 
-That the lobby and the chat accept a valid request is only tested.
+Joining with a code seats someone in the race that has that code, and changes no other race. That the lobby and the chat accept a valid request is only tested.
 
 ### Proved of previews and routes
 - On a skater's turn there's a preview for just the slides that they may make, and a slide that's made in that position ends where its preview did.

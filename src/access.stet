@@ -41,7 +41,9 @@ pub fn has_rematch(db: State, race: Race) -> Bool {
 
 // Knowing a race's code is the invitation. Returns the race's id too.
 pub fn by_code(db: State, code: Str) -> (Text, Race) {
-  claim if succeeds { db.races.row(result.0) == result.1 and result.1.code == codes.tidy(code) }
+  claim if succeeds {
+    db.races.row(result.0) == result.1 and result.1.code == codes.tidy(code)
+  }
 
   db.races.find(it => it.code, codes.tidy(code))
     else fail calls.not_found("No race has that code. Check it with your host.")

@@ -1,5 +1,5 @@
 import test_tabs { css }
-import server/scenarios { becomes_true }
+import server/scenarios { becomes_true, kill, move_clock, start }
 import ./account { joined, signed_in }
 import ./lobby { gathered }
 import ./main { play }
@@ -51,5 +51,18 @@ test "each race keeps its own latest 100 messages" {
     expect kept.size == 100 and kept[0].text == "3" and kept[99].text == "102"
     bo.send(Server.lobby.cancel(busy))
     expect bo.send(Server.chat.lines(quiet)).size == 1
+  })
+}
+
+test "messages keep their order when the server restarts with its clock set back" {
+  play(() => {
+    bo = joined("Bo")
+    id = gathered(bo, [])
+    bo.send(Server.chat.say(id, "First"))
+    kill()
+    move_clock(-10m)
+    start([])
+    bo.send(Server.chat.say(id, "Second"))
+    expect bo.send(Server.chat.lines(id)).map(line => line.text) == ["First", "Second"]
   })
 }

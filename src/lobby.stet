@@ -93,6 +93,19 @@ export query invitation(user: User, db: State, code: Text) -> Invitation {
 
 // Returns the race's id, even to someone who had already joined.
 export mutation join(user: User, edit db: State, code: Text) -> Text {
+  // A code gets someone a seat in its own race, and in no other.
+  claim if succeeds {
+    db.races.row(result) is some(joined)
+      and joined.code == codes.tidy(code)
+      and joined.players.has(:person(user.id))
+  }
+
+  claim if succeeds {
+    every other: Text {
+      other == result or db.races.row(other) == (old db).races.row(other)
+    }
+  }
+
   var (id, race) = access.by_code(db, code)
   if race.seat_of(user.id) is none {
     check_can_enter(db, user)

@@ -49,7 +49,10 @@ pub fn people_seat_themselves(before: Race?, after: Race?, user_id: Str) -> Bool
 
 // The other rules cover only its game and its clock, and not its story or where its rematch is.
 pub fn outsiders_leave_alone(before: Race?, after: Race?, user_id: Str) -> Bool {
-  before?.stage is not :started(_) or after == before or user_id == "" or has_player(before, user_id)
+  before?.stage is not :started(_)
+    or after == before
+    or user_id == ""
+    or has_player(before, user_id)
 }
 
 pub fn starts_level(before: Race?, after: Race?) -> Bool {

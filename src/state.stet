@@ -118,6 +118,15 @@ pub State is saved_state.Stored {
     kept_chat = tx.keeps_rule("no outsider removes a message", only_players_clear)
     proved require kept_chat
 
+    only_oldest_go = messages.all_changes(before.messages, (key, _, new_row) => {
+      new_row is not none
+        or not races.has(key.0)
+        or (messages.count_under(key.0) >= 100
+          and messages.all().under(key.0).before(key).count() == 0)
+    })
+
+    tx.guard_rule("a message only goes to make way for 100 newer ones", only_oldest_go)
+
     none_left = races.all_changes(
       before.races,
       (id, _, now) => now is not none or messages.count_under(id) == 0,

@@ -382,8 +382,23 @@ test "a message isn't rewritten, put in another race's chat, or removed by an ou
   expect broken_by("ann", before, written).contains("own name")
 
   cleared.messages.remove(("1", "1"))
-  expect broken_by("ann", before, cleared) == ""
+  expect broken_by("ann", before, cleared).contains("make way")
   expect broken_by("mal", before, cleared).contains("no outsider")
+}
+
+test "a message only goes to make way for 100 newer ones" {
+  (count, removed) = (each(100, 101), each(0, 1))
+  var before = State {}
+  before.races.put("1", sample_lobby())
+  for number in 0..count {
+    message = Message { author_id: "bo", text: "Hi" }
+    before.messages.put(("1", number.zero_pad(3)), Private("1", message))
+  }
+
+  var after = copy before
+  after.messages.remove(("1", removed.zero_pad(3)))
+  broken = broken_by("ann", before, after)
+  expect if count == 101 and removed == 0 { broken == "" } else { broken.contains("make way") }
 }
 
 test "calling a race off deletes its chat" {
