@@ -1,14 +1,15 @@
 import server/access_test { Customer }
-import server/scenarios { TestClient, anonymous }
+import server/scenarios { TestClient, anonymous, checkpoint }
 import server/two_worlds
 import ../share/game { Turn }
-import ./account { joined, signed_in }
+import ./account { joined, mailed_code, signed_in }
 import ./lobby { gathered }
 import ./main { play }
 import ./people { invited }
 import ./races
 import ./racing { three_racing }
 import ./chat
+import ./reset
 
 // This fails if a user can see or change what's another's, or use what's only for staff. It finds
 // each export by itself.
@@ -28,12 +29,17 @@ test "only staff can tell what a member's email address is" with scenarios {
   set_time_limit(5m)
   two_worlds.run(play, worlds => {
     (admin, (bo, _)) = (signed_in("admin"), invited("bo"))
+    outsiders = [bo, anonymous()]
     _ = worlds.secretly_either(
       owner: admin,
-      outsiders: [bo, anonymous()],
+      outsiders: outsiders,
       () => admin.post_call(Server.people.invite("Ann", "ann@example.com", :member)),
       () => admin.post_call(Server.people.invite("Ann", "amy@example.com", :member)),
     )
+
+    for outsider in outsiders {
+      _ = outsider.post_call(Server.racing.make_move("no-race", Turn {}, :stand))
+    }
   })
 }
 
@@ -46,8 +52,12 @@ test "nobody outside a race can tell what's said or offered in it" with scenario
       ann.client.post_call(Server.chat.say(ann.race_id, "marmalade"))
     })
 
-    for outsider in outsiders {
+    for number, outsider in outsiders {
       _ = outsider.post_call(Server.racing.make_move(ann.race_id, Turn {}, :offer(1, 7)))
+      (_, since) = (joined("spare{number}"), checkpoint())
+      _ = outsider.post_call(Server.reset.send_link("spare{number}@example.com"))
+      code = mailed_code("spare{number}", since)
+      _ = outsider.post_call(Server.reset.set_password(code, "a-new-password"))
     }
   })
 }
