@@ -30,6 +30,12 @@ test "there's no route to a flag that the skater has, or by using themselves as 
   expect to_flags(game, 0).is_empty()
 }
 
+test "there's no route in a race that everyone else has left" {
+  var game = game_with("C1 E7", "D6")
+  game.play(1, :leave)
+  expect to_flags(game, 0).is_empty()
+}
+
 test "following a route collects its flag" (pond: Pond, seed: Int) {
   start = Game(Course.scattered(pond, seed), 5)
   for route in to_flags(start, 0) {
