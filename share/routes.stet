@@ -113,6 +113,7 @@ spec fn reaches_its_flag(game: Game, seat: Seat, route: Route) -> Bool {
 pub fn to_flags(game: Game, seat: Seat) -> List<Route> {
   claim every route in result { route.slides.size <= game.slides_left(seat) }
   claim every route in result { reaches_its_flag(game, seat, route) }
+  claim if referee.is_finished(game) { result.is_empty() }
 
   var routes = List<Route>()
   var paths: List<List<Slide>> = [[]]
