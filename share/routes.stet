@@ -115,6 +115,8 @@ pub fn to_flags(game: Game, seat: Seat) -> List<Route> {
   claim every route in result { reaches_its_flag(game, seat, route) }
   claim if referee.is_finished(game) { result.is_empty() }
 
+  if game.is_over() { return [] }
+
   var routes = List<Route>()
   var paths: List<List<Slide>> = [[]]
   for length in 1..=min(longest_route, game.slides_left(seat)) {
