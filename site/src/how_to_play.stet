@@ -11,7 +11,7 @@ pub view HowToPlay() {
   // A race only hears its keys while the focus is inside it. Other screens have no such title.
   action close() {
     @is_open = false
-    Window.focus("race-title")
+    Window.focus_match("#race-title", 0)
   }
 
   <button class="ghost" aria-label="How to play" on.click={@is_open = true}>
