@@ -1,7 +1,12 @@
 # Notes
 
 ## Open questions about the spec
-There are none.
+Each says what the app does today, and then what it could do.
+1. **Should one account be limited in what it can cost the server?** A race that someone has left doesn't count toward their 20, its penguins play on, and no finished race is ever deleted. In a trial, one account started and left 8,000 races in 54 seconds. That kept a core busy, wrote 3.6 GB, took 30 MB of memory and made another race's penguin 0.7 seconds late. A race could end when its last person leaves, old races could expire, and each account could have a limit on calls a second. Settle this before strangers can join.
+2. **Should names be unique in a race?** Two accounts can have the same name, or a penguin's, and the chat and the offers then read the same for both. So a guest can pass for another. The second could be refused, or be shown as "Ann (2)".
+3. **Should removing a guest keep them out?** They can join again at once with the same code, and read what was said meanwhile. Removing someone could bar them, or change the code.
+4. **What about someone who misses a rematch?** If it has started without them, "Join the rematch" only says so, and they can't host another from that race. They could be offered a new one.
+5. **Should the host be asked before their flags are replaced?** "Scatter", or choosing another pond, discards the ones that they've planted, with no undo.
 
 ## Rules that always hold
 
@@ -11,7 +16,7 @@ There are none.
 - Only a race's players can see its pond, its deals and its chat. That goes for staff and admins too, who only look after accounts.
 - Only the host sets the flags, starts or cancels the race, and removes other players. None of that can change once it has started, and nor can its name, code, host or pace.
 - Nobody is put in a race by someone else, and no outsider changes a race that has started.
-- Nobody slides, bargains, leaves or chats in someone else's name.
+- Nobody slides, bargains, leaves or chats for someone else's account.
 
 ### Sliding
 - A skater moves only on their own turn, and only once. They can stand still without being paid, which uses the turn.
@@ -33,7 +38,7 @@ There are none.
 
 ### Routes
 - The route that's drawn goes to the flag of the hint that was pressed, and uses that hint's rival as a brake.
-- Any route that the app shows can be skated before the thaw, if everyone else stays put. A turn for which its skater is frozen doesn't count.
+- Any route that the app shows can be skated before the race ends, if everyone else stays put. A turn for which its skater is frozen doesn't count.
 
 ## Other rules
 - A race has two to six skaters. Guests skate in the order that they joined, and the host skates last, having chosen where the flags are.
@@ -54,5 +59,5 @@ There are none.
 - Everyone in a race sees every offer. The play-by-play has the latest 60 events.
 - Skaters who are level on flags and coins share a place, even the first.
 - Whoever first asks for a rematch hosts it, on the same course. The home screen lists the 20 of someone's races that ended last, latest first.
-- The host can fill seats with penguins, which the server plays by the same rules. A penguin waits a quarter of a turn's time for an answer to its offer, and then slides.
+- The host can fill seats with penguins, which the server plays by the same rules. A penguin waits a quarter of a turn's time for an answer to its offer, whatever the others do meanwhile, and then slides.
 - A race's chat keeps its latest 100 messages. Someone who joins can read the earlier ones, and calling the race off deletes them.

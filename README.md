@@ -25,7 +25,7 @@ These are also checked as each change is saved, and no code skips them.
 - No player can slide, leave, name a price or agree to a deal for another.
 - Turns go round in order, and nobody else can end a person's turn before its deadline. That's set to the pace's full time, or 2 seconds if they're frozen, when their turn begins or they make a deal in it. Nothing else moves it.
 - Nothing on the ice changes once someone has three flags, 30 rounds have passed, or only one skater is left.
-- Only a race's players write in its chat, each in their own name. No message is rewritten, or removed by an outsider, and calling a race off deletes them all. That a message only goes to make way for 100 newer ones is checked on every change, and not proved.
+- Only a race's players write in its chat, each from their own account, though two accounts can have the same name. No message is rewritten, or removed by an outsider, and calling a race off deletes them all. That a message only goes to make way for 100 newer ones is checked on every change, and not proved.
 
 No proof covers what another release has saved. When the server starts on such games, it checks their open offers, their total of coins, and that the turn isn't a snowman's. It won't start if one is wrong.
 
@@ -41,8 +41,9 @@ Joining with a code seats someone in the race that has that code, and changes no
 ### Proved of previews and routes
 - On a skater's turn there's a preview for just the slides that they may make, and a slide that's made in that position ends where its preview did.
 - A suggested route is a chain of real slides, each with the right brake, from its skater's square to a flag that they still need. It doesn't go on past their third flag.
-- None has more slides than its skater has left before the thaw, not counting a turn for which they're frozen.
+- None has more slides than its skater has left before the thaw, not counting a turn for which they're frozen. A race that's over has none.
 - A hint's route needs its rival as a brake after the first slide. The route that's picked for a pressed hint has that hint's flag, and its rival as a brake. One is picked whenever the search has found such a route.
+- The route that's picked to tell a rival about has them as a brake. One is picked whenever the search has found one, and it's a winning one if any of those wins.
 
 That the search misses no route, that the shortest is picked, that no hint is left out, and that the page draws all this and sends the slide that was chosen, are only tested.
 
