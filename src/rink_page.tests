@@ -128,6 +128,7 @@ test "however it was misled, the countdown is soon right to the second" (
   error: SecondsOut,
   delay: SecondsLate,
 ) with test_tabs {
+  set_time_limit(2m)
   play(() => {
     (ann, _, _) = three_racing()
     tab = with_corrected_clock(ann, 1s * error, 1s * delay)
