@@ -1,22 +1,20 @@
 # Notes
 
 ## Open questions about the spec
-Each says what the app does today, and then what it could do.
-1. **Should one account be limited in what it can cost the server?** A race that someone has left doesn't count toward their 20, its penguins play on, and no finished race is ever deleted. In a trial, one account started and left 8,000 races in 54 seconds. That kept a core busy, wrote 3.6 GB, took 30 MB of memory and made another race's penguin 0.7 seconds late. A race could end when its last person leaves, old races could expire, and each account could have a limit on calls a second. Settle this before strangers can join.
-2. **Should names be unique in a race?** Two accounts can have the same name, or a penguin's, and the chat and the offers then read the same for both. So a guest can pass for another. The second could be refused, or be shown as "Ann (2)".
-3. **Should removing a guest keep them out?** They can join again at once with the same code, and read what was said meanwhile. Removing someone could bar them, or change the code.
-4. **What about someone who misses a rematch?** If it has started without them, "Join the rematch" only says so, and they can't host another from that race. They could be offered a new one.
-5. **Should the host be asked before their flags are replaced?** "Scatter", or choosing another pond, discards the ones that they've planted, with no undo.
+None.
 
 ## Rules that always hold
 
 ### Who may see and do what
 - A visitor can only read how to play, sign in or create an account.
-- Anyone who is signed in can host a race. With its code, they can see its name, its host and how full it is, and join it before it starts.
+- Anyone who is signed in can host a race. With its code, they can see its name, its host and how full it is, and join it before it starts, unless its host has removed them.
 - Only a race's players can see its pond, its deals and its chat. That goes for staff and admins too, who only look after accounts.
 - Only the host sets the flags, starts or cancels the race, and removes other players. None of that can change once it has started, and nor can its name, code, host or pace.
 - Nobody is put in a race by someone else, and no outsider changes a race that has started.
 - Nobody slides, bargains, leaves or chats for someone else's account.
+- No two skaters in a race are shown under the same name.
+- Someone whom the host has removed never gets back into that race, or sees its pond or chat again.
+- No account starts more than 100 races in 24 hours, even across a restart.
 
 ### Sliding
 - A skater moves only on their own turn, and only once. They can stand still without being paid, which uses the turn.
@@ -43,7 +41,16 @@ Each says what the app does today, and then what it could do.
 ## Other rules
 - A race has two to six skaters. Guests skate in the order that they joined, and the host skates last, having chosen where the flags are.
 - A course has 3 to 20 flags. Most have to be away from the bank, and none can be on any of the six starting squares.
-- Someone whom the host removes can join again with the code.
+- "Scatter", or choosing another pond, replaces the flags without asking.
+- Names count as the same if they differ only in capitals or in spaces at their ends, and penguins' names count too. A run of spaces inside a name counts as one, since that's how a browser shows it.
+- The host is named first, and then the others in skating order. Each keeps their name unless someone before them is shown under it. Then they get " (2)" after it, or the lowest higher number that makes it different. So a number can change as people come and go before the start. The race uses that name everywhere, and the account's own doesn't change.
+- A skater's tag on the pond has the start of their name's first word, and their number. If that could be taken for another skater, as with Ann Lee and Ann Wu, it has their whole name.
+- A chat line by someone who left or was removed before the start has a "Former guest" badge before their account's name, unless they've joined again. A snowman is still in the race.
+- The host is asked to confirm before a person is removed, but not a penguin. Removing someone who isn't in the race does nothing, and a guest who leaves by choice can come back.
+- Someone who was removed is told "The host has removed you from this race." if they look up its code or try to join, ahead of any other refusal. The bar doesn't cover that race's rematch, or the host's other races.
+- A start counts toward the host's 100 until it's 24 hours old, even if it's a rematch or they've left or finished the race. A start that's refused doesn't count, and nor does one from before there was a limit.
+- A start beyond the limit is refused with "You've started 100 races in the last 24 hours. Try again later.", unless the race couldn't start anyway. The race stays as it was, and its host can still join and play others.
+- Penguins play on when the last person leaves, and finished races are kept.
 - Nobody can be in more than 20 unfinished races. One that they've left doesn't count, and is off their home screen until it's over.
 - A diagonal slide can pass between two skaters who touch at a corner.
 - Pressing a hint draws its route, in its number of slides, and that hint alone shows as pressed. Pressing it again clears the pond, and pressing another switches to that one.
@@ -58,6 +65,7 @@ Each says what the app does today, and then what it could do.
 - Someone who leaves a started race stays on the ice as a snowman, and can't come back or win. If only one skater is left, they win.
 - Everyone in a race sees every offer. The play-by-play has the latest 60 events.
 - Skaters who are level on flags and coins share a place, even the first.
-- Whoever first asks for a rematch hosts it, on the same course. The home screen lists the 20 of someone's races that ended last, latest first.
+- Whoever first asks for a rematch hosts it, on the same course. Someone who misses it is told that it has started, and can host a new race from the home screen.
+- The home screen lists the 20 of someone's races that ended last, latest first.
 - The host can fill seats with penguins, which the server plays by the same rules. A penguin waits a quarter of a turn's time for an answer to its offer, whatever the others do meanwhile, and then slides.
 - A race's chat keeps its latest 100 messages. Someone who joins can read the earlier ones, and calling the race off deletes them.
