@@ -19,7 +19,7 @@ pub fn gathered(host: TestClient, guests: [TestClient], flags: Str = "D2 D4 D6")
   id
 }
 
-fn names(player: TestClient, id: Str) -> List<Text> {
+pub fn names(player: TestClient, id: Str) -> List<Text> {
   player.send(Server.races.one(id)).racers.map(racer => racer.name)
 }
 

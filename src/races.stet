@@ -6,6 +6,7 @@ import ../share/pace { Pace }
 import ./access
 import ./account
 import ./events { Event }
+import ./names
 import ./race { Player, Race }
 import ./state { State }
 
@@ -37,6 +38,7 @@ spec fn is_own_race(db: State, user: User, view: RaceView) -> Bool {
 export query one(user: User, db: State, id: Text) -> RaceView {
   claim if succeeds { result.id == id and is_own_race(db, user, result) }
   claim succeeds == (db.races.row(id) is some(race) and race.players.has(:person(user.id)))
+  claim if succeeds { names.all_differ(result.racers.map(racer => racer.name)) }
 
   (race, my_seat) = access.as_player(db, user, id)
   RaceView {
@@ -81,16 +83,23 @@ export query finished(user: User, db: State) -> List<RaceView> {
 }
 
 fn racers(db: State, race: Race) -> List<Racer> {
+  shown = shown_names(db, race)
   List.filled_by(race.players.size, seat => {
     player = race.players[seat]
     Racer {
       seat,
       player,
-      name: name_of(db, player),
+      name: shown[seat],
       color: (seat + 1) % race.players.size,
       is_host: player == :person(race.host_id),
     }
   })
+}
+
+// By seat.
+pub fn shown_names(db: State, race: Race) -> List<Text> {
+  host_seat = race.seat_of(race.host_id) else panic("a host can't leave their race's lineup")
+  names.told_apart(race.players.map(player => name_of(db, player)), host_seat)
 }
 
 fn name_of(db: State, player: Player) -> Text {

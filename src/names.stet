@@ -1,0 +1,44 @@
+// What a race calls its skaters, so that no two of them are shown under one name.
+import unicode
+
+// A browser shows a run of spaces as one, so those can't tell two names apart either.
+fn key_of(name: Str) -> Text { unicode.name_key(name.words().list().join(" ")) }
+
+pub fn is_same(a: Str, b: Str) -> Bool { key_of(a) == key_of(b) }
+
+pub spec fn all_differ(names: [Text]) -> Bool {
+  every i in 0..names.size {
+    every j in 0..names.size { i == j or not is_same(names[i], names[j]) }
+  }
+}
+
+// Takes the skaters' own names, by seat, and returns the ones to show.
+pub fn told_apart(own: [Text], host_seat: Int) -> List<Text> {
+  require 0 <= host_seat < own.size
+  claim result.size == own.size and all_differ(result)
+
+  // A name only changes if the host, or someone in an earlier seat, is shown under it.
+  claim result[host_seat] == own[host_seat]
+  claim every seat in 0..own.size {
+    result[seat] == own[seat]
+      or is_same(own[seat], own[host_seat])
+      or any earlier in 0..seat { is_same(own[seat], result[earlier]) }
+  }
+
+  var shown = List<Text>()
+  for seat, name in own {
+    shown.push(if seat == host_seat { name } else { first_free(name, own[host_seat], shown) })
+  }
+
+  shown
+}
+
+fn first_free(name: Str, host: Str, earlier: [Text]) -> Text {
+  var candidate = Text(name), number = 1
+  while is_same(candidate, host) or earlier.any(other => is_same(candidate, other)) {
+    number += 1
+    candidate = "{unicode.trim(name)} ({number})"
+  }
+
+  candidate
+}

@@ -1,0 +1,62 @@
+// Skaters who have the same name, as everyone in their race sees them.
+import test_tabs { css }
+import server/scenarios
+import ./account { joined, joined_as }
+import ./lobby { gathered, names }
+import ./main { play }
+import ./races
+import ./racing { Entrant }
+import ./rink_page { shows, watching }
+
+with scenarios
+
+test "a second Ann has a number, from the skating order to the results" with test_tabs {
+  play(() => {
+    (ann, bo, namesake) = (joined("Ann"), joined("Bo"), joined_as("ann", "second"))
+    race_id = gathered(ann, [bo, namesake])
+    for client in [ann, bo, namesake] {
+      expect client.open_tab("/races/{race_id}").texts(css(".lineup strong"))
+        == ["Bo", "ann (2)", "Ann"]
+    }
+
+    ann.send(Server.lobby.start(race_id))
+    (host, rival, guest) = (
+      Entrant { client: ann, race_id },
+      Entrant { client: bo, race_id },
+      Entrant { client: namesake, race_id },
+    )
+    tab = watching(rival)
+    expect tab.texts(css(".scoreboard strong")) == ["Bo (you)", "ann (2)", "Ann"]
+    expect tab.texts(css(".rivals strong")) == ["ann (2)", "Ann"]
+    rival.make(:stand)
+    guest.make(:offer(0, 3))
+    expect shows(tab, "ann (2) offers you 3 coins to stand still for a turn.")
+    expect tab.is_visible("ann (2) offered Bo 3 coins.")
+
+    host.make(:leave)
+    rival.make(:leave)
+    expect shows(tab, "ann (2) wins!")
+    tab.click("Back to your races")
+    expect tab.texts(css("tbody :is(th, td)"))[1] == "ann (2)"
+    expect namesake.send(Server.account.my_name()) == "ann"
+  })
+}
+
+test "a name that already has a number is treated like any other" {
+  play(() => {
+    (ann, plain, numbered) =
+      (joined("Ann"), joined_as("Ann", "second"), joined_as("Ann (2)", "third"))
+    expect names(ann, gathered(ann, [numbered, plain])) == ["Ann (2)", "Ann (3)", "Ann"]
+    expect names(ann, gathered(ann, [plain, numbered])) == ["Ann (2)", "Ann (2) (2)", "Ann"]
+  })
+}
+
+test "a penguin gets a number if the host has its name" {
+  play(() => {
+    host = joined("Waddles")
+    id = gathered(host, [])
+    host.send(Server.lobby.add_penguin(id))
+    expect names(host, id) == ["Waddles (2)", "Waddles"]
+    expect host.send(Server.races.one(id)).racers[0].player is :penguin(_)
+  })
+}
