@@ -42,3 +42,31 @@ fn first_free(name: Str, host: Str, earlier: [Text]) -> Text {
 
   candidate
 }
+
+// Returns the tag to draw under each skater on the pond, given the names that they're shown under.
+pub fn tags(shown: [Text]) -> List<Text> {
+  claim result.size == shown.size
+  claim if all_differ(shown) { all_differ(result) }
+
+  short = shown.map(name => shortened(name))
+  List.filled_by(shown.size, seat => {
+    if could_be_another(seat, short, shown) { shown[seat] } else { short[seat] }
+  })
+}
+
+fn could_be_another(seat: Int, short: [Text], shown: [Text]) -> Bool {
+  for other in 0..shown.size {
+    if other == seat { continue }
+    if is_same(short[seat], short[other]) or is_same(short[seat], shown[other]) { return true }
+  }
+
+  false
+}
+
+// The start of the first word, and the number at the end if there is one.
+fn shortened(name: Str) -> Text {
+  (first, rest) = name.trim().cut(' ')
+  last = (rest else "").words().list().last() else ""
+  number = last.strip_prefix("(")?.strip_suffix(")")?.parse_digits(10)
+  if number is some(it) { "{first.first_bytes(10)} ({it})" } else { first.first_bytes(10) }
+}

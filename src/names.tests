@@ -43,3 +43,12 @@ test "names are numbered as a plain model does it" (host: Sample, guests: Guests
   expected = model([host_name] + guest_names)
   expect shown(guest_names + [host_name]) == expected[1..] + [expected[0]]
 }
+
+test tags {
+  ["Bo Peep", "Bartholomew"]                 => ["Bo", "Bartholome"]
+  ["Bartholomew Lee (2)", "Bartholomew Lee"] => ["Bartholome (2)", "Bartholome"]
+  ["Ann (2)", "Ann (3)", "Ann"]              => ["Ann (2)", "Ann (3)", "Ann"]
+  ["Ann (2)", "Ann (2) (2)", "Ann"]          => ["Ann (2)", "Ann (2) (2)", "Ann"]
+  ["Ann Lee", "Bo Peep", "ann Wu"]           => ["Ann Lee", "Bo", "ann Wu"]
+  ["Ann (you)", "(2)", "(2) (2)"]            => ["Ann", "(2)", "(2) (2)"]
+}

@@ -28,6 +28,7 @@ test "a second Ann has a number, from the skating order to the results" with tes
     tab = watching(rival)
     expect tab.texts(css(".scoreboard strong")) == ["Bo (you)", "ann (2)", "Ann"]
     expect tab.texts(css(".rivals strong")) == ["ann (2)", "Ann"]
+    expect tab.texts(css(".name-tag")) == ["Bo", "ann (2)", "Ann"]
     rival.make(:stand)
     guest.make(:offer(0, 3))
     expect shows(tab, "ann (2) offers you 3 coins to stand still for a turn.")
@@ -58,5 +59,16 @@ test "a penguin gets a number if the host has its name" {
     host.send(Server.lobby.add_penguin(id))
     expect names(host, id) == ["Waddles (2)", "Waddles"]
     expect host.send(Server.races.one(id)).racers[0].player is :penguin(_)
+  })
+}
+
+test "a tag is short, unless it could then be taken for another skater" with test_tabs {
+  play(() => {
+    host = joined_as("Ann Lee", "lee")
+    guests = [
+      joined_as("Bo Peep", "peep"), joined_as("Ann Lee", "second"), joined_as("Ann Wu", "wu"),
+    ]
+    expect host.open_tab("/races/{gathered(host, guests)}").texts(css(".name-tag"))
+      == ["Bo", "Ann (2)", "Ann Wu", "Ann Lee"]
   })
 }

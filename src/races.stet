@@ -11,7 +11,7 @@ import ./race { Player, Race }
 import ./state { State }
 
 // A skater's color doesn't go by their seat, since the host's changes whenever someone joins.
-pub data Racer { key seat: Seat, player: Player, name: Text, color: Int, is_host: Bool }
+pub data Racer { key seat: Seat, player: Player, name: Text, tag: Text, color: Int, is_host: Bool }
 
 pub data RaceView {
   id: Text,
@@ -39,6 +39,7 @@ export query one(user: User, db: State, id: Text) -> RaceView {
   claim if succeeds { result.id == id and is_own_race(db, user, result) }
   claim succeeds == (db.races.row(id) is some(race) and race.players.has(:person(user.id)))
   claim if succeeds { names.all_differ(result.racers.map(racer => racer.name)) }
+  claim if succeeds { names.all_differ(result.racers.map(racer => racer.tag)) }
 
   (race, my_seat) = access.as_player(db, user, id)
   RaceView {
@@ -84,12 +85,14 @@ export query finished(user: User, db: State) -> List<RaceView> {
 
 fn racers(db: State, race: Race) -> List<Racer> {
   shown = shown_names(db, race)
+  tags = names.tags(shown)
   List.filled_by(race.players.size, seat => {
     player = race.players[seat]
     Racer {
       seat,
       player,
       name: shown[seat],
+      tag: tags[seat],
       color: (seat + 1) % race.players.size,
       is_host: player == :person(race.host_id),
     }

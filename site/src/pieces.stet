@@ -52,7 +52,7 @@ pub view Skaters(game: Game, racers: List<Racer>, active: Seat? = none) {
     >
       if active == racer.seat { <circle class="spotlight" r="46"/> }
       <Figure racer={racer} has_left={skater.has_left} is_frozen={skater.is_frozen}/>
-      <text class="name-tag" y="57">{racer.name.trim().cut(' ').0.first_bytes(10)}</text>
+      <text class="name-tag" y="57">{racer.tag}</text>
     </OnSquare>
   }
 }

@@ -23,8 +23,8 @@ pub view Welcome() {
 }
 
 const cast: List<Racer> = [
-  Racer { seat: 0, player: :person(""), name: "Ada", color: 0, is_host: false },
-  Racer { seat: 1, player: :person(""), name: "Ben", color: 2, is_host: true },
+  Racer { seat: 0, player: :person(""), name: "Ada", tag: "Ada", color: 0, is_host: false },
+  Racer { seat: 1, player: :person(""), name: "Ben", tag: "Ben", color: 2, is_host: true },
 ]
 
 const adas_offer = Offer { payer: 0, paid: 1, price: 3, round: 1 }
