@@ -1,9 +1,10 @@
 import test_tabs { css }
 import server/scenarios { becomes_true, kill, move_clock, start }
-import ./account { joined, signed_in }
-import ./lobby { gathered }
+import ./account { joined, joined_as, signed_in }
+import ./lobby { code_of, gathered }
 import ./main { play }
-import ./racing { three_racing }
+import ./races
+import ./racing { Entrant, three_racing }
 import ./rink_page { watching }
 
 with scenarios
@@ -26,6 +27,49 @@ test "players chat, and typing doesn't steer a skater" with test_tabs {
       () => rival.texts(css(".lines p")) == ["Ann: Stay there!", "Bo: Pay me."],
     )
     expect tab.value("Message") == ""
+  })
+}
+
+test "two Anns chat under the names that the race gives them" with test_tabs {
+  play(() => {
+    (ann, bo, namesake) = (joined("Ann"), joined("Bo"), joined_as("ann", "second"))
+    id = gathered(ann, [bo, namesake])
+    ann.send(Server.chat.say(id, "Welcome"))
+    namesake.send(Server.chat.say(id, "Thanks"))
+    expect bo.open_tab("/races/{id}").texts(css(".lines p")) == ["Ann: Welcome", "ann (2): Thanks"]
+  })
+}
+
+test "a former guest's line is marked until they come back" with test_tabs {
+  play(() => {
+    (ann, bo, namesake) = (joined("Ann"), joined("Bo"), joined_as("Ann", "second"))
+    id = gathered(ann, [namesake])
+    namesake.send(Server.chat.say(id, "I'm the host"))
+    namesake.send(Server.lobby.leave(id))
+    _ = bo.send(Server.lobby.join(code_of(ann, id)))
+    tab = bo.open_tab("/races/{id}")
+    expect tab.texts(css(".lines p.former")) == ["Former guest Ann: I'm the host"]
+    expect tab.count(css(".lines strong")) == 0
+
+    _ = namesake.send(Server.lobby.join(code_of(ann, id)))
+    expect becomes_true(2s, () => tab.texts(css(".lines p")) == ["Ann (2): I'm the host"])
+    expect tab.count(css(".lines :is(.former, .badge)")) == 0
+  })
+}
+
+test "a removed guest's line has the mark, but not a snowman's or a mimic's" with test_tabs {
+  play(() => {
+    (ann, bo, mimic) = (joined("Ann"), joined("Bo"), joined_as("Former guest Bo", "mimic"))
+    id = gathered(ann, [bo, mimic])
+    bo.send(Server.chat.say(id, "First"))
+    mimic.send(Server.chat.say(id, "Second"))
+    ann.send(Server.lobby.remove_player(id, ann.send(Server.races.one(id)).racers[0].player))
+    ann.send(Server.lobby.start(id))
+    Entrant { client: mimic, race_id: id }.make(:leave)
+    tab = ann.open_tab("/races/{id}")
+    expect tab.texts(css(".lines p.former")) == ["Former guest Bo: First"]
+    expect tab.texts(css(".lines .badge")) == ["Former guest"]
+    expect tab.texts(css(".lines p:not(.former)")) == ["Former guest Bo: Second"]
   })
 }
 

@@ -14,7 +14,16 @@ pub view ChatPanel(race_id: Text) {
           <small class="muted">"Talk is free. Only deals are binding."</small>
         }
         for line in lines {
-          <p class.mine={line.is_mine}><strong>"{line.author}: "</strong> {line.text}</p>
+          <p class.mine={line.is_mine} class.former={line.is_former_guest}>
+            // The mark isn't part of the name, or someone could choose a name that has it.
+            if line.is_former_guest {
+              <span class="badge">"Former guest"</span>
+              " {line.author}: "
+            } else {
+              <strong>"{line.author}: "</strong>
+            }
+            {line.text}
+          </p>
         }
       }
     </div>

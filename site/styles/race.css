@@ -28,5 +28,6 @@
 .chat .lines { display: grid; gap: 0.3rem; justify-items: start; max-height: 14rem; overflow-y: auto }
 .chat .lines p { padding: 0.3rem 0.6rem; border-radius: var(--radius); background: var(--muted) }
 .chat .lines p.mine { justify-self: end; background: color-mix(in srgb, var(--primary) 16%, transparent) }
+.chat .lines p.former { border: 1px dashed var(--muted-foreground); background: none; font-style: italic }
 .chat form { display: grid; grid-template-columns: minmax(0, 1fr) auto; align-items: start; gap: 0.4rem; max-width: none }
 .chat input { width: 100% }
