@@ -64,6 +64,7 @@ spec fn invitation_to(race: Race, db: State, user: User) -> Invitation {
     skater_count: race.players.size,
     has_joined,
     refusal: match race.stage {
+      _ if race.removed_ids.has(user.id) => "The host has removed you from this race."
       :started(_) if not has_joined => "This race has already started."
       :lobby(_) if not has_joined and race.players.size == 6 => "This race is full."
       else => none
@@ -85,7 +86,12 @@ export query invitation(user: User, db: State, code: Text) -> Invitation {
   }
 
   if not shown.has_joined {
-    race.check_has_room() catch refusal { shown.refusal = refusal.message }
+    {
+      race.check_not_removed(user.id)
+      race.check_has_room()
+    } catch refusal {
+      shown.refusal = refusal.message
+    }
   }
 
   shown
@@ -108,6 +114,7 @@ export mutation join(user: User, edit db: State, code: Text) -> Text {
 
   var (id, race) = access.by_code(db, code)
   if race.seat_of(user.id) is none {
+    race.check_not_removed(user.id)  // Making room for another race wouldn't help them.
     check_can_enter(db, user)
     race.add_player(:person(user.id))
     db.races.put(id, race)
@@ -130,7 +137,7 @@ export mutation add_penguin(user: User, edit db: State, id: Text) {
 
 export mutation remove_player(user: User, edit db: State, id: Text, player: Player) {
   var race = access.as_host(db, user, id)
-  race.remove_player(player)
+  race.expel(player)
   db.races.put(id, race)
 }
 

@@ -1,9 +1,10 @@
 import tasks
-import server/scenarios { TestClient, anonymous }
+import server/scenarios { TestClient, anonymous, kill, start }
 import ../share/pond { squares }
 import ./account { joined, signed_in }
 import ./main { play }
 import ./races
+import ./chat
 
 with scenarios
 
@@ -79,6 +80,72 @@ test "a guest can leave or be removed, but the host can't" {
     expect names(cy, id) == ["Cy"]
     expect bo.send(Server.races.one(id)) fails e and e.kind is :not_found
     expect cy.send(Server.lobby.start(id)) fails e and e.message.contains("two skaters")
+  })
+}
+
+pub fn first_guest(host: TestClient, id: Str) -> Player {
+  host.send(Server.races.one(id)).racers[0].player
+}
+
+fn expect_barred(guest: TestClient, id: Str, code: Str) {
+  refusal = "The host has removed you from this race."
+  expect guest.send(Server.lobby.invitation(code)).refusal == refusal
+  expect guest.send(Server.lobby.join(code)) fails e and e.message == refusal
+  expect guest.send(Server.races.one(id)) fails e and e.kind is :not_found
+  expect guest.send(Server.chat.lines(id)) fails e and e.kind is :not_found
+}
+
+test "a removed guest is kept out of that race alone, and told so ahead of any other refusal" {
+  play(() => {
+    (ann, bo) = (joined("Ann"), joined("Bo"))
+    id = gathered(ann, [bo])
+    code = code_of(ann, id)
+    ann.send(Server.lobby.remove_player(id, first_guest(ann, id)))
+    expect_barred(bo, id, code)
+    kill()
+    start([])
+    expect_barred(bo, id, code)
+
+    for _ in 0..5 { ann.send(Server.lobby.add_penguin(id)) }
+    expect_barred(bo, id, code)
+    ann.send(Server.lobby.start(id))
+    expect_barred(bo, id, code)
+
+    expect names(bo, gathered(ann, [bo])) == ["Bo", "Ann"]
+    for _ in 0..19 { _ = bo.send(Server.lobby.host("Heat")) }
+    expect_barred(bo, id, code)
+  })
+}
+
+test "removing a guest who has already left does nothing, and a penguin can be added again" {
+  play(() => {
+    (ann, bo) = (joined("Ann"), joined("Bo"))
+    id = gathered(ann, [bo])
+    guest = first_guest(ann, id)
+    bo.send(Server.lobby.leave(id))
+    ann.send(Server.lobby.remove_player(id, guest))
+    ann.send(Server.lobby.add_penguin(id))
+    ann.send(Server.lobby.remove_player(id, first_guest(ann, id)))
+    ann.send(Server.lobby.add_penguin(id))
+    expect bo.send(Server.lobby.join(code_of(ann, id))) == id
+    expect names(bo, id) == ["Waddles", "Bo", "Ann"]
+  })
+}
+
+test "a guest who joins again just as they're removed ends up out" {
+  play(() => {
+    (ann, bo) = (joined("Ann"), joined("Bo"))
+    id = gathered(ann, [bo])
+    (code, guest) = (code_of(ann, id), first_guest(ann, id))
+    simulate(only: [], () => {
+      _ = tasks.map_index(2, i => if i == 0 {
+        ann.post_call(Server.lobby.remove_player(id, guest))
+      } else {
+        bo.post_call(Server.lobby.join(code))
+      })
+
+      expect_barred(bo, id, code)
+    })
   })
 }
 

@@ -75,6 +75,22 @@ pub fn outsider_is_refused(
   proof_only(false)
 }
 
+// Someone whom the host has removed is such an outsider, and the race's code doesn't let them in.
+pub fn removed_guest_is_refused(
+  edit db: State,
+  user: User,
+  id: Text,
+  code: Text,
+) -> ProofOnly<Bool> fails nothing {
+  claim result
+
+  race = db.races.get(id) else return proof_only(true)
+  if not race.removed_ids.has(user.id) { return proof_only(true) }
+  if is_in(race, user) { return proof_only(false) }
+  joined_id = lobby.join(user, edit db, code) catch _ { return proof_only(true) }
+  proof_only(joined_id != id)
+}
+
 // The lists and the chat walk tables, so they have claims of their own about what they show. These
 // two prove that nothing in someone else's race changes what a user is shown of theirs.
 pub fn hidden_race_changes_no_view(

@@ -27,9 +27,11 @@ pub data Race {
   last_move_at: Moment = Moment.epoch(),  // This leaves out any that are made as a penguin waits.
   events: List<Event> = [],
   rematch_code: Text? = none,
+  removed_ids: List<Text> = [],  // The people whom the host has removed, who can't come back.
 }
   where 1 <= players.size <= max_skaters
     and (if stage is :started(game) { game.skaters.size == players.size } else { true })
+    and removed_ids.all(id => not players.has(:person(id)))
 
 pub fn Race.new(title: Title, code: Str, host_id: Str, course: Course) -> Race {
   Race { title, code, host_id, players: [:person(host_id)], stage: :lobby(course) }
@@ -60,6 +62,7 @@ pub fn Race.is_over(self) -> Bool { @stage is :started(game) and game.is_over() 
 
 // The host has chosen where the flags are, so they skate last.
 pub fn Race.add_player(edit self, player: Player) {
+  if player is :person(id) { @check_not_removed(id) }
   @check_has_room()
   @players.insert(@players.size - 1, player)
 }
@@ -71,6 +74,17 @@ pub fn Race.remove_player(edit self, player: Player) {
   }
 
   if @players.find(player) is some(seat) { @players.remove(seat) }
+}
+
+// Unlike a guest who leaves by choice, a person who goes this way can't join again.
+pub fn Race.expel(edit self, player: Player) {
+  was_in = @players.has(player)
+  @remove_player(player)
+  if was_in and player is :person(id) { @removed_ids.push(id) }
+}
+
+pub fn Race.check_not_removed(self, user_id: Str) {
+  if @removed_ids.has(user_id) { fail calls.invalid("The host has removed you from this race.") }
 }
 
 pub fn Race.check_has_room(self) {

@@ -26,7 +26,7 @@ pub fn only_host_runs_lobby(before: Race?, after: Race?, user_id: Str) -> Bool {
   if was.stage is :started(_) or was.host_id == user_id { return true }
 
   now = after else return false
-  now == Race { ..was, players: now.players }
+  now.removed_ids == was.removed_ids and now == Race { ..was, players: now.players }
 }
 
 // A guest leaves everyone else in their order, and doesn't take a second seat.
@@ -45,6 +45,20 @@ pub fn people_seat_themselves(before: Race?, after: Race?, user_id: Str) -> Bool
   now.players.all(player => {
     player is :penguin(_) or player == :person(user_id) or before?.players.has(player) == true
   })
+}
+
+// A race's type keeps whoever is in `removed_ids` out of its seats. This says who is in that list.
+pub fn bars_just_the_removed(before: Race?, after: Race?, user_id: Str) -> Bool {
+  now = after else return true
+  was = before else return now.removed_ids.is_empty()
+  was.removed_ids.all(id => now.removed_ids.has(id))
+    and now.removed_ids.all(id => {
+      was.removed_ids.has(id) or (was.players.has(:person(id)) and id != user_id)
+    })
+    and was.players.all(player => {
+      :person(id) = player else return true
+      now.players.has(player) or id == user_id or now.removed_ids.has(id)
+    })
 }
 
 // The other rules cover only its game and its clock, and not its story or where its rematch is.

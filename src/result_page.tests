@@ -4,7 +4,7 @@ import test_tabs { css }
 import server/scenarios { wait }
 import ../share/pond { Direction }
 import ./account { joined }
-import ./lobby { gathered }
+import ./lobby { code_of, first_guest, gathered, names }
 import ./main { play }
 import ./races
 import ./racing { Entrant, three_racing }
@@ -91,6 +91,36 @@ test "a rematch is on the same course, and the others are asked to join it" with
     guest.click("Join the rematch")
     expect guest.address() == host.address()
     expect guest.texts(css(".lineup strong")) == ["Bo", "Ann"] and guest.count(css(".flag")) == 3
+  })
+}
+
+test "someone who is removed from a rematch can't join it, but the others can" with test_tabs {
+  play(() => {
+    (ann, bo, cy) = won_by_bo()
+    next = ann.client.send(Server.lobby.rematch(ann.race_id))
+    expect bo.client.send(Server.lobby.rematch(bo.race_id)) == next
+    ann.client.send(Server.lobby.remove_player(next, first_guest(ann.client, next)))
+
+    (removed, guest) = (watching(bo), watching(cy))
+    removed.click("Join the rematch")
+    expect removed.has_text(css("body"), "The host has removed you from this race.")
+    expect removed.is_visible("You win!")
+    guest.click("Join the rematch")
+    expect guest.texts(css(".lineup strong")) == ["Cy", "Ann"]
+  })
+}
+
+test "someone who was removed from a race can join its rematch" {
+  play(() => {
+    (ann, bo) = (joined("Ann"), joined("Bo"))
+    id = gathered(ann, [bo])
+    ann.send(Server.lobby.remove_player(id, first_guest(ann, id)))
+    ann.send(Server.lobby.add_penguin(id))
+    ann.send(Server.lobby.start(id))
+    Entrant { client: ann, race_id: id }.make(:leave)
+    next = ann.send(Server.lobby.rematch(id))
+    _ = bo.send(Server.lobby.join(code_of(ann, next)))
+    expect names(bo, next) == ["Waddles", "Bo", "Ann"]
   })
 }
 

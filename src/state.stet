@@ -282,6 +282,13 @@ pub State is saved_state.Stored {
     )
     kept_alone = tx.keeps_rule("no outsider changes a started race", is_left_alone)
     proved require kept_alone
+
+    bars_hold = races.all_changes(
+      before.races,
+      (_, was, now) => race_rules.bars_just_the_removed(was, now, tx.user_id),
+    )
+    kept_bars = tx.keeps_rule("just those whom the host removes are barred, for good", bars_hold)
+    proved require kept_bars
   }
 
   // The rules show that a game starts out like this, and stays so. A start of the server tests this

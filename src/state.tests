@@ -97,6 +97,17 @@ test "no outsider changes a started race's story, or sends its players to a rema
   expect verdict(each("", "ann"), race, changed) == ""
 }
 
+test "whoever the host removes is barred for good, and nobody else is" {
+  seated = sample_lobby()
+  empty = Race { ..seated, players: [:person("bo")] }
+  barred = Race { ..empty, removed_ids: ["ann"] }
+  expect verdict("bo", seated, barred) == "" and verdict("ann", seated, empty) == ""
+  expect verdict("ann", seated, barred) != "" and verdict("ann", barred, seated) != ""
+  (was, now): (Race?, Race) =
+    each((seated, empty), (barred, empty), (empty, barred), (none, barred))
+  expect verdict("bo", was, now).contains("barred")
+}
+
 test "a guest takes one seat or gives it up, and can't change the order" {
   (ann, bo, cy) = (Player.person("ann"), Player.person("bo"), Player.person("cy"))
   full = Race { ..sample_lobby(), players: [ann, cy, bo] }
