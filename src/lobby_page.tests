@@ -2,7 +2,7 @@
 import test_tabs { css, open_tab }
 import server/scenarios { becomes_true, wait }
 import ./account { join_by_form, joined }
-import ./lobby { code_of, gathered }
+import ./lobby { code_of, gathered, names }
 import ./main { play }
 import ./racing { three_racing }
 
@@ -57,11 +57,56 @@ test "a guest leaves, another is removed, and the host calls the race off" with 
     expect leaver.address() == "/"
     wait(2s)
     host.click("Remove Bo")
+    host.click("Remove for good")
     expect becomes_true(2s, () => removed.has_text(css("h1"), "You aren't in this race"))
     wait(1s)
     host.click("Call off the race")
     host.click("Call it off")
     expect host.has_text(css(".empty"), "The ice is empty.")
+  })
+}
+
+test "the host is asked before a person is removed, but not a penguin" with test_tabs {
+  play(() => {
+    (ann, bo) = (joined("Ann"), joined("Bo"))
+    id = gathered(ann, [bo])
+    ann.send(Server.lobby.add_penguin(id))
+    host = ann.open_tab("/races/{id}")
+    host.click("Remove Waddles")
+    expect host.texts(css(".lineup strong")) == ["Bo", "Ann"]
+
+    wait(1s)
+    host.click("Remove Bo")
+    expect host.is_visible("Remove Bo?")
+    host.click("Cancel")
+    expect names(bo, id) == ["Bo", "Ann"]
+
+    wait(1s)
+    host.click("Remove Bo")
+    host.click("Remove for good")
+    expect host.texts(css(".lineup strong")) == ["Ann"]
+
+    (code, refusal) = (code_of(ann, id), "The host has removed you from this race.")
+    guest = bo.open_tab("/join/{code}")
+    expect guest.is_visible(refusal) and not guest.is_visible("Lace up and join")
+    guest.visit("/")
+    guest.type("Race code", code)
+    guest.click("Join the race")
+    expect guest.is_visible(refusal)
+  })
+}
+
+test "the guest who was asked about is the one to go, though the seats have moved" with test_tabs {
+  play(() => {
+    (ann, bo, cy, di) = (joined("Ann"), joined("Bo"), joined("Cy"), joined("Di"))
+    id = gathered(ann, [bo, cy, di])
+    host = ann.open_tab("/races/{id}")
+    (asked, left) = each(("Cy", "Di"), ("Di", "Cy"))
+    host.click("Remove {asked}")
+    bo.send(Server.lobby.leave(id))
+    wait(2s)
+    host.click("Remove for good")
+    expect names(ann, id) == [left, "Ann"]
   })
 }
 

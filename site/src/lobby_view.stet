@@ -7,7 +7,7 @@ import widgets/toasts
 import ../../share/course { max_skaters }
 import ../../share/pace { Pace }
 import ../../src/lobby
-import ../../src/races { RaceView }
+import ../../src/races { RaceView, Racer }
 import ./chat_panel { ChatPanel }
 import ./course_editor { CourseEditor }
 import ./pieces { Portrait }
@@ -59,10 +59,22 @@ view Invitation(code: Text) {
 }
 
 view Lineup(race: RaceView, is_host: Bool) {
+  fn remove(take racer: Racer) {
+    if racer.player is :penguin(_) or await dialog.confirm(
+      "Remove {racer.name}?",
+      detail: "They won't be able to join this race again.",
+      accept: "Remove for good",
+      is_destructive: true,
+    ) {
+      await Server.lobby.remove_player(race.id, racer.player)
+    }
+  }
+
   <section class="card panel">
     <h2>"Skating order " <small class="muted">"{race.racers.size} of {max_skaters}"</small></h2>
     <ol class="lineup" tabindex="-1">
-      for racer in race.racers {
+      // A question goes when its row does, and the seats may move while the host decides.
+      for racer in race.racers key racer.player {
         <li>
           <Portrait racer={racer}/>
           <strong>{racer.name}</strong>
@@ -72,7 +84,7 @@ view Lineup(race: RaceView, is_host: Bool) {
             <button
               class="ghost icon small"
               aria-label="Remove {racer.name}"
-              on.click={await Server.lobby.remove_player(race.id, racer.player)}
+              on.click={await remove(racer)}
             >
               <Icon name={icons.x}/>
             </button>
