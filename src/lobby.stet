@@ -8,6 +8,7 @@ import ./account
 import ./codes
 import ./penguins
 import ./race { Player, Race, Title }
+import ./starts { Start }
 import ./state { State }
 
 // This keeps one person's home screen, and the work of drawing it, to a sensible size.
@@ -158,6 +159,8 @@ export mutation set_pace(user: User, edit db: State, id: Text, pace: Pace) {
 export mutation start(user: User, edit db: State, edit tx: Tx, id: Text) {
   var race = access.as_host(db, user, id)
   race.start(tx.now)
+  earlier = db.starts.get(user.id) else []
+  db.starts.put(user.id, starts.with_another(earlier, Start { race_id: id, at: tx.now }))
   db.races.put(id, race)
 }
 

@@ -4,6 +4,7 @@ import ../share/game { Game }
 import ../share/pace { Pace }
 import ../share/referee
 import ./race { Player, Race }
+import ./starts { Start }
 
 // Whether `rule` holds for a change to a race that's under way.
 pub fn on_ice(before: Race?, after: Race?, rule: fn(Game, Game) -> Bool) -> Bool {
@@ -78,6 +79,16 @@ pub fn starts_level(before: Race?, after: Race?) -> Bool {
     :started(_) => true
     none => false
   }
+}
+
+// Returns the race's host, if this is the change that starts it.
+pub fn starter(before: Race?, after: Race?) -> Text? {
+  if before?.stage is not :started(_) and after?.stage is :started(_) { before?.host_id } else { none }
+}
+
+// This is of one account's starts. Its numbers are from NOTES.md, and not from starts.stet.
+pub fn starts_are_limited(before: [Start], after: [Start], time: Moment) -> Bool {
+  after.size <= 100 and before.all(start => time >= start.at + 24h or after.has(start))
 }
 
 pub fn keeps_lineup(before: Race?, after: Race?) -> Bool {

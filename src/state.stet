@@ -9,6 +9,7 @@ import ../share/referee
 import ./race { Race }
 import ./race_rules
 import ./roles { Role }
+import ./starts { Start }
 import ./timekeeper
 
 // A form shows the message that follows each `where`.
@@ -38,6 +39,9 @@ pub type State {
 
   // By the race's id and then their own. Each one's owner is its race.
   pub messages: store.Table<(Text, Text), Private<Message>> = store.Table(),
+
+  // By the host's user id. Those that no longer count stay until their next start.
+  pub starts: store.Table<Text, List<Start>> = store.Table(),
 }
 
 pub State is store.Tables
@@ -90,7 +94,7 @@ pub State is saved_state.Stored {
   // This runs after every change, whichever mutation, job or sign-up made it. If a rule is broken,
   // nothing is saved.
   fn rules(before: State, after: State, edit tx: saved_state.Tx) {
-    State { names, races, messages } = after
+    State { names, races, messages, starts } = after
 
     only_own_name = names.all_changes(before.names, (member_id, _, _) => member_id == tx.user_id)
     tx.guard_rule(
@@ -289,6 +293,34 @@ pub State is saved_state.Stored {
     )
     kept_bars = tx.keeps_rule("just those whom the host removes are barred, for good", bars_hold)
     proved require kept_bars
+
+    // ## The limit on starts
+    all_counted = races.all_changes(before.races, (id, was, now) => {
+      host_id = race_rules.starter(was, now) else return true
+      starts.get(host_id)?.has(Start { race_id: id, at: tx.now }) == true
+    })
+
+    kept_counted = tx.keeps_rule("each start is counted against its host", all_counted)
+    proved require kept_counted
+
+    all_real = starts.all_changes(before.starts, (host_id, was, now) => {
+      (now else []).all(start => {
+        was?.has(start) == true
+          or (start.at == tx.now
+            and race_rules.starter(before.races.get(start.race_id), races.get(start.race_id))
+              == host_id)
+      })
+    })
+
+    kept_real = tx.keeps_rule("nobody is charged for a start that they didn't make", all_real)
+    proved require kept_real
+
+    limit_holds = starts.all_changes(
+      before.starts,
+      (_, was, now) => race_rules.starts_are_limited(was else [], now else [], tx.now),
+    )
+    kept_limit = tx.keeps_rule("a start counts for 24 hours, toward at most 100", limit_holds)
+    proved require kept_limit
   }
 
   // The rules show that a game starts out like this, and stays so. A start of the server tests this

@@ -14,11 +14,16 @@ fn broken_by(user_id: Str, before: State, after: State, role: Int = 0) -> Text {
   if tx.broken_rule is some(rule) { "{rule.text()}" } else { "" }
 }
 
+// If the change starts the race, that's counted as it should be.
 fn verdict(user_id: Str, was: Race?, now: Race?) -> Text {
   var before = State {}
   if was is some(race) { before.races.put("1", race) }
   var after = copy before
   if now is some(race) { after.races.put("1", race) } else { after.races.remove("1") }
+  if was?.stage is :lobby(_) and now?.stage is :started(_) {
+    after.starts.put("bo", [Start { race_id: "1", at: Moment.epoch() }])
+  }
+
   broken_by(user_id, before, after)
 }
 
@@ -159,6 +164,43 @@ test "a race doesn't start with a flag off the ice, on a starting square or on a
 test "a race doesn't start unless most of its flags are away from the bank" {
   expect verdict_on_start(duck_pond("C4 D4 D1"), _ => {}) == ""
   expect verdict_on_start(duck_pond("C4 D4 D1 A4"), _ => {}).contains("fit course")
+}
+
+test "each start is counted against its host, and nothing else is counted" {
+  start = Start { race_id: "1", at: Moment.epoch() }
+  var before = State {}
+  before.races.put("1", sample_lobby())
+  var after = copy before, unstarted = copy before
+  unstarted.starts.put("bo", [start])
+  expect broken_by("bo", before, unstarted).contains("didn't make")
+
+  after.races.put("1", started(Game(duck_pond("C4 D4 D2"), 2)))
+  expect broken_by("bo", before, after).contains("each start is counted")
+  after.starts.put("bo", [Start { ..start, at: start.at - 1ms }])
+  expect broken_by("bo", before, after).contains("each start is counted")
+  after.starts.put("bo", [start])
+  expect broken_by("bo", before, after) == ""
+  after.starts.put("ann", [start])
+  expect broken_by("bo", before, after).contains("didn't make")
+}
+
+test "a start counts for 24 hours, toward at most 100" {
+  (count, age, is_dropped, is_allowed) = each(
+    (99, 1h, false, true),
+    (100, 1h, false, false),
+    (100, 24h, true, true),
+    (100, 24h - 1ms, true, false),
+  )
+  earlier = List.filled_by(count, i => Start { race_id: "old {i}", at: Moment.epoch() - age })
+  var before = State {}
+  before.races.put("1", sample_lobby())
+  before.starts.put("bo", earlier)
+  var after = copy before
+  after.races.put("1", started(Game(duck_pond("C4 D4 D2"), 2)))
+  kept = earlier[(if is_dropped { 1 } else { 0 })..]
+  after.starts.put("bo", kept + [Start { race_id: "1", at: Moment.epoch() }])
+  broken = broken_by("bo", before, after)
+  expect if is_allowed { broken == "" } else { broken.contains("at most 100") }
 }
 
 test "a started race keeps its name, code, host and pace" {
