@@ -3,6 +3,7 @@ import calls
 import server/backend { After, Tx, User }
 import ../share/course { Course, max_skaters, no_room_message }
 import ../share/pace { Pace }
+import ../share/referee
 import ./access
 import ./account
 import ./codes
@@ -157,6 +158,16 @@ export mutation set_pace(user: User, edit db: State, id: Text, pace: Pace) {
 }
 
 export mutation start(user: User, edit db: State, edit tx: Tx, id: Text) {
+  // Nothing but 100 starts of their own in the last 24 hours stops the host of a race that's ready.
+  claim if (old db).races.row(id) is some(ready)
+      and ready.host_id == user.id
+      and ready.players.has(:person(user.id))
+      and ready.players.size >= 2
+      and ready.stage is :lobby(course)
+      and referee.is_fit_course(course) {
+    succeeds == (((old db).starts.row(user.id) else []).count(it => tx.now < it.at + 24h) < 100)
+  }
+
   var race = access.as_host(db, user, id)
   race.start(tx.now)
   earlier = db.starts.get(user.id) else []

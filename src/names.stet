@@ -27,6 +27,17 @@ pub fn told_apart(own: [Text], host_seat: Int) -> List<Text> {
 
   var shown = List<Text>()
   for seat, name in own {
+    invariant shown.size == seat and all_differ(shown)
+    invariant every i in 0..seat {
+      if i == host_seat { shown[i] == own[i] } else { not is_same(shown[i], own[host_seat]) }
+    }
+
+    invariant every i in 0..seat {
+      shown[i] == own[i]
+        or is_same(own[i], own[host_seat])
+        or any earlier in 0..i { is_same(own[i], shown[earlier]) }
+    }
+
     shown.push(if seat == host_seat { name } else { first_free(name, own[host_seat], shown) })
   }
 
@@ -34,6 +45,9 @@ pub fn told_apart(own: [Text], host_seat: Int) -> List<Text> {
 }
 
 fn first_free(name: Str, host: Str, earlier: [Text]) -> Text {
+  claim not is_same(result, host) and every other in earlier { not is_same(result, other) }
+  claim result == name or is_same(name, host) or any other in earlier { is_same(name, other) }
+
   var candidate = Text(name), number = 1
   while is_same(candidate, host) or earlier.any(other => is_same(candidate, other)) {
     number += 1

@@ -76,12 +76,8 @@ pub fn outsider_is_refused(
 }
 
 // Someone whom the host has removed is such an outsider, and the race's code doesn't let them in.
-pub fn removed_guest_is_refused(
-  edit db: State,
-  user: User,
-  id: Text,
-  code: Text,
-) -> ProofOnly<Bool> fails nothing {
+pub fn removed_guest_is_refused(edit db: State, user: User, id: Text, code: Text) -> ProofOnly<Bool>
+    fails nothing {
   claim result
 
   race = db.races.get(id) else return proof_only(true)

@@ -84,7 +84,9 @@ pub fn Race.expel(edit self, player: Player) {
 }
 
 pub fn Race.check_not_removed(self, user_id: Str) {
-  if @removed_ids.has(user_id) { fail calls.invalid("The host has removed you from this race.") }
+  if @removed_ids.has(user_id) {
+    fail calls.invalid("The host has removed you from this race.")
+  }
 }
 
 pub fn Race.check_has_room(self) {

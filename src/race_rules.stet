@@ -83,7 +83,11 @@ pub fn starts_level(before: Race?, after: Race?) -> Bool {
 
 // Returns the race's host, if this is the change that starts it.
 pub fn starter(before: Race?, after: Race?) -> Text? {
-  if before?.stage is not :started(_) and after?.stage is :started(_) { before?.host_id } else { none }
+  if before?.stage is not :started(_) and after?.stage is :started(_) {
+    before?.host_id
+  } else {
+    none
+  }
 }
 
 // This is of one account's starts. Its numbers are from NOTES.md, and not from starts.stet.

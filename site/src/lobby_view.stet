@@ -60,12 +60,13 @@ view Invitation(code: Text) {
 
 view Lineup(race: RaceView, is_host: Bool) {
   fn remove(take racer: Racer) {
-    if racer.player is :penguin(_) or await dialog.confirm(
-      "Remove {racer.name}?",
-      detail: "They won't be able to join this race again.",
-      accept: "Remove for good",
-      is_destructive: true,
-    ) {
+    if racer.player is :penguin(_)
+        or await dialog.confirm(
+          "Remove {racer.name}?",
+          detail: "They won't be able to join this race again.",
+          accept: "Remove for good",
+          is_destructive: true,
+        ) {
       await Server.lobby.remove_player(race.id, racer.player)
     }
   }
