@@ -4,7 +4,7 @@ import unicode
 // A browser shows a run of spaces as one, so those can't tell two names apart either.
 fn key_of(name: Str) -> Text { unicode.name_key(name.words().list().join(" ")) }
 
-pub fn is_same(a: Str, b: Str) -> Bool { key_of(a) == key_of(b) }
+spec fn is_same(a: Str, b: Str) -> Bool { key_of(a) == key_of(b) }
 
 pub spec fn all_differ(names: [Text]) -> Bool {
   every i in 0..names.size {
@@ -25,9 +25,10 @@ pub fn told_apart(own: [Text], host_seat: Int) -> List<Text> {
       or any earlier in 0..seat { is_same(own[seat], result[earlier]) }
   }
 
-  var shown = List<Text>()
+  var shown = List<Text>(), taken: List<Text> = [key_of(own[host_seat])]
   for seat, name in own {
     invariant shown.size == seat and all_differ(shown)
+    invariant taken == [key_of(own[host_seat])] + shown.map(it => key_of(it))
     invariant every i in 0..seat {
       if i == host_seat { shown[i] == own[i] } else { not is_same(shown[i], own[host_seat]) }
     }
@@ -38,18 +39,20 @@ pub fn told_apart(own: [Text], host_seat: Int) -> List<Text> {
         or any earlier in 0..i { is_same(own[i], shown[earlier]) }
     }
 
-    shown.push(if seat == host_seat { name } else { first_free(name, own[host_seat], shown) })
+    given = if seat == host_seat { name } else { first_free(name, taken) }
+    taken.push(key_of(given))
+    shown.push(given)
   }
 
   shown
 }
 
-fn first_free(name: Str, host: Str, earlier: [Text]) -> Text {
-  claim not is_same(result, host) and every other in earlier { not is_same(result, other) }
-  claim result == name or is_same(name, host) or any other in earlier { is_same(name, other) }
+fn first_free(name: Str, taken_keys: [Text]) -> Text {
+  claim not taken_keys.has(key_of(result))
+  claim result == name or taken_keys.has(key_of(name))
 
   var candidate = Text(name), number = 1
-  while is_same(candidate, host) or earlier.any(other => is_same(candidate, other)) {
+  while taken_keys.has(key_of(candidate)) {
     number += 1
     candidate = "{unicode.trim(name)} ({number})"
   }
@@ -63,15 +66,18 @@ pub fn tags(shown: [Text]) -> List<Text> {
   claim if all_differ(shown) { all_differ(result) }
 
   short = shown.map(name => shortened(name))
+  (short_keys, whole_keys) = (short.map(tag => key_of(tag)), shown.map(name => key_of(name)))
   List.filled_by(shown.size, seat => {
-    if could_be_another(seat, short, shown) { shown[seat] } else { short[seat] }
+    if could_be_another(seat, short_keys, whole_keys) { shown[seat] } else { short[seat] }
   })
 }
 
-fn could_be_another(seat: Int, short: [Text], shown: [Text]) -> Bool {
-  for other in 0..shown.size {
+fn could_be_another(seat: Int, short_keys: [Text], whole_keys: [Text]) -> Bool {
+  for other in 0..whole_keys.size {
     if other == seat { continue }
-    if is_same(short[seat], short[other]) or is_same(short[seat], shown[other]) { return true }
+    if short_keys[seat] == short_keys[other] or short_keys[seat] == whole_keys[other] {
+      return true
+    }
   }
 
   false

@@ -52,10 +52,10 @@ pub fn people_seat_themselves(before: Race?, after: Race?, user_id: Str) -> Bool
 pub fn bars_just_the_removed(before: Race?, after: Race?, user_id: Str) -> Bool {
   now = after else return true
   was = before else return now.removed_ids.is_empty()
-  was.removed_ids.all(id => now.removed_ids.has(id))
-    and now.removed_ids.all(id => {
-      was.removed_ids.has(id) or (was.players.has(:person(id)) and id != user_id)
-    })
+  earlier = was.removed_ids.size
+  now.removed_ids.size >= earlier
+    and now.removed_ids[..earlier] == was.removed_ids
+    and now.removed_ids[earlier..].all(id => was.players.has(:person(id)) and id != user_id)
     and was.players.all(player => {
       :person(id) = player else return true
       now.players.has(player) or id == user_id or now.removed_ids.has(id)
