@@ -72,3 +72,11 @@ test "a tag is short, unless it could then be taken for another skater" with tes
       == ["Bo", "Ann (2)", "Ann Wu", "Ann Lee"]
   })
 }
+
+test "only a long tag is squeezed" with test_tabs {
+  play(() => {
+    (host, guest) = (joined_as("Ann Lee", "lee"), joined_as("Ann Featherstonehaugh", "long"))
+    tab = host.open_tab("/races/{gathered(host, [guest])}")
+    expect tab.texts(css(".name-tag[textLength]")) == ["Ann Featherstonehaugh"]
+  })
+}

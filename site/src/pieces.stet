@@ -52,7 +52,15 @@ pub view Skaters(game: Game, racers: List<Racer>, active: Seat? = none) {
     >
       if active == racer.seat { <circle class="spotlight" r="46"/> }
       <Figure racer={racer} has_left={skater.has_left} is_frozen={skater.is_frozen}/>
-      <text class="name-tag" y="57">{racer.tag}</text>
+      // A long tag is squeezed, or its number would be cut off at the pond's edge.
+      <text
+        class="name-tag"
+        y="57"
+        textLength={if racer.tag.char_count() > 14 { 170 }}
+        lengthAdjust="spacingAndGlyphs"
+      >
+        {racer.tag}
+      </text>
     </OnSquare>
   }
 }
