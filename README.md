@@ -8,12 +8,16 @@ A sliding race on ice for two to six, in which other skaters are the only brakes
 
 Create an account, and enter the code that `stet run` prints in place of mailing it. A built server starts with no settings too, but nobody can join until it has a mail relay, or SMTP=log to print the mail. Admins give roles, and can demote or disable each other. Staff can invite members and disable them. Neither has any power over a race.
 
+An account can start at most 100 races in any 24 hours. Limiting calls a second is left to a proxy in front of the server.
+
 ## What's proved, and what's only tested
 The proofs trust Stet's store, its sign-in and the server's clock. Unless it says otherwise below, they cover calls that return. One that panics saves nothing.
 
 ### Proved of every change that the server can save
 These are also checked as each change is saved, and no code skips them.
 - Only the host sets up, starts or cancels a race, adds a penguin or removes someone else. Nobody is put in a race by someone else.
+- Someone whom the host removes is barred from that race for good, and never has a seat in it again. Nobody else is barred, and a new race bars nobody.
+- No account starts more than 100 races in 24 hours. Each start is saved against its host, in the change that makes it, and kept until it's 24 hours old. Nobody is charged for anything else.
 - Once a race has started, its name, code, players, flags, host and pace are fixed, and only its players and the server's own jobs change the rest.
 - Everyone starts on their own starting square, with 10 coins and no flags. There are 3 to 20 flags, each on its own square of ice where nobody starts, and most are away from the bank.
 - A skater moves only in their turn, in a straight line, to the last free square. Nobody shares a square or leaves the ice.
@@ -25,7 +29,7 @@ These are also checked as each change is saved, and no code skips them.
 - No player can slide, leave, name a price or agree to a deal for another.
 - Turns go round in order, and nobody else can end a person's turn before its deadline. That's set to the pace's full time, or 2 seconds if they're frozen, when their turn begins or they make a deal in it. Nothing else moves it.
 - Nothing on the ice changes once someone has three flags, 30 rounds have passed, or only one skater is left.
-- Only a race's players write in its chat, each from their own account, though two accounts can have the same name. No message is rewritten, or removed by an outsider, and calling a race off deletes them all. That a message only goes to make way for 100 newer ones is checked on every change, and not proved.
+- Only a race's players write in its chat, each from their own account. No message is rewritten, or removed by an outsider, and calling a race off deletes them all. That a message only goes to make way for 100 newer ones is checked on every change, and not proved.
 
 No proof covers what another release has saved. When the server starts on such games, it checks their open offers, their total of coins, and that the turn isn't a snowman's. It won't start if one is wrong.
 
@@ -36,7 +40,13 @@ No proof covers what another release has saved. When the server starts on such g
 - A race is over just when someone has three flags, 30 rounds have passed, or only one skater is left.
 - The first to three flags is the only winner. Otherwise places go by still being in the race, then flags, then coins, and skaters who are level share one.
 
-Joining with a code seats someone in the race that has that code, and changes no other race. That the lobby and the chat accept a valid request is only tested.
+Joining with a code seats someone in the race that has that code, and changes no other race. The host of a race that's ready can start it just when fewer than 100 of their starts are under 24 hours old. That the rest of the lobby and the chat accept a valid request is only tested.
+
+### Proved of names
+- In each race that the server sends to the page, no two skaters have the same name, or the same tag for the pond.
+- The numbering leaves the host's name alone, and changes another only if the host or an earlier skater is shown under it.
+
+Which names count as the same, which number is given, that the numbering is given the right names and host, and the names and marks in the chat are only tested. Names that merely look alike, such as one with a Cyrillic А or an invisible character, count as different.
 
 ### Proved of previews and routes
 - On a skater's turn there's a preview for just the slides that they may make, and a slide that's made in that position ends where its preview did.
@@ -50,6 +60,7 @@ That the search misses no route, that the shortest is picked, that no hint is le
 ### Proved of what an outsider sees
 An outsider is anyone who isn't in the race, even an admin.
 - Each of today's calls that takes a race's id gives an outsider one fixed refusal, whether or not the race exists.
+- Someone whom the host has removed is an outsider, and no code joins them to that race.
 - Nothing that happens in someone else's race changes what a player is sent of their own race or its play-by-play, apart from whether its rematch exists.
 - Each race on someone's home screen is one that they're in, and reading a chat opens only that race's messages.
 - Looking up a code shows only the race's name, its host, how full it is, and whether you've joined or why you can't.
@@ -57,7 +68,7 @@ An outsider is anyone who isn't in the race, even an admin.
 The proof has a list of those calls, in src/privacy.stet, so it doesn't cover one that's added later. The access tests find new calls by themselves, and also look for leaks through a count or a list's order. `stet test` names the few cases that they can't try. Nothing checks how long a reply takes.
 
 ### Only tested
-That's all the rest, including accounts, keeping visitors out, the order of seats, the limit of 20 races, the penguins' choices, rematches, the play-by-play, lost replies and restarts, and all that the page shows. That only staff can set someone else's name is checked on every change, and not proved.
+That's all the rest, including accounts, keeping visitors out, the order of seats, the limit of 20 races, the penguins' choices, rematches, the play-by-play, the wording and order of refusals to join or start, lost replies and restarts, and all that the page shows. That only staff can set someone else's name is checked on every change, and not proved.
 
 ## Finding your way
 - share/ is the game, which the server and the page both use. Start with pond.stet, then game.stet, which makes the moves, and referee.stet, which judges them with its parts in referee/.
@@ -75,3 +86,5 @@ For a hosting service, run `stet release --verify --target x86_64-linux-gnu` and
 - DATA is the folder that it saves in, which has to be on a disk that lasts. After the first start, set DATA_THERE=1, so that it won't start empty if that disk is missing. Back it up with `out/backup --from FOLDER --to NEW_FOLDER`, and never with cp.
 - ADMIN_EMAIL and ADMIN_PASSWORD add an admin. Use an address that's yours, since its mail can reset the password. If no admin can sign in, a new address adds another.
 - SMTP is the mail relay's HOST:PORT, and SMTP_LOGIN is user:password@HOST if it needs a login. MAIL_FROM is the sender's address, and SITE_URL is where a mail's links lead.
+
+An earlier release won't start on data in which this one has counted a start or barred a guest, so take a backup before you upgrade.
