@@ -8,13 +8,13 @@ None.
 ### Who may see and do what
 - A visitor can only read how to play, sign in or create an account.
 - Anyone who is signed in can host a race. With its code, they can see its name, its host and how full it is, and join it before it starts, unless its host has removed them.
-- Only a race's players can see its pond, its deals and its chat. That goes for staff and admins too, who only look after accounts.
-- Only the host sets the flags, starts or cancels the race, and removes other players. None of that can change once it has started, and nor can its name, code, host or pace.
+- Only a race's players can see its pond, its deals, its chat and a cup's heats and table. That goes for staff and admins too, who only look after accounts.
+- Only the host sets the flags, chooses a single race or a cup, starts or cancels it, and removes other players. None of that can change once it has started, and nor can its name, code, host or pace.
 - Nobody is put in a race by someone else, and no outsider changes a race that has started.
-- Nobody slides, bargains, leaves or chats for someone else's account.
+- Nobody slides, bargains, leaves, chats or presses "Ready" for someone else's account.
 - No two skaters in a race are shown under the same name.
 - Someone whom the host has removed never gets back into that race, or sees its pond or chat again.
-- No account starts more than 100 races in 24 hours, even across a restart.
+- No account starts more than 100 races in 24 hours, even across a restart. A cup counts one for each heat.
 
 ### Sliding
 - A skater moves only on their own turn, and only once. They can stand still without being paid, which uses the turn.
@@ -34,6 +34,13 @@ None.
 - Every open offer is one that its payer can afford, to an unfrozen rival who is still racing.
 - Coins are never made or lost, and nobody owes any.
 
+### Cups
+- Each heat is played by the rules above, from round 1, with no flags, offers or freezes. A cup keeps its skaters, course and pace throughout.
+- A cup's coins always add up to 10 for each skater, and a purse changes only by a deal that its owner agreed to.
+- Each finished heat is scored exactly once, and its points never change, even across a restart.
+- No heat begins until everyone still in is ready or the break's time is up.
+- A move or an answer from an earlier heat's screen is refused, and a "Ready" counts only for the break in which it was pressed.
+
 ### Routes
 - The route that's drawn goes to the flag of the hint that was pressed, and uses that hint's rival as a brake.
 - Any route that the app shows can be skated before the race ends, if everyone else stays put. A turn for which its skater is frozen doesn't count.
@@ -50,11 +57,13 @@ None.
 - Someone who was removed is told "The host has removed you from this race." if they look up its code or try to join, ahead of any other refusal. The bar doesn't cover that race's rematch, or the host's other races.
 - A start counts toward the host's 100 until it's 24 hours old, even if it's a rematch or they've left or finished the race. A start that's refused doesn't count, and nor does one from before there was a limit.
 - A start beyond the limit is refused with "You've started 100 races in the last 24 hours. Try again later.", unless the race couldn't start anyway. The race stays as it was, and its host can still join and play others.
+- A cup's heats all count when it starts, with no refund. One that doesn't fit is refused with "That cup would take you past 100 races in 24 hours.", even if no single race would fit either.
 - Penguins play on when the last person leaves, and finished races are kept.
-- Nobody can be in more than 20 unfinished races. One that they've left doesn't count, and is off their home screen until it's over.
+- Nobody can be in more than 20 unfinished races. A cup is one of them, breaks included. One that they've left doesn't count, and is off their home screen until it's over.
 - A diagonal slide can pass between two skaters who touch at a corner.
 - Pressing a hint draws its route, in its number of slides, and that hint alone shows as pressed. Pressing it again clears the pond, and pressing another switches to that one.
 - As skaters move, the drawing follows the shortest route that's left to that flag with that rival as a brake, down to its last slide. Where there's none, nothing is drawn. It can be shorter than the hint then says, since a hint only counts routes for which the rival has to stay.
+- A hint says "needs two deals" if its route needs that hint's rival to brake the third slide, even if they're already frozen.
 - A route that there's no time to finish is treated as no route: in the hints, the drawing and what a rival is told about an offer, and when a penguin offers, sets its price or picks a slide. So is one that goes on after its skater's third flag, since the race ends there.
 - A rival who is offered coins is told the payer's quickest win with them as a brake, counting every flag on the way. If there's none within three slides, they're told the nearest flag. No price buys a penguin's help to win within two.
 - The rival can answer an offer once with a higher price, which the payer can then accept or decline.
@@ -65,7 +74,19 @@ None.
 - Someone who leaves a started race stays on the ice as a snowman, and can't come back or win. If only one skater is left, they win.
 - Everyone in a race sees every offer. The play-by-play has the latest 60 events.
 - Skaters who are level on flags and coins share a place, even the first.
-- Whoever first asks for a rematch hosts it, on the same course. Someone who misses it is told that it has started, and can host a new race from the home screen.
+- Whoever first asks for a rematch hosts it, on the same course. A cup has none until it's over, and then it's a new cup of the same length, which its host can change in the lobby. Someone who misses it is told that it has started, and can host a new race from the home screen.
 - The home screen lists the 20 of someone's races that ended last, latest first.
 - The host can fill seats with penguins, which the server plays by the same rules. A penguin waits a quarter of a turn's time for an answer to its offer, whatever the others do meanwhile, and then slides.
 - A race's chat keeps its latest 100 messages. Someone who joins can read the earlier ones, and calling the race off deletes them.
+
+### Cups
+- In the lobby the host chooses a single race, which is the default, or a cup of 2 to 6 heats. Guests see the choice. A cup has one code and one chat.
+- Everyone starts heat 1 with 10 coins, and each later heat with what they ended the last one with, even none. A freeze that a heat's end cuts short isn't refunded.
+- After each heat, whoever was first in the skating order goes last, and starting squares follow the new order. Names, namesakes' numbers and colors stay as in heat 1.
+- When a heat ends, each skater who is still in scores a point for every rival placed below them in it, snowmen included. That goes for a heat that ends because everyone else has left, too.
+- Places in a cup go by still being in, then points, then coins. Skaters who are level share a place. During a heat, the table goes by the coins that they have now.
+- In a break the pond stays as it ended, with the heat's winner, a "Ready" button, who is ready, and a countdown of one turn's time. A "Ready" can't be taken back. Penguins are always ready, so a cup with only penguins left goes straight on.
+- Leaving, in a heat or a break, is leaving the cup, so it's taken even from an earlier heat's screen. The leaver keeps their points and coins, and is a snowman in each later heat, moving round the order like anyone else. Leaving in a break changes neither the pond nor that heat's winner.
+- If only one skater is left, the cup ends at once, and they win.
+- From its start, a cup's page has its heat, as in "Heat 2 of 3", and a table of places, points for each heat, totals and coins. In a break, that's the heat that has just ended. The play-by-play marks each heat's beginning, and the end names the cup's winners.
+- The home screen lists a cup once, with its heat. Once it's over it's one result, with the cup's winners, your place, your flags over all heats, and your final coins.
