@@ -81,6 +81,9 @@ fn Route.needs_to_stay(self, rival: Seat) -> Bool {
   @slides[1..].any(slide => slide.brake == rival)
 }
 
+// A deal buys one turn, which only keeps a rival in place for the second slide.
+pub fn Route.needs_two_deals(self, rival: Seat) -> Bool { @slides.get(2)?.brake == rival }
+
 // Whether a skater could make these slides one after another, if everyone else stayed put.
 spec fn is_path(game: Game, seat: Seat, slides: [Slide]) -> Bool {
   every i, slide in slides {

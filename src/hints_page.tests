@@ -19,6 +19,10 @@ fn row(rival: Rival) -> Text { ".rivals li:nth-child({Int(rival) + 1})" }
 
 fn hints(tab: BrowserTab) -> List<Text> { tab.texts(css(".route-choices")) }
 
+fn hints_for(tab: BrowserTab, rival: Rival) -> List<Text> {
+  tab.texts(css("{row(rival)} .route-choice"))
+}
+
 fn press(tab: BrowserTab, rival: Rival, hint: Str) {
   tab.click(css("{row(rival)} .route-choice", text: hint))
 }
@@ -59,9 +63,23 @@ fn take_turns(entrants: (Entrant, Entrant, Entrant), moves: [Move]) {
 fn with_cys_hint_pressed(entrants: (Entrant, Entrant, Entrant)) -> BrowserTab {
   take_turns(entrants, [:stand, :stand, :slide(:south_west)])
   tab = watching(entrants.0)
-  expect hints(tab) == ["D6 in 2 slides", "D6 in 3 slides"]
-  press(tab, :cy, "D6 in 3 slides")
+  expect hints(tab) == ["D6 in 2 slides", "D6 in 3 slides, needs two deals"]
+  press(tab, :cy, "D6 in 3 slides, needs two deals")
   tab
+}
+
+test "a hint says that it needs two deals just when its rival brakes the third slide"
+    with test_tabs {
+  play(() => {
+    entrants = three_racing("A3 D4 D6 D7 F4")
+    tab = watching(entrants.0)
+    expect hints_for(tab, :bo) == ["D6 in 2 slides", "D7 in 2 slides", "F4 in 3 slides"]
+    expect hints_for(tab, :cy) == ["F4 in 2 slides", "D7 in 3 slides"]
+    take_turns(entrants, [:slide(:east), :stand, :stand])
+    expect hints_for(tab, :bo)
+      == ["D6 in 3 slides, needs two deals", "D7 in 3 slides, needs two deals"]
+    expect hints_for(tab, :cy) == ["F4 in 3 slides, needs two deals"]
+  })
 }
 
 test "a hint draws its own route, until it or another is pressed" with test_tabs {
@@ -93,7 +111,7 @@ test "nothing is drawn once the hint's rival is no brake, though another is" wit
     entrants = three_racing()
     tab = with_cys_hint_pressed(entrants)
     take_turns(entrants, [:slide(:east), :stand, :slide(:north)])
-    expect hints(tab)[0] == "D6 in 3 slides"
+    expect hints(tab)[0] == "D6 in 3 slides, needs two deals"
     expect drawing(tab) == "" and pressed(tab).is_empty()
   })
 }
@@ -117,7 +135,8 @@ test "of two hints that share a route, only one is pressed" with test_tabs {
     take_turns(entrants, [:slide(:east), :slide(:north), :slide(:west)])
     tab = watching(entrants.0)
     for rival in Rival.all {
-      press(tab, rival, "D2 in 3 slides")
+      // Cy brakes the second slide, and Bo the third.
+      press(tab, rival, "D2 in 3 slides{if rival is :bo { ", needs two deals" } else { "" }}")
       expect drawing(tab) == "E1-C1 C1-B2 B2-D2" and pressed(tab) == [rival]
     }
   })
@@ -131,7 +150,7 @@ test "a hint's own route gives way to a shorter one only when someone moves" wit
     tab = watching(entrants.0)
 
     // Cy is also the first brake of A3-B2 B2-D2, but wouldn't have to stay for that.
-    press(tab, :cy, "D2 in 3 slides")
+    press(tab, :cy, "D2 in 3 slides, needs two deals")
     expect drawing(tab) == "A3-G3 G3-G5 G5-D2"
     take_turns(entrants, [:stand, :stand, :stand])
     expect drawing(tab) == "A3-G3 G3-G5 G5-D2"
@@ -189,6 +208,12 @@ fn slide_ann(edit game: Game, direction: Direction, rival: Rival) -> Bool {
   rival.square(game) == Square { x: end.x + direction.dx, y: end.y + direction.dy }
 }
 
+fn is_stopped_at(line: Line, brake: Square) -> Bool {
+  Line { start, end } = line
+  brake.x == end.x + Int(end.x - start.x).clamp(-1, 1)
+    and brake.y == end.y + Int(end.y - start.y).clamp(-1, 1)
+}
+
 // Whether these are slides that take Ann to `flag`, with `rival` as a brake.
 fn is_route(start: Game, drawn: [Line], flag: Square, rival: Rival) -> Bool {
   var game = copy start, is_braked = false
@@ -240,9 +265,7 @@ test "wherever the skaters go, the drawing keeps to the hint that was pressed" (
         expect drawn.is_empty() or is_route(game, drawn, flag, rival)
       }
 
-      var on_offer = Rival.all.flat_map(rival => {
-        tab.texts(css("{row(rival)} .route-choice")).map(label => (label, rival))
-      })
+      var on_offer = Rival.all.flat_map(rival => hints_for(tab, rival).map(label => (label, rival)))
 
       rng.shuffle(edit on_offer)
       for (label, rival) in on_offer {
@@ -252,7 +275,9 @@ test "wherever the skaters go, the drawing keeps to the hint that was pressed" (
           expect drawn.is_empty() and pressed(tab).is_empty()
           followed = none
         } else {
-          expect label == "{flag.name()} in {drawn.size} slides"
+          is_third_brake = drawn.get(2) is some(line) and is_stopped_at(line, rival.square(game))
+          warning = if is_third_brake { ", needs two deals" } else { "" }
+          expect label == "{flag.name()} in {drawn.size} slides{warning}"
             and is_route(game, drawn, flag, rival)
           expect pressed(tab) == [rival]
             and tab.texts(css(".rivals [aria-pressed=true]")) == [label]

@@ -79,6 +79,7 @@ view RivalRow(race: RaceView, aim: steering, rival: Racer, price: Int?) {
 
 view RouteButton(route: Route, rival: Racer, aim: steering) {
   live hint = Hint { flag: route.flag, rival: rival.seat }
+  live warning = if route.needs_two_deals(rival.seat) { ", needs two deals" } else { "" }
 
   <button
     class="route-choice"
@@ -86,6 +87,6 @@ view RouteButton(route: Route, rival: Racer, aim: steering) {
     on.click={aim.toggle_trace(@hint)}
   >
     <Icon name={icons.flag_triangle_right}/>
-    "{route.flag.name()} in {route.slides.size} slides"
+    "{route.flag.name()} in {route.slides.size} slides{@warning}"
   </button>
 }
