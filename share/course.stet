@@ -6,7 +6,7 @@ pub const flags_to_win = 3
 pub const max_flags = 20
 pub const max_skaters = 6
 
-// A skater's place in the order of turns.
+// A skater's place in the order of turns. In a cup that's heat 1's order, and they keep their seat.
 pub type Seat = Int where 0 <= it < max_skaters
 
 pub data Course { pond: Pond, flags: List<Square> = [] } where flags.size <= max_flags
@@ -19,8 +19,8 @@ pub fn Course.scattered(pond: Pond, seed: Int) -> Course {
   Course { pond, flags: spots }
 }
 
-// Skaters start in opposite pairs, where the bank bends.
-pub table start_square(pond: Pond, seat: Seat) -> Square {
+// Skaters start in opposite pairs, where the bank bends, by their position in the skating order.
+pub table start_square(pond: Pond, position: Seat) -> Square {
   _ | 0 => Square { x: 2, y: 0 }
   _ | 1 => Square { x: pond.width - 3, y: pond.height - 1 }
   _ | 2 => Square { x: pond.width - 1, y: 2 }

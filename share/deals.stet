@@ -16,7 +16,7 @@ pub fn Game.offer_refusal(self, payer: Seat, rival: Seat) -> Refusal? {
   skater = @skaters.get(rival) else return :not_a_rival
   if rival == payer or skater.has_left { return :not_a_rival }
   if skater.is_frozen { return :rival_is_frozen }
-  if @turn.round == last_round and rival < payer { return :no_turn_left }
+  if @turn.round == last_round and @has_had_turn(rival) { return :no_turn_left }
   if @offers.any(offer => offer.payer == payer and offer.paid == rival) {
     return :already_bargaining
   }

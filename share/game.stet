@@ -39,7 +39,8 @@ pub data Game {
   skaters: List<Skater>,
   offers: List<Offer> = [],
   turn: Turn = Turn {},
-} where turn.seat < skaters.size <= max_skaters
+  first: Seat = 0,  // Each round begins here, and goes round the seats.
+} where turn.seat < skaters.size <= max_skaters and first < skaters.size
 
 // An answer repeats the whole offer, so nobody agrees to terms that they haven't seen.
 pub type Move =
@@ -58,6 +59,35 @@ pub fn Game.new(course: Course, skater_count: Int) -> Game {
   skaters = List.filled_by(skater_count, seat => Skater { square: start_square(course.pond, seat) })
   Game { course, skaters }
 }
+
+// Whoever was first goes last, and everyone keeps their coins. `leavers` have gone since this
+// ended.
+pub fn Game.next_heat(self, leavers: [Seat]) -> Game {
+  claim referee.is_next_heat(self, result)
+  claim referee.coins_are_kept(self, result) and referee.are_apart_on_ice(result)
+  claim every seat, skater in result.skaters {
+    skater.has_left == (@skaters[seat].has_left or leavers.has(seat))
+  }
+
+  first = if @first + 1 < @skaters.size { @first + 1 } else { 0 }
+  var next = Game { course: @course, skaters: @skaters, turn: Turn { seat: first }, first }
+  next.skaters = List.filled_by(@skaters.size, seat => Skater {
+    square: start_square(@course.pond, next.position(seat)),
+    coins: @skaters[seat].coins,
+    has_left: @skaters[seat].has_left or leavers.has(seat),
+  })
+
+  if next.skaters[first].has_left { next.turn.seat = next.next_seat() }
+  next
+}
+
+// How many skaters, snowmen included, come before this one in each round.
+pub fn Game.position(self, seat: Seat) -> Int {
+  if seat >= @first { seat - @first } else { seat - @first + @skaters.size }
+}
+
+// Whether a skater's turn in this round is already over.
+fn Game.has_had_turn(self, seat: Seat) -> Bool { @position(seat) < @position(@turn.seat) }
 
 pub fn Game.play(edit self, seat: Seat, move: Move) {
   require seat < @skaters.size
@@ -145,7 +175,7 @@ pub fn Game.slides_left(self, seat: Seat) -> Int {
   claim if @ending() == :thaw { result == 0 }
 
   if @turn.round > last_round or @skaters[seat].has_left { return 0 }
-  turns = last_round - @turn.round + (if seat >= @turn.seat { 1 } else { 0 })
+  turns = last_round - @turn.round + (if @has_had_turn(seat) { 0 } else { 1 })
   if @skaters[seat].is_frozen and turns > 0 { turns - 1 } else { turns }
 }
 

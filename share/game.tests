@@ -59,3 +59,46 @@ test "someone who leaves loses their turns, but still works as a brake" {
   game.play(2, :leave)
   expect game.ending() == :walkover
 }
+
+test "the next heat moves the order round, and carries on only the purses" {
+  var game = game_with("A4 E4 D1")
+  game.play(0, :slide(:east))
+  game.play(1, :offer(2, 10))
+  game.play(2, :accept(game.offers[0]))
+  game.offers.push(Offer { payer: 0, paid: 1, price: 1, round: 1 })
+  next = game.next_heat([])
+  expect next.skaters == [
+    Skater { square: at("G3"), coins: 10 },
+    Skater { square: at("C1"), coins: 0 },
+    Skater { square: at("E7"), coins: 20 },
+  ]
+  expect next.offers.is_empty() and next.turn == Turn { round: 1, seat: 1 }
+}
+
+test "in any heat, everyone who is still in has 30 turns, in that heat's order" {
+  (heat, leaver) = (each(2..=6), each(0..4))
+  var game = game_with("A4 E4 D1 D7").next_heat([leaver]), order: List<Seat> = [1, 2, 3, 0]
+  for _ in 2..heat {
+    game = game.next_heat([])
+    order = order[1..] + [order[0]]
+  }
+
+  expect order.map(seat => game.skaters[seat].square) == squares("C1 E7 G3 A5")
+  order.retain(seat => seat != leaver)
+  for round in 1..=30 {
+    for seat in order {
+      expect game.turn == Turn { round, seat } and game.slides_left(seat) == 31 - round
+      game.play(seat, :stand)
+      expect game.slides_left(seat) == 30 - round
+    }
+  }
+
+  expect game.ending() == :thaw
+}
+
+test "in a later heat's last round, only those who have yet to skate can be paid" {
+  var game = game_with("A4 E4 D1").next_heat([])
+  game.turn = Turn { round: 30, seat: 2 }
+  expect game.play(2, :offer(1, 1)) fails Refusal.no_turn_left
+  game.play(2, :offer(0, 1))
+}

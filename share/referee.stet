@@ -35,7 +35,14 @@ pub fn stays_playable(before: Game, after: Game) -> Bool {
 }
 
 pub fn is_same_race(before: Game, after: Game) -> Bool {
-  after.course == before.course and after.skaters.size == before.skaters.size
+  after.course == before.course
+    and after.skaters.size == before.skaters.size
+    and after.first == before.first
+}
+
+// A round goes from the first seat upward, and then through the seats below that.
+fn skates_before(game: Game, seat: Int, other: Int) -> Bool {
+  if (seat < game.first) == (other < game.first) { seat < other } else { other < game.first }
 }
 
 // The turn passes to the next skater who is still racing, and skips nobody else.
@@ -44,7 +51,7 @@ pub fn turns_go_round(before: Game, after: Game) -> Bool {
   if to == from { return true }
 
   wraps = to.seat <= from.seat
-  to.round == from.round + (if wraps { 1 } else { 0 })
+  to.round == from.round + (if skates_before(before, from.seat, to.seat) { 0 } else { 1 })
     and each_skater(before, after, (seat, _, now) => {
       is_skipped = if wraps {
         seat > from.seat or seat < to.seat

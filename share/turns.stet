@@ -39,13 +39,18 @@ fn Game.end_turn(edit self) {
   @turn = @next_turn()
 }
 
-// Snowmen are skipped.
 fn Game.next_turn(self) -> Turn {
+  seat = @next_seat()
+  is_same_round = @position(seat) > @position(@turn.seat)
+  Turn { round: if is_same_round { @turn.round } else { @turn.round + 1 }, seat }
+}
+
+// Snowmen are skipped.
+fn Game.next_seat(self) -> Seat {
   for seat in @turn.seat + 1..@skaters.size {
-    if not @skaters[seat].has_left { return Turn { round: @turn.round, seat } }
+    if not @skaters[seat].has_left { return seat }
   }
 
-  first = @skaters.find_where(skater => not skater.has_left)
+  @skaters.find_where(skater => not skater.has_left)
     else panic("a race is over before its last skater can leave")
-  Turn { round: @turn.round + 1, seat: first }
 }

@@ -149,6 +149,7 @@ test "nobody has a head start or a handicap" {
     verdict_on_start(course, game => { game.skaters[0].has_left = true }),
     verdict_on_start(course, game => { game.turn.seat = 1 }),
     verdict_on_start(course, game => { game.turn.round = 2 }),
+    verdict_on_start(course, game => { game.first = 1 }),
     verdict_on_start(course, game => game.offers.push(anns_offer)),
     verdict_on_start(course, game => game.course.flags.push(at("D6"))),
   ] {

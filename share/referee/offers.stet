@@ -12,7 +12,8 @@ pub fn offers_stay_good(before: Game, after: Game) -> Bool {
 fn is_good(game: Game, offer: Offer) -> Bool {
   payer = game.skaters.get(offer.payer) else return false
   paid = game.skaters.get(offer.paid) else return false
-  round_bought = game.turn.round + (if offer.paid < game.turn.seat { 1 } else { 0 })
+  has_had_turn = skates_before(game, offer.paid, game.turn.seat)
+  round_bought = game.turn.round + (if has_had_turn { 1 } else { 0 })
   offer.payer != offer.paid
     and offer.price <= payer.coins
     and not (payer.has_left or paid.has_left or paid.is_frozen)

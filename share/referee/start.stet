@@ -1,5 +1,5 @@
-// How a race has to begin. The numbers and squares are written out, and not taken from the code
-// that sets a race up.
+// How a race or a heat has to begin. The numbers and squares are written out, and not taken from
+// the code that sets it up.
 part of referee
 
 pub fn is_level_start(game: Game) -> Bool {
@@ -11,9 +11,29 @@ pub fn is_level_start(game: Game) -> Bool {
 
   game.skaters.size >= 2
     and game.offers.is_empty()
+    and game.first == 0
     and game.turn == Turn { round: 1, seat: 0 }
     and are_apart_on_ice(game)
     and is_playable(game)
+}
+
+// The order moves round by one, and the starting squares follow it. Only purses are carried on.
+// This doesn't say who is a snowman.
+pub fn is_next_heat(before: Game, after: Game) -> Bool {
+  (count, first) = (after.skaters.size, after.first)
+  starts = starting_squares(before.course.pond)
+  after.course == before.course
+    and first == (if before.first == count - 1 { 0 } else { before.first + 1 })
+    and after.offers.is_empty()
+    and after.turn.round == 1
+    and not after.skaters[after.turn.seat].has_left
+    and each_skater(before, after, (seat, was, now) => {
+      now.square == starts[if seat < first { count - first + seat } else { seat - first }]
+        and now.coins == was.coins
+        and now.flags.is_empty()
+        and not now.is_frozen
+        and (now.has_left or not skates_before(after, seat, after.turn.seat))
+    })
 }
 
 // Each flag has its own square of ice, where nobody starts, and most are away from the bank.
@@ -29,7 +49,7 @@ fn is_away_from_bank(pond: Pond, square: Square) -> Bool {
   Direction.all.all(way => pond.is_ice_at(square.x + way.dx, square.y + way.dy))
 }
 
-// By seat.
+// By position in the skating order.
 table starting_squares(pond: Pond) -> [Square; 6] {
   :duck_pond => [at(2, 0), at(4, 6), at(6, 2), at(0, 4), at(4, 0), at(2, 6)]
   :mill_pond => [at(2, 0), at(6, 6), at(8, 2), at(0, 4), at(6, 0), at(2, 6)]
