@@ -10,6 +10,12 @@ pub fn place_of(game: Game, seat: Seat) -> Int {
   1 + game.skaters.count(other => is_ahead(other, own))
 }
 
+// What a heat that has ended is worth in a cup.
+pub fn points_for(game: Game, seat: Seat) -> Int {
+  own = game.skaters[seat]
+  if own.has_left { 0 } else { game.skaters.count(other => is_ahead(own, other)) }
+}
+
 fn is_ahead(skater: Skater, other: Skater) -> Bool {
   // No pile of coins makes up for a flag.
   claim if not other.has_left and other.flags.size > skater.flags.size { not result }
