@@ -19,6 +19,10 @@ pub data Cup {
   leavers: List<Seat> = [],         // Those who have left in this break.
 } where earlier.size < length
 
+pub fn Cup.is_unplayed(self) -> Bool {
+  @earlier.is_empty() and @ready.is_empty() and @leavers.is_empty()
+}
+
 // Counts from 1.
 pub fn Cup.heat(self) -> Int { @earlier.size + 1 }
 

@@ -2,6 +2,7 @@
 import calls
 import server/backend { After, Tx, User }
 import ../share/course { Course, max_skaters, no_room_message }
+import ../share/cup { Cup, CupLength }
 import ../share/pace { Pace }
 import ../share/referee
 import ./access
@@ -157,21 +158,33 @@ export mutation set_pace(user: User, edit db: State, id: Text, pace: Pace) {
   db.races.put(id, Race { ..race, pace })
 }
 
+// With no length, it's a single race.
+export mutation set_cup(user: User, edit db: State, id: Text, length: CupLength?) {
+  race = access.as_host(db, user, id)
+  race.check_not_started()
+  db.races.put(id, Race { ..race, cup: length.map(it => Cup { length: it }) })
+}
+
 export mutation start(user: User, edit db: State, edit tx: Tx, id: Text) {
-  // Nothing but 100 starts of their own in the last 24 hours stops the host of a race that's ready.
+  // Nothing but going past 100 starts of their own in 24 hours stops the host of a race that's
+  // ready.
   claim if (old db).races.row(id) is some(ready)
       and ready.host_id == user.id
       and ready.players.has(:person(user.id))
       and ready.players.size >= 2
       and ready.stage is :lobby(course)
       and referee.is_fit_course(course) {
-    succeeds == (((old db).starts.row(user.id) else []).count(it => tx.now < it.at + 24h) < 100)
+    succeeds
+      == (((old db).starts.row(user.id) else []).count(it => tx.now < it.at + 24h)
+          + (ready.cup?.length else 1)
+        <= 100)
   }
 
   var race = access.as_host(db, user, id)
   race.start(tx.now)
   earlier = db.starts.get(user.id) else []
-  db.starts.put(user.id, starts.with_another(earlier, Start { race_id: id, at: tx.now }))
+  first = Start { race_id: id, at: tx.now }
+  db.starts.put(user.id, starts.with_another(earlier, first, heats: race.heat_count()))
   db.races.put(id, race)
 }
 

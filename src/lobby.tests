@@ -54,6 +54,7 @@ test "only the host runs the lobby, and outsiders can't tell that it's there" {
       Server.lobby.set_course(id, duck_pond("D4")),
       Server.lobby.remove_player(id, bo.send(Server.races.one(id)).racers[0].player),
       Server.lobby.set_pace(id, :daily),
+      Server.lobby.set_cup(id, 3),
       Server.lobby.add_penguin(id),
       Server.lobby.start(id),
       Server.lobby.cancel(id),
@@ -179,5 +180,21 @@ test "nobody is in more than 20 unfinished races" {
     for _ in 0..20 { _ = ann.send(Server.lobby.host("Heat")) }
     expect ann.send(Server.lobby.host("Final")) fails e and e.message.contains("20 races")
     expect gathered(bo, [ann]) fails e and e.message.contains("20 races")
+  })
+}
+
+test "a race is single unless its host makes it a cup, of 2 to 6 heats" {
+  play(() => {
+    (ann, bo) = (joined("Ann"), joined("Bo"))
+    id = gathered(ann, [bo])
+    expect bo.send(Server.races.one(id)).cup is none
+    for length in 0..=7 {
+      reply = ann.post("/_calls/lobby/set_cup", "\{\"id\":\"{id}\",\"length\":{length}}")
+      expect (reply.status() == 200) == (2 <= length <= 6)
+    }
+
+    expect bo.send(Server.races.one(id)).cup?.length == 6
+    ann.send(Server.lobby.set_cup(id, none))
+    expect bo.send(Server.races.one(id)).cup is none
   })
 }

@@ -32,6 +32,23 @@ test "a host invites a newcomer by a link, and they watch the flags being set" w
   })
 }
 
+test "the host chooses a single race or a cup, and a guest sees which" with test_tabs {
+  play(() => {
+    (ann, bo) = (joined("Ann"), joined("Bo"))
+    address = "/races/{gathered(ann, [bo])}"
+    (host, guest) = (ann.open_tab(address), bo.open_tab(address))
+    chosen = css(`[aria-label="Number of heats"] [aria-pressed=true]`)
+    expect host.texts(chosen) == ["Single race"] and guest.is_visible("Single race")
+    host.click("3 heats")
+    expect host.texts(chosen) == ["3"] and host.is_visible("Start the cup")
+    expect becomes_true(2s, () => guest.is_visible("Cup of 3 heats"))
+    expect not guest.is_visible("4 heats")
+    wait(1s)
+    host.click("Single race")
+    expect becomes_true(2s, () => guest.is_visible("Single race"))
+  })
+}
+
 test "the host plants and pulls up flags, and is told what the course lacks" with test_tabs {
   play(() => {
     bo = joined("Bo")

@@ -3,6 +3,7 @@
 import calls { CallError }
 import server/backend { Tx, User }
 import ../share/course { Course }
+import ../share/cup { CupLength }
 import ../share/game { Move, Turn }
 import ../share/pace { Pace }
 import ./access
@@ -25,6 +26,7 @@ pub type Call =
   | remove_player(Player)
   | set_course(Course)
   | set_pace(Pace)
+  | set_cup(CupLength?)
   | start
   | cancel
 
@@ -43,6 +45,7 @@ fn make_call(user: User, edit db: State, edit tx: Tx, id: Text, call: Call) {
     :remove_player(player) => lobby.remove_player(user, edit db, id, player)
     :set_course(course) => lobby.set_course(user, edit db, id, course)
     :set_pace(pace) => lobby.set_pace(user, edit db, id, pace)
+    :set_cup(length) => lobby.set_cup(user, edit db, id, length)
     :start => lobby.start(user, edit db, edit tx, id)
     :cancel => lobby.cancel(user, edit db, id)
   }

@@ -1,6 +1,7 @@
 // A race as it's saved: who is in it, and the game once it has started.
 import calls
 import ../share/course { Course, Seat, max_skaters }
+import ../share/cup { Cup }
 import ../share/game { Game, Move, Turn }
 import ../share/pace { Pace }
 import ../share/referee
@@ -28,10 +29,12 @@ pub data Race {
   events: List<Event> = [],
   rematch_code: Text? = none,
   removed_ids: List<Text> = [],  // The people whom the host has removed, who can't come back.
+  cup: Cup? = none,  // A single race has none. In a cup, the stage's game is the latest heat.
 }
   where 1 <= players.size <= max_skaters
     and (if stage is :started(game) { game.skaters.size == players.size } else { true })
     and removed_ids.all(id => not players.has(:person(id)))
+    and (if stage is :lobby(_) and cup is some(set) { set.is_unplayed() } else { true })
 
 pub fn Race.new(title: Title, code: Str, host_id: Str, course: Course) -> Race {
   Race { title, code, host_id, players: [:person(host_id)], stage: :lobby(course) }
@@ -53,6 +56,9 @@ pub fn Race.is_penguin(self, seat: Seat) -> Bool { @players.get(seat) is :pengui
 pub fn Race.game(self) -> Game? {
   if @stage is :started(game) { game } else { none }
 }
+
+// A single race is one heat.
+pub fn Race.heat_count(self) -> Int { @cup?.length else 1 }
 
 pub fn Race.has_left(self, seat: Seat) -> Bool {
   @stage is :started(game) and game.skaters[seat].has_left

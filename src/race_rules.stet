@@ -90,6 +90,18 @@ pub fn starter(before: Race?, after: Race?) -> Text? {
   }
 }
 
+pub fn heats_in(race: Race?) -> Int {
+  if race is some(found) and found.cup is some(cup) { cup.length } else { 1 }
+}
+
+pub fn counts_each_heat(starts: [Start], race_id: Str, race: Race?, time: Moment) -> Bool {
+  for heat in 1..=heats_in(race) {
+    if not starts.has(Start { race_id, at: time, heat }) { return false }
+  }
+
+  true
+}
+
 // This is of one account's starts. Its numbers are from NOTES.md, and not from starts.stet.
 pub fn starts_are_limited(before: [Start], after: [Start], time: Moment) -> Bool {
   after.size <= 100 and before.all(start => time >= start.at + 24h or after.has(start))
@@ -105,6 +117,7 @@ pub fn keeps_settings(before: Race?, after: Race?) -> Bool {
   was.stage is :lobby(_)
     or (now.host_id == was.host_id
       and now.pace == was.pace
+      and now.cup?.length == was.cup?.length
       and now.title == was.title
       and now.code == was.code)
 }

@@ -1,6 +1,7 @@
 // What the page is shown of a race.
 import server/backend { User }
 import ../share/course { Seat }
+import ../share/cup { Cup }
 import ../share/game { Game }
 import ../share/pace { Pace }
 import ./access
@@ -21,15 +22,16 @@ pub data RaceView {
   my_seat: Seat,
   has_started: Bool,
   game: Game,  // Before the start, this is how it would begin.
+  cup: Cup?,
   pace: Pace,
   turn_ends: Moment,
   has_rematch: Bool,
 }
 
-// Whether the user is in the race that's shown, in that seat, and its game is the one that's saved.
+// Whether the user is in the race that's shown, in that seat, and its game and cup are as saved.
 spec fn is_own_race(db: State, user: User, view: RaceView) -> Bool {
   race = db.races.row(view.id) else return false
-  race.players.get(view.my_seat) == :person(user.id) and match race.stage {
+  race.players.get(view.my_seat) == :person(user.id) and view.cup == race.cup and match race.stage {
     :lobby(course) => view.game.course == course
     :started(game) => view.game == game and view.turn_ends == race.turn_ends
   }
@@ -53,6 +55,7 @@ export query one(user: User, db: State, id: Text) -> RaceView {
       :lobby(course) => Game(course, race.players.size)
       :started(game) => game
     },
+    cup: race.cup,
     pace: race.pace,
     turn_ends: race.turn_ends,
     has_rematch: access.has_rematch(db, race),

@@ -101,3 +101,21 @@ test "five starts rush for the last two places, and two get one" {
     expect ann.send(Server.races.open()).count(race => race.has_started) == 2
   })
 }
+
+test "a cup counts one for each heat, all when it starts" {
+  set_time_limit(120s)
+  play(() => {
+    (ann, bo) = (joined("Ann"), joined("Bo"))
+    _ = start_and_leave(ann, 98)
+    id = gathered(ann, [bo])
+    ann.send(Server.lobby.set_cup(id, 3))
+    waiting = ann.send(Server.races.one(id))
+    expect ann.send(Server.lobby.start(id)) fails e
+      and e.message == "That cup would take you past 100 races in 24 hours."
+    expect ann.send(Server.races.one(id)) == waiting
+
+    ann.send(Server.lobby.set_cup(id, 2))
+    ann.send(Server.lobby.start(id))
+    expect start_and_leave(ann, 1) fails e and e.message == refusal
+  })
+}

@@ -166,7 +166,7 @@ pub State is saved_state.Stored {
     settings_hold =
       races.all_changes(before.races, (_, was, now) => race_rules.keeps_settings(was, now))
     kept_settings =
-      tx.keeps_rule("a started race keeps its name, code, host and pace", settings_hold)
+      tx.keeps_rule("a started race keeps its name, code, heats, host and pace", settings_hold)
     proved require kept_settings
 
     consent_holds = races.all_changes(
@@ -297,7 +297,7 @@ pub State is saved_state.Stored {
     // ## The limit on starts
     all_counted = races.all_changes(before.races, (id, was, now) => {
       host_id = race_rules.starter(was, now) else return true
-      starts.get(host_id)?.has(Start { race_id: id, at: tx.now }) == true
+      race_rules.counts_each_heat(starts.get(host_id) else [], id, now, tx.now)
     })
 
     kept_counted = tx.keeps_rule("each start is counted against its host", all_counted)
@@ -307,6 +307,7 @@ pub State is saved_state.Stored {
       (now else []).all(start => {
         was?.has(start) == true
           or (start.at == tx.now
+            and 1 <= start.heat <= race_rules.heats_in(races.get(start.race_id))
             and race_rules.starter(before.races.get(start.race_id), races.get(start.race_id))
               == host_id)
       })

@@ -1,5 +1,6 @@
 // These tests break each rule in `State.rules` on purpose. The mutations never do, so nothing else
 // would notice if a rule were weakened or removed.
+import ../share/cup { Cup }
 import ../share/game { Offer, Turn, game_with }
 import ../share/pond { at, squares }
 import ./events { Event }
@@ -79,6 +80,7 @@ test "only the host runs the lobby" {
     (none, Race { ..lobby, players: [:person("bo")] }),
     (lobby, none),
     (lobby, Race { ..lobby, stage: :lobby(duck_pond("D4")) }),
+    (lobby, Race { ..lobby, cup: Cup { length: 2 } }),
     (lobby, Race { ..lobby, players: [:person("ann")] }),
     (lobby, Race { ..lobby, players: [:person("ann"), :penguin("Krill"), :person("bo")] }),
     (lobby, started(Game(duck_pond("C4 D4 D2"), 2))),
@@ -185,6 +187,22 @@ test "each start is counted against its host, and nothing else is counted" {
   expect broken_by("bo", before, after).contains("didn't make")
 }
 
+test "a cup is counted once for each of its heats" {
+  cup = Cup { length: 3 }
+  var before = State {}
+  before.races.put("1", Race { ..sample_lobby(), cup })
+  var after = copy before
+  after.races.put("1", Race { ..started(Game(duck_pond("C4 D4 D2"), 2)), cup })
+  count = each(1..=4)
+  after.starts.put("bo", List.filled_by(count, i => Start {
+    race_id: "1",
+    at: Moment.epoch(),
+    heat: i + 1,
+  }))
+
+  expect (broken_by("bo", before, after) == "") == (count == 3)
+}
+
 test "a start counts for 24 hours, toward at most 100" {
   (count, age, is_dropped, is_allowed) = each(
     (99, 1h, false, true),
@@ -204,13 +222,14 @@ test "a start counts for 24 hours, toward at most 100" {
   expect if is_allowed { broken == "" } else { broken.contains("at most 100") }
 }
 
-test "a started race keeps its name, code, host and pace" {
+test "a started race keeps its name, code, heats, host and pace" {
   race = started(game_with("A4 E4"))
   changed = each(
     Race { ..race, title: "Plate" },
     Race { ..race, code: "OTHER" },
     Race { ..race, host_id: "ann" },
     Race { ..race, pace: :quick },
+    Race { ..race, cup: Cup { length: 2 } },
   )
   expect verdict(each("", "ann", "bo"), race, changed).contains("host and pace")
 }

@@ -5,12 +5,14 @@ import router
 import widgets/dialog
 import widgets/toasts
 import ../../share/course { max_skaters }
+import ../../share/cup { max_heats }
 import ../../share/pace { Pace }
 import ../../src/lobby
 import ../../src/races { RaceView, Racer }
 import ./chat_panel { ChatPanel }
 import ./course_editor { CourseEditor }
 import ./pieces { Portrait }
+import ./wording
 
 pub view Lobby(race: RaceView) {
   live is_host = race.racers[race.my_seat].is_host
@@ -115,6 +117,24 @@ view HostControls(race: RaceView) {
   }
 
   <section class="card panel">
+    <h2>"One race, or a cup of heats"</h2>
+    <div class="segmented" role="group" aria-label="Number of heats">
+      <button
+        aria-pressed={race.cup is none}
+        on.click={await Server.lobby.set_cup(race.id, none)}
+      >
+        "Single race"
+      </button>
+      for length in 2..=max_heats {
+        <button
+          aria-label="{length} heats"
+          aria-pressed={race.cup?.length == length}
+          on.click={await Server.lobby.set_cup(race.id, length)}
+        >
+          "{length}"
+        </button>
+      }
+    </div>
     <h2>"Time for each turn"</h2>
     <div class="segmented" role="group" aria-label="Time for each turn">
       for pace in Pace.all {
@@ -126,13 +146,17 @@ view HostControls(race: RaceView) {
         </button>
       }
     </div>
-    <button class="primary" on.click={await Server.lobby.start(race.id)}>"Start the race"</button>
-    <button class="ghost" on.click={call_off()}>"Call off the race"</button>
+    <button class="primary" on.click={await Server.lobby.start(race.id)}>
+      "Start the {wording.kind(race)}"
+    </button>
+    <button class="ghost" on.click={call_off()}>"Call off the {wording.kind(race)}"</button>
   </section>
 }
 
 view GuestControls(race: RaceView) {
   <section class="card panel">
+    <h2>"One race, or a cup of heats"</h2>
+    <p>{if race.cup is some(cup) { wording.cup_length(cup) } else { "Single race" }}</p>
     <h2>"Time for each turn"</h2>
     <p>{race.pace.label}</p>
     <button
@@ -141,7 +165,7 @@ view GuestControls(race: RaceView) {
         router.push("/")
       }
     >
-      "Leave the race"
+      "Leave the {wording.kind(race)}"
     </button>
   </section>
 }

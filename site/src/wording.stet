@@ -1,4 +1,5 @@
 // Phrases that several screens use.
+import ../../share/cup { Cup }
 import ../../share/standings { place_of }
 import ../../src/races { RaceView, Racer }
 
@@ -12,6 +13,10 @@ pub fn list(names: [Text]) -> Text {
 
 expect list(["Ann"]) == "Ann"
 expect list(["Ann", "Bo", "Cy"]) == "Ann, Bo and Cy"
+
+pub fn kind(race: RaceView) -> Str { if race.cup is none { "race" } else { "cup" } }
+
+pub fn cup_length(cup: Cup) -> Text { "Cup of {cup.length} heats" }
 
 pub fn status(race: RaceView) -> Text {
   if not race.has_started { return "Waiting to start" }
