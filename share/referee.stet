@@ -1,10 +1,12 @@
 // The rules of the race, as tests of a game before and after one move. They're written apart from
 // the code that makes the moves, so that one slip can't change both.
+part referee/cups
 part referee/moves
 part referee/offers
 part referee/start
 
 import ./course { Course, Seat }
+import ./cup { Cup, Score }
 import ./game { Game, Move, Offer, Price, Skater, Turn }
 import ./pond { Coordinate, Direction, Pond, Square, is_last_free_square }
 

@@ -12,6 +12,7 @@ pub type Deed =
   | proposed(Offer)
   | agreed(Offer)
   | called_off(Offer)
+  | began_heat(Int)  // Its event has the seat of whoever skates first.
 
 pub data Event { key number: Int, round: Round, seat: Seat, deed: Deed }
 
@@ -30,6 +31,11 @@ pub fn deed_of(move: Move, seat: Seat, before: Game, is_overdue: Bool) -> Deed {
     :accept(offer) => :agreed(offer)
     :call_off(offer) => :called_off(offer)
   }
+}
+
+// Each heat counts its rounds from 1, so a round only names an event among these.
+pub fn in_latest_heat(events: [Event]) -> [Event] {
+  events[(events.find_last_where(event => event.deed is :began_heat(_)) else 0)..]
 }
 
 // Offers can be made and withdrawn without end, so a race keeps only its latest events.

@@ -4,6 +4,7 @@ import random
 import ../share/course { Seat }
 import ../share/game { Game, Move, Offer }
 import ../share/routes { Route }
+import ./events { in_latest_heat }
 import ./race { Player, Race }
 
 const names: List<Text> = ["Waddles", "Pebble", "Flipper", "Sardine", "Tuxedo", "Krill"]
@@ -40,7 +41,7 @@ pub fn choose_move(race: Race, game: Game, seat: Seat) -> Move {
   }
 
   route = routes.to_flags(game, seat).first() else return wander(game, seat, race.last_move_at.ms())
-  has_bargained = race.events.any(event => {
+  has_bargained = in_latest_heat(race.events).any(event => {
     event.round == game.turn.round and event.deed is :proposed(offer) and offer.payer == seat
   })
 

@@ -6,6 +6,7 @@ import ../share/pace { Pace }
 import ../share/pond { Pond, squares }
 import ../share/routes { scramble, slides_to_win }
 import ./account { joined }
+import ./events { record }
 import ./lobby { gathered }
 import ./main { play }
 import ./rink_page { draws }
@@ -57,6 +58,15 @@ test "a penguin doesn't turn coins down for fear of a win that there's no time f
   game.skaters[0].flags = squares("C4 D4")
   game.turn = Turn { round: 30 }
   expect answer(game, Offer { ..offer_of(10), round: 30 }) is :accept(_)
+}
+
+test "a penguin's offer in one heat doesn't stop it from making one in that round of the next" {
+  game = game_with("C1 E7 G3", "D2 D4 D6")
+  var race = Race("Cup", "CODE", "host", game.course)
+  record(edit race.events, 1, 0, :proposed(offer_of(2)))
+  expect choose_move(race, game, 0) is :slide(_)
+  record(edit race.events, 1, 0, :began_heat(2))
+  expect choose_move(race, game, 0) == :offer(1, 2)
 }
 
 // Waddles has made Bo an offer, a second into its turn. Three from the last round are still open.

@@ -20,6 +20,7 @@ pub type Call =
   | lines
   | say(MessageText)
   | make_move(seen_turn: Turn, move: Move)
+  | ready(seen_heat: Int)
   | rematch(code: Text)
   | leave
   | add_penguin
@@ -39,6 +40,7 @@ fn make_call(user: User, edit db: State, edit tx: Tx, id: Text, call: Call) {
     :lines => { _ = chat.lines(user, db, id) }
     :say(text) => chat.say(user, edit db, edit tx, id, text)
     :make_move(seen_turn, move) => racing.make_move(user, edit db, edit tx, id, seen_turn, move)
+    :ready(seen_heat) => racing.ready(user, edit db, edit tx, id, seen_heat)
     :rematch(code) => { _ = lobby.Rematch { id, code }.save(user, edit db, edit tx) }
     :leave => lobby.leave(user, edit db, id)
     :add_penguin => lobby.add_penguin(user, edit db, id)

@@ -1,10 +1,13 @@
 // A race as it's saved: who is in it, and the game once it has started.
+part breaks
+
 import calls
 import ../share/course { Course, Seat, max_skaters }
 import ../share/cup { Cup }
 import ../share/game { Game, Move, Turn }
 import ../share/pace { Pace }
 import ../share/referee
+import ../share/refusal { Refusal }
 import ./events { Event, deed_of, record }
 
 // A frozen skater's turn lasts just long enough for everyone to see it go by.
@@ -24,7 +27,7 @@ pub data Race {
   players: List<Player>,  // by seat
   stage: Stage,
   pace: Pace = :steady,
-  turn_ends: Moment = Moment.epoch(),
+  turn_ends: Moment = Moment.epoch(),  // Between a cup's heats, this is when the break ends.
   last_move_at: Moment = Moment.epoch(),  // This leaves out any that are made as a penguin waits.
   events: List<Event> = [],
   rematch_code: Text? = none,
@@ -41,9 +44,10 @@ pub fn Race.new(title: Title, code: Str, host_id: Str, course: Course) -> Race {
 }
 
 pub fn Race.rematch(self, code: Str, host_id: Str) -> Race {
-  if @stage is :started(game) and game.is_over() {
+  if @stage is :started(game) and @is_over() {
     players = @players.filter(player => player is :penguin(_)) + [Player.person(host_id)]
-    return Race { ..Race(@title, code, host_id, game.course), players, pace: @pace }
+    cup = @cup.map(played => Cup { length: played.length })
+    return Race { ..Race(@title, code, host_id, game.course), players, pace: @pace, cup }
   }
 
   fail calls.invalid("Finish this race first.")
@@ -60,11 +64,16 @@ pub fn Race.game(self) -> Game? {
 // A single race is one heat.
 pub fn Race.heat_count(self) -> Int { @cup?.length else 1 }
 
+pub fn Race.heat(self) -> Int { @cup?.heat() else 1 }
+
 pub fn Race.has_left(self, seat: Seat) -> Bool {
   @stage is :started(game) and game.skaters[seat].has_left
 }
 
-pub fn Race.is_over(self) -> Bool { @stage is :started(game) and game.is_over() }
+pub fn Race.is_over(self) -> Bool {
+  :started(game) = @stage else return false
+  if @cup is some(cup) { cup.is_over(game) } else { game.is_over() }
+}
 
 // The host has chosen where the flags are, so they skate last.
 pub fn Race.add_player(edit self, player: Player) {
@@ -116,6 +125,7 @@ pub fn Race.start(edit self, now: Moment) {
   @stage = :started(Game(course, @players.size))
   @turn_ends = now + @pace.turn_time
   @last_move_at = now
+  if @cup is some(_) { record(edit @events, 1, 0, :began_heat(1)) }
 }
 
 pub fn Race.is_turn_open(self, turn: Turn, now: Moment) -> Bool {
@@ -149,6 +159,7 @@ pub fn Race.play(edit self, seat: Seat, move: Move, now: Moment) {
   }
 
   @stage = :started(game)
+  if @is_on_break() { @turn_ends = now + @pace.turn_time }
 
   // A penguin times its wait from the last move, which other people mustn't be able to put off.
   if seat == game.turn.seat or not @is_penguin_waiting(game) { @last_move_at = now }

@@ -1,5 +1,8 @@
 // The tests that `State.rules` makes of each race that changes. A race is none before it's added,
 // and after it's removed. The rules of the ice itself are in share/referee.stet.
+part cup_rules
+
+import ../share/cup { Cup }
 import ../share/game { Game }
 import ../share/pace { Pace }
 import ../share/referee
@@ -10,6 +13,11 @@ import ./starts { Start }
 pub fn on_ice(before: Race?, after: Race?, rule: fn(Game, Game) -> Bool) -> Bool {
   :started(was) = before?.stage else return true
   after?.stage is :started(now) and rule(was, now)
+}
+
+// The same, but not for the change that begins a cup's next heat, which has rules of its own.
+pub fn within_heat(before: Race?, after: Race?, rule: fn(Game, Game) -> Bool) -> Bool {
+  begins_heat(before, after) or on_ice(before, after, rule)
 }
 
 // Whether `rule` holds for a race's game, if it has one.
@@ -75,7 +83,7 @@ pub fn starts_level(before: Race?, after: Race?) -> Bool {
   :started(game) = now.stage else return true
   match before?.stage {
     :lobby(course) =>
-      game.course == course and referee.is_fit_course(course) and referee.is_level_start(game)
+      game.course == course and now.cup == before?.cup and referee.is_fit_course(course) and referee.is_level_start(game)
     :started(_) => true
     none => false
   }
@@ -108,7 +116,7 @@ pub fn starts_are_limited(before: [Start], after: [Start], time: Moment) -> Bool
 }
 
 pub fn keeps_lineup(before: Race?, after: Race?) -> Bool {
-  on_ice(before, after, referee.is_same_race)
+  within_heat(before, after, referee.is_same_race)
     and (before?.stage is not :started(_) or after?.players == before?.players)
 }
 
@@ -126,7 +134,7 @@ pub fn acts_only_for_self(before: Race?, after: Race?, user_id: Str) -> Bool {
   race = before else return true
   for seat in 0..race.players.size {
     if speaks_for(race, user_id, seat) { continue }
-    if not on_ice(before, after, (was, now) => referee.leaves_alone(was, now, seat)) {
+    if not within_heat(before, after, (was, now) => referee.leaves_alone(was, now, seat)) {
       return false
     }
   }
@@ -136,7 +144,7 @@ pub fn acts_only_for_self(before: Race?, after: Race?, user_id: Str) -> Bool {
 
 pub fn only_its_sides_end_an_offer(before: Race?, after: Race?, user_id: Str) -> Bool {
   race = before else return true
-  on_ice(before, after, (was, now) => was.offers.all(offer => {
+  within_heat(before, after, (was, now) => was.offers.all(offer => {
     speaks_for(race, user_id, offer.payer)
       or speaks_for(race, user_id, offer.paid)
       or referee.leaves_offer_alone(was, now, offer)
@@ -145,16 +153,20 @@ pub fn only_its_sides_end_an_offer(before: Race?, after: Race?, user_id: Str) ->
 
 pub fn turn_is_not_cut_short(before: Race?, after: Race?, user_id: Str, time: Moment) -> Bool {
   race = before else return true
-  on_ice(before, after, (was, now) => {
+  within_heat(before, after, (was, now) => {
     now.turn == was.turn or time >= race.turn_ends or speaks_for(race, user_id, was.turn.seat)
   })
 }
 
 // The clock starts when a turn does, and again when its skater makes a deal. Nothing else moves the
-// deadline, in either direction.
+// deadline, in either direction. A break lasts as long as a turn.
 pub fn deadline_is_fair(before: Race?, after: Race?, time: Moment) -> Bool {
   race = after else return true
   :started(now) = race.stage else return true
+  if begins_heat(before, after) or (is_on_break(after) and not is_on_break(before)) {
+    return race.turn_ends == time + promised_time(race.pace, false)
+  }
+
   skater = now.skaters[now.turn.seat]
   if before?.stage is :started(was)
       and was.turn == now.turn

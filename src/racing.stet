@@ -45,4 +45,11 @@ export mutation make_move(
   db.races.put(id, race)
 }
 
+// `seen_heat` is the heat whose break the player's screen was showing.
+export mutation ready(user: User, edit db: State, edit tx: Tx, id: Text, seen_heat: Int) {
+  var (race, seat) = access.as_player(db, user, id)
+  race.mark_ready(seat, seen_heat, tx.now)
+  db.races.put(id, race)
+}
+
 export query time(_user: User, now: Now) -> Moment { now }

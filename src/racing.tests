@@ -5,14 +5,20 @@ import ../share/pond { at, squares }
 import ./account { joined, signed_in }
 import ./lobby { gathered }
 import ./main { play }
-import ./races
+import ./races { RaceView }
 
 with scenarios
 
 // Someone in a race, who calls the server as their page would.
 pub data Entrant { client: TestClient, race_id: Text }
 
-pub fn Entrant.game(self) -> Game { @client.send(Server.races.one(@race_id)).game }
+pub fn Entrant.view(self) -> RaceView { @client.send(Server.races.one(@race_id)) }
+
+pub fn Entrant.game(self) -> Game { @view().game }
+
+pub fn Entrant.heat(self) -> Int { @view().cup?.heat() else 1 }
+
+pub fn Entrant.press_ready(self) { @client.send(Server.racing.ready(@race_id, @heat())) }
 
 pub fn Entrant.make(self, move: Move) {
   @client.send(Server.racing.make_move(@race_id, @game().turn, move))

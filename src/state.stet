@@ -185,7 +185,7 @@ pub State is saved_state.Stored {
 
     // ## The rules of the ice
     kept_order =
-      tx.keeps_rule("turns go round in order", in_each_game(before, after, referee.turns_go_round))
+      tx.keeps_rule("turns go round in order", in_each_heat(before, after, referee.turns_go_round))
     proved require kept_order
 
     kept_apart = tx.keeps_rule(
@@ -196,13 +196,13 @@ pub State is saved_state.Stored {
 
     kept_slides = tx.keeps_rule(
       "a slide is made in turn, to the last free square",
-      in_each_game(before, after, referee.slides_are_fair),
+      in_each_heat(before, after, referee.slides_are_fair),
     )
     proved require kept_slides
 
     kept_flags = tx.keeps_rule(
       "a flag is collected by stopping on it",
-      in_each_game(before, after, referee.flags_are_earned),
+      in_each_heat(before, after, referee.flags_are_earned),
     )
     proved require kept_flags
 
@@ -218,7 +218,7 @@ pub State is saved_state.Stored {
 
     kept_frozen = tx.keeps_rule(
       "a frozen skater sits out one turn",
-      in_each_game(before, after, referee.frozen_skaters_stay),
+      in_each_heat(before, after, referee.frozen_skaters_stay),
     )
     proved require kept_frozen
 
@@ -229,12 +229,12 @@ pub State is saved_state.Stored {
     proved require kept_offers
 
     kept_result =
-      tx.keeps_rule("a result stands", in_each_game(before, after, referee.result_stands))
+      tx.keeps_rule("a result stands", in_each_heat(before, after, referee.result_stands))
     proved require kept_result
 
     kept_out = tx.keeps_rule(
       "whoever has left stays out",
-      in_each_game(before, after, referee.leavers_stay_out),
+      in_each_heat(before, after, referee.leavers_stay_out),
     )
     proved require kept_out
 
@@ -247,13 +247,13 @@ pub State is saved_state.Stored {
 
     kept_offering = tx.keeps_rule(
       "an offer is made in its payer's turn, and countered once",
-      in_each_game(before, after, referee.offers_are_made_in_turn),
+      in_each_heat(before, after, referee.offers_are_made_in_turn),
     )
     proved require kept_offering
 
     kept_open = tx.keeps_rule(
       "an offer lasts just until it lapses",
-      in_each_game(before, after, referee.offers_last_until_they_lapse),
+      in_each_heat(before, after, referee.offers_last_until_they_lapse),
     )
     proved require kept_open
 
@@ -263,6 +263,33 @@ pub State is saved_state.Stored {
     )
     kept_sides = tx.keeps_rule("only its two sides can call an offer off", sides_hold)
     proved require kept_sides
+
+    // ## Cups
+    wait_holds = races.all_changes(
+      before.races,
+      (_, was, now) => race_rules.heat_waits_for_everyone(was, now, tx.user_id, tx.now),
+    )
+    kept_wait = tx.keeps_rule("no heat begins until all are ready, or the break is up", wait_holds)
+    proved require kept_wait
+
+    are_fresh =
+      races.all_changes(before.races, (_, was, now) => race_rules.heat_begins_afresh(was, now))
+    kept_fresh = tx.keeps_rule("a heat begins afresh, with only the purses carried on", are_fresh)
+    proved require kept_fresh
+
+    scores_hold =
+      races.all_changes(before.races, (_, was, now) => race_rules.scores_each_heat_once(was, now))
+    kept_scores =
+      tx.keeps_rule("each heat is scored once, and its points never change", scores_hold)
+    proved require kept_scores
+
+    choices_hold = races.all_changes(
+      before.races,
+      (_, was, now) => race_rules.people_ready_and_leave_for_themselves(was, now, tx.user_id),
+    )
+    kept_choices =
+      tx.keeps_rule("nobody is made ready or put out of a cup by another", choices_hold)
+    proved require kept_choices
 
     // ## The clock
     deadline_holds = races.all_changes(
@@ -337,4 +364,9 @@ pub State is saved_state.Stored {
 
 fn in_each_game(before: State, after: State, rule: fn(Game, Game) -> Bool) -> Bool {
   after.races.all_changes(before.races, (_, was, now) => race_rules.on_ice(was, now, rule))
+}
+
+// This leaves out the change that begins a cup's next heat.
+fn in_each_heat(before: State, after: State, rule: fn(Game, Game) -> Bool) -> Bool {
+  after.races.all_changes(before.races, (_, was, now) => race_rules.within_heat(was, now, rule))
 }

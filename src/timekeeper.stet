@@ -1,4 +1,4 @@
-// Keeps races moving by ending turns whose time is up, and making the penguins' moves.
+// Keeps races moving by ending turns and breaks whose time is up, and making the penguins' moves.
 import server/backend
 import server/jobs
 import server/saved_state { Tx }
@@ -17,6 +17,15 @@ pub fn next_step_at(race: Race) -> Moment? {
     result is some(due) and due <= race.turn_ends
   }
 
+  // With only penguins left, there's nobody to wait for. A step has to move its row's time on.
+  if race.is_on_break() {
+    return if race.is_everyone_ready() {
+      min(race.last_move_at + 1ms, race.turn_ends)
+    } else {
+      race.turn_ends
+    }
+  }
+
   game = try race.game()
   if game.is_over() { return none }
   if penguins.next_cue(race, game) is some(cue) and cue.at < race.turn_ends {
@@ -32,6 +41,7 @@ fn step(edit db: State, edit tx: Tx, id: Str) {
   // A skater who has run out of time stands still.
   claim if (old db).races.row(id) is some(race)
       and race.stage is :started(before)
+      and not referee.is_finished(before)
       and tx.now >= race.turn_ends {
     db.races.row(id)?.stage is :started(after)
       and referee.is_made(before, after, before.turn.seat, :stand)
@@ -39,7 +49,9 @@ fn step(edit db: State, edit tx: Tx, id: Str) {
 
   var race = db.races.get(id) else panic("a race that's due is there")
   game = race.game() else panic("only a race that has started is due")
-  if tx.now >= race.turn_ends {
+  if race.is_on_break() {
+    race.end_break_if_due(tx.now)
+  } else if tx.now >= race.turn_ends {
     race.play(game.turn.seat, :stand, tx.now) catch _ { panic("a skater can always stand still") }
   } else if penguins.next_cue(race, game) is some(cue) {
     move = penguins.choose_move(race, game, cue.seat)

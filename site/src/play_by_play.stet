@@ -45,6 +45,7 @@ fn sentence(race: RaceView, event: Event) -> Text {
   match event.deed {
     :slid(direction, end, false) => "{who} slid {direction.label} to {end.name()}."
     :slid(direction, end, true) => "{who} slid {direction.label} and took the flag on {end.name()}!"
+    :began_heat(heat) => "Heat {heat} began, with {who} to skate first."
     :stood => "{who} stood still."
     :sat_out => "{who} stood still, as agreed."
     :ran_out_of_time => "{who} ran out of time."

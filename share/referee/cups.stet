@@ -1,0 +1,28 @@
+// When a cup has a break, and what a heat is worth. None of this asks cup.stet or standings.stet.
+part of referee
+
+pub fn is_out(cup: Cup, game: Game, seat: Int) -> Bool {
+  game.skaters.get(seat)?.has_left == true or cup.leavers.any(leaver => leaver == seat)
+}
+
+// The heat on the ice is over, and there's another to come, with at least two to skate in it.
+pub fn is_break(cup: Cup, game: Game) -> Bool {
+  is_finished(game)
+    and cup.earlier.size + 2 <= cup.length
+    and List.filled_by(game.skaters.size, seat => is_out(cup, game, seat)).count(it => not it) >= 2
+}
+
+// A skater who is still in scores a point for every rival placed below them, snowmen included.
+pub fn is_scored(game: Game, scores: [Score]) -> Bool {
+  if scores.size != game.skaters.size { return false }
+  for seat, own in game.skaters {
+    points = if own.has_left { 0 } else { game.skaters.count(rival => is_below(rival, own)) }
+    if scores[seat] != Score { points, flags: own.flags.size } { return false }
+  }
+
+  true
+}
+
+fn is_below(rival: Skater, own: Skater) -> Bool {
+  rival.has_left or (rival.flags.size, rival.coins) < (own.flags.size, own.coins)
+}

@@ -1,0 +1,36 @@
+// The break between a cup's heats. Nothing on the ice changes until it ends.
+part of race
+
+pub fn Race.is_on_break(self) -> Bool {
+  @cup is some(cup) and @stage is :started(game) and cup.is_on_break(game)
+}
+
+pub fn Race.is_everyone_ready(self) -> Bool {
+  cup = @cup else return false
+  for seat in 0..@players.size {
+    if not (cup.ready.has(seat) or @is_penguin(seat) or @has_left(seat)) { return false }
+  }
+
+  true
+}
+
+pub fn Race.mark_ready(edit self, seat: Seat, seen_heat: Int, now: Moment) {
+  if not @is_on_break() or seen_heat != @heat() { fail calls.invalid("That break is over.") }
+  if @has_left(seat) { fail calls.invalid(Refusal.you_have_left.message) }
+
+  if edit @cup is some(cup) and not cup.ready.has(seat) { cup.ready.push(seat) }
+  @end_break_if_due(now)
+}
+
+pub fn Race.end_break_if_due(edit self, now: Moment) {
+  if not @is_on_break() or (now < @turn_ends and not @is_everyone_ready()) { return }
+
+  var cup = @cup else panic("only a cup has breaks")
+  var game = @game() else panic("a break follows a heat")
+  cup.begin_heat(edit game)
+  record(edit @events, 1, game.turn.seat, :began_heat(cup.heat()))
+  @stage = :started(game)
+  @cup = cup
+  @turn_ends = now + @pace.turn_time
+  @last_move_at = now
+}

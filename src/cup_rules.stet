@@ -1,0 +1,70 @@
+// The tests of a cup's breaks, and of the change that begins its next heat.
+part of race_rules
+
+fn begins_heat(before: Race?, after: Race?) -> Bool {
+  before?.stage is :started(_) and after?.cup?.earlier.size != before?.cup?.earlier.size
+}
+
+fn is_on_break(race: Race?) -> Bool {
+  race?.cup is some(cup) and race?.stage is :started(game) and referee.is_break(cup, game)
+}
+
+// Whether `rule` holds for a change to a cup that's under way. It's given the cup and its latest
+// heat as they were, and then as they are.
+fn in_cup(before: Race?, after: Race?, rule: fn(Cup, Game, Cup, Game) -> Bool) -> Bool {
+  old_cup = before?.cup else return true
+  new_cup = after?.cup else return before?.stage is :lobby(_)
+  on_ice(before, after, (was, now) => rule(old_cup, was, new_cup, now))
+}
+
+// Whoever makes this change may be the last to press "Ready".
+pub fn heat_waits_for_everyone(before: Race?, after: Race?, user_id: Str, time: Moment) -> Bool {
+  race = before else return true
+  not begins_heat(before, after) or (is_on_break(before) and in_cup(before, after, (cup, was, _, _) => {
+    time >= race.turn_ends or each_seat(race, seat => {
+      is_ready(cup, seat)
+        or race.players[seat] is :penguin(_)
+        or referee.is_out(cup, was, seat)
+        or speaks_for(race, user_id, seat)
+    })
+  }))
+}
+
+pub fn heat_begins_afresh(before: Race?, after: Race?) -> Bool {
+  not begins_heat(before, after) or in_cup(before, after, (_, was, cup, now) => {
+    referee.is_next_heat(was, now) and cup.ready.is_empty() and cup.leavers.is_empty()
+  })
+}
+
+// Until the next heat begins, a heat's points are read from its game, whose result stands.
+pub fn scores_each_heat_once(before: Race?, after: Race?) -> Bool {
+  in_cup(before, after, (old_cup, was, new_cup, _) => {
+    if not begins_heat(before, after) { return new_cup.earlier == old_cup.earlier }
+    scores = new_cup.earlier.last() else return false
+    new_cup.earlier == old_cup.earlier + [scores] and referee.is_scored(was, scores)
+  })
+}
+
+// Both only happen in a break, and neither is undone, except that a new heat has nobody ready.
+pub fn people_ready_and_leave_for_themselves(before: Race?, after: Race?, user_id: Str) -> Bool {
+  race = before else return true
+  in_cup(before, after, (old_cup, was, new_cup, now) => {
+    (is_on_break(before) or new_cup == old_cup) and each_seat(race, seat => {
+      is_own = speaks_for(race, user_id, seat)
+      is_kept(referee.is_out(old_cup, was, seat), referee.is_out(new_cup, now, seat), is_own)
+        and (begins_heat(before, after) or is_kept(is_ready(old_cup, seat), is_ready(new_cup, seat), is_own))
+    })
+  })
+}
+
+fn each_seat(race: Race, holds: fn(Int) -> Bool) -> Bool {
+  for seat in 0..race.players.size {
+    if not holds(seat) { return false }
+  }
+
+  true
+}
+
+fn is_kept(was: Bool, now: Bool, may_be_set: Bool) -> Bool { now == was or (now and may_be_set) }
+
+fn is_ready(cup: Cup, seat: Int) -> Bool { cup.ready.any(it => it == seat) }

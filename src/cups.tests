@@ -1,0 +1,193 @@
+// Cups, as the server plays them.
+import tasks
+import server/scenarios { TestClient, kill, start, wait }
+import ../share/cup { Cup }
+import ../share/game { Move, Turn }
+import ../share/pond { Direction, squares }
+import ./account { joined }
+import ./lobby { gathered }
+import ./main { play }
+import ./races { RaceView }
+import ./racing { Entrant }
+
+with scenarios
+
+// Ann hosts. Their seats, and heat 1's order, are Bo, Cy and Ann, on C1, E7 and G3.
+pub data Trio { ann: Entrant, bo: Entrant, cy: Entrant }
+
+pub fn cup_of_three(length: Int = 3) -> Trio {
+  cup_among(joined("Ann"), joined("Bo"), joined("Cy"), length)
+}
+
+pub fn cup_among(ann: TestClient, bo: TestClient, cy: TestClient, length: Int) -> Trio {
+  race_id = gathered(ann, [bo, cy], "A3 D4 D6 D7 F4")
+  ann.send(Server.lobby.set_cup(race_id, length))
+  ann.send(Server.lobby.start(race_id))
+  Trio {
+    ann: Entrant { client: ann, race_id },
+    bo: Entrant { client: bo, race_id },
+    cy: Entrant { client: cy, race_id },
+  }
+}
+
+pub fn pay(payer: Entrant, paid: Entrant, price: Int) {
+  payer.make(:offer(paid.view().my_seat, price))
+  paid.make(:accept(paid.first_offer()))
+}
+
+pub fn Trio.stand_until_the_thaw(self) {
+  var game = @ann.game()
+  while not game.is_over() {
+    [@bo, @cy, @ann][game.turn.seat].make(:stand)
+    game = @ann.game()
+  }
+}
+
+// Bo wins heat 1 in three rounds, just after Ann has paid Cy 4.
+pub fn Trio.let_bo_win(self) {
+  @bo.make(:slide(:south_west))
+  for other in [@cy, @ann] { other.make(:stand) }
+  @bo.make(:slide(:south_east))
+  @cy.make(:stand)
+  pay(@ann, @cy, 4)
+  @ann.make(:stand)
+  @bo.make(:slide(:south))
+}
+
+pub fn Trio.get_ready(self) {
+  for entrant in [@ann, @bo, @cy] { entrant.press_ready() }
+}
+
+fn cup_in(view: RaceView) -> Cup { view.cup else panic("it's a cup") }
+
+// These are all by seat.
+fn points(view: RaceView) -> List<List<Int>> {
+  cup_in(view).results(view.game).map(heat => heat.map(score => score.points))
+}
+
+fn places(view: RaceView) -> List<Int> { cup_in(view).places(view.game) }
+
+fn purses(view: RaceView) -> List<Int> { view.game.skaters.map(skater => Int(skater.coins)) }
+
+fn spots(view: RaceView) -> List<Text> { view.game.skaters.map(skater => skater.square.name()) }
+
+test "purses are carried on, points add up, and only a cup that's over has a rematch" {
+  set_time_limit(120s)
+  play(() => {
+    length = each(2, 3)
+    trio = cup_of_three(length: length)
+    Trio { ann, bo, cy } = trio
+    pay(bo, cy, 3)
+    trio.stand_until_the_thaw()
+    expect points(ann.view()) == [[0, 2, 1]]
+    expect ann.client.send(Server.lobby.rematch(ann.race_id)) fails e
+      and e.message == "Finish this race first."
+
+    trio.get_ready()
+    expect spots(ann.view()) == ["G3", "C1", "E7"] and purses(ann.view()) == [7, 13, 10]
+    pay(cy, bo, 6)
+    trio.stand_until_the_thaw()
+    expect points(ann.view()) == [[0, 2, 1], [2, 0, 1]]
+    expect places(ann.view()) == [1, 3, 2] and purses(ann.view()) == [13, 7, 10]
+
+    if length == 3 {
+      trio.get_ready()
+      expect spots(ann.view()) == ["E7", "G3", "C1"]
+      ann.make(:stand)
+      pay(bo, cy, 3)
+      trio.stand_until_the_thaw()
+      expect points(ann.view())[2] == [0, 0, 0] and places(ann.view()) == [1, 1, 1]
+    }
+
+    expect ann.press_ready() fails e and e.message == "That break is over."
+    next = Entrant { ..cy, race_id: cy.client.send(Server.lobby.rematch(cy.race_id)) }
+    _ = bo.client.send(Server.lobby.rematch(bo.race_id))
+    cy.client.send(Server.lobby.start(next.race_id))
+    expect next.view().cup == Cup { length } and purses(next.view()) == [10, 10]
+  })
+}
+
+test "a freeze ends with its heat, with no refund, and doesn't shorten the break" {
+  play(() => {
+    trio = cup_of_three()
+    trio.let_bo_win()
+    wait(1m)
+    expect points(trio.ann.view()) == [[2, 1, 0]] and trio.ann.heat() == 1
+    trio.get_ready()
+    view = trio.bo.view()
+    expect view.game.turn == Turn { round: 1, seat: 1 } and purses(view) == [10, 14, 6]
+    expect view.game.skaters.all(skater => not skater.is_frozen and skater.flags.is_empty())
+  })
+}
+
+test "a break lasts one turn's time, even across a restart" {
+  play(() => {
+    trio = cup_of_three()
+    Trio { ann, bo, cy } = trio
+    trio.let_bo_win()
+    noon = ann.client.send(Server.racing.time())
+    for entrant in [bo, bo, cy] { entrant.press_ready() }
+    before = ann.view()
+    expect cup_in(before).ready == [0, 1]
+    kill()
+    start([])
+    expect ann.view() == before
+
+    wait(noon + 119s - ann.client.send(Server.racing.time()))
+    expect ann.view() == before
+    wait(1.1s)
+    expect ann.heat() == 2 and points(ann.view()) == [[2, 1, 0]]
+    expect noon + 4m - 100ms < ann.view().turn_ends < noon + 4m + 100ms
+  })
+}
+
+test "the last to be ready begins the next heat, and a Ready counts only for its own break" {
+  set_time_limit(120s)
+  play(() => {
+    trio = cup_of_three()
+    Trio { ann, bo, cy } = trio
+    trio.let_bo_win()
+    for entrant in [bo, cy] { entrant.press_ready() }
+    wait(30s)
+    ann.press_ready()
+    expect ann.heat() == 2
+    expect ann.view().turn_ends > ann.client.send(Server.racing.time()) + 119s
+    expect ann.press_ready() fails _
+
+    trio.stand_until_the_thaw()
+    expect ann.client.send(Server.racing.ready(ann.race_id, each(1, 3))) fails e
+      and e.message == "That break is over."
+    expect cup_in(ann.view()).ready.is_empty()
+  })
+}
+
+test "if all three press Ready at once, just as the break runs out, one heat begins" {
+  play(() => {
+    trio = cup_of_three()
+    trio.let_bo_win()
+    wait(each(1s, 2m - 1ms))
+    entrants = [trio.ann, trio.bo, trio.cy]
+    simulate(only: [], () => {
+      _ = tasks.map_index(3, i => {
+        entrants[i].client.post_call(Server.racing.ready(entrants[i].race_id, 1))
+      })
+
+      view = trio.ann.view()
+      expect points(view) == [[2, 1, 0]] and cup_in(view).heat() == 2
+      expect cup_in(view).ready.is_empty() and purses(view) == [10, 14, 6]
+    })
+  })
+}
+
+test "a heat is scored once, even if the server crashes or its disk fails as the next begins" {
+  play(() => {
+    trio = cup_of_three()
+    trio.let_bo_win()
+    for entrant in [trio.bo, trio.cy] { entrant.press_ready() }
+    last = Server.racing.ready(trio.ann.race_id, 1)
+    same_call = trio.ann.client.with_header("idempotency-key", "ready")
+    _ = simulate(() => same_call.post_call(last))
+    _ = same_call.post_call(last)
+    expect trio.ann.heat() == 2 and points(trio.ann.view()) == [[2, 1, 0]]
+  })
+}
