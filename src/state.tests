@@ -16,7 +16,7 @@ fn broken_by(user_id: Str, before: State, after: State, role: Int = 0) -> Text {
 }
 
 // If the change starts the race, that's counted as it should be.
-fn verdict(user_id: Str, was: Race?, now: Race?) -> Text {
+pub fn verdict(user_id: Str, was: Race?, now: Race?) -> Text {
   var before = State {}
   if was is some(race) { before.races.put("1", race) }
   var after = copy before
@@ -29,14 +29,14 @@ fn verdict(user_id: Str, was: Race?, now: Race?) -> Text {
 }
 
 // Bo is the host, and Ann has the first seat.
-fn sample_lobby() -> Race {
+pub fn sample_lobby() -> Race {
   var race = Race("Cup", "CODE", "bo", duck_pond("C4 D4 D2"))
   race.add_player(:person("ann"))
   race
 }
 
 // Its turn has just begun.
-fn started(game: Game) -> Race {
+pub fn started(game: Game) -> Race {
   players = ["ann", "bo", "cy", "di", "ed"][..game.skaters.size].map(id => Player.person(id))
   Race { ..sample_lobby(), players, stage: :started(game), turn_ends: Moment.epoch() + 2m }
 }
