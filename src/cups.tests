@@ -2,15 +2,17 @@
 import tasks
 import server/scenarios { TestClient, kill, start, wait }
 import ../share/cup { Cup }
-import ../share/game { Move, Turn }
-import ../share/pond { Direction, squares }
+import ../share/game { Move, Offer, Turn }
 import ./account { joined }
+import ./chat
 import ./lobby { gathered }
 import ./main { play }
 import ./races { RaceView }
 import ./racing { Entrant }
 
 with scenarios
+
+const stale = "That heat is over. Have another look at the pond."
 
 // Ann hosts. Their seats, and heat 1's order, are Bo, Cy and Ann, on C1, E7 and G3.
 pub data Trio { ann: Entrant, bo: Entrant, cy: Entrant }
@@ -189,5 +191,52 @@ test "a heat is scored once, even if the server crashes or its disk fails as the
     _ = simulate(() => same_call.post_call(last))
     _ = same_call.post_call(last)
     expect trio.ann.heat() == 2 and points(trio.ann.view()) == [[2, 1, 0]]
+  })
+}
+
+test "in a break there are no slides, offers or answers, but the chat works" {
+  play(() => {
+    trio = cup_of_three()
+    trio.let_bo_win()
+    offer = Offer { payer: 2, paid: 1, price: 4, round: 2 }
+    expect trio.cy.make(each(Move.slide(:north), Move.offer(0, 1), Move.accept(offer))) fails e
+      and e.message == stale
+    trio.cy.client.send(Server.chat.say(trio.cy.race_id, "Again!"))
+    expect trio.bo.client.send(Server.chat.lines(trio.bo.race_id))[0].text == "Again!"
+  })
+}
+
+test "a move or an answer from an earlier heat's screen is refused, though the turn is the same" {
+  set_time_limit(120s)
+  play(() => {
+    trio = cup_of_three()
+    Trio { ann, bo, cy } = trio
+    bo.make(:offer(1, 3))
+    old_offer = cy.first_offer()
+    trio.stand_until_the_thaw()
+    trio.get_ready()
+
+    cys_turn = Turn { round: 1, seat: 1 }
+    expect cy.game().turn == cys_turn
+    moves: [Move] = [:slide(:south), :stand, :offer(0, 1)]
+    for move in moves {
+      expect cy.client.send(
+        Server.racing.make_move(cy.race_id, cys_turn, move, seen_heat: 1)
+      ) fails e and e.message == stale
+    }
+
+    for entrant in [cy, ann] { entrant.make(:stand) }
+    bo.make(:offer(1, 3))
+    expect cy.first_offer() == old_offer
+    answers: [Move] = [:accept(old_offer), :counter(old_offer, 4), :call_off(old_offer)]
+    for answer in answers {
+      expect cy.client.send(
+        Server.racing.make_move(cy.race_id, Turn {}, answer, seen_heat: 1)
+      ) fails e and e.message == stale
+    }
+
+    expect purses(cy.view()) == [10, 10, 10]
+    cy.make(:accept(old_offer))
+    expect purses(cy.view()) == [7, 13, 10]
   })
 }

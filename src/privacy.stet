@@ -19,7 +19,7 @@ pub type Call =
   | recent_events
   | lines
   | say(MessageText)
-  | make_move(seen_turn: Turn, move: Move)
+  | make_move(seen_turn: Turn, move: Move, seen_heat: Int)
   | ready(seen_heat: Int)
   | rematch(code: Text)
   | leave
@@ -39,7 +39,8 @@ fn make_call(user: User, edit db: State, edit tx: Tx, id: Text, call: Call) {
     :recent_events => { _ = races.recent_events(user, db, id) }
     :lines => { _ = chat.lines(user, db, id) }
     :say(text) => chat.say(user, edit db, edit tx, id, text)
-    :make_move(seen_turn, move) => racing.make_move(user, edit db, edit tx, id, seen_turn, move)
+    :make_move(seen_turn, move, seen_heat) =>
+      racing.make_move(user, edit db, edit tx, id, seen_turn, move, seen_heat: seen_heat)
     :ready(seen_heat) => racing.ready(user, edit db, edit tx, id, seen_heat)
     :rematch(code) => { _ = lobby.Rematch { id, code }.save(user, edit db, edit tx) }
     :leave => lobby.leave(user, edit db, id)

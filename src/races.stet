@@ -23,6 +23,7 @@ pub data RaceView {
   has_started: Bool,
   game: Game,  // Before the start, this is how it would begin.
   cup: Cup?,
+  heat: Int,  // A single race is heat 1.
   pace: Pace,
   turn_ends: Moment,
   has_rematch: Bool,
@@ -56,6 +57,7 @@ export query one(user: User, db: State, id: Text) -> RaceView {
       :started(game) => game
     },
     cup: race.cup,
+    heat: race.heat(),
     pace: race.pace,
     turn_ends: race.turn_ends,
     has_rematch: access.has_rematch(db, race),

@@ -7,7 +7,8 @@ import ./access
 import ./state { State }
 
 // `seen_turn` is the turn that the player's screen was showing. Without it, a slide from a screen
-// that's behind could be made in a later round, and end somewhere that it hadn't previewed.
+// that's behind could be made in a later round, and end somewhere that it hadn't previewed. Turns
+// and offers repeat from heat to heat, so `seen_heat` tells those apart.
 export mutation make_move(
   user: User,
   edit db: State,
@@ -15,6 +16,7 @@ export mutation make_move(
   id: Text,
   seen_turn: Turn,
   move: Move,
+  seen_heat: Int = 1,
 ) {
   spec was = (old db).races.row(id)
 
@@ -24,6 +26,7 @@ export mutation make_move(
       and race.players.find(:person(user.id)) is some(seat) {
     succeeds
         == (referee.is_allowed(before, seat, move)
+          and (move is :leave or seen_heat == 1 + (race.cup?.earlier.size else 0))
           and (move is :leave | :counter(_, _) | :accept(_) | :call_off(_)
             or (before.turn == seen_turn and tx.now < race.turn_ends)))
       and if succeeds {
@@ -34,6 +37,10 @@ export mutation make_move(
   }
 
   var (race, seat) = access.as_player(db, user, id)
+  if move is not :leave and (seen_heat != race.heat() or race.is_on_break()) {
+    fail calls.invalid("That heat is over. Have another look at the pond.")
+  }
+
   is_in_time = race.is_turn_open(seen_turn, tx.now)
 
   // The game's own refusals say more, so they come first. Failing afterward saves nothing.

@@ -16,12 +16,13 @@ pub fn Entrant.view(self) -> RaceView { @client.send(Server.races.one(@race_id))
 
 pub fn Entrant.game(self) -> Game { @view().game }
 
-pub fn Entrant.heat(self) -> Int { @view().cup?.heat() else 1 }
+pub fn Entrant.heat(self) -> Int { @view().heat }
 
 pub fn Entrant.press_ready(self) { @client.send(Server.racing.ready(@race_id, @heat())) }
 
 pub fn Entrant.make(self, move: Move) {
-  @client.send(Server.racing.make_move(@race_id, @game().turn, move))
+  seen = @view()
+  @client.send(Server.racing.make_move(@race_id, seen.game.turn, move, seen_heat: seen.heat))
 }
 
 pub fn Entrant.first_offer(self) -> Offer { copy @game().offers[0] }

@@ -44,7 +44,7 @@ pub helper steering(race: RaceView) {
 
     @hovered_direction = none
     if @chosen?.direction == direction and race.game.may_slide(race.my_seat) {
-      await Server.racing.make_move(race.id, race.game.turn, :slide(direction))
+      await Server.racing.make_move(race.id, race.game.turn, :slide(direction), seen_heat: race.heat)
       @chosen_direction = none
     } else {
       @chosen_direction = direction
