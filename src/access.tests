@@ -3,6 +3,7 @@ import server/scenarios { TestClient, anonymous, checkpoint }
 import server/two_worlds
 import ../share/game { Turn }
 import ./account { joined, mailed_code, signed_in }
+import ./cups { cup_among }
 import ./lobby { gathered }
 import ./main { play }
 import ./people { invited }
@@ -76,9 +77,11 @@ fn set_up_users(name: Str) -> Customer {
   ((clerk, _), (leaver, leaver_id)) =
     (invited("clerk-{name}", :staff), invited("left-{name}", :staff))
   friend = joined("friend-{name}")
+  rival = joined("rival-{name}")
   set_up_races(user, friend, leaver)
+  set_up_break(user, friend, rival)
   Customer {
-    people: [user, friend],
+    people: [user, friend, rival],
     staff: [copy admin, copy clerk],  // lobby.tests and racing.tests keep them out of races.
     staff_only: ["/_calls/people/*"],
     refused: [(signed_out, "/_calls/account/my_name"), (clerk, only_for_admins)],
@@ -101,4 +104,10 @@ fn set_up_races(host: TestClient, friend: TestClient, leaver: TestClient) {
   host.send(Server.lobby.start(finished_id))
   friend.send(Server.racing.make_move(finished_id, Turn {}, :leave))
   _ = host.send(Server.lobby.rematch(finished_id))
+}
+
+fn set_up_break(host: TestClient, friend: TestClient, rival: TestClient) {
+  cup = cup_among(host, friend, rival, 2)
+  cup.let_bo_win()
+  cup.bo.press_ready()
 }

@@ -22,6 +22,18 @@ pub fn Race.mark_ready(edit self, seat: Seat, seen_heat: Int, now: Moment) {
   @end_break_if_due(now)
 }
 
+// The heat that has ended keeps its winner and its points, so the snowman only comes with the next.
+pub fn Race.leave_in_break(edit self, seat: Seat, now: Moment) {
+  require @is_on_break()
+
+  game = @game() else panic("a break follows a heat")
+  if @has_left(seat) { fail calls.invalid(Refusal.you_have_left.message) }
+  if edit @cup is some(cup) { cup.leavers.push(seat) }
+  record(edit @events, game.turn.round, seat, :left_in_break)
+  @last_move_at = now
+  @end_break_if_due(now)
+}
+
 pub fn Race.end_break_if_due(edit self, now: Moment) {
   if not @is_on_break() or (now < @turn_ends and not @is_everyone_ready()) { return }
 

@@ -2,7 +2,8 @@
 import tasks
 import server/scenarios { TestClient, kill, start, wait }
 import ../share/cup { Cup }
-import ../share/game { Move, Offer, Turn }
+import ../share/game { Move, Offer, Skater, Turn }
+import ../share/pond { at }
 import ./account { joined }
 import ./chat
 import ./lobby { gathered }
@@ -238,5 +239,124 @@ test "a move or an answer from an earlier heat's screen is refused, though the t
     expect purses(cy.view()) == [10, 10, 10]
     cy.make(:accept(old_offer))
     expect purses(cy.view()) == [7, 13, 10]
+  })
+}
+
+test "a leaver is a snowman in later heats, and the last one left wins the cup" {
+  set_time_limit(120s)
+  play(() => {
+    trio = cup_of_three()
+    Trio { ann, bo, cy } = trio
+    pay(bo, cy, 3)
+    cy.make(:leave)
+    trio.stand_until_the_thaw()
+    expect points(ann.view()) == [[1, 0, 2]]
+    expect cy.press_ready() fails e and e.message == "You've left this race."
+    for entrant in [ann, bo] { entrant.press_ready() }
+    expect ann.game().skaters[1] == Skater { square: at("C1"), coins: 13, has_left: true }
+    expect ann.game().turn == Turn { round: 1, seat: 2 }
+
+    pay(ann, bo, 5)
+    trio.stand_until_the_thaw()
+    ended = ann.view()
+    expect points(ended) == [[1, 0, 2], [2, 0, 1]] and purses(ended) == [12, 13, 5]
+    expect places(ended) == [1, 3, 2]
+    bo.make(:leave)
+    expect ann.make(:leave) fails e and e.message == "This race is over."
+    wait(5m)
+    [result] = ann.client.send(Server.races.finished()) else panic("a cup is one result")
+    expect result.heat == 2 and result.game == ended.game and points(result) == points(ended)
+    expect places(result) == [2, 3, 1]
+  })
+}
+
+test "a heat that everyone else leaves is scored, and ends the cup" {
+  play(() => {
+    Trio { ann, bo, cy } = cup_of_three()
+    for entrant in [ann, bo] { entrant.make(:leave) }
+    wait(5m)
+    expect points(cy.view()) == [[0, 2, 0]] and places(cy.view()) == [2, 1, 2]
+    expect cy.client.send(Server.races.open()).is_empty()
+  })
+}
+
+test "nobody waits for someone who leaves in a break, even from an earlier screen" {
+  play(() => {
+    trio = cup_of_three()
+    Trio { ann, bo, cy } = trio
+    trio.let_bo_win()
+    leaves_first = each(true, false)
+    if leaves_first { bo.make(:leave) }
+    for entrant in [ann, cy] { entrant.press_ready() }
+    if not leaves_first { bo.make(:leave) }
+    expect ann.heat() == 2 and points(ann.view()) == [[2, 1, 0]]
+    expect ann.game().skaters[0] == Skater { square: at("G3"), has_left: true }
+    expect bo.client.send(Server.races.open()).is_empty()
+
+    ann.client.send(Server.racing.make_move(ann.race_id, Turn {}, :leave, seen_heat: 1))
+    expect places(cy.view())[1] == 1
+  })
+}
+
+test "if all three leave a break at once, one is too late, and wins" {
+  play(() => {
+    trio = cup_of_three()
+    trio.let_bo_win()
+    entrants = [trio.bo, trio.cy, trio.ann]
+    simulate(only: [], () => {
+      replies = tasks.map_index(3, i => {
+        entrants[i].client.post_call(Server.racing.make_move(entrants[i].race_id, Turn {}, :leave))
+      })
+
+      expect replies.count(reply => reply.status() == 200) == 2
+      expect replies.map(reply => reply.status() != 200)
+        == places(trio.ann.view()).map(it => it == 1)
+    })
+  })
+}
+
+test "a cup is one of someone's 20 unfinished races during a break, until they leave it" {
+  play(() => {
+    trio = cup_of_three()
+    trio.let_bo_win()
+    for _ in 0..19 { _ = trio.bo.client.send(Server.lobby.host("Another")) }
+    expect gathered(trio.cy.client, [trio.bo.client]) fails e and e.message.contains("20 races")
+    trio.bo.make(:leave)
+    expect trio.bo.make(:leave) fails e and e.message == "You've left this race."
+    _ = gathered(trio.cy.client, [trio.bo.client])
+  })
+}
+
+test "penguins are always ready, and finish a cup by themselves" {
+  set_time_limit(120s)
+  play(() => {
+    client = joined("Ann")
+    ann = Entrant { client, race_id: gathered(client, [], "A3 D4 D6 D7 F4") }
+    for _ in 0..2 { client.send(Server.lobby.add_penguin(ann.race_id)) }
+    client.send(Server.lobby.set_cup(ann.race_id, 3))
+    client.send(Server.lobby.start(ann.race_id))
+    while not ann.game().is_over() { wait(1m) }
+    ann.press_ready()
+    expect ann.heat() == 2
+
+    ann.make(:leave)
+    while client.send(Server.races.finished()).is_empty() {
+      wait(1s)
+      expect not cup_in(ann.view()).is_on_break(ann.game())
+    }
+
+    expect points(ann.view()).size == 3 and places(ann.view())[2] == 3
+  })
+}
+
+test "an outsider learns nothing of a cup in its break, and can't press Ready" {
+  play(() => {
+    trio = cup_of_three()
+    trio.let_bo_win()
+    (mal, id) = (joined("Mal"), trio.ann.race_id)
+    expect mal.send(Server.lobby.invitation(trio.ann.view().code)).refusal
+      == "This race has already started."
+    expect mal.send(Server.races.one(id)) fails e and e.kind is :not_found
+    expect mal.send(Server.racing.ready(id, 1)) fails e and e.kind is :not_found
   })
 }

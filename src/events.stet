@@ -13,6 +13,7 @@ pub type Deed =
   | agreed(Offer)
   | called_off(Offer)
   | began_heat(Int)  // Its event has the seat of whoever skates first.
+  | left_in_break
 
 pub data Event { key number: Int, round: Round, seat: Seat, deed: Deed }
 

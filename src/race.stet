@@ -67,7 +67,8 @@ pub fn Race.heat_count(self) -> Int { @cup?.length else 1 }
 pub fn Race.heat(self) -> Int { @cup?.heat() else 1 }
 
 pub fn Race.has_left(self, seat: Seat) -> Bool {
-  @stage is :started(game) and game.skaters[seat].has_left
+  :started(game) = @stage else return false
+  if @cup is some(cup) { cup.has_left(game, seat) } else { game.skaters[seat].has_left }
 }
 
 pub fn Race.is_over(self) -> Bool {

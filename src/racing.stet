@@ -21,22 +21,39 @@ export mutation make_move(
   spec was = (old db).races.row(id)
 
   // A player's legal move is made and saved if it comes in time, and any other call is refused.
+  // In a break, the only move is to leave.
   claim if was is some(race)
       and race.stage is :started(before)
       and race.players.find(:person(user.id)) is some(seat) {
-    succeeds
-        == (referee.is_allowed(before, seat, move)
-          and (move is :leave or seen_heat == 1 + (race.cup?.earlier.size else 0))
-          and (move is :leave | :counter(_, _) | :accept(_) | :call_off(_)
-            or (before.turn == seen_turn and tx.now < race.turn_ends)))
-      and if succeeds {
-        db.races.row(id)?.stage is :started(after) and referee.is_made(before, after, seat, move)
-      }
+    if move is :leave and race.cup is some(cup) and referee.is_break(cup, before) {
+      succeeds != referee.is_out(cup, before, seat)
+        and if succeeds {
+          db.races.row(id) is some(saved)
+            and saved.cup is some(later)
+            and saved.stage is :started(after)
+            and referee.is_out(later, after, seat)
+        }
+    } else {
+      succeeds
+          == (referee.is_allowed(before, seat, move)
+            and (move is :leave or seen_heat == 1 + (race.cup?.earlier.size else 0))
+            and (move is :leave | :counter(_, _) | :accept(_) | :call_off(_)
+              or (before.turn == seen_turn and tx.now < race.turn_ends)))
+        and if succeeds {
+          db.races.row(id)?.stage is :started(after) and referee.is_made(before, after, seat, move)
+        }
+    }
   } else {
     fails
   }
 
   var (race, seat) = access.as_player(db, user, id)
+  if move is :leave and race.is_on_break() {
+    race.leave_in_break(seat, tx.now)
+    db.races.put(id, race)
+    return
+  }
+
   if move is not :leave and (seen_heat != race.heat() or race.is_on_break()) {
     fail calls.invalid("That heat is over. Have another look at the pond.")
   }

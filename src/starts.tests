@@ -117,5 +117,11 @@ test "a cup counts one for each heat, all when it starts" {
     ann.send(Server.lobby.set_cup(id, 2))
     ann.send(Server.lobby.start(id))
     expect start_and_leave(ann, 1) fails e and e.message == refusal
+
+    cup = Entrant { client: ann, race_id: id }
+    ann_and_bo = [Entrant { client: bo, race_id: id }, cup]
+    for turn in 0..60 { ann_and_bo[turn % 2].make(:stand) }
+    for entrant in ann_and_bo { entrant.press_ready() }
+    expect cup.heat() == 2
   })
 }

@@ -32,7 +32,7 @@ pub view PlayByPlay(race: RaceView, events: List<Event>) {
           class.notable={event.deed is :agreed(_) | :slid(_, _, true)}
         >
           <span>{sentence(race, event)}</span>
-          <small class="muted">"Round {event.round}"</small>
+          <small class="muted">{if event.deed is :left_in_break { "Break" } else { "Round {event.round}" }}</small>
         </li>
       }
     </ol>
@@ -49,7 +49,7 @@ fn sentence(race: RaceView, event: Event) -> Text {
     :stood => "{who} stood still."
     :sat_out => "{who} stood still, as agreed."
     :ran_out_of_time => "{who} ran out of time."
-    :left => "{who} went home, and left a snowman."
+    :left | :left_in_break => "{who} went home, and left a snowman."
     :proposed(offer) if offer.is_counter =>
       "{who} asked {names[offer.payer]} for {wording.coins(offer.price)}."
     :proposed(offer) => "{who} offered {names[offer.paid]} {wording.coins(offer.price)}."
