@@ -70,7 +70,13 @@ pub fn Game.next_heat(self, leavers: [Seat]) -> Game {
   }
 
   first = if @first + 1 < @skaters.size { @first + 1 } else { 0 }
-  var next = Game { course: @course, skaters: @skaters, turn: Turn { seat: first }, first }
+  var next = Game {
+    course: copy @course,
+    skaters: copy @skaters,
+    turn: Turn { seat: first },
+    first,
+  }
+
   next.skaters = List.filled_by(@skaters.size, seat => Skater {
     square: start_square(@course.pond, next.position(seat)),
     coins: @skaters[seat].coins,

@@ -20,14 +20,15 @@ fn in_cup(before: Race?, after: Race?, rule: fn(Cup, Game, Cup, Game) -> Bool) -
 // Whoever makes this change may be the last to press "Ready".
 pub fn heat_waits_for_everyone(before: Race?, after: Race?, user_id: Str, time: Moment) -> Bool {
   race = before else return true
-  not begins_heat(before, after) or (is_on_break(before) and in_cup(before, after, (cup, was, _, _) => {
-    time >= race.turn_ends or each_seat(race, seat => {
-      is_ready(cup, seat)
-        or race.players[seat] is :penguin(_)
-        or referee.is_out(cup, was, seat)
-        or speaks_for(race, user_id, seat)
-    })
-  }))
+  not begins_heat(before, after)
+    or (is_on_break(before) and in_cup(before, after, (cup, was, _, _) => {
+      time >= race.turn_ends or each_seat(race, seat => {
+        is_ready(cup, seat)
+          or race.players[seat] is :penguin(_)
+          or referee.is_out(cup, was, seat)
+          or speaks_for(race, user_id, seat)
+      })
+    }))
 }
 
 pub fn heat_begins_afresh(before: Race?, after: Race?) -> Bool {
@@ -52,7 +53,8 @@ pub fn people_ready_and_leave_for_themselves(before: Race?, after: Race?, user_i
     (is_on_break(before) or new_cup == old_cup) and each_seat(race, seat => {
       is_own = speaks_for(race, user_id, seat)
       is_kept(referee.is_out(old_cup, was, seat), referee.is_out(new_cup, now, seat), is_own)
-        and (begins_heat(before, after) or is_kept(is_ready(old_cup, seat), is_ready(new_cup, seat), is_own))
+        and (begins_heat(before, after)
+          or is_kept(is_ready(old_cup, seat), is_ready(new_cup, seat), is_own))
     })
   })
 }

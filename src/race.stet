@@ -27,7 +27,7 @@ pub data Race {
   players: List<Player>,  // by seat
   stage: Stage,
   pace: Pace = :steady,
-  turn_ends: Moment = Moment.epoch(),  // Between a cup's heats, this is when the break ends.
+  turn_ends: Moment = Moment.epoch(),     // Between a cup's heats, this is when the break ends.
   last_move_at: Moment = Moment.epoch(),  // This leaves out any that are made as a penguin waits.
   events: List<Event> = [],
   rematch_code: Text? = none,
@@ -126,7 +126,7 @@ pub fn Race.start(edit self, now: Moment) {
   @stage = :started(Game(course, @players.size))
   @turn_ends = now + @pace.turn_time
   @last_move_at = now
-  if @cup is some(_) { record(edit @events, 1, 0, :began_heat(1)) }
+  if @cup is not none { record(edit @events, 1, 0, :began_heat(1)) }
 }
 
 pub fn Race.is_turn_open(self, turn: Turn, now: Moment) -> Bool {

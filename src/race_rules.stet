@@ -82,8 +82,10 @@ pub fn starts_level(before: Race?, after: Race?) -> Bool {
   now = after else return true
   :started(game) = now.stage else return true
   match before?.stage {
-    :lobby(course) =>
-      game.course == course and now.cup == before?.cup and referee.is_fit_course(course) and referee.is_level_start(game)
+    :lobby(course) => game.course == course
+      and now.cup == before?.cup
+      and referee.is_fit_course(course)
+      and referee.is_level_start(game)
     :started(_) => true
     none => false
   }

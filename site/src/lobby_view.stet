@@ -119,10 +119,7 @@ view HostControls(race: RaceView) {
   <section class="card panel">
     <h2>"One race, or a cup of heats"</h2>
     <div class="segmented" role="group" aria-label="Number of heats">
-      <button
-        aria-pressed={race.cup is none}
-        on.click={await Server.lobby.set_cup(race.id, none)}
-      >
+      <button aria-pressed={race.cup is none} on.click={await Server.lobby.set_cup(race.id, none)}>
         "Single race"
       </button>
       for length in 2..=max_heats {
@@ -156,7 +153,9 @@ view HostControls(race: RaceView) {
 view GuestControls(race: RaceView) {
   <section class="card panel">
     <h2>"One race, or a cup of heats"</h2>
-    <p>{if race.cup is some(cup) { wording.cup_length(cup) } else { "Single race" }}</p>
+    <p>
+      {if race.cup is some(cup) { wording.cup_length(cup) } else { "Single race" }}
+    </p>
     <h2>"Time for each turn"</h2>
     <p>{race.pace.label}</p>
     <button

@@ -5,6 +5,7 @@ import ../../src/races { RaceView, Racer }
 import ./move_button { MoveButton }
 import ./pieces { Portrait }
 import ./price_picker { PricePicker }
+import ./progress
 import ./steering { steering }
 import ./wording
 
@@ -13,8 +14,8 @@ pub view OfferPanel(race: RaceView, aim: steering) {
   live purse = race.game.skaters[race.my_seat].coins
   live price = min(@wanted_price, @purse)
   live may_offer = race.game.may_slide(race.my_seat) and @purse > 0
-  live rivals =
-    race.racers.filter(it => it.seat != race.my_seat and not race.game.skaters[it.seat].has_left)
+  live rivals = progress.in_skating_order(race)
+    .filter(it => it.seat != race.my_seat and not race.game.skaters[it.seat].has_left)
 
   <section class="card panel">
     <div class="row">

@@ -29,10 +29,12 @@ pub view PlayByPlay(race: RaceView, events: List<Event>) {
       for event in events.reversed() {
         <li
           class="color-{race.racers[event.seat].color}"
-          class.notable={event.deed is :agreed(_) | :slid(_, _, true)}
+          class.notable={event.deed is :agreed(_) | :slid(_, _, true) | :began_heat(_)}
         >
           <span>{sentence(race, event)}</span>
-          <small class="muted">{if event.deed is :left_in_break { "Break" } else { "Round {event.round}" }}</small>
+          <small class="muted">
+            {if event.deed is :left_in_break { "Break" } else { "Round {event.round}" }}
+          </small>
         </li>
       }
     </ol>

@@ -3,6 +3,7 @@ import tab
 import ../../src/races
 import ./layout { Shell }
 import ./lobby_view { Lobby }
+import ./progress
 import ./rink_view { Rink }
 import ./wording
 
@@ -12,7 +13,7 @@ view RaceScreen(id: Text) at "/races/{id}" in Shell {
 
   // A hidden tab doesn't follow changes, but that's when people rely on its title.
   task keep_title_fresh {
-    run while not tab.visible and not (@race.has_started and @race.game.is_over())
+    run while not tab.visible and not progress.is_over(@race)
 
     loop {
       await sleep(5s)

@@ -1,4 +1,4 @@
-// How a race ended.
+// How a race or a cup ended.
 import icons { Icon }
 import router
 import ../../share/game { Ending }
@@ -13,13 +13,19 @@ table reason(ending: Ending) -> Str {
   :walkover    => "Everyone else has gone home."
 }
 
+fn reason_for(race: RaceView, ending: Ending) -> Str {
+  cup = race.cup else return reason(ending)
+  if cup.still_in(race.game) < 2 { return reason(:walkover) }
+  "The most points wins the cup, and then the most coins."
+}
+
 pub view ResultPanel(race: RaceView, ending: Ending) {
   <section class="card panel result">
     <div class="podium">
       for winner in wording.winners(race) { <Portrait racer={winner}/> }
     </div>
     <h2 role="status"><Icon name={icons.trophy}/> {wording.status(race)}</h2>
-    <p class="muted">{reason(ending)}</p>
+    <p class="muted">{reason_for(race, ending)}</p>
     <button
       class="primary"
       on.click={

@@ -5,17 +5,21 @@ import ../../share/game { last_round }
 import ../../src/events { Event }
 import ../../src/races { RaceView }
 import ../../src/racing
+import ./break_panel { BreakPanel }
 import ./chat_panel { ChatPanel }
+import ./cup_table { CupTable }
 import ./ice { Ice }
 import ./offer_panel { OfferPanel }
 import ./open_offers { OpenOffers }
 import ./pieces { Flags, Skaters }
 import ./play_by_play { PlayByPlay }
 import ./previews { RouteTrace, SlidePreviews }
+import ./progress
 import ./result_panel { ResultPanel }
 import ./scoreboard { Scoreboard }
 import ./steering { key_commands, steering }
 import ./turn_panel { TurnPanel }
+import ./wording
 
 pub view Rink(race: RaceView, events: List<Event>) {
   live game = race.game
@@ -23,8 +27,12 @@ pub view Rink(race: RaceView, events: List<Event>) {
   live aim = steering(race)
   var keys = shortcuts.Listener()
 
-  // On a phone, the lobby that this replaces may have been scrolled far past the pond.
-  task show_pond { Window.scroll_into_view("race-title") }
+  // On a phone, the lobby or the break that this replaces may have been scrolled far past the pond.
+  task show_pond {
+    restart on race.heat
+
+    Window.scroll_into_view("race-title")
+  }
 
   <main
     class="arena rink"
@@ -36,10 +44,13 @@ pub view Rink(race: RaceView, events: List<Event>) {
   >
     <header>
       <h1 id="race-title" tabindex="-1">{race.title}</h1>
+      if race.cup is some(cup) { <span class="badge">{wording.heat(cup)}</span> }
       if not @game.is_over() {
         <span class="badge">"Round {@game.turn.round} of {last_round}"</span>
       }
-      if @is_racing { <LeaveButton race={race}/> }
+      if not (progress.is_over(race) or progress.has_left(race, race.my_seat)) {
+        <LeaveButton race={race}/>
+      }
     </header>
     <Ice pond={@game.course.pond} role="group" aria-label={@game.course.pond.label}>
       if @is_racing { <SlidePreviews race={race} aim={@aim}/> }
@@ -52,7 +63,9 @@ pub view Rink(race: RaceView, events: List<Event>) {
       />
     </Ice>
     <div class="stack controls">
-      if @game.ending() is some(ending) {
+      if progress.is_on_break(race) {
+        <BreakPanel race={race}/>
+      } else if @game.ending() is some(ending) {
         <ResultPanel race={race} ending={ending}/>
       } else {
         <TurnPanel race={race} aim={@aim}/>
@@ -60,6 +73,7 @@ pub view Rink(race: RaceView, events: List<Event>) {
       }
       if @is_racing { <OfferPanel race={race} aim={@aim}/> }
     </div>
+    if race.cup is some(cup) { <CupTable race={race} cup={cup}/> }
     <div class="stack company">
       <Scoreboard race={race}/>
       <ChatPanel race_id={race.id}/>
@@ -72,9 +86,14 @@ view LeaveButton(race: RaceView) {
   action leave() {
     skip if running
 
-    detail = "You can't come back. A snowman will stand on your square for the rest of the race."
+    detail = if race.cup is none {
+      "You can't come back. A snowman will stand on your square for the rest of the race."
+    } else {
+      "You can't come back. You keep your points and coins, and a snowman takes your place in every heat that's left."
+    }
+
     if await dialog.confirm(
-      "Leave this race?",
+      "Leave this {wording.kind(race)}?",
       detail: detail,
       accept: "Leave for good",
       is_destructive: true,
@@ -83,5 +102,5 @@ view LeaveButton(race: RaceView) {
     }
   }
 
-  <button class="ghost small end" on.click={leave()}>"Leave the race"</button>
+  <button class="ghost small end" on.click={leave()}>"Leave the {wording.kind(race)}"</button>
 }

@@ -10,11 +10,13 @@ pub view Scoreboard(race: RaceView) {
   live in_order = race.racers.sorted_by(racer => if race.game.is_over() {
     place_of(race.game, racer.seat)
   } else {
-    racer.seat
+    race.game.position(racer.seat)
   })
 
   <section class="card panel scoreboard">
-    <h2>"Skaters"</h2>
+    <h2>
+      if race.cup is none { "Skaters" } else { "Skaters in this heat" }
+    </h2>
     <ol>
       for racer in @in_order { <Score race={race} racer={racer}/> }
     </ol>

@@ -29,6 +29,15 @@ pub helper steering(race: RaceView) {
     none
   }
 
+  // A slide that was aimed in one heat mustn't be a single press away in the next.
+  task start_afresh {
+    restart on race.heat
+
+    @chosen_direction = none
+    @hovered_direction = none
+    @pressed_hint = none
+  }
+
   pub fn is_pressed(hint: Hint) -> Bool { @pressed_hint == hint }
 
   pub fn toggle_trace(hint: Hint) {
@@ -44,7 +53,12 @@ pub helper steering(race: RaceView) {
 
     @hovered_direction = none
     if @chosen?.direction == direction and race.game.may_slide(race.my_seat) {
-      await Server.racing.make_move(race.id, race.game.turn, :slide(direction), seen_heat: race.heat)
+      await Server.racing.make_move(
+        race.id,
+        race.game.turn,
+        :slide(direction),
+        seen_heat: race.heat,
+      )
       @chosen_direction = none
     } else {
       @chosen_direction = direction

@@ -19,7 +19,7 @@ pub view TurnPanel(race: RaceView, aim: steering) {
       if not race.game.skaters[race.game.turn.seat].is_frozen { <Countdown ends={race.turn_ends}/> }
     </div>
     if @me.has_left {
-      <p class="muted">"You've left this race, but you can watch it."</p>
+      <p class="muted">"You've left this {wording.kind(race)}, but you can watch it."</p>
     } else {
       <div class="aiming">
         <Arrows race={race} aim={aim}/>

@@ -2,6 +2,7 @@
 import ../../share/cup { Cup }
 import ../../share/standings { place_of }
 import ../../src/races { RaceView, Racer }
+import ./progress
 
 pub fn coins(count: Int) -> Text { count.with_noun("coin", "coins") }
 
@@ -14,24 +15,39 @@ pub fn list(names: [Text]) -> Text {
 expect list(["Ann"]) == "Ann"
 expect list(["Ann", "Bo", "Cy"]) == "Ann, Bo and Cy"
 
-pub fn kind(race: RaceView) -> Str { if race.cup is none { "race" } else { "cup" } }
+pub fn kind(race: RaceView) -> Str {
+  if race.cup is none { "race" } else { "cup" }
+}
 
 pub fn cup_length(cup: Cup) -> Text { "Cup of {cup.length} heats" }
 
+pub fn heat(cup: Cup) -> Text { "Heat {cup.heat()} of {cup.length}" }
+
 pub fn status(race: RaceView) -> Text {
   if not race.has_started { return "Waiting to start" }
-  if race.game.is_over() { return outcome(race) }
+  if progress.is_over(race) {
+    return outcome(race, winners(race), if race.cup is not none { "the cup" } else { none })
+  }
+
+  if progress.awaits_my_ready(race) { return "Ready for heat {race.heat + 1}?" }
+  if progress.is_on_break(race) { return "Waiting for heat {race.heat + 1}" }
   if has_offer_to_answer(race) { "An offer for you" } else { turn(race) }
 }
 
 pub fn winners(race: RaceView) -> List<Racer> {
+  race.racers.filter(racer => progress.place(race, racer.seat) == 1)
+}
+
+pub fn heat_winners(race: RaceView) -> List<Racer> {
   race.racers.filter(racer => place_of(race.game, racer.seat) == 1)
 }
 
-fn outcome(race: RaceView) -> Text {
-  first = winners(race)
-  [winner] = first else return "{list(first.map(racer => racer.name))} share the win!"
-  if winner.seat == race.my_seat { "You win!" } else { "{winner.name} wins!" }
+// A single race's prize goes without saying.
+pub fn outcome(race: RaceView, first: [Racer], prize: Str?) -> Text {
+  [winner] =
+    first else return "{list(first.map(racer => racer.name))} share {prize else "the win"}!"
+  wins = if winner.seat == race.my_seat { "You win" } else { "{winner.name} wins" }
+  if prize is some(won) { "{wins} {won}!" } else { "{wins}!" }
 }
 
 pub table place(number: Int) -> Text {
@@ -42,7 +58,7 @@ pub table place(number: Int) -> Text {
 }
 
 pub fn has_offer_to_answer(race: RaceView) -> Bool {
-  race.game.offers.any(offer => offer.awaits() == race.my_seat)
+  not race.game.is_over() and race.game.offers.any(offer => offer.awaits() == race.my_seat)
 }
 
 pub fn turn(race: RaceView) -> Text {

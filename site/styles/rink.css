@@ -5,7 +5,9 @@
 
 @media (min-width: 52rem) {
   .rink { grid-template: "header header" "pond controls" auto "company controls" auto "story controls" 1fr / minmax(0, 1fr) 21.5rem }
+  .rink:has(> .cup) { grid-template: "header header" "pond controls" auto "cup controls" auto "company controls" auto "story controls" 1fr / minmax(0, 1fr) 21.5rem }
   .rink > .pond { grid-area: pond }
+  .cup { grid-area: cup }
   .controls { grid-area: controls }
   .company { grid-area: company }
   .story { grid-area: story }
@@ -13,6 +15,7 @@
 
 @media (min-width: 76rem) {
   .rink { grid-template: "header header header" "company pond controls" auto "company story controls" 1fr / 16rem minmax(0, 1fr) 21.5rem }
+  .rink:has(> .cup) { grid-template: "header header header" "company pond controls" auto "company cup controls" auto "company story controls" 1fr / 16rem minmax(0, 1fr) 21.5rem }
 }
 
 .turn.mine { border-color: var(--primary); box-shadow: 0 0 0 2px color-mix(in srgb, var(--primary) 35%, transparent) }
@@ -55,6 +58,11 @@
 .podium { display: flex; flex-wrap: wrap; justify-content: center }
 .podium .portrait { width: 6rem; height: 6rem }
 .place { flex: none; width: 1.6rem; font-weight: 700 }
+.cup :is(th, td) { padding: 0.25rem 0.4rem; overflow-wrap: normal }
+.cup .entrant { display: flex; align-items: center; gap: 0.3rem }
+.cup .entrant .portrait { width: 1.75rem; height: 1.75rem }
+.cup .entrant strong { max-width: 10rem; white-space: normal; overflow-wrap: anywhere }
+.readiness li { display: flex; align-items: center; gap: 0.5rem }
 
 @media (prefers-reduced-motion: no-preference) {
   .podium .portrait { animation: twirl 1.4s ease-in-out 3 }
