@@ -149,3 +149,27 @@ test "leaving in a break leaves the pond alone, and a hidden tab hears who wins 
     expect becomes_true(6s, () => hidden.title() == "You win the cup! · Winter Cup")
   })
 }
+
+test "the home screen has a cup once, with its heat, and then as one result" with test_tabs {
+  set_time_limit(2m)
+  play(() => {
+    trio = cup_of_three(length: 2)
+    trio.let_bo_win()
+    tab = trio.bo.client.open_tab("/")
+    expect tab.texts(css(".race-card :is(strong, .badge.primary)"))
+      == ["Heat 1 of 2", "Ready for heat 2?"]
+    trio.get_ready()
+    expect shows(tab, "Heat 2 of 2") and tab.count(css(".race-card")) == 1
+    expect not tab.is_visible("Latest results")
+    tab.close()
+
+    // Cy takes heat 2 with a flag, and Bo is last in it. So Cy has 3 points, Bo 2 and Ann 1.
+    trio.cy.make(:slide(:south_west))
+    trio.ann.make(:stand)
+    pay(trio.bo, trio.ann, 5)
+    trio.stand_until_the_thaw()
+    after = trio.bo.client.open_tab("/")
+    expect after.count(css(".race-card")) == 0
+    expect after.texts(css("tbody :is(th, td)")) == ["Winter Cup", "Cy", "2nd of 3", "3", "5"]
+  })
+}

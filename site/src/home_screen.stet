@@ -6,6 +6,7 @@ import ./ice { Ice }
 import ./layout { Field, Shell }
 import ./past_races { PastRaces }
 import ./pieces { Flags, Skaters }
+import ./progress
 import ./wording
 
 view HomeScreen() at "/" in Shell {
@@ -30,8 +31,10 @@ view HomeScreen() at "/" in Shell {
 }
 
 view RaceCard(race: RaceView) {
-  live needs_me =
-    race.has_started and (race.game.may_slide(race.my_seat) or wording.has_offer_to_answer(race))
+  live needs_me = race.has_started
+    and (race.game.may_slide(race.my_seat)
+      or wording.has_offer_to_answer(race)
+      or progress.awaits_my_ready(race))
 
   <li>
     <a class="card race-card" href="/races/{race.id}">
@@ -40,7 +43,14 @@ view RaceCard(race: RaceView) {
         <Skaters game={race.game} racers={race.racers}/>
       </Ice>
       <h2>{race.title}</h2>
-      <small class="muted">{wording.list(race.racers.map(racer => racer.name))}</small>
+      if race.cup is some(cup) {
+        <strong>
+          {if race.has_started { wording.heat(cup) } else { wording.cup_length(cup) }}
+        </strong>
+      }
+      <small class="muted">
+        {wording.list(progress.in_skating_order(race).map(racer => racer.name))}
+      </small>
       <span class="badge" class.primary={@needs_me}>{wording.status(race)}</span>
     </a>
   </li>

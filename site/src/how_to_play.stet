@@ -2,6 +2,7 @@
 import icons { Icon }
 import widgets/dialog
 import widgets/shortcuts
+import ../../share/cup { max_heats }
 import ../../share/game { last_round, starting_coins }
 import ./steering { key_commands }
 
@@ -54,5 +55,9 @@ view Rules() {
   <p>
     <strong>"The ice thaws after {last_round} rounds. "</strong>
     "If nobody has won by then, the most flags wins, and coins break a tie."
+  </p>
+  <p>
+    <strong>"Or play a cup. "</strong>
+    "That's 2 to {max_heats} heats, with a break between them. You carry your coins on to the next heat, and whoever skated first goes last. Each heat scores you a point for every rival placed below you. The most points wins the cup, and coins break a tie. If you leave, you're out of the whole cup."
   </p>
 }

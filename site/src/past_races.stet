@@ -1,8 +1,8 @@
 // The table of someone's finished races.
 import fields
 import extra/data_table
-import ../../share/standings { place_of }
 import ../../src/races { RaceView }
+import ./progress
 import ./wording
 
 data PastRace { id: Text, title: Text, winner: Text, place: Text, flags: Int, coins: Int }
@@ -15,8 +15,12 @@ fn PastRace.new(race: RaceView) -> PastRace {
     id: race.id,
     title: race.title,
     winner: wording.list(wording.winners(race).map(racer => racer.name)),
-    place: "{wording.place(place_of(race.game, race.my_seat))} of {race.racers.size}",
-    flags: me.flags.size,
+    place: "{wording.place(progress.place(race, race.my_seat))} of {race.racers.size}",
+    flags: if race.cup is some(cup) {
+      cup.total(race.game, race.my_seat).flags
+    } else {
+      me.flags.size
+    },
     coins: me.coins,
   }
 }
