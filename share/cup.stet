@@ -3,6 +3,7 @@
 // over.
 import ./course { Seat }
 import ./game { Game }
+import ./referee
 import ./standings
 
 pub const max_heats = 6
@@ -27,6 +28,8 @@ pub fn Cup.is_unplayed(self) -> Bool {
 pub fn Cup.heat(self) -> Int { @earlier.size + 1 }
 
 pub fn Cup.has_left(self, game: Game, seat: Seat) -> Bool {
+  claim result == referee.is_out(self, game, seat)
+
   game.skaters[seat].has_left or @leavers.has(seat)
 }
 
@@ -35,14 +38,26 @@ pub fn Cup.still_in(self, game: Game) -> Int {
 }
 
 pub fn Cup.is_over(self, game: Game) -> Bool {
+  claim result == (referee.is_finished(game) and not referee.is_break(self, game))
+
   game.is_over() and (@heat() == @length or @still_in(game) < 2)
 }
 
-pub fn Cup.is_on_break(self, game: Game) -> Bool { game.is_over() and not @is_over(game) }
+pub fn Cup.is_on_break(self, game: Game) -> Bool {
+  claim result == referee.is_break(self, game)
+
+  game.is_over() and not @is_over(game)
+}
 
 // Ends a break, and puts the next heat on the ice.
 pub fn Cup.begin_heat(edit self, edit game: Game) {
   require @is_on_break(game)
+  claim referee.is_next_heat(old game, game) and referee.adds_heat(old @earlier, old game, @earlier)
+  claim referee.coins_are_kept(old game, game) and referee.are_apart_on_ice(game)
+  claim @length == old @length and @ready.is_empty() and @leavers.is_empty()
+  claim every seat in 0..game.skaters.size {
+    game.skaters[seat].has_left == referee.is_out(old self, old game, seat)
+  }
 
   earlier = @results(game)
   game = game.next_heat(@leavers)
@@ -51,10 +66,18 @@ pub fn Cup.begin_heat(edit self, edit game: Game) {
 
 // Each finished heat's scores, by seat.
 pub fn Cup.results(self, game: Game) -> List<List<Score>> {
+  claim if referee.is_finished(game) {
+    referee.adds_heat(@earlier, game, result)
+  } else {
+    result == @earlier
+  }
+
   if game.is_over() { @earlier + [scores(game)] } else { @earlier }
 }
 
 fn scores(game: Game) -> List<Score> {
+  claim referee.is_scored(game, result)
+
   List.filled_by(game.skaters.size, seat => Score {
     points: standings.points_for(game, seat),
     flags: game.skaters[seat].flags.size,
@@ -69,11 +92,31 @@ pub fn Cup.total(self, game: Game, seat: Seat) -> Score {
 
 // Each seat's place in the cup, counting from 1. Skaters who are level share a place.
 pub fn Cup.places(self, game: Game) -> List<Int> {
+  spec count = game.skaters.size
+  claim result.size == count
+  claim every seat in 0..count {
+    result[seat]
+      == 1 + seats(game).count(other => merit(self, game, other) > merit(self, game, seat))
+  }
+
+  // No points or coins let a leaver take the cup from someone who stayed, even the last one left.
+  claim every seat in 0..count {
+    every other in 0..count {
+      referee.is_out(self, game, other) or not referee.is_out(self, game, seat) or result[seat] > 1
+    }
+  }
+
   merits = seats(game).map(seat => {
     (not @has_left(game, seat), @total(game, seat).points, Int(game.skaters[seat].coins))
   })
 
   merits.map(own => 1 + merits.count(other => other > own))
+}
+
+// What places go by, with the most important first.
+spec fn merit(cup: Cup, game: Game, seat: Seat) -> (Bool, Int, Int) {
+  points = cup.results(game).map(heat => heat[seat]).sum(score => score.points)
+  (not referee.is_out(cup, game, seat), points, game.skaters[seat].coins)
 }
 
 fn seats(game: Game) -> List<Seat> { List.filled_by(game.skaters.size, seat => Seat(seat)) }

@@ -1,6 +1,7 @@
 // Who has won, and where everyone else has come.
 import ./course { Seat }
 import ./game { Game, Move, Skater }
+import ./referee
 
 // Counts from 1. Skaters who are level share a place.
 pub fn place_of(game: Game, seat: Seat) -> Int {
@@ -12,6 +13,8 @@ pub fn place_of(game: Game, seat: Seat) -> Int {
 
 // What a heat that has ended is worth in a cup.
 pub fn points_for(game: Game, seat: Seat) -> Int {
+  claim result == referee.points_earned(game, game.skaters[seat])
+
   own = game.skaters[seat]
   if own.has_left { 0 } else { game.skaters.count(other => is_ahead(own, other)) }
 }

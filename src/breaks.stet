@@ -5,7 +5,19 @@ pub fn Race.is_on_break(self) -> Bool {
   @cup is some(cup) and @stage is :started(game) and cup.is_on_break(game)
 }
 
+pub spec fn needs_no_wait(race: Race, seat: Int) -> Bool {
+  race.cup is some(cup)
+    and race.stage is :started(game)
+    and (cup.ready.any(it => it == seat)
+      or race.players.get(seat) is :penguin(_)
+      or referee.is_out(cup, game, seat))
+}
+
 pub fn Race.is_everyone_ready(self) -> Bool {
+  claim if @is_on_break() {
+    result == every seat in 0..@players.size { needs_no_wait(self, seat) }
+  }
+
   cup = @cup else return false
   for seat in 0..@players.size {
     if not (cup.ready.has(seat) or @is_penguin(seat) or @has_left(seat)) { return false }

@@ -41,8 +41,7 @@ pub fn heat_begins_afresh(before: Race?, after: Race?) -> Bool {
 pub fn scores_each_heat_once(before: Race?, after: Race?) -> Bool {
   in_cup(before, after, (old_cup, was, new_cup, _) => {
     if not begins_heat(before, after) { return new_cup.earlier == old_cup.earlier }
-    scores = new_cup.earlier.last() else return false
-    new_cup.earlier == old_cup.earlier + [scores] and referee.is_scored(was, scores)
+    referee.adds_heat(old_cup.earlier, was, new_cup.earlier)
   })
 }
 

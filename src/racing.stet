@@ -4,6 +4,7 @@ import server/backend { Now, Tx, User }
 import ../share/game { Move, Turn }
 import ../share/referee
 import ./access
+import ./race { needs_no_wait }
 import ./state { State }
 
 // `seen_turn` is the turn that the player's screen was showing. Without it, a slide from a screen
@@ -71,6 +72,30 @@ export mutation make_move(
 
 // `seen_heat` is the heat whose break the player's screen was showing.
 export mutation ready(user: User, edit db: State, edit tx: Tx, id: Text, seen_heat: Int) {
+  // It's taken just from someone who is still in, during the break that they saw. The next heat
+  // begins at once if there's nobody else to wait for.
+  claim if (old db).races.row(id) is some(race)
+      and race.cup is some(cup)
+      and race.stage is :started(game)
+      and race.players.find(:person(user.id)) is some(seat) {
+    succeeds
+        == (referee.is_break(cup, game)
+          and not referee.is_out(cup, game, seat)
+          and seen_heat == cup.earlier.size + 1)
+      and if succeeds {
+        db.races.row(id)?.cup is some(later)
+          and if tx.now >= race.turn_ends or every other in 0..race.players.size {
+            other == seat or needs_no_wait(race, other)
+          } {
+            later.earlier.size == seen_heat
+          } else {
+            later.earlier == cup.earlier and later.ready.has(seat)
+          }
+      }
+  } else {
+    fails
+  }
+
   var (race, seat) = access.as_player(db, user, id)
   race.mark_ready(seat, seen_heat, tx.now)
   db.races.put(id, race)

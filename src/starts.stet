@@ -11,6 +11,9 @@ pub data Start { race_id: Text, at: Moment, heat: Int = 1 }
 pub fn with_another(earlier: [Start], start: Start, heats: Int = 1) -> List<Start> {
   require heats >= 1
   claim succeeds == (earlier.count(it => start.at < it.at + 24h) + heats <= 100)
+  claim if succeeds {
+    every heat in 1..=heats { result.has(Start { ..start, heat }) }
+  }
 
   counted = earlier.filter(it => start.at < it.at + counts_for)
   if counted.size + heats > max_starts {

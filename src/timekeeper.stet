@@ -17,6 +17,10 @@ pub fn next_step_at(race: Race) -> Moment? {
     result is some(due) and due <= race.turn_ends
   }
 
+  claim if race.stage is :started(game) and race.cup is some(cup) and referee.is_break(cup, game) {
+    result is some(due) and due <= race.turn_ends
+  }
+
   // With only penguins left, there's nobody to wait for. A step has to move its row's time on.
   if race.is_on_break() {
     return if race.is_everyone_ready() {
@@ -45,6 +49,15 @@ fn step(edit db: State, edit tx: Tx, id: Str) {
       and tx.now >= race.turn_ends {
     db.races.row(id)?.stage is :started(after)
       and referee.is_made(before, after, before.turn.seat, :stand)
+  }
+
+  // A break whose time is up gives way to the next heat.
+  claim if (old db).races.row(id) is some(race)
+      and race.stage is :started(before)
+      and race.cup is some(cup)
+      and referee.is_break(cup, before)
+      and tx.now >= race.turn_ends {
+    db.races.row(id)?.stage is :started(after) and referee.is_next_heat(before, after)
   }
 
   var race = db.races.get(id) else panic("a race that's due is there")

@@ -12,15 +12,27 @@ pub fn is_break(cup: Cup, game: Game) -> Bool {
     and List.filled_by(game.skaters.size, seat => is_out(cup, game, seat)).count(it => not it) >= 2
 }
 
-// A skater who is still in scores a point for every rival placed below them, snowmen included.
+// The earlier heats' scores stay as they were, and this game's are added once.
+pub fn adds_heat(before: [List<Score>], game: Game, after: [List<Score>]) -> Bool {
+  after.size == before.size + 1
+    and after[..before.size] == before
+    and is_scored(game, after[before.size])
+}
+
 pub fn is_scored(game: Game, scores: [Score]) -> Bool {
   if scores.size != game.skaters.size { return false }
   for seat, own in game.skaters {
-    points = if own.has_left { 0 } else { game.skaters.count(rival => is_below(rival, own)) }
-    if scores[seat] != Score { points, flags: own.flags.size } { return false }
+    if scores[seat] != Score { points: points_earned(game, own), flags: own.flags.size } {
+      return false
+    }
   }
 
   true
+}
+
+// A skater who is still in scores a point for every rival placed below them, snowmen included.
+pub fn points_earned(game: Game, own: Skater) -> Int {
+  if own.has_left { 0 } else { game.skaters.count(rival => is_below(rival, own)) }
 }
 
 fn is_below(rival: Skater, own: Skater) -> Bool {
