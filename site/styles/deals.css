@@ -2,8 +2,8 @@
 .rivals { display: grid; gap: 0.6rem }
 .rivals li { display: flex; align-items: center; gap: 0.5rem; min-width: 0 }
 .rivals li > :is(button, .badge) { flex: none }
-.route-choices { display: flex; flex-wrap: wrap; gap: 0.25rem }
-.route-choice { min-height: 1.5rem; height: auto; gap: 0.2rem; padding: 0 0.45rem; background: color-mix(in srgb, var(--gold) 22%, transparent); font-size: 0.78rem }
+.route-choices { min-width: 0; display: flex; flex-wrap: wrap; gap: 0.25rem }
+.route-choice { max-width: 100%; min-height: 1.5rem; height: auto; gap: 0.2rem; padding: 0 0.45rem; background: color-mix(in srgb, var(--gold) 22%, transparent); font-size: 0.78rem; white-space: normal; text-align: start }
 .route-choice[aria-pressed=true], button.deal { background: var(--gold); color: #3b2a00 }
 .price-picker { display: flex; align-items: center; gap: 0.3rem }
 .price-picker output { justify-content: center; min-width: 2.6rem }

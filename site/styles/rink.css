@@ -58,11 +58,22 @@
 .podium { display: flex; flex-wrap: wrap; justify-content: center }
 .podium .portrait { width: 6rem; height: 6rem }
 .place { flex: none; width: 1.6rem; font-weight: 700 }
-.cup :is(th, td) { padding: 0.25rem 0.4rem; overflow-wrap: normal }
-.cup .entrant { display: flex; align-items: center; gap: 0.3rem }
+.cup { container-type: inline-size }
+.cup :is(th, td) { padding: 0.25rem 0.3rem; overflow-wrap: normal }
+.cup thead :is(th, th *) { white-space: normal }
+.cup .entrant { display: flex; flex-wrap: wrap; align-items: center; gap: 0.3rem }
 .cup .entrant .portrait { width: 1.75rem; height: 1.75rem }
-.cup .entrant strong { max-width: 10rem; white-space: normal; overflow-wrap: anywhere }
+.cup .entrant strong { flex: none; width: max-content; max-width: 8rem; white-space: normal; overflow-wrap: anywhere }
 .readiness li { display: flex; align-items: center; gap: 0.5rem }
+
+/* Six heats only just fit on a phone, or between the two columns. */
+@container (max-width: 28rem) {
+  .cup :is(th, td) { padding-inline: 0.1rem }
+  .cup thead th { font-size: 0.7rem }
+  .cup .entrant { padding-inline-start: 0.3rem }
+  .cup .entrant strong { max-width: 4.5rem }
+  .cup .entrant .portrait { display: none }
+}
 
 @media (prefers-reduced-motion: no-preference) {
   .podium .portrait { animation: twirl 1.4s ease-in-out 3 }
