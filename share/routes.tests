@@ -73,6 +73,7 @@ test "late in a race, a skater has just the routes that they can still skate" (
   early = Game(Course.scattered(pond, seed), count)
   var late = copy early
   late.turn = Turn { round: 27 + rng.below(5), seat: rng.below(count) }
+  late.first = rng.below(count)  // As in any heat of a cup.
   for seat in 0..count {
     late.skaters[seat].is_frozen = rng.below(3) == 0
     late.skaters[seat].has_left = seat != late.turn.seat and rng.below(6) == 0

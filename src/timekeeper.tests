@@ -1,5 +1,10 @@
+import random
 import server/scenarios { kill, start, wait }
+import ../share/course { Course }
+import ../share/cup { Cup, CupLength }
 import ../share/game { Turn }
+import ../share/pond { Pond }
+import ../share/standings { place_of }
 import ./main { play }
 import ./racing { three_racing }
 
@@ -58,4 +63,54 @@ test "a race that everyone has forgotten ends at the thaw" {
     for _ in 0..26 { wait(7m) }
     expect ann.game().ending() == :thaw
   })
+}
+
+type Crowd = Int where 2 <= it <= 6
+
+// The host never moves, and may leave at any time.
+test "any cup of penguins runs to its end, and its points are those of each heat's places" (
+  pond: Pond,
+  length: CupLength,
+  count: Crowd,
+  seed: Int,
+) {
+  set_time_limit(2m)
+  var race = Race {
+    ..Race("Cup", "CODE", "host", Course.scattered(pond, seed)),
+    cup: Cup { length },
+  }
+
+  for _ in 1..count { race.add_player(penguins.newcomer(race)) }
+  race.start(Moment.epoch())
+
+  var db = State {}, rng = random.new(seed), expected = List<List<Int>>()
+  while next_step_at(race) is some(due) {
+    var tx = saved_state.fake_tx("", due, 0)
+    was_in_heat = not race.is_on_break()
+    if not race.has_left(count - 1) and rng.below(if was_in_heat { 200 } else { 4 }) == 0 {
+      if was_in_heat {
+        race.play(count - 1, :leave, due)
+      } else {
+        race.leave_in_break(count - 1, due)
+      }
+    } else {
+      db.races.put("1", race)
+      step(edit db, edit tx, "1")
+      race = db.races.get("1") else panic("a step keeps its race")
+      expect next_step_at(race) != due
+    }
+
+    game = race.game() else panic("it has started")
+    expect game.skaters.sum(skater => Int(skater.coins)) == 10 * count
+    if was_in_heat and game.is_over() {
+      places = List.filled_by(count, seat => place_of(game, seat))
+      expected.push(List.filled_by(count, seat => {
+        if game.skaters[seat].has_left { 0 } else { places.count(other => other > places[seat]) }
+      }))
+    }
+
+    expect race.cup?.results(game).map(heat => heat.map(score => score.points)) == expected
+  }
+
+  expect race.is_over() and (expected.size == length or (count == 2 and race.has_left(1)))
 }
