@@ -42,7 +42,8 @@ fn columns_for(cup: Cup) -> List<data_table.Column> {
     ]
 }
 
-pub view CupTable(race: RaceView, cup: Cup) {
+// A single race's screen doesn't wait for the table's code.
+pub lazy view CupTable(race: RaceView, cup: Cup) {
   live rows = standings(race, cup)
   live columns = columns_for(cup)
   live places = data_table.table(@rows, standing => "{standing.seat}", @columns)
