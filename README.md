@@ -1,6 +1,6 @@
 # Pay Me to Stand Still
 
-A sliding race on ice for two to six, in which other skaters are the only brakes, and players pay one another to stay put. The host plants flags on a pond and shares a code, and the first to stop on three flags wins. The app previews each slide, shows which rivals would be useful brakes, and holds both sides to a deal. Computer-played penguins can fill any seats, so you can try it on your own. NOTES.md has the rules.
+A sliding race on ice for two to six, in which other skaters are the only brakes, and players pay one another to stay put. The host plants flags on a pond and shares a code, and the first to stop on three flags wins. The app previews each slide, shows which rivals would be useful brakes, and holds both sides to a deal. Computer-played penguins can fill any seats, so you can try it on your own. The host can also make it a cup of 2 to 6 heats, in which purses are carried on and the order moves round. NOTES.md has the rules.
 
     stet run --watch    # serves it at http://127.0.0.1:8081, and needs Node 22.15 or later
     stet test           # runs the tests
@@ -8,18 +8,18 @@ A sliding race on ice for two to six, in which other skaters are the only brakes
 
 Create an account, and enter the code that `stet run` prints in place of mailing it. A built server starts with no settings too, but nobody can join until it has a mail relay, or SMTP=log to print the mail. Admins give roles, and can demote or disable each other. Staff can invite members and disable them. Neither has any power over a race.
 
-An account can start at most 100 races in any 24 hours. Limiting calls a second is left to a proxy in front of the server.
+An account can start at most 100 races in any 24 hours, and a cup counts one for each heat. Limiting calls a second is left to a proxy in front of the server.
 
 ## What's proved, and what's only tested
 The proofs trust Stet's store, its sign-in and the server's clock. Unless it says otherwise below, they cover calls that return. One that panics saves nothing.
 
 ### Proved of every change that the server can save
-These are also checked as each change is saved, and no code skips them.
+These are also checked as each change is saved, and no code skips them. What's said of the ice holds within each heat of a cup, and the last four items cover what happens between heats.
 - Only the host sets up, starts or cancels a race, adds a penguin or removes someone else. Nobody is put in a race by someone else.
 - Someone whom the host removes is barred from that race for good, and never has a seat in it again. Nobody else is barred, and a new race bars nobody.
-- No account starts more than 100 races in 24 hours. Each start is saved against its host, in the change that makes it, and kept until it's 24 hours old. Nobody is charged for anything else.
-- Once a race has started, its name, code, players, flags, host and pace are fixed, and only its players and the server's own jobs change the rest.
-- Everyone starts on their own starting square, with 10 coins and no flags. There are 3 to 20 flags, each on its own square of ice where nobody starts, and most are away from the bank.
+- No account starts more than 100 races in 24 hours. Each start is saved against its host, once for each heat, in the change that makes it, and kept until it's 24 hours old. Nobody is charged for anything else.
+- Once a race has started, its name, code, players, flags, number of heats, host and pace are fixed, and only its players and the server's own jobs change the rest.
+- Everyone starts a race or a cup on their own starting square, with 10 coins and no flags. There are 3 to 20 flags, each on its own square of ice where nobody starts, and most are away from the bank.
 - A skater moves only in their turn, in a straight line, to the last free square. Nobody shares a square or leaves the ice.
 - A flag is collected just when a skater stops on one that they don't have yet.
 - An offer is made only in its payer's turn, and countered at most once, for more. It lapses for each reason in NOTES.md and no other, and only its two sides can call it off.
@@ -27,20 +27,27 @@ These are also checked as each change is saved, and no code skips them.
 - Coins move, and a skater is frozen, only together and on the terms of an open offer. No coin is made or lost.
 - A frozen skater keeps their square until their next turn has passed. Someone who has left stays out, and on their square.
 - No player can slide, leave, name a price or agree to a deal for another.
-- Turns go round in order, and nobody else can end a person's turn before its deadline. That's set to the pace's full time, or 2 seconds if they're frozen, when their turn begins or they make a deal in it. Nothing else moves it.
+- Turns go round in order, and nobody else can end a person's turn before its deadline. That's set to the pace's full time, or 2 seconds if they're frozen, when their turn begins or they make a deal in it. A break gets the pace's full time too. Nothing else moves a deadline.
 - Nothing on the ice changes once someone has three flags, 30 rounds have passed, or only one skater is left.
 - Only a race's players write in its chat, each from their own account. No message is rewritten, or removed by an outsider, and calling a race off deletes them all. That a message only goes to make way for 100 newer ones is checked on every change, and not proved.
+- A cup's coins always add up to 10 for each skater, and a purse changes only by a deal that its owner agreed to. Each heat begins in round 1, with the order and the starting squares moved round by one, the same purses, and no flags, offers or freezes.
+- A heat's points are stored once, as the next heat begins, and never change. Until then they're worked out from its pond, which can't change either.
+- No heat begins before the last is over, or until everyone still in is ready or the break's time is up. A call by the last person who is awaited counts as their "Ready". None begins after the cup's last heat, or once only one skater is left.
+- Nobody is made ready or put out of a cup by someone else. Nobody is ready before a break begins, and a leaver is a snowman in every later heat.
 
 No proof covers what another release has saved. When the server starts on such games, it checks their open offers, their total of coins, and that the turn isn't a snowman's. It won't start if one is wrong.
 
 ### Proved of moves and results
-- The server makes a player's move, as they asked for it, just when it's legal. A slide, a stand or an offer also has to come before the deadline, from a screen that shows the current turn.
+- The server makes a player's move, as they asked for it, just when it's legal. A slide, a stand or an offer also has to come before the deadline, from a screen that shows the current turn. Every move but leaving has to come from one that shows the current heat.
 - The game's own code never panics or hangs on a move, in any game that passes that check at the start or was played under the rules above. The server's code around it is only tested for that.
-- The timekeeper's step is due by each deadline, and makes an overdue skater stand still. That it's run when it's due is only tested.
-- A race is over just when someone has three flags, 30 rounds have passed, or only one skater is left.
+- The timekeeper's step is due by each deadline, and makes an overdue skater stand still, or begins the heat that follows a break. That it's run when it's due is only tested.
+- A single race or a heat is over just when someone has three flags, 30 rounds have passed, or only one skater is left.
 - The first to three flags is the only winner. Otherwise places go by still being in the race, then flags, then coins, and skaters who are level share one.
+- A finished heat gives each skater who is still in a point for every rival placed below them, snowmen included, and a leaver none.
+- A cup is over just when a heat is, and that was its last or only one skater is left. Its places go by still being in, then points, then coins, and skaters who are level share one. A leaver is never first while anyone is still in.
+- A "Ready" is taken just from someone who is still in, during the break that their screen shows. It begins the next heat at once if nobody else is awaited. That a heat also begins at once when the last one awaited leaves, or only penguins are left, is only tested.
 
-Joining with a code seats someone in the race that has that code, and changes no other race. The host of a race that's ready can start it just when fewer than 100 of their starts are under 24 hours old. That the rest of the lobby and the chat accept a valid request is only tested.
+Joining with a code seats someone in the race that has that code, and changes no other race. The host of a race that's ready can start it just when its heats, and their starts that are under 24 hours old, come to at most 100. That the rest of the lobby and the chat accept a valid request is only tested.
 
 ### Proved of names
 - In each race that the server sends to the page, no two skaters have the same name, or the same tag for the pond.
@@ -55,7 +62,7 @@ Which names count as the same, which number is given, that the numbering is give
 - A hint's route needs its rival as a brake after the first slide. The route that's picked for a pressed hint has that hint's flag, and its rival as a brake. One is picked whenever the search has found such a route.
 - The route that's picked to tell a rival about has them as a brake. One is picked whenever the search has found one, and it's a winning one if any of those wins.
 
-That the search misses no route, that the shortest is picked, that no hint is left out, and that the page draws all this and sends the slide that was chosen, are only tested.
+That the search misses no route, that the shortest is picked, that no hint is left out, which hints need two deals, and that the page draws all this and sends the slide that was chosen, are only tested.
 
 ### Proved of what an outsider sees
 An outsider is anyone who isn't in the race, even an admin.
@@ -68,10 +75,10 @@ An outsider is anyone who isn't in the race, even an admin.
 The proof has a list of those calls, in src/privacy.stet, so it doesn't cover one that's added later. The access tests find new calls by themselves, and also look for leaks through a count or a list's order. `stet test` names the few cases that they can't try. Nothing checks how long a reply takes.
 
 ### Only tested
-That's all the rest, including accounts, keeping visitors out, the order of seats, the limit of 20 races, the penguins' choices, rematches, the play-by-play, the wording and order of refusals to join or start, lost replies and restarts, and all that the page shows. That only staff can set someone else's name is checked on every change, and not proved.
+That's all the rest, including accounts, keeping visitors out, the order of seats, the limit of 20 races, the penguins' choices, a cup's total of flags, rematches, the play-by-play, the wording and order of refusals to join or start, lost replies and restarts, and all that the page shows. That only staff can set someone else's name is checked on every change, and not proved.
 
 ## Finding your way
-- share/ is the game, which the server and the page both use. Start with pond.stet, then game.stet, which makes the moves, and referee.stet, which judges them with its parts in referee/.
+- share/ is the game, which the server and the page both use. Start with pond.stet, then game.stet, which makes the moves, and referee.stet, which judges them with its parts in referee/. cup.stet adds heats and points. A skater keeps their seat through a cup, and `Game.first` says which seat begins each round.
 - src/ is the server. state.stet has what's saved and its rules, access.stet says who may do what, and privacy.stet proves that outsiders are kept out.
 - site/ is the page, which starts in site/src/app.stet.
 
@@ -87,4 +94,4 @@ For a hosting service, run `stet release --verify --target x86_64-linux-gnu` and
 - ADMIN_EMAIL and ADMIN_PASSWORD add an admin. Use an address that's yours, since its mail can reset the password. If no admin can sign in, a new address adds another.
 - SMTP is the mail relay's HOST:PORT, and SMTP_LOGIN is user:password@HOST if it needs a login. MAIL_FROM is the sender's address, and SITE_URL is where a mail's links lead.
 
-An earlier release won't start on data in which this one has counted a start or barred a guest, so take a backup before you upgrade.
+An earlier release won't start on data in which this one has saved a race or counted a start, so take a backup before you upgrade.
