@@ -54,6 +54,7 @@ pub fn Cup.begin_heat(edit self, edit game: Game) {
   require @is_on_break(game)
   claim referee.is_next_heat(old game, game) and referee.adds_heat(old @earlier, old game, @earlier)
   claim referee.coins_are_kept(old game, game) and referee.are_apart_on_ice(game)
+  claim not referee.is_finished(game)
   claim @length == old @length and @ready.is_empty() and @leavers.is_empty()
   claim every seat in 0..game.skaters.size {
     game.skaters[seat].has_left == referee.is_out(old self, old game, seat)

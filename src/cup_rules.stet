@@ -33,7 +33,10 @@ pub fn heat_waits_for_everyone(before: Race?, after: Race?, user_id: Str, time: 
 
 pub fn heat_begins_afresh(before: Race?, after: Race?) -> Bool {
   not begins_heat(before, after) or in_cup(before, after, (_, was, cup, now) => {
-    referee.is_next_heat(was, now) and cup.ready.is_empty() and cup.leavers.is_empty()
+    referee.is_next_heat(was, now)
+      and not referee.is_finished(now)
+      and cup.ready.is_empty()
+      and cup.leavers.is_empty()
   })
 }
 

@@ -50,6 +50,16 @@ test "no heat begins in the middle of another, or once only one skater is left" 
   expect verdict("cy", each(unfinished, deserted), heat_two()).contains("no heat begins")
 }
 
+test "no heat begins in the change by which the last rival leaves" {
+  alone = in_heat_two((_, game) => {
+    game.skaters[0].has_left = true
+    game.skaters[2].has_left = true
+  })
+
+  expect verdict("cy", on_break(cup: Cup { length: 3, ready: [1], leavers: [0] }), alone)
+    .contains("begins afresh")
+}
+
 test "a heat begins afresh, in the next order" {
   for broken in [
     verdict_on_heat((_, game) => { game.first = 0 }),
