@@ -11,7 +11,7 @@ None.
 - Only a race's players can see its pond, its deals, its chat and a cup's heats and table. That goes for staff and admins too, who only look after accounts.
 - Only the host sets the flags, chooses a single race or a cup, starts or cancels it, and removes other players. None of that can change once it has started, and nor can its name, code, host or pace.
 - Nobody is put in a race by someone else, and no outsider changes a race that has started.
-- Nobody slides, bargains, leaves, chats or presses "Ready" for someone else's account.
+- Nobody slides, bargains, tips, leaves, chats or presses "Ready" for someone else's account.
 - No two skaters in a race are shown under the same name.
 - Someone whom the host has removed never gets back into that race, or sees its pond or chat again.
 - No account starts more than 100 races in 24 hours, even across a restart. A cup counts one for each heat.
@@ -28,18 +28,24 @@ None.
 ### Deals
 - An offer can only be made on your own turn, before you slide. It can be answered at any time until it lapses.
 - Accepting a deal moves the coins and freezes the paid skater together. Neither ever happens without the other.
-- Nobody pays or is frozen except on terms that both sides agreed to.
+- Nobody is frozen, or pays anything but a tip, except on terms that both sides agreed to.
 - A frozen skater stays on their square until their next turn has passed, even if they leave the race.
 - An offer lapses when either skater moves.
 - Every open offer is one that its payer can afford, to an unfrozen rival who is still racing.
 - Coins are never made or lost, and nobody owes any.
 
+### Tips
+- A tip moves exactly its amount, once, from its sender to the rival whom they chose.
+- Coins leave a purse only by its owner's tip, or by a deal that they agreed to.
+- A tip needs no answer, freezes nobody and can't be taken back. It uses no turn, and moves no deadline.
+- Both skaters have to be still in, and the race or cup can't be over. Penguins can be tipped, and never tip.
+
 ### Cups
 - Each heat is played by the rules above, from round 1, with no flags, offers or freezes. A cup keeps its skaters, course and pace throughout.
-- A cup's coins always add up to 10 for each skater, and a purse changes only by a deal that its owner agreed to.
+- A cup's coins always add up to 10 for each skater, and a purse changes only by a tip, or a deal that its owner agreed to.
 - Each finished heat is scored exactly once, and its points never change, even across a restart.
 - No heat begins until everyone still in is ready or the break's time is up.
-- A move or an answer from an earlier heat's screen is refused, and a "Ready" counts only for the break in which it was pressed.
+- A move, a tip or an answer from an earlier heat's screen is refused, and a "Ready" counts only for the break in which it was pressed.
 
 ### Routes
 - The route that's drawn goes to the flag of the hint that was pressed, and uses that hint's rival as a brake.
@@ -79,14 +85,22 @@ None.
 - The host can fill seats with penguins, which the server plays by the same rules. A penguin waits a quarter of a turn's time for an answer to its offer, whatever the others do meanwhile, and then slides.
 - A race's chat keeps its latest 100 messages. Someone who joins can read the earlier ones, and calling the race off deletes them.
 
+### Tips
+- A tip is from 1 coin up to the sender's whole purse. It can be given at any time after the start, whoever's turn it is, while frozen, and in a cup's break.
+- Each rival has a "Tip" button in the list of skaters, which asks for the amount. The play-by-play says "Cy tipped Ann 3 coins.", and only Ann gets a notice with those words.
+- An open offer that the sender can no longer afford lapses, and so does a price that they've been asked. It doesn't come back if they're tipped in turn.
+- A tip doesn't delay a penguin's move or answer, or change its price.
+- A tip in a break changes the purses at once, and so the cup's places where points are level. That heat's winner, places and points still go by the coins that it ended with. It makes nobody ready.
+
 ### Cups
 - In the lobby the host chooses a single race, which is the default, or a cup of 2 to 6 heats. Guests see the choice. A cup has one code and one chat.
-- Everyone starts heat 1 with 10 coins, and each later heat with what they ended the last one with, even none. A freeze that a heat's end cuts short isn't refunded.
+- Everyone starts heat 1 with 10 coins, and each later heat with what they had as the break ended, even none. A freeze that a heat's end cuts short isn't refunded.
 - After each heat, whoever was first in the skating order goes last, and starting squares follow the new order. Names, namesakes' numbers and colors stay as in heat 1.
 - When a heat ends, each skater who is still in scores a point for every rival placed below them in it, snowmen included. That goes for a heat that ends because everyone else has left, too.
-- Places in a cup go by still being in, then points, then coins. Skaters who are level share a place. During a heat, the table goes by the coins that they have now.
+- Places in a cup go by still being in, then points, then coins. Skaters who are level share a place. During a heat or a break, the table goes by the coins that they have now.
 - In a break the pond stays as it ended, with the heat's winner, a "Ready" button, who is ready, and a countdown of one turn's time. A "Ready" can't be taken back. Penguins are always ready, so a cup with only penguins left goes straight on.
 - Leaving, in a heat or a break, is leaving the cup, so it's taken even from an earlier heat's screen. The leaver keeps their points and coins, and is a snowman in each later heat, moving round the order like anyone else. Leaving in a break changes neither the pond nor that heat's winner.
 - If only one skater is left, the cup ends at once, and they win.
 - From its start, a cup's page has its heat, as in "Heat 2 of 3", and a table of places, points for each heat, totals and coins. In a break, that's the heat that has just ended. The play-by-play marks each heat's beginning, and the end names the cup's winners.
+- In a break and at a cup's end, a wide window has the table above a smaller pond. At 1280 by 800 it shows every place and total, and the "Ready" button, without scrolling. The page goes back to its top as a cup's heat ends.
 - The home screen lists a cup once, with its heat. Once it's over it's one result, with the cup's winners, your place, your flags over all heats, and your final coins.
