@@ -107,7 +107,11 @@ test "an offer that makes no sense is refused" {
 fn likely_moves(game: Game, price: Price) -> List<(Seat, Move)> {
   seat = game.turn.seat
   var moves: List<(Seat, Move)> = [(seat, :stand), (seat, :slide(Direction.all[price % 8]))]
-  for rival in 0..game.skaters.size { moves.push((seat, :offer(rival, price))) }
+  for rival in 0..game.skaters.size {
+    moves.push((seat, :offer(rival, price)))
+    moves.push((rival, :tip(price % game.skaters.size, price)))
+  }
+
   for offer in game.offers {
     moves.push((offer.awaits(), :accept(offer)))
     moves.push((offer.paid, if price == 1 { :leave } else { :counter(offer, price) }))

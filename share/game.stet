@@ -1,6 +1,7 @@
 // A race on the ice. It knows skaters only by their seats and has no secrets, so the page gets all
 // of it. Every change goes through `Game.play`, which is proved to satisfy referee.stet.
 part deals
+part tips
 part turns
 
 import ./course { Course, Seat, flags_to_win, max_skaters, start_square }
@@ -51,6 +52,7 @@ pub type Move =
   | counter(offer: Offer, price: Price)
   | accept(Offer)
   | call_off(Offer)
+  | tip(rival: Seat, amount: Price)
 
 pub fn Game.new(course: Course, skater_count: Int) -> Game {
   require 1 <= skater_count <= max_skaters
@@ -105,6 +107,7 @@ pub fn Game.play(edit self, seat: Seat, move: Move) {
   claim referee.slides_are_fair(old self, self)
   claim referee.flags_are_earned(old self, self)
   claim referee.deals_are_whole(old self, self)
+  claim move is :tip(_, _) or referee.is_tipless(old self, self)
   claim referee.frozen_skaters_stay(old self, self)
   claim referee.offers_lapse(old self, self)
   claim referee.coins_are_kept(old self, self)
@@ -159,6 +162,7 @@ pub fn Game.play(edit self, seat: Seat, move: Move) {
     :counter(offer, price) => @counter(seat, offer, price)
     :accept(offer) => @accept(seat, offer)
     :call_off(offer) => @call_off(seat, offer)
+    :tip(rival, amount) => @tip(seat, rival, amount)
   }
 }
 

@@ -4,6 +4,7 @@ part referee/cups
 part referee/moves
 part referee/offers
 part referee/start
+part referee/tips
 
 import ./course { Course, Seat }
 import ./cup { Cup, Score }
@@ -89,8 +90,13 @@ pub fn flags_are_earned(before: Game, after: Game) -> Bool {
   })
 }
 
-// Either no coins move and nobody is frozen, or an open offer is carried out in full.
+// A tip is the only way in which coins move without a freeze.
 pub fn deals_are_whole(before: Game, after: Game) -> Bool {
+  is_tipless(before, after) or any_seat(before, sender => is_tip_from(before, after, sender))
+}
+
+// Either no coins move and nobody is frozen, or an open offer is carried out in full.
+pub fn is_tipless(before: Game, after: Game) -> Bool {
   each_skater(before, after, (_, was, now) => is_outside_deal(was, now))
     or before.offers.any(offer => is_carried_out(before, after, offer))
 }
@@ -140,8 +146,8 @@ pub fn coins_are_kept(before: Game, after: Game) -> Bool {
   after.skaters.sum(skater => Int(skater.coins)) == before.skaters.sum(skater => Int(skater.coins))
 }
 
-// Whether this could happen without `seat` doing anything. They don't move, leave or name a price,
-// and any deal of theirs is on terms that they had named.
+// Whether this could happen without `seat` doing anything. They don't move, leave, tip or name a
+// price, and any deal of theirs is on terms that they had named.
 pub fn leaves_alone(before: Game, after: Game, seat: Int) -> Bool {
   was = before.skaters.get(seat) else return false
   now = after.skaters.get(seat) else return false
@@ -149,6 +155,7 @@ pub fn leaves_alone(before: Game, after: Game, seat: Int) -> Bool {
     and now.has_left == was.has_left
     and after.offers.all(offer => not is_named_by(offer, seat) or before.offers.has(offer))
     and (is_outside_deal(was, now)
+      or any_seat(before, sender => sender != seat and is_tip_from(before, after, sender))
       or before.offers.any(
         offer => is_named_by(offer, seat) and is_carried_out(before, after, offer)
       ))

@@ -14,4 +14,6 @@ pub table Refusal      | message: Str {
   too_late_to_call_off | "That offer has already been answered, or has lapsed."
   not_yours_to_answer  | "That offer isn't yours to answer."
   price_is_not_higher  | "Ask for more than they offered, or accept their offer."
+  nobody_to_tip        | "You can only tip a rival who is still in."
+  tip_is_too_large     | "You don't have that many coins."
 }

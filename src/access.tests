@@ -99,6 +99,7 @@ fn set_up_races(host: TestClient, friend: TestClient, leaver: TestClient) {
   id = gathered(host, [friend, leaver])
   host.send(Server.lobby.start(id))
   friend.send(Server.racing.make_move(id, Turn {}, :offer(2, 1)))
+  friend.send(Server.racing.make_move(id, Turn {}, :tip(2, 1)))
 
   finished_id = gathered(host, [friend])
   host.send(Server.lobby.start(finished_id))

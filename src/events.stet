@@ -1,6 +1,6 @@
 // What has happened in a race, for its play-by-play.
 import ../share/course { Seat }
-import ../share/game { Game, Move, Offer, Round }
+import ../share/game { Game, Move, Offer, Price, Round }
 import ../share/pond { Direction, Square }
 
 pub type Deed =
@@ -14,6 +14,7 @@ pub type Deed =
   | called_off(Offer)
   | began_heat(Int)  // Its event has the seat of whoever skates first.
   | left_in_break
+  | tipped(rival: Seat, amount: Price)
 
 pub data Event { key number: Int, round: Round, seat: Seat, deed: Deed }
 
@@ -31,6 +32,7 @@ pub fn deed_of(move: Move, seat: Seat, before: Game, is_overdue: Bool) -> Deed {
     :counter(offer, price) => :proposed(Offer { ..offer, price, is_counter: true })
     :accept(offer) => :agreed(offer)
     :call_off(offer) => :called_off(offer)
+    :tip(rival, amount) => :tipped(rival, amount)
   }
 }
 
@@ -41,6 +43,13 @@ pub fn in_latest_heat(events: [Event]) -> [Event] {
 
 // Offers can be made and withdrawn without end, so a race keeps only its latest events.
 const events_kept = 60
+
+// Whether so much has happened in this turn that its first events may have made way.
+pub fn may_lack_part_of_turn(events: [Event]) -> Bool {
+  events.size == events_kept and not events.any(event => {
+    event.deed is :slid(_, _, _) | :stood | :sat_out | :ran_out_of_time | :began_heat(_)
+  })
+}
 
 pub fn record(edit events: List<Event>, round: Round, seat: Seat, deed: Deed) {
   number = (events.last()?.number else 0) + 1

@@ -4,7 +4,7 @@ import random
 import ../share/course { Seat }
 import ../share/game { Game, Move, Offer }
 import ../share/routes { Route }
-import ./events { in_latest_heat }
+import ./events { in_latest_heat, may_lack_part_of_turn }
 import ./race { Player, Race }
 
 const names: List<Text> = ["Waddles", "Pebble", "Flipper", "Sardine", "Tuxedo", "Krill"]
@@ -41,7 +41,9 @@ pub fn choose_move(race: Race, game: Game, seat: Seat) -> Move {
   }
 
   route = routes.to_flags(game, seat).first() else return wander(game, seat, race.last_move_at.ms())
-  has_bargained = in_latest_heat(race.events).any(event => {
+
+  // A run of tips mustn't make it forget its offer, and spend its turn on making another.
+  has_bargained = may_lack_part_of_turn(race.events) or in_latest_heat(race.events).any(event => {
     event.round == game.turn.round and event.deed is :proposed(offer) and offer.payer == seat
   })
 

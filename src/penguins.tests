@@ -106,10 +106,33 @@ test "whatever people do meanwhile, an unanswered penguin slides after a quarter
     expect timekeeper.next_step_at(race) == gives_up_at
 
     offer = game.offers[rng.below(game.offers.size)]
-    moves: [Move] = [:counter(offer, 9), :accept(offer), :call_off(offer), :leave]
+    moves: [Move] = [:counter(offer, 9), :accept(offer), :call_off(offer), :leave, :tip(0, 1)]
     now += pace.turn_time / 1000
     race.play(1 + rng.below(3), moves[rng.below(moves.size)], now) catch _ { continue }
   }
+}
+
+test "a tip doesn't put off a penguin's move, or its answer" {
+  var race = Race("Cup", "CODE", "bo", game_with("C1", "D2 D4 D6").course)
+  race.add_player(newcomer(race))
+  race.start(Moment.epoch())
+  race.play(1, :tip(0, 1), Moment.epoch() + 1s)
+  expect timekeeper.next_step_at(race) == Moment.epoch() + 1.5s
+
+  race.play(0, :stand, Moment.epoch() + 2s)
+  race.play(1, :offer(0, 2), Moment.epoch() + 3s)
+  race.play(1, :tip(0, 1), Moment.epoch() + 4s)
+  expect timekeeper.next_step_at(race) == Moment.epoch() + 4.5s
+}
+
+test "however many tips follow its offer, a penguin that's turned down slides" {
+  var race = waiting_for_bo(:steady)
+  for tip in 0..each(0, 58, 59, 60, 61) {
+    race.play(2 + tip % 2, :tip(3 - tip % 2, 1), Moment.epoch() + 2s)
+  }
+
+  race.play(1, :call_off(Offer { ..offer_of(2), round: 2 }), Moment.epoch() + 3s)
+  expect race.game() is some(game) and choose_move(race, game, 0) is :slide(_)
 }
 
 type Crowd = Int where 2 <= it <= 6

@@ -28,7 +28,7 @@ pub data Race {
   stage: Stage,
   pace: Pace = :steady,
   turn_ends: Moment = Moment.epoch(),     // Between a cup's heats, this is when the break ends.
-  last_move_at: Moment = Moment.epoch(),  // This leaves out any that are made as a penguin waits.
+  last_move_at: Moment = Moment.epoch(),  // Tips don't count, nor moves as a penguin waits.
   events: List<Event> = [],
   rematch_code: Text? = none,
   removed_ids: List<Text> = [],  // The people whom the host has removed, who can't come back.
@@ -163,6 +163,7 @@ pub fn Race.play(edit self, seat: Seat, move: Move, now: Moment) {
   if @is_on_break() { @turn_ends = now + @pace.turn_time }
 
   // A penguin times its wait from the last move, which other people mustn't be able to put off.
+  if move is :tip(_, _) { return }
   if seat == game.turn.seat or not @is_penguin_waiting(game) { @last_move_at = now }
 }
 

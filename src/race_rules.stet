@@ -144,6 +144,15 @@ pub fn acts_only_for_self(before: Race?, after: Race?, user_id: Str) -> Bool {
   true
 }
 
+// This goes by the account, so the server's jobs can't tip, even for a penguin.
+pub fn only_people_tip(before: Race?, after: Race?, user_id: Str) -> Bool {
+  race = before else return true
+  on_ice(before, after, (was, now) => {
+    referee.is_tipless(was, now)
+      or (race.players.find(:person(user_id)) is some(seat) and referee.is_tip_from(was, now, seat))
+  })
+}
+
 pub fn only_its_sides_end_an_offer(before: Race?, after: Race?, user_id: Str) -> Bool {
   race = before else return true
   within_heat(before, after, (was, now) => was.offers.all(offer => {
@@ -170,13 +179,17 @@ pub fn deadline_is_fair(before: Race?, after: Race?, time: Moment) -> Bool {
   }
 
   skater = now.skaters[now.turn.seat]
-  if before?.stage is :started(was)
-      and was.turn == now.turn
-      and was.skaters[was.turn.seat].coins == skater.coins {
+  if before?.stage is :started(was) and was.turn == now.turn and not has_dealt(was, now) {
     return before?.turn_ends == race.turn_ends
   }
 
   race.turn_ends == time + promised_time(race.pace, skater.is_frozen)
+}
+
+// Whether the skater whose turn it is has made a deal. A tip changes a purse too, but isn't one.
+fn has_dealt(was: Game, now: Game) -> Bool {
+  seat = was.turn.seat
+  was.skaters[seat].coins != now.skaters.get(seat)?.coins and referee.is_tipless(was, now)
 }
 
 // These are from NOTES.md, and not from the constants that set the clock.

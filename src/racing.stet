@@ -38,7 +38,7 @@ export mutation make_move(
       succeeds
           == (referee.is_allowed(before, seat, move)
             and (move is :leave or seen_heat == 1 + (race.cup?.earlier.size else 0))
-            and (move is :leave | :counter(_, _) | :accept(_) | :call_off(_)
+            and (move is :leave | :counter(_, _) | :accept(_) | :call_off(_) | :tip(_, _)
               or (before.turn == seen_turn and tx.now < race.turn_ends)))
         and if succeeds {
           db.races.row(id)?.stage is :started(after) and referee.is_made(before, after, seat, move)

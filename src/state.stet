@@ -216,6 +216,13 @@ pub State is saved_state.Stored {
     )
     proved require kept_deals
 
+    tips_hold = races.all_changes(
+      before.races,
+      (_, was, now) => race_rules.only_people_tip(was, now, tx.user_id),
+    )
+    kept_tips = tx.keeps_rule("a tip is given by the person whose coins they are", tips_hold)
+    proved require kept_tips
+
     kept_frozen = tx.keeps_rule(
       "a frozen skater sits out one turn",
       in_each_heat(before, after, referee.frozen_skaters_stay),

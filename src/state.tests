@@ -265,6 +265,46 @@ test "a deal pays and freezes together, and takes both sides" {
   expect verdict_on_ice("bo", game, now => { now.offers[0].price = 9 }).contains("acts for another")
 }
 
+fn force_tip(edit game: Game, sender: Int, rival: Int) {
+  game.skaters[sender].coins -= 3
+  game.skaters[rival].coins += 3
+}
+
+test "a tip comes from its sender's own purse, and goes to one rival who is still in" {
+  var game = game_with("A4 E4 C1 E7")
+  game.skaters[3].has_left = true
+  expect verdict_on_ice("bo", game, now => force_tip(edit now, 1, each(0, 2))) == ""
+  expect verdict_on_ice(each("ann", "cy", "mal", ""), game, now => force_tip(edit now, 1, 0))
+    .contains("acts for another")
+  for broken in [
+    verdict_on_ice("bo", game, now => force_tip(edit now, 1, 3)),
+    verdict_on_ice("di", game, now => force_tip(edit now, 3, 1)),
+    verdict_on_ice("bo", game, now => {
+      for rival in [0, 2] { force_tip(edit now, 1, rival) }
+    }),
+    verdict_on_ice("ann", game, now => {
+      force_tip(edit now, 0, 1)
+      now.turn.seat = 1
+    }),
+    verdict_on_ice("bo", game, now => {
+      force_tip(edit now, 1, 0)
+      now.skaters[0].is_frozen = true
+    }),
+  ] {
+    expect broken.contains("acts for another")
+  }
+}
+
+test "a penguin can be tipped, and never tips" {
+  players: List<Player> = [:penguin("Pebble"), :person("bo")]
+  var to_penguin = game_with("A4 E4"), from_penguin = game_with("A4 E4")
+  force_tip(edit to_penguin, 1, 0)
+  force_tip(edit from_penguin, 0, 1)
+  was = Race { ..started(game_with("A4 E4")), players }
+  expect verdict("bo", was, Race { ..started(to_penguin), players }) == ""
+  expect verdict("", was, Race { ..started(from_penguin), players }).contains("a tip is given")
+}
+
 test "a frozen skater sits out one turn" {
   var game = game_with("A4 E4", "D2")
   game.skaters[0].is_frozen = true
@@ -401,6 +441,15 @@ test "nobody moves a deadline in the middle of a turn" {
   game = game_with("A4 E4")
   moved = with_time_left(game, each(0s, 59s, 61s, 2m))
   expect verdict(each("", "ann", "bo"), with_time_left(game, 1m), moved).contains("full time")
+}
+
+test "a tip moves no deadline, whether it's from or to the skater whose turn it is" {
+  (user_id, sender) = each(("ann", 0), ("bo", 1))
+  was = with_time_left(game_with("A4 E4"), 1m)
+  var tipped = game_with("A4 E4")
+  force_tip(edit tipped, sender, 1 - sender)
+  expect verdict(user_id, was, with_time_left(tipped, 1m)) == ""
+  expect verdict(user_id, was, with_time_left(tipped, 2m)).contains("full time")
 }
 
 test "a start, a new turn and a deal each give a skater a whole turn's time" {

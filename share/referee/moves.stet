@@ -22,6 +22,7 @@ pub spec fn is_allowed(game: Game, seat: Int, move: Move) -> Bool {
     :accept(offer) => game.offers.has(offer)
       and seat == if offer.is_counter { offer.payer } else { offer.paid }
     :call_off(offer) => game.offers.has(offer) and (seat == offer.payer or seat == offer.paid)
+    :tip(rival, amount) => may_tip(game, seat, rival, amount)
   }
 }
 
@@ -41,6 +42,7 @@ pub spec fn is_made(before: Game, after: Game, seat: Int, move: Move) -> Bool {
     :accept(offer) => is_carried_out(before, after, offer) and after.turn == before.turn
     :call_off(offer) =>
       is_only_talk and after.offers == before.offers.filter(other => other != offer)
+    :tip(rival, amount) => is_tip(before, after, seat, rival, amount)
   }
 }
 

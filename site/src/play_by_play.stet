@@ -60,5 +60,6 @@ fn sentence(race: RaceView, event: Event) -> Text {
       verb = if event.seat == offer.awaits() { "declined" } else { "withdrew" }
       "{who} {verb} a deal for {wording.coins(offer.price)}."
     }
+    :tipped(rival, amount) => "{who} tipped {names[rival]} {wording.coins(amount)}."
   }
 }

@@ -1,0 +1,172 @@
+// Tips, as the server takes them.
+import tasks
+import server/scenarios { wait }
+import ../share/game { Move, Turn }
+import ../share/standings { place_of }
+import ./account { joined }
+import ./cups { Trio, pay }
+import ./lobby { gathered }
+import ./main { play }
+import ./racing { Entrant }
+
+with scenarios
+
+// The skaters' seats.
+const to_bo = 0
+const to_cy = 1
+const to_ann = 2
+
+// Ann hosts a single race, and Bo and then Cy join.
+pub fn race_of_three() -> Trio {
+  (ann, bo, cy) = (joined("Ann"), joined("Bo"), joined("Cy"))
+  race_id = gathered(ann, [bo, cy], "A3 D4 D6 D7 F4")
+  ann.send(Server.lobby.start(race_id))
+  Trio {
+    ann: Entrant { client: ann, race_id },
+    bo: Entrant { client: bo, race_id },
+    cy: Entrant { client: cy, race_id },
+  }
+}
+
+// Bo's, Cy's and Ann's.
+fn purses(entrant: Entrant) -> List<Int> { entrant.game().skaters.map(skater => Int(skater.coins)) }
+
+test "a tip out of turn moves the coins at once, and changes nothing else" {
+  play(() => {
+    Trio { ann, bo, cy } = race_of_three()
+    var expected = ann.view()
+    wait(30s)
+    cy.make(:tip(to_ann, 3))
+    expected.game.skaters[to_cy].coins = 7
+    expected.game.skaters[to_ann].coins = 13
+    expect ann.view() == expected
+
+    for entrant in [bo, cy] { entrant.make(:stand) }
+    ann.make(each(Move.offer(to_bo, 13), Move.slide(:west)))
+  })
+}
+
+test "a tip from or to the skater whose turn it is leaves their deadline alone" {
+  play(() => {
+    Trio { ann, bo, .. } = race_of_three()
+    deadline = bo.view().turn_ends
+    wait(30s)
+    bo.make(:tip(to_ann, 1))
+    ann.make(:tip(to_bo, 2))
+    expect bo.view().turn_ends == deadline and bo.game().turn == Turn {}
+  })
+}
+
+test "a tip is from 1 coin to the whole purse, and between two skaters who are still in" {
+  play(() => {
+    Trio { ann, bo, cy } = race_of_three()
+    expect bo.make(:tip(to_cy, 11)) fails e and e.message == "You don't have that many coins."
+    expect bo.make(:tip(each(to_bo, 3), 1)) fails e
+      and e.message == "You can only tip a rival who is still in."
+    bo.make(:tip(to_cy, 10))
+    expect purses(bo) == [0, 20, 10]
+    expect bo.make(:tip(to_cy, 1)) fails e and e.message == "You don't have that many coins."
+
+    cy.make(:leave)
+    expect cy.make(:tip(to_ann, 1)) fails e and e.message == "You've left this race."
+    expect ann.make(:tip(to_cy, 1)) fails e
+      and e.message == "You can only tip a rival who is still in."
+    expect purses(bo) == [0, 20, 10]
+  })
+}
+
+// A move's type can't hold these amounts, so the request is written out.
+test "a tip of nothing, or of less, is refused with a reason" {
+  play(() => {
+    bo = race_of_three().bo
+    one_coin = bo.client.new_call(Server.racing.make_move(bo.race_id, Turn {}, :tip(to_cy, 1)))
+    reply = bo.client.post(one_coin.path, one_coin.body.replace("[1,1]", "[1,{each(0, -1)}]"))
+    expect reply.status() == 400 and reply.body.contains("Choose from 1 to 60 coins.")
+    expect purses(bo) == [10, 10, 10]
+  })
+}
+
+test "nobody tips in the lobby, or in a race that isn't theirs" {
+  play(() => {
+    ann = race_of_three().ann
+    mal = joined("Mal")
+    waiting = Entrant { ..ann, race_id: gathered(ann.client, [mal]) }
+    expect waiting.make(:tip(0, 1)) fails e and e.message == "This race hasn't started yet."
+    move = each(Move.stand, Move.tip(to_bo, 1))
+    expect mal.send(Server.racing.make_move(ann.race_id, Turn {}, move)) fails e
+      and e.kind is :not_found
+      and e.message == "You aren't in this race, or it has been called off."
+  })
+}
+
+test "a frozen skater can tip the price back, and still sits out their turn" {
+  play(() => {
+    Trio { bo, cy, .. } = race_of_three()
+    pay(bo, cy, 3)
+    cy.make(:tip(to_bo, 3))
+    expect purses(cy) == [10, 10, 10]
+    bo.make(:stand)
+    expect cy.make(:slide(:north)) fails e
+      and e.message == "You've been paid to stand still this turn."
+    wait(2.1s)
+    expect cy.game().turn == Turn { seat: to_ann }
+  })
+}
+
+test "a tip counts at the thaw, and none is taken after it" {
+  set_time_limit(120s)
+  play(() => {
+    trio = race_of_three()
+    trio.bo.make(:tip(to_cy, 1))
+    trio.stand_until_the_thaw()
+    expect trio.bo.make(:tip(to_ann, 1)) fails e and e.message == "This race is over."
+    game = trio.ann.game()
+    expect purses(trio.ann) == [9, 11, 10]
+    expect [to_cy, to_ann, to_bo].map(seat => place_of(game, seat)) == [1, 2, 3]
+  })
+}
+
+test "an offer or a counter-offer lapses just if a tip leaves its payer short" {
+  play(() => {
+    Trio { ann, bo, cy } = race_of_three()
+    bo.make(:offer(to_cy, 2))
+    cy.make(:counter(cy.first_offer(), 7))
+    bo.make(:offer(to_ann, 6))
+    steps: List<(Int, List<Int>)> = [(3, [7, 6]), (1, [6]), (1, [])]
+    for (amount, open_prices) in steps {
+      bo.make(:tip(to_ann, amount))
+      cy.make(:tip(to_ann, 3))
+      expect ann.game().offers.map(offer => Int(offer.price)) == open_prices
+    }
+  })
+}
+
+test "if Bo tips twice just as Cy accepts his offer, only one of them spends his coins" {
+  play(() => {
+    Trio { bo, cy, .. } = race_of_three()
+    bo.make(:offer(to_cy, 6))
+    clients = [bo.client, bo.client, cy.client]
+    moves: [Move] = [:tip(to_ann, 7), :tip(to_cy, 8), :accept(cy.first_offer())]
+    simulate(only: [], () => {
+      replies = tasks.map_index(3, i => {
+        clients[i].post_call(Server.racing.make_move(bo.race_id, Turn {}, moves[i]))
+      })
+
+      expect replies.count(reply => reply.status() == 200) == 1
+      taken = replies.find_where(reply => reply.status() == 200) else panic("one was")
+      expect purses(bo) == [[3, 10, 17], [2, 18, 10], [4, 16, 10]][taken]
+      expect bo.game().offers.is_empty() and bo.game().skaters[to_cy].is_frozen == (taken == 2)
+    })
+  })
+}
+
+test "a tip is paid once, even if the server crashes or its disk fails" {
+  play(() => {
+    bo = race_of_three().bo
+    tipping = Server.racing.make_move(bo.race_id, Turn {}, :tip(to_cy, 2))
+    same_call = bo.client.with_header("idempotency-key", "tip")
+    _ = simulate(() => same_call.post_call(tipping))
+    same_call.send(tipping)
+    expect purses(bo) == [8, 12, 10]
+  })
+}
