@@ -2,8 +2,9 @@
 // game its methods are given. That game stays on the ice through the break, and never changes once
 // over.
 import ./course { Seat }
-import ./game { Game }
+import ./game { Coins, Game, Price }
 import ./referee
+import ./refusal { Refusal }
 import ./standings
 
 pub const max_heats = 6
@@ -18,10 +19,13 @@ pub data Cup {
   earlier: List<List<Score>> = [],  // The heats before the latest, each by seat.
   ready: List<Seat> = [],           // Those who have pressed "Ready" in this break.
   leavers: List<Seat> = [],         // Those who have left in this break.
+
+  // By seat, once there's a tip in this break. Coins break a heat's ties, so its game can't change.
+  purses: List<Coins>? = none,
 } where earlier.size < length
 
 pub fn Cup.is_unplayed(self) -> Bool {
-  @earlier.is_empty() and @ready.is_empty() and @leavers.is_empty()
+  @earlier.is_empty() and @ready.is_empty() and @leavers.is_empty() and @purses is none
 }
 
 // Counts from 1.
@@ -31,6 +35,27 @@ pub fn Cup.has_left(self, game: Game, seat: Seat) -> Bool {
   claim result == referee.is_out(self, game, seat)
 
   game.skaters[seat].has_left or @leavers.has(seat)
+}
+
+// What a skater has now, which in a break may not be what they ended the heat with.
+pub fn Cup.coins(self, game: Game, seat: Seat) -> Coins {
+  if @purses is some(purses) { purses[seat] } else { game.skaters[seat].coins }
+}
+
+fn Cup.with_tips(self, game: Game) -> Game {
+  var tipped = copy game
+  for seat in 0..game.skaters.size { tipped.skaters[seat].coins = @coins(game, seat) }
+  tipped
+}
+
+pub fn Cup.tip(edit self, game: Game, sender: Seat, rival: Seat, amount: Price) {
+  require @is_on_break(game)
+
+  if @has_left(game, sender) { fail Refusal.you_have_left }
+  if @leavers.has(rival) { fail Refusal.nobody_to_tip }
+  var tipped = @with_tips(game)
+  tipped.tip(sender, rival, amount)
+  @purses = tipped.skaters.map(skater => skater.coins)
 }
 
 pub fn Cup.still_in(self, game: Game) -> Int {
@@ -51,18 +76,19 @@ pub fn Cup.is_on_break(self, game: Game) -> Bool {
 
 // Ends a break, and puts the next heat on the ice.
 pub fn Cup.begin_heat(edit self, edit game: Game) {
-  require @is_on_break(game)
-  claim referee.is_next_heat(old game, game) and referee.adds_heat(old @earlier, old game, @earlier)
+  require @is_on_break(game) and referee.purses_add_up(self, game)
+  claim referee.is_next_heat(referee.as_it_stands(old self, old game), game)
+  claim referee.adds_heat(old @earlier, old game, @earlier)
   claim referee.coins_are_kept(old game, game) and referee.are_apart_on_ice(game)
   claim not referee.is_finished(game)
-  claim @length == old @length and @ready.is_empty() and @leavers.is_empty()
+  claim @length == old @length and @ready.is_empty() and @leavers.is_empty() and @purses is none
   claim every seat in 0..game.skaters.size {
     game.skaters[seat].has_left == referee.is_out(old self, old game, seat)
   }
 
   earlier = @results(game)
-  game = game.next_heat(@leavers)
-  self = Cup { length: @length, earlier }
+  game = @with_tips(game).next_heat(@leavers)
+  self = Cup { length: @length, earlier, purses: none }
 }
 
 // Each finished heat's scores, by seat.
@@ -108,7 +134,7 @@ pub fn Cup.places(self, game: Game) -> List<Int> {
   }
 
   merits = seats(game).map(seat => {
-    (not @has_left(game, seat), @total(game, seat).points, Int(game.skaters[seat].coins))
+    (not @has_left(game, seat), @total(game, seat).points, Int(@coins(game, seat)))
   })
 
   merits.map(own => 1 + merits.count(other => other > own))
@@ -117,7 +143,7 @@ pub fn Cup.places(self, game: Game) -> List<Int> {
 // What places go by, with the most important first.
 spec fn merit(cup: Cup, game: Game, seat: Seat) -> (Bool, Int, Int) {
   points = cup.results(game).map(heat => heat[seat]).sum(score => score.points)
-  (not referee.is_out(cup, game, seat), points, game.skaters[seat].coins)
+  (not referee.is_out(cup, game, seat), points, referee.purse(cup, game, seat))
 }
 
 fn seats(game: Game) -> List<Seat> { List.filled_by(game.skaters.size, seat => Seat(seat)) }

@@ -51,3 +51,23 @@ test "leaving in a break changes no points, and ends the cup if only one skater 
   cup.leavers.push(2)
   expect cup.is_over(game) and cup.places(game) == [1, 2, 3] and points(cup, game) == [[0, 2, 1]]
 }
+
+test "a tip in a break changes no points, but breaks ties in the cup, and is carried on" {
+  var game = thawed(game_with("C1 E7 G3"), [12, 12, 6]), cup = Cup { length: 3 }
+  expect cup.places(game) == [1, 1, 3]
+  cup.tip(game, 0, 2, 12)
+  cup.tip(game, 2, 1, 1)
+  expect points(cup, game) == [[1, 1, 0]] and cup.places(game) == [2, 1, 3]
+  expect cup.tip(game, 0, 1, 1) fails Refusal.tip_is_too_large
+
+  cup.begin_heat(edit game)
+  expect game.skaters.map(skater => Int(skater.coins)) == [0, 13, 17]
+  expect points(cup, game) == [[1, 1, 0]] and cup.purses is none
+}
+
+test "someone who has left, in the heat or in the break, neither tips nor is tipped" {
+  var game = thawed(game_with("C1 E7 G3 A5"), []), cup = Cup { length: 3, leavers: [2] }
+  game.skaters[3].has_left = true
+  expect cup.tip(game, each(2, 3), 0, 1) fails Refusal.you_have_left
+  expect cup.tip(game, 0, each(0, 2, 3, 4), 1) fails Refusal.nobody_to_tip
+}

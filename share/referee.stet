@@ -8,7 +8,7 @@ part referee/tips
 
 import ./course { Course, Seat }
 import ./cup { Cup, Score }
-import ./game { Game, Move, Offer, Price, Skater, Turn }
+import ./game { Coins, Game, Move, Offer, Price, Skater, Turn }
 import ./pond { Coordinate, Direction, Pond, Square, is_last_free_square }
 
 pub fn are_apart_on_ice(game: Game) -> Bool {

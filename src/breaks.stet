@@ -46,6 +46,16 @@ pub fn Race.leave_in_break(edit self, seat: Seat, now: Moment) {
   @end_break_if_due(now)
 }
 
+pub fn Race.tip_in_break(edit self, seat: Seat, rival: Seat, amount: Price) {
+  require @is_on_break()
+
+  var cup = @cup else panic("only a cup has breaks")
+  game = @game() else panic("a break follows a heat")
+  cup.tip(game, seat, rival, amount) catch refusal { fail calls.invalid(refusal.message) }
+  record(edit @events, game.turn.round, seat, :tipped_in_break(rival, amount))
+  @cup = cup
+}
+
 pub fn Race.end_break_if_due(edit self, now: Moment) {
   if not @is_on_break() or (now < @turn_ends and not @is_everyone_ready()) { return }
 
@@ -53,8 +63,8 @@ pub fn Race.end_break_if_due(edit self, now: Moment) {
   var game = @game() else panic("a break follows a heat")
   cup.begin_heat(edit game)
   record(edit @events, 1, game.turn.seat, :began_heat(cup.heat()))
-  @stage = :started(game)
   @cup = cup
+  @stage = :started(game)
   @turn_ends = now + @pace.turn_time
   @last_move_at = now
 }

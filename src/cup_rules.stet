@@ -32,11 +32,12 @@ pub fn heat_waits_for_everyone(before: Race?, after: Race?, user_id: Str, time: 
 }
 
 pub fn heat_begins_afresh(before: Race?, after: Race?) -> Bool {
-  not begins_heat(before, after) or in_cup(before, after, (_, was, cup, now) => {
-    referee.is_next_heat(was, now)
+  not begins_heat(before, after) or in_cup(before, after, (old_cup, was, cup, now) => {
+    referee.is_next_heat(referee.as_it_stands(old_cup, was), now)
       and not referee.is_finished(now)
       and cup.ready.is_empty()
       and cup.leavers.is_empty()
+      and cup.purses is none
   })
 }
 
@@ -58,6 +59,22 @@ pub fn people_ready_and_leave_for_themselves(before: Race?, after: Race?, user_i
         and (begins_heat(before, after)
           or is_kept(is_ready(old_cup, seat), is_ready(new_cup, seat), is_own))
     })
+  })
+}
+
+// A cup only has purses of its own in a break. Its game's are covered by the rules of the ice.
+pub fn only_tips_move_coins_in_break(before: Race?, after: Race?, user_id: Str) -> Bool {
+  race = before else return true
+  begins_heat(before, after) or in_cup(before, after, (old_cup, was, new_cup, now) => {
+    new_cup.purses == old_cup.purses
+      or (is_on_break(before)
+        and new_cup.ready == old_cup.ready
+        and is_tip_by(
+          race,
+          user_id,
+          referee.as_it_stands(old_cup, was),
+          referee.as_it_stands(new_cup, now),
+        ))
   })
 }
 

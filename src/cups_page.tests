@@ -106,6 +106,32 @@ test "an Accept from a tab that's a heat behind is refused, and one from a fresh
   })
 }
 
+test "a tip in a break changes the purses, but not the heat's places or points" with test_tabs {
+  set_time_limit(2m)
+  play(() => {
+    trio = cup_of_three(length: 2)
+    Trio { ann, bo, cy } = trio
+    trio.let_bo_win()
+    tab = watching(ann)
+    wait(30.5s)
+    bo.make(:tip(2, 2))
+    expect shows(tab, "Bo tipped Ann 2 coins.") and tab.texts(css(".story li small"))[0] == "Break"
+    expect standings(tab) == ["1st Bo 2 – 2 8", "2nd Cy 1 – 1 14", "3rd Ann 0 – 0 8"]
+    expect readiness(tab) == ["Bo", "Not yet", "Cy", "Not yet", "Ann", "Not yet"]
+    expect tab.texts(css("[role=timer]")) == ["1:30"]
+
+    cy.make(:tip(2, 9))
+    expect shows(tab, "Cy tipped Ann 9 coins.")
+    expect standings(tab) == ["1st Bo 2 – 2 8", "2nd Cy 1 – 1 5", "3rd Ann 0 – 0 17"]
+    expect tab.texts(css(".scoreboard :is(.place, strong, .purse)")).join(" ")
+      == "1st Bo 8 2nd Cy 5 3rd Ann (you) 17"
+
+    for entrant in [bo, cy] { entrant.make(:leave) }
+    tab.visit("/")
+    expect tab.texts(css("tbody :is(th, td)")) == ["Winter Cup", "Ann", "1st of 3", "0", "17"]
+  })
+}
+
 test "namesakes keep their numbers and colors as the order moves round" with test_tabs {
   set_time_limit(2m)
   play(() => {

@@ -15,6 +15,7 @@ pub type Deed =
   | began_heat(Int)  // Its event has the seat of whoever skates first.
   | left_in_break
   | tipped(rival: Seat, amount: Price)
+  | tipped_in_break(rival: Seat, amount: Price)
 
 pub data Event { key number: Int, round: Round, seat: Seat, deed: Deed }
 

@@ -4,7 +4,7 @@ part breaks
 import calls
 import ../share/course { Course, Seat, max_skaters }
 import ../share/cup { Cup }
-import ../share/game { Game, Move, Turn }
+import ../share/game { Game, Move, Price, Turn }
 import ../share/pace { Pace }
 import ../share/referee
 import ../share/refusal { Refusal }
@@ -38,6 +38,11 @@ pub data Race {
     and (if stage is :started(game) { game.skaters.size == players.size } else { true })
     and removed_ids.all(id => not players.has(:person(id)))
     and (if stage is :lobby(_) and cup is some(set) { set.is_unplayed() } else { true })
+    and (if stage is :started(game) and cup is some(set) {
+      referee.purses_add_up(set, game)
+    } else {
+      true
+    })
 
 pub fn Race.new(title: Title, code: Str, host_id: Str, course: Course) -> Race {
   Race { title, code, host_id, players: [:person(host_id)], stage: :lobby(course) }
@@ -46,7 +51,7 @@ pub fn Race.new(title: Title, code: Str, host_id: Str, course: Course) -> Race {
 pub fn Race.rematch(self, code: Str, host_id: Str) -> Race {
   if @stage is :started(game) and @is_over() {
     players = @players.filter(player => player is :penguin(_)) + [Player.person(host_id)]
-    cup = @cup.map(played => Cup { length: played.length })
+    cup = @cup.map(played => Cup { length: played.length, purses: none })
     return Race { ..Race(@title, code, host_id, game.course), players, pace: @pace, cup }
   }
 

@@ -147,10 +147,13 @@ pub fn acts_only_for_self(before: Race?, after: Race?, user_id: Str) -> Bool {
 // This goes by the account, so the server's jobs can't tip, even for a penguin.
 pub fn only_people_tip(before: Race?, after: Race?, user_id: Str) -> Bool {
   race = before else return true
-  on_ice(before, after, (was, now) => {
-    referee.is_tipless(was, now)
-      or (race.players.find(:person(user_id)) is some(seat) and referee.is_tip_from(was, now, seat))
+  within_heat(before, after, (was, now) => {
+    referee.is_tipless(was, now) or is_tip_by(race, user_id, was, now)
   })
+}
+
+fn is_tip_by(race: Race, user_id: Str, was: Game, now: Game) -> Bool {
+  race.players.find(:person(user_id)) is some(seat) and referee.is_tip_from(was, now, seat)
 }
 
 pub fn only_its_sides_end_an_offer(before: Race?, after: Race?, user_id: Str) -> Bool {

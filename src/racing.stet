@@ -1,6 +1,7 @@
 // What players do once a race has started.
 import calls
 import server/backend { Now, Tx, User }
+import ../share/cup { Cup }
 import ../share/game { Move, Turn }
 import ../share/referee
 import ./access
@@ -22,7 +23,7 @@ export mutation make_move(
   spec was = (old db).races.row(id)
 
   // A player's legal move is made and saved if it comes in time, and any other call is refused.
-  // In a break, the only move is to leave.
+  // In a break, the only moves are to leave and to tip.
   claim if was is some(race)
       and race.stage is :started(before)
       and race.players.find(:person(user.id)) is some(seat) {
@@ -33,6 +34,25 @@ export mutation make_move(
             and saved.cup is some(later)
             and saved.stage is :started(after)
             and referee.is_out(later, after, seat)
+        }
+    } else if move is :tip(rival, amount)
+        and race.cup is some(cup)
+        and referee.is_break(cup, before) {
+      succeeds
+          == (referee.may_tip(referee.as_it_stands(cup, before), seat, rival, amount)
+            and seen_heat == 1 + cup.earlier.size)
+        and if succeeds {
+          db.races.row(id) is some(saved)
+            and saved.cup is some(later)
+            and saved.stage == race.stage
+            and later == Cup { ..cup, purses: later.purses }
+            and referee.is_tip(
+              referee.as_it_stands(cup, before),
+              referee.as_it_stands(later, before),
+              seat,
+              rival,
+              amount,
+            )
         }
     } else {
       succeeds
@@ -51,6 +71,12 @@ export mutation make_move(
   var (race, seat) = access.as_player(db, user, id)
   if move is :leave and race.is_on_break() {
     race.leave_in_break(seat, tx.now)
+    db.races.put(id, race)
+    return
+  }
+
+  if move is :tip(rival, amount) and race.is_on_break() and seen_heat == race.heat() {
+    race.tip_in_break(seat, rival, amount)
     db.races.put(id, race)
     return
   }

@@ -212,7 +212,7 @@ pub State is saved_state.Stored {
 
     kept_deals = tx.keeps_rule(
       "a deal pays and freezes together",
-      in_each_game(before, after, referee.deals_are_whole),
+      in_each_heat(before, after, referee.deals_are_whole),
     )
     proved require kept_deals
 
@@ -297,6 +297,14 @@ pub State is saved_state.Stored {
     kept_choices =
       tx.keeps_rule("nobody is made ready or put out of a cup by another", choices_hold)
     proved require kept_choices
+
+    purses_hold = races.all_changes(
+      before.races,
+      (_, was, now) => race_rules.only_tips_move_coins_in_break(was, now, tx.user_id),
+    )
+    kept_purses =
+      tx.keeps_rule("in a break, coins leave a purse only by its owner's tip", purses_hold)
+    proved require kept_purses
 
     // ## The clock
     deadline_holds = races.all_changes(

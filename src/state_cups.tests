@@ -135,3 +135,40 @@ test "a break and a heat's first turn each get a whole turn's time, and nothing 
   wrong = Moment.epoch() + each(2s, 2m - 1ms, 2m + 1ms)
   expect verdict("cy", was, Race { ..now, turn_ends: wrong }).contains("full time")
 }
+
+// Cy has tipped Ann 2.
+fn tipped() -> Cup { Cup { length: 3, ready: [0, 1], purses: [9, 13, 8] } }
+
+test "in a break, coins leave a purse only by its owner's tip, to someone who is still in" {
+  expect verdict("cy", on_break(), on_break(cup: tipped())) == ""
+  (alone, left) = (Cup { length: 3, leavers: [0] }, Cup { ..tipped(), ready: [], leavers: [0] })
+  for broken in [
+    verdict(each("", "ann", "bo"), on_break(), on_break(cup: tipped())),
+    verdict("cy", on_break(cup: tipped()), on_break()),
+    verdict("cy", on_break(), on_break(cup: Cup { ..tipped(), purses: [9, 12, 9] })),
+    verdict("cy", on_break(), on_break(cup: Cup { ..tipped(), ready: [0, 1, 2] })),
+    verdict("cy", on_break(cup: alone), on_break(cup: left)),
+  ] {
+    expect broken.contains("its owner's tip")
+  }
+}
+
+test "a break's tip doesn't change the heat that has ended, and isn't given during one" {
+  var game = on_break().game() else panic("it has started")
+  game.skaters[0].coins = 9
+  game.skaters[2].coins = 8
+  expect verdict("cy", on_break(), Race { ..on_break(), stage: :started(game) })
+    .contains("result stands")
+  expect verdict("cy", heat_two(), in_heat_two((cup, _) => { cup.purses = [9, 13, 8] })) != ""
+}
+
+test "a heat begins with the purses that the break's tips have left" {
+  carried_on = in_heat_two((_, game) => {
+    game.skaters[0].coins = 9
+    game.skaters[2].coins = 8
+  })
+
+  expect verdict("cy", on_break(cup: tipped()), carried_on) == ""
+  expect verdict("cy", on_break(cup: tipped()), heat_two()).contains("begins afresh")
+  expect verdict_on_heat((cup, _) => { cup.purses = [9, 13, 8] }).contains("begins afresh")
+}

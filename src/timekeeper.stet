@@ -57,7 +57,8 @@ fn step(edit db: State, edit tx: Tx, id: Str) {
       and race.cup is some(cup)
       and referee.is_break(cup, before)
       and tx.now >= race.turn_ends {
-    db.races.row(id)?.stage is :started(after) and referee.is_next_heat(before, after)
+    db.races.row(id)?.stage is :started(after)
+      and referee.is_next_heat(referee.as_it_stands(cup, before), after)
   }
 
   var race = db.races.get(id) else panic("a race that's due is there")

@@ -1,10 +1,10 @@
 // Tips, as the server takes them.
 import tasks
-import server/scenarios { wait }
+import server/scenarios { kill, start, wait }
 import ../share/game { Move, Turn }
 import ../share/standings { place_of }
 import ./account { joined }
-import ./cups { Trio, pay }
+import ./cups { Trio, cup_of_three, pay }
 import ./lobby { gathered }
 import ./main { play }
 import ./racing { Entrant }
@@ -168,5 +168,72 @@ test "a tip is paid once, even if the server crashes or its disk fails" {
     _ = simulate(() => same_call.post_call(tipping))
     same_call.send(tipping)
     expect purses(bo) == [8, 12, 10]
+  })
+}
+
+test "a tip in a break is carried on to the next heat, through a restart, and readies nobody" {
+  play(() => {
+    trio = cup_of_three(length: 2)
+    Trio { ann, bo, .. } = trio
+    trio.let_bo_win()
+    var expected = ann.view()
+    wait(30s)
+    bo.make(:tip(to_ann, 2))
+    kill()
+    start([])
+    if edit expected.cup is some(cup) { cup.purses = [8, 14, 8] }
+    expect ann.view() == expected
+
+    if each(true, false) { trio.get_ready() } else { wait(91s) }
+    expect ann.heat() == 2 and purses(ann) == [8, 14, 8]
+    from_heat_one = Server.racing.make_move(bo.race_id, Turn {}, :tip(to_ann, 2), seen_heat: 1)
+    expect bo.client.send(from_heat_one) fails e and e.message.contains("That heat is over.")
+    expect purses(ann) == [8, 14, 8]
+  })
+}
+
+test "a later break refuses an earlier heat's tip, and a cup that's over refuses any" {
+  set_time_limit(120s)
+  play(() => {
+    trio = cup_of_three()
+    Trio { ann, bo, cy } = trio
+    trio.let_bo_win()
+    trio.get_ready()
+    trio.stand_until_the_thaw()
+    from_heat_one = Server.racing.make_move(bo.race_id, Turn {}, :tip(to_ann, 2), seen_heat: 1)
+    expect bo.client.send(from_heat_one) fails e and e.message.contains("That heat is over.")
+
+    if each(true, false) {
+      trio.get_ready()
+      trio.stand_until_the_thaw()
+    } else {
+      for entrant in [ann, cy] { entrant.make(:leave) }
+    }
+
+    expect bo.make(:tip(to_ann, 2)) fails e and e.message == "This race is over."
+  })
+}
+
+test "if two tip just as the last Ready begins a heat, each tip is carried on or refused" {
+  play(() => {
+    trio = cup_of_three()
+    Trio { ann, bo, cy } = trio
+    trio.let_bo_win()
+    for entrant in [bo, cy] { entrant.press_ready() }
+    simulate(only: [], () => {
+      are_taken = tasks.map_index(3, i => {
+        reply = match i {
+          0 => bo.client.post_call(Server.racing.make_move(bo.race_id, Turn {}, :tip(to_ann, 9)))
+          1 => cy.client.post_call(Server.racing.make_move(cy.race_id, Turn {}, :tip(to_ann, 2)))
+          else => ann.client.post_call(Server.racing.ready(ann.race_id, 1))
+        }
+
+        reply.status() == 200
+      })
+
+      (from_bo, from_cy) = (if are_taken[0] { 9 } else { 0 }, if are_taken[1] { 2 } else { 0 })
+      expect ann.heat() == 2 and purses(ann) == [10 - from_bo, 14 - from_cy, 6 + from_bo + from_cy]
+      expect ann.view().cup?.earlier[0].map(score => score.points) == [2, 1, 0]
+    })
   })
 }

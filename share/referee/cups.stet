@@ -5,6 +5,27 @@ pub fn is_out(cup: Cup, game: Game, seat: Int) -> Bool {
   game.skaters.get(seat)?.has_left == true or cup.leavers.any(leaver => leaver == seat)
 }
 
+pub fn purse(cup: Cup, game: Game, seat: Int) -> Coins {
+  cup.purses?.get(seat) else game.skaters[seat].coins
+}
+
+// The heat on the ice, but with everyone's purse, and who has left, as a break has changed them.
+pub fn as_it_stands(cup: Cup, game: Game) -> Game {
+  skaters = List.filled_by(game.skaters.size, seat => Skater {
+    ..game.skaters[seat],
+    coins: purse(cup, game, seat),
+    has_left: is_out(cup, game, seat),
+  })
+
+  Game { ..game, skaters }
+}
+
+pub fn purses_add_up(cup: Cup, game: Game) -> Bool {
+  purses = cup.purses else return true
+  purses.size == game.skaters.size
+    and purses.sum(coins => Int(coins)) == game.skaters.sum(skater => Int(skater.coins))
+}
+
 // The heat on the ice is over, and there's another to come, with at least two to skate in it.
 pub fn is_break(cup: Cup, game: Game) -> Bool {
   is_finished(game)

@@ -20,7 +20,7 @@ fn standings(race: RaceView, cup: Cup) -> List<Standing> {
       name: racer.name,
       points: results.map(heat => heat[racer.seat].points),
       total: cup.total(race.game, racer.seat).points,
-      coins: race.game.skaters[racer.seat].coins,
+      coins: cup.coins(race.game, racer.seat),
     })
     .sorted_by(standing => standing.place)
 }

@@ -21,7 +21,7 @@ fn PastRace.new(race: RaceView) -> PastRace {
     } else {
       me.flags.size
     },
-    coins: me.coins,
+    coins: progress.coins(race, race.my_seat),
   }
 }
 

@@ -33,7 +33,13 @@ pub view PlayByPlay(race: RaceView, events: List<Event>) {
         >
           <span>{sentence(race, event)}</span>
           <small class="muted">
-            {if event.deed is :left_in_break { "Break" } else { "Round {event.round}" }}
+            {
+              if event.deed is :left_in_break | :tipped_in_break(_, _) {
+                "Break"
+              } else {
+                "Round {event.round}"
+              }
+            }
           </small>
         </li>
       }
@@ -60,6 +66,7 @@ fn sentence(race: RaceView, event: Event) -> Text {
       verb = if event.seat == offer.awaits() { "declined" } else { "withdrew" }
       "{who} {verb} a deal for {wording.coins(offer.price)}."
     }
-    :tipped(rival, amount) => "{who} tipped {names[rival]} {wording.coins(amount)}."
+    :tipped(rival, amount) | :tipped_in_break(rival, amount) =>
+      "{who} tipped {names[rival]} {wording.coins(amount)}."
   }
 }

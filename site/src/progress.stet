@@ -20,6 +20,10 @@ pub fn has_left(race: RaceView, seat: Seat) -> Bool {
   }
 }
 
+pub fn coins(race: RaceView, seat: Seat) -> Int {
+  if race.cup is some(cup) { cup.coins(race.game, seat) } else { race.game.skaters[seat].coins }
+}
+
 pub fn is_ready(race: RaceView, racer: Racer) -> Bool {
   racer.player is :penguin(_) or race.cup?.ready.has(racer.seat) == true
 }

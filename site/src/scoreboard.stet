@@ -4,6 +4,7 @@ import ../../share/course { flags_to_win }
 import ../../share/standings { place_of }
 import ../../src/races { RaceView, Racer }
 import ./pieces { Portrait }
+import ./progress
 import ./wording
 
 pub view Scoreboard(race: RaceView) {
@@ -51,7 +52,7 @@ view Score(race: RaceView, racer: Racer) {
       </span>
     </div>
     <span class="purse">
-      <span class="coin" role="img" aria-label="Coins"></span>"{@skater.coins}"
+      <span class="coin" role="img" aria-label="Coins"></span>"{progress.coins(race, racer.seat)}"
     </span>
   </li>
 }
