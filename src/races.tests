@@ -73,6 +73,7 @@ test "a visitor sees a deal acted out, and can read the rules" with test_tabs {
     tab.click("How to play")
     expect tab.has_text(css("dialog"), "You start with 10 coins.")
     expect tab.has_text(css("dialog"), "Or play a cup. That's 2 to 6 heats")
+    expect tab.has_text(css("dialog"), "Tips bind nobody")
     tab.click("Got it")
     expect tab.is_focused("How to play")
   })

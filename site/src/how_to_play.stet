@@ -53,6 +53,10 @@ view Rules() {
     "Accepting moves the coins and freezes the rival at once. Until then, an offer lapses if either of you moves."
   </p>
   <p>
+    <strong>"A tip is only a tip. "</strong>
+    "You can tip a rival any of your coins at any time, even while you're frozen or between a cup's heats. Tips bind nobody, and can't be taken back."
+  </p>
+  <p>
     <strong>"The ice thaws after {last_round} rounds. "</strong>
     "If nobody has won by then, the most flags wins, and coins break a tie."
   </p>

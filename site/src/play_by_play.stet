@@ -1,20 +1,20 @@
 // The story of a race so far.
 import widgets/toasts
-import ../../src/events { Event }
+import ../../share/course { Seat }
+import ../../src/events { Deed, Event }
 import ../../src/races { RaceView }
 import ./wording
 
 pub view PlayByPlay(race: RaceView, events: List<Event>) {
   var last_seen = events.last()?.number else 0
 
-  // An offer's card vanishes when it's answered, so whoever was waiting is told how.
-  task announce_answers {
+  // An offer's card vanishes when it's answered, so whoever was waiting is told how. So is whoever
+  // gets a tip.
+  task announce {
     restart on events
 
     for event in events.filter(it => it.number > @last_seen and it.seat != race.my_seat) {
-      if event.deed is :agreed(offer) | :called_off(offer) and offer.involves(race.my_seat) {
-        toasts.show(sentence(race, event))
-      }
+      if is_news_for(race.my_seat, event.deed) { toasts.show(sentence(race, event)) }
     }
 
     @last_seen = events.last()?.number else 0
@@ -45,6 +45,14 @@ pub view PlayByPlay(race: RaceView, events: List<Event>) {
       }
     </ol>
   </section>
+}
+
+fn is_news_for(seat: Seat, deed: Deed) -> Bool {
+  match deed {
+    :agreed(offer) | :called_off(offer) => offer.involves(seat)
+    :tipped(rival, _) | :tipped_in_break(rival, _) => rival == seat
+    else => false
+  }
 }
 
 fn sentence(race: RaceView, event: Event) -> Text {

@@ -24,6 +24,11 @@ pub fn coins(race: RaceView, seat: Seat) -> Int {
   if race.cup is some(cup) { cup.coins(race.game, seat) } else { race.game.skaters[seat].coins }
 }
 
+pub fn may_tip(race: RaceView, rival: Seat) -> Bool {
+  rival != race.my_seat
+    and not (is_over(race) or has_left(race, race.my_seat) or has_left(race, rival))
+}
+
 pub fn is_ready(race: RaceView, racer: Racer) -> Bool {
   racer.player is :penguin(_) or race.cup?.ready.has(racer.seat) == true
 }

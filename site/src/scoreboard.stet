@@ -5,6 +5,7 @@ import ../../share/standings { place_of }
 import ../../src/races { RaceView, Racer }
 import ./pieces { Portrait }
 import ./progress
+import ./tip_button { TipButton }
 import ./wording
 
 pub view Scoreboard(race: RaceView) {
@@ -39,17 +40,20 @@ view Score(race: RaceView, racer: Racer) {
       <strong>
         {racer.name} if racer.seat == race.my_seat { <small class="muted">" (you)"</small> }
       </strong>
-      <span
-        class="tally"
-        role="img"
-        aria-label="{racer.name} has {@skater.flags.size} of {flags_to_win} flags"
-      >
-        for count in 0..flags_to_win {
-          <span class.won={count < @skater.flags.size}>
-            <Icon name={icons.flag_triangle_right}/>
-          </span>
-        }
-      </span>
+      <div class="row">
+        <span
+          class="tally"
+          role="img"
+          aria-label="{racer.name} has {@skater.flags.size} of {flags_to_win} flags"
+        >
+          for count in 0..flags_to_win {
+            <span class.won={count < @skater.flags.size}>
+              <Icon name={icons.flag_triangle_right}/>
+            </span>
+          }
+        </span>
+        if progress.may_tip(race, racer.seat) { <TipButton race={race} rival={racer}/> }
+      </div>
     </div>
     <span class="purse">
       <span class="coin" role="img" aria-label="Coins"></span>"{progress.coins(race, racer.seat)}"

@@ -1,4 +1,4 @@
-/* Making offers, and answering them. */
+/* Making offers, answering them, and tipping. */
 .rivals { display: grid; gap: 0.6rem }
 .rivals li { display: flex; align-items: center; gap: 0.5rem; min-width: 0 }
 .rivals li > :is(button, .badge) { flex: none }
@@ -7,6 +7,10 @@
 .route-choice[aria-pressed=true], button.deal { background: var(--gold); color: #3b2a00 }
 .price-picker { display: flex; align-items: center; gap: 0.3rem }
 .price-picker output { justify-content: center; min-width: 2.6rem }
+.who > .row { --gap: 0.4rem; flex-wrap: nowrap }
+button.tip { min-height: 1.5rem; height: auto; padding: 0 0.45rem; font-size: 0.78rem }
+.tipping .panel { padding: 0 }
+.tipping .turn-buttons { grid-template-columns: auto 1fr }
 
 .open-offers { display: contents }
 .offer { gap: 0.5rem; border-style: dashed }
