@@ -102,5 +102,5 @@ None.
 - Leaving, in a heat or a break, is leaving the cup, so it's taken even from an earlier heat's screen. The leaver keeps their points and coins, and is a snowman in each later heat, moving round the order like anyone else. Leaving in a break changes neither the pond nor that heat's winner.
 - If only one skater is left, the cup ends at once, and they win.
 - From its start, a cup's page has its heat, as in "Heat 2 of 3", and a table of places, points for each heat, totals and coins. In a break, that's the heat that has just ended. The play-by-play marks each heat's beginning, and the end names the cup's winners.
-- In a break and at a cup's end, a wide window has the table above a smaller pond. At 1280 by 800 it shows every place and total, and the "Ready" button, without scrolling. The page goes back to its top as a cup's heat ends.
+- In a break and at a cup's end, a wide window has the table above a smaller pond. At 1280 by 800 it shows every place and total, and the "Ready" button, without scrolling, so a name there is cut off after three lines. The page goes back to its top as a cup's heat ends.
 - The home screen lists a cup once, with its heat. Once it's over it's one result, with the cup's winners, your place, your flags over all heats, and your final coins.

@@ -1,10 +1,13 @@
 // Cups, as their players see them.
 import test_tabs { BrowserTab, css }
 import server/scenarios { becomes_true, wait }
+import ../share/game { Turn }
 import ./account { joined, joined_as }
 import ./chat
 import ./cups { Trio, cup_among, cup_of_three, pay }
+import ./lobby { gathered }
 import ./main { play }
+import ./racing { Entrant }
 import ./rink_page { draws, shows, watching }
 
 with scenarios
@@ -197,5 +200,60 @@ test "the home screen has a cup once, with its heat, and then as one result" wit
     after = trio.bo.client.open_tab("/")
     expect after.count(css(".race-card")) == 0
     expect after.texts(css("tbody :is(th, td)")) == ["Winter Cup", "Cy", "2nd of 3", "3", "5"]
+  })
+}
+
+fn is_in_window(tab: BrowserTab, target: Str, count: Int) -> Bool {
+  boxes = tab.bounding_boxes(target)
+  bar = tab.bounding_box(css(".shell > header"))
+  boxes.size == count and boxes.all(box => {
+    box.x >= 0.0
+      and box.x + box.width <= 1280.0
+      and box.y >= bar.height
+      and box.y + box.height <= 800.0
+  })
+}
+
+fn stand_through_heat(entrants: [Entrant], heat: Int) {
+  for turn in 0..180 {
+    seen_turn = Turn { round: 1 + turn / 6, seat: (heat - 1 + turn) % 6 }
+    Entrant { client, race_id } = entrants[seen_turn.seat]
+    client.send(Server.racing.make_move(race_id, seen_turn, :stand, seen_heat: heat))
+  }
+}
+
+// Shared heats, the longest names and "Left" badges make the panels as tall as they can be.
+test "in each break and at the end, 1280 by 800 shows six places and totals without scrolling"
+    with test_tabs {
+  set_time_limit(5m)
+  play(() => {
+    width = each(3, 100)
+    clients = ["Ann", "Bo", "Cy", "Di", "Ed", "Flo"].map(name => {
+      joined_as(name.pad_end(width, 'W'), name)
+    })
+
+    race_id = gathered(clients[5], clients[..5], "A3 D4 D6 D7 F4")
+    clients[5].send(Server.lobby.set_cup(race_id, 6))
+    clients[5].send(Server.lobby.start(race_id))
+    entrants = clients.map(client => Entrant { client, race_id })
+    tab = watching(entrants[0])
+    tab.resize(1280, 800)
+    for heat in 1..=6 {
+      expect shows(tab, "Heat {heat} of 6")
+      tab.scroll_by(css(".pond"), 0.0, 600.0)
+      if heat == 6 and width == 100 {
+        for entrant in entrants[1..] { entrant.make(:leave) }
+      } else {
+        stand_through_heat(entrants, heat)
+      }
+
+      expect shows(tab, if heat < 6 { "Ready" } else { "Host a rematch" })
+      expect is_in_window(tab, css(".cup tbody tr > :first-child"), 6)
+      expect is_in_window(tab, css(".cup tbody tr > :nth-last-child(2)"), 6)
+      if heat < 6 {
+        expect is_in_window(tab, "Ready", 1)
+        for entrant in entrants { entrant.press_ready() }
+      }
+    }
   })
 }

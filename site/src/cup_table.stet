@@ -58,7 +58,7 @@ pub lazy view CupTable(race: RaceView, cup: Cup) {
           has_left = cup.has_left(race.game, standing.seat)
           <span class="entrant">
             <Portrait racer={race.racers[standing.seat]} has_left={has_left}/>
-            <strong>{standing.name}</strong>
+            <strong title={standing.name}>{standing.name}</strong>
             if has_left { <span class="badge">"Left"</span> }
           </span>
         } else if field.to_int() is some(heat) {

@@ -25,17 +25,20 @@ pub view Rink(race: RaceView, events: List<Event>) {
   live game = race.game
   live is_racing = not @game.is_over() and not @game.skaters[race.my_seat].has_left
   live aim = steering(race)
+  live shows_standings = race.cup is not none and @game.is_over()
   var keys = shortcuts.Listener()
 
   // On a phone, the lobby or the break that this replaces may have been scrolled far past the pond.
+  // So may a heat, whose end brings the cup's table to the top.
   task show_pond {
-    restart on race.heat
+    restart on (race.heat, @shows_standings)
 
     Window.scroll_into_view("race-title")
   }
 
   <main
     class="arena rink"
+    class.standings={@shows_standings}
     on.keydown={
       // A key that's held down would count as a second choice, and make the slide.
       if event.repeat { return }

@@ -11,11 +11,17 @@
   .controls { grid-area: controls }
   .company { grid-area: company }
   .story { grid-area: story }
+
+  /* Once a heat is over, the table and "Ready" come first, so that no long names push them out of sight. */
+  .rink.standings:has(> .cup) { grid-template-areas: "header header" "cup controls" "pond controls" "company controls" "story controls" }
+  .rink.standings > .pond { max-height: max(16rem, calc(100dvh - 30rem)) }
+  .standings .turn { order: -1 }
 }
 
 @media (min-width: 76rem) {
   .rink { grid-template: "header header header" "company pond controls" auto "company story controls" 1fr / 16rem minmax(0, 1fr) 21.5rem }
   .rink:has(> .cup) { grid-template: "header header header" "company pond controls" auto "company cup controls" auto "company story controls" 1fr / 16rem minmax(0, 1fr) 21.5rem }
+  .rink.standings:has(> .cup) { grid-template-areas: "header header header" "company cup controls" "company pond controls" "company story controls" }
 }
 
 .turn.mine { border-color: var(--primary); box-shadow: 0 0 0 2px color-mix(in srgb, var(--primary) 35%, transparent) }
@@ -65,6 +71,12 @@
 .cup .entrant .portrait { width: 1.75rem; height: 1.75rem }
 .cup .entrant strong { flex: none; width: max-content; max-width: 8rem; white-space: normal; overflow-wrap: anywhere }
 .readiness li { display: flex; align-items: center; gap: 0.5rem }
+
+/* Six rows fit in a window that's 800 high, whatever the names. */
+@container (min-width: 33rem) {
+  .standings .cup .entrant { flex-wrap: nowrap }
+  .standings .cup .entrant strong { display: -webkit-box; -webkit-box-orient: vertical; -webkit-line-clamp: 3; max-width: 6rem; overflow: hidden }
+}
 
 /* Six heats only just fit on a phone, or between the two columns. */
 @container (max-width: 28rem) {
