@@ -2,7 +2,7 @@
 // game its methods are given. That game stays on the ice through the break, and never changes once
 // over.
 import ./course { Seat }
-import ./game { Coins, Game, Price }
+import ./game { Coins, Game, Price, Skater }
 import ./referee
 import ./refusal { Refusal }
 import ./standings
@@ -39,17 +39,38 @@ pub fn Cup.has_left(self, game: Game, seat: Seat) -> Bool {
 
 // What a skater has now, which in a break may not be what they ended the heat with.
 pub fn Cup.coins(self, game: Game, seat: Seat) -> Coins {
+  claim result == referee.purse(self, game, seat)
+
   if @purses is some(purses) { purses[seat] } else { game.skaters[seat].coins }
 }
 
 fn Cup.with_tips(self, game: Game) -> Game {
-  var tipped = copy game
-  for seat in 0..game.skaters.size { tipped.skaters[seat].coins = @coins(game, seat) }
-  tipped
+  claim result == Game { ..game, skaters: result.skaters }
+    and result.skaters.size == game.skaters.size
+  claim every seat, skater in result.skaters {
+    skater == Skater { ..game.skaters[seat], coins: referee.purse(self, game, seat) }
+  }
+
+  claim if referee.purses_add_up(self, game) { referee.coins_are_kept(game, result) }
+
+  skaters = List.filled_by(game.skaters.size, seat => Skater {
+    ..game.skaters[seat],
+    coins: @coins(game, seat),
+  })
+
+  Game { ..copy game, skaters }
 }
 
 pub fn Cup.tip(edit self, game: Game, sender: Seat, rival: Seat, amount: Price) {
   require @is_on_break(game)
+  spec was = referee.as_it_stands(old self, game)
+  claim succeeds == referee.may_tip(was, sender, rival, amount)
+  claim self == Cup { ..old self, purses: @purses }
+  claim if succeeds {
+    referee.is_tip(was, referee.as_it_stands(self, game), sender, rival, amount)
+  }
+
+  claim if referee.purses_add_up(old self, game) { referee.purses_add_up(self, game) }
 
   if @has_left(game, sender) { fail Refusal.you_have_left }
   if @leavers.has(rival) { fail Refusal.nobody_to_tip }
@@ -87,7 +108,11 @@ pub fn Cup.begin_heat(edit self, edit game: Game) {
   }
 
   earlier = @results(game)
+  spec ended = game
   game = @with_tips(game).next_heat(@leavers)
+  prove game.skaters.map(skater => skater.has_left)
+    == List.filled_by(ended.skaters.size, seat => referee.is_out(self, ended, seat))
+  prove game.skaters.count(skater => not skater.has_left) >= 2
   self = Cup { length: @length, earlier, purses: none }
 }
 
@@ -133,16 +158,19 @@ pub fn Cup.places(self, game: Game) -> List<Int> {
     }
   }
 
-  merits = seats(game).map(seat => {
-    (not @has_left(game, seat), @total(game, seat).points, Int(@coins(game, seat)))
-  })
-
+  merits = seats(game).map(seat => @merit_of(game, seat))
   merits.map(own => 1 + merits.count(other => other > own))
+}
+
+fn Cup.merit_of(self, game: Game, seat: Seat) -> (Bool, Int, Int) {
+  claim result == merit(self, game, seat)
+
+  (not @has_left(game, seat), @total(game, seat).points, @coins(game, seat))
 }
 
 // What places go by, with the most important first.
 spec fn merit(cup: Cup, game: Game, seat: Seat) -> (Bool, Int, Int) {
-  points = cup.results(game).map(heat => heat[seat]).sum(score => score.points)
+  points = cup.results(game).sum(heat => heat.get(seat)?.points else 0)
   (not referee.is_out(cup, game, seat), points, referee.purse(cup, game, seat))
 }
 

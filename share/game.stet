@@ -116,6 +116,16 @@ pub fn Game.play(edit self, seat: Seat, move: Move) {
     other == seat or referee.leaves_alone(old self, self, other)
   }
 
+  // Nobody is made poorer by someone else, except one who takes the very offer that they made.
+  claim every other, was in old @skaters {
+    other == seat
+      or @skaters[other].coins >= was.coins
+      or (move is :accept(offer)
+        and (old @offers).has(offer)
+        and offer.payer == other
+        and not offer.is_counter)
+  }
+
   claim referee.offers_stay_good(old self, self)
   claim referee.offers_are_made_in_turn(old self, self)
   claim referee.offers_last_until_they_lapse(old self, self)

@@ -6,7 +6,7 @@ pub fn is_out(cup: Cup, game: Game, seat: Int) -> Bool {
 }
 
 pub fn purse(cup: Cup, game: Game, seat: Int) -> Coins {
-  cup.purses?.get(seat) else game.skaters[seat].coins
+  cup.purses?.get(seat) else game.skaters.get(seat)?.coins else 0
 }
 
 // The heat on the ice, but with everyone's purse, and who has left, as a break has changed them.

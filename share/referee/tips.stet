@@ -15,8 +15,12 @@ pub fn is_tip(before: Game, after: Game, sender: Int, rival: Int, amount: Int) -
     and before.skaters.get(rival)?.has_left == false
     and after.turn == before.turn
     and each_skater(before, after, (seat, was, now) => {
-      gain = if seat == rival { amount } else if seat == sender { -amount } else { 0 }
-      now.coins - was.coins == gain and now == Skater { ..was, coins: now.coins }
+      now == Skater { ..was, coins: now.coins }
+        and if seat == sender {
+          was.coins - now.coins == amount
+        } else {
+          now.coins - was.coins == (if seat == rival { amount } else { 0 })
+        }
     })
 }
 
