@@ -107,7 +107,9 @@ pub fn Game.play(edit self, seat: Seat, move: Move) {
   claim referee.slides_are_fair(old self, self)
   claim referee.flags_are_earned(old self, self)
   claim referee.deals_are_whole(old self, self)
-  claim move is :tip(_, _) or referee.is_tipless(old self, self)
+  claim referee.is_tipless(old self, self) != (move is :tip(_, _) and succeeds)
+  claim referee.has_dealt(old self, self)
+    == (succeeds and move is :accept(offer) and offer.involves(old @turn.seat))
   claim referee.frozen_skaters_stay(old self, self)
   claim referee.offers_lapse(old self, self)
   claim referee.coins_are_kept(old self, self)

@@ -116,6 +116,12 @@ pub fn is_carried_out(before: Game, after: Game, offer: Offer) -> Bool {
     })
 }
 
+// Whether the skater whose turn it was has made a deal. A tip changes a purse, but freezes nobody.
+pub fn has_dealt(before: Game, after: Game) -> Bool {
+  befell(before, after, before.turn.seat, (was, now) => now.coins != was.coins)
+    and not each_skater(before, after, (_, was, now) => was.is_frozen or not now.is_frozen)
+}
+
 fn is_outside_deal(was: Skater, now: Skater) -> Bool {
   now.coins == was.coins and (was.is_frozen or not now.is_frozen)
 }

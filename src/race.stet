@@ -147,6 +147,11 @@ pub fn Race.play(edit self, seat: Seat, move: Move, now: Moment) {
     @turn_ends >= old @turn_ends
   }
 
+  // No run of tips can stall a race, or keep a penguin from its move.
+  claim if move is :tip(_, _) {
+    @turn_ends == old @turn_ends and @last_move_at == old @last_move_at
+  }
+
   before = @game() else fail calls.invalid("This race hasn't started yet.")
   var game = copy before
   game.play(seat, move) catch refusal { fail calls.invalid(refusal.message) }
@@ -156,6 +161,12 @@ pub fn Race.play(edit self, seat: Seat, move: Move, now: Moment) {
     seat,
     deed_of(move, seat, before, is_overdue: now >= @turn_ends),
   )
+
+  // A tip leaves every clock alone.
+  if move is :tip(_, _) {
+    @stage = :started(game)
+    return
+  }
 
   // A deal restarts the clock too. Otherwise a rival could accept at the last second, and be paid
   // for a slide that there's no time to make.
@@ -168,7 +179,6 @@ pub fn Race.play(edit self, seat: Seat, move: Move, now: Moment) {
   if @is_on_break() { @turn_ends = now + @pace.turn_time }
 
   // A penguin times its wait from the last move, which other people mustn't be able to put off.
-  if move is :tip(_, _) { return }
   if seat == game.turn.seat or not @is_penguin_waiting(game) { @last_move_at = now }
 }
 

@@ -182,17 +182,11 @@ pub fn deadline_is_fair(before: Race?, after: Race?, time: Moment) -> Bool {
   }
 
   skater = now.skaters[now.turn.seat]
-  if before?.stage is :started(was) and was.turn == now.turn and not has_dealt(was, now) {
+  if before?.stage is :started(was) and was.turn == now.turn and not referee.has_dealt(was, now) {
     return before?.turn_ends == race.turn_ends
   }
 
   race.turn_ends == time + promised_time(race.pace, skater.is_frozen)
-}
-
-// Whether the skater whose turn it is has made a deal. A tip changes a purse too, but isn't one.
-fn has_dealt(was: Game, now: Game) -> Bool {
-  seat = was.turn.seat
-  was.skaters[seat].coins != now.skaters.get(seat)?.coins and referee.is_tipless(was, now)
 }
 
 // These are from NOTES.md, and not from the constants that set the clock.
