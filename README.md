@@ -1,6 +1,6 @@
 # Pay Me to Stand Still
 
-A sliding race on ice for two to six, in which other skaters are the only brakes, and players pay one another to stay put. The host plants flags on a pond and shares a code, and the first to stop on three flags wins. The app previews each slide, shows which rivals would be useful brakes, and holds both sides to a deal. Computer-played penguins can fill any seats, so you can try it on your own. The host can also make it a cup of 2 to 6 heats, in which purses are carried on and the order moves round. NOTES.md has the rules.
+A sliding race on ice for two to six, in which other skaters are the only brakes, and players pay one another to stay put. The host plants flags on a pond and shares a code, and the first to stop on three flags wins. The app previews each slide, shows which rivals would be useful brakes, and holds both sides to a deal. Skaters can also tip one another, which binds nobody. Computer-played penguins can fill any seats, so you can try it on your own. The host can also make it a cup of 2 to 6 heats, in which purses are carried on and the order moves round. NOTES.md has the rules.
 
     stet run --watch    # serves it at http://127.0.0.1:8081, and needs Node 22.15 or later
     stet test           # runs the tests
@@ -14,7 +14,7 @@ An account can start at most 100 races in any 24 hours, and a cup counts one for
 The proofs trust Stet's store, its sign-in and the server's clock. Unless it says otherwise below, they cover calls that return. One that panics saves nothing.
 
 ### Proved of every change that the server can save
-These are also checked as each change is saved, and no code skips them. What's said of the ice holds within each heat of a cup, and the last four items cover what happens between heats.
+These are also checked as each change is saved, and no code skips them. What's said of the ice holds within each heat of a cup, and the last five items cover what happens between heats.
 - Only the host sets up, starts or cancels a race, adds a penguin or removes someone else. Nobody is put in a race by someone else.
 - Someone whom the host removes is barred from that race for good, and never has a seat in it again. Nobody else is barred, and a new race bars nobody.
 - No account starts more than 100 races in 24 hours. Each start is saved against its host, once for each heat, in the change that makes it, and kept until it's 24 hours old. Nobody is charged for anything else.
@@ -24,13 +24,15 @@ These are also checked as each change is saved, and no code skips them. What's s
 - A flag is collected just when a skater stops on one that they don't have yet.
 - An offer is made only in its payer's turn, and countered at most once, for more. It lapses for each reason in NOTES.md and no other, and only its two sides can call it off.
 - While an offer is open, its payer can afford it, both sides are still racing, and the rival is unfrozen and has a turn left before the thaw.
-- Coins move, and a skater is frozen, only together and on the terms of an open offer. No coin is made or lost.
+- Apart from a tip, coins move, and a skater is frozen, only together and on the terms of an open offer. No coin is made or lost.
+- Coins leave a purse only by a deal that its owner agreed to, or by a tip from their own account, so a penguin never tips. A tip goes to one rival, both are still in, and it freezes nobody and uses no turn.
 - A frozen skater keeps their square until their next turn has passed. Someone who has left stays out, and on their square.
-- No player can slide, leave, name a price or agree to a deal for another.
-- Turns go round in order, and nobody else can end a person's turn before its deadline. That's set to the pace's full time, or 2 seconds if they're frozen, when their turn begins or they make a deal in it. A break gets the pace's full time too. Nothing else moves a deadline.
+- No player can slide, leave, tip, name a price or agree to a deal for another.
+- Turns go round in order, and nobody else can end a person's turn before its deadline. That's set to the pace's full time, or 2 seconds if they're frozen, when their turn begins or they make a deal in it. A break gets the pace's full time too. Nothing else moves a deadline, not even a tip.
 - Nothing on the ice changes once someone has three flags, 30 rounds have passed, or only one skater is left.
 - Only a race's players write in its chat, each from their own account. No message is rewritten, or removed by an outsider, and calling a race off deletes them all. That a message only goes to make way for 100 newer ones is checked on every change, and not proved.
-- A cup's coins always add up to 10 for each skater, and a purse changes only by a deal that its owner agreed to. Each heat begins in round 1, with the order and the starting squares moved round by one, the same purses, and no flags, offers or freezes.
+- In a break, coins move only by their owner's tip to a rival, while both are still in. That makes nobody ready, and leaves the heat that has ended as it was.
+- A cup's coins always add up to 10 for each skater. Each heat begins in round 1, with the order and the starting squares moved round by one, the purses that the break ended with, and no flags, offers or freezes.
 - A heat's points are stored once, as the next heat begins, and never change. Until then they're worked out from its pond, which can't change either.
 - No heat begins before the last is over, or until everyone still in is ready or the break's time is up. A call by the last person who is awaited counts as their "Ready". None begins after the cup's last heat, or once only one skater is left.
 - Nobody is made ready or put out of a cup by someone else. Nobody is ready before a break begins, and a leaver is a snowman in every later heat.
@@ -39,12 +41,13 @@ No proof covers what another release has saved. When the server starts on such g
 
 ### Proved of moves and results
 - The server makes a player's move, as they asked for it, just when it's legal. A slide, a stand or an offer also has to come before the deadline, from a screen that shows the current turn. Every move but leaving has to come from one that shows the current heat.
-- The game's own code never panics or hangs on a move, in any game that passes that check at the start or was played under the rules above. The server's code around it is only tested for that.
+- A tip is taken just when it's from 1 coin up to the sender's purse, to a rival, with both still in, during the heat or break that the sender's screen shows. It moves exactly that amount to that rival. That a tip which is sent again is paid only once rests on Stet's handling of repeated calls, and is only tested.
+- The game's own code never panics or hangs on a move, in any game that passes that check at the start or was played under the rules above. The server's code around it, and a tip in a break, are only tested for that.
 - The timekeeper's step is due by each deadline, and makes an overdue skater stand still, or begins the heat that follows a break. That it's run when it's due is only tested.
 - A single race or a heat is over just when someone has three flags, 30 rounds have passed, or only one skater is left.
 - The first to three flags is the only winner. Otherwise places go by still being in the race, then flags, then coins, and skaters who are level share one.
 - A finished heat gives each skater who is still in a point for every rival placed below them, snowmen included, and a leaver none.
-- A cup is over just when a heat is, and that was its last or only one skater is left. Its places go by still being in, then points, then coins, and skaters who are level share one. A leaver is never first while anyone is still in.
+- A cup is over just when a heat is, and that was its last or only one skater is left. Its places go by still being in, then points, then coins, a break's tips included, and skaters who are level share one. A leaver is never first while anyone is still in.
 - A "Ready" is taken just from someone who is still in, during the break that their screen shows. It begins the next heat at once if nobody else is awaited. That a heat also begins at once when the last one awaited leaves, or only penguins are left, is only tested.
 
 Joining with a code seats someone in the race that has that code, and changes no other race. The host of a race that's ready can start it just when its heats, and their starts that are under 24 hours old, come to at most 100. That the rest of the lobby and the chat accept a valid request is only tested.
@@ -78,11 +81,11 @@ The proof has a list of those calls, in src/privacy.stet, so it doesn't cover on
 That's all the rest, including accounts, keeping visitors out, the order of seats, the limit of 20 races, the penguins' choices, a cup's total of flags, rematches, the play-by-play, the wording and order of refusals to join or start, lost replies and restarts, and all that the page shows. That only staff can set someone else's name is checked on every change, and not proved.
 
 ## Finding your way
-- share/ is the game, which the server and the page both use. Start with pond.stet, then game.stet, which makes the moves, and referee.stet, which judges them with its parts in referee/. cup.stet adds heats and points. A skater keeps their seat through a cup, and `Game.first` says which seat begins each round.
+- share/ is the game, which the server and the page both use. Start with pond.stet, then game.stet, which makes the moves, and referee.stet, which judges them with its parts in referee/. cup.stet adds heats and points, and keeps what changes in a break apart from the heat that has ended. A skater keeps their seat through a cup, and `Game.first` says which seat begins each round.
 - src/ is the server. state.stet has what's saved and its rules, access.stet says who may do what, and privacy.stet proves that outsiders are kept out.
 - site/ is the page, which starts in site/src/app.stet.
 
-The page uses Stet's look, icons, dialog, toasts, shortcuts and data_table. The pond is plain SVG, and players are drawn as their skaters in place of avatars.
+The page uses Stet's look, icons, dialog, popover, toasts, shortcuts and data_table. The pond is plain SVG, and players are drawn as their skaters in place of avatars.
 
 ## Putting it online
 Stet's pages are experimental, and `stet doc KNOWN.pages` lists their known bugs.
