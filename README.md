@@ -41,7 +41,7 @@ No proof covers what another release has saved. When the server starts on such g
 
 ### Proved of moves and results
 - The server makes a player's move, as they asked for it, just when it's legal. A slide, a stand or an offer also has to come before the deadline, from a screen that shows the current turn. Every move but leaving has to come from one that shows the current heat.
-- A tip is taken just when it's from 1 coin up to the sender's purse, to a rival, with both still in, during the heat or break that the sender's screen shows. It moves exactly that amount to that rival. That a tip which is sent again is paid only once rests on Stet's handling of repeated calls, and is only tested.
+- A tip is taken just when it's from 1 coin up to the sender's purse, to a rival, with both still in, and the race or cup is under way. Its screen has to show the current heat, which in a break is the one that has just ended. It moves exactly that amount to that rival. That a tip which is sent again is paid only once rests on Stet's handling of repeated calls, and is only tested.
 - The game's own code never panics or hangs on a move, in any game that passes that check at the start or was played under the rules above. The server's code around it, and a tip in a break, are only tested for that.
 - The timekeeper's step is due by each deadline, and makes an overdue skater stand still, or begins the heat that follows a break. That it's run when it's due is only tested.
 - A single race or a heat is over just when someone has three flags, 30 rounds have passed, or only one skater is left.
