@@ -11,10 +11,12 @@ Create an account, and enter the code that `stet run` prints in place of mailing
 An account can start at most 100 races in any 24 hours, and a cup counts one for each heat. Limiting calls a second is left to a proxy in front of the server.
 
 ## What's proved, and what's only tested
-The proofs trust Stet's store, its sign-in and the server's clock. Unless it says otherwise below, they cover calls that return. One that panics saves nothing.
+The proofs trust Stet's store, its sign-in and the server's clock. Unless it says otherwise below, they cover calls that return. One that panics saves nothing. That the page shows what the server sent, and sends the slide, rival or amount that was chosen, is only tested.
 
 ### Proved of every change that the server can save
 These are also checked as each change is saved, and no code skips them. What's said of the ice holds within each heat of a cup, and the last five items cover what happens between heats.
+
+These rules go by whose account made a change, and not by which button was pressed. So they prove that nobody else can agree, tip or get ready for you. They don't prove that another action of your own, such as chatting, never does that by mistake.
 - Only the host sets up, starts or cancels a race, adds a penguin or removes someone else. Nobody is put in a race by someone else.
 - Someone whom the host removes is barred from that race for good, and never has a seat in it again. Nobody else is barred, and a new race bars nobody.
 - No account starts more than 100 races in 24 hours. Each start is saved against its host, once for each heat, in the change that makes it, and kept until it's 24 hours old. Nobody is charged for anything else.
@@ -28,13 +30,14 @@ These are also checked as each change is saved, and no code skips them. What's s
 - Coins leave a purse only by a deal that its owner agreed to, or by a tip from their own account, so a penguin never tips. A tip goes to one rival, both are still in, and it freezes nobody and uses no turn.
 - A frozen skater keeps their square until their next turn has passed. Someone who has left stays out, and on their square.
 - No player can slide, leave, tip, name a price or agree to a deal for another.
-- Turns go round in order, and nobody else can end a person's turn before its deadline. That's set to the pace's full time, or 2 seconds if they're frozen, when their turn begins or they make a deal in it. A break gets the pace's full time too. Nothing else moves a deadline, not even a tip.
+- Turns go round in order, and nobody else can end a person's turn before its deadline.
+- A turn or a break gets the full time that the host chose, and a frozen skater's turn gets 2 seconds. The clock starts again if the skater whose turn it is makes a deal. Nothing else moves a deadline, not even a tip.
 - Nothing on the ice changes once someone has three flags, 30 rounds have passed, or only one skater is left.
 - Only a race's players write in its chat, each from their own account. No message is rewritten, or removed by an outsider, and calling a race off deletes them all. That a message only goes to make way for 100 newer ones is checked on every change, and not proved.
 - In a break, coins move only by their owner's tip to a rival, while both are still in. That makes nobody ready, and leaves the heat that has ended as it was.
 - A cup's coins always add up to 10 for each skater. Each heat begins in round 1, with the order and the starting squares moved round by one, the purses that the break ended with, and no flags, offers or freezes.
 - A heat's points are stored once, as the next heat begins, and never change. Until then they're worked out from its pond, which can't change either.
-- No heat begins before the last is over, or until everyone still in is ready or the break's time is up. A call by the last person who is awaited counts as their "Ready". None begins after the cup's last heat, or once only one skater is left.
+- No heat begins before the last is over, or until everyone still in is ready or the break's time is up. None begins after the cup's last heat, or once only one skater is left.
 - Nobody is made ready or put out of a cup by someone else. Nobody is ready before a break begins, and a leaver is a snowman in every later heat.
 
 No proof covers what another release has saved. When the server starts on such games, it checks their open offers, their total of coins, and that the turn isn't a snowman's. It won't start if one is wrong.
@@ -43,32 +46,32 @@ No proof covers what another release has saved. When the server starts on such g
 - The server makes a player's move, as they asked for it, just when it's legal. A slide, a stand or an offer also has to come before the deadline, from a screen that shows the current turn. Every move but leaving has to come from one that shows the current heat.
 - A tip is taken just when it's from 1 coin up to the sender's purse, to a rival, with both still in, and the race or cup is under way. Its screen has to show the current heat, which in a break is the one that has just ended. It moves exactly that amount to that rival. That a tip which is sent again is paid only once rests on Stet's handling of repeated calls, and is only tested.
 - The game's own code never panics or hangs on a move, in any game that passes that check at the start or was played under the rules above. The server's code around it, and a tip in a break, are only tested for that.
-- The timekeeper's step is due by each deadline, and makes an overdue skater stand still, or begins the heat that follows a break. That it's run when it's due is only tested.
+- When the server checks a race whose time is up, the late skater stands still, or the break ends and the next heat begins. That it checks on time is only tested.
 - A single race or a heat is over just when someone has three flags, 30 rounds have passed, or only one skater is left.
 - The first to three flags is the only winner. Otherwise places go by still being in the race, then flags, then coins, and skaters who are level share one.
 - A finished heat gives each skater who is still in a point for every rival placed below them, snowmen included, and a leaver none.
 - A cup is over just when a heat is, and that was its last or only one skater is left. Its places go by still being in, then points, then coins, a break's tips included, and skaters who are level share one. A leaver is never first while anyone is still in.
 - A "Ready" is taken just from someone who is still in, during the break that their screen shows. It begins the next heat at once if nobody else is awaited. That a heat also begins at once when the last one awaited leaves, or only penguins are left, is only tested.
 
-Joining with a code seats someone in the race that has that code, and changes no other race. The host of a race that's ready can start it just when its heats, and their starts that are under 24 hours old, come to at most 100. That the rest of the lobby and the chat accept a valid request is only tested.
+If a code is accepted, it seats someone in the race that has that code, and changes no other race. A host can start a race that's ready just when that keeps them within 100 starts in 24 hours, counting one for each heat. That any other valid request in the lobby or the chat is accepted, including one to join, is only tested.
 
 ### Proved of names
 - In each race that the server sends to the page, no two skaters have the same name, or the same tag for the pond.
 - The numbering leaves the host's name alone, and changes another only if the host or an earlier skater is shown under it.
 
-Which names count as the same, which number is given, that the numbering is given the right names and host, and the names and marks in the chat are only tested. Names that merely look alike, such as one with a Cyrillic А or an invisible character, count as different.
+Which names count as the same, which number is given, that the numbering is given the right names and host, and the names and marks in the chat are only tested. Names that merely look alike, such as one with a Cyrillic А or an invisible character, count as different. The page can cut off the end of a name, along with its number, so two can still look the same there.
 
 ### Proved of previews and routes
 - On a skater's turn there's a preview for just the slides that they may make, and a slide that's made in that position ends where its preview did.
-- A suggested route is a chain of real slides, each with the right brake, from its skater's square to a flag that they still need. It doesn't go on past their third flag.
+- A suggested route is a chain of real slides, each with the right brake, from its skater's square to a flag that they still need, if everyone else stays put. It doesn't go on past their third flag.
 - None has more slides than its skater has left before the thaw, not counting a turn for which they're frozen. A race that's over has none.
 - A hint's route needs its rival as a brake after the first slide. The route that's picked for a pressed hint has that hint's flag, and its rival as a brake. One is picked whenever the search has found such a route.
 - The route that's picked to tell a rival about has them as a brake. One is picked whenever the search has found one, and it's a winning one if any of those wins.
 
-That the search misses no route, that the shortest is picked, that no hint is left out, which hints need two deals, and that the page draws all this and sends the slide that was chosen, are only tested.
+That the search misses no route, that the shortest is picked, that no hint is left out, and which hints need two deals are only tested.
 
 ### Proved of what an outsider sees
-An outsider is anyone who isn't in the race, even an admin.
+An outsider is anyone who isn't in the race, even an admin. Someone who leaves after the start isn't one, and can still watch the race and use its chat.
 - Each of today's calls that takes a race's id gives an outsider one fixed refusal, whether or not the race exists.
 - Someone whom the host has removed is an outsider, and no code joins them to that race.
 - Nothing that happens in someone else's race changes what a player is sent of their own race or its play-by-play, apart from whether its rematch exists.
@@ -78,7 +81,7 @@ An outsider is anyone who isn't in the race, even an admin.
 The proof has a list of those calls, in src/privacy.stet, so it doesn't cover one that's added later. The access tests find new calls by themselves, and also look for leaks through a count or a list's order. `stet test` names the few cases that they can't try. Nothing checks how long a reply takes.
 
 ### Only tested
-That's all the rest, including accounts, keeping visitors out, the order of seats, the limit of 20 races, the penguins' choices, a cup's total of flags, rematches, the play-by-play, the wording and order of refusals to join or start, lost replies and restarts, and all that the page shows. That only staff can set someone else's name is checked on every change, and not proved.
+That's all the rest, including accounts, keeping visitors out, the order of seats, the limit of 20 races, the penguins' choices, a cup's total of flags, rematches, the play-by-play, the wording and order of refusals to join or start, lost replies and restarts, and the page. That only staff can set someone else's name is checked on every change, and not proved.
 
 ## Finding your way
 - share/ is the game, which the server and the page both use. Start with pond.stet, then game.stet, which makes the moves, and referee.stet, which judges them with its parts in referee/. cup.stet adds heats and points, and keeps what changes in a break apart from the heat that has ended. A skater keeps their seat through a cup, and `Game.first` says which seat begins each round.
