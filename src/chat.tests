@@ -1,11 +1,12 @@
-import test_tabs { css }
-import server/scenarios { becomes_true, kill, move_clock, start }
+import test_tabs { BrowserTab, css }
+import server/scenarios { becomes_true, kill, move_clock, start, wait }
+import ../share/game { Turn }
 import ./account { joined, joined_as, signed_in }
 import ./lobby { code_of, gathered }
 import ./main { play }
 import ./races
 import ./racing { Entrant, three_racing }
-import ./rink_page { watching }
+import ./rink_page { draws, shows, watching }
 
 with scenarios
 
@@ -27,6 +28,78 @@ test "players chat, and typing doesn't steer a skater" with test_tabs {
       () => rival.texts(css(".lines p")) == ["Ann: Stay there!", "Bo: Pay me."],
     )
     expect tab.value("Message") == ""
+  })
+}
+
+// Ann hosts, and Bo and then Cy have joined. Returns Ann and Bo.
+fn in_lobby() -> (Entrant, Entrant) {
+  (ann, bo) = (joined("Ann"), joined("Bo"))
+  race_id = gathered(ann, [bo, joined("Cy")], "A3 D4 D6 D7 F4")
+  (Entrant { client: ann, race_id }, Entrant { client: bo, race_id })
+}
+
+// Unlike `type`, this doesn't choose a field, so the keys go wherever the focus is.
+fn type_on(tab: BrowserTab, words: Str) {
+  for key in words.chars {
+    tab.press(if key == ' ' { "space" } else { "{key}" })
+  }
+}
+
+fn has_not_steered(tab: BrowserTab) -> Bool {
+  draws(tab, "Bo on C1")
+    and tab.is_visible("Your turn")
+    and tab.count(css(".arrows [aria-pressed=true]")) == 0
+}
+
+test "a line that's begun just after the start goes to the chat, and makes no slide"
+    with test_tabs {
+  play(() => {
+    (ann, bo) = in_lobby()
+    (host, tab) = (watching(ann), watching(bo))
+    tab.type("Message", "Good luck")
+    tab.press("enter")
+    wait(1s)
+    ann.client.send(Server.lobby.start(ann.race_id))
+    wait(0.3s)
+    type_on(tab, "and good skating")
+    tab.press("enter")
+    expect has_not_steered(tab) and bo.game().turn == Turn {}
+    for reader in [host, tab] {
+      expect becomes_true(2s, () => {
+        reader.texts(css(".lines p")) == ["Bo: Good luck", "Bo: and good skating"]
+      })
+    }
+  })
+}
+
+test "unsent words stay in the chat's box as the race starts, and he types on" with test_tabs {
+  play(() => {
+    (ann, bo) = in_lobby()
+    tab = watching(bo)
+    tab.resize(each(1280, 390), 800)
+    tab.type("Message", "Good luck ")
+    ann.client.send(Server.lobby.start(ann.race_id))
+    wait(3s)
+    type_on(tab, "and good skating")
+    expect tab.value("Message") == "Good luck and good skating" and has_not_steered(tab)
+  })
+}
+
+test "for someone who isn't in the chat's box, the keys steer from the start and no sooner"
+    with test_tabs {
+  play(() => {
+    (ann, bo) = in_lobby()
+    tab = watching(bo)
+    if each(true, false) {
+      tab.type("Message", "Good luck ")
+      tab.focus("Copy link")
+    }
+
+    tab.press("d")
+    ann.client.send(Server.lobby.start(ann.race_id))
+    expect shows(tab, "Your turn") and has_not_steered(tab)
+    type_on(tab, "dd")
+    expect draws(tab, "Bo on E1")
   })
 }
 
