@@ -2,6 +2,7 @@ import test_tabs { BrowserTab, css }
 import server/scenarios { becomes_true, kill, move_clock, start, wait }
 import ../share/game { Turn }
 import ./account { joined, joined_as, signed_in }
+import ./cups { Trio }
 import ./lobby { code_of, gathered }
 import ./main { play }
 import ./races
@@ -31,11 +32,14 @@ test "players chat, and typing doesn't steer a skater" with test_tabs {
   })
 }
 
-// Ann hosts, and Bo and then Cy have joined. Returns Ann and Bo.
-fn in_lobby() -> (Entrant, Entrant) {
-  (ann, bo) = (joined("Ann"), joined("Bo"))
-  race_id = gathered(ann, [bo, joined("Cy")], "A3 D4 D6 D7 F4")
-  (Entrant { client: ann, race_id }, Entrant { client: bo, race_id })
+fn in_lobby() -> Trio {
+  (ann, bo, cy) = (joined("Ann"), joined("Bo"), joined("Cy"))
+  race_id = gathered(ann, [bo, cy], "A3 D4 D6 D7 F4")
+  Trio {
+    ann: Entrant { client: ann, race_id },
+    bo: Entrant { client: bo, race_id },
+    cy: Entrant { client: cy, race_id },
+  }
 }
 
 // Unlike `type`, this doesn't choose a field, so the keys go wherever the focus is.
@@ -54,7 +58,7 @@ fn has_not_steered(tab: BrowserTab) -> Bool {
 test "a line that's begun just after the start goes to the chat, and makes no slide"
     with test_tabs {
   play(() => {
-    (ann, bo) = in_lobby()
+    Trio { ann, bo, .. } = in_lobby()
     (host, tab) = (watching(ann), watching(bo))
     tab.type("Message", "Good luck")
     tab.press("enter")
@@ -74,7 +78,7 @@ test "a line that's begun just after the start goes to the chat, and makes no sl
 
 test "unsent words stay in the chat's box as the race starts, and he types on" with test_tabs {
   play(() => {
-    (ann, bo) = in_lobby()
+    Trio { ann, bo, .. } = in_lobby()
     tab = watching(bo)
     tab.resize(each(1280, 390), 800)
     tab.type("Message", "Good luck ")
@@ -88,7 +92,7 @@ test "unsent words stay in the chat's box as the race starts, and he types on" w
 test "for someone who isn't in the chat's box, the keys steer from the start and no sooner"
     with test_tabs {
   play(() => {
-    (ann, bo) = in_lobby()
+    Trio { ann, bo, .. } = in_lobby()
     tab = watching(bo)
     if each(true, false) {
       tab.type("Message", "Good luck ")
@@ -100,6 +104,69 @@ test "for someone who isn't in the chat's box, the keys steer from the start and
     expect shows(tab, "Your turn") and has_not_steered(tab)
     type_on(tab, "dd")
     expect draws(tab, "Bo on E1")
+  })
+}
+
+// What can change Bo's screen as he types, in the order of a cup. His own moves come from
+// elsewhere.
+type Happening = new_pace | start | offer | deal | tip | heat_won | next_heat | walkover
+
+fn Trio.bring_about(self, happening: Happening) {
+  match happening {
+    :new_pace => @ann.client.send(Server.lobby.set_pace(@ann.race_id, :daily))
+    :start => @ann.client.send(Server.lobby.start(@ann.race_id))
+    :offer => @bo.make(:offer(1, 1))
+    :deal => @cy.make(:accept(@cy.first_offer()))
+    :tip => @cy.make(:tip(0, 1))
+    :heat_won => @let_bo_win()
+    :next_heat => @get_ready()
+    :walkover => for rival in [@ann, @cy] { rival.make(:leave) }
+  }
+}
+
+test "whatever happens in the race, each key goes where the caret was, and none steers"
+    with test_tabs {
+  set_time_limit(3m)
+  play(() => {
+    trio = in_lobby()
+    is_cup = each(false, true)
+    if is_cup {
+      trio.ann.client.send(Server.lobby.set_cup(trio.ann.race_id, 2))
+    }
+
+    tab = watching(trio.bo)
+    tab.type("Message", "()")
+    tab.press("left")
+
+    pause = each(0.1s, 3s)
+    var typed = ""
+    for happening in Happening.all[..if is_cup { 8 } else { 6 }] {
+      trio.bring_about(happening)
+      wait(pause)
+      before = trio.bo.game()
+      type_on(tab, "ddxxww")
+      typed.add("ddxxww")
+      expect tab.is_focused("Message") and tab.value("Message") == "({typed})"
+      expect tab.count(css(".arrows [aria-pressed=true]")) == 0 and trio.bo.game() == before
+    }
+
+    expect shows(tab, "Host a rematch")
+  })
+}
+
+test "keys that follow a slow line go to the next one, whenever the race starts" with test_tabs {
+  play(() => {
+    Trio { ann, bo, .. } = in_lobby()
+    tab = watching(bo)
+    tab.type("Message", "Good luck")
+    tab.set_network(each(:late_request(2s), :late_reply(2s)), only: "chat/say")
+    tab.press("enter")
+    ann.client.send(Server.lobby.start(ann.race_id))
+    wait(each(0.3s, 3s))
+    type_on(tab, "and good skating")
+    wait(3s)
+    expect tab.value("Message") == "and good skating" and has_not_steered(tab)
+    expect tab.texts(css(".lines p")) == ["Bo: Good luck"]
   })
 }
 
