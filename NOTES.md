@@ -24,6 +24,7 @@ None.
 - The first to collect three flags wins, and nothing on the ice changes after a race is over.
 - The ice thaws after 30 rounds. Then the most flags wins, and after that the most coins.
 - Nobody loses their turn before its time is up.
+- What someone types in the chat never steers their skater.
 
 ### Deals
 - An offer can only be made on your own turn, before you slide. It can be answered at any time until it lapses.
@@ -83,6 +84,7 @@ None.
 - Whoever first asks for a rematch hosts it, on the same course. A cup has none until it's over, and then it's a new cup of the same length, which its host can change in the lobby. Someone who misses it is told that it has started, and can host a new race from the home screen.
 - The home screen lists the 20 of someone's races that ended last, latest first.
 - The host can fill seats with penguins, which the server plays by the same rules. A penguin waits a quarter of a turn's time for an answer to its offer, whatever the others do meanwhile, and then slides.
+- When a race starts, the chat's box keeps its focus and any unsent words. From then on the keys steer for anyone who isn't in that box.
 - A race's chat keeps its latest 100 messages. Someone who joins can read the earlier ones, and calling the race off deletes them.
 
 ### Tips

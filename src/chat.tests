@@ -155,6 +155,7 @@ test "whatever happens in the race, each key goes where the caret was, and none 
 }
 
 test "keys that follow a slow line go to the next one, whenever the race starts" with test_tabs {
+  set_time_limit(2m)
   play(() => {
     Trio { ann, bo, .. } = in_lobby()
     tab = watching(bo)

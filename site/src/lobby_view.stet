@@ -9,7 +9,6 @@ import ../../share/cup { max_heats }
 import ../../share/pace { Pace }
 import ../../src/lobby
 import ../../src/races { RaceView, Racer }
-import ./chat_panel { ChatPanel }
 import ./course_editor { CourseEditor }
 import ./pieces { Portrait }
 import ./wording
@@ -17,27 +16,27 @@ import ./wording
 pub view Lobby(race: RaceView) {
   live is_host = race.racers[race.my_seat].is_host
 
-  <main class="arena lobby">
-    <header>
-      <hgroup>
-        <h1>{race.title}</h1>
-        <p>
-          if @is_host {
-            "Click the ice to plant or pull up a flag. Start when everyone's here."
-          } else {
-            "Your host is setting the flags, and will start the race."
-          }
-        </p>
-      </hgroup>
-    </header>
-    <CourseEditor race={race} is_host={@is_host}/>
-    <div class="stack">
-      <Invitation code={race.code}/>
-      <Lineup race={race} is_host={@is_host}/>
-      if @is_host { <HostControls race={race}/> } else { <GuestControls race={race}/> }
-      <ChatPanel race_id={race.id}/>
-    </div>
-  </main>
+  <header>
+    <hgroup>
+      <h1>{race.title}</h1>
+      <p>
+        if @is_host {
+          "Click the ice to plant or pull up a flag. Start when everyone's here."
+        } else {
+          "Your host is setting the flags, and will start the race."
+        }
+      </p>
+    </hgroup>
+  </header>
+  <CourseEditor race={race} is_host={@is_host}/>
+}
+
+pub view LobbyPanels(race: RaceView) {
+  live is_host = race.racers[race.my_seat].is_host
+
+  <Invitation code={race.code}/>
+  <Lineup race={race} is_host={@is_host}/>
+  if @is_host { <HostControls race={race}/> } else { <GuestControls race={race}/> }
 }
 
 view Invitation(code: Text) {

@@ -1,10 +1,16 @@
 // One race, from its lobby to its result.
 import tab
-import ../../src/races
+import widgets/shortcuts
+import ../../src/events { Event }
+import ../../src/races { RaceView }
+import ./chat_panel { ChatPanel }
 import ./layout { Shell }
-import ./lobby_view { Lobby }
+import ./lobby_view { Lobby, LobbyPanels }
+import ./play_by_play { PlayByPlay }
 import ./progress
 import ./rink_view { Rink }
+import ./scoreboard { Scoreboard }
+import ./steering { key_commands, steering }
 import ./wording
 
 view RaceScreen(id: Text) at "/races/{id}" in Shell {
@@ -22,5 +28,39 @@ view RaceScreen(id: Text) at "/races/{id}" in Shell {
   }
 
   <title>"{wording.status(@race)} · {@race.title}"</title>
-  if @race.has_started { <Rink race={@race} events={@events}/> } else { <Lobby race={@race}/> }
+  <Arena race={@race} events={@events}/>
+}
+
+view Arena(race: RaceView, events: List<Event>) {
+  live aim = steering(race)
+  live shows_standings = race.has_started and race.cup is not none and race.game.is_over()
+  var keys = shortcuts.Listener()
+
+  // On a phone, the lobby or the break before a heat may have been scrolled far past the pond. So
+  // may a heat, whose end brings the cup's table to the top.
+  task show_pond {
+    run while race.has_started
+    restart on (race.heat, @shows_standings)
+
+    Window.scroll_into_view("race-title")
+  }
+
+  <main
+    class="arena {if race.has_started { "rink" } else { "lobby" }}"
+    class.standings={@shows_standings}
+    on.keydown={
+      // A key that's held down would count as a second choice, and make the slide.
+      if event.repeat or not race.has_started { return }
+      if @keys.press(event, key_commands) is some(direction) { @aim.choose(direction) }
+    }
+  >
+    if race.has_started { <Rink race={race} aim={@aim}/> } else { <Lobby race={race}/> }
+    <div class="stack company">
+      if race.has_started { <Scoreboard race={race}/> } else { <LobbyPanels race={race}/> }
+
+      // Keep this outside any `if`. A box that's drawn anew loses the focus, and then keys steer.
+      <ChatPanel race_id={race.id}/>
+    </div>
+    if race.has_started { <PlayByPlay race={race} events={events}/> }
+  </main>
 }

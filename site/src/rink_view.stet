@@ -1,88 +1,57 @@
-// A race that has started: the pond, with the skaters on one side and the controls on the other.
+// A race that has started: the pond, the controls beside it, and a cup's table.
 import widgets/dialog
-import widgets/shortcuts
 import ../../share/game { last_round }
-import ../../src/events { Event }
 import ../../src/races { RaceView }
 import ../../src/racing
 import ./break_panel { BreakPanel }
-import ./chat_panel { ChatPanel }
 import ./cup_table { CupTable }
 import ./ice { Ice }
 import ./offer_panel { OfferPanel }
 import ./open_offers { OpenOffers }
 import ./pieces { Flags, Skaters }
-import ./play_by_play { PlayByPlay }
 import ./previews { RouteTrace, SlidePreviews }
 import ./progress
 import ./result_panel { ResultPanel }
-import ./scoreboard { Scoreboard }
-import ./steering { key_commands, steering }
+import ./steering { steering }
 import ./turn_panel { TurnPanel }
 import ./wording
 
-pub view Rink(race: RaceView, events: List<Event>) {
+pub view Rink(race: RaceView, aim: steering) {
   live game = race.game
   live is_racing = not @game.is_over() and not @game.skaters[race.my_seat].has_left
-  live aim = steering(race)
-  live shows_standings = race.cup is not none and @game.is_over()
-  var keys = shortcuts.Listener()
 
-  // On a phone, the lobby or the break that this replaces may have been scrolled far past the pond.
-  // So may a heat, whose end brings the cup's table to the top.
-  task show_pond {
-    restart on (race.heat, @shows_standings)
-
-    Window.scroll_into_view("race-title")
-  }
-
-  <main
-    class="arena rink"
-    class.standings={@shows_standings}
-    on.keydown={
-      // A key that's held down would count as a second choice, and make the slide.
-      if event.repeat { return }
-      if @keys.press(event, key_commands) is some(direction) { @aim.choose(direction) }
+  <header>
+    <h1 id="race-title" tabindex="-1">{race.title}</h1>
+    if race.cup is some(cup) { <span class="badge">{wording.heat(cup)}</span> }
+    if not @game.is_over() {
+      <span class="badge">"Round {@game.turn.round} of {last_round}"</span>
     }
-  >
-    <header>
-      <h1 id="race-title" tabindex="-1">{race.title}</h1>
-      if race.cup is some(cup) { <span class="badge">{wording.heat(cup)}</span> }
-      if not @game.is_over() {
-        <span class="badge">"Round {@game.turn.round} of {last_round}"</span>
-      }
-      if not (progress.is_over(race) or progress.has_left(race, race.my_seat)) {
-        <LeaveButton race={race}/>
-      }
-    </header>
-    <Ice pond={@game.course.pond} role="group" aria-label={@game.course.pond.label}>
-      if @is_racing { <SlidePreviews race={race} aim={@aim}/> }
-      if @is_racing and @aim.traced is some(route) { <RouteTrace route={route}/> }
-      <Flags game={@game} racers={race.racers} viewer={race.my_seat}/>
-      <Skaters
-        game={@game}
-        racers={race.racers}
-        active={if not @game.is_over() { @game.turn.seat } else { none }}
-      />
-    </Ice>
-    <div class="stack controls">
-      if progress.is_on_break(race) {
-        <BreakPanel race={race}/>
-      } else if @game.ending() is some(ending) {
-        <ResultPanel race={race} ending={ending}/>
-      } else {
-        <TurnPanel race={race} aim={@aim}/>
-        <OpenOffers race={race}/>
-      }
-      if @is_racing { <OfferPanel race={race} aim={@aim}/> }
-    </div>
-    if race.cup is some(cup) { <CupTable race={race} cup={cup}/> }
-    <div class="stack company">
-      <Scoreboard race={race}/>
-      <ChatPanel race_id={race.id}/>
-    </div>
-    <PlayByPlay race={race} events={events}/>
-  </main>
+    if not (progress.is_over(race) or progress.has_left(race, race.my_seat)) {
+      <LeaveButton race={race}/>
+    }
+  </header>
+  <Ice pond={@game.course.pond} role="group" aria-label={@game.course.pond.label}>
+    if @is_racing { <SlidePreviews race={race} aim={aim}/> }
+    if @is_racing and aim.traced is some(route) { <RouteTrace route={route}/> }
+    <Flags game={@game} racers={race.racers} viewer={race.my_seat}/>
+    <Skaters
+      game={@game}
+      racers={race.racers}
+      active={if not @game.is_over() { @game.turn.seat } else { none }}
+    />
+  </Ice>
+  <div class="stack controls">
+    if progress.is_on_break(race) {
+      <BreakPanel race={race}/>
+    } else if @game.ending() is some(ending) {
+      <ResultPanel race={race} ending={ending}/>
+    } else {
+      <TurnPanel race={race} aim={aim}/>
+      <OpenOffers race={race}/>
+    }
+    if @is_racing { <OfferPanel race={race} aim={aim}/> }
+  </div>
+  if race.cup is some(cup) { <CupTable race={race} cup={cup}/> }
 }
 
 view LeaveButton(race: RaceView) {

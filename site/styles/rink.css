@@ -9,7 +9,7 @@
   .rink > .pond { grid-area: pond }
   .cup { grid-area: cup }
   .controls { grid-area: controls }
-  .company { grid-area: company }
+  .rink > .company { grid-area: company }
   .story { grid-area: story }
 
   /* Once a heat is over, the table and "Ready" come first, so that no long names push them out of sight. */
