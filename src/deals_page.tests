@@ -1,9 +1,11 @@
 // Bargaining, as the payer, the rival and an onlooker see it.
 import test_tabs { BrowserTab, css }
 import server/scenarios { wait }
+import ./cups { Trio }
 import ./main { play }
 import ./racing { three_racing }
 import ./rink_page { draws, shows, watching }
+import ./tips { race_of_three }
 
 with scenarios
 
@@ -46,6 +48,29 @@ test "Ann and Bo haggle, and everyone sees the coins move and Bo freeze" with te
     for tab in [ann, bo, cy] {
       expect draws(tab, "Bo on E7, frozen") and purses(tab) == ["5", "15", "10"]
     }
+  })
+}
+
+test "Cy is warned of a win that goes there and back, if there's time for it" with test_tabs {
+  set_time_limit(2m)
+  play(() => {
+    Trio { ann, bo, cy } = race_of_three()
+    (idle_rounds, ending) =
+      each((0, "3 slides, and win"), (26, "3 slides, and win"), (27, "2 slides"))
+    for _ in 0..idle_rounds {
+      for entrant in [bo, cy, ann] { entrant.make(:stand) }
+    }
+
+    bo.make(:stand)
+    cy.make(:slide(:west))
+    ann.make(:slide(:south_west))
+    bo.make(:slide(:south))
+    cy.make(:slide(:east))
+    expect ann.game().skaters.map(skater => skater.square.name()) == ["C6", "E7", "D6"]
+    ann.make(:offer(1, 2))
+    expect watching(cy).texts(css(".offer small"))
+      == ["With you as a brake, Ann could reach the flag on D7 in {ending}."]
+    expect watching(ann).texts(css(".route-choices"))[1] == "No route needs them"
   })
 }
 
