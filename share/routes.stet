@@ -96,9 +96,22 @@ spec fn is_new_flag(game: Game, seat: Seat, square: Square) -> Bool {
   game.course.flags.has(square) and game.skaters.get(seat)?.flags.has(square) == false
 }
 
+// A flag counts once, however often they stop on it.
 spec fn flags_after(game: Game, seat: Seat, slides: [Slide]) -> Int {
   skater = game.skaters.get(seat) else return 0
-  skater.flags.size + slides.count(slide => is_new_flag(game, seat, slide.end))
+  last = slides.last() else return skater.flags.size
+  earlier = slides[..slides.size - 1]
+  is_collected = is_new_flag(game, seat, last.end) and earlier.all(slide => slide.end != last.end)
+  flags_after(game, seat, earlier) + Int(is_collected)
+}
+
+// Whether a skater could make these slides before the thaw, and would win with the last of them.
+spec fn is_win(game: Game, seat: Seat, slides: [Slide]) -> Bool {
+  not referee.is_finished(game)
+    and is_path(game, seat, slides)
+    and slides.size <= game.slides_left(seat)
+    and flags_after(game, seat, slides) >= 3
+    and every made in 0..slides.size { flags_after(game, seat, slides[..made]) < 3 }
 }
 
 // A route ends on its flag, which its skater still needs, and they haven't won before that.
@@ -208,6 +221,18 @@ pub fn best_braked_by(game: Game, seat: Seat, rival: Seat) -> Route? {
         and if flags_after(game, seat, found.slides) >= 3 {
           flags_after(game, seat, route.slides) >= 3
         }
+    }
+  }
+
+  // Nor is any win within three slides missed, whatever squares it goes by.
+  claim every slides: List<Slide> {
+    if referee.are_apart_on_ice(game)
+        and is_win(game, seat, slides)
+        and slides.size <= 3
+        and any slide in slides { slide.brake == rival } {
+      result is some(route)
+        and flags_after(game, seat, route.slides) >= 3
+        and route.slides.size <= slides.size
     }
   }
 

@@ -150,28 +150,23 @@ pub fn scramble(seed: Int) -> Game {
 }
 
 // The fewest slides, up to three, in which seat 0 wins with `rival` as a brake. This plays them
-// all, apart from those that go back to a square.
-pub fn slides_to_win(
-  game: Game,
-  rival: Seat,
-  left: [Square] = [],
-  is_braked: Bool = false,
-) -> Int? {
-  here = game.skaters[0].square
-  if left.has(here) { return none }
-  if game.ending() == :three_flags {
-    return if is_braked { left.size } else { none }
+// all by the game's own rules, while everyone else stands still.
+pub fn slides_to_win(start: Game, rival: Seat, made: Int = 0, is_braked: Bool = false) -> Int? {
+  if start.ending() == :three_flags {
+    return if is_braked { made } else { none }
   }
 
-  if left.size == 3 { return none }
+  if made == 3 { return none }
+  var game = copy start
+  while not game.may_slide(0) { game.play(game.turn.seat, :stand) catch _ { return none } }
 
   Direction.all
     .filter_map(way => {
-      var next = Game { ..game, turn: Turn {} }
+      var next = copy game
       next.play(0, :slide(way)) catch _ { return none }
       end = next.skaters[0].square
       is_stopped = game.skaters[rival].square == Square { x: end.x + way.dx, y: end.y + way.dy }
-      slides_to_win(next, rival, left: left + [here], is_braked: is_braked or is_stopped)
+      slides_to_win(next, rival, made: made + 1, is_braked: is_braked or is_stopped)
     })
     .min()
 }
