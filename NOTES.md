@@ -51,6 +51,7 @@ None.
 ### Routes
 - The route that's drawn goes to the flag of the hint that was pressed, and uses that hint's rival as a brake.
 - Any route that the app shows can be skated before the race ends, if everyone else stays put. A turn for which its skater is frozen doesn't count.
+- If the skater who offers someone coins could win within three slides, before the thaw and with them as a brake, they're told so.
 
 ## Other rules
 - A race has two to six skaters. Guests skate in the order that they joined, and the host skates last, having chosen where the flags are.
@@ -72,7 +73,7 @@ None.
 - As skaters move, the drawing follows the shortest route that's left to that flag with that rival as a brake, down to its last slide. Where there's none, nothing is drawn. It can be shorter than the hint then says, since a hint only counts routes for which the rival has to stay.
 - A hint says "needs two deals" if its route needs that hint's rival to brake the third slide, even if they're already frozen.
 - A route that there's no time to finish is treated as no route: in the hints, the drawing and what a rival is told about an offer, and when a penguin offers, sets its price or picks a slide. So is one that goes on after its skater's third flag, since the race ends there.
-- A rival who is offered coins is told the payer's quickest win with them as a brake, counting every flag on the way. If there's none within three slides, they're told the nearest flag. No price buys a penguin's help to win within two.
+- A rival who is offered coins is told the payer's quickest win with them as a brake, counting each flag on the way once. A win that comes back to a square counts like any other, though a hint never does that. If there's none within three slides, they're told the nearest flag. No price buys a penguin's help to win within two.
 - The rival can answer an offer once with a higher price, which the payer can then accept or decline.
 - An offer also lapses once the turn that it would buy has passed, when the rival takes another deal, when either side leaves, or when the payer can no longer afford it. Nobody can be offered coins for a turn after the thaw.
 - A turn lasts 45 seconds, 2 minutes or a day, as the host chooses. A skater who runs out of time stands still. A deal restarts the payer's clock, and a frozen turn passes by itself in 2 seconds.

@@ -66,9 +66,9 @@ Which names count as the same, which number is given, that the numbering is give
 - A suggested route is a chain of real slides, each with the right brake, from its skater's square to a flag that they still need, if everyone else stays put. It doesn't go on past their third flag.
 - None has more slides than its skater has left before the thaw, not counting a turn for which they're frozen. A race that's over has none.
 - A hint's route needs its rival as a brake after the first slide. The route that's picked for a pressed hint has that hint's flag, and its rival as a brake. One is picked whenever the search has found such a route.
-- The route that's picked to tell a rival about has them as a brake. One is picked whenever the search has found one, and it's a winning one if any of those wins.
+- The route that's picked to tell a rival about has them as a brake. If the payer could win with that brake within three slides and before the thaw, it's a win, and no other is quicker. That includes wins that come back to a square. Otherwise one is picked whenever the search has found one.
 
-That the search misses no route, that the shortest is picked, that no hint is left out, and which hints need two deals are only tested.
+That the search misses no other route, that the shortest of those is picked, the words that a rival reads, that no hint is left out, and which hints need two deals are only tested.
 
 ### Proved of what an outsider sees
 An outsider is anyone who isn't in the race, even an admin. Someone who leaves after the start isn't one, and can still watch the race and use its chat.

@@ -16,10 +16,8 @@ spec fn is_real(game: Game, seat: Seat, slide: Slide) -> Bool {
   (x, y) = (end.x + direction.dx, end.y + direction.dy)
   end != start
     and is_last_free_square(game.course.pond, taken, start, direction, end)
-    and match brake {
-      some(rival) => taken.get(rival) is some(square) and square.x == x and square.y == y
-      none => not game.course.pond.is_ice_at(x, y)
-    }
+    and brake == taken.find_where(square => square.x == x and square.y == y)
+    and (brake is not none or not game.course.pond.is_ice_at(x, y))
 }
 
 // Leaves out the directions in which there's no room to move.
@@ -57,9 +55,23 @@ pub proof fn preview_comes_true(before: Game, after: Game, seat: Seat, preview: 
 
 fn slides_from(game: Game, seat: Seat, start: Square) -> List<Slide> {
   claim every slide in result { slide.start == start and is_real(game, seat, slide) }
+  claim every slide: Slide {
+    if slide.start == start and is_real(game, seat, slide) { result.has(slide) }
+  }
 
   var taken = game.skaters.map(skater => skater.square)
   taken[seat] = start
+  prove every slide: Slide {
+    if slide.start == start and is_real(game, seat, slide) {
+      slide.end == game.course.pond.slide(start, slide.direction, taken)
+    }
+  } by {
+    if slide.start == start and is_real(game, seat, slide) {
+      end = game.course.pond.slide(start, slide.direction, taken)
+      only_one_last_free_square(game.course.pond, taken, start, slide.direction, slide.end, end)
+    }
+  }
+
   Direction.all.filter_map(direction => {
     end = game.course.pond.slide(start, direction, taken)
     if end == start { return none }
@@ -70,6 +82,8 @@ fn slides_from(game: Game, seat: Seat, start: Square) -> List<Slide> {
 
 // Longer plans seldom survive the other skaters' turns.
 const longest_route = 3
+
+pub type Length = Int where 0 <= it <= longest_route
 
 // The slides that would take a skater to a flag.
 pub data Route { flag: Square, slides: List<Slide> }
@@ -105,13 +119,18 @@ spec fn flags_after(game: Game, seat: Seat, slides: [Slide]) -> Int {
   flags_after(game, seat, earlier) + Int(is_collected)
 }
 
+// Whether a skater would still have fewer than three flags as each of these slides began.
+spec fn has_yet_to_win(game: Game, seat: Seat, slides: [Slide]) -> Bool {
+  every made in 0..slides.size { flags_after(game, seat, slides[..made]) < 3 }
+}
+
 // Whether a skater could make these slides before the thaw, and would win with the last of them.
 spec fn is_win(game: Game, seat: Seat, slides: [Slide]) -> Bool {
   not referee.is_finished(game)
     and is_path(game, seat, slides)
     and slides.size <= game.slides_left(seat)
     and flags_after(game, seat, slides) >= 3
-    and every made in 0..slides.size { flags_after(game, seat, slides[..made]) < 3 }
+    and has_yet_to_win(game, seat, slides)
 }
 
 // A route ends on its flag, which its skater still needs, and they haven't won before that.
@@ -120,14 +139,13 @@ spec fn reaches_its_flag(game: Game, seat: Seat, route: Route) -> Bool {
   is_path(game, seat, slides)
     and slides.last()?.end == flag
     and is_new_flag(game, seat, flag)
-    and game.skaters[seat].flags.size
-        + slides[..slides.size - 1].count(slide => is_new_flag(game, seat, slide.end))
-      < 3
+    and has_yet_to_win(game, seat, slides)
 }
 
 // Returns every route to a flag that the skater still needs and has time to reach, shortest first.
+// It leaves out detours, which come back to a square.
 pub fn to_flags(game: Game, seat: Seat) -> List<Route> {
-  claim every route in result { route.slides.size <= game.slides_left(seat) }
+  claim every route in result { route.slides.size <= min(3, game.slides_left(seat)) }
   claim every route in result { reaches_its_flag(game, seat, route) }
   claim if referee.is_finished(game) { result.is_empty() }
 
@@ -137,7 +155,9 @@ pub fn to_flags(game: Game, seat: Seat) -> List<Route> {
   var paths: List<List<Slide>> = [[]]
   for length in 1..=min(longest_route, game.slides_left(seat)) {
     invariant routes.all(it => it.slides.size < length) and paths.all(it => it.size < length)
-    invariant every path in paths { is_path(game, seat, path) }
+    invariant every path in paths {
+      is_path(game, seat, path) and has_yet_to_win(game, seat, path)
+    }
 
     for path in replace(edit paths, []) {
       if has_won_by(game, seat, path) { continue }  // The race would be over.
@@ -160,8 +180,91 @@ pub fn to_flags(game: Game, seat: Seat) -> List<Route> {
 pub fn has_won_by(game: Game, seat: Seat, path: [Slide]) -> Bool {
   claim result == (flags_after(game, seat, path) >= 3)
 
-  collected = path.count(slide => game.has_flag_for(seat, slide.end))
-  game.skaters[seat].flags.size + collected >= flags_to_win
+  var count = game.skaters[seat].flags.size
+  for i, slide in path {
+    invariant count == flags_after(game, seat, path[..i])
+
+    is_first_stop = path[..i].all(earlier => earlier.end != slide.end)
+    if is_first_stop and game.has_flag_for(seat, slide.end) { count += 1 }
+  }
+
+  count >= flags_to_win
+}
+
+// Every win that begins with `path` and takes at most `most` slides. This does follow detours,
+// since one may pick up a flag.
+fn wins_after(game: Game, seat: Seat, path: List<Slide>, most: Length) -> List<Route> {
+  proved require is_path(game, seat, path) and has_yet_to_win(game, seat, path)
+  proved require flags_after(game, seat, path) < 3
+  decreases most - path.size
+  claim every route in result {
+    reaches_its_flag(game, seat, route)
+      and route.slides.size <= most
+      and flags_after(game, seat, route.slides) >= 3
+  }
+
+  claim every slides: List<Slide> {
+    if is_win(game, seat, slides)
+        and path.size < slides.size <= most
+        and slides[..path.size] == path {
+      any route in result { route.slides == slides }
+    }
+  }
+
+  if path.size >= most { return [] }
+  var wins = List<Route>()
+  choices = slides_from(game, seat, path.last()?.end else game.skaters[seat].square)
+  for i, slide in choices {
+    invariant every route in wins {
+      reaches_its_flag(game, seat, route)
+        and route.slides.size <= most
+        and flags_after(game, seat, route.slides) >= 3
+    }
+
+    invariant every slides: List<Slide> {
+      if is_win(game, seat, slides)
+          and path.size < slides.size <= most
+          and slides[..path.size] == path
+          and choices[..i].has(slides[path.size]) {
+        any route in wins { route.slides == slides }
+      }
+    }
+
+    longer = path + [slide]
+    if has_won_by(game, seat, longer) {
+      wins.push(Route { flag: slide.end, slides: longer })
+    } else {
+      wins.append(wins_after(game, seat, longer, most))
+    }
+  }
+
+  wins
+}
+
+// The quickest win with `rival` as a brake, if there's one within `most` slides.
+pub fn win_braked_by(game: Game, seat: Seat, rival: Seat, most: Length) -> Route? {
+  claim if result is some(route) {
+    reaches_its_flag(game, seat, route)
+      and route.slides.size <= min(most, game.slides_left(seat))
+      and flags_after(game, seat, route.slides) >= 3
+      and any slide in route.slides { slide.brake == rival }
+  }
+
+  claim every slides: List<Slide> {
+    if is_win(game, seat, slides)
+        and slides.size <= most
+        and any slide in slides { slide.brake == rival } {
+      result is some(route) and route.slides.size <= slides.size
+    }
+  }
+
+  if game.is_over() { return none }
+
+  // Of two wins that are as quick, the one that doesn't come back here is the easier to see.
+  here = game.skaters[seat].square
+  wins_after(game, seat, [], min(most, game.slides_left(seat)))
+    .filter(route => route.is_braked_by(rival))
+    .min_by(route => (route.slides.size, route.slides.any(slide => slide.end == here)))
 }
 
 // The shortest of the routes to each flag for which `rival` would have to stay. It leaves out any
@@ -226,8 +329,7 @@ pub fn best_braked_by(game: Game, seat: Seat, rival: Seat) -> Route? {
 
   // Nor is any win within three slides missed, whatever squares it goes by.
   claim every slides: List<Slide> {
-    if referee.are_apart_on_ice(game)
-        and is_win(game, seat, slides)
+    if is_win(game, seat, slides)
         and slides.size <= 3
         and any slide in slides { slide.brake == rival } {
       result is some(route)
@@ -236,7 +338,6 @@ pub fn best_braked_by(game: Game, seat: Seat, rival: Seat) -> Route? {
     }
   }
 
-  routes = to_flags(game, seat)
-  routes.first_where(route => route.is_braked_by(rival) and has_won_by(game, seat, route.slides))
-    else routes.first_where(route => route.is_braked_by(rival))
+  win_braked_by(game, seat, rival, longest_route)
+    else to_flags(game, seat).first_where(route => route.is_braked_by(rival))
 }

@@ -107,6 +107,13 @@ test "no rival is worth paying for a slide that would come after the winning one
   expect not paid_routes(game, 2).has("D4 D2")
 }
 
+test "a flag that's stopped on twice doesn't count twice toward a win" {
+  var game = game_with("A4 E4", "D4 C5 E5")
+  game.skaters[0].flags = squares("C5")
+  expect win_braked_by(game, 0, 1, 3) is none
+  expect best_braked_by(game, 0, 1)?.slides.size == 1
+}
+
 // The stops of each way to a flag in up to three slides, found by playing them all.
 fn ways_by_playing(game: Game, seat: Seat, stops: [Square]) -> List<Text> {
   if stops.size > 3 { return [] }
@@ -149,6 +156,19 @@ pub fn scramble(seed: Int) -> Game {
   game
 }
 
+test "a rival is only told of a detour if it wins sooner than any other route" (seed: Int) {
+  game = scramble(seed)
+  for rival in 1..6 {
+    direct = to_flags(game, 0).filter(route => route.is_braked_by(rival))
+    told = best_braked_by(game, 0, rival)
+    if direct.first_where(route => has_won_by(game, 0, route.slides)) is some(win) {
+      expect told == win
+    } else if slides_to_win(game, rival) is none {
+      expect told == direct.first()
+    }
+  }
+}
+
 // The fewest slides, up to three, in which seat 0 wins with `rival` as a brake. This plays them
 // all by the game's own rules, while everyone else stands still.
 pub fn slides_to_win(start: Game, rival: Seat, made: Int = 0, is_braked: Bool = false) -> Int? {
@@ -158,7 +178,9 @@ pub fn slides_to_win(start: Game, rival: Seat, made: Int = 0, is_braked: Bool = 
 
   if made == 3 { return none }
   var game = copy start
-  while not game.may_slide(0) { game.play(game.turn.seat, :stand) catch _ { return none } }
+  while not game.may_slide(0) {
+    game.play(game.turn.seat, :stand) catch _ { return none }
+  }
 
   Direction.all
     .filter_map(way => {
