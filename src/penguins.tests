@@ -1,16 +1,18 @@
 import test_tabs { css }
-import server/scenarios { wait }
+import server/scenarios { TestClient, wait }
 import ../share/course { Course }
 import ../share/game { Turn, game_with }
 import ../share/pace { Pace }
-import ../share/pond { Pond, squares }
+import ../share/pond { Direction, Pond, at, squares }
 import ../share/routes { scramble, slides_to_win }
 import ./account { joined }
 import ./events { record }
-import ./lobby { gathered }
+import ./lobby { code_of, gathered }
 import ./main { play }
-import ./rink_page { draws }
+import ./racing { Entrant }
+import ./rink_page { draws, watching }
 import ./timekeeper
+import ./races
 
 fn offer_of(price: Int) -> Offer { Offer { payer: 0, paid: 1, price, round: 1 } }
 
@@ -176,5 +178,85 @@ test "someone on their own races a penguin, which pays them or gives up waiting"
     }
 
     expect tab.is_visible("Your turn")
+  })
+}
+
+// Returns Bo and Cy in Cy's turn of round 4, when the skater on D1 has asked Bo for 8. That's a
+// penguin unless there's a `person` for its seat. Only Cy, on E2, is between Bo and a third flag.
+fn asked_for_eight(host: TestClient, person: TestClient?) -> (Entrant, Entrant) {
+  guests = [joined("Bo"), joined("Cy")]
+  race_id = gathered(host, guests, "B4 C4 D3 E2 G4")
+  if person is some(client) {
+    _ = client.send(Server.lobby.join(code_of(host, race_id)))
+  } else {
+    host.send(Server.lobby.add_penguin(race_id))
+  }
+
+  host.send(Server.lobby.start(race_id))
+  ann = Entrant { client: host, race_id }
+  (bo, cy) = (Entrant { client: guests[0], race_id }, Entrant { client: guests[1], race_id })
+  third = person.map(client => Entrant { client, race_id })
+  rounds: [(Direction, Move, Direction)] = [
+    (:east, :slide(:north), :west),
+    (:south_west, :stand, :south),
+    (:east, :stand, :north_east),
+  ]
+
+  for (bos_way, cys_move, thirds_way) in rounds {
+    bo.make(:slide(bos_way))
+    cy.make(cys_move)
+    if third is some(entrant) { entrant.make(:slide(thirds_way)) }
+    while ann.game().turn.seat == 2 {
+      wait(2s)
+      for offer in ann.game().offers.filter(it => it.paid == 3) { ann.make(:call_off(offer)) }
+    }
+
+    ann.make(:stand)
+  }
+
+  bo.make(:offer(2, 1))
+  if third is some(entrant) { entrant.make(:counter(bo.first_offer(), 8)) } else { wait(2s) }
+  bo.make(:stand)
+  expect bo.game().skaters.map(skater => skater.square) == squares("G4 E2 D1 A5")
+  expect bo.game().offers == [Offer { payer: 0, paid: 2, price: 8, round: 4, is_counter: true }]
+  (bo, cy)
+}
+
+test "a penguin's price can't be accepted once it would buy a win" with scenarios {
+  play(() => {
+    (host, shown) = each(("Ann", "Waddles"), ("Waddles", "Waddles (2)"))
+    (bo, cy) = asked_for_eight(joined(host), none)
+    cy.make(:slide(:north))
+    (before, story) = (bo.view(), bo.client.send(Server.races.recent_events(bo.race_id)))
+    expect bo.make(:accept(bo.first_offer())) fails e and e.message == "{shown} won't help you win."
+    expect bo.view() == before and bo.client.send(Server.races.recent_events(bo.race_id)) == story
+    expect before.game.skaters.all(skater => skater.coins == 10 and not skater.is_frozen)
+
+    wait(40s)
+    expect bo.game().skaters[2].square != at("D1")
+  })
+}
+
+test "whoever presses to pay such a price is told why there's no deal" with scenarios, test_tabs {
+  play(() => {
+    (bo, cy) = asked_for_eight(joined("Ann"), none)
+    tab = watching(bo)
+    cy.make(:slide(:north))
+    wait(1s)
+    tab.click("Pay 8 coins")
+    expect tab.has_text(css("body"), "Waddles won't help you win.")
+    expect tab.texts(css(".scoreboard .purse")) == ["10", "10", "10", "10"]
+  })
+}
+
+test "it's a deal if the way is still blocked, or if a person asked the price" with scenarios {
+  play(() => {
+    is_person = each(false, true)
+    (bo, cy) = asked_for_eight(joined("Ann"), if is_person { joined("Waddles") } else { none })
+    cy.make(:slide(if is_person { :north } else { :south_east }))
+    expect cy.game().skaters[1].square == at(if is_person { "E1" } else { "F3" })
+    bo.make(:accept(bo.first_offer()))
+    expect bo.game().skaters.map(skater => (Int(skater.coins), skater.is_frozen))
+      == [(2, false), (10, false), (18, true), (10, false)]
   })
 }
