@@ -46,6 +46,37 @@ test "wherever the skaters stand, no price buys a penguin's help to win in two s
   }
 }
 
+// The first seat has yet to answer the price that `paid` has asked. The rest are penguins.
+fn with_price_asked(game: Game, payer: Player, paid: Seat) -> (Race, Offer) {
+  offer = Offer { ..offer_of(2), paid, is_counter: true }
+  race = Race {
+    ..Race("Cup", "CODE", "host", game.course),
+    players: [payer] + names[1..].map(name => Player.penguin(name)),
+    stage: :started(Game { ..game, offers: [offer] }),
+  }
+
+  (race, offer)
+}
+
+test "wherever the skaters have got to, a penguin's price is taken just if it buys no win in two" (
+  seed: Int,
+) {
+  set_time_limit(2m)
+  game = scramble(seed)
+  for paid in 1..6 {
+    is_for_sale = slides_to_win(game, paid) is not 1 | 2
+    var (race, offer) = with_price_asked(game, :person("bo"), paid)
+    _ = race.play(0, :accept(offer), Moment.epoch()) catch _ {}
+    expect race.game()?.skaters[paid].is_frozen == is_for_sale
+
+    // A penguin that's refused a move would stall its race.
+    (penguins, _) = with_price_asked(game, :penguin("Waddles"), paid)
+    expect penguins.game() is some(asked)
+      and choose_move(penguins, asked, 0)
+        == if is_for_sale { :accept(offer) } else { :call_off(offer) }
+  }
+}
+
 test "a penguin only pays for a route that it has time to skate" {
   var game = game_with("C1 E7 G3", "D2 D4 D6")
   race = Race("Cup", "CODE", "host", game.course)

@@ -6,6 +6,7 @@ import ../share/cup { Cup }
 import ../share/game { Game }
 import ../share/pace { Pace }
 import ../share/referee
+import ../share/routes
 import ./race { Player, Race }
 import ./starts { Start }
 
@@ -154,6 +155,16 @@ pub fn only_people_tip(before: Race?, after: Race?, user_id: Str) -> Bool {
 
 fn is_tip_by(race: Race, user_id: Str, was: Game, now: Game) -> Bool {
   race.players.find(:person(user_id)) is some(seat) and referee.is_tip_from(was, now, seat)
+}
+
+// This goes by the pond as the deal is made, whoever named its price and whenever they did.
+pub fn no_penguin_sells_a_win(before: Race?, after: Race?) -> Bool {
+  race = before else return true
+  within_heat(before, after, (was, now) => was.offers.all(offer => {
+    race.players.get(offer.paid) is not :penguin(_)
+      or not referee.is_carried_out(was, now, offer)
+      or routes.win_braked_by(was, offer.payer, offer.paid, 2) is none
+  }))
 }
 
 pub fn only_its_sides_end_an_offer(before: Race?, after: Race?, user_id: Str) -> Bool {

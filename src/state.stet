@@ -216,6 +216,11 @@ pub State is saved_state.Stored {
     )
     proved require kept_deals
 
+    penguins_hold =
+      races.all_changes(before.races, (_, was, now) => race_rules.no_penguin_sells_a_win(was, now))
+    kept_penguins = tx.keeps_rule("no deal buys a penguin's help to win in two", penguins_hold)
+    proved require kept_penguins
+
     tips_hold = races.all_changes(
       before.races,
       (_, was, now) => race_rules.only_people_tip(was, now, tx.user_id),

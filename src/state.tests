@@ -295,6 +295,20 @@ test "a tip comes from its sender's own purse, and goes to one rival who is stil
   }
 }
 
+test "no deal freezes a penguin that could brake a win within two slides" {
+  // From these squares, D4 is one, two and three slides away.
+  (start, is_near) = each(("A4", true), ("C2", true), ("G4", false))
+  var was = Game { ..game_with("{start} E4"), offers: [Offer { ..anns_offer, is_counter: true }] }
+  was.skaters[0].flags = squares("C4 D2")
+  var now = copy was
+  force_deal(edit now, 3, 3)
+  expect verdict("ann", started(was), started(now)) == ""
+
+  players: List<Player> = [:person("ann"), :penguin("Pebble")]
+  expect verdict("ann", Race { ..started(was), players }, Race { ..started(now), players })
+    == if is_near { "no deal buys a penguin's help to win in two" } else { "" }
+}
+
 test "a penguin can be tipped, and never tips" {
   players: List<Player> = [:penguin("Pebble"), :person("bo")]
   var to_penguin = game_with("A4 E4"), from_penguin = game_with("A4 E4")
