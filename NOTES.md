@@ -30,6 +30,7 @@ None.
 - An offer can only be made on your own turn, before you slide. It can be answered at any time until it lapses.
 - Accepting a deal moves the coins and freezes the paid skater together. Neither ever happens without the other.
 - Nobody is frozen, or pays anything but a tip, except on terms that both sides agreed to.
+- No deal freezes a penguin while its payer could win within two slides with it as a brake.
 - A frozen skater stays on their square until their next turn has passed, even if they leave the race.
 - An offer lapses when either skater moves.
 - Every open offer is one that its payer can afford, to an unfrozen rival who is still racing.
@@ -73,8 +74,9 @@ None.
 - As skaters move, the drawing follows the shortest route that's left to that flag with that rival as a brake, down to its last slide. Where there's none, nothing is drawn. It can be shorter than the hint then says, since a hint only counts routes for which the rival has to stay.
 - A hint says "needs two deals" if its route needs that hint's rival to brake the third slide, even if they're already frozen.
 - A route that there's no time to finish is treated as no route: in the hints, the drawing and what a rival is told about an offer, and when a penguin offers, sets its price or picks a slide. So is one that goes on after its skater's third flag, since the race ends there.
-- A rival who is offered coins is told the payer's quickest win with them as a brake, counting each flag on the way once. A win that comes back to a square counts like any other, though a hint never does that. If there's none within three slides, they're told the nearest flag. No price buys a penguin's help to win within two.
+- A rival who is offered coins is told the payer's quickest win with them as a brake, counting each flag on the way once. A win that comes back to a square counts like any other, though a hint never does that. If there's none within three slides, they're told the nearest flag.
 - The rival can answer an offer once with a higher price, which the payer can then accept or decline.
+- Whether a deal would buy a penguin's help to win within two slides goes by the pond as it is when the deal would be made. Accepting such a price is refused with "Waddles won't help you win.", using that penguin's shown name, and the offer stays open. A penguin who would be the payer declines it. A price that a person has asked can still be accepted.
 - An offer also lapses once the turn that it would buy has passed, when the rival takes another deal, when either side leaves, or when the payer can no longer afford it. Nobody can be offered coins for a turn after the thaw.
 - A turn lasts 45 seconds, 2 minutes or a day, as the host chooses. A skater who runs out of time stands still. A deal restarts the payer's clock, and a frozen turn passes by itself in 2 seconds.
 - The countdown goes by the server's clock, with which the page compares its own every 10 seconds.

@@ -27,6 +27,7 @@ These rules go by whose account made a change, and not by which button was press
 - An offer is made only in its payer's turn, and countered at most once, for more. It lapses for each reason in NOTES.md and no other, and only its two sides can call it off.
 - While an offer is open, its payer can afford it, both sides are still racing, and the rival is unfrozen and has a turn left before the thaw.
 - Apart from a tip, coins move, and a skater is frozen, only together and on the terms of an open offer. No coin is made or lost.
+- No deal freezes a penguin while its payer could win within two slides, before the thaw, with it as a brake. That goes by the pond as the deal is made, and by the search for wins that's proved below.
 - Coins leave a purse only by a deal that its owner agreed to, or by a tip from their own account, so a penguin never tips. A tip goes to one rival, both are still in, and it freezes nobody and uses no turn.
 - A frozen skater keeps their square until their next turn has passed. Someone who has left stays out, and on their square.
 - No player can slide, leave, tip, name a price or agree to a deal for another.
@@ -43,7 +44,7 @@ These rules go by whose account made a change, and not by which button was press
 No proof covers what another release has saved. When the server starts on such games, it checks their open offers, their total of coins, and that the turn isn't a snowman's. It won't start if one is wrong.
 
 ### Proved of moves and results
-- The server makes a player's move, as they asked for it, just when it's legal. A slide, a stand or an offer also has to come before the deadline, from a screen that shows the current turn. Every move but leaving has to come from one that shows the current heat.
+- The server makes a player's move, as they asked for it, just when it's legal and wouldn't buy a penguin's help to win within two slides. A slide, a stand or an offer also has to come before the deadline, from a screen that shows the current turn. Every move but leaving has to come from one that shows the current heat.
 - A tip is taken just when it's from 1 coin up to the sender's purse, to a rival, with both still in, and the race or cup is under way. Its screen has to show the current heat, which in a break is the one that has just ended. It moves exactly that amount to that rival. That a tip which is sent again is paid only once rests on Stet's handling of repeated calls, and is only tested.
 - The game's own code never panics or hangs on a move, in any game that passes that check at the start or was played under the rules above. The server's code around it, and a tip in a break, are only tested for that.
 - When the server checks a race whose time is up, the late skater stands still, or the break ends and the next heat begins. That it checks on time is only tested.
@@ -66,7 +67,8 @@ Which names count as the same, which number is given, that the numbering is give
 - A suggested route is a chain of real slides, each with the right brake, from its skater's square to a flag that they still need, if everyone else stays put. It doesn't go on past their third flag.
 - None has more slides than its skater has left before the thaw, not counting a turn for which they're frozen. A race that's over has none.
 - A hint's route needs its rival as a brake after the first slide. The route that's picked for a pressed hint has that hint's flag, and its rival as a brake. One is picked whenever the search has found such a route.
-- The route that's picked to tell a rival about has them as a brake. If the payer could win with that brake within three slides and before the thaw, it's a win, and no other is quicker. That includes wins that come back to a square. Otherwise one is picked whenever the search has found one.
+- The route that's picked to tell a rival about has them as a brake. If the payer could win with that brake within three slides and before the thaw, it's a win, and no other is quicker. Otherwise one is picked whenever the search has found one.
+- The search for a win with a given brake finds only real ones, and misses none within three slides and before the thaw, even if it comes back to a square.
 
 That the search misses no other route, that the shortest of those is picked, the words that a rival reads, that no hint is left out, and which hints need two deals are only tested.
 

@@ -5,7 +5,7 @@ import ../share/course { Seat }
 import ../share/game { Game, Move, Offer }
 import ../share/routes { Route }
 import ./events { in_latest_heat, may_lack_part_of_turn }
-import ./race { Player, Race }
+import ./race { Player, Race, buys_a_win }
 
 const names: List<Text> = ["Waddles", "Pebble", "Flipper", "Sardine", "Tuxedo", "Krill"]
 
@@ -37,6 +37,7 @@ pub fn next_cue(race: Race, game: Game) -> Cue? {
 
 pub fn choose_move(race: Race, game: Game, seat: Seat) -> Move {
   if game.offers.first_where(it => it.awaits() == seat) is some(offer) {
+    if offer.is_counter and race.penguin_refuses(game, offer) { return :call_off(offer) }
     return answer(game, offer)
   }
 
@@ -75,11 +76,7 @@ fn answer(game: Game, offer: Offer) -> Move {
 
 // No price makes a penguin give up a flag that's one slide away, or help someone to win in two.
 fn asking_price(game: Game, offer: Offer) -> Int? {
-  if routes.best_braked_by(game, offer.payer, offer.paid) is some(route)
-      and route.slides.size <= 2
-      and routes.has_won_by(game, offer.payer, route.slides) {
-    return none
-  }
+  if buys_a_win(game, offer) { return none }
 
   match routes.to_flags(game, offer.paid).first()?.slides.size {
     some(1) => none

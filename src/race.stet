@@ -4,10 +4,11 @@ part breaks
 import calls
 import ../share/course { Course, Seat, max_skaters }
 import ../share/cup { Cup }
-import ../share/game { Game, Move, Price, Turn }
+import ../share/game { Game, Move, Offer, Price, Turn }
 import ../share/pace { Pace }
 import ../share/referee
 import ../share/refusal { Refusal }
+import ../share/routes
 import ./events { Event, deed_of, record }
 
 // A frozen skater's turn lasts just long enough for everyone to see it go by.
@@ -138,6 +139,19 @@ pub fn Race.is_turn_open(self, turn: Turn, now: Moment) -> Bool {
   @game()?.turn == turn and now < @turn_ends
 }
 
+// Whether the payer could win within two slides, with the skater whom they'd pay as a brake.
+pub fn buys_a_win(game: Game, offer: Offer) -> Bool {
+  routes.win_braked_by(game, offer.payer, offer.paid, 2) is not none
+}
+
+// A price can outlast the pond that it was named for, so this is asked as the deal would be made.
+pub fn Race.penguin_refuses(self, game: Game, offer: Offer) -> Bool {
+  @is_penguin(offer.paid) and buys_a_win(game, offer)
+}
+
+// It has no message, since a race doesn't know the name that its penguin is shown under.
+pub data PenguinRefuses { seat: Seat }
+
 pub fn Race.play(edit self, seat: Seat, move: Move, now: Moment) {
   // Nothing that anyone does takes time from a skater who can still slide, unless the server's
   // clock has been set back.
@@ -152,9 +166,20 @@ pub fn Race.play(edit self, seat: Seat, move: Move, now: Moment) {
     @turn_ends == old @turn_ends and @last_move_at == old @last_move_at
   }
 
+  // No move of any kind carries out a deal that a penguin refuses.
+  claim if (old @stage) is :started(was) and @stage is :started(game) {
+    every offer in was.offers {
+      not (referee.is_carried_out(was, game, offer) and @penguin_refuses(was, offer))
+    }
+  }
+
   before = @game() else fail calls.invalid("This race hasn't started yet.")
   var game = copy before
   game.play(seat, move) catch refusal { fail calls.invalid(refusal.message) }
+  if move is :accept(offer) and @penguin_refuses(before, offer) {
+    fail PenguinRefuses { seat: offer.paid }
+  }
+
   record(
     edit @events,
     before.turn.round,

@@ -4,8 +4,10 @@ import server/backend { Now, Tx, User }
 import ../share/cup { Cup }
 import ../share/game { Move, Turn }
 import ../share/referee
+import ../share/routes
 import ./access
-import ./race { needs_no_wait }
+import ./race { PenguinRefuses, needs_no_wait }
+import ./races
 import ./state { State }
 
 // `seen_turn` is the turn that the player's screen was showing. Without it, a slide from a screen
@@ -23,7 +25,7 @@ export mutation make_move(
   spec was = (old db).races.row(id)
 
   // A player's legal move is made and saved if it comes in time, and any other call is refused.
-  // In a break, the only moves are to leave and to tip.
+  // In a break, the only moves are to leave and to tip. No penguin sells a win in two slides.
   claim if was is some(race)
       and race.stage is :started(before)
       and race.players.find(:person(user.id)) is some(seat) {
@@ -57,6 +59,9 @@ export mutation make_move(
     } else {
       succeeds
           == (referee.is_allowed(before, seat, move)
+            and not (move is :accept(offer)
+              and race.players.get(offer.paid) is :penguin(_)
+              and routes.win_braked_by(before, offer.payer, offer.paid, 2) is not none)
             and (move is :leave or seen_heat == 1 + (race.cup?.earlier.size else 0))
             and (move is :leave | :counter(_, _) | :accept(_) | :call_off(_) | :tip(_, _)
               or (before.turn == seen_turn and tx.now < race.turn_ends)))
@@ -88,7 +93,10 @@ export mutation make_move(
   is_in_time = race.is_turn_open(seen_turn, tx.now)
 
   // The game's own refusals say more, so they come first. Failing afterward saves nothing.
-  race.play(seat, move, tx.now)
+  race.play(seat, move, tx.now) catch PenguinRefuses(penguin) {
+    fail calls.invalid("{races.shown_names(db, race)[penguin.seat]} won't help you win.")
+  }
+
   if not is_in_time and move is :slide(_) | :stand | :offer(_, _) {
     fail calls.invalid("That turn has already ended. Have another look at the pond.")
   }
