@@ -1,7 +1,8 @@
 // Skaters who have the same name, as everyone in their race sees them.
-import test_tabs { css }
+import test_tabs { BrowserTab, css }
 import server/scenarios
 import ./account { joined, joined_as }
+import ./cups { Trio }
 import ./lobby { gathered, names }
 import ./main { play }
 import ./races
@@ -78,5 +79,42 @@ test "only a long tag is squeezed" with test_tabs {
     (host, guest) = (joined_as("Ann Lee", "lee"), joined_as("Ann Featherstonehaugh", "long"))
     tab = host.open_tab("/races/{gathered(host, [guest])}")
     expect tab.texts(css(".name-tag[textLength]")) == ["Ann Featherstonehaugh"]
+  })
+}
+
+// Whether Bo's list of skaters has these names, and cuts none of them off.
+fn lists_whole(tab: BrowserTab, expected: [Text]) -> Bool {
+  [1280, 390].all(width => {
+    tab.resize(width, 800)
+    tab.texts(css(".scoreboard strong")) == expected
+      and not tab.overflows_horizontally(css(".scoreboard :is(strong, strong *)"))
+  })
+}
+
+test "two Alexandra Smiths are listed whole, in a race, its final places and a break"
+    with test_tabs {
+  set_time_limit(2m)
+  play(() => {
+    (host, namesake) =
+      (joined_as("Alexandra Smith", "first"), joined_as("Alexandra Smith", "second"))
+    bo = joined("Bo")
+    race_id = gathered(host, [bo, namesake], "A3 D4 D6 D7 F4")
+    if each(false, true) { host.send(Server.lobby.set_cup(race_id, 2)) }
+    host.send(Server.lobby.start(race_id))
+    trio = Trio {
+      ann: Entrant { client: host, race_id },
+      bo: Entrant { client: bo, race_id },
+      cy: Entrant { client: namesake, race_id },
+    }
+
+    trio.cy.make(:tip(0, 1))
+    during = watching(trio.bo)
+    expect lists_whole(during, ["Bo (you)", "Alexandra Smith (2)", "Alexandra Smith"])
+    during.close()
+
+    trio.stand_until_the_thaw()
+    after = watching(trio.bo)
+    expect after.texts(css(".scoreboard .place")) == ["1st", "2nd", "3rd"]
+    expect lists_whole(after, ["Bo (you)", "Alexandra Smith", "Alexandra Smith (2)"])
   })
 }
