@@ -203,7 +203,7 @@ test "the home screen has a cup once, with its heat, and then as one result" wit
   })
 }
 
-fn is_in_window(tab: BrowserTab, target: Str, count: Int) -> Bool {
+pub fn is_in_window(tab: BrowserTab, target: Str, count: Int) -> Bool {
   boxes = tab.bounding_boxes(target)
   bar = tab.bounding_box(css(".shell > header"))
   boxes.size == count and boxes.all(box => {
@@ -214,7 +214,7 @@ fn is_in_window(tab: BrowserTab, target: Str, count: Int) -> Bool {
   })
 }
 
-fn stand_through_heat(entrants: [Entrant], heat: Int) {
+pub fn stand_through_heat(entrants: [Entrant], heat: Int) {
   for turn in 0..180 {
     seen_turn = Turn { round: 1 + turn / 6, seat: (heat - 1 + turn) % 6 }
     Entrant { client, race_id } = entrants[seen_turn.seat]

@@ -1,8 +1,9 @@
 // Skaters who have the same name, as everyone in their race sees them.
-import test_tabs { BrowserTab, css }
+import test_tabs { BoundingBox, BrowserTab, css }
 import server/scenarios
 import ./account { joined, joined_as }
 import ./cups { Trio }
+import ./cups_page { is_in_window, stand_through_heat }
 import ./lobby { gathered, names }
 import ./main { play }
 import ./races
@@ -116,5 +117,97 @@ test "two Alexandra Smiths are listed whole, in a race, its final places and a b
     after = watching(trio.bo)
     expect after.texts(css(".scoreboard .place")) == ["1st", "2nd", "3rd"]
     expect lists_whole(after, ["Bo (you)", "Alexandra Smith", "Alexandra Smith (2)"])
+  })
+}
+
+fn encloses(outer: BoundingBox, inner: BoundingBox) -> Bool {
+  inner.x >= outer.x - 1.0
+    and inner.y >= outer.y - 1.0
+    and inner.x + inner.width <= outer.x + outer.width + 1.0
+    and inner.y + inner.height <= outer.y + outer.height + 1.0
+}
+
+// This names no list or table, so it covers any that's added to the screen.
+fn expect_every_number(tab: BrowserTab) {
+  for width in [390, 900, 1280] {
+    tab.resize(width, 800)
+    for number in 2..=6 {
+      // A skater's row is meant to be wider than its list, and the pond's tags are measured below.
+      holders = css("main :not(.scoreboard ol, svg, svg *)", showing: "({number})")
+      if tab.count(holders) > 0 { expect not tab.overflows_horizontally(holders) }
+    }
+
+    if tab.count(css(".arena")) > 0 {
+      pond = tab.bounding_box(css(".pond"))
+      expect tab.bounding_boxes(css(".name-tag")).all(tag => encloses(pond, tag))
+    }
+  }
+}
+
+test "six namesakes keep their numbers on every screen, however long their name" with test_tabs {
+  set_time_limit(5m)
+  play(() => {
+    name = each(Text("Christopher"), "W".repeat(20), "Mary Ann ".repeat(3).trim(), "W".repeat(100))
+    clients = List.filled_by(6, seat => joined_as(name, "skater{seat}"))
+    race_id = gathered(clients[5], clients[..5], "A3 D4 D6 D7 F4")
+    clients[5].send(Server.lobby.set_cup(race_id, 6))
+    entrants = clients.map(client => Entrant { client, race_id })
+    tab = watching(entrants[1])
+    expect_every_number(tab)
+
+    clients[5].send(Server.lobby.start(race_id))
+    expect shows(tab, "Heat 1 of 6")
+    expect_every_number(tab)
+    tab.visit("/")
+    expect_every_number(tab)
+
+    stand_through_heat(entrants, 1)
+    tab.visit("/races/{race_id}")
+    expect_every_number(tab)
+
+    // A name that's cut off after some lines is no wider than its box, so this finds each number.
+    for place in [".scoreboard", ".cup"] {
+      for number in 2..=6 {
+        mark = css("{place} strong *", text: "({number})")
+        whole = css("{place} strong", showing: "({number})")
+        expect is_in_window(tab, mark, 1)
+          and encloses(tab.bounding_box(whole), tab.bounding_box(mark))
+      }
+    }
+
+    expect is_in_window(tab, css(".cup tbody tr"), 6) and is_in_window(tab, "Ready", 1)
+
+    for entrant in entrants[1..] { entrant.make(:leave) }
+    expect shows(tab, "Host a rematch")
+    expect_every_number(tab)
+    tab.visit("/")
+    expect_every_number(tab)
+  })
+}
+
+test "the list of skaters has all of any name of 20 characters" with test_tabs {
+  set_time_limit(2m)
+  play(() => {
+    own = ["W".repeat(20), "Wwwww Wwwwwwwww Wwww", "W W W W W W W W W WW"].map(name => Text(name))
+    clients = List.filled_by(6, seat => joined_as(own[seat % 3], "skater{seat}"))
+    race_id = gathered(clients[5], clients[..5])
+    clients[5].send(Server.lobby.set_cup(race_id, 2))
+    clients[5].send(Server.lobby.start(race_id))
+    entrants = clients.map(client => Entrant { client, race_id })
+    stand_through_heat(entrants, 1)
+    tab = watching(entrants[3])
+    expect lists_whole(tab, [
+      own[0],
+      own[1],
+      "{own[2]} (2)",
+      "{own[0]} (2) (you)",
+      "{own[1]} (2)",
+      own[2],
+    ])
+
+    // The widest of those takes three lines in a break, and all three are drawn.
+    tab.resize(1280, 800)
+    line = tab.bounding_boxes(css(".readiness strong"))[0].height
+    expect tab.bounding_box(css(".scoreboard strong", showing: "(you)")).height > 2.5 * line
   })
 }
