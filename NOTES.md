@@ -60,6 +60,7 @@ None.
 - "Scatter", or choosing another pond, replaces the flags without asking.
 - Names count as the same if they differ only in capitals or in spaces at their ends, and penguins' names count too. A run of spaces inside a name counts as one, since that's how a browser shows it.
 - The host is named first, and then the others in skating order. Each keeps their name unless someone before them is shown under it. Then they get " (2)" after it, or the lowest higher number that makes it different. So a number can change as people come and go before the start. The race uses that name everywhere, and the account's own doesn't change.
+- The list of skaters shows a name of up to 20 characters whole, and its number too. A longer one is cut off after two lines. Wherever the page shortens a name, it keeps the number.
 - A skater's tag on the pond has the start of their name's first word, and their number. If that could be taken for another skater, as with Ann Lee and Ann Wu, it has their whole name.
 - A chat line by someone who left or was removed before the start has a "Former guest" badge before their account's name, unless they've joined again. A snowman is still in the race.
 - The host is asked to confirm before a person is removed, but not a penguin. Removing someone who isn't in the race does nothing, and a guest who leaves by choice can come back.
@@ -107,5 +108,5 @@ None.
 - Leaving, in a heat or a break, is leaving the cup, so it's taken even from an earlier heat's screen. The leaver keeps their points and coins, and is a snowman in each later heat, moving round the order like anyone else. Leaving in a break changes neither the pond nor that heat's winner.
 - If only one skater is left, the cup ends at once, and they win.
 - From its start, a cup's page has its heat, as in "Heat 2 of 3", and a table of places, points for each heat, totals and coins. In a break, that's the heat that has just ended. The play-by-play marks each heat's beginning, and the end names the cup's winners.
-- In a break and at a cup's end, a wide window has the table above a smaller pond. At 1280 by 800 it shows every place and total, and the "Ready" button, without scrolling, so a name there is cut off after three lines. The page goes back to its top as a cup's heat ends.
+- In a break and at a cup's end, a wide window has the table above a smaller pond. At 1280 by 800 it shows every place and total, and the "Ready" button, without scrolling, so a name there is cut off after three lines, and then has its number. The page goes back to its top as a cup's heat ends.
 - The home screen lists a cup once, with its heat. Once it's over it's one result, with the cup's winners, your place, your flags over all heats, and your final coins.

@@ -60,7 +60,7 @@ If a code is accepted, it seats someone in the race that has that code, and chan
 - In each race that the server sends to the page, no two skaters have the same name, or the same tag for the pond.
 - The numbering leaves the host's name alone, and changes another only if the host or an earlier skater is shown under it.
 
-Which names count as the same, which number is given, that the numbering is given the right names and host, and the names and marks in the chat are only tested. Names that merely look alike, such as one with a Cyrillic А or an invisible character, count as different. The page can cut off the end of a name, along with its number, so two can still look the same there.
+Which names count as the same, which number is given, that the numbering is given the right names and host, and the names and marks in the chat are only tested. Names that merely look alike, such as one with a Cyrillic А or an invisible character, count as different. The list of skaters shows a name of up to 20 characters whole. The page may shorten a longer one there, or any name where there's less room, but it keeps the number. That's only tested, and two different names that begin alike can still look the same once they're shortened.
 
 ### Proved of previews and routes
 - On a skater's turn there's a preview for just the slides that they may make, and a slide that's made in that position ends where its preview did.

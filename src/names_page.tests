@@ -127,13 +127,15 @@ fn encloses(outer: BoundingBox, inner: BoundingBox) -> Bool {
     and inner.y + inner.height <= outer.y + outer.height + 1.0
 }
 
-// This names no list or table, so it covers any that's added to the screen.
+// A skater's row and the results reach into their margins, and a cup's last columns may scroll.
+const wider_by_design = ".scoreboard ol, .flow :is(section, table), .cup > div"
+
+// This looks at all that holds a number, so it covers any list that's added to the screen.
 fn expect_every_number(tab: BrowserTab) {
   for width in [390, 900, 1280] {
     tab.resize(width, 800)
     for number in 2..=6 {
-      // A skater's row is meant to be wider than its list, and the pond's tags are measured below.
-      holders = css("main :not(.scoreboard ol, svg, svg *)", showing: "({number})")
+      holders = css("main :not({wider_by_design}, svg, svg *)", showing: "({number})")
       if tab.count(holders) > 0 { expect not tab.overflows_horizontally(holders) }
     }
 

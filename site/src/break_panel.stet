@@ -4,6 +4,7 @@ import ../../src/racing
 import ./countdown { Countdown }
 import ./pieces { Portrait }
 import ./progress
+import ./skater_name { SkaterName }
 import ./wording
 
 pub view BreakPanel(race: RaceView) {
@@ -25,7 +26,7 @@ pub view BreakPanel(race: RaceView) {
       for racer in @still_in {
         <li>
           <Portrait racer={racer}/>
-          <div class="who"><strong>{racer.name}</strong></div>
+          <div class="who"><SkaterName name={racer.name}/></div>
           if progress.is_ready(race, racer) {
             <span class="badge success">"Is ready"</span>
           } else {

@@ -4,6 +4,7 @@ import extra/data_table
 import ../../share/cup { Cup }
 import ../../src/races { RaceView }
 import ./pieces { Portrait }
+import ./skater_name { SkaterName }
 import ./wording
 
 // `points` has only the heats that have finished.
@@ -58,7 +59,7 @@ pub lazy view CupTable(race: RaceView, cup: Cup) {
           has_left = cup.has_left(race.game, standing.seat)
           <span class="entrant">
             <Portrait racer={race.racers[standing.seat]} has_left={has_left}/>
-            <strong title={standing.name}>{standing.name}</strong>
+            <SkaterName name={standing.name}/>
             if has_left { <span class="badge">"Left"</span> }
           </span>
         } else if field.to_int() is some(heat) {

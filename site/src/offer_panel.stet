@@ -6,6 +6,7 @@ import ./move_button { MoveButton }
 import ./pieces { Portrait }
 import ./price_picker { PricePicker }
 import ./progress
+import ./skater_name { SkaterName }
 import ./steering { steering }
 import ./wording
 
@@ -55,7 +56,7 @@ view RivalRow(race: RaceView, aim: steering, rival: Racer, price: Int?) {
   <li>
     <Portrait racer={rival} is_frozen={@is_frozen}/>
     <div class="who">
-      <strong>{rival.name}</strong>
+      <SkaterName name={rival.name}/>
       <div class="route-choices">
         if @useful.is_empty() { <small class="muted">"No route needs them"</small> }
         for route in @useful key route.flag.name() {

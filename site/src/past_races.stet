@@ -42,6 +42,7 @@ pub view PastRaces(finished: List<RaceView>) {
       view cell(race, field) {
         match field {
           "title" => <a class="row-link" href="/races/{race.id}">{race.title}</a>
+          "winner" => <span class="winner">{race.winner}</span>
           else => "{@results.cell_text(race, field)}"
         }
       }

@@ -56,13 +56,20 @@ pub view Skaters(game: Game, racers: List<Racer>, active: Seat? = none) {
       <text
         class="name-tag"
         y="57"
-        textLength={if racer.tag.char_count() > 14 { 170 }}
+        textLength={if is_long(racer.tag) { 170 }}
         lengthAdjust="spacingAndGlyphs"
       >
         {racer.tag}
       </text>
     </OnSquare>
   }
+}
+
+// The widest letters take about twice the room of the rest.
+fn is_long(tag: Str) -> Bool {
+  wide =
+    tag.chars.list().count(letter => letter is 'M' | 'W' | 'm' | '@' | '%' or letter >= '\u{2e80}')
+  tag.char_count() > 14 or tag.char_count() + wide > 16
 }
 
 fn describe(racer: Racer, skater: Skater) -> Text {

@@ -5,6 +5,7 @@ import ../../share/standings { place_of }
 import ../../src/races { RaceView, Racer }
 import ./pieces { Portrait }
 import ./progress
+import ./skater_name { SkaterName }
 import ./tip_button { TipButton }
 import ./wording
 
@@ -37,9 +38,7 @@ view Score(race: RaceView, racer: Racer) {
     }
     <Portrait racer={racer} has_left={@skater.has_left} is_frozen={@skater.is_frozen}/>
     <div class="who">
-      <strong>
-        {racer.name} if racer.seat == race.my_seat { <small class="muted">" (you)"</small> }
-      </strong>
+      <SkaterName name={racer.name} is_viewer={racer.seat == race.my_seat}/>
       <div class="row">
         <span
           class="tally"

@@ -5,6 +5,7 @@
 .race-card .pond { height: 11rem; margin-bottom: 0.4rem; border-radius: 0.75rem; box-shadow: none }
 .race-card h2 { margin: 0 }
 .race-card text { display: none }
+.race-card .badge, .winner { white-space: normal; overflow-wrap: anywhere }
 
 .welcome { display: grid; gap: 1.5rem 4rem; align-content: center; max-width: 66rem; min-height: 100dvh; margin-inline: auto; padding: 1.5rem }
 .welcome hgroup h1 { color: var(--primary-text); font-size: clamp(2.2rem, 5vw, 3.2rem); line-height: 1.05 }

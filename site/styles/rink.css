@@ -43,10 +43,24 @@
 .west svg { rotate: 270deg }
 .north_west svg { rotate: 315deg }
 
-.scoreboard li { display: flex; align-items: center; gap: 0.5rem; margin-inline: -0.5rem; padding: 0.3rem 0.5rem; border-radius: var(--radius) }
+.scoreboard li { display: grid; grid-template-columns: auto auto minmax(0, 1fr) auto; align-items: center; margin-inline: -0.5rem; padding: 0.3rem 0.5rem; border-radius: var(--radius) }
 .scoreboard li.active { background: color-mix(in srgb, var(--wool) 13%, transparent) }
 .who { display: grid; flex: 1; min-width: 0 }
-.who strong { overflow: hidden; text-overflow: ellipsis; white-space: nowrap }
+
+/* Only a name's stem is ever cut off, so that its number stays. */
+.who .name { display: flex; align-items: last baseline; column-gap: 0.3em; min-width: 0 }
+.name > :not(.stem) { flex: none; white-space: nowrap }
+:is(.rivals, .readiness) .stem { overflow: hidden; text-overflow: ellipsis; white-space: nowrap }
+.scoreboard .name:not(.long) { display: block }
+.scoreboard .long .stem { display: -webkit-box; -webkit-box-orient: vertical; -webkit-line-clamp: 2; overflow: hidden }
+
+/* A name has the rest of its row to itself, with the flags and the purse below. */
+.scoreboard :is(.place, .portrait) { grid-row: 1 / 3; margin-inline-end: 0.5rem }
+.scoreboard li > .portrait { grid-column: 2 }
+.scoreboard .who { grid-area: 1 / 3 / 3 / 5; grid-template: subgrid / subgrid }
+.scoreboard .name { grid-column: 1 / 3 }
+.scoreboard li > .purse { grid-area: 2 / 4 }
+
 .tally { display: flex; color: color-mix(in srgb, var(--muted-foreground) 45%, transparent); line-height: 1 }
 .tally .won { color: #b97d05 }
 .tally .won svg { fill: var(--gold) }
@@ -75,7 +89,8 @@
 /* Six rows fit in a window that's 800 high, whatever the names. */
 @container (min-width: 33rem) {
   .standings .cup .entrant { flex-wrap: nowrap }
-  .standings .cup .entrant strong { display: -webkit-box; -webkit-box-orient: vertical; -webkit-line-clamp: 3; max-width: 6rem; overflow: hidden }
+  .standings .cup .entrant strong { display: flex; flex-wrap: wrap; column-gap: 0.3em; max-width: 6rem }
+  .standings .cup .stem { display: -webkit-box; -webkit-box-orient: vertical; -webkit-line-clamp: 3; overflow: hidden }
 }
 
 /* Six heats only just fit on a phone, or between the two columns. */
