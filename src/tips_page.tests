@@ -43,6 +43,31 @@ test "Cy tips Ann in Bo's turn, and everyone reads of it, but only Ann gets a no
   })
 }
 
+fn notices(tab: BrowserTab) -> List<Text> { tab.texts(css(".toast")) }
+
+test "a tip's notice waits while the tab is hidden, and then appears once" with test_tabs {
+  play(() => {
+    Trio { ann, bo, cy } = race_of_three()
+    tab = watching(ann)
+    tab.hide()
+    cy.make(:tip(2, 3))
+    wait(10s)
+    bo.make(:tip(2, 1))
+    wait(1m)
+    tab.show()
+    wait(4.5s)
+    expect notices(tab) == ["Cy tipped Ann 3 coins.", "Bo tipped Ann 1 coin."]
+    wait(1.5s)
+    expect notices(tab).is_empty()
+
+    tab.hide()
+    wait(10s)
+    tab.show()
+    wait(1s)
+    expect notices(tab).is_empty()
+  })
+}
+
 test "the amount goes from 1 coin to the whole purse, as that changes" with test_tabs {
   play(() => {
     Trio { bo, cy, .. } = race_of_three()
