@@ -32,7 +32,7 @@ test "players chat, and typing doesn't steer a skater" with test_tabs {
   })
 }
 
-fn in_lobby() -> Trio {
+pub fn in_lobby() -> Trio {
   (ann, bo, cy) = (joined("Ann"), joined("Bo"), joined("Cy"))
   race_id = gathered(ann, [bo, cy], "A3 D4 D6 D7 F4")
   Trio {
