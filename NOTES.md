@@ -82,6 +82,7 @@ None.
 - A turn lasts 45 seconds, 2 minutes or a day, as the host chooses. A skater who runs out of time stands still. A deal restarts the payer's clock, and a frozen turn passes by itself in 2 seconds.
 - The countdown goes by the server's clock, with which the page compares its own every 10 seconds.
 - A race's tab has its state in its title. While it's hidden that's renewed every 5 seconds, though a browser may slow it to once a minute, and a phone may stop it.
+- A notice that comes while the race's tab is hidden waits until the tab is shown, and then appears once, for its usual time. If more than three are waiting, only the latest three do.
 - Someone who leaves a started race stays on the ice as a snowman, and can't come back or win. If only one skater is left, they win.
 - Everyone in a race sees every offer. The play-by-play has the latest 60 events.
 - Skaters who are level on flags and coins share a place, even the first.

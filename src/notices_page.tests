@@ -1,11 +1,12 @@
 // The notices that a skater gets, whenever they look at the race.
-import test_tabs { css }
+import test_tabs
 import server/scenarios { wait }
 import ./chat { in_lobby }
 import ./cups { Trio, pay }
 import ./lobby
 import ./main { play }
 import ./rink_page { watching }
+import ./tips_page { notices }
 
 with scenarios
 
@@ -63,12 +64,12 @@ fn expect_latest_three(steps: [Step], is_hidden_in_lobby: Bool) {
   wait(11s)
   tab.show()
   wait(4s)
-  expect tab.texts(css(".toast")) == owed[max(0, owed.size - 3)..]
+  expect notices(tab) == owed[max(0, owed.size - 3)..]
   wait(2s)
   tab.hide()
   tab.show()
   wait(1s)
-  expect tab.count(css(".toast")) == 0
+  expect notices(tab).is_empty()
 }
 
 test "whatever happens while a tab is hidden, its latest three notices then appear once" (

@@ -43,7 +43,10 @@ test "Cy tips Ann in Bo's turn, and everyone reads of it, but only Ann gets a no
   })
 }
 
-fn notices(tab: BrowserTab) -> List<Text> { tab.texts(css(".toast")) }
+// Oldest first, and without the button that dismisses each.
+pub fn notices(tab: BrowserTab) -> List<Text> {
+  tab.texts(css(".toast")).reversed().map(text => text.replace(" ×", ""))
+}
 
 test "a tip's notice waits while the tab is hidden, and then appears once" with test_tabs {
   play(() => {

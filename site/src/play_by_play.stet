@@ -1,4 +1,5 @@
 // The story of a race so far.
+import tab
 import widgets/toasts
 import ../../share/course { Seat }
 import ../../src/events { Deed, Event }
@@ -6,20 +7,6 @@ import ../../src/races { RaceView }
 import ./wording
 
 pub view PlayByPlay(race: RaceView, events: List<Event>) {
-  var last_seen = events.last()?.number else 0
-
-  // An offer's card vanishes when it's answered, so whoever was waiting is told how. So is whoever
-  // gets a tip.
-  task announce {
-    restart on events
-
-    for event in events.filter(it => it.number > @last_seen and it.seat != race.my_seat) {
-      if is_news_for(race.my_seat, event.deed) { toasts.show(sentence(race, event)) }
-    }
-
-    @last_seen = events.last()?.number else 0
-  }
-
   <section class="card panel story">
     <h2>"Play-by-play"</h2>
     if events.is_empty() {
@@ -45,6 +32,31 @@ pub view PlayByPlay(race: RaceView, events: List<Event>) {
       }
     </ol>
   </section>
+}
+
+// As many as the page shows at once.
+const most_waiting = 3
+
+// An offer's card vanishes when it's answered, so whoever was waiting is told how. So is whoever
+// gets a tip.
+pub view Announcer(race: RaceView, events: List<Event>) {
+  var last_seen = events.last()?.number else 0
+  var waiting: List<Text> = []
+
+  // The words are kept, since the event may have made way by the time that the tab is shown.
+  task announce {
+    restart on events, tab.visible
+
+    for event in events.filter(it => it.number > @last_seen and it.seat != race.my_seat) {
+      if is_news_for(race.my_seat, event.deed) { @waiting.push(sentence(race, event)) }
+      if @waiting.size > most_waiting { @waiting.remove(0) }
+    }
+
+    @last_seen = events.last()?.number else 0
+    if tab.visible {
+      for notice in replace(edit @waiting, []) { toasts.show(notice) }
+    }
+  }
 }
 
 fn is_news_for(seat: Seat, deed: Deed) -> Bool {

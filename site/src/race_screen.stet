@@ -6,7 +6,7 @@ import ../../src/races { RaceView }
 import ./chat_panel { ChatPanel }
 import ./layout { Shell }
 import ./lobby_view { Lobby, LobbyPanels }
-import ./play_by_play { PlayByPlay }
+import ./play_by_play { Announcer, PlayByPlay }
 import ./progress
 import ./rink_view { Rink }
 import ./scoreboard { Scoreboard }
@@ -28,6 +28,9 @@ view RaceScreen(id: Text) at "/races/{id}" in Shell {
   }
 
   <title>"{wording.status(@race)} · {@race.title}"</title>
+
+  // This is here from the lobby on, since a hidden tab may hear of the start and a tip together.
+  <Announcer race={@race} events={@events}/>
   <Arena race={@race} events={@events}/>
 }
 
