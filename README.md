@@ -10,6 +10,13 @@ Create an account, and enter the code that `stet run` prints in place of mailing
 
 An account can start at most 100 races in any 24 hours, and a cup counts one for each heat. Limiting calls a second is left to a proxy in front of the server.
 
+## Limits
+- Someone who doesn't have the race open gets no notice. Nor does a hidden tab that the browser keeps asleep through 60 more events.
+- Names that only look alike aren't numbered, and a right-to-left name can change places with the amount after it.
+- The list of skaters shows a name of up to 20 characters whole. The page may shorten a longer one, or any name where there's less room, but it keeps the number. Different names that begin alike can then look the same.
+- Any of a race's players can push older lines out of its chat, even after leaving, and tips can do so in the play-by-play.
+- A skater can tip their whole purse away and leave.
+
 ## What's proved, and what's only tested
 The proofs trust Stet's store, its sign-in and the server's clock. Unless it says otherwise below, they cover calls that return. One that panics saves nothing. That the page shows what the server sent, and sends the slide, rival or amount that was chosen, is only tested.
 
@@ -60,7 +67,7 @@ If a code is accepted, it seats someone in the race that has that code, and chan
 - In each race that the server sends to the page, no two skaters have the same name, or the same tag for the pond.
 - The numbering leaves the host's name alone, and changes another only if the host or an earlier skater is shown under it.
 
-Which names count as the same, which number is given, that the numbering is given the right names and host, and the names and marks in the chat are only tested. Names that merely look alike, such as one with a Cyrillic А or an invisible character, count as different. The list of skaters shows a name of up to 20 characters whole. The page may shorten a longer one there, or any name where there's less room, but it keeps the number. That's only tested, and two different names that begin alike can still look the same once they're shortened.
+Which names count as the same, which number is given, that the numbering is given the right names and host, and the names and marks in the chat are only tested. Names that merely look alike, such as one with a Cyrillic А or an invisible character, count as different. That the page keeps the number of a name that it shortens is only tested.
 
 ### Proved of previews and routes
 - On a skater's turn there's a preview for just the slides that they may make, and a slide that's made in that position ends where its preview did.
@@ -83,7 +90,7 @@ An outsider is anyone who isn't in the race, even an admin. Someone who leaves a
 The proof has a list of those calls, in src/privacy.stet, so it doesn't cover one that's added later. The access tests find new calls by themselves, and also look for leaks through a count or a list's order. `stet test` names the few cases that they can't try. Nothing checks how long a reply takes.
 
 ### Only tested
-That's all the rest, including accounts, keeping visitors out, the order of seats, the limit of 20 races, the penguins' choices, a cup's total of flags, rematches, the play-by-play, the wording and order of refusals to join or start, lost replies and restarts, and the page. That only staff can set someone else's name is checked on every change, and not proved.
+That's all the rest, including accounts, keeping visitors out, the order of seats, the limit of 20 races, the penguins' choices, a cup's total of flags, rematches, the play-by-play, the wording and order of refusals to join or start, lost replies and restarts, and the page, including its notices and that typing in the chat never steers. That only staff can set someone else's name is checked on every change, and not proved.
 
 ## Finding your way
 - share/ is the game, which the server and the page both use. Start with pond.stet, then game.stet, which makes the moves, and referee.stet, which judges them with its parts in referee/. cup.stet adds heats and points, and keeps what changes in a break apart from the heat that has ended. A skater keeps their seat through a cup, and `Game.first` says which seat begins each round.
