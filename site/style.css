@@ -20,4 +20,4 @@ body { background: linear-gradient(light-dark(#dcecfb, #0c1728), transparent 48r
 .sign-in-again > .row { order: -1 }
 .sign-in-again::backdrop { background: var(--background) }
 fieldset[name=code] { display: contents }
-dialog { overflow-wrap: anywhere }
+dialog, .toast { overflow-wrap: anywhere }

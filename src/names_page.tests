@@ -159,6 +159,9 @@ test "six namesakes keep their numbers on every screen, however long their name"
 
     clients[5].send(Server.lobby.start(race_id))
     expect shows(tab, "Heat 1 of 6")
+    entrants[0].make(:tip(1, 1))
+    expect shows(tab, css(".toast")) and not tab.overflows_horizontally(css(".toast"))
+    entrants[1].make(:tip(0, 1))
     expect_every_number(tab)
     tab.visit("/")
     expect_every_number(tab)
