@@ -10,8 +10,6 @@ fn offered(edit game: Game, payer: Seat, rival: Seat, price: Price) -> Offer {
   game.offers.last() else panic("it was just made")
 }
 
-fn purses(game: Game) -> List<Int> { game.skaters.map(skater => Int(skater.coins)) }
-
 test "a deal moves the coins, and freezes the paid skater for just one turn" {
   var game = game_with("C2 E4 C7")
   offer = offered(edit game, ann, bo, 3)

@@ -8,6 +8,9 @@ pub fn game_with(skaters: Str, flags: Str = "C4 D4 D2") -> Game {
   }
 }
 
+// By seat.
+pub fn purses(game: Game) -> List<Int> { game.skaters.map(skater => Int(skater.coins)) }
+
 test "stopping on a flag collects it, and passing over one doesn't" {
   var game = game_with("A4 E4")
   game.play(0, :slide(:east))

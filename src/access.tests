@@ -3,13 +3,13 @@ import server/scenarios { TestClient, anonymous, checkpoint }
 import server/two_worlds
 import ../share/game { Turn }
 import ./account { joined, mailed_code, signed_in }
-import ./cups { cup_among }
-import ./lobby { gathered }
+import ./cast { Trio, first_guest, gathered }
+import ./chat
+import ./lobby
 import ./main { play }
 import ./people { invited }
 import ./races
 import ./racing { three_racing }
-import ./chat
 import ./reset
 
 // This fails if a user can see or change what's another's, or use what's only for staff. It finds
@@ -108,7 +108,7 @@ fn set_up_races(host: TestClient, friend: TestClient, leaver: TestClient) {
 }
 
 fn set_up_break(host: TestClient, friend: TestClient, rival: TestClient) {
-  cup = cup_among(host, friend, rival, 2)
+  cup = Trio(host, friend, rival).started(heats: 2)
   cup.let_bo_win()
   cup.bo.press_ready()
 }

@@ -2,12 +2,12 @@ import test_tabs { BrowserTab, css }
 import server/scenarios { becomes_true, kill, move_clock, start, wait }
 import ../share/game { Turn }
 import ./account { joined, joined_as, signed_in }
-import ./cups { Trio }
-import ./lobby { code_of, gathered }
+import ./cast { Entrant, Trio, code_of, gathered, lobby_of_three }
+import ./lobby
 import ./main { play }
 import ./races
-import ./racing { Entrant, three_racing }
-import ./rink_page { draws, shows, watching }
+import ./racing { three_racing }
+import ./screens { draws, shows, watching }
 
 with scenarios
 
@@ -32,16 +32,6 @@ test "players chat, and typing doesn't steer a skater" with test_tabs {
   })
 }
 
-pub fn in_lobby() -> Trio {
-  (ann, bo, cy) = (joined("Ann"), joined("Bo"), joined("Cy"))
-  race_id = gathered(ann, [bo, cy], "A3 D4 D6 D7 F4")
-  Trio {
-    ann: Entrant { client: ann, race_id },
-    bo: Entrant { client: bo, race_id },
-    cy: Entrant { client: cy, race_id },
-  }
-}
-
 // Unlike `type`, this doesn't choose a field, so the keys go wherever the focus is.
 fn type_on(tab: BrowserTab, words: Str) {
   for key in words.chars {
@@ -58,7 +48,7 @@ fn has_not_steered(tab: BrowserTab) -> Bool {
 test "a line that's begun just after the start goes to the chat, and makes no slide"
     with test_tabs {
   play(() => {
-    Trio { ann, bo, .. } = in_lobby()
+    Trio { ann, bo, .. } = lobby_of_three()
     (host, tab) = (watching(ann), watching(bo))
     tab.type("Message", "Good luck")
     tab.press("enter")
@@ -78,7 +68,7 @@ test "a line that's begun just after the start goes to the chat, and makes no sl
 
 test "unsent words stay in the chat's box as the race starts, and he types on" with test_tabs {
   play(() => {
-    Trio { ann, bo, .. } = in_lobby()
+    Trio { ann, bo, .. } = lobby_of_three()
     tab = watching(bo)
     tab.resize(each(1280, 390), 800)
     tab.type("Message", "Good luck ")
@@ -92,7 +82,7 @@ test "unsent words stay in the chat's box as the race starts, and he types on" w
 test "for someone who isn't in the chat's box, the keys steer from the start and no sooner"
     with test_tabs {
   play(() => {
-    Trio { ann, bo, .. } = in_lobby()
+    Trio { ann, bo, .. } = lobby_of_three()
     tab = watching(bo)
     if each(true, false) {
       tab.type("Message", "Good luck ")
@@ -128,7 +118,7 @@ test "whatever happens in the race, each key goes where the caret was, and none 
     with test_tabs {
   set_time_limit(3m)
   play(() => {
-    trio = in_lobby()
+    trio = lobby_of_three()
     is_cup = each(false, true)
     if is_cup {
       trio.ann.client.send(Server.lobby.set_cup(trio.ann.race_id, 2))
@@ -157,7 +147,7 @@ test "whatever happens in the race, each key goes where the caret was, and none 
 test "keys that follow a slow line go to the next one, whenever the race starts" with test_tabs {
   set_time_limit(2m)
   play(() => {
-    Trio { ann, bo, .. } = in_lobby()
+    Trio { ann, bo, .. } = lobby_of_three()
     tab = watching(bo)
     tab.type("Message", "Good luck")
     tab.set_network(each(:late_request(2s), :late_reply(2s)), only: "chat/say")

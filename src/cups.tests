@@ -1,65 +1,20 @@
 // Cups, as the server plays them.
 import tasks
-import server/scenarios { TestClient, kill, start, wait }
+import server/scenarios { kill, start, wait }
 import ../share/cup { Cup }
-import ../share/game { Move, Offer, Skater, Turn }
+import ../share/game { Move, Offer, Skater, Turn, purses }
 import ../share/pond { at }
 import ./account { joined }
+import ./cast { Entrant, Trio, cup_of_three, five_flags, gathered, pay }
 import ./chat
-import ./lobby { gathered }
+import ./lobby
 import ./main { play }
 import ./races { RaceView }
-import ./racing { Entrant }
+import ./racing
 
 with scenarios
 
 const stale = "That heat is over. Have another look at the pond."
-
-// Ann hosts. Their seats, and heat 1's order, are Bo, Cy and Ann, on C1, E7 and G3.
-pub data Trio { ann: Entrant, bo: Entrant, cy: Entrant }
-
-pub fn cup_of_three(length: Int = 3) -> Trio {
-  cup_among(joined("Ann"), joined("Bo"), joined("Cy"), length)
-}
-
-pub fn cup_among(ann: TestClient, bo: TestClient, cy: TestClient, length: Int) -> Trio {
-  race_id = gathered(ann, [bo, cy], "A3 D4 D6 D7 F4")
-  ann.send(Server.lobby.set_cup(race_id, length))
-  ann.send(Server.lobby.start(race_id))
-  Trio {
-    ann: Entrant { client: ann, race_id },
-    bo: Entrant { client: bo, race_id },
-    cy: Entrant { client: cy, race_id },
-  }
-}
-
-pub fn pay(payer: Entrant, paid: Entrant, price: Int) {
-  payer.make(:offer(paid.view().my_seat, price))
-  paid.make(:accept(paid.first_offer()))
-}
-
-pub fn Trio.stand_until_the_thaw(self) {
-  var game = @ann.game()
-  while not game.is_over() {
-    [@bo, @cy, @ann][game.turn.seat].make(:stand)
-    game = @ann.game()
-  }
-}
-
-// Bo wins heat 1 in three rounds, just after Ann has paid Cy 4.
-pub fn Trio.let_bo_win(self) {
-  @bo.make(:slide(:south_west))
-  for other in [@cy, @ann] { other.make(:stand) }
-  @bo.make(:slide(:south_east))
-  @cy.make(:stand)
-  pay(@ann, @cy, 4)
-  @ann.make(:stand)
-  @bo.make(:slide(:south))
-}
-
-pub fn Trio.get_ready(self) {
-  for entrant in [@ann, @bo, @cy] { entrant.press_ready() }
-}
 
 fn cup_in(view: RaceView) -> Cup { view.cup else panic("it's a cup") }
 
@@ -69,8 +24,6 @@ fn points(view: RaceView) -> List<List<Int>> {
 }
 
 fn places(view: RaceView) -> List<Int> { cup_in(view).places(view.game) }
-
-fn purses(view: RaceView) -> List<Int> { view.game.skaters.map(skater => Int(skater.coins)) }
 
 fn spots(view: RaceView) -> List<Text> { view.game.skaters.map(skater => skater.square.name()) }
 
@@ -87,11 +40,11 @@ test "purses are carried on, points add up, and only a cup that's over has a rem
       and e.message == "Finish this race first."
 
     trio.get_ready()
-    expect spots(ann.view()) == ["G3", "C1", "E7"] and purses(ann.view()) == [7, 13, 10]
+    expect spots(ann.view()) == ["G3", "C1", "E7"] and purses(ann.game()) == [7, 13, 10]
     pay(cy, bo, 6)
     trio.stand_until_the_thaw()
     expect points(ann.view()) == [[0, 2, 1], [2, 0, 1]]
-    expect places(ann.view()) == [1, 3, 2] and purses(ann.view()) == [13, 7, 10]
+    expect places(ann.view()) == [1, 3, 2] and purses(ann.game()) == [13, 7, 10]
 
     if length == 3 {
       trio.get_ready()
@@ -106,7 +59,7 @@ test "purses are carried on, points add up, and only a cup that's over has a rem
     next = Entrant { ..cy, race_id: cy.client.send(Server.lobby.rematch(cy.race_id)) }
     _ = bo.client.send(Server.lobby.rematch(bo.race_id))
     cy.client.send(Server.lobby.start(next.race_id))
-    expect next.view().cup == Cup { length } and purses(next.view()) == [10, 10]
+    expect next.view().cup == Cup { length } and purses(next.game()) == [10, 10]
   })
 }
 
@@ -118,7 +71,7 @@ test "a freeze ends with its heat, with no refund, and doesn't shorten the break
     expect points(trio.ann.view()) == [[2, 1, 0]] and trio.ann.heat() == 1
     trio.get_ready()
     view = trio.bo.view()
-    expect view.game.turn == Turn { round: 1, seat: 1 } and purses(view) == [10, 14, 6]
+    expect view.game.turn == Turn { round: 1, seat: 1 } and purses(view.game) == [10, 14, 6]
     expect view.game.skaters.all(skater => not skater.is_frozen and skater.flags.is_empty())
   })
 }
@@ -177,7 +130,7 @@ test "if all three press Ready at once, just as the break runs out, one heat beg
 
       view = trio.ann.view()
       expect points(view) == [[2, 1, 0]] and cup_in(view).heat() == 2
-      expect cup_in(view).ready.is_empty() and purses(view) == [10, 14, 6]
+      expect cup_in(view).ready.is_empty() and purses(view.game) == [10, 14, 6]
     })
   })
 }
@@ -236,9 +189,9 @@ test "a move or an answer from an earlier heat's screen is refused, though the t
       ) fails e and e.message == stale
     }
 
-    expect purses(cy.view()) == [10, 10, 10]
+    expect purses(cy.game()) == [10, 10, 10]
     cy.make(:accept(old_offer))
-    expect purses(cy.view()) == [7, 13, 10]
+    expect purses(cy.game()) == [7, 13, 10]
   })
 }
 
@@ -259,7 +212,7 @@ test "a leaver is a snowman in later heats, and the last one left wins the cup" 
     pay(ann, bo, 5)
     trio.stand_until_the_thaw()
     ended = ann.view()
-    expect points(ended) == [[1, 0, 2], [2, 0, 1]] and purses(ended) == [12, 13, 5]
+    expect points(ended) == [[1, 0, 2], [2, 0, 1]] and purses(ended.game) == [12, 13, 5]
     expect places(ended) == [1, 3, 2]
     bo.make(:leave)
     expect ann.make(:leave) fails e and e.message == "This race is over."
@@ -331,7 +284,7 @@ test "penguins are always ready, and finish a cup by themselves" {
   set_time_limit(120s)
   play(() => {
     client = joined("Ann")
-    ann = Entrant { client, race_id: gathered(client, [], "A3 D4 D6 D7 F4") }
+    ann = Entrant { client, race_id: gathered(client, [], five_flags) }
     for _ in 0..2 { client.send(Server.lobby.add_penguin(ann.race_id)) }
     client.send(Server.lobby.set_cup(ann.race_id, 3))
     client.send(Server.lobby.start(ann.race_id))

@@ -1,14 +1,12 @@
 // Cups, as their players see them.
 import test_tabs { BrowserTab, css }
 import server/scenarios { becomes_true, wait }
-import ../share/game { Turn }
 import ./account { joined, joined_as }
+import ./cast { Entrant, Trio, cup_of_three, five_flags, gathered, pay, stand_through_heat }
 import ./chat
-import ./cups { Trio, cup_among, cup_of_three, pay }
-import ./lobby { gathered }
+import ./lobby
 import ./main { play }
-import ./racing { Entrant }
-import ./rink_page { draws, shows, watching }
+import ./screens { draws, is_in_window, shows, watching }
 
 with scenarios
 
@@ -138,7 +136,8 @@ test "a tip in a break changes the purses, but not the heat's places or points" 
 test "namesakes keep their numbers and colors as the order moves round" with test_tabs {
   set_time_limit(2m)
   play(() => {
-    trio = cup_among(joined("Ann"), joined_as("Ann", "second"), joined_as("Ann", "third"), 3)
+    trio =
+      Trio(joined("Ann"), joined_as("Ann", "second"), joined_as("Ann", "third")).started(heats: 3)
     tab = watching(trio.ann)
     expect tab.texts(css(".scoreboard strong")) == ["Ann (2)", "Ann (3)", "Ann (you)"]
     trio.bo.client.send(Server.chat.say(trio.bo.race_id, "Hi"))
@@ -203,25 +202,6 @@ test "the home screen has a cup once, with its heat, and then as one result" wit
   })
 }
 
-pub fn is_in_window(tab: BrowserTab, target: Str, count: Int) -> Bool {
-  boxes = tab.bounding_boxes(target)
-  bar = tab.bounding_box(css(".shell > header"))
-  boxes.size == count and boxes.all(box => {
-    box.x >= 0.0
-      and box.x + box.width <= 1280.0
-      and box.y >= bar.height
-      and box.y + box.height <= 800.0
-  })
-}
-
-pub fn stand_through_heat(entrants: [Entrant], heat: Int) {
-  for turn in 0..180 {
-    seen_turn = Turn { round: 1 + turn / 6, seat: (heat - 1 + turn) % 6 }
-    Entrant { client, race_id } = entrants[seen_turn.seat]
-    client.send(Server.racing.make_move(race_id, seen_turn, :stand, seen_heat: heat))
-  }
-}
-
 // Shared heats, the longest names and "Left" badges make the panels as tall as they can be.
 test "in each break and at the end, 1280 by 800 shows six places and totals without scrolling"
     with test_tabs {
@@ -232,7 +212,7 @@ test "in each break and at the end, 1280 by 800 shows six places and totals with
       joined_as(name.pad_end(width, 'W'), name)
     })
 
-    race_id = gathered(clients[5], clients[..5], "A3 D4 D6 D7 F4")
+    race_id = gathered(clients[5], clients[..5], five_flags)
     clients[5].send(Server.lobby.set_cup(race_id, 6))
     clients[5].send(Server.lobby.start(race_id))
     entrants = clients.map(client => Entrant { client, race_id })

@@ -1,15 +1,12 @@
 // Bargaining, as the payer, the rival and an onlooker see it.
-import test_tabs { BrowserTab, css }
+import test_tabs { css }
 import server/scenarios { wait }
-import ./cups { Trio }
+import ./cast { Trio, race_of_three }
 import ./main { play }
 import ./racing { three_racing }
-import ./rink_page { draws, shows, watching }
-import ./tips { race_of_three }
+import ./screens { draws, listed_coins, shows, watching }
 
 with scenarios
-
-fn purses(tab: BrowserTab) -> List<Text> { tab.texts(css(".scoreboard .purse")) }
 
 test "Ann sees that Bo would be a brake, and can trace the route" with test_tabs {
   play(() => {
@@ -41,12 +38,13 @@ test "Ann and Bo haggle, and everyone sees the coins move and Bo freeze" with te
     bo.click("Raise your price")
     bo.click("Ask for 5 instead")
     expect shows(ann, "Bo will stand still if you pay 5 coins.")
-    expect shows(cy, "Bo asks Ann for 5 coins to stand still.") and purses(cy) == ["10", "10", "10"]
+    expect shows(cy, "Bo asks Ann for 5 coins to stand still.")
+      and listed_coins(cy) == ["10", "10", "10"]
 
     wait(1s)
     ann.click("Pay 5 coins")
     for tab in [ann, bo, cy] {
-      expect draws(tab, "Bo on E7, frozen") and purses(tab) == ["5", "15", "10"]
+      expect draws(tab, "Bo on E7, frozen") and listed_coins(tab) == ["5", "15", "10"]
     }
   })
 }
@@ -84,7 +82,7 @@ test "if Ann's slide overtakes Bo's acceptance, he is told, and no coins move" w
     ann.make(:slide(:east))
     wait(3s)
     expect tab.has_text(css("body"), "That offer is no longer open.")
-    expect draws(tab, "Bo on E7") and purses(tab) == ["10", "10", "10"]
+    expect draws(tab, "Bo on E7") and listed_coins(tab) == ["10", "10", "10"]
   })
 }
 
@@ -97,7 +95,7 @@ test "Bo is paid once, whatever the network does" with test_tabs {
     tab.set_network(each(:lost_request(1), :lost_reply(1), :repeat(5s)))
     tab.click("Take 10 coins")
     wait(20s)
-    expect purses(tab) == ["0", "20", "10"]
+    expect listed_coins(tab) == ["0", "20", "10"]
     expect watching(ann).has_text(css("body"), "You're out of coins.")
   })
 }

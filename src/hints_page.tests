@@ -4,9 +4,10 @@ import test_tabs { BrowserTab, css }
 import server/scenarios { wait }
 import ../share/game { Game, Move, Turn }
 import ../share/pond { Direction, Square, at }
+import ./cast { Entrant, five_flags }
 import ./main { play }
-import ./racing { Entrant, three_racing }
-import ./rink_page { shows, watching }
+import ./racing { three_racing }
+import ./screens { shows, watching }
 
 with scenarios
 
@@ -71,7 +72,7 @@ fn with_cys_hint_pressed(entrants: (Entrant, Entrant, Entrant)) -> BrowserTab {
 test "a hint says that it needs two deals just when its rival brakes the third slide"
     with test_tabs {
   play(() => {
-    entrants = three_racing("A3 D4 D6 D7 F4")
+    entrants = three_racing(five_flags)
     tab = watching(entrants.0)
     expect hints_for(tab, :bo) == ["D6 in 2 slides", "D7 in 2 slides", "F4 in 3 slides"]
     expect hints_for(tab, :cy) == ["F4 in 2 slides", "D7 in 3 slides"]

@@ -1,28 +1,12 @@
 import tasks
 import server/scenarios { TestClient, anonymous, kill, start }
-import ../share/pond { squares }
 import ./account { joined, signed_in }
+import ./cast { code_of, duck_pond, first_guest, gathered, names }
+import ./chat
 import ./main { play }
 import ./races
-import ./chat
 
 with scenarios
-
-pub fn duck_pond(flags: Str) -> Course { Course { pond: :duck_pond, flags: squares(flags) } }
-
-pub fn code_of(player: TestClient, id: Str) -> Text { player.send(Server.races.one(id)).code }
-
-// Returns the id of a race on the duck pond, which the guests have joined in order.
-pub fn gathered(host: TestClient, guests: [TestClient], flags: Str = "D2 D4 D6") -> Text {
-  id = host.send(Server.lobby.host("Winter Cup"))
-  host.send(Server.lobby.set_course(id, duck_pond(flags)))
-  for guest in guests { _ = guest.send(Server.lobby.join(code_of(host, id))) }
-  id
-}
-
-pub fn names(player: TestClient, id: Str) -> List<Text> {
-  player.send(Server.races.one(id)).racers.map(racer => racer.name)
-}
 
 test "friends join by the code, once each, and the host skates last" {
   play(() => {
@@ -82,10 +66,6 @@ test "a guest can leave or be removed, but the host can't" {
     expect bo.send(Server.races.one(id)) fails e and e.kind is :not_found
     expect cy.send(Server.lobby.start(id)) fails e and e.message.contains("two skaters")
   })
-}
-
-pub fn first_guest(host: TestClient, id: Str) -> Player {
-  host.send(Server.races.one(id)).racers[0].player
 }
 
 fn expect_barred(guest: TestClient, id: Str, code: Str) {

@@ -2,7 +2,8 @@
 import test_tabs { css, open_tab }
 import server/scenarios { becomes_true, wait }
 import ./account { join_by_form, joined }
-import ./lobby { code_of, gathered, names }
+import ./cast { code_of, gathered, names }
+import ./lobby
 import ./main { play }
 import ./racing { three_racing }
 

@@ -2,13 +2,11 @@
 import test_tabs { BoundingBox, BrowserTab, css }
 import server/scenarios
 import ./account { joined, joined_as }
-import ./cups { Trio }
-import ./cups_page { is_in_window, stand_through_heat }
-import ./lobby { gathered, names }
+import ./cast { Entrant, Trio, five_flags, gathered, names, stand_through_heat }
+import ./lobby
 import ./main { play }
 import ./races
-import ./racing { Entrant }
-import ./rink_page { shows, watching }
+import ./screens { is_in_window, shows, watching }
 
 with scenarios
 
@@ -98,16 +96,7 @@ test "two Alexandra Smiths are listed whole, in a race, its final places and a b
   play(() => {
     (host, namesake) =
       (joined_as("Alexandra Smith", "first"), joined_as("Alexandra Smith", "second"))
-    bo = joined("Bo")
-    race_id = gathered(host, [bo, namesake], "A3 D4 D6 D7 F4")
-    if each(false, true) { host.send(Server.lobby.set_cup(race_id, 2)) }
-    host.send(Server.lobby.start(race_id))
-    trio = Trio {
-      ann: Entrant { client: host, race_id },
-      bo: Entrant { client: bo, race_id },
-      cy: Entrant { client: namesake, race_id },
-    }
-
+    trio = Trio(host, joined("Bo"), namesake).started(heats: each(none, some(2)))
     trio.cy.make(:tip(0, 1))
     during = watching(trio.bo)
     expect lists_whole(during, ["Bo (you)", "Alexandra Smith (2)", "Alexandra Smith"])
@@ -151,7 +140,7 @@ test "six namesakes keep their numbers on every screen, however long their name"
   play(() => {
     name = each(Text("Christopher"), "W".repeat(20), "Mary Ann ".repeat(3).trim(), "W".repeat(100))
     clients = List.filled_by(6, seat => joined_as(name, "skater{seat}"))
-    race_id = gathered(clients[5], clients[..5], "A3 D4 D6 D7 F4")
+    race_id = gathered(clients[5], clients[..5], five_flags)
     clients[5].send(Server.lobby.set_cup(race_id, 6))
     entrants = clients.map(client => Entrant { client, race_id })
     tab = watching(entrants[1])

@@ -1,12 +1,10 @@
 // The notices that a skater gets, whenever they look at the race.
 import test_tabs
 import server/scenarios { wait }
-import ./chat { in_lobby }
-import ./cups { Trio, pay }
+import ./cast { Trio, lobby_of_three, pay }
 import ./lobby
 import ./main { play }
-import ./rink_page { watching }
-import ./tips_page { notices }
+import ./screens { notices, watching }
 
 with scenarios
 
@@ -47,7 +45,7 @@ fn Trio.take_step(self, step: Step) -> Text? {
 }
 
 fn expect_latest_three(steps: [Step], is_hidden_in_lobby: Bool) {
-  trio = in_lobby()
+  trio = lobby_of_three()
   tab = watching(trio.bo)
   if is_hidden_in_lobby { tab.hide() }
   trio.ann.client.send(Server.lobby.start(trio.ann.race_id))

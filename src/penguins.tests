@@ -6,13 +6,13 @@ import ../share/pace { Pace }
 import ../share/pond { Direction, Pond, at, squares }
 import ../share/routes { scramble, slides_to_win }
 import ./account { joined }
+import ./cast { Entrant, code_of, gathered }
 import ./events { record }
-import ./lobby { code_of, gathered }
+import ./lobby
 import ./main { play }
-import ./racing { Entrant }
-import ./rink_page { draws, watching }
-import ./timekeeper
 import ./races
+import ./screens { draws, watching }
+import ./timekeeper
 
 fn offer_of(price: Int) -> Offer { Offer { payer: 0, paid: 1, price, round: 1 } }
 

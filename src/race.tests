@@ -1,4 +1,4 @@
-import ./lobby { duck_pond }
+import ./cast { duck_pond }
 
 test "a turn is closed from its deadline on, even if the timekeeper is late" {
   (pace, length) = each((Pace.quick, 45s), (Pace.steady, 2m), (Pace.daily, 24h))

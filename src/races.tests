@@ -2,9 +2,10 @@ import random
 import test_tabs { css, open_tab }
 import server/scenarios { TestClient, becomes_true, wait }
 import ./account { join_by_form, joined }
-import ./lobby { gathered }
+import ./cast { Entrant, gathered, with_a_penguin }
+import ./lobby
 import ./main { play }
-import ./racing { Entrant, three_racing }
+import ./racing { three_racing }
 
 with scenarios
 
@@ -34,8 +35,7 @@ test "the home screen follows whose turn it is in each race" with test_tabs {
 
 // Starts a race against a penguin, which leaving it ends.
 fn against_a_penguin(host: TestClient) -> Entrant {
-  race_id = gathered(host, [])
-  host.send(Server.lobby.add_penguin(race_id))
+  race_id = with_a_penguin(host)
   host.send(Server.lobby.start(race_id))
   Entrant { client: host, race_id }
 }

@@ -1,31 +1,14 @@
 import tasks
-import server/scenarios { TestClient, kill, start }
-import ../share/game { Game, Offer }
+import server/scenarios { kill, start }
+import ../share/game { purses }
 import ../share/pond { at, squares }
 import ./account { joined, signed_in }
-import ./lobby { gathered }
+import ./cast { Entrant, gathered }
+import ./lobby
 import ./main { play }
-import ./races { RaceView }
+import ./races
 
 with scenarios
-
-// Someone in a race, who calls the server as their page would.
-pub data Entrant { client: TestClient, race_id: Text }
-
-pub fn Entrant.view(self) -> RaceView { @client.send(Server.races.one(@race_id)) }
-
-pub fn Entrant.game(self) -> Game { @view().game }
-
-pub fn Entrant.heat(self) -> Int { @view().heat }
-
-pub fn Entrant.press_ready(self) { @client.send(Server.racing.ready(@race_id, @heat())) }
-
-pub fn Entrant.make(self, move: Move) {
-  seen = @view()
-  @client.send(Server.racing.make_move(@race_id, seen.game.turn, move, seen_heat: seen.heat))
-}
-
-pub fn Entrant.first_offer(self) -> Offer { copy @game().offers[0] }
 
 // Ann starts on C1, Bo on E7 and Cy on G3, and they skate in that order.
 pub fn three_racing(flags: Str = "D2 D4 D6") -> (Entrant, Entrant, Entrant) {
@@ -53,7 +36,7 @@ test "Ann pays Bo to be her brake, and the deal holds through a restart" {
     cy.make(:stand)
     ann.make(:slide(:south_east))
     expect cy.game().skaters[0].flags == squares("D6")
-    expect cy.game().skaters.map(skater => Int(skater.coins)) == [7, 13, 10]
+    expect purses(cy.game()) == [7, 13, 10]
   })
 }
 

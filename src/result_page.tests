@@ -4,11 +4,12 @@ import test_tabs { css }
 import server/scenarios { wait }
 import ../share/pond { Direction }
 import ./account { joined }
-import ./lobby { code_of, first_guest, gathered, names }
+import ./cast { Entrant, code_of, first_guest, gathered, names }
+import ./lobby
 import ./main { play }
 import ./races
-import ./racing { Entrant, three_racing }
-import ./rink_page { shows, watching }
+import ./racing { three_racing }
+import ./screens { shows, watching }
 
 with scenarios
 

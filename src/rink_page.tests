@@ -3,20 +3,14 @@ import test_tabs { BrowserTab, css, role }
 import server/scenarios { becomes_true, move_clock, wait }
 import ../share/game { Move, Turn }
 import ./account { joined }
-import ./lobby { gathered }
+import ./cast { Entrant, gathered }
+import ./lobby
 import ./main { play }
 import ./races
-import ./racing { Entrant, three_racing }
+import ./racing { three_racing }
+import ./screens { draws, shows, watching }
 
 with scenarios
-
-pub fn watching(entrant: Entrant) -> BrowserTab {
-  entrant.client.open_tab("/races/{entrant.race_id}")
-}
-
-pub fn shows(tab: BrowserTab, label: Str) -> Bool { becomes_true(2s, () => tab.is_visible(label)) }
-
-pub fn draws(tab: BrowserTab, label: Str) -> Bool { shows(tab, role(:img, label)) }
 
 test "each slide is previewed, and ends where its preview did" with test_tabs {
   play(() => {

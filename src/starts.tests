@@ -2,10 +2,11 @@ import tasks
 import test_tabs { css }
 import server/scenarios { TestClient, kill, start, wait }
 import ./account { joined }
-import ./lobby { gathered }
+import ./cast { Entrant, gathered, with_a_penguin }
+import ./lobby
 import ./main { play }
 import ./races
-import ./racing { Entrant }
+import ./racing
 
 with scenarios
 
@@ -20,12 +21,6 @@ test "a start counts until it's just 24 hours old, even if the clock has been se
 
   next = Start { race_id: "next", at: noon + 24h }
   expect with_another(earlier, next) == earlier[1..] + [next]
-}
-
-fn with_a_penguin(host: TestClient) -> Text {
-  id = gathered(host, [])
-  host.send(Server.lobby.add_penguin(id))
-  id
 }
 
 // Returns the last one's id.

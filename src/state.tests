@@ -1,12 +1,12 @@
 // These tests break each rule in `State.rules` on purpose. The mutations never do, so nothing else
 // would notice if a rule were weakened or removed.
+import ../share/course { Course }
 import ../share/cup { Cup }
 import ../share/game { Offer, Turn, game_with }
 import ../share/pond { at, squares }
+import ./cast { duck_pond }
 import ./events { Event }
-import ./lobby { duck_pond }
 import ./race { Player }
-import ../share/course { Course }
 
 // Returns the name of the first rule that a change would break, or "" if it's allowed.
 fn broken_by(user_id: Str, before: State, after: State, role: Int = 0) -> Text {

@@ -2,7 +2,7 @@
 import ../share/cup { Cup, Score }
 import ../share/game { Game, Offer, Turn, game_with }
 import ../share/pond { at, squares }
-import ./lobby { duck_pond }
+import ./cast { duck_pond }
 import ./race { Race }
 import ./state { sample_lobby, started, verdict }
 

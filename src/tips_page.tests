@@ -1,19 +1,14 @@
 // Tips, as the sender, the rival and an onlooker see them.
 import test_tabs { BrowserTab, css }
 import server/scenarios { becomes_true, kill, start, wait }
+import ../share/game { purses }
 import ./account { joined }
-import ./cups { Trio, cup_of_three, pay }
-import ./lobby { gathered }
+import ./cast { Entrant, Trio, cup_of_three, five_flags, gathered, pay, race_of_three }
+import ./lobby
 import ./main { play }
-import ./racing { Entrant }
-import ./rink_page { draws, shows, watching }
-import ./tips { race_of_three }
+import ./screens { draws, listed_coins, notices, shows, story, watching }
 
 with scenarios
-
-fn purses(tab: BrowserTab) -> List<Text> { tab.texts(css(".scoreboard .who + .purse")) }
-
-fn story(tab: BrowserTab) -> List<Text> { tab.texts(css(".story li span")) }
 
 fn tippable(tab: BrowserTab) -> List<Text> { tab.texts(css(".scoreboard li:has(.tip) strong")) }
 
@@ -32,7 +27,7 @@ test "Cy tips Ann in Bo's turn, and everyone reads of it, but only Ann gets a no
     cy.click("Give 3 coins")
     for tab in [ann, bo, cy] {
       expect shows(tab, "Cy tipped Ann 3 coins.") and story(tab) == ["Cy tipped Ann 3 coins."]
-      expect purses(tab) == ["10", "7", "13"] and tab.texts(css("[role=timer]")) == ["1:30"]
+      expect listed_coins(tab) == ["10", "7", "13"] and tab.texts(css("[role=timer]")) == ["1:30"]
     }
 
     expect ann.has_text(css(".toast"), "Cy tipped Ann 3 coins.")
@@ -41,11 +36,6 @@ test "Cy tips Ann in Bo's turn, and everyone reads of it, but only Ann gets a no
     cy.press("w")
     expect cy.count(css(".arrows [aria-pressed=true]")) == 1
   })
-}
-
-// Oldest first, and without the button that dismisses each.
-pub fn notices(tab: BrowserTab) -> List<Text> {
-  tab.texts(css(".toast")).reversed().map(text => text.replace(" ×", ""))
 }
 
 test "a tip's notice waits while the tab is hidden, and then appears once" with test_tabs {
@@ -87,7 +77,7 @@ test "the amount goes from 1 coin to the whole purse, as that changes" with test
     expect shows(tab, "Give 1 coin")
     tab.click("Give 1 coin")
     tab.click("Tip Cy")
-    expect tab.is_visible("You're out of coins.") and purses(tab) == ["0", "19", "11"]
+    expect tab.is_visible("You're out of coins.") and listed_coins(tab) == ["0", "19", "11"]
   })
 }
 
@@ -114,7 +104,7 @@ test "a tip can be given in a break, but not from a tab that's a heat behind" wi
     choose_tip(bo, "Ann", 2)
     bo.click("Give 2 coins")
     expect becomes_true(2s, () => ann.has_text(css(".toast"), "Bo tipped Ann 2 coins."))
-    expect purses(bo) == ["8", "14", "8"]
+    expect listed_coins(bo) == ["8", "14", "8"]
 
     bo.set_network(:offline)
     trio.get_ready()
@@ -122,7 +112,7 @@ test "a tip can be given in a break, but not from a tab that's a heat behind" wi
     bo.click("Give 1 coin")
     bo.set_network(:ok)
     expect becomes_true(5s, () => bo.has_text(css("body"), "That heat is over."))
-    expect shows(bo, "Heat 2 of 2") and purses(bo) == ["14", "8", "8"]
+    expect shows(bo, "Heat 2 of 2") and listed_coins(bo) == ["14", "8", "8"]
   })
 }
 
@@ -130,11 +120,11 @@ test "a penguin is tipped once, whatever the network does, and through a restart
   set_time_limit(2m)
   play(() => {
     client = joined("Ann")
-    ann = Entrant { client, race_id: gathered(client, [], "A3 D4 D6 D7 F4") }
+    ann = Entrant { client, race_id: gathered(client, [], five_flags) }
     for _ in 0..2 { client.send(Server.lobby.add_penguin(ann.race_id)) }
     client.send(Server.lobby.start(ann.race_id))
     while ann.game().turn.seat != 2 { wait(5s) }
-    before = ann.game().skaters.map(skater => Int(skater.coins))
+    before = purses(ann.game())
 
     tab = watching(ann)
     choose_tip(tab, "Waddles", 2)
@@ -145,6 +135,6 @@ test "a penguin is tipped once, whatever the network does, and through a restart
     start([])
     wait(20s)
     expect story(tab).filter(line => line.contains("tipped")) == ["Ann tipped Waddles 2 coins."]
-    expect purses(tab) == ["{before[0] + 2}", "{before[1]}", "{before[2] - 2}"]
+    expect listed_coins(tab) == ["{before[0] + 2}", "{before[1]}", "{before[2] - 2}"]
   })
 }
