@@ -3,13 +3,13 @@ import server/scenarios { TestClient, anonymous, checkpoint }
 import server/two_worlds
 import ../share/game { Turn }
 import ./account { joined, mailed_code, signed_in }
-import ./cast { Trio, first_guest, gathered }
+import ./cast { Trio, cys_seat, first_guest, gathered, race_of_three }
 import ./chat
 import ./lobby
 import ./main { play }
 import ./people { invited }
 import ./races
-import ./racing { three_racing }
+import ./racing
 import ./reset
 
 // This fails if a user can see or change what's another's, or use what's only for staff. It finds
@@ -47,14 +47,14 @@ test "only staff can tell what a member's email address is" with scenarios {
 test "nobody outside a race can tell what's said or offered in it" with scenarios {
   set_time_limit(5m)
   two_worlds.run(play, worlds => {
-    ((ann, _, _), outsiders) = (three_racing(), [joined("Mal"), signed_in("admin"), anonymous()])
-    _ = worlds.secretly(owner: ann.client, outsiders: outsiders, () => {
-      ann.make(:offer(1, 7))
-      ann.client.post_call(Server.chat.say(ann.race_id, "marmalade"))
+    (bo, outsiders) = (race_of_three().bo, [joined("Mal"), signed_in("admin"), anonymous()])
+    _ = worlds.secretly(owner: bo.client, outsiders: outsiders, () => {
+      bo.make(:offer(cys_seat, 7))
+      bo.client.post_call(Server.chat.say(bo.race_id, "marmalade"))
     })
 
     for number, outsider in outsiders {
-      _ = outsider.post_call(Server.racing.make_move(ann.race_id, Turn {}, :offer(1, 7)))
+      _ = outsider.post_call(Server.racing.make_move(bo.race_id, Turn {}, :offer(cys_seat, 7)))
       (_, since) = (joined("spare{number}"), checkpoint())
       _ = outsider.post_call(Server.reset.send_link("spare{number}@example.com"))
       code = mailed_code("spare{number}", since)

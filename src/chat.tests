@@ -2,19 +2,20 @@ import test_tabs { BrowserTab, css }
 import server/scenarios { becomes_true, kill, move_clock, start, wait }
 import ../share/game { Turn }
 import ./account { joined, joined_as, signed_in }
-import ./cast { Entrant, Trio, code_of, gathered, lobby_of_three }
+import ./cast {
+  Entrant, Trio, bos_seat, code_of, cys_seat, gathered, lobby_of_three, race_of_three,
+}
 import ./lobby
 import ./main { play }
 import ./races
-import ./racing { three_racing }
 import ./screens { draws, shows, watching }
 
 with scenarios
 
 test "players chat, and typing doesn't steer a skater" with test_tabs {
   play(() => {
-    (ann, bo, _) = three_racing()
-    (tab, rival) = (watching(ann), watching(bo))
+    Trio { bo, cy, .. } = race_of_three()
+    (tab, rival) = (watching(bo), watching(cy))
     tab.press_in("Message", "d")
     expect tab.is_disabled("Slide")
     tab.type("Message", " ")
@@ -23,10 +24,10 @@ test "players chat, and typing doesn't steer a skater" with test_tabs {
 
     tab.type("Message", "Stay there!")
     tab.click("Send")
-    bo.client.send(Server.chat.say(bo.race_id, "Pay me."))
+    cy.client.send(Server.chat.say(cy.race_id, "Pay me."))
     expect becomes_true(
       2s,
-      () => rival.texts(css(".lines p")) == ["Ann: Stay there!", "Bo: Pay me."],
+      () => rival.texts(css(".lines p")) == ["Bo: Stay there!", "Cy: Pay me."],
     )
     expect tab.value("Message") == ""
   })
@@ -105,9 +106,9 @@ fn Trio.bring_about(self, happening: Happening) {
   match happening {
     :new_pace => @ann.client.send(Server.lobby.set_pace(@ann.race_id, :daily))
     :start => @ann.client.send(Server.lobby.start(@ann.race_id))
-    :offer => @bo.make(:offer(1, 1))
+    :offer => @bo.make(:offer(cys_seat, 1))
     :deal => @cy.make(:accept(@cy.first_offer()))
-    :tip => @cy.make(:tip(0, 1))
+    :tip => @cy.make(:tip(bos_seat, 1))
     :heat_won => @let_bo_win()
     :next_heat => @get_ready()
     :walkover => for rival in [@ann, @cy] { rival.make(:leave) }

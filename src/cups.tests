@@ -5,7 +5,9 @@ import ../share/cup { Cup }
 import ../share/game { Move, Offer, Skater, Turn, purses }
 import ../share/pond { at }
 import ./account { joined }
-import ./cast { Entrant, Trio, cup_of_three, five_flags, gathered, pay }
+import ./cast {
+  Entrant, Trio, anns_seat, bos_seat, cup_of_three, cys_seat, five_flags, gathered, pay,
+}
 import ./chat
 import ./lobby
 import ./main { play }
@@ -71,7 +73,7 @@ test "a freeze ends with its heat, with no refund, and doesn't shorten the break
     expect points(trio.ann.view()) == [[2, 1, 0]] and trio.ann.heat() == 1
     trio.get_ready()
     view = trio.bo.view()
-    expect view.game.turn == Turn { round: 1, seat: 1 } and purses(view.game) == [10, 14, 6]
+    expect view.game.turn == Turn { round: 1, seat: cys_seat } and purses(view.game) == [10, 14, 6]
     expect view.game.skaters.all(skater => not skater.is_frozen and skater.flags.is_empty())
   })
 }
@@ -152,9 +154,10 @@ test "in a break there are no slides, offers or answers, but the chat works" {
   play(() => {
     trio = cup_of_three()
     trio.let_bo_win()
-    offer = Offer { payer: 2, paid: 1, price: 4, round: 2 }
-    expect trio.cy.make(each(Move.slide(:north), Move.offer(0, 1), Move.accept(offer))) fails e
-      and e.message == stale
+    offer = Offer { payer: anns_seat, paid: cys_seat, price: 4, round: 2 }
+    expect trio.cy.make(
+      each(Move.slide(:north), Move.offer(bos_seat, 1), Move.accept(offer))
+    ) fails e and e.message == stale
     trio.cy.client.send(Server.chat.say(trio.cy.race_id, "Again!"))
     expect trio.bo.client.send(Server.chat.lines(trio.bo.race_id))[0].text == "Again!"
   })
@@ -165,14 +168,14 @@ test "a move or an answer from an earlier heat's screen is refused, though the t
   play(() => {
     trio = cup_of_three()
     Trio { ann, bo, cy } = trio
-    bo.make(:offer(1, 3))
+    bo.make(:offer(cys_seat, 3))
     old_offer = cy.first_offer()
     trio.stand_until_the_thaw()
     trio.get_ready()
 
-    cys_turn = Turn { round: 1, seat: 1 }
+    cys_turn = Turn { round: 1, seat: cys_seat }
     expect cy.game().turn == cys_turn
-    moves: [Move] = [:slide(:south), :stand, :offer(0, 1)]
+    moves: [Move] = [:slide(:south), :stand, :offer(bos_seat, 1)]
     for move in moves {
       expect cy.client.send(
         Server.racing.make_move(cy.race_id, cys_turn, move, seen_heat: 1)
@@ -180,7 +183,7 @@ test "a move or an answer from an earlier heat's screen is refused, though the t
     }
 
     for entrant in [cy, ann] { entrant.make(:stand) }
-    bo.make(:offer(1, 3))
+    bo.make(:offer(cys_seat, 3))
     expect cy.first_offer() == old_offer
     answers: [Move] = [:accept(old_offer), :counter(old_offer, 4), :call_off(old_offer)]
     for answer in answers {
@@ -206,8 +209,8 @@ test "a leaver is a snowman in later heats, and the last one left wins the cup" 
     expect points(ann.view()) == [[1, 0, 2]]
     expect cy.press_ready() fails e and e.message == "You've left this race."
     for entrant in [ann, bo] { entrant.press_ready() }
-    expect ann.game().skaters[1] == Skater { square: at("C1"), coins: 13, has_left: true }
-    expect ann.game().turn == Turn { round: 1, seat: 2 }
+    expect ann.game().skaters[cys_seat] == Skater { square: at("C1"), coins: 13, has_left: true }
+    expect ann.game().turn == Turn { round: 1, seat: anns_seat }
 
     pay(ann, bo, 5)
     trio.stand_until_the_thaw()
@@ -243,7 +246,7 @@ test "nobody waits for someone who leaves in a break, even from an earlier scree
     for entrant in [ann, cy] { entrant.press_ready() }
     if not leaves_first { bo.make(:leave) }
     expect ann.heat() == 2 and points(ann.view()) == [[2, 1, 0]]
-    expect ann.game().skaters[0] == Skater { square: at("G3"), has_left: true }
+    expect ann.game().skaters[bos_seat] == Skater { square: at("G3"), has_left: true }
     expect bo.client.send(Server.races.open()).is_empty()
 
     ann.client.send(Server.racing.make_move(ann.race_id, Turn {}, :leave, seen_heat: 1))
@@ -255,7 +258,7 @@ test "if all three leave a break at once, one is too late, and wins" {
   play(() => {
     trio = cup_of_three()
     trio.let_bo_win()
-    entrants = [trio.bo, trio.cy, trio.ann]
+    entrants = trio.by_seat()
     simulate(only: [], () => {
       replies = tasks.map_index(3, i => {
         entrants[i].client.post_call(Server.racing.make_move(entrants[i].race_id, Turn {}, :leave))

@@ -2,7 +2,9 @@
 import test_tabs { BrowserTab, css }
 import server/scenarios { becomes_true, wait }
 import ./account { joined, joined_as }
-import ./cast { Entrant, Trio, cup_of_three, five_flags, gathered, pay, stand_through_heat }
+import ./cast {
+  Entrant, Trio, anns_seat, cup_of_three, cys_seat, five_flags, gathered, pay, stand_through_heat,
+}
 import ./chat
 import ./lobby
 import ./main { play }
@@ -89,21 +91,21 @@ test "an Accept from a tab that's a heat behind is refused, and one from a fresh
   play(() => {
     trio = cup_of_three()
     Trio { ann, bo, cy } = trio
-    bo.make(:offer(1, 3))
+    bo.make(:offer(cys_seat, 3))
     old_tab = watching(cy)
     old_tab.set_network(:offline)
     trio.stand_until_the_thaw()
     trio.get_ready()
     for entrant in [cy, ann] { entrant.make(:stand) }
-    bo.make(:offer(1, 3))
+    bo.make(:offer(cys_seat, 3))
 
     old_tab.click("Take 3 coins")
     expect old_tab.is_visible("Heat 1 of 3")
     old_tab.set_network(:ok)
     expect becomes_true(5s, () => old_tab.has_text(css("body"), "That heat is over."))
-    expect cy.game().skaters[1].coins == 10
+    expect cy.game().skaters[cys_seat].coins == 10
     watching(cy).click("Take 3 coins")
-    expect cy.game().skaters[1].coins == 13
+    expect cy.game().skaters[cys_seat].coins == 13
   })
 }
 
@@ -115,13 +117,13 @@ test "a tip in a break changes the purses, but not the heat's places or points" 
     trio.let_bo_win()
     tab = watching(ann)
     wait(30.5s)
-    bo.make(:tip(2, 2))
+    bo.make(:tip(anns_seat, 2))
     expect shows(tab, "Bo tipped Ann 2 coins.") and tab.texts(css(".story li small"))[0] == "Break"
     expect standings(tab) == ["1st Bo 2 – 2 8", "2nd Cy 1 – 1 14", "3rd Ann 0 – 0 8"]
     expect readiness(tab) == ["Bo", "Not yet", "Cy", "Not yet", "Ann", "Not yet"]
     expect tab.texts(css("[role=timer]")) == ["1:30"]
 
-    cy.make(:tip(2, 9))
+    cy.make(:tip(anns_seat, 9))
     expect shows(tab, "Cy tipped Ann 9 coins.")
     expect standings(tab) == ["1st Bo 2 – 2 8", "2nd Cy 1 – 1 5", "3rd Ann 0 – 0 17"]
     expect tab.texts(css(".scoreboard :is(.place, strong, .purse)")).join(" ")

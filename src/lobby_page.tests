@@ -2,10 +2,9 @@
 import test_tabs { css, open_tab }
 import server/scenarios { becomes_true, wait }
 import ./account { join_by_form, joined }
-import ./cast { code_of, gathered, names }
+import ./cast { code_of, gathered, names, race_of_three }
 import ./lobby
 import ./main { play }
-import ./racing { three_racing }
 
 with scenarios
 
@@ -130,10 +129,10 @@ test "the guest who was asked about is the one to go, though the seats have move
 
 test "a link to a race that has started says so" with test_tabs {
   play(() => {
-    (ann, _, _) = three_racing()
-    address = "/join/{code_of(ann.client, ann.race_id)}"
+    bo = race_of_three().bo
+    address = "/join/{code_of(bo.client, bo.race_id)}"
     expect joined("Di").open_tab(address).is_visible("This race has already started.")
-    expect ann.client.open_tab(address).is_visible("Back to the race")
+    expect bo.client.open_tab(address).is_visible("Back to the race")
   })
 }
 

@@ -1,7 +1,7 @@
 // The notices that a skater gets, whenever they look at the race.
 import test_tabs
 import server/scenarios { wait }
-import ./cast { Trio, lobby_of_three, pay }
+import ./cast { Trio, anns_seat, bos_seat, cys_seat, lobby_of_three, pay }
 import ./lobby
 import ./main { play }
 import ./screens { notices, watching }
@@ -16,23 +16,23 @@ type Steps = List<Step> where it.size <= 6
 fn Trio.take_step(self, step: Step) -> Text? {
   match step {
     :tip => {
-      @cy.make(:tip(0, 1))
+      @cy.make(:tip(bos_seat, 1))
       "Cy tipped Bo 1 coin."
     }
     :refusal => {
-      @bo.make(:offer(2, 2))
+      @bo.make(:offer(anns_seat, 2))
       @ann.make(:call_off(@ann.first_offer()))
       "Ann declined a deal for 2 coins."
     }
-    :deal if not @cy.game().skaters[1].is_frozen => {
+    :deal if not @cy.game().skaters[cys_seat].is_frozen => {
       pay(@bo, @cy, 3)
       "Deal! Bo paid Cy 3 coins to stand still."
     }
     :rivals_tip => {
       wait(6s)
       for _ in 0..30 {
-        @ann.make(:tip(1, 1))
-        @cy.make(:tip(2, 1))
+        @ann.make(:tip(cys_seat, 1))
+        @cy.make(:tip(anns_seat, 1))
       }
 
       none

@@ -2,16 +2,15 @@ import random
 import test_tabs { css, open_tab }
 import server/scenarios { TestClient, becomes_true, wait }
 import ./account { join_by_form, joined }
-import ./cast { Entrant, gathered, with_a_penguin }
+import ./cast { Entrant, Trio, gathered, race_of_three, with_a_penguin }
 import ./lobby
 import ./main { play }
-import ./racing { three_racing }
 
 with scenarios
 
 test "a newcomer has no races, and is told if a code is wrong" with test_tabs {
   play(() => {
-    _ = three_racing()
+    _ = race_of_three()
     tab = open_tab("/")
     join_by_form(tab, "Di")
     expect tab.has_text(css(".empty"), "The ice is empty.")
@@ -23,12 +22,12 @@ test "a newcomer has no races, and is told if a code is wrong" with test_tabs {
 
 test "the home screen follows whose turn it is in each race" with test_tabs {
   play(() => {
-    (ann, bo, _) = three_racing()
-    _ = gathered(bo.client, [])
-    tab = bo.client.open_tab("/")
-    expect tab.texts(css(".race-card small")) == ["Bo", "Ann, Bo and Cy"]
-    expect tab.texts(css(".race-card .badge")) == ["Waiting to start", "Ann's turn"]
-    ann.make(:stand)
+    Trio { bo, cy, .. } = race_of_three()
+    _ = gathered(cy.client, [])
+    tab = cy.client.open_tab("/")
+    expect tab.texts(css(".race-card small")) == ["Cy", "Bo, Cy and Ann"]
+    expect tab.texts(css(".race-card .badge")) == ["Waiting to start", "Bo's turn"]
+    bo.make(:stand)
     expect becomes_true(1s, () => tab.is_visible("Your turn"))
   })
 }

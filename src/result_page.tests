@@ -4,110 +4,113 @@ import test_tabs { css }
 import server/scenarios { wait }
 import ../share/pond { Direction }
 import ./account { joined }
-import ./cast { Entrant, code_of, first_guest, gathered, names }
+import ./cast {
+  Entrant, Trio, anns_seat, bos_seat, code_of, cys_seat, first_guest, gathered, names,
+  race_of_three,
+}
 import ./lobby
 import ./main { play }
 import ./races
-import ./racing { three_racing }
 import ./screens { shows, watching }
 
 with scenarios
 
-// Bo pays Ann once. She and Cy then stand by while he collects D2 and F4, and it's his turn again.
-fn bo_on_two_flags(third_flag: Str) -> (Entrant, Entrant, Entrant) {
-  (ann, bo, cy) = three_racing("D2 F4 {third_flag}")
-  ann.make(:stand)
-  bo.make(:offer(0, 4))
-  ann.make(:accept(ann.first_offer()))
+// Cy pays Bo once. Bo and Ann then stand by while he collects D2 and F4, and it's his turn again.
+fn cy_on_two_flags(third_flag: Str) -> Trio {
+  trio = race_of_three(flags: "D2 F4 {third_flag}")
+  Trio { ann, bo, cy } = trio
+  bo.make(:stand)
+  cy.make(:offer(bos_seat, 4))
+  bo.make(:accept(bo.first_offer()))
   directions: [Direction] = [:north_east, :north_west, :south_west, :south_east, :north_east]
   for direction in directions {
-    bo.make(:slide(direction))
-    cy.make(:stand)
+    cy.make(:slide(direction))
     ann.make(:stand)
+    bo.make(:stand)
   }
 
-  (ann, bo, cy)
+  trio
 }
 
-fn won_by_bo() -> (Entrant, Entrant, Entrant) {
-  (ann, bo, cy) = bo_on_two_flags("A4")
-  bo.make(:slide(:west))
-  (ann, bo, cy)
+fn won_by_cy() -> Trio {
+  trio = cy_on_two_flags("A4")
+  trio.cy.make(:slide(:west))
+  trio
 }
 
 test "a rival is warned when standing still could hand someone the race" with test_tabs {
   play(() => {
-    (_, bo, cy) = bo_on_two_flags("F3")
-    bo.make(:offer(2, 6))
-    expect watching(cy)
-      .is_visible("With you as a brake, Bo could reach the flag on F3 in 3 slides, and win.")
+    Trio { ann, cy, .. } = cy_on_two_flags("F3")
+    cy.make(:offer(anns_seat, 6))
+    expect watching(ann)
+      .is_visible("With you as a brake, Cy could reach the flag on F3 in 3 slides, and win.")
   })
 }
 
 test "a rival is warned of a win that takes more than one flag" with test_tabs {
   play(() => {
-    (ann, bo, _) = three_racing("A3 D6 D1 C4 D4 E4")
-    ann.make(:offer(1, 2))
-    expect watching(bo)
-      .is_visible("With you as a brake, Ann could reach the flag on D1 in 3 slides, and win.")
+    Trio { bo, cy, .. } = race_of_three(flags: "A3 D6 D1 C4 D4 E4")
+    bo.make(:offer(cys_seat, 2))
+    expect watching(cy)
+      .is_visible("With you as a brake, Bo could reach the flag on D1 in 3 slides, and win.")
   })
 }
 
 test "the first to three flags wins, and coins order the rest" with test_tabs {
   play(() => {
-    (ann, bo, cy) = won_by_bo()
-    tab = watching(ann)
-    expect tab.is_visible("Bo wins!") and watching(bo).is_visible("You win!")
+    Trio { ann, bo, cy } = won_by_cy()
+    tab = watching(bo)
+    expect tab.is_visible("Cy wins!") and watching(cy).is_visible("You win!")
     expect tab.texts(css(".scoreboard .place")) == ["1st", "2nd", "3rd"]
-    expect tab.texts(css(".scoreboard strong")) == ["Bo", "Ann (you)", "Cy"]
+    expect tab.texts(css(".scoreboard strong")) == ["Cy", "Bo (you)", "Ann"]
     expect not tab.is_visible("Stand still") and not tab.is_visible("Leave the race")
-    expect cy.make(:leave) fails e and e.message == "This race is over."
+    expect ann.make(:leave) fails e and e.message == "This race is over."
 
     tab.click("Back to your races")
     expect tab.count(css(".race-card")) == 0
-    expect tab.texts(css("tbody :is(th, td)")) == ["Winter Cup", "Bo", "2nd of 3", "0", "14"]
+    expect tab.texts(css("tbody :is(th, td)")) == ["Winter Cup", "Cy", "2nd of 3", "0", "14"]
   })
 }
 
 test "skaters who are level at the thaw share the win" with test_tabs {
   play(() => {
-    (ann, bo, cy) = three_racing()
-    bo.make(:leave)
+    Trio { ann, bo, cy } = race_of_three()
+    cy.make(:leave)
     for _ in 0..30 {
+      bo.make(:stand)
       ann.make(:stand)
-      cy.make(:stand)
     }
 
-    expect watching(bo).is_visible("Ann and Cy share the win!")
+    expect watching(cy).is_visible("Bo and Ann share the win!")
   })
 }
 
 test "a rematch is on the same course, and the others are asked to join it" with test_tabs {
   play(() => {
-    (ann, bo, _) = won_by_bo()
-    (host, guest) = (watching(ann), watching(bo))
+    Trio { bo, cy, .. } = won_by_cy()
+    (host, guest) = (watching(bo), watching(cy))
     host.click("Host a rematch")
     expect shows(guest, "Join the rematch")
     wait(1s)
     guest.click("Join the rematch")
     expect guest.address() == host.address()
-    expect guest.texts(css(".lineup strong")) == ["Bo", "Ann"] and guest.count(css(".flag")) == 3
+    expect guest.texts(css(".lineup strong")) == ["Cy", "Bo"] and guest.count(css(".flag")) == 3
   })
 }
 
 test "someone who is removed from a rematch can't join it, but the others can" with test_tabs {
   play(() => {
-    (ann, bo, cy) = won_by_bo()
-    next = ann.client.send(Server.lobby.rematch(ann.race_id))
-    expect bo.client.send(Server.lobby.rematch(bo.race_id)) == next
-    ann.client.send(Server.lobby.remove_player(next, first_guest(ann.client, next)))
+    Trio { ann, bo, cy } = won_by_cy()
+    next = bo.client.send(Server.lobby.rematch(bo.race_id))
+    expect cy.client.send(Server.lobby.rematch(cy.race_id)) == next
+    bo.client.send(Server.lobby.remove_player(next, first_guest(bo.client, next)))
 
-    (removed, guest) = (watching(bo), watching(cy))
+    (removed, guest) = (watching(cy), watching(ann))
     removed.click("Join the rematch")
     expect removed.has_text(css("body"), "The host has removed you from this race.")
     expect removed.is_visible("You win!")
     guest.click("Join the rematch")
-    expect guest.texts(css(".lineup strong")) == ["Cy", "Ann"]
+    expect guest.texts(css(".lineup strong")) == ["Ann", "Bo"]
   })
 }
 
@@ -127,8 +130,7 @@ test "someone who was removed from a race can join its rematch" {
 
 test "three people who ask for a rematch at once get the same one" {
   play(() => {
-    (ann, bo, cy) = won_by_bo()
-    entrants = [ann, bo, cy]
+    entrants = won_by_cy().by_seat()
     ids = tasks.map_index(
       3,
       i => entrants[i].client.send(Server.lobby.rematch(entrants[i].race_id)),
@@ -139,8 +141,8 @@ test "three people who ask for a rematch at once get the same one" {
 
 test "there's no rematch before a race is over" {
   play(() => {
-    (ann, _, _) = three_racing()
-    expect ann.client.send(Server.lobby.rematch(ann.race_id)) fails e
+    bo = race_of_three().bo
+    expect bo.client.send(Server.lobby.rematch(bo.race_id)) fails e
       and e.message == "Finish this race first."
   })
 }

@@ -3,19 +3,19 @@ import test_tabs { BrowserTab, css, role }
 import server/scenarios { becomes_true, move_clock, wait }
 import ../share/game { Move, Turn }
 import ./account { joined }
-import ./cast { Entrant, gathered }
+import ./cast { Entrant, Trio, cys_seat, gathered, race_of_three, three_flags }
 import ./lobby
 import ./main { play }
 import ./races
-import ./racing { three_racing }
+import ./racing
 import ./screens { draws, shows, watching }
 
 with scenarios
 
 test "each slide is previewed, and ends where its preview did" with test_tabs {
   play(() => {
-    (ann, bo, _) = three_racing()
-    (tab, rival) = (watching(ann), watching(bo))
+    Trio { bo, cy, .. } = race_of_three(flags: three_flags)
+    (tab, rival) = (watching(bo), watching(cy))
     expect tab.count(css(".landing")) == 4
     for square in ["E1", "A3", "C7", "G5"] { expect tab.count(css("[data-square={square}]")) == 1 }
     expect tab.is_disabled("Aim north") and tab.is_disabled("Slide")
@@ -24,30 +24,30 @@ test "each slide is previewed, and ends where its preview did" with test_tabs {
     expect tab.is_visible("The bank stops you on G5.")
     ends = ["x1", "y1", "x2", "y2"].map(name => tab.attribute(css(".aimed .track"), name) else "")
     expect ends == ["200", "0", "600", "400"]
-    expect draws(rival, "Ann on C1")
+    expect draws(rival, "Bo on C1")
 
     // This passes over the flag on D2.
     tab.click("Slide to G5")
-    expect draws(rival, "Ann on G5") and draws(rival, "Ann has 0 of 3 flags")
-    expect rival.title() == "Your turn · Winter Cup" and tab.is_visible("Bo's turn")
+    expect draws(rival, "Bo on G5") and draws(rival, "Bo has 0 of 3 flags")
+    expect rival.title() == "Your turn · Winter Cup" and tab.is_visible("Cy's turn")
   })
 }
 
 test "a slide that ends on a flag says so, and everyone sees it collected" with test_tabs {
   play(() => {
-    (ann, bo, cy) = three_racing()
-    ann.make(:slide(:south_west))
-    (tab, rival) = (watching(ann), watching(cy))
+    Trio { ann, bo, cy } = race_of_three(flags: three_flags)
+    bo.make(:slide(:south_west))
+    (tab, rival) = (watching(bo), watching(ann))
     tab.press("c")
-    expect tab.is_visible("Bo stops you on D6, and you collect its flag!")
+    expect tab.is_visible("Cy stops you on D6, and you collect its flag!")
     expect tab.attribute(css(".preview.scores rect"), "data-square") == "D6"
     expect tab.name_of(css(".arrows .scores")) == "Aim south-east"
     expect tab.is_disabled("Slide to D6") and tab.is_disabled("Stand still")
 
-    for entrant in [bo, cy] { entrant.make(:stand) }
+    for entrant in [cy, ann] { entrant.make(:stand) }
     expect shows(tab, "Round 2 of 30")
     tab.press("c")
-    expect draws(rival, "Flag on D6, collected by Ann") and draws(rival, "Ann has 1 of 3 flags")
+    expect draws(rival, "Flag on D6, collected by Bo") and draws(rival, "Bo has 1 of 3 flags")
     expect rival.count(css(".tally .won")) == 1
     expect (tab.count(css(".flag.spent")), rival.count(css(".flag.spent"))) == (1, 0)
   })
@@ -55,16 +55,16 @@ test "a slide that ends on a flag says so, and everyone sees it collected" with 
 
 test "holding a key down only aims" with test_tabs {
   play(() => {
-    tab = watching(three_racing().0)
+    tab = watching(race_of_three().bo)
     tab.key_down("d")
     tab.key_repeat("d")
-    expect draws(tab, "Ann on C1") and tab.is_enabled("Slide to E1")
+    expect draws(tab, "Bo on C1") and tab.is_enabled("Slide to E1")
   })
 }
 
 test "the keys work after any dialog, however it's closed" with test_tabs {
   play(() => {
-    tab = watching(three_racing().0)
+    tab = watching(race_of_three().bo)
     (opener, closer) = each(("How to play", "Got it"), ("Leave the race", "Cancel"))
     tab.click(opener)
     if each(true, false) { tab.click(closer) } else { tab.press("escape") }
@@ -75,25 +75,25 @@ test "the keys work after any dialog, however it's closed" with test_tabs {
 
 test "a slide is made once, whatever the network does" with test_tabs {
   play(() => {
-    (ann, _, _) = three_racing()
-    tab = watching(ann)
+    bo = race_of_three().bo
+    tab = watching(bo)
     tab.click(css("[data-square=E1]"))
     tab.set_network(each(:lost_request(1), :lost_reply(1), :repeat(5s)))
     tab.click("Slide to E1")
     wait(20s)
-    expect draws(tab, "Ann on E1") and ann.game().turn == Turn { seat: 1 }
+    expect draws(tab, "Bo on E1") and bo.game().turn == Turn { seat: cys_seat }
     expect not tab.has_text(css("body"), "It isn't your turn.")
   })
 }
 
 test "the clock counts down, and someone who leaves becomes a snowman" with test_tabs {
   play(() => {
-    tab = watching(three_racing().0)
+    tab = watching(race_of_three().bo)
     wait(30.5s)
     expect tab.texts(css("[role=timer]")) == ["1:30"]
     tab.click("Leave the race")
     tab.click("Leave for good")
-    expect draws(tab, "Ann on C1, a snowman") and not tab.is_visible("Stand still")
+    expect draws(tab, "Bo on C1, a snowman") and not tab.is_visible("Stand still")
   })
 }
 
@@ -109,7 +109,7 @@ fn with_corrected_clock(entrant: Entrant, error: Duration, reply_delay: Duration
 
 test "the countdown recovers when the device's clock is corrected" with test_tabs {
   play(() => {
-    tab = with_corrected_clock(three_racing().0, 1m, 2s)
+    tab = with_corrected_clock(race_of_three().bo, 1m, 2s)
     wait(29.5s)
     expect tab.texts(css("[role=timer]")) == ["0:31"]
   })
@@ -124,11 +124,11 @@ test "however it was misled, the countdown is soon right to the second" (
 ) with test_tabs {
   set_time_limit(2m)
   play(() => {
-    (ann, _, _) = three_racing()
-    tab = with_corrected_clock(ann, 1s * error, 1s * delay)
+    bo = race_of_three().bo
+    tab = with_corrected_clock(bo, 1s * error, 1s * delay)
     wait(20s)
-    left = ann.client.send(Server.races.one(ann.race_id)).turn_ends
-      - ann.client.send(Server.racing.time())
+    left =
+      bo.client.send(Server.races.one(bo.race_id)).turn_ends - bo.client.send(Server.racing.time())
     parts = tab.texts(css("[role=timer]"))[0].split(':').list().filter_map(part => part.to_int())
     shown = 1m * parts[0] + 1s * parts[1]
 
@@ -139,11 +139,11 @@ test "however it was misled, the countdown is soon right to the second" (
 
 test "a hidden tab's title says when it's your turn" with test_tabs {
   play(() => {
-    (ann, bo, _) = three_racing()
-    tab = watching(bo)
+    Trio { bo, cy, .. } = race_of_three()
+    tab = watching(cy)
     tab.hide()
     wait(1m)
-    ann.make(:stand)
+    bo.make(:stand)
     expect becomes_true(6s, () => tab.title() == "Your turn · Winter Cup")
   })
 }
@@ -170,7 +170,7 @@ test "from the lobby to the result, a hidden tab has the same title as one that 
 
 test "each skater is drawn on their own square, in their own color" with test_tabs {
   play(() => {
-    tab = watching(three_racing().0)
+    tab = watching(race_of_three().bo)
     for color, position in ["600px, 200px", "200px, 0px", "400px, 600px"] {
       expect tab.attribute(css(".skater.color-{color}"), "style") is some(style)
         and style.contains(position)

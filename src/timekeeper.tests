@@ -5,63 +5,63 @@ import ../share/cup { Cup, CupLength }
 import ../share/game { Turn }
 import ../share/pond { Pond }
 import ../share/standings { place_of }
+import ./cast { Trio, anns_seat, bos_seat, cys_seat, race_of_three }
 import ./main { play }
-import ./racing { three_racing }
 
 with scenarios
 
 test "a skater who runs out of time stands still" {
   play(() => {
-    (ann, _, _) = three_racing()
-    skaters = ann.game().skaters
+    bo = race_of_three().bo
+    skaters = bo.game().skaters
     wait(119s)
-    expect ann.game().turn == Turn { seat: 0 }
+    expect bo.game().turn == Turn { seat: bos_seat }
     wait(2s)
-    expect ann.game().turn == Turn { seat: 1 } and ann.game().skaters == skaters
+    expect bo.game().turn == Turn { seat: cys_seat } and bo.game().skaters == skaters
   })
 }
 
 test "a last-second deal leaves the payer time to use it, and the frozen turn passes by itself" {
   play(() => {
-    (ann, bo, _) = three_racing()
-    ann.make(:offer(1, 3))
+    Trio { bo, cy, .. } = race_of_three()
+    bo.make(:offer(cys_seat, 3))
     wait(118s)
-    bo.make(:accept(bo.first_offer()))
+    cy.make(:accept(cy.first_offer()))
     wait(1m)
-    ann.make(:slide(:south_west))
+    bo.make(:slide(:south_west))
     wait(3s)
-    expect bo.game().turn == Turn { seat: 2 } and not bo.game().skaters[1].is_frozen
+    expect cy.game().turn == Turn { seat: anns_seat } and not cy.game().skaters[cys_seat].is_frozen
   })
 }
 
 test "making offers doesn't buy time" {
   play(() => {
-    (ann, _, _) = three_racing()
+    bo = race_of_three().bo
     wait(100s)
-    ann.make(:offer(1, 3))
+    bo.make(:offer(cys_seat, 3))
     wait(21s)
-    expect ann.game().turn == Turn { seat: 1 }
+    expect bo.game().turn == Turn { seat: cys_seat }
   })
 }
 
 test "a day's outage costs a race just one turn" {
   play(() => {
-    (ann, _, _) = three_racing()
+    bo = race_of_three().bo
     kill()
     wait(24h)
     start([])
     wait(5s)
-    expect ann.game().turn == Turn { seat: 1 }
+    expect bo.game().turn == Turn { seat: cys_seat }
   })
 }
 
 test "a race that everyone has forgotten ends at the thaw" {
   play(() => {
-    (ann, _, _) = three_racing()
+    bo = race_of_three().bo
 
     // One long wait would move the clock in jumps, and so stretch each turn.
     for _ in 0..26 { wait(7m) }
-    expect ann.game().ending() == :thaw
+    expect bo.game().ending() == :thaw
   })
 }
 

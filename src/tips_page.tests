@@ -3,7 +3,9 @@ import test_tabs { BrowserTab, css }
 import server/scenarios { becomes_true, kill, start, wait }
 import ../share/game { purses }
 import ./account { joined }
-import ./cast { Entrant, Trio, cup_of_three, five_flags, gathered, pay, race_of_three }
+import ./cast {
+  Entrant, Trio, anns_seat, cup_of_three, cys_seat, five_flags, gathered, pay, race_of_three,
+}
 import ./lobby
 import ./main { play }
 import ./screens { draws, listed_coins, notices, shows, story, watching }
@@ -43,9 +45,9 @@ test "a tip's notice waits while the tab is hidden, and then appears once" with 
     Trio { ann, bo, cy } = race_of_three()
     tab = watching(ann)
     tab.hide()
-    cy.make(:tip(2, 3))
+    cy.make(:tip(anns_seat, 3))
     wait(10s)
-    bo.make(:tip(2, 1))
+    bo.make(:tip(anns_seat, 1))
     wait(1m)
     tab.show()
     wait(4.5s)
@@ -73,7 +75,7 @@ test "the amount goes from 1 coin to the whole purse, as that changes" with test
 
     choose_tip(tab, "Ann", 2)
     expect tab.is_visible("Give 2 coins") and tab.is_disabled("Raise your tip")
-    bo.make(:tip(1, 1))
+    bo.make(:tip(cys_seat, 1))
     expect shows(tab, "Give 1 coin")
     tab.click("Give 1 coin")
     tab.click("Tip Cy")
