@@ -207,10 +207,10 @@ test "a removed guest's line has the mark, but not a snowman's or a mimic's" wit
 
 test "someone who has left a lobby can't read or add to its chat, and nor can an admin" {
   play(() => {
-    ann = joined("Ann")
-    id = gathered(joined("Bo"), [ann])
-    ann.send(Server.lobby.leave(id))
-    for outsider in [ann, signed_in("admin")] {
+    bo = joined("Bo")
+    id = gathered(joined("Ann"), [bo])
+    bo.send(Server.lobby.leave(id))
+    for outsider in [bo, signed_in("admin")] {
       expect outsider.send(Server.chat.lines(id)) fails e and e.kind is :not_found
       expect outsider.send(Server.chat.say(id, "Hi")) fails e and e.kind is :not_found
     }
@@ -219,26 +219,26 @@ test "someone who has left a lobby can't read or add to its chat, and nor can an
 
 test "each race keeps its own latest 100 messages" {
   play(() => {
-    bo = joined("Bo")
-    (quiet, busy) = (gathered(bo, []), gathered(bo, []))
-    bo.send(Server.chat.say(quiet, "Hello?"))
-    for number in 1..=102 { bo.send(Server.chat.say(busy, "{number}")) }
-    kept = bo.send(Server.chat.lines(busy))
+    ann = joined("Ann")
+    (quiet, busy) = (gathered(ann, []), gathered(ann, []))
+    ann.send(Server.chat.say(quiet, "Hello?"))
+    for number in 1..=102 { ann.send(Server.chat.say(busy, "{number}")) }
+    kept = ann.send(Server.chat.lines(busy))
     expect kept.size == 100 and kept[0].text == "3" and kept[99].text == "102"
-    bo.send(Server.lobby.cancel(busy))
-    expect bo.send(Server.chat.lines(quiet)).size == 1
+    ann.send(Server.lobby.cancel(busy))
+    expect ann.send(Server.chat.lines(quiet)).size == 1
   })
 }
 
 test "messages keep their order when the server restarts with its clock set back" {
   play(() => {
-    bo = joined("Bo")
-    id = gathered(bo, [])
-    bo.send(Server.chat.say(id, "First"))
+    ann = joined("Ann")
+    id = gathered(ann, [])
+    ann.send(Server.chat.say(id, "First"))
     kill()
     move_clock(-10m)
     start([])
-    bo.send(Server.chat.say(id, "Second"))
-    expect bo.send(Server.chat.lines(id)).map(line => line.text) == ["First", "Second"]
+    ann.send(Server.chat.say(id, "Second"))
+    expect ann.send(Server.chat.lines(id)).map(line => line.text) == ["First", "Second"]
   })
 }

@@ -210,7 +210,7 @@ test "in each break and at the end, 1280 by 800 shows six places and totals with
   set_time_limit(5m)
   play(() => {
     width = each(3, 100)
-    clients = ["Ann", "Bo", "Cy", "Di", "Ed", "Flo"].map(name => {
+    clients = ["Bo", "Cy", "Di", "Ed", "Flo", "Ann"].map(name => {
       joined_as(name.pad_end(width, 'W'), name)
     })
 

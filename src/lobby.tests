@@ -11,10 +11,10 @@ with scenarios
 test "friends join by the code, once each, and the host skates last" {
   play(() => {
     (ann, bo, cy) = (joined("Ann"), joined("Bo"), joined("Cy"))
-    id = gathered(cy, [ann, bo])
-    expect ann.send(Server.lobby.join(code_of(cy, id).lower_ascii())) == id
-    expect names(ann, id) == ["Ann", "Bo", "Cy"]
-    expect ann.send(Server.lobby.join(each("", "AAAAAAAA"))) fails e
+    id = gathered(ann, [bo, cy])
+    expect bo.send(Server.lobby.join(code_of(ann, id).lower_ascii())) == id
+    expect names(bo, id) == ["Bo", "Cy", "Ann"]
+    expect bo.send(Server.lobby.join(each("", "AAAAAAAA"))) fails e
       and e.message.contains("No race")
   })
 }
@@ -33,38 +33,38 @@ test "seven friends rush for five seats, and five get one" {
 test "only the host runs the lobby, and outsiders can't tell that it's there" {
   play(() => {
     (ann, bo) = (joined("Ann"), joined("Bo"))
-    id = gathered(bo, [ann])
+    id = gathered(ann, [bo])
     call = each(
       Server.lobby.set_course(id, duck_pond("D4")),
-      Server.lobby.remove_player(id, bo.send(Server.races.one(id)).racers[0].player),
+      Server.lobby.remove_player(id, ann.send(Server.races.one(id)).racers[0].player),
       Server.lobby.set_pace(id, :daily),
       Server.lobby.set_cup(id, 3),
       Server.lobby.add_penguin(id),
       Server.lobby.start(id),
       Server.lobby.cancel(id),
     )
-    expect ann.send(call) fails e and e.message == "Only the host can do that."
+    expect bo.send(call) fails e and e.message == "Only the host can do that."
     expect signed_in("admin").send(call) fails e and e.kind is :not_found
     expect anonymous().send(call) fails e and e.kind is :signed_out
 
-    bo.send(Server.lobby.start(id))
-    expect bo.send(call) fails e and e.message == "This race has already started."
+    ann.send(Server.lobby.start(id))
+    expect ann.send(call) fails e and e.message == "This race has already started."
   })
 }
 
 test "a guest can leave or be removed, but the host can't" {
   play(() => {
     (ann, bo, cy) = (joined("Ann"), joined("Bo"), joined("Cy"))
-    id = gathered(cy, [ann, bo])
-    players = cy.send(Server.races.one(id)).racers.map(racer => racer.player)
-    ann.send(Server.lobby.leave(id))
-    cy.send(Server.lobby.remove_player(id, players[1]))
-    expect cy.send(Server.lobby.leave(id)) fails e and e.message.contains("its host")
-    expect cy.send(Server.lobby.remove_player(id, players[2])) fails e
+    id = gathered(ann, [bo, cy])
+    players = ann.send(Server.races.one(id)).racers.map(racer => racer.player)
+    bo.send(Server.lobby.leave(id))
+    ann.send(Server.lobby.remove_player(id, players[1]))
+    expect ann.send(Server.lobby.leave(id)) fails e and e.message.contains("its host")
+    expect ann.send(Server.lobby.remove_player(id, players[2])) fails e
       and e.message.contains("its host")
-    expect names(cy, id) == ["Cy"]
-    expect bo.send(Server.races.one(id)) fails e and e.kind is :not_found
-    expect cy.send(Server.lobby.start(id)) fails e and e.message.contains("two skaters")
+    expect names(ann, id) == ["Ann"]
+    expect cy.send(Server.races.one(id)) fails e and e.kind is :not_found
+    expect ann.send(Server.lobby.start(id)) fails e and e.message.contains("two skaters")
   })
 }
 
@@ -133,24 +133,24 @@ test "a guest who joins again just as they're removed ends up out" {
 test "nobody joins or slips away once the race has started" {
   play(() => {
     (ann, bo) = (joined("Ann"), joined("Bo"))
-    id = gathered(bo, [ann])
-    bo.send(Server.lobby.start(id))
-    expect joined("Cy").send(Server.lobby.join(code_of(bo, id))) fails e
+    id = gathered(ann, [bo])
+    ann.send(Server.lobby.start(id))
+    expect joined("Cy").send(Server.lobby.join(code_of(ann, id))) fails e
       and e.message.contains("started")
-    expect ann.send(Server.lobby.leave(id)) fails e and e.message.contains("started")
+    expect bo.send(Server.lobby.leave(id)) fails e and e.message.contains("started")
   })
 }
 
 test "a bad course is refused" {
   play(() => {
-    bo = joined("Bo")
-    id = gathered(bo, [joined("Ann")], "D4 D5")
+    ann = joined("Ann")
+    id = gathered(ann, [joined("Bo")], "D4 D5")
     for flags in ["A1", "C1", "D4 D4"] {
-      expect bo.send(Server.lobby.set_course(id, duck_pond(flags))) fails e
+      expect ann.send(Server.lobby.set_course(id, duck_pond(flags))) fails e
         and e.message.contains("own square")
     }
 
-    expect bo.send(Server.lobby.start(id)) fails e and e.message == "Set at least three flags."
+    expect ann.send(Server.lobby.start(id)) fails e and e.message == "Set at least three flags."
   })
 }
 

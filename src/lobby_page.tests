@@ -10,7 +10,7 @@ with scenarios
 
 test "a host invites a newcomer by a link, and they watch the flags being set" with test_tabs {
   play(() => {
-    host = joined("Bo").open_tab("/")
+    host = joined("Ann").open_tab("/")
     host.type("Race name", "Winter Cup")
     host.click("Set the flags")
     host.click("Copy link")
@@ -18,10 +18,10 @@ test "a host invites a newcomer by a link, and they watch the flags being set" w
     expect host.copied() is some(link) and link.ends_with("/join/{code}")
 
     guest = open_tab("/join/{code}", browser: "phone")
-    join_by_form(guest, "Ann")
-    expect guest.is_visible("Bo is hosting, with 1 skater on the ice.")
+    join_by_form(guest, "Bo")
+    expect guest.is_visible("Ann is hosting, with 1 skater on the ice.")
     guest.click("Lace up and join")
-    expect guest.texts(css(".lineup strong")) == ["Ann", "Bo"]
+    expect guest.texts(css(".lineup strong")) == ["Bo", "Ann"]
     expect not guest.is_visible("Start the race") and guest.count(css(".flag-spot")) == 0
 
     wait(1s)
@@ -51,8 +51,8 @@ test "the host chooses a single race or a cup, and a guest sees which" with test
 
 test "the host plants and pulls up flags, and is told what the course lacks" with test_tabs {
   play(() => {
-    bo = joined("Bo")
-    tab = bo.open_tab("/races/{gathered(bo, [])}")
+    ann = joined("Ann")
+    tab = ann.open_tab("/races/{gathered(ann, [])}")
     tab.click("D4")
     expect tab.is_visible("Set at least three flags.")
     tab.press_in("A4", "enter")
@@ -68,12 +68,12 @@ test "the host plants and pulls up flags, and is told what the course lacks" wit
 test "a guest leaves, another is removed, and the host calls the race off" with test_tabs {
   play(() => {
     (ann, bo, cy) = (joined("Ann"), joined("Bo"), joined("Cy"))
-    address = "/races/{gathered(cy, [ann, bo])}"
-    (leaver, removed, host) = (ann.open_tab(address), bo.open_tab(address), cy.open_tab(address))
+    address = "/races/{gathered(ann, [bo, cy])}"
+    (leaver, removed, host) = (bo.open_tab(address), cy.open_tab(address), ann.open_tab(address))
     leaver.click("Leave the race")
     expect leaver.address() == "/"
     wait(2s)
-    host.click("Remove Bo")
+    host.click("Remove Cy")
     host.click("Remove for good")
     expect becomes_true(2s, () => removed.has_text(css("h1"), "You aren't in this race"))
     wait(1s)
@@ -138,7 +138,7 @@ test "a link to a race that has started says so" with test_tabs {
 
 test "a skater's tag has their name, even if they typed a space before it" with test_tabs {
   play(() => {
-    bo = joined(" Bo")
-    expect bo.open_tab("/races/{gathered(bo, [])}").texts(css(".name-tag")) == ["Bo"]
+    ann = joined(" Ann")
+    expect ann.open_tab("/races/{gathered(ann, [])}").texts(css(".name-tag")) == ["Ann"]
   })
 }

@@ -112,8 +112,8 @@ fn waiting_for_bo(pace: Pace) -> Race {
 
   game = Game { ..game_with("C1 E7 G3 A5", "D6"), offers, turn: Turn { round: 2 } }
   var race = Race {
-    ..Race("Cup", "CODE", "di", game.course),
-    players: [:penguin("Waddles"), :person("bo"), :person("cy"), :person("di")],
+    ..Race("Cup", "CODE", "ann", game.course),
+    players: [:penguin("Waddles"), :person("bo"), :person("cy"), :person("ann")],
     stage: :started(game),
     pace,
     turn_ends: Moment.epoch() + pace.turn_time,
@@ -146,7 +146,7 @@ test "whatever people do meanwhile, an unanswered penguin slides after a quarter
 }
 
 test "a tip doesn't put off a penguin's move, or its answer" {
-  var race = Race("Cup", "CODE", "bo", game_with("C1", "D2 D4 D6").course)
+  var race = Race("Cup", "CODE", "ann", game_with("C1", "D2 D4 D6").course)
   race.add_player(newcomer(race))
   race.start(Moment.epoch())
   race.play(1, :tip(0, 1), Moment.epoch() + 1s)
@@ -192,10 +192,10 @@ test "penguins finish any race, and are never refused a move" (
 test "someone on their own races a penguin, which pays them or gives up waiting"
     with scenarios, test_tabs {
   play(() => {
-    bo = joined("Bo")
-    tab = bo.open_tab("/races/{gathered(bo, [], "D6 D4 D3")}")
+    ann = joined("Ann")
+    tab = ann.open_tab("/races/{gathered(ann, [], "D6 D4 D3")}")
     tab.click("Add a penguin")
-    expect tab.texts(css(".lineup strong")) == ["Waddles", "Bo"]
+    expect tab.texts(css(".lineup strong")) == ["Waddles", "Ann"]
     tab.click("Start the race")
     wait(25s)
     expect tab.is_visible("Waddles offers you 2 coins to stand still for a turn.")

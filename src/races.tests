@@ -41,22 +41,22 @@ fn against_a_penguin(host: TestClient) -> Entrant {
 
 test "a long race heads the results when it ends, though 20 later ones ended first" {
   play(() => {
-    bo = joined("Bo")
-    long = against_a_penguin(bo)
-    for _ in 0..20 { against_a_penguin(bo).make(:leave) }
+    ann = joined("Ann")
+    long = against_a_penguin(ann)
+    for _ in 0..20 { against_a_penguin(ann).make(:leave) }
     long.make(:leave)
-    results = bo.send(Server.races.finished())
+    results = ann.send(Server.races.finished())
     expect results.size == 20 and results[0].id == long.race_id
   })
 }
 
 test "in whatever order races end, the results have the latest first" (seed: Int) {
   play(() => {
-    bo = joined("Bo")
-    var rng = random.new(seed), entries = List.filled_by(4, _ => against_a_penguin(bo))
+    ann = joined("Ann")
+    var rng = random.new(seed), entries = List.filled_by(4, _ => against_a_penguin(ann))
     rng.shuffle(edit entries)
     for entry in entries { entry.make(:leave) }
-    expect bo.send(Server.races.finished()).map(race => race.id)
+    expect ann.send(Server.races.finished()).map(race => race.id)
       == entries.reversed().map(entry => entry.race_id)
   })
 }

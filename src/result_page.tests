@@ -149,16 +149,16 @@ test "there's no rematch before a race is over" {
 
 test "a rematch keeps the pace and the penguins, and can be hosted again if it's called off" {
   play(() => {
-    bo = joined("Bo")
-    id = gathered(bo, [])
-    bo.send(Server.lobby.add_penguin(id))
-    bo.send(Server.lobby.set_pace(id, :daily))
-    bo.send(Server.lobby.start(id))
-    Entrant { client: bo, race_id: id }.make(:leave)
-    bo.send(Server.lobby.cancel(bo.send(Server.lobby.rematch(id))))
-    expect not bo.send(Server.races.one(id)).has_rematch
+    ann = joined("Ann")
+    id = gathered(ann, [])
+    ann.send(Server.lobby.add_penguin(id))
+    ann.send(Server.lobby.set_pace(id, :daily))
+    ann.send(Server.lobby.start(id))
+    Entrant { client: ann, race_id: id }.make(:leave)
+    ann.send(Server.lobby.cancel(ann.send(Server.lobby.rematch(id))))
+    expect not ann.send(Server.races.one(id)).has_rematch
 
-    next = bo.send(Server.races.one(bo.send(Server.lobby.rematch(id))))
-    expect next.pace == :daily and next.racers.map(racer => racer.name) == ["Waddles", "Bo"]
+    next = ann.send(Server.races.one(ann.send(Server.lobby.rematch(id))))
+    expect next.pace == :daily and next.racers.map(racer => racer.name) == ["Waddles", "Ann"]
   })
 }

@@ -152,11 +152,11 @@ test "from the lobby to the result, a hidden tab has the same title as one that 
     with test_tabs {
   play(() => {
     (ann, bo) = (joined("Ann"), joined("Bo"))
-    race_id = gathered(bo, [ann])
-    (guest, host) = (Entrant { client: ann, race_id }, Entrant { client: bo, race_id })
-    (hidden, showing) = (watching(host), bo.open_tab("/races/{race_id}", browser: "phone"))
+    race_id = gathered(ann, [bo])
+    (guest, host) = (Entrant { client: bo, race_id }, Entrant { client: ann, race_id })
+    (hidden, showing) = (watching(host), ann.open_tab("/races/{race_id}", browser: "phone"))
     hidden.hide()
-    bo.send(Server.lobby.start(race_id))
+    ann.send(Server.lobby.start(race_id))
     moves: [Move] = [:offer(1, 2), :slide(:east), :leave]
     for move in moves[..each(0..=moves.size)] {
       wait(6s)

@@ -6,7 +6,7 @@ import ./cast { duck_pond }
 import ./race { Race }
 import ./state { sample_lobby, started, verdict }
 
-// Ann, Bo and Cy have skated until the thaw, and have 7, 13 and 10 coins. Their break has just
+// Bo, Cy and Ann have skated until the thaw, and have 7, 13 and 10 coins. Their break has just
 // begun.
 fn on_break(cup: Cup = Cup { length: 3, ready: [0, 1] }) -> Race {
   var game = Game { ..game_with("G3 C1 E7"), turn: Turn { round: 31 } }
@@ -30,14 +30,14 @@ fn heat_two() -> Race {
   in_heat_two((_, _) => {})
 }
 
-// Cy is the last to press "Ready".
+// Ann is the last to press "Ready".
 fn verdict_on_heat(make_edit: fn(edit Cup, edit Game)) -> Text {
-  verdict("cy", on_break(), in_heat_two(make_edit))
+  verdict("ann", on_break(), in_heat_two(make_edit))
 }
 
 test "no heat begins until everyone is ready, or the break's time is up" {
-  expect verdict("cy", on_break(), heat_two()) == ""
-  expect verdict(each("", "ann", "bo"), on_break(), heat_two()).contains("no heat begins")
+  expect verdict("ann", on_break(), heat_two()) == ""
+  expect verdict(each("", "bo", "cy"), on_break(), heat_two()).contains("no heat begins")
   (nearly_up, up) = (Moment.epoch() + 1ms, Moment.epoch())
   expect verdict("", Race { ..on_break(), turn_ends: nearly_up }, heat_two()) != ""
   expect verdict("", Race { ..on_break(), turn_ends: up }, heat_two()) == ""
@@ -47,7 +47,7 @@ test "no heat begins in the middle of another, or once only one skater is left" 
   ended = on_break().game() else panic("it has started")
   unfinished = Race { ..on_break(), stage: :started(Game { ..ended, turn: Turn { round: 30 } }) }
   deserted = on_break(cup: Cup { length: 3, leavers: [0, 1] })
-  expect verdict("cy", each(unfinished, deserted), heat_two()).contains("no heat begins")
+  expect verdict("ann", each(unfinished, deserted), heat_two()).contains("no heat begins")
 }
 
 test "no heat begins in the change by which the last rival leaves" {
@@ -56,7 +56,7 @@ test "no heat begins in the change by which the last rival leaves" {
     game.skaters[2].has_left = true
   })
 
-  expect verdict("cy", on_break(cup: Cup { length: 3, ready: [1], leavers: [0] }), alone)
+  expect verdict("ann", on_break(cup: Cup { length: 3, ready: [1], leavers: [0] }), alone)
     .contains("begins afresh")
 }
 
@@ -96,30 +96,30 @@ test "each heat is scored once, and its points never change" {
   )
   expect verdict_on_heat((cup, _) => { cup.earlier = earlier }).contains("scored once")
   rewritten = in_heat_two((cup, _) => { cup.earlier = [scored([2, 0, 1])] })
-  expect verdict(each("", "ann"), heat_two(), rewritten).contains("scored once")
+  expect verdict(each("", "bo"), heat_two(), rewritten).contains("scored once")
 }
 
 test "a cup starts with no points, and nobody ready" {
   lobby = Race { ..sample_lobby(), cup: Cup { length: 3 } }
   cup = each(Cup { length: 3, earlier: [scored([0, 1])] }, Cup { length: 3, ready: [0] })
-  expect verdict("bo", lobby, Race { ..started(Game(duck_pond("C4 D4 D2"), 2)), cup })
+  expect verdict("ann", lobby, Race { ..started(Game(duck_pond("C4 D4 D2"), 2)), cup })
     .contains("starts level")
 }
 
 test "nobody is made ready, or put out of a cup, by someone else" {
   changed =
     each(Cup { length: 3, ready: [0, 1, 2] }, Cup { length: 3, ready: [0, 1], leavers: [2] })
-  expect verdict("cy", on_break(), on_break(cup: changed)) == ""
-  expect verdict(each("", "ann"), on_break(), on_break(cup: changed)).contains("by another")
-  expect verdict("cy", on_break(cup: changed), on_break()).contains("by another")
+  expect verdict("ann", on_break(), on_break(cup: changed)) == ""
+  expect verdict(each("", "bo"), on_break(), on_break(cup: changed)).contains("by another")
+  expect verdict("ann", on_break(cup: changed), on_break()).contains("by another")
   expect verdict_on_heat((_, game) => { game.skaters[0].has_left = true }).contains("by another")
 }
 
 test "nobody is ready ahead of a break, and a leaver doesn't come back in the next heat" {
-  expect verdict("ann", heat_two(), in_heat_two((cup, _) => cup.ready.push(0))) != ""
+  expect verdict("bo", heat_two(), in_heat_two((cup, _) => cup.ready.push(0))) != ""
   left = on_break(cup: Cup { length: 3, ready: [1], leavers: [0] })
-  expect verdict("cy", left, heat_two()).contains("put out of a cup")
-  expect verdict("cy", left, in_heat_two((_, game) => { game.skaters[0].has_left = true })) == ""
+  expect verdict("ann", left, heat_two()).contains("put out of a cup")
+  expect verdict("ann", left, in_heat_two((_, game) => { game.skaters[0].has_left = true })) == ""
 }
 
 test "a break and a heat's first turn each get a whole turn's time, and nothing moves it" {
@@ -131,23 +131,23 @@ test "a break and a heat's first turn each get a whole turn's time, and nothing 
     (ended, on_break(cup: Cup { length: 3, ready: [2] })),
     (on_break(), heat_two()),
   )
-  expect verdict("cy", was, now) == ""
+  expect verdict("ann", was, now) == ""
   wrong = Moment.epoch() + each(2s, 2m - 1ms, 2m + 1ms)
-  expect verdict("cy", was, Race { ..now, turn_ends: wrong }).contains("full time")
+  expect verdict("ann", was, Race { ..now, turn_ends: wrong }).contains("full time")
 }
 
-// Cy has tipped Ann 2.
+// Ann has tipped Bo 2.
 fn tipped() -> Cup { Cup { length: 3, ready: [0, 1], purses: [9, 13, 8] } }
 
 test "in a break, coins leave a purse only by its owner's tip, to someone who is still in" {
-  expect verdict("cy", on_break(), on_break(cup: tipped())) == ""
+  expect verdict("ann", on_break(), on_break(cup: tipped())) == ""
   (alone, left) = (Cup { length: 3, leavers: [0] }, Cup { ..tipped(), ready: [], leavers: [0] })
   for broken in [
-    verdict(each("", "ann", "bo"), on_break(), on_break(cup: tipped())),
-    verdict("cy", on_break(cup: tipped()), on_break()),
-    verdict("cy", on_break(), on_break(cup: Cup { ..tipped(), purses: [9, 12, 9] })),
-    verdict("cy", on_break(), on_break(cup: Cup { ..tipped(), ready: [0, 1, 2] })),
-    verdict("cy", on_break(cup: alone), on_break(cup: left)),
+    verdict(each("", "bo", "cy"), on_break(), on_break(cup: tipped())),
+    verdict("ann", on_break(cup: tipped()), on_break()),
+    verdict("ann", on_break(), on_break(cup: Cup { ..tipped(), purses: [9, 12, 9] })),
+    verdict("ann", on_break(), on_break(cup: Cup { ..tipped(), ready: [0, 1, 2] })),
+    verdict("ann", on_break(cup: alone), on_break(cup: left)),
   ] {
     expect broken.contains("its owner's tip")
   }
@@ -157,9 +157,9 @@ test "a break's tip doesn't change the heat that has ended, and isn't given duri
   var game = on_break().game() else panic("it has started")
   game.skaters[0].coins = 9
   game.skaters[2].coins = 8
-  expect verdict("cy", on_break(), Race { ..on_break(), stage: :started(game) })
+  expect verdict("ann", on_break(), Race { ..on_break(), stage: :started(game) })
     .contains("result stands")
-  expect verdict("cy", heat_two(), in_heat_two((cup, _) => { cup.purses = [9, 13, 8] })) != ""
+  expect verdict("ann", heat_two(), in_heat_two((cup, _) => { cup.purses = [9, 13, 8] })) != ""
 }
 
 test "a heat begins with the purses that the break's tips have left" {
@@ -168,7 +168,7 @@ test "a heat begins with the purses that the break's tips have left" {
     game.skaters[2].coins = 8
   })
 
-  expect verdict("cy", on_break(cup: tipped()), carried_on) == ""
-  expect verdict("cy", on_break(cup: tipped()), heat_two()).contains("begins afresh")
+  expect verdict("ann", on_break(cup: tipped()), carried_on) == ""
+  expect verdict("ann", on_break(cup: tipped()), heat_two()).contains("begins afresh")
   expect verdict_on_heat((cup, _) => { cup.purses = [9, 13, 8] }).contains("begins afresh")
 }

@@ -12,7 +12,7 @@ test "wherever the skaters stand, a rival is warned just when they could be the 
   set_time_limit(2m)
   game = Game { ..scramble(seed), turn: Turn { round, seat: turn } }
   for paid in 1..6 {
-    warning = stakes(game, "Ann", Offer { payer: 0, paid, price: 1, round: 1 })
+    warning = stakes(game, "Bo", Offer { payer: 0, paid, price: 1, round: 1 })
     expect match slides_to_win(game, paid) {
       some(count) => warning.ends_with(" in {count.with_noun("slide", "slides")}, and win.")
       none => not warning.contains("win")
