@@ -59,8 +59,10 @@ pub fn Entrant.heat(self) -> Int { @view().heat }
 
 pub fn Entrant.press_ready(self) { @client.send(Server.racing.ready(@race_id, @heat())) }
 
-pub fn Entrant.make(self, move: Move) {
-  seen = @view()
+pub fn Entrant.make(self, move: Move) { @make_from(@view(), move) }
+
+// `seen` is what their screen still shows.
+pub fn Entrant.make_from(self, seen: RaceView, move: Move) {
   @client.send(Server.racing.make_move(@race_id, seen.game.turn, move, seen_heat: seen.heat))
 }
 

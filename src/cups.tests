@@ -254,6 +254,28 @@ test "nobody waits for someone who leaves in a break, even from an earlier scree
   })
 }
 
+test "leaving a break moves no deadline, and a tip is then refused for the first reason that fits" {
+  set_time_limit(120s)
+  play(() => {
+    trio = cup_of_three()
+    Trio { bo, cy, .. } = trio
+    (bos_first, cys_first) = (bo.view(), cy.view())
+    trio.stand_until_the_thaw()
+    trio.get_ready()
+    trio.stand_until_the_thaw()
+    deadline = bo.view().turn_ends
+    wait(30s)
+    cy.make_from(cys_first, :leave)
+    expect cup_in(bo.view()).leavers == [cys_seat] and bo.view().turn_ends == deadline
+
+    expect bo.make_from(bos_first, :tip(cys_seat, 1)) fails e and e.message == stale
+    expect bo.make(:tip(cys_seat, 1)) fails e
+      and e.message == "You can only tip a rival who is still in."
+    expect bo.make(:tip(anns_seat, 11)) fails e and e.message == "You don't have that many coins."
+    expect cy.make(:leave) fails e and e.message == "You've left this race."
+  })
+}
+
 test "if all three leave a break at once, one is too late, and wins" {
   play(() => {
     trio = cup_of_three()

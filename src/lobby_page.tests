@@ -2,9 +2,10 @@
 import test_tabs { css, open_tab }
 import server/scenarios { becomes_true, wait }
 import ./account { join_by_form, joined }
-import ./cast { code_of, gathered, names, race_of_three }
+import ./cast { Trio, code_of, gathered, lobby_of_three, names, race_of_three }
 import ./lobby
 import ./main { play }
+import ./screens { shows, watching }
 
 with scenarios
 
@@ -29,6 +30,19 @@ test "a host invites a newcomer by a link, and they watch the flags being set" w
     host.click("A day")
     expect becomes_true(2s, () => guest.is_visible("A day"))
     expect guest.count(css(".tile")) == 37 and guest.count(css(".flag")) == 7
+  })
+}
+
+test "a race's name has 1 to 40 characters, and isn't all spaces" with test_tabs {
+  play(() => {
+    tab = joined("Ann").open_tab("/")
+    tab.type("Race name", each("a".repeat(41), Text("   ")))
+    tab.click("Set the flags")
+    expect tab.is_visible("Name the race, in up to 40 characters.") and tab.address() == "/"
+
+    tab.type("Race name", "a".repeat(40))
+    tab.click("Set the flags")
+    expect tab.texts(css("h1")) == ["a".repeat(40)] and tab.is_visible("Start the race")
   })
 }
 
@@ -62,6 +76,22 @@ test "the host plants and pulls up flags, and is told what the course lacks" wit
       and style.contains("translate(0px, 300px)")
     tab.click("Start the race")
     expect tab.has_text(css("body"), "A race needs at least two skaters.")
+  })
+}
+
+test "another pond replaces the flags without asking, and there's no 21st" with test_tabs {
+  play(() => {
+    Trio { ann, bo, .. } = lobby_of_three()
+    (host, guest) = (watching(ann), watching(bo))
+    host.click("Long lake")
+    expect host.count(css("dialog[open]")) == 0
+    all_out = "20 flags, with 20 on open ice, where only another skater can stop you."
+    expect shows(guest, all_out)
+
+    host.click("A3")
+    expect host.has_text(css(".toast"), "All 20 flags are out. Pull one up first.")
+    wait(2s)
+    expect guest.is_visible(all_out) and guest.count(css(".flag")) == 20
   })
 }
 

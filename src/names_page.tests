@@ -73,6 +73,17 @@ test "a tag is short, unless it could then be taken for another skater" with tes
   })
 }
 
+test "a tag keeps a longer number of someone's own, and the list has their name as it is"
+    with test_tabs {
+  play(() => {
+    (bo, cy) = (joined_as("Bo Peep (12)", "peep"), joined_as("Cy Young (007)", "young"))
+    tab = watching(Trio(joined("Ann"), bo, cy).started().ann)
+    expect tab.texts(css(".name-tag")) == ["Bo (12)", "Cy (7)", "Ann"]
+    expect tab.texts(css(".scoreboard .stem")) == ["Bo Peep (12)", "Cy Young (007)", "Ann"]
+    expect tab.texts(css(".scoreboard strong")) == ["Bo Peep (12)", "Cy Young (007)", "Ann (you)"]
+  })
+}
+
 test "only a long tag is squeezed" with test_tabs {
   play(() => {
     (host, guest) = (joined_as("Ann Lee", "lee"), joined_as("Ann Featherstonehaugh", "long"))

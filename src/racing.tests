@@ -37,6 +37,28 @@ test "a slide from a screen that's a round behind is refused" {
   })
 }
 
+test "from such a screen, the game's own refusals come first, and a tip is still taken" {
+  play(() => {
+    Trio { ann, bo, cy } = race_of_three()
+    behind = bo.view()
+    for entrant in [bo, cy, ann] { entrant.make(:stand) }
+    refusals: [(Move, Str)] = [
+      (:slide(:north), "There's no room to slide that way."),
+      (:offer(cys_seat, 11), "There aren't that many coins in the payer's pocket."),
+      (:offer(cys_seat, 2), "That turn has already ended. Have another look at the pond."),
+    ]
+
+    for (move, refusal) in refusals {
+      expect bo.make_from(behind, move) fails e and e.message == refusal
+    }
+
+    events = bo.client.send(Server.races.recent_events(bo.race_id))
+    expect bo.game().offers.is_empty() and events.map(it => it.deed) == [:stood, :stood, :stood]
+    bo.make_from(behind, :tip(cys_seat, 2))
+    expect purses(bo.game()) == [8, 12, 10]
+  })
+}
+
 test "nobody moves out of turn, answers another's offer, or plays in a race that isn't theirs" {
   play(() => {
     Trio { ann, bo, cy } = race_of_three()

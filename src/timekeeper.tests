@@ -2,7 +2,7 @@ import random
 import server/scenarios { kill, start, wait }
 import ../share/course { Course }
 import ../share/cup { Cup, CupLength }
-import ../share/game { Turn }
+import ../share/game { Turn, purses }
 import ../share/pond { Pond }
 import ../share/standings { place_of }
 import ./cast { Trio, anns_seat, bos_seat, cys_seat, race_of_three }
@@ -31,6 +31,21 @@ test "a last-second deal leaves the payer time to use it, and the frozen turn pa
     bo.make(:slide(:south_west))
     wait(3s)
     expect cy.game().turn == Turn { seat: anns_seat } and not cy.game().skaters[cys_seat].is_frozen
+  })
+}
+
+test "a deal between two others leaves a skater's deadline alone, and can't be withdrawn" {
+  play(() => {
+    Trio { ann, bo, cy } = race_of_three()
+    bo.make(:offer(anns_seat, 3))
+    bo.make(:stand)
+    (offer, deadline) = (bo.first_offer(), cy.view().turn_ends)
+    wait(30s)
+    ann.make(:accept(offer))
+    expect cy.view().turn_ends == deadline
+    expect bo.make(:call_off(offer)) fails e
+      and e.message == "That offer has already been answered, or has lapsed."
+    expect purses(bo.game()) == [7, 10, 13] and bo.game().skaters[anns_seat].is_frozen
   })
 }
 
