@@ -93,7 +93,7 @@ The proof has a list of those calls, in src/privacy.stet, so it doesn't cover on
 That's all the rest, including accounts, keeping visitors out, the order of seats, the limit of 20 races, the penguins' choices, a cup's total of flags, rematches, the play-by-play, the wording and order of refusals to join or start, lost replies and restarts, and the page, including its notices and that typing in the chat never steers. That only staff can set someone else's name is checked on every change, and not proved.
 
 ## Finding your way
-- share/ is the game, which the server and the page both use. Start with pond.stet, then game.stet, which makes the moves, and referee.stet, which judges them with its parts in referee/. cup.stet adds heats and points, and keeps what changes in a break apart from the heat that has ended. A skater keeps their seat through a cup, and `Game.first` says which seat begins each round.
+- share/ is the game, which the server and the page both use. Start with pond.stet, then game.stet, which makes the moves, and referee.stet, which judges them with its parts in referee/. cup.stet adds heats and points, and keeps what changes in a break apart from the heat that has ended. A skater keeps their seat through a cup, and `Game.first` says which seat begins each round. lookahead.stet finds previews, routes and wins.
 - src/ is the server. state.stet has what's saved and its rules, access.stet says who may do what, and privacy.stet proves that outsiders are kept out.
 - site/ is the page, which starts in site/src/app.stet.
 

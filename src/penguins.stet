@@ -3,7 +3,7 @@
 import random
 import ../share/course { Seat }
 import ../share/game { Game, Move, Offer }
-import ../share/routes { Route }
+import ../share/lookahead { Route }
 import ./events { in_latest_heat, may_lack_part_of_turn }
 import ./race { Player, Race, buys_a_win }
 
@@ -41,7 +41,8 @@ pub fn choose_move(race: Race, game: Game, seat: Seat) -> Move {
     return answer(game, offer)
   }
 
-  route = routes.to_flags(game, seat).first() else return wander(game, seat, race.last_move_at.ms())
+  route =
+    lookahead.to_flags(game, seat).first() else return wander(game, seat, race.last_move_at.ms())
 
   // A run of tips mustn't make it forget its offer, and spend its turn on making another.
   has_bargained = may_lack_part_of_turn(race.events) or in_latest_heat(race.events).any(event => {
@@ -78,7 +79,7 @@ fn answer(game: Game, offer: Offer) -> Move {
 fn asking_price(game: Game, offer: Offer) -> Int? {
   if buys_a_win(game, offer) { return none }
 
-  match routes.to_flags(game, offer.paid).first()?.slides.size {
+  match lookahead.to_flags(game, offer.paid).first()?.slides.size {
     some(1) => none
     some(2) => going_rate(game, offer.payer) + 2
     else => going_rate(game, offer.payer)
@@ -87,6 +88,6 @@ fn asking_price(game: Game, offer: Offer) -> Int? {
 
 fn wander(game: Game, seat: Seat, seed: Int) -> Move {
   var rng = random.new(seed)
-  slide = rng.choice(routes.open_slides(game, seat)) else return :stand
+  slide = rng.choice(lookahead.open_slides(game, seat)) else return :stand
   :slide(slide.direction)
 }

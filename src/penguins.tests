@@ -2,9 +2,9 @@ import test_tabs { css }
 import server/scenarios { TestClient, wait }
 import ../share/course { Course }
 import ../share/game { Turn, game_with }
+import ../share/lookahead { scramble, slides_to_win }
 import ../share/pace { Pace }
 import ../share/pond { Direction, Pond, at, squares }
-import ../share/routes { scramble, slides_to_win }
 import ./account { joined }
 import ./cast { Entrant, code_of, gathered }
 import ./events { record }

@@ -5,10 +5,10 @@ import calls
 import ../share/course { Course, Seat, max_skaters }
 import ../share/cup { Cup }
 import ../share/game { Game, Move, Offer, Price, Turn }
+import ../share/lookahead
 import ../share/pace { Pace }
 import ../share/referee
 import ../share/refusal { Refusal }
-import ../share/routes
 import ./events { Event, deed_of, record }
 
 // A frozen skater's turn lasts just long enough for everyone to see it go by.
@@ -141,7 +141,7 @@ pub fn Race.is_turn_open(self, turn: Turn, now: Moment) -> Bool {
 
 // Whether the payer could win within two slides, with the skater whom they'd pay as a brake.
 pub fn buys_a_win(game: Game, offer: Offer) -> Bool {
-  routes.win_braked_by(game, offer.payer, offer.paid, 2) is not none
+  lookahead.win_braked_by(game, offer.payer, offer.paid, 2) is not none
 }
 
 // A price can outlast the pond that it was named for, so this is asked as the deal would be made.

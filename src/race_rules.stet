@@ -4,9 +4,9 @@ part cup_rules
 
 import ../share/cup { Cup }
 import ../share/game { Game }
+import ../share/lookahead
 import ../share/pace { Pace }
 import ../share/referee
-import ../share/routes
 import ./race { Player, Race }
 import ./starts { Start }
 
@@ -163,7 +163,7 @@ pub fn no_penguin_sells_a_win(before: Race?, after: Race?) -> Bool {
   within_heat(before, after, (was, now) => was.offers.all(offer => {
     race.players.get(offer.paid) is not :penguin(_)
       or not referee.is_carried_out(was, now, offer)
-      or routes.win_braked_by(was, offer.payer, offer.paid, 2) is none
+      or lookahead.win_braked_by(was, offer.payer, offer.paid, 2) is none
   }))
 }
 

@@ -3,8 +3,8 @@ import calls
 import server/backend { Now, Tx, User }
 import ../share/cup { Cup }
 import ../share/game { Move, Turn }
+import ../share/lookahead
 import ../share/referee
-import ../share/routes
 import ./access
 import ./race { PenguinRefuses, needs_no_wait }
 import ./races
@@ -61,7 +61,7 @@ export mutation make_move(
           == (referee.is_allowed(before, seat, move)
             and not (move is :accept(offer)
               and race.players.get(offer.paid) is :penguin(_)
-              and routes.win_braked_by(before, offer.payer, offer.paid, 2) is not none)
+              and lookahead.win_braked_by(before, offer.payer, offer.paid, 2) is not none)
             and (move is :leave or seen_heat == 1 + (race.cup?.earlier.size else 0))
             and (move is :leave | :counter(_, _) | :accept(_) | :call_off(_) | :tip(_, _)
               or (before.turn == seen_turn and tx.now < race.turn_ends)))

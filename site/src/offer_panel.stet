@@ -1,6 +1,6 @@
 // Where a player sees which rivals would make useful brakes, and offers them coins.
 import icons { Icon }
-import ../../share/routes { Hint, Route, worth_paying_for }
+import ../../share/lookahead { Hint, Route, worth_paying_for }
 import ../../src/races { RaceView, Racer }
 import ./move_button { MoveButton }
 import ./pieces { Portrait }

@@ -1,6 +1,6 @@
 // The offers that are on the table, which everyone in the race can see.
 import ../../share/game { Game, Offer }
-import ../../share/routes
+import ../../share/lookahead
 import ../../src/races { RaceView }
 import ./move_button { MoveButton }
 import ./price_picker { PricePicker }
@@ -76,10 +76,10 @@ fn terms(race: RaceView, offer: Offer) -> Text {
 
 // Tells the rival what the payer stands to gain.
 fn stakes(game: Game, payer: Str, offer: Offer) -> Text {
-  route = routes.best_braked_by(game, offer.payer, offer.paid)
+  route = lookahead.best_braked_by(game, offer.payer, offer.paid)
     else return "{payer} has no quick route to a flag with you as the brake."
 
-  prize = if routes.has_won_by(game, offer.payer, route.slides) { ", and win" } else { "" }
+  prize = if lookahead.has_won_by(game, offer.payer, route.slides) { ", and win" } else { "" }
   slides = route.slides.size.with_noun("slide", "slides")
   "With you as a brake, {payer} could reach the flag on {route.flag.name()} in {slides}{prize}."
 }

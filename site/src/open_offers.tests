@@ -1,6 +1,6 @@
 import ../../share/course { Seat }
 import ../../share/game { Turn }
-import ../../share/routes { scramble, slides_to_win }
+import ../../share/lookahead { scramble, slides_to_win }
 
 type LateRound = Int where 25 <= it <= 30
 

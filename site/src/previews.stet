@@ -1,5 +1,5 @@
 // The tracks on the ice that show where a slide would end.
-import ../../share/routes { Route, Slide }
+import ../../share/lookahead { Route, Slide }
 import ../../src/races { RaceView }
 import ./ice { OnSquare, unit }
 import ./steering { steering }

@@ -1,7 +1,7 @@
 // Aiming a slide, which the pond, the arrows and the keyboard all share.
 import widgets/shortcuts { Command }
+import ../../share/lookahead { Hint, open_slides, to_flags, to_trace }
 import ../../share/pond { Direction, Square }
-import ../../share/routes { Hint, open_slides, to_flags, to_trace }
 import ../../src/races { RaceView }
 import ../../src/racing
 

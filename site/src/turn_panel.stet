@@ -1,7 +1,7 @@
 // Whose turn it is, and the controls for taking one.
 import icons { Icon }
+import ../../share/lookahead { Slide }
 import ../../share/pond { Direction }
-import ../../share/routes { Slide }
 import ../../src/races { RaceView }
 import ./countdown { Countdown }
 import ./move_button { MoveButton }
