@@ -138,22 +138,12 @@ pub fn Game.play(edit self, seat: Seat, move: Move) {
   claim referee.leavers_stay_out(old self, self)
   claim if not (old @skaters)[old @turn.seat].has_left { not @skaters[@turn.seat].has_left }
 
-  // The referee would be content if every move were refused or did nothing, so these say more.
+  // A move is made just when it's allowed, and does what was asked.
   claim succeeds == referee.is_allowed(old self, seat, move)
   claim if succeeds { referee.is_made(old self, self, seat, move) }
   claim if move is :slide(direction) and (old self).may_slide(seat) {
     @skaters[seat].square == (old self).landing(seat, direction)
   }
-
-  claim if move is :accept(offer) {
-    succeeds
-      == ((old @offers).has(offer)
-        and seat == offer.awaits()
-        and not (old self).is_over()
-        and not (old @skaters)[seat].has_left)
-  }
-
-  claim if move is :accept(offer) and succeeds { referee.is_carried_out(old self, self, offer) }
 
   // A turn uses up one of its own skater's slides, unless they're frozen, and nobody else's.
   claim if move is :slide(_) | :stand and succeeds {

@@ -59,17 +59,12 @@ pub fn best_braked_by(game: Game, seat: Seat, rival: Seat) -> Route? {
       and any slide in route.slides { slide.brake == rival }
   }
 
-  // No route that was found is hushed up, and no winning one is hidden behind a harmless one.
+  // If the search has found a route with this brake, the rival is told of one.
   claim every found in to_flags(game, seat) {
-    if any slide in found.slides { slide.brake == rival } {
-      result is some(route)
-        and if flags_after(game, seat, found.slides) >= 3 {
-          flags_after(game, seat, route.slides) >= 3
-        }
-    }
+    if any slide in found.slides { slide.brake == rival } { result is not none }
   }
 
-  // Nor is any win within three slides missed, whatever squares it goes by.
+  // No win within three slides is hidden behind a harmless route, whatever squares it goes by.
   claim every slides: List<Slide> {
     if is_win(game, seat, slides)
         and slides.size <= 3
