@@ -2,7 +2,7 @@
 part of race
 
 pub fn Race.is_on_break(self) -> Bool {
-  @cup is some(cup) and @stage is :started(game) and cup.is_on_break(game)
+  @stage is :started(game) and contest.is_on_break(game, @cup)
 }
 
 pub spec fn needs_no_wait(race: Race, seat: Int) -> Bool {

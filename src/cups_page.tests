@@ -170,6 +170,9 @@ test "leaving in a break leaves the pond alone, and a hidden tab hears who wins 
     expect shows(leaver, "You've left this cup, but you can watch it.")
     expect leaver.is_visible("You win heat 1!") and draws(leaver, "Bo on D7")
     expect readiness(leaver) == ["Cy", "Not yet", "Ann", "Not yet"]
+
+    // Only a person has boots. Bo keeps his in the heat's list, but is a snowman in the cup's.
+    expect (leaver.count(css(".scoreboard .boots")), leaver.count(css(".cup .boots"))) == (3, 2)
     expect not leaver.is_visible("Ready") and not leaver.is_visible("Leave the cup")
     expect leaver.texts(css(".story li small"))[0] == "Break"
     expect standings(leaver)[2] == "3rd Bo Left 2 – – 2 10"

@@ -2,6 +2,7 @@
 part breaks
 
 import calls
+import ../share/contest
 import ../share/course { Course, Seat, max_skaters }
 import ../share/cup { Cup }
 import ../share/game { Game, Move, Offer, Price, Turn }
@@ -73,14 +74,10 @@ pub fn Race.heat_count(self) -> Int { @cup?.length else 1 }
 pub fn Race.heat(self) -> Int { @cup?.heat() else 1 }
 
 pub fn Race.has_left(self, seat: Seat) -> Bool {
-  :started(game) = @stage else return false
-  if @cup is some(cup) { cup.has_left(game, seat) } else { game.skaters[seat].has_left }
+  @stage is :started(game) and contest.has_left(game, @cup, seat)
 }
 
-pub fn Race.is_over(self) -> Bool {
-  :started(game) = @stage else return false
-  if @cup is some(cup) { cup.is_over(game) } else { game.is_over() }
-}
+pub fn Race.is_over(self) -> Bool { @stage is :started(game) and contest.is_over(game, @cup) }
 
 // The host has chosen where the flags are, so they skate last.
 pub fn Race.add_player(edit self, player: Player) {

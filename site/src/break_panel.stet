@@ -8,7 +8,7 @@ import ./skater_name { SkaterName }
 import ./wording
 
 pub view BreakPanel(race: RaceView) {
-  live winners = wording.heat_winners(race)
+  live winners = progress.heat_winners(race)
   live still_in = race.racers.filter(racer => not progress.has_left(race, racer.seat))
 
   <section class="card panel result">

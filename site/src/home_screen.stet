@@ -33,7 +33,7 @@ view HomeScreen() at "/" in Shell {
 view RaceCard(race: RaceView) {
   live needs_me = race.has_started
     and (race.game.may_slide(race.my_seat)
-      or wording.has_offer_to_answer(race)
+      or progress.has_offer_to_answer(race)
       or progress.awaits_my_ready(race))
 
   <li>

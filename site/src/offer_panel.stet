@@ -16,7 +16,7 @@ pub view OfferPanel(race: RaceView, aim: steering) {
   live price = min(@wanted_price, @purse)
   live may_offer = race.game.may_slide(race.my_seat) and @purse > 0
   live rivals = progress.in_skating_order(race)
-    .filter(it => it.seat != race.my_seat and not race.game.skaters[it.seat].has_left)
+    .filter(it => it.seat != race.my_seat and not progress.has_left(race, it.seat))
 
   <section class="card panel">
     <div class="row">

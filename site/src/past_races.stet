@@ -1,6 +1,7 @@
 // The table of someone's finished races.
 import fields
 import extra/data_table
+import ../../share/contest
 import ../../src/races { RaceView }
 import ./progress
 import ./wording
@@ -10,17 +11,12 @@ data PastRace { id: Text, title: Text, winner: Text, place: Text, flags: Int, co
 PastRace is fields.Fields
 
 fn PastRace.new(race: RaceView) -> PastRace {
-  me = race.game.skaters[race.my_seat]
   PastRace {
     id: race.id,
     title: race.title,
-    winner: wording.list(wording.winners(race).map(racer => racer.name)),
+    winner: wording.list(progress.winners(race).map(racer => racer.name)),
     place: "{wording.place(progress.place(race, race.my_seat))} of {race.racers.size}",
-    flags: if race.cup is some(cup) {
-      cup.total(race.game, race.my_seat).flags
-    } else {
-      me.flags.size
-    },
+    flags: contest.flag_count(race.game, race.cup, race.my_seat),
     coins: progress.coins(race, race.my_seat),
   }
 }

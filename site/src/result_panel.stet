@@ -5,6 +5,7 @@ import ../../share/game { Ending }
 import ../../src/lobby
 import ../../src/races { RaceView }
 import ./pieces { Portrait }
+import ./progress
 import ./wording
 
 table reason(ending: Ending) -> Str {
@@ -22,7 +23,7 @@ fn reason_for(race: RaceView, ending: Ending) -> Str {
 pub view ResultPanel(race: RaceView, ending: Ending) {
   <section class="card panel result">
     <div class="podium">
-      for winner in wording.winners(race) { <Portrait racer={winner}/> }
+      for winner in progress.winners(race) { <Portrait racer={winner}/> }
     </div>
     <h2 role="status"><Icon name={icons.trophy}/> {wording.status(race)}</h2>
     <p class="muted">{reason_for(race, ending)}</p>

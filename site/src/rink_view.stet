@@ -18,7 +18,7 @@ import ./wording
 
 pub view Rink(race: RaceView, aim: steering) {
   live game = race.game
-  live is_racing = not @game.is_over() and not @game.skaters[race.my_seat].has_left
+  live is_racing = not @game.is_over() and not progress.has_left(race, race.my_seat)
 
   <header>
     <h1 id="race-title" tabindex="-1">{race.title}</h1>

@@ -36,7 +36,11 @@ view Score(race: RaceView, racer: Racer) {
     if race.game.is_over() {
       <small class="place">{wording.place(place_of(race.game, racer.seat))}</small>
     }
-    <Portrait racer={racer} has_left={@skater.has_left} is_frozen={@skater.is_frozen}/>
+    <Portrait
+      racer={racer}
+      has_left={progress.is_snowman(race, racer.seat)}
+      is_frozen={@skater.is_frozen}
+    />
     <div class="who">
       <SkaterName name={racer.name} is_viewer={racer.seat == race.my_seat}/>
       <div class="row">

@@ -6,11 +6,11 @@ import ../../src/races { RaceView }
 import ./countdown { Countdown }
 import ./move_button { MoveButton }
 import ./pieces { Portrait }
+import ./progress
 import ./steering { key_for, steering }
 import ./wording
 
 pub view TurnPanel(race: RaceView, aim: steering) {
-  live me = race.game.skaters[race.my_seat]
   live is_my_turn = race.game.may_slide(race.my_seat)
 
   <section class="card panel turn" class.mine={@is_my_turn}>
@@ -18,7 +18,7 @@ pub view TurnPanel(race: RaceView, aim: steering) {
       <h2 aria-live="polite">{wording.turn(race)}</h2>
       if not race.game.skaters[race.game.turn.seat].is_frozen { <Countdown ends={race.turn_ends}/> }
     </div>
-    if @me.has_left {
+    if progress.has_left(race, race.my_seat) {
       <p class="muted">"You've left this {wording.kind(race)}, but you can watch it."</p>
     } else {
       <div class="aiming">

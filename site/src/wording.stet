@@ -1,6 +1,5 @@
 // Phrases that several screens use.
 import ../../share/cup { Cup }
-import ../../share/standings { place_of }
 import ../../src/races { RaceView, Racer }
 import ./progress
 
@@ -26,20 +25,13 @@ pub fn heat(cup: Cup) -> Text { "Heat {cup.heat()} of {cup.length}" }
 pub fn status(race: RaceView) -> Text {
   if not race.has_started { return "Waiting to start" }
   if progress.is_over(race) {
-    return outcome(race, winners(race), if race.cup is not none { "the cup" } else { none })
+    prize = if race.cup is not none { "the cup" } else { none }
+    return outcome(race, progress.winners(race), prize)
   }
 
   if progress.awaits_my_ready(race) { return "Ready for heat {race.heat + 1}?" }
   if progress.is_on_break(race) { return "Waiting for heat {race.heat + 1}" }
-  if has_offer_to_answer(race) { "An offer for you" } else { turn(race) }
-}
-
-pub fn winners(race: RaceView) -> List<Racer> {
-  race.racers.filter(racer => progress.place(race, racer.seat) == 1)
-}
-
-pub fn heat_winners(race: RaceView) -> List<Racer> {
-  race.racers.filter(racer => place_of(race.game, racer.seat) == 1)
+  if progress.has_offer_to_answer(race) { "An offer for you" } else { turn(race) }
 }
 
 // A single race's prize goes without saying.
@@ -55,10 +47,6 @@ pub table place(number: Int) -> Text {
   2    => "2nd"
   3    => "3rd"
   else => "{number}th"
-}
-
-pub fn has_offer_to_answer(race: RaceView) -> Bool {
-  not race.game.is_over() and race.game.offers.any(offer => offer.awaits() == race.my_seat)
 }
 
 pub fn turn(race: RaceView) -> Text {
