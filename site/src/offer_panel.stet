@@ -2,7 +2,7 @@
 import icons { Icon }
 import ../../share/lookahead { Hint, Route, worth_paying_for }
 import ../../src/races { RaceView, Racer }
-import ./move_button { MoveButton }
+import ./moves { MoveButton }
 import ./pieces { Portrait }
 import ./price_picker { PricePicker }
 import ./progress

@@ -2,7 +2,7 @@
 import ../../share/game { Game, Offer }
 import ../../share/lookahead
 import ../../src/races { RaceView }
-import ./move_button { MoveButton }
+import ./moves { MoveButton }
 import ./price_picker { PricePicker }
 import ./wording
 

@@ -2,10 +2,10 @@
 import widgets/dialog
 import ../../share/game { last_round }
 import ../../src/races { RaceView }
-import ../../src/racing
 import ./break_panel { BreakPanel }
 import ./cup_table { CupTable }
 import ./ice { Ice }
+import ./moves { send_move }
 import ./offer_panel { OfferPanel }
 import ./open_offers { OpenOffers }
 import ./pieces { Flags, Skaters }
@@ -70,7 +70,7 @@ view LeaveButton(race: RaceView) {
       accept: "Leave for good",
       is_destructive: true,
     ) {
-      await Server.racing.make_move(race.id, race.game.turn, :leave)
+      await send_move(race, :leave)
     }
   }
 

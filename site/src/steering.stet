@@ -3,7 +3,7 @@ import widgets/shortcuts { Command }
 import ../../share/lookahead { Hint, open_slides, to_flags, to_trace }
 import ../../share/pond { Direction, Square }
 import ../../src/races { RaceView }
-import ../../src/racing
+import ./moves { send_move }
 
 pub helper steering(race: RaceView) {
   var chosen_direction: Direction? = none
@@ -53,12 +53,7 @@ pub helper steering(race: RaceView) {
 
     @hovered_direction = none
     if @chosen?.direction == direction and race.game.may_slide(race.my_seat) {
-      await Server.racing.make_move(
-        race.id,
-        race.game.turn,
-        :slide(direction),
-        seen_heat: race.heat,
-      )
+      await send_move(race, :slide(direction))
       @chosen_direction = none
     } else {
       @chosen_direction = direction

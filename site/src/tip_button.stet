@@ -1,7 +1,7 @@
 // Giving a rival coins. A tip can't be taken back, so the button only asks for the amount.
 import widgets/menus
 import ../../src/races { RaceView, Racer }
-import ../../src/racing
+import ./moves { send_move }
 import ./price_picker { PricePicker }
 import ./progress
 import ./wording
@@ -39,12 +39,7 @@ view TipChooser(race: RaceView, rival: Racer) {
         <button
           class="deal"
           on.click={
-            await Server.racing.make_move(
-              race.id,
-              race.game.turn,
-              :tip(rival.seat, @amount),
-              seen_heat: race.heat,
-            )
+            await send_move(race, :tip(rival.seat, @amount))
             menus.close_popover()
           }
         >

@@ -4,7 +4,7 @@ import ../../share/lookahead { Slide }
 import ../../share/pond { Direction }
 import ../../src/races { RaceView }
 import ./countdown { Countdown }
-import ./move_button { MoveButton }
+import ./moves { MoveButton }
 import ./pieces { Portrait }
 import ./progress
 import ./steering { key_for, steering }
