@@ -34,23 +34,35 @@ pub fn Race.mark_ready(edit self, seat: Seat, seen_heat: Int, now: Moment) {
   @end_break_if_due(now)
 }
 
-// The heat that has ended keeps its winner and its points, so the snowman only comes with the next.
-pub fn Race.leave_in_break(edit self, seat: Seat, now: Moment) {
+// The only moves in a break are to leave and to tip.
+pub fn Race.play_in_break(edit self, seat: Seat, move: Move, now: Moment) {
   require @is_on_break()
 
-  game = @game() else panic("a break follows a heat")
+  match move {
+    :leave => @leave_in_break(seat, now)
+    :tip(rival, amount) => @tip_in_break(seat, rival, amount)
+    else => fail heat_is_over()
+  }
+}
+
+pub fn heat_is_over() -> calls.CallError {
+  calls.invalid("That heat is over. Have another look at the pond.")
+}
+
+// The heat that has ended keeps its winner and its points, so the snowman only comes with the next.
+fn Race.leave_in_break(edit self, seat: Seat, now: Moment) {
   if @has_left(seat) { fail calls.invalid(Refusal.you_have_left.message) }
-  if edit @cup is some(cup) { cup.leavers.push(seat) }
+
+  var (cup, game) = @cup_and_heat()
+  cup.leavers.push(seat)
   record(edit @events, game.turn.round, seat, :left_in_break)
+  @cup = cup
   @last_move_at = now
   @end_break_if_due(now)
 }
 
-pub fn Race.tip_in_break(edit self, seat: Seat, rival: Seat, amount: Price) {
-  require @is_on_break()
-
-  var cup = @cup else panic("only a cup has breaks")
-  game = @game() else panic("a break follows a heat")
+fn Race.tip_in_break(edit self, seat: Seat, rival: Seat, amount: Price) {
+  var (cup, game) = @cup_and_heat()
   cup.tip(game, seat, rival, amount) catch refusal { fail calls.invalid(refusal.message) }
   record(edit @events, game.turn.round, seat, :tipped_in_break(rival, amount))
   @cup = cup
@@ -59,12 +71,17 @@ pub fn Race.tip_in_break(edit self, seat: Seat, rival: Seat, amount: Price) {
 pub fn Race.end_break_if_due(edit self, now: Moment) {
   if not @is_on_break() or (now < @turn_ends and not @is_everyone_ready()) { return }
 
-  var cup = @cup else panic("only a cup has breaks")
-  var game = @game() else panic("a break follows a heat")
+  var (cup, game) = @cup_and_heat()
   cup.begin_heat(edit game)
   record(edit @events, 1, game.turn.seat, :began_heat(cup.heat()))
   @cup = cup
   @stage = :started(game)
   @turn_ends = now + @pace.turn_time
   @last_move_at = now
+}
+
+// These are copies, so whoever changes one has to put it back.
+fn Race.cup_and_heat(self) -> (Cup, Game) {
+  if @cup is some(cup) and @stage is :started(game) { return (cup, game) }
+  panic("a break follows a cup's heat")
 }

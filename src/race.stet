@@ -171,37 +171,40 @@ pub fn Race.play(edit self, seat: Seat, move: Move, now: Moment) {
   }
 
   before = @game() else fail calls.invalid("This race hasn't started yet.")
+  game = @game_after(before, seat, move)
+  deed = deed_of(move, seat, before, is_overdue: now >= @turn_ends)
+  record(edit @events, before.turn.round, seat, deed)
+  if @fresh_time(before.turn, move, game) is some(time) { @turn_ends = now + time }
+  if @restarts_penguins_wait(seat, move, game) { @last_move_at = now }
+  @stage = :started(game)
+}
+
+// Fails if the game refuses the move, or a penguin does.
+fn Race.game_after(self, before: Game, seat: Seat, move: Move) -> Game {
   var game = copy before
   game.play(seat, move) catch refusal { fail calls.invalid(refusal.message) }
   if move is :accept(offer) and @penguin_refuses(before, offer) {
     fail PenguinRefuses { seat: offer.paid }
   }
 
-  record(
-    edit @events,
-    before.turn.round,
-    seat,
-    deed_of(move, seat, before, is_overdue: now >= @turn_ends),
-  )
+  game
+}
 
-  // A tip leaves every clock alone.
-  if move is :tip(_, _) {
-    @stage = :started(game)
-    return
-  }
+// The time that the clock starts again from, if it does, after a move that was made in `turn` and
+// led to `game`.
+fn Race.fresh_time(self, turn: Turn, move: Move, game: Game) -> Duration? {
+  if contest.is_on_break(game, @cup) { return @pace.turn_time }
 
   // A deal restarts the clock too. Otherwise a rival could accept at the last second, and be paid
   // for a slide that there's no time to make.
-  if game.turn != before.turn or (move is :accept(offer) and offer.involves(game.turn.seat)) {
-    is_frozen = game.skaters[game.turn.seat].is_frozen
-    @turn_ends = now + if is_frozen { frozen_turn_time } else { @pace.turn_time }
-  }
+  has_dealt = move is :accept(offer) and offer.involves(game.turn.seat)
+  if game.turn == turn and not has_dealt { return none }
+  if game.skaters[game.turn.seat].is_frozen { frozen_turn_time } else { @pace.turn_time }
+}
 
-  @stage = :started(game)
-  if @is_on_break() { @turn_ends = now + @pace.turn_time }
-
-  // A penguin times its wait from the last move, which other people mustn't be able to put off.
-  if seat == game.turn.seat or not @is_penguin_waiting(game) { @last_move_at = now }
+// A penguin times its wait from the last move, which other people mustn't be able to put off.
+fn Race.restarts_penguins_wait(self, seat: Seat, move: Move, game: Game) -> Bool {
+  move is not :tip(_, _) and (seat == game.turn.seat or not @is_penguin_waiting(game))
 }
 
 // Whether it's a penguin's turn, and its offer is still unanswered.

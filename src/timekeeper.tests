@@ -106,7 +106,7 @@ test "any cup of penguins runs to its end, and its points are those of each heat
       if was_in_heat {
         race.play(count - 1, :leave, due)
       } else {
-        race.leave_in_break(count - 1, due)
+        race.play_in_break(count - 1, :leave, due)
       }
     } else {
       db.races.put("1", race)
