@@ -14,7 +14,7 @@ fn is_on_break(race: Race?) -> Bool {
 fn in_cup(before: Race?, after: Race?, rule: fn(Cup, Game, Cup, Game) -> Bool) -> Bool {
   old_cup = before?.cup else return true
   new_cup = after?.cup else return before?.stage is :lobby(_)
-  on_ice(before, after, (was, now) => rule(old_cup, was, new_cup, now))
+  across_heats(before, after, (was, now) => rule(old_cup, was, new_cup, now))
 }
 
 // Whoever makes this change may be the last to press "Ready".

@@ -10,15 +10,15 @@ import ../share/referee
 import ./race { Player, Race }
 import ./starts { Start }
 
-// Whether `rule` holds for a change to a race that's under way.
-pub fn on_ice(before: Race?, after: Race?, rule: fn(Game, Game) -> Bool) -> Bool {
+// Whether `rule` holds for the game of a race that's under way, even as a cup's next heat begins.
+pub fn across_heats(before: Race?, after: Race?, rule: fn(Game, Game) -> Bool) -> Bool {
   :started(was) = before?.stage else return true
   after?.stage is :started(now) and rule(was, now)
 }
 
-// The same, but not for the change that begins a cup's next heat, which has rules of its own.
+// The same, but it lets off the change that begins a heat, which has rules of its own.
 pub fn within_heat(before: Race?, after: Race?, rule: fn(Game, Game) -> Bool) -> Bool {
-  begins_heat(before, after) or on_ice(before, after, rule)
+  begins_heat(before, after) or across_heats(before, after, rule)
 }
 
 // Whether `rule` holds for a race's game, if it has one.

@@ -2,7 +2,7 @@
 // would notice if a rule were weakened or removed.
 import ../share/course { Course }
 import ../share/cup { Cup }
-import ../share/game { Offer, Turn, game_with }
+import ../share/game { Game, Offer, Turn, game_with }
 import ../share/pond { at, squares }
 import ./cast { duck_pond }
 import ./events { Event }
