@@ -1,5 +1,6 @@
 // What a race calls its skaters, so that no two of them are shown under one name.
 import unicode
+import ../share/namesakes { first_word_and_number, numbered }
 
 // A browser shows a run of spaces as one, so those can't tell two names apart either.
 fn key_of(name: Str) -> Text { unicode.name_key(name.words().list().join(" ")) }
@@ -54,7 +55,7 @@ fn first_free(name: Str, taken_keys: [Text]) -> Text {
   var candidate = Text(name), number = 1
   while taken_keys.has(key_of(candidate)) {
     number += 1
-    candidate = "{unicode.trim(name)} ({number})"
+    candidate = numbered(unicode.trim(name), number)
   }
 
   candidate
@@ -85,8 +86,7 @@ fn could_be_another(seat: Int, short_keys: [Text], whole_keys: [Text]) -> Bool {
 
 // The start of the first word, and the number at the end if there is one.
 fn shortened(name: Str) -> Text {
-  (first, rest) = name.trim().cut(' ')
-  last = (rest else "").words().list().last() else ""
-  number = last.strip_prefix("(")?.strip_suffix(")")?.parse_digits(10)
-  if number is some(it) { "{first.first_bytes(10)} ({it})" } else { first.first_bytes(10) }
+  (word, number) = first_word_and_number(name)
+  start = word.first_bytes(10)
+  if number is some(it) { numbered(start, it) } else { start }
 }

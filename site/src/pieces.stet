@@ -56,7 +56,7 @@ pub view Skaters(game: Game, racers: List<Racer>, active: Seat? = none) {
       <text
         class="name-tag"
         y="57"
-        textLength={if is_long(racer.tag) { 170 }}
+        textLength={if is_long(racer.tag) { squeezed_tag_width }}
         lengthAdjust="spacingAndGlyphs"
       >
         {racer.tag}
@@ -65,11 +65,26 @@ pub view Skaters(game: Game, racers: List<Racer>, active: Seat? = none) {
   }
 }
 
-// The widest letters take about twice the room of the rest.
+// A tag is centered on its skater, who can be 100 units from the drawing's edge (see ice.stet). So
+// it has 200 units, and a squeezed one leaves 15 of them free on each side.
+const squeezed_tag_width = 170
+
+// Where it can, the server shortens a tag to 10 bytes and a number, as in "Bartholome (2)".
+const longest_short_tag = 14
+
+// About how many ordinary letters fit in the squeezed width, at the size that pond.css gives a tag.
+const letters_that_fit = 16
+
+// Chinese, Japanese and Korean writing starts here, and most emoji come later still.
+const first_wide_script: Char = '\u{2e80}'
+
+// The widest letters take about twice the room of the rest, so they're counted twice.
 fn is_long(tag: Str) -> Bool {
-  wide =
-    tag.chars.list().count(letter => letter is 'M' | 'W' | 'm' | '@' | '%' or letter >= '\u{2e80}')
-  tag.char_count() > 14 or tag.char_count() + wide > 16
+  wide = tag.chars.list().count(letter => {
+    letter is 'M' | 'W' | 'm' | '@' | '%' or letter >= first_wide_script
+  })
+
+  tag.char_count() > longest_short_tag or tag.char_count() + wide > letters_that_fit
 }
 
 fn describe(racer: Racer, skater: Skater) -> Text {
