@@ -122,7 +122,7 @@ export query time(_user: User, now: Now) -> Moment { now }
 // These go by the referee, and don't ask a Race, so that one slip can't change both.
 
 // A single race is one heat, and so is a cup's last, even once they're over.
-type Situation = not_racing | in_heat(Race, Game, Seat) | in_break(Cup, Game, Seat)
+spec type Situation = not_racing | in_heat(Race, Game, Seat) | in_break(Cup, Game, Seat)
 
 spec fn situation(saved: Race?, user: User) -> Situation {
   race = saved else return :not_racing
