@@ -98,6 +98,19 @@ test "for someone who isn't in the chat's box, the keys steer from the start and
   })
 }
 
+test "after a click on Send, the keys steer until the chat's box is chosen again" with test_tabs {
+  play(() => {
+    tab = watching(race_of_three().bo)
+    tab.type("Message", "Good luck")
+    tab.click("Send")
+    tab.press("d")
+    expect tab.is_visible("The bank stops you on E1.") and tab.value("Message") == ""
+    tab.click("Message")
+    tab.press("d")
+    expect tab.value("Message") == "d" and draws(tab, "Bo on C1")
+  })
+}
+
 // What can change Bo's screen as he types, in the order of a cup. His own moves come from
 // elsewhere.
 type Happening = new_pace | start | offer | deal | tip | heat_won | next_heat | walkover

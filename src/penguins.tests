@@ -1,17 +1,17 @@
-import test_tabs { css }
+import test_tabs { css, open_tab }
 import server/scenarios { TestClient, wait }
 import ../share/course { Course }
 import ../share/game { Turn, game_with }
 import ../share/lookahead { scramble, slides_to_win }
 import ../share/pace { Pace }
 import ../share/pond { Direction, Pond, at, squares }
-import ./account { joined }
+import ./account { join_by_form, joined }
 import ./cast { Entrant, code_of, gathered }
 import ./events { record }
 import ./lobby
 import ./main { play }
 import ./races
-import ./screens { draws, watching }
+import ./screens { draws, story, watching }
 import ./timekeeper
 
 fn offer_of(price: Int) -> Offer { Offer { payer: 0, paid: 1, price, round: 1 } }
@@ -209,6 +209,28 @@ test "someone on their own races a penguin, which pays them or gives up waiting"
     }
 
     expect tab.is_visible("Your turn")
+  })
+}
+
+// The flags are scattered anew for each race, so this plays several.
+test "a newcomer can follow README.md to a first slide" with scenarios, test_tabs {
+  set_time_limit(2m)
+  play(() => {
+    tab = open_tab("/")
+    join_by_form(tab, "Ann")
+    for _ in 0..5 {
+      tab.type("Race name", "First try")
+      for button in ["Set the flags", "Add a penguin", "Start the race"] { tab.click(button) }
+      wait(3s)
+      if tab.is_visible("Decline") { tab.click("Decline") }
+      wait(3s)
+      expect tab.is_visible("Your turn")
+      tab.click("Aim north-west")
+      expect tab.is_visible("The bank stops you on B2.")
+      tab.click("Slide to B2")
+      expect story(tab)[0] == "Ann slid north-west to B2."
+      tab.visit("/")
+    }
   })
 }
 
